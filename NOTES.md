@@ -1,0 +1,31 @@
+# Notes
+
+## Open questions about the spec
+- **Which games count toward goal difference and goals scored in a tiebreak?** All of a team's games, even after the tiebreaks have started again. Only "results among just the tied teams" is limited to the games between them.
+- **What are "results among just the tied teams"?** The points that each took from the games between them, at three for a win and one for a tie. Goals in those games aren't a further test.
+- **What if the tied teams haven't all met yet?** The games between them that have been played count, and the rest count for nothing.
+- **Who draws the lots?** People do, at the venue. The app never picks an order itself.
+
+## Who may do what
+| | Visitor | Coach | Official | Director |
+|-|-|-|-|-|
+| Read the standings, the games and each score's history | yes | yes | yes | yes |
+| Try scores for unplayed games, in private | | yes | yes | yes |
+| Enter, correct and clear official scores | | | yes | yes |
+| List teams and games, order the tiebreaks, and give out roles | | | | yes |
+
+Anyone who joins is a coach. A role holds for every tournament on the server.
+
+## Rules that must always hold
+1. A win is worth three points and a tie one, and no team stands below a team that has fewer points.
+2. Teams that are level on points are separated by the tiebreaks, in the director's order.
+3. When a tiebreak separates some teams, those still level start the tiebreaks again among themselves.
+4. Teams that no test separates share a place, and are marked for drawing lots.
+5. Every team is in the table once, and the sentence under it gives the real reason that it stands above the next.
+6. A trial score never changes the official standings, and never stands in for an official score.
+7. Nobody sees or changes another person's trial scores.
+8. Nobody overwrites a newer score from an old screen.
+9. Only an official or a director changes a score, and each change goes in the game's history under their name. That history is never rewritten.
+10. Only a director changes a tournament, its teams, its games or its tiebreaks.
+11. A game is between two different teams of its tournament, and its teams never change.
+12. An official score is never lost by removing a team or a game.
