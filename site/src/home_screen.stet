@@ -1,0 +1,35 @@
+// The first screen lists the tournaments, and lets a director start one.
+import ../../src/account
+import ../../src/tournaments
+import ./layout { Field, Shell }
+
+view HomeScreen() at "/" in Shell {
+  live viewer = await Server.account.viewer()
+  live summaries = await Server.tournaments.list()
+
+  <hgroup>
+    <h1>"Tournaments"</h1>
+    <p>"Standings that explain every tiebreak, in sentences that you can read aloud."</p>
+  </hgroup>
+  if @summaries.is_empty() { <p class="empty">"There are no tournaments yet."</p> }
+  <ul class="tournaments">
+    for summary in @summaries { <li class="card"><h2>{summary.title}</h2></li> }
+  </ul>
+  if @viewer.may_direct { <NewTournament/> }
+}
+
+view NewTournament() {
+  <section class="stack">
+    <h2>"Start a tournament"</h2>
+    <form
+      class="row inline-form"
+      on.submit={
+        _ = await Server.tournaments.create(form)
+        form.reset()
+      }
+    >
+      <Field label="Tournament name" name="title" required autocomplete="off"/>
+      <button class="primary">"Create tournament"</button>
+    </form>
+  </section>
+}
