@@ -24,3 +24,13 @@ h1:focus-visible, main:focus-visible { outline: none }
 .sign-in-again > .row { order: -1 }
 .sign-in-again::backdrop { background: var(--background) }
 fieldset[name=code] { display: contents }
+.inline-form { align-items: end }
+.inline-form > div { flex: 1 1 12rem; max-width: 28rem }
+
+.sections { display: flex; flex-wrap: wrap; gap: .25rem; border-bottom: 2px solid var(--border) }
+.sections a {
+  display: flex; align-items: center; gap: .4rem; padding: .6rem .9rem; margin-bottom: -2px;
+  border-bottom: 4px solid transparent; color: inherit; font-weight: 600; text-decoration: none;
+}
+.sections a:hover { background: var(--muted) }
+.sections a[aria-current] { border-color: var(--primary-text); color: var(--primary-text) }

@@ -1,8 +1,8 @@
 // Who may do what. Queries and mutations ask here, and don't test the user themselves. Anyone may
 // read what's official, with or without an account.
 import calls
-import server/backend { Tx }
-import ./records { Tournament }
+import server/backend { Tx, User }
+import ./records { Team, Tournament }
 import ./roles { Role }
 import ./state { State }
 
@@ -24,6 +24,15 @@ pub fn permit(tx: Tx, action: Action) {
   if not may(tx.role, action) { fail calls.forbidden(refusal(action)) }
 }
 
+// For the queries that only serve a director's screen.
+pub fn check_director(user: User) {
+  if not may(user.role, :direct) { fail calls.forbidden(refusal(:direct)) }
+}
+
 pub fn tournament(db: State, id: Str) -> Tournament {
   db.tournaments.get(id) else fail calls.not_found("That tournament doesn't exist any more.")
+}
+
+pub fn team(db: State, tournament_id: Str, id: Str) -> Team {
+  db.teams.get((tournament_id, id)) else fail calls.not_found("That team has been removed.")
 }

@@ -13,6 +13,7 @@ test "each route keeps users apart" with scenarios {
     :shared("/_calls/account/join"),
     :shared("/_calls/reset/*"),
     :shared("/_calls/tournaments/list"),
+    :shared("/_calls/tournaments/title"),
   ])
 }
 
@@ -34,6 +35,7 @@ test "only a director can tell what a member's email address is" with scenarios 
 // What a role may use comes after `except`, so that a route that's added later is refused too.
 const open_to_coaches = """
   /_calls/account/* /_calls/reset/* /_calls/session /_calls/sign_out /_calls/tournaments/list
+  /_calls/tournaments/title
   """
 
 // This is called for each of two users, on one server.
@@ -45,7 +47,10 @@ fn set_up_users(name: Str) -> Customer {
   Customer {
     people: [copy coach],
     staff: [copy director, copy official],
-    staff_only: ["/_calls/people/*", "/_calls/tournaments/create"],
+    staff_only: [
+      "/_calls/people/*", "/_calls/tournaments/create", "/_calls/tournaments/rename",
+      "/_calls/tournaments/setup", "/_calls/teams/*",
+    ],
     refused: [
       (signed_out, "/_calls/account/profile"),
       (coach, "/_calls/* except {open_to_coaches}"),

@@ -1,14 +1,28 @@
 // The server's tables, and the rules that every change to them has to follow.
+import unicode
 import server/members
 import server/saved_state
 import server/store
-import ./records { Tournament, UserName }
+import ./records { Team, Tournament, UserName }
 import ./roles { Role }
+
+// A tournament's id, and then the id of one of its teams or games.
+pub type Key = (Text, Text)
+
+pub data TeamIndexes { name: store.Index<(Text, Text)> }
+
+// Two teams with one name couldn't be told apart in a sentence.
+pub TeamIndexes is store.Indexes<Key, Team> {
+  fn add_keys(edit self, key: Key, team: Team) {
+    @name.add_unique((copy key.0, unicode.name_key(team.name)))
+  }
+}
 
 pub type State {
   // By user id. These are shown to others, and email addresses aren't.
   pub names: store.Table<Text, UserName> = store.Table(),
   pub tournaments: store.Table<Text, Tournament> = store.Table(),  // by id
+  pub teams: store.Table<Key, Team, store.InMemory, TeamIndexes> = store.Table(),
 }
 
 pub State is store.Tables
@@ -31,14 +45,29 @@ pub State is saved_state.Stored {
 
   // This runs after every change. If a rule is broken, nothing is saved.
   fn rules(before: State, after: State, edit tx: saved_state.Tx) {
-    State { names, tournaments } = after
+    State { names, tournaments, teams } = after
     is_director = tx.role >= Role.director.rank()
 
     only_own_name = names.all_changes(before.names, (member_id, _, _) => member_id == tx.user_id)
     tx.guard_rule("only a director can set someone else's name", only_own_name or is_director)
 
     same_setup = tournaments.all_changes(before.tournaments, (_, _, _) => false)
+      and teams.all_changes(before.teams, (_, _, _) => false)
     kept_setup = tx.keeps_rule("only a director sets up a tournament", same_setup or is_director)
     proved require kept_setup
+  }
+
+  // These are true of all the rows, and a release tests them on the rows that it starts with.
+  fn invariants(before: State, after: State, edit checks: saved_state.Checks) {
+    State { tournaments, teams, .. } = after
+
+    teams_belong = teams.all_changes(before.teams, (key, _, team) => {
+      team is none or tournaments.has(key.0)
+    })
+      and tournaments.all_changes(before.tournaments, (id, _, tournament) => {
+        tournament is not none or teams.count_under(id) == 0
+      })
+
+    checks.guard_rule("a team's tournament exists", teams_belong)
   }
 }

@@ -4,6 +4,7 @@
 fn example() -> State {
   var db = State {}
   db.tournaments.insert("cup", Tournament { title: "Cup" })
+  for name in ["a", "b", "c"] { db.teams.insert(("cup", name), Team { name }) }
   db
 }
 
@@ -28,4 +29,12 @@ test "only a director sets up a tournament" {
   expected: Text? = if role is :director { none } else { "only a director sets up a tournament" }
   renamed = Tournament { title: "Shield" }
   expect broken_rule(role, db => db.tournaments.put(each("cup", "new"), renamed)) == expected
+  expect broken_rule(role, db => db.teams.put(("cup", "d"), Team { name: "d" })) == expected
+  expect broken_rule(role, db => db.teams.remove(("cup", "c"))) == expected
+}
+
+test "a team's tournament exists" {
+  rule = "a team's tournament exists"
+  expect broken_rule(:director, db => db.teams.put(("gone", "d"), Team { name: "d" })) == rule
+  expect broken_rule(:director, db => db.tournaments.remove("cup")) == rule
 }

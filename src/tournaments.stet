@@ -1,8 +1,10 @@
 // The list of tournaments. Each has one table of standings.
-import server/backend { Tx }
+import calls { Edit }
+import server/backend { Tx, User }
 import ./access
 import ./records { Title, Tournament }
 import ./state { State }
+import ./teams { ListedTeam }
 
 pub data Summary { key id: Text, title: Title }
 
@@ -11,9 +13,27 @@ export query list(db: State) -> List<Summary> by anyone {
   db.tournaments.all().reversed().map(row => Summary { id: row.key(), title: row.value().title })
 }
 
+export query title(db: State, id: Text) -> Title by anyone { access.tournament(db, id).title }
+
+// What a director can change.
+pub data Setup { title: Title, teams: List<ListedTeam> }
+
+export query setup(user: User, db: State, id: Text) -> Setup {
+  access.check_director(user)
+  Setup { title: access.tournament(db, id).title, teams: teams.in_tournament(db, id) }
+}
+
 export mutation create(edit db: State, edit tx: Tx, title: Title) -> Text {
   access.permit(tx, :direct)
   id = tx.new_id()
   db.tournaments.insert(id, Tournament { title })
   id
+}
+
+export mutation rename(edit db: State, edit tx: Tx, id: Text, change: Edit<Title>) -> Title {
+  access.permit(tx, :direct)
+  var tournament = access.tournament(db, id)
+  tournament.title = change.over(tournament.title)
+  db.tournaments.put(id, tournament)
+  tournament.title
 }

@@ -1,4 +1,5 @@
 // The first screen lists the tournaments, and lets a director start one.
+import router
 import ../../src/account
 import ../../src/tournaments
 import ./layout { Field, Shell }
@@ -24,8 +25,9 @@ view NewTournament() {
     <form
       class="row inline-form"
       on.submit={
-        _ = await Server.tournaments.create(form)
+        id = await Server.tournaments.create(form)
         form.reset()
+        router.push("/tournaments/{id}/setup")
       }
     >
       <Field label="Tournament name" name="title" required autocomplete="off"/>

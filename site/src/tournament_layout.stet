@@ -1,0 +1,18 @@
+// The heading and the links that a tournament's screens share.
+import icons { Icon }
+import ../../src/account
+import ../../src/tournaments
+import ./layout { NavLink, Shell }
+
+pub view TournamentLayout(id: Text, children: view()) at "/tournaments/{id}" in Shell {
+  live title = await Server.tournaments.title(id)
+  live viewer = await Server.account.viewer()
+
+  <h1>{@title}</h1>
+  <nav class="sections" aria-label="Tournament">
+    if @viewer.may_direct {
+      <NavLink to="/tournaments/{id}/setup"><Icon name={icons.settings}/>"Set up"</NavLink>
+    }
+  </nav>
+  children()
+}

@@ -1,0 +1,62 @@
+// A director's list of a tournament's teams.
+import calls { Edit, Seen }
+import unicode
+import server/backend { Tx }
+import ./access
+import ./records { max_teams, Team, TeamName }
+import ./state { State }
+
+pub data ListedTeam { key id: Text, name: TeamName }
+
+// Gives the teams in the order of their names.
+pub fn in_tournament(db: State, tournament_id: Str) -> List<ListedTeam> {
+  listed = db.teams.all()
+    .under(tournament_id)
+    .map(row => { ListedTeam { id: row.key().1, name: row.value().name } })
+
+  listed.sorted_by(team => unicode.name_key(team.name))
+}
+
+export mutation add(edit db: State, edit tx: Tx, tournament_id: Text, name: TeamName) -> Text {
+  access.permit(tx, :direct)
+  _ = access.tournament(db, tournament_id)
+  if db.teams.count_under(tournament_id) >= max_teams {
+    fail calls.invalid("A table can have up to {max_teams} teams. Start another for the rest.")
+  }
+
+  id = tx.new_id()
+  db.teams.insert((tournament_id, id), Team { name: free_name(db, tournament_id, id, name) })
+  id
+}
+
+export mutation rename(
+  edit db: State,
+  edit tx: Tx,
+  tournament_id: Text,
+  id: Text,
+  change: Edit<TeamName>,
+) -> TeamName {
+  access.permit(tx, :direct)
+  typed = change.over(access.team(db, tournament_id, id).name)
+  name = free_name(db, tournament_id, id, typed)
+  db.teams.put((tournament_id, id), Team { name })
+  name
+}
+
+export mutation remove(edit db: State, edit tx: Tx, tournament_id: Text, seen: Seen<ListedTeam>) {
+  access.permit(tx, :direct)
+  id = seen.value.id
+  seen.check_unchanged(ListedTeam { id, name: access.team(db, tournament_id, id).name })
+  db.teams.remove((tournament_id, id))
+}
+
+// Returns the name without the spaces around it, unless another team has it.
+fn free_name(db: State, tournament_id: Str, team_id: Str, typed: Str) -> TeamName {
+  name = TeamName.of(unicode.trim(typed)) else fail calls.invalid("Enter the team's name.")
+  holder = db.teams.find(it => it.name, (tournament_id, unicode.name_key(name)))
+  if holder is some((key, team)) and key.1 != team_id {
+    fail calls.invalid("There's already a team called {team.name}.")
+  }
+
+  name
+}
