@@ -2,7 +2,7 @@
 // read what's official, with or without an account.
 import calls
 import server/backend { Tx, User }
-import ./records { Team, Tournament }
+import ./records { Game, Team, Tournament }
 import ./roles { Role }
 import ./state { State }
 
@@ -35,4 +35,8 @@ pub fn tournament(db: State, id: Str) -> Tournament {
 
 pub fn team(db: State, tournament_id: Str, id: Str) -> Team {
   db.teams.get((tournament_id, id)) else fail calls.not_found("That team has been removed.")
+}
+
+pub fn game(db: State, tournament_id: Str, id: Str) -> Game {
+  db.games.get((tournament_id, id)) else fail calls.not_found("That game has been removed.")
 }

@@ -2,6 +2,7 @@ import server/access_test { Customer }
 import server/scenarios { anonymous }
 import server/two_worlds
 import ./account { joined, signed_in }
+import ./cup { Cup }
 import ./main { play }
 import ./people { invited }
 
@@ -12,6 +13,8 @@ test "each route keeps users apart" with scenarios {
   access_test.run(play, set_up_users, [
     :shared("/_calls/account/join"),
     :shared("/_calls/reset/*"),
+    :shared("/_calls/games/list"),
+    :shared("/_calls/games/one"),
     :shared("/_calls/tournaments/list"),
     :shared("/_calls/tournaments/title"),
   ])
@@ -35,7 +38,7 @@ test "only a director can tell what a member's email address is" with scenarios 
 // What a role may use comes after `except`, so that a route that's added later is refused too.
 const open_to_coaches = """
   /_calls/account/* /_calls/reset/* /_calls/session /_calls/sign_out /_calls/tournaments/list
-  /_calls/tournaments/title
+  /_calls/tournaments/title /_calls/games/list /_calls/games/one
   """
 
 // This is called for each of two users, on one server.
@@ -44,12 +47,15 @@ fn set_up_users(name: Str) -> Customer {
   expect signed_out.post("/_calls/sign_out", "").status() == 204
   (official, _) = invited("official-{name}", :official)
   (leaver, leaver_id) = invited("left-{name}", :director)
+  cup = Cup(director, ["{name} Owls", "{name} Bats", "{name} Cats"])
+  _ = cup.add_game("{name} Owls", "{name} Bats")
   Customer {
     people: [copy coach],
     staff: [copy director, copy official],
     staff_only: [
       "/_calls/people/*", "/_calls/tournaments/create", "/_calls/tournaments/rename",
-      "/_calls/tournaments/setup", "/_calls/teams/*",
+      "/_calls/tournaments/setup", "/_calls/teams/*", "/_calls/games/add",
+      "/_calls/games/add_round_robin", "/_calls/games/move", "/_calls/games/remove",
     ],
     refused: [
       (signed_out, "/_calls/account/profile"),

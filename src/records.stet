@@ -1,4 +1,5 @@
 // The rows that the server saves. A form shows the message that follows each `where`.
+import time
 
 pub type UserName = Text
   where not it.is_blank() and it.char_count() <= 100, "Enter a name of up to 100 characters."
@@ -15,3 +16,14 @@ pub data Team { name: TeamName }
 
 // The standings are worked out afresh for each reader, so a table can't be of any size.
 pub const max_teams = 24
+pub const max_games = 600  // That's enough for the most teams to play each other twice.
+
+pub type Round = Int where 1 <= it <= 999, "Enter a round from 1 to 999."
+
+// When a game is played. The day and the time are those at the venue.
+pub data Slot { round: Round, day: time.Date? = none, time: time.TimeOfDay? = none }
+
+// `home` and `away` are teams' ids. They only say which team is named first.
+pub data Game { home: Text, away: Text, slot: Slot } where home != away
+
+pub fn Game.involves(self, team_id: Str) -> Bool { @home == team_id or @away == team_id }

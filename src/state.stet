@@ -3,7 +3,7 @@ import unicode
 import server/members
 import server/saved_state
 import server/store
-import ./records { Team, Tournament, UserName }
+import ./records { Game, Team, Tournament, UserName }
 import ./roles { Role }
 
 // A tournament's id, and then the id of one of its teams or games.
@@ -23,6 +23,7 @@ pub type State {
   pub names: store.Table<Text, UserName> = store.Table(),
   pub tournaments: store.Table<Text, Tournament> = store.Table(),  // by id
   pub teams: store.Table<Key, Team, store.InMemory, TeamIndexes> = store.Table(),
+  pub games: store.Table<Key, Game> = store.Table(),
 }
 
 pub State is store.Tables
@@ -45,7 +46,7 @@ pub State is saved_state.Stored {
 
   // This runs after every change. If a rule is broken, nothing is saved.
   fn rules(before: State, after: State, edit tx: saved_state.Tx) {
-    State { names, tournaments, teams } = after
+    State { names, tournaments, teams, games } = after
     is_director = tx.role >= Role.director.rank()
 
     only_own_name = names.all_changes(before.names, (member_id, _, _) => member_id == tx.user_id)
@@ -53,13 +54,23 @@ pub State is saved_state.Stored {
 
     same_setup = tournaments.all_changes(before.tournaments, (_, _, _) => false)
       and teams.all_changes(before.teams, (_, _, _) => false)
+      and games.all_changes(before.games, (_, _, _) => false)
     kept_setup = tx.keeps_rule("only a director sets up a tournament", same_setup or is_director)
     proved require kept_setup
+
+    // Otherwise a score from an old screen could land on teams that its official never saw.
+    same_teams = games.all_changes(before.games, (_, old_game, new_game) => {
+      (some(was), some(now)) = (old_game, new_game) else return true
+      was.home == now.home and was.away == now.away
+    })
+
+    kept_teams = tx.keeps_rule("a game's teams never change", same_teams)
+    proved require kept_teams
   }
 
   // These are true of all the rows, and a release tests them on the rows that it starts with.
   fn invariants(before: State, after: State, edit checks: saved_state.Checks) {
-    State { tournaments, teams, .. } = after
+    State { tournaments, teams, games, .. } = after
 
     teams_belong = teams.all_changes(before.teams, (key, _, team) => {
       team is none or tournaments.has(key.0)
@@ -69,5 +80,15 @@ pub State is saved_state.Stored {
       })
 
     checks.guard_rule("a team's tournament exists", teams_belong)
+
+    games_have_teams = games.all_changes(before.games, (key, _, new_game) => {
+      game = new_game else return true
+      teams.has((key.0, game.home)) and teams.has((key.0, game.away))
+    })
+      and teams.all_changes(before.teams, (key, _, team) => {
+        team is not none or not games.all().under(key.0).values().any(game => game.involves(key.1))
+      })
+
+    checks.guard_rule("a game's teams are in its tournament", games_have_teams)
   }
 }

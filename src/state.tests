@@ -1,10 +1,14 @@
 // These tests break each rule on purpose. The mutations never do, so nothing else would notice if a
 // rule were weakened or removed.
+import ./records
+
+fn game(home: Str, away: Str) -> Game { Game { home, away, slot: records.Slot { round: 1 } } }
 
 fn example() -> State {
   var db = State {}
   db.tournaments.insert("cup", Tournament { title: "Cup" })
   for name in ["a", "b", "c"] { db.teams.insert(("cup", name), Team { name }) }
+  db.games.insert(("cup", "ab"), game("a", "b"))
   db
 }
 
@@ -31,10 +35,25 @@ test "only a director sets up a tournament" {
   expect broken_rule(role, db => db.tournaments.put(each("cup", "new"), renamed)) == expected
   expect broken_rule(role, db => db.teams.put(("cup", "d"), Team { name: "d" })) == expected
   expect broken_rule(role, db => db.teams.remove(("cup", "c"))) == expected
+  expect broken_rule(role, db => db.games.put(("cup", "ac"), game("a", "c"))) == expected
+  expect broken_rule(role, db => db.games.remove(("cup", "ab"))) == expected
 }
 
 test "a team's tournament exists" {
   rule = "a team's tournament exists"
   expect broken_rule(:director, db => db.teams.put(("gone", "d"), Team { name: "d" })) == rule
   expect broken_rule(:director, db => db.tournaments.remove("cup")) == rule
+}
+
+test "a game's teams never change" {
+  changed = each(game("b", "a"), game("a", "c"), game("c", "b"))
+  expect broken_rule(:director, db => db.games.put(("cup", "ab"), changed))
+    == "a game's teams never change"
+}
+
+test "a game's teams are in its tournament" {
+  rule = "a game's teams are in its tournament"
+  stray = each(game("a", "z"), game("z", "a"))
+  expect broken_rule(:director, db => db.games.put(("cup", "new"), stray)) == rule
+  expect broken_rule(:director, db => db.teams.remove(("cup", each("a", "b")))) == rule
 }

@@ -8,13 +8,17 @@ import ./state { State }
 
 pub data ListedTeam { key id: Text, name: TeamName }
 
+pub fn listed(db: State, tournament_id: Str, id: Str) -> ListedTeam {
+  ListedTeam { id, name: access.team(db, tournament_id, id).name }
+}
+
 // Gives the teams in the order of their names.
 pub fn in_tournament(db: State, tournament_id: Str) -> List<ListedTeam> {
-  listed = db.teams.all()
+  teams = db.teams.all()
     .under(tournament_id)
     .map(row => { ListedTeam { id: row.key().1, name: row.value().name } })
 
-  listed.sorted_by(team => unicode.name_key(team.name))
+  teams.sorted_by(team => unicode.name_key(team.name))
 }
 
 export mutation add(edit db: State, edit tx: Tx, tournament_id: Text, name: TeamName) -> Text {
@@ -43,10 +47,15 @@ export mutation rename(
   name
 }
 
+// The team's games go with it.
 export mutation remove(edit db: State, edit tx: Tx, tournament_id: Text, seen: Seen<ListedTeam>) {
   access.permit(tx, :direct)
   id = seen.value.id
-  seen.check_unchanged(ListedTeam { id, name: access.team(db, tournament_id, id).name })
+  seen.check_unchanged(listed(db, tournament_id, id))
+  for key in db.games.all().under(tournament_id).keys() {
+    if db.games.get(key) is some(game) and game.involves(id) { db.games.remove(key) }
+  }
+
   db.teams.remove((tournament_id, id))
 }
 

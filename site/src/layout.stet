@@ -62,3 +62,7 @@ pub view NavLink(to: Href, children: view()) {
 // An input and its label. If what's typed is refused, Stet puts the reason after the label, inside
 // the div.
 pub view Field(label: Str, ...input) {<div><label>{label} <input .../></label></div>}
+
+pub fn confirm_removal(question: Str, detail: Str) -> Bool {
+  await dialog.confirm(question, detail: detail, accept: "Remove", is_destructive: true)
+}

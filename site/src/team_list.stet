@@ -1,9 +1,8 @@
 // A director's list of teams, with the forms that add, rename and remove them.
 import calls
 import editing { Draft }
-import widgets/dialog
 import ../../src/teams { ListedTeam }
-import ./layout { Field }
+import ./layout { confirm_removal, Field }
 
 pub view TeamList(tournament_id: Text, teams: List<ListedTeam>) {
   <section class="card stack">
@@ -41,7 +40,7 @@ view TeamRow(tournament_id: Text, team: ListedTeam) {
         class="ghost small"
         aria-label="Remove {team.name}"
         on.click={
-          if await dialog.confirm("Remove {team.name}?", accept: "Remove", is_destructive: true) {
+          if await confirm_removal("Remove {team.name}?", "Its games will be removed too.") {
             await Server.teams.remove(tournament_id, @decision.seen)
           }
         }

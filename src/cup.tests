@@ -1,0 +1,31 @@
+// A tournament for scenes, whose teams and games go by the teams' names.
+import calls
+import server/scenarios { TestClient, anonymous }
+import ./games { ListedGame }
+import ./records { Round, Slot, TeamName }
+import ./teams
+import ./tournaments
+
+pub data Cup { id: Text, director: TestClient, team_ids: Map<Text, Text> }
+
+pub fn Cup.new(director: TestClient, names: [Str]) -> Cup {
+  id = director.send(Server.tournaments.create("Spring Cup"))
+  var team_ids = Map<Text, Text>()
+  for name in names { team_ids[name] = director.send(Server.teams.add(id, name)) }
+  Cup { id, director, team_ids }
+}
+
+pub fn Cup.team(self, name: Str) -> Text { @team_ids.get(name) else panic("no team {name}") }
+
+pub fn Cup.add_game(self, home: Str, away: Str, round: Round = 1) -> Text {
+  @director.send(Server.games.add(@id, @team(home), @team(away), Slot { round }))
+}
+
+pub fn Cup.games(self) -> List<ListedGame> { anonymous().send(Server.games.list(@id)) }
+
+pub fn Cup.game(self, home: Str, away: Str) -> ListedGame {
+  @games().first_where(game => game.home.name == home and game.away.name == away)
+    else panic("no game between {home} and {away}")
+}
+
+pub fn Cup.address(self, screen: Str = "") -> Text { "/tournaments/{@id}{screen}" }

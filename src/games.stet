@@ -1,0 +1,129 @@
+// A tournament's games, which a director lists and anyone can read.
+import calls { Edit, Seen }
+import server/backend { Tx }
+import ./access
+import ./records { Game, max_games, Round, Slot }
+import ./round_robin
+import ./state { State }
+import ./teams { ListedTeam }
+
+pub data ListedGame { key id: Text, home: ListedTeam, away: ListedTeam, slot: Slot }
+
+fn listed(db: State, tournament_id: Str, id: Str, game: Game) -> ListedGame {
+  ListedGame {
+    id,
+    home: teams.listed(db, tournament_id, game.home),
+    away: teams.listed(db, tournament_id, game.away),
+    slot: game.slot,
+  }
+}
+
+// Gives the games in the order that they're played.
+pub fn in_tournament(db: State, tournament_id: Str) -> List<ListedGame> {
+  _ = access.tournament(db, tournament_id)
+  var games = List<ListedGame>()
+  for row in db.games.all().under(tournament_id) {
+    games.push(listed(db, tournament_id, row.key().1, row.value()))
+  }
+
+  games.sorted_by(game => playing_order(game.slot))
+}
+
+// Within a round, a game that has no day or time yet comes after those that do.
+fn playing_order(slot: Slot) -> (Int, Text, Int) {
+  day: Text = if slot.day is some(date) { "{date}" } else { "later" }
+  (slot.round, day, slot.time?.ms_since_midnight() else Int.max_value())
+}
+
+export query list(db: State, tournament_id: Text) -> List<ListedGame> by anyone {
+  in_tournament(db, tournament_id)
+}
+
+export query one(db: State, tournament_id: Text, id: Text) -> ListedGame by anyone {
+  listed(db, tournament_id, id, access.game(db, tournament_id, id))
+}
+
+export mutation add(
+  edit db: State,
+  edit tx: Tx,
+  tournament_id: Text,
+  home: Text,
+  away: Text,
+  slot: Slot,
+) -> Text {
+  insert(edit db, edit tx, tournament_id, home, away, slot)
+}
+
+pub fn insert(
+  edit db: State,
+  edit tx: Tx,
+  tournament_id: Str,
+  home: Str,
+  away: Str,
+  slot: Slot,
+) -> Text {
+  access.permit(tx, :direct)
+  _ = (access.team(db, tournament_id, home), access.team(db, tournament_id, away))
+  if home == away {
+    fail calls.invalid("A team can't play itself.", field: "away")
+  }
+
+  if db.games.count_under(tournament_id) >= max_games {
+    fail calls.invalid("A tournament can have up to {max_games} games.")
+  }
+
+  id = tx.new_id()
+  db.games.insert((tournament_id, id), Game { home, away, slot })
+  id
+}
+
+// Adds a game, in new rounds, for each pair of teams that has none. Returns how many it added.
+export mutation add_round_robin(edit db: State, edit tx: Tx, tournament_id: Text) -> Int {
+  access.permit(tx, :direct)
+  existing = in_tournament(db, tournament_id)
+  ids = teams.in_tournament(db, tournament_id).map(team => copy team.id)
+  if ids.size < 2 { fail calls.invalid("Add at least two teams first.") }
+
+  var last_round: Int = existing.last()?.slot.round else 0, added = 0
+  for pairs in round_robin.rounds(ids.size) {
+    missing = pairs.filter(((home, away)) => {
+      not existing.any(game => game.involves(ids[home]) and game.involves(ids[away]))
+    })
+
+    if missing.is_empty() { continue }
+    last_round += 1
+    round = Round.of(last_round) else fail calls.invalid("That would go past round 999.")
+    for (home, away) in missing {
+      _ = insert(edit db, edit tx, tournament_id, ids[home], ids[away], Slot { round })
+    }
+
+    added += missing.size
+  }
+
+  added
+}
+
+pub fn ListedGame.involves(self, team_id: Str) -> Bool {
+  @home.id == team_id or @away.id == team_id
+}
+
+export mutation move(
+  edit db: State,
+  edit tx: Tx,
+  tournament_id: Text,
+  id: Text,
+  change: Edit<Slot>,
+) -> Slot {
+  access.permit(tx, :direct)
+  var game = access.game(db, tournament_id, id)
+  game.slot = change.over(game.slot)
+  db.games.put((tournament_id, id), game)
+  game.slot
+}
+
+export mutation remove(edit db: State, edit tx: Tx, tournament_id: Text, seen: Seen<ListedGame>) {
+  access.permit(tx, :direct)
+  id = seen.value.id
+  seen.check_unchanged(listed(db, tournament_id, id, access.game(db, tournament_id, id)))
+  db.games.remove((tournament_id, id))
+}

@@ -1,0 +1,71 @@
+import time
+import server/scenarios
+import ./account { signed_in }
+import ./cup { Cup }
+import ./main { play }
+
+with scenarios
+
+fn fixtures(cup: Cup) -> List<Text> {
+  cup.games().map(game => "{game.slot.round} {game.home.name}-{game.away.name}")
+}
+
+test "a round robin adds just the pairs that have no game, in new rounds" {
+  play(() => {
+    cup = Cup(signed_in("director"), ["A", "B", "C"])
+    _ = cup.add_game("C", "A", round: 4)
+    expect cup.director.send(Server.games.add_round_robin(cup.id)) == 2
+    expect fixtures(cup) == ["4 C-A", "5 B-C", "6 A-B"]
+    expect cup.director.send(Server.games.add_round_robin(cup.id)) == 0
+  })
+}
+
+test "a game needs two different teams from its own tournament" {
+  play(() => {
+    director = signed_in("director")
+    (cup, other) = (Cup(director, ["A"]), Cup(director, ["B"]))
+    expect cup.add_game("A", "A") fails e and e.message == "A team can't play itself."
+    across = Server.games.add(cup.id, cup.team("A"), other.team("B"), Slot { round: 1 })
+    expect director.send(across) fails e and e.kind is :not_found
+    expect director.send(Server.games.add_round_robin(cup.id)) fails e
+      and e.message == "Add at least two teams first."
+  })
+}
+
+test "games are listed by round, day and time, and a day that has passed is allowed" {
+  play(() => {
+    cup = Cup(signed_in("director"), ["A", "B", "C", "D"])
+    _ = (cup.add_game("A", "B", round: 2), cup.add_game("A", "C"))
+    for (home, day, hour) in [
+      ("A", "2020-05-02", 9), ("B", "2020-05-01", 14), ("C", "2020-05-01", 9),
+    ] {
+      slot = Slot { round: 1, day: time.Date.parse(day), time: time.TimeOfDay.of(hour, 0, 0) }
+      _ = cup.director.send(Server.games.add(cup.id, cup.team(home), cup.team("D"), slot))
+    }
+
+    expect fixtures(cup) == ["1 C-D", "1 B-D", "1 A-D", "1 A-C", "2 A-B"]
+  })
+}
+
+test "a game isn't moved or removed from a screen that's behind" {
+  play(() => {
+    cup = Cup(signed_in("director"), ["A", "B"])
+    id = cup.add_game("A", "B")
+    seen = cup.game("A", "B")
+    moving = Server.games.move(cup.id, id, Edit.of(seen.slot, Slot { round: 2 }))
+    _ = cup.director.send(moving)
+    expect cup.director.send(moving) fails e and e.code == "changed_elsewhere"
+    expect cup.director.send(Server.games.remove(cup.id, Seen.of(seen))) fails e
+      and e.code == "changed_elsewhere"
+    expect fixtures(cup) == ["2 A-B"]
+  })
+}
+
+test "a team's games are removed with it, and no others" {
+  play(() => {
+    cup = Cup(signed_in("director"), ["A", "B", "C"])
+    _ = cup.director.send(Server.games.add_round_robin(cup.id))
+    cup.director.send(Server.teams.remove(cup.id, Seen.of(cup.game("A", "B").home)))
+    expect fixtures(cup) == ["1 B-C"]
+  })
+}
