@@ -34,3 +34,10 @@ fieldset[name=code] { display: contents }
 }
 .sections a:hover { background: var(--muted) }
 .sections a[aria-current] { border-color: var(--primary-text); color: var(--primary-text) }
+
+.fields { display: grid; grid-template-columns: repeat(auto-fit, minmax(9rem, 1fr)); gap: 1rem }
+.rounds, .tournaments {
+  display: grid; grid-template-columns: repeat(auto-fill, minmax(min(26rem, 100%), 1fr)); gap: 1.25rem;
+  padding: 0; list-style: none;
+}
+.card.stack { align-content: start }

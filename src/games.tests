@@ -1,3 +1,4 @@
+import test_tabs { css }
 import time
 import server/scenarios
 import ./account { signed_in }
@@ -67,5 +68,47 @@ test "a team's games are removed with it, and no others" {
     _ = cup.director.send(Server.games.add_round_robin(cup.id))
     cup.director.send(Server.teams.remove(cup.id, Seen.of(cup.game("A", "B").home)))
     expect fixtures(cup) == ["1 B-C"]
+  })
+}
+
+// ## Through the page
+
+test "a director adds a game, and then the rest of a round robin" with test_tabs {
+  play(() => {
+    cup = Cup(signed_in("director"), ["Owls", "Bats", "Cats"])
+    tab = cup.director.open_tab(cup.address("/games"))
+    expect tab.is_visible("The director hasn't listed any games yet.")
+    tab.type("First team", "Owls")
+    tab.type("Second team", "Owls")
+    tab.type("Day (optional)", "2027-03-06")
+    tab.click("Add game")
+    expect tab.is_visible("A team can't play itself.")
+
+    tab.type("Second team", "Bats")
+    tab.click("Add game")
+    tab.click("Add a round robin")
+    expect tab.is_visible("Added 2 games.")
+    expect tab.texts(css(".rounds h2")) == ["Round 1", "Round 2", "Round 3"]
+    expect tab.texts(css(".games a"))
+      == ["Owls against Bats", "Cats against Owls", "Bats against Cats"]
+    expect tab.is_visible("March 6, 2027")
+  })
+}
+
+test "a director moves a game and then removes it, and a visitor is offered neither"
+    with test_tabs {
+  play(() => {
+    cup = Cup(signed_in("director"), ["Owls", "Bats"])
+    address = cup.address("/games/{cup.add_game("Owls", "Bats")}")
+    (tab, visitor) = (cup.director.open_tab(address), test_tabs.open_tab(address, browser: "other"))
+    tab.type("Round", "3")
+    tab.type("Time (optional)", "14:30")
+    tab.click("Save schedule")
+    expect test_tabs.becomes_true(5s, () => visitor.has_text(css("hgroup"), "Round 3, 2:30"))
+    expect not visitor.is_visible("Save schedule") and not visitor.is_visible("Remove game")
+
+    tab.click("Remove game")
+    tab.click("Remove")
+    expect tab.address() == cup.address("/games") and cup.games().is_empty()
   })
 }

@@ -4,6 +4,8 @@ import calls { CallError }
 import site
 import ./layout { Shell }
 import ./account_screen
+import ./game_screen
+import ./games_screen
 import ./home_screen
 import ./people_screen
 import ./reset_screens

@@ -1,0 +1,40 @@
+// A tournament's games, round by round.
+import ../../src/account
+import ../../src/games { ListedGame }
+import ../../src/tournaments
+import ./game_text
+import ./schedule_forms { NewGames }
+import ./tournament_layout { TournamentLayout }
+
+view GamesScreen(id: Text) at "/tournaments/{id}/games" in TournamentLayout {
+  live title = await Server.tournaments.title(id)
+  live all_games = await Server.games.list(id)
+  live viewer = await Server.account.viewer()
+
+  <title>"Games: {@title}"</title>
+  if @all_games.is_empty() {
+    <p class="empty">"The director hasn't listed any games yet."</p>
+  }
+  <div class="rounds">
+    for round in Set.of(@all_games.map(game => game.slot.round)) key round {
+      <div class="card stack">
+        <h2>"Round {round}"</h2>
+        <GameList tournament_id={id} shown={@all_games.filter(game => game.slot.round == round)}/>
+      </div>
+    }
+  </div>
+  if @viewer.may_direct { <NewGames tournament_id={id}/> }
+}
+
+pub view GameList(tournament_id: Text, shown: List<ListedGame>) {
+  <ul class="list games">
+    for game in shown {
+      <li>
+        <div>
+          <a href="/tournaments/{tournament_id}/games/{game.id}">{game_text.matchup(game)}</a>
+          <small>{game_text.when(game.slot)}</small>
+        </div>
+      </li>
+    }
+  </ul>
+}

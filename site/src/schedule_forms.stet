@@ -1,0 +1,117 @@
+// A director's forms for adding, moving and removing games.
+import calls
+import editing { Draft }
+import router
+import widgets/toasts
+import ../../src/games { ListedGame }
+import ../../src/teams { ListedTeam }
+import ../../src/tournaments
+import ./game_text
+import ./layout { confirm_removal, Field }
+
+pub view NewGames(tournament_id: Text) {
+  live setup = Server.tournaments.setup(tournament_id)
+
+  <section class="stack">
+    <h2>"Add games"</h2>
+    if @setup is some(setup) {
+      if setup.teams.size < 2 {
+        <p><a href="/tournaments/{tournament_id}/setup">"Add at least two teams first."</a></p>
+      } else {
+        <div class="columns">
+          <RoundRobin tournament_id={tournament_id}/>
+          <NewGame tournament_id={tournament_id} teams={setup.teams}/>
+        </div>
+      }
+    }
+  </section>
+}
+
+view RoundRobin(tournament_id: Text) {
+  <div class="card stack">
+    <h3>"Everyone plays everyone"</h3>
+    <p>"This adds a game for each pair of teams that has none yet, and arranges them in rounds."</p>
+    <div>
+      <button
+        on.click={match await Server.games.add_round_robin(tournament_id) {
+          0 => toasts.show("Every pair of teams already has a game.")
+          added => toasts.show("Added {added.with_noun("game", "games")}.", kind: :success)
+        }}
+      >
+        "Add a round robin"
+      </button>
+    </div>
+  </div>
+}
+
+// The fields aren't cleared, since the next game is usually in the same round and on the same day.
+view NewGame(tournament_id: Text, teams: List<ListedTeam>) {
+  <form
+    class="card wide"
+    on.submit={
+      _ = await Server.games.add(tournament_id, form)
+      toasts.show("The game has been added.", kind: :success)
+    }
+  >
+    <h3>"One game"</h3>
+    <div class="fields">
+      <TeamSelect label="First team" name="home" teams={teams}/>
+      <TeamSelect label="Second team" name="away" teams={teams}/>
+    </div>
+    <div class="fields">
+      <Field label="Round" name="round" inputmode="numeric" value="1" required/>
+      <Field label="Day (optional)" name="day" type="date"/>
+      <Field label="Time (optional)" name="time" type="time"/>
+    </div>
+    <footer><button>"Add game"</button></footer>
+  </form>
+}
+
+view TeamSelect(label: Str, teams: List<ListedTeam>, ...select) {
+  <div>
+    <label>
+      {label}
+      <select required ...>
+        <option value="">"Choose a team"</option>
+        for team in teams { <option value={team.id}>{team.name}</option> }
+      </select>
+    </label>
+  </div>
+}
+
+pub view GameSchedule(tournament_id: Text, game: ListedGame) {
+  live decision = calls.deciding_on(game)
+  var draft = Draft.of(game.slot)
+
+  <form
+    class="card"
+    edits={edit @draft}
+    key={game.id}
+    on.submit={
+      await Server.games.move(tournament_id, game.id, form)
+      toasts.show("The schedule has been saved.", kind: :success)
+    }
+  >
+    <h3>"Schedule"</h3>
+    <div class="fields">
+      <Field label="Round" inputmode="numeric" value={edit @draft.round} required/>
+      <Field label="Day (optional)" type="date" value={edit @draft.day}/>
+      <Field label="Time (optional)" type="time" value={edit @draft.time}/>
+    </div>
+    <footer>
+      <button>"Save schedule"</button>
+      <button
+        type="button"
+        class="ghost"
+        on.click={
+          if await confirm_removal("Remove this game?", "It's {game_text.matchup(game)}.") {
+            await Server.games.remove(tournament_id, @decision.seen)
+            router.replace("/tournaments/{tournament_id}/games")
+          }
+        }
+      >
+        "Remove game"
+      </button>
+    </footer>
+  </form>
+}
