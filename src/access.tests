@@ -15,6 +15,7 @@ test "each route keeps users apart" with scenarios {
     :shared("/_calls/reset/*"),
     :shared("/_calls/games/list"),
     :shared("/_calls/games/one"),
+    :shared("/_calls/scores/history"),
     :shared("/_calls/tournaments/list"),
     :shared("/_calls/tournaments/title"),
   ])
@@ -38,7 +39,7 @@ test "only a director can tell what a member's email address is" with scenarios 
 // What a role may use comes after `except`, so that a route that's added later is refused too.
 const open_to_coaches = """
   /_calls/account/* /_calls/reset/* /_calls/session /_calls/sign_out /_calls/tournaments/list
-  /_calls/tournaments/title /_calls/games/list /_calls/games/one
+  /_calls/tournaments/title /_calls/games/list /_calls/games/one /_calls/scores/history
   """
 
 // This is called for each of two users, on one server.
@@ -49,18 +50,20 @@ fn set_up_users(name: Str) -> Customer {
   (leaver, leaver_id) = invited("left-{name}", :director)
   cup = Cup(director, ["{name} Owls", "{name} Bats", "{name} Cats"])
   _ = cup.add_game("{name} Owls", "{name} Bats")
+  cup.add_result("{name} Bats", 5, "{name} Cats", 3)
   Customer {
     people: [copy coach],
     staff: [copy director, copy official],
     staff_only: [
       "/_calls/people/*", "/_calls/tournaments/create", "/_calls/tournaments/rename",
-      "/_calls/tournaments/setup", "/_calls/teams/*", "/_calls/games/add",
-      "/_calls/games/add_round_robin", "/_calls/games/move", "/_calls/games/remove",
+      "/_calls/tournaments/setup", "/_calls/teams/*", "/_calls/scores/enter",
+      "/_calls/scores/clear", "/_calls/games/add", "/_calls/games/add_round_robin",
+      "/_calls/games/move", "/_calls/games/remove",
     ],
     refused: [
       (signed_out, "/_calls/account/profile"),
       (coach, "/_calls/* except {open_to_coaches}"),
-      (official, "/_calls/* except {open_to_coaches}"),
+      (official, "/_calls/* except {open_to_coaches} /_calls/scores/*"),
     ],
     leavers: [(leaver, director.new_call(Server.people.set_disabled(leaver_id, true)))],
   }

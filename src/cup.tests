@@ -1,8 +1,10 @@
 // A tournament for scenes, whose teams and games go by the teams' names.
-import calls
+import calls { ExportCall, Seen }
 import server/scenarios { TestClient, anonymous }
+import ../share/score { Goals, Score }
 import ./games { ListedGame }
 import ./records { Round, Slot, TeamName }
+import ./scores
 import ./teams
 import ./tournaments
 
@@ -26,6 +28,32 @@ pub fn Cup.games(self) -> List<ListedGame> { anonymous().send(Server.games.list(
 pub fn Cup.game(self, home: Str, away: Str) -> ListedGame {
   @games().first_where(game => game.home.name == home and game.away.name == away)
     else panic("no game between {home} and {away}")
+}
+
+// The call that an official would make from a screen that's up to date now.
+pub fn Cup.entering(
+  self,
+  home: Str,
+  home_goals: Goals,
+  away: Str,
+  away_goals: Goals,
+) -> ExportCall<()> {
+  game = @game(home, away)
+  Server.scores.enter(@id, game.id, Seen.of(game.revision), Score {
+    home: home_goals,
+    away: away_goals,
+  })
+}
+
+pub fn Cup.clearing(self, home: Str, away: Str) -> ExportCall<()> {
+  game = @game(home, away)
+  Server.scores.clear(@id, game.id, Seen.of(game.revision))
+}
+
+// Adds a game that has been played.
+pub fn Cup.add_result(self, home: Str, home_goals: Goals, away: Str, away_goals: Goals) {
+  _ = @add_game(home, away)
+  @director.send(@entering(home, home_goals, away, away_goals))
 }
 
 pub fn Cup.address(self, screen: Str = "") -> Text { "/tournaments/{@id}{screen}" }

@@ -1,13 +1,21 @@
 // A tournament's games, which a director lists and anyone can read.
 import calls { Edit, Seen }
 import server/backend { Tx }
+import ../share/score { Score }
 import ./access
 import ./records { Game, max_games, Round, Slot }
 import ./round_robin
 import ./state { State }
 import ./teams { ListedTeam }
 
-pub data ListedGame { key id: Text, home: ListedTeam, away: ListedTeam, slot: Slot }
+pub data ListedGame {
+  key id: Text,
+  home: ListedTeam,
+  away: ListedTeam,
+  slot: Slot,
+  score: Score?,
+  revision: Int,
+}
 
 fn listed(db: State, tournament_id: Str, id: Str, game: Game) -> ListedGame {
   ListedGame {
@@ -15,6 +23,8 @@ fn listed(db: State, tournament_id: Str, id: Str, game: Game) -> ListedGame {
     home: teams.listed(db, tournament_id, game.home),
     away: teams.listed(db, tournament_id, game.away),
     slot: game.slot,
+    score: db.score(tournament_id, id),
+    revision: db.revision(tournament_id, id),
   }
 }
 
@@ -125,5 +135,9 @@ export mutation remove(edit db: State, edit tx: Tx, tournament_id: Text, seen: S
   access.permit(tx, :direct)
   id = seen.value.id
   seen.check_unchanged(listed(db, tournament_id, id, access.game(db, tournament_id, id)))
-  db.games.remove((tournament_id, id))
+  if db.score(tournament_id, id) is not none {
+    fail calls.invalid("This game has a score. Clear that first, if you mean to remove the game.")
+  }
+
+  db.remove_game(tournament_id, id)
 }

@@ -1,5 +1,6 @@
 // The rows that the server saves. A form shows the message that follows each `where`.
 import time
+import ../share/score { Score }
 
 pub type UserName = Text
   where not it.is_blank() and it.char_count() <= 100, "Enter a name of up to 100 characters."
@@ -27,3 +28,6 @@ pub data Slot { round: Round, day: time.Date? = none, time: time.TimeOfDay? = no
 pub data Game { home: Text, away: Text, slot: Slot } where home != away
 
 pub fn Game.involves(self, team_id: Str) -> Bool { @home == team_id or @away == team_id }
+
+// One line of a game's history. It has no score if the official cleared the one before.
+pub data ScoreEntry { score: Score?, official_id: Text, at: Moment }

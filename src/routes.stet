@@ -6,6 +6,7 @@ import ./account_mail
 import ./games
 import ./people
 import ./reset
+import ./scores
 import ./state { database }
 import ./teams
 import ./tournaments
@@ -23,6 +24,7 @@ pub fn add(edit router: backend.Router) {
   games.add_routes(edit router)
   people.add_routes(edit router)
   reset.add_routes(edit router)
+  scores.add_routes(edit router)
   teams.add_routes(edit router)
   tournaments.add_routes(edit router)
   backend.add_sign_out(edit router, database)

@@ -3,7 +3,8 @@ import unicode
 import server/members
 import server/saved_state
 import server/store
-import ./records { Game, Team, Tournament, UserName }
+import ../share/score { Score }
+import ./records { Game, ScoreEntry, Team, Tournament, UserName }
 import ./roles { Role }
 
 // A tournament's id, and then the id of one of its teams or games.
@@ -24,9 +25,32 @@ pub type State {
   pub tournaments: store.Table<Text, Tournament> = store.Table(),  // by id
   pub teams: store.Table<Key, Team, store.InMemory, TeamIndexes> = store.Table(),
   pub games: store.Table<Key, Game> = store.Table(),
+
+  // By tournament, game and revision, which counts from 1.
+  pub scores: store.Table<(Text, Text, Int), ScoreEntry> = store.Table(),
 }
 
 pub State is store.Tables
+
+// How many times a game's score has been entered or cleared.
+pub fn State.revision(self, tournament_id: Str, game_id: Str) -> Int {
+  @scores.count_under((tournament_id, game_id))
+}
+
+pub fn State.latest_entry(self, tournament_id: Str, game_id: Str) -> ScoreEntry? {
+  @scores.get((tournament_id, game_id, @revision(tournament_id, game_id)))
+}
+
+// A game's official score, which is none until it has been played.
+pub fn State.score(self, tournament_id: Str, game_id: Str) -> Score? {
+  (try @latest_entry(tournament_id, game_id)).score
+}
+
+// Removes a game and the rows that belong to it.
+pub fn State.remove_game(edit self, tournament_id: Str, game_id: Str) {
+  @games.remove((tournament_id, game_id))
+  for key in @scores.all().under((tournament_id, game_id)).keys() { @scores.remove(key) }
+}
 
 pub const database = saved_state.Database<State>.new()
 
@@ -46,7 +70,7 @@ pub State is saved_state.Stored {
 
   // This runs after every change. If a rule is broken, nothing is saved.
   fn rules(before: State, after: State, edit tx: saved_state.Tx) {
-    State { names, tournaments, teams, games } = after
+    State { names, tournaments, teams, games, scores } = after
     is_director = tx.role >= Role.director.rank()
 
     only_own_name = names.all_changes(before.names, (member_id, _, _) => member_id == tx.user_id)
@@ -66,11 +90,33 @@ pub State is saved_state.Stored {
 
     kept_teams = tx.keeps_rule("a game's teams never change", same_teams)
     proved require kept_teams
+
+    is_official = tx.role >= Role.official.rank()
+    is_signed = scores.all_changes(before.scores, (_, _, new_entry) => {
+      entry = new_entry else return true
+      is_official and entry.official_id == tx.user_id
+    })
+
+    kept_signed = tx.keeps_rule("only an official enters a score, in their own name", is_signed)
+    proved require kept_signed
+
+    history_stays = scores.all_changes(before.scores, (key, old_entry, new_entry) => {
+      old_entry is none or (new_entry is none and not games.has((key.0, key.1)))
+    })
+
+    kept_history = tx.keeps_rule("a game's history is never rewritten", history_stays)
+    proved require kept_history
+
+    played_games_stay = games.all_changes(before.games, (key, _, game) => {
+      game is not none or before.score(key.0, key.1) is none
+    })
+
+    tx.guard_rule("a game that has a score isn't removed", played_games_stay)
   }
 
   // These are true of all the rows, and a release tests them on the rows that it starts with.
   fn invariants(before: State, after: State, edit checks: saved_state.Checks) {
-    State { tournaments, teams, games, .. } = after
+    State { tournaments, teams, games, scores, .. } = after
 
     teams_belong = teams.all_changes(before.teams, (key, _, team) => {
       team is none or tournaments.has(key.0)
@@ -90,5 +136,20 @@ pub State is saved_state.Stored {
       })
 
     checks.guard_rule("a game's teams are in its tournament", games_have_teams)
+
+    scores_have_games = scores.all_changes(before.scores, (key, _, entry) => {
+      entry is none or games.has((key.0, key.1))
+    })
+      and games.all_changes(before.games, (key, _, game) => {
+        game is not none or scores.count_under(key) == 0
+      })
+
+    checks.guard_rule("a score's game exists", scores_have_games)
+
+    has_no_gaps = scores.all_changes(before.scores, (key, _, entry) => {
+      entry is none or 1 <= key.2 <= after.revision(key.0, key.1)
+    })
+
+    checks.guard_rule("a game's revisions count up from 1", has_no_gaps)
   }
 }

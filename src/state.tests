@@ -1,14 +1,22 @@
 // These tests break each rule on purpose. The mutations never do, so nothing else would notice if a
 // rule were weakened or removed.
+import ../share/score { Goals }
 import ./records
 
 fn game(home: Str, away: Str) -> Game { Game { home, away, slot: records.Slot { round: 1 } } }
 
+fn entry(official_id: Str, home: Goals = 5) -> ScoreEntry {
+  ScoreEntry { score: Score { home, away: 3 }, official_id, at: Moment.epoch() }
+}
+
+// The game between a and b is unplayed, and the one between b and d has a score.
 fn example() -> State {
   var db = State {}
   db.tournaments.insert("cup", Tournament { title: "Cup" })
-  for name in ["a", "b", "c"] { db.teams.insert(("cup", name), Team { name }) }
+  for name in ["a", "b", "c", "d"] { db.teams.insert(("cup", name), Team { name }) }
   db.games.insert(("cup", "ab"), game("a", "b"))
+  db.games.insert(("cup", "bd"), game("b", "d"))
+  db.scores.insert(("cup", "bd", 1), entry("ann"))
   db
 }
 
@@ -33,7 +41,7 @@ test "only a director sets up a tournament" {
   expected: Text? = if role is :director { none } else { "only a director sets up a tournament" }
   renamed = Tournament { title: "Shield" }
   expect broken_rule(role, db => db.tournaments.put(each("cup", "new"), renamed)) == expected
-  expect broken_rule(role, db => db.teams.put(("cup", "d"), Team { name: "d" })) == expected
+  expect broken_rule(role, db => db.teams.put(("cup", "e"), Team { name: "e" })) == expected
   expect broken_rule(role, db => db.teams.remove(("cup", "c"))) == expected
   expect broken_rule(role, db => db.games.put(("cup", "ac"), game("a", "c"))) == expected
   expect broken_rule(role, db => db.games.remove(("cup", "ab"))) == expected
@@ -56,4 +64,30 @@ test "a game's teams are in its tournament" {
   stray = each(game("a", "z"), game("z", "a"))
   expect broken_rule(:director, db => db.games.put(("cup", "new"), stray)) == rule
   expect broken_rule(:director, db => db.teams.remove(("cup", each("a", "b")))) == rule
+}
+
+test "only an official enters a score, in their own name" {
+  rule = "only an official enters a score, in their own name"
+  expect broken_rule(:official, db => db.scores.put(("cup", "bd", 2), entry("ann"))) is none
+  expect broken_rule(:official, db => db.scores.put(("cup", "bd", 2), entry("bo"))) == rule
+  expect broken_rule(:coach, db => db.scores.put(("cup", "bd", 2), entry("ann"))) == rule
+}
+
+test "a game's history is never rewritten" {
+  rule = "a game's history is never rewritten"
+  expect broken_rule(:director, db => db.scores.put(("cup", "bd", 1), entry("ann", home: 6)))
+    == rule
+  expect broken_rule(:director, db => db.scores.remove(("cup", "bd", 1))) == rule
+}
+
+test "a game that has a score isn't removed" {
+  expect broken_rule(:director, db => db.remove_game("cup", "bd"))
+    == "a game that has a score isn't removed"
+}
+
+test "a score follows the one before it, in a game that exists" {
+  expect broken_rule(:official, db => db.scores.put(("cup", "gone", 1), entry("ann")))
+    == "a score's game exists"
+  expect broken_rule(:official, db => db.scores.put(("cup", "bd", each(0, 3)), entry("ann")))
+    == "a game's revisions count up from 1"
 }

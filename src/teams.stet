@@ -47,13 +47,18 @@ export mutation rename(
   name
 }
 
-// The team's games go with it.
+// The team's games go with it, so none of them may have a score.
 export mutation remove(edit db: State, edit tx: Tx, tournament_id: Text, seen: Seen<ListedTeam>) {
   access.permit(tx, :direct)
   id = seen.value.id
   seen.check_unchanged(listed(db, tournament_id, id))
   for key in db.games.all().under(tournament_id).keys() {
-    if db.games.get(key) is some(game) and game.involves(id) { db.games.remove(key) }
+    if db.games.get(key)?.involves(id) != true { continue }
+    if db.score(tournament_id, key.1) is not none {
+      fail calls.invalid("{seen.value.name} can't be removed while one of its games has a score.")
+    }
+
+    db.remove_game(tournament_id, key.1)
   }
 
   db.teams.remove((tournament_id, id))

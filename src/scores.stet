@@ -1,0 +1,81 @@
+// Official scores. A game's score is the last entry in its history, so saving one only ever adds a
+// row, directly after the one that the official saw.
+import calls { Seen }
+import server/backend { Tx }
+import ../share/score { Score }
+import ./access
+import ./account
+import ./records { ScoreEntry }
+import ./state { State }
+
+// `revision` is that of the game on the official's screen.
+export mutation enter(
+  edit db: State,
+  edit tx: Tx,
+  tournament_id: Text,
+  game_id: Text,
+  revision: Seen<Int>,
+  score: Score,
+) {
+  record(edit db, tx, tournament_id, game_id, revision.value, score)
+}
+
+// Makes a game unplayed again, as when a score was entered for the wrong one.
+export mutation clear(
+  edit db: State,
+  edit tx: Tx,
+  tournament_id: Text,
+  game_id: Text,
+  revision: Seen<Int>,
+) {
+  record(edit db, tx, tournament_id, game_id, revision.value, none)
+}
+
+// Revisions are compared, and not scores, since a score may have been changed and changed back.
+pub fn record(
+  edit db: State,
+  tx: Tx,
+  tournament_id: Str,
+  game_id: Str,
+  seen_revision: Int,
+  score: Score?,
+) {
+  access.permit(tx, :enter_scores)
+  _ = access.game(db, tournament_id, game_id)
+  revision = db.revision(tournament_id, game_id)
+  if seen_revision != revision { fail too_late(db, tournament_id, game_id) }
+  if score == db.score(tournament_id, game_id) { return }
+
+  entry = ScoreEntry { score, official_id: tx.user_id, at: tx.now }
+  db.scores.insert((tournament_id, game_id, revision + 1), entry)
+}
+
+fn too_late(db: State, tournament_id: Str, game_id: Str) -> calls.CallError {
+  game = access.game(db, tournament_id, game_id)
+  (home, away) =
+    (access.team(db, tournament_id, game.home), access.team(db, tournament_id, game.away))
+  news: Text = match db.latest_entry(tournament_id, game_id) {
+    some(entry) => {
+      name = account.name_of(db, entry.official_id)
+      match entry.score {
+        some(score) => "{name} has entered {score.spoken(home.name, away.name)}"
+        none => "{name} has cleared this score"
+      }
+    }
+    none => "This game has changed"
+  }
+
+  calls.invalid("Nothing was saved. {news} since your screen was last updated.")
+    .with_code("changed_elsewhere")
+}
+
+pub data HistoryLine { key revision: Int, score: Score?, official: Text, at: Moment }
+
+// Gives the newest first.
+export query history(db: State, tournament_id: Text, game_id: Text) -> List<HistoryLine> by anyone {
+  _ = access.game(db, tournament_id, game_id)
+  db.scores.all().under((tournament_id, game_id)).reversed().map(row => {
+    ScoreEntry { score, official_id, at } = row.value()
+    HistoryLine { revision: row.key().2, score, official: account.name_of(db, official_id), at }
+  })
+}

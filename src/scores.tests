@@ -1,0 +1,119 @@
+import tasks
+import server/scenarios { TestClient, anonymous, kill, start }
+import ./account { joined, signed_in }
+import ./cup { Cup }
+import ./games
+import ./main { play }
+import ./people { invited }
+import ./teams
+
+with scenarios
+
+fn one_game() -> Cup {
+  cup = Cup(signed_in("director"), ["Owls", "Bats"])
+  _ = cup.add_game("Owls", "Bats")
+  cup
+}
+
+fn official(name: Str) -> TestClient { invited(name, :official).0 }
+
+// Returns the game's history, newest first.
+fn entries(cup: Cup) -> List<Text> {
+  anonymous().send(Server.scores.history(cup.id, cup.game("Owls", "Bats").id)).map(line => {
+    "{line.official}: {line.score?.spoken("Owls", "Bats") else "cleared"}"
+  })
+}
+
+test "officials enter, correct and clear a score, and each change is kept" {
+  play(() => {
+    (cup, ola, pat) = (one_game(), official("ola"), official("pat"))
+    ola.send(cup.entering("Owls", 5, "Bats", 3))
+    pat.send(cup.entering("Owls", 5, "Bats", 4))
+    ola.send(cup.entering("Owls", 5, "Bats", 4))
+    expect cup.game("Owls", "Bats").score == Score { home: 5, away: 4 }
+    ola.send(cup.clearing("Owls", "Bats"))
+    expect cup.game("Owls", "Bats").score is none
+    expect entries(cup) == ["ola: cleared", "pat: Owls 5, Bats 4", "ola: Owls 5, Bats 3"]
+  })
+}
+
+test "an old screen can't overwrite or clear a newer score, and is told who entered it" {
+  play(() => {
+    (cup, ola, pat) = (one_game(), official("ola"), official("pat"))
+    late = each(cup.entering("Owls", 1, "Bats", 0), cup.clearing("Owls", "Bats"))
+    pat.send(cup.entering("Owls", 5, "Bats", 3))
+    expect ola.send(late) fails e
+      and e.message
+        == "Nothing was saved. pat has entered Owls 5, Bats 3 since your screen was last updated."
+    expect entries(cup) == ["pat: Owls 5, Bats 3"]
+  })
+}
+
+test "a screen is still old if the score has been changed and changed back" {
+  play(() => {
+    (cup, ola) = (one_game(), official("ola"))
+    late = cup.entering("Owls", 1, "Bats", 0)
+    cup.director.send(cup.entering("Owls", 5, "Bats", 3))
+    cup.director.send(cup.clearing("Owls", "Bats"))
+    expect ola.send(late) fails e and e.message.contains("The director has cleared this score")
+  })
+}
+
+test "of four officials who save at once, exactly one succeeds" {
+  play(() => {
+    simulate(only: [], () => {
+      (cup, names) = (one_game(), ["ola", "pat", "quin", "rae"])
+      officials = names.map(name => official(name))
+      saves = List.filled_by(4, i => cup.entering("Owls", i, "Bats", 9))
+      replies = tasks.map_index(4, i => officials[i].post_call(saves[i]))
+      expect replies.count(reply => reply.status() == 200) == 1
+      winner = replies.find_where(reply => reply.status() == 200) else panic("one succeeded")
+      expect entries(cup) == ["{names[winner]}: Owls {winner}, Bats 9"]
+    })
+  })
+}
+
+test "a save that's sent again after a restart doesn't undo a later correction" {
+  play(() => {
+    cup = one_game()
+    (ola, save) =
+      (official("ola").with_header("idempotency-key", "k1"), cup.entering("Owls", 5, "Bats", 3))
+    ola.send(save)
+    cup.director.send(cup.entering("Owls", 6, "Bats", 3))
+    kill()
+    start([])
+    ola.send(save)
+    expect entries(cup) == ["The director: Owls 6, Bats 3", "ola: Owls 5, Bats 3"]
+  })
+}
+
+test "a coach, a visitor and a former official can't change a score" {
+  play(() => {
+    (cup, (former, former_id)) = (one_game(), invited("ola", :official))
+    former.send(cup.entering("Owls", 5, "Bats", 3))
+    cup.director.send(Server.people.set_role(former_id, :coach))
+    change = each(cup.entering("Owls", 0, "Bats", 9), cup.clearing("Owls", "Bats"))
+    expect anonymous().send(change) fails e and e.kind is :signed_out
+    for member in [joined("cy"), former] {
+      expect member.send(change) fails e
+        and e.message == "Only an official or a director can change a score."
+    }
+  })
+}
+
+test "a score isn't lost by removing its game or one of its teams" {
+  play(() => {
+    cup = one_game()
+    cup.director.send(cup.entering("Owls", 0, "Bats", 0))
+    game = cup.game("Owls", "Bats")
+    expect cup.director.send(Server.games.remove(cup.id, Seen.of(game))) fails e
+      and e.message.starts_with("This game has a score.")
+    expect cup.director.send(Server.teams.remove(cup.id, Seen.of(game.away))) fails e
+      and e.message == "Bats can't be removed while one of its games has a score."
+
+    cup.director.send(cup.clearing("Owls", "Bats"))
+    late = cup.entering("Owls", 1, "Bats", 0)
+    cup.director.send(Server.games.remove(cup.id, Seen.of(cup.game("Owls", "Bats"))))
+    expect cup.director.send(late) fails e and e.message == "That game has been removed."
+  })
+}
