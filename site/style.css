@@ -41,3 +41,14 @@ fieldset[name=code] { display: contents }
   padding: 0; list-style: none;
 }
 .card.stack { align-content: start }
+
+.games div > a { color: inherit }
+.games .played div > a { font-weight: 650 }
+.scoreboard {
+  padding: 1.75rem 1rem; border-radius: var(--radius); text-align: center; overflow-wrap: anywhere;
+  background: var(--primary); color: var(--primary-foreground);
+  font-size: clamp(1.5rem, 4vw, 2.5rem); font-weight: 700; line-height: 1.2;
+}
+.scoreboard.unplayed { background: var(--secondary); color: inherit }
+.goals { align-items: end }
+.goals input { height: auto; font-size: 2rem; font-weight: 700; text-align: center }

@@ -89,7 +89,7 @@ test "a director adds a game, and then the rest of a round robin" with test_tabs
     tab.click("Add a round robin")
     expect tab.is_visible("Added 2 games.")
     expect tab.texts(css(".rounds h2")) == ["Round 1", "Round 2", "Round 3"]
-    expect tab.texts(css(".games a"))
+    expect tab.texts(css(".games div > a"))
       == ["Owls against Bats", "Cats against Owls", "Bats against Cats"]
     expect tab.is_visible("March 6, 2027")
   })

@@ -1,5 +1,6 @@
 import tasks
-import server/scenarios { TestClient, anonymous, kill, start }
+import test_tabs { BrowserTab, css }
+import server/scenarios { TestClient, anonymous, becomes_true, kill, start, wait }
 import ./account { joined, signed_in }
 import ./cup { Cup }
 import ./games
@@ -115,5 +116,92 @@ test "a score isn't lost by removing its game or one of its teams" {
     late = cup.entering("Owls", 1, "Bats", 0)
     cup.director.send(Server.games.remove(cup.id, Seen.of(cup.game("Owls", "Bats"))))
     expect cup.director.send(late) fails e and e.message == "That game has been removed."
+  })
+}
+
+// ## Through the page
+
+fn open_game(cup: Cup, member: TestClient) -> BrowserTab {
+  member.open_tab(cup.address("/games/{cup.game("Owls", "Bats").id}"))
+}
+
+fn type_score(tab: BrowserTab, owls: Str, bats: Str) {
+  tab.type("Goals for Owls", owls)
+  tab.type("Goals for Bats", bats)
+}
+
+test "an official enters a score, corrects it and clears it" with test_tabs {
+  play(() => {
+    cup = one_game()
+    tab = official("ola").open_tab(cup.address("/games"))
+    tab.click("Enter score for Owls against Bats")
+    type_score(tab, "5", "-3")
+    tab.click("Save score")
+    expect tab.is_visible("Enter a whole number of goals, from 0 to 99.")
+    for bats in ["3", "4"] {
+      type_score(tab, "5", bats)
+      tab.click("Save score")
+      expect tab.texts(css(".scoreboard")) == ["Owls 5, Bats {bats}"]
+    }
+
+    tab.click("Games")
+    tab.click("Owls 5, Bats 4")
+    tab.click("Clear score")
+    tab.click("Clear")
+    expect tab.texts(css(".scoreboard")) == ["Not played yet"]
+    expect tab.texts(css(".history span"))
+      == ["ola cleared the score.", "ola entered Owls 5, Bats 4.", "ola entered Owls 5, Bats 3."]
+  })
+}
+
+test "a score that arrives while an official is typing stops their save, once" with test_tabs {
+  play(() => {
+    cup = one_game()
+    tab = open_game(cup, official("ola"))
+    type_score(tab, "1", "0")
+    official("pat").send(cup.entering("Owls", 5, "Bats", 3))
+    expect becomes_true(5s, () => tab.is_visible("pat entered Owls 5, Bats 3."))
+    tab.click("Save score")
+    expect tab.has_text(css("form"), "changed since")
+    expect entries(cup) == ["pat: Owls 5, Bats 3"]
+
+    tab.click("Save score")
+    expect entries(cup) == ["ola: Owls 1, Bats 0", "pat: Owls 5, Bats 3"]
+  })
+}
+
+test "a save that's overtaken on a slow connection is refused" with test_tabs {
+  play(() => {
+    (cup, pat) = (one_game(), official("pat"))
+    tab = open_game(cup, official("ola"))
+    type_score(tab, "1", "0")
+    tab.set_network(:late_request(3s))
+    tab.click("Save score")
+    pat.send(cup.entering("Owls", 5, "Bats", 3))
+    wait(45s)
+    expect tab.has_text(css("form"), "pat has entered Owls 5, Bats 3")
+    expect entries(cup) == ["pat: Owls 5, Bats 3"] and tab.value("Goals for Owls") == "1"
+  })
+}
+
+test "a score is saved once, whatever the network does" with test_tabs {
+  play(() => {
+    cup = one_game()
+    tab = open_game(cup, official("ola"))
+    type_score(tab, "5", "3")
+    tab.set_network(each(:lost_request(1), :lost_reply(1), :repeat(5s)))
+    tab.click("Save score")
+    wait(45s)
+    expect entries(cup) == ["ola: Owls 5, Bats 3"] and tab.value("Goals for Owls") == ""
+  })
+}
+
+test "a coach sees a game, but no form" with test_tabs {
+  play(() => {
+    cup = one_game()
+    tab = joined("cy").open_tab(cup.address("/games"))
+    expect tab.is_visible("To play") and not tab.is_visible("Enter score")
+    tab.click("Owls against Bats")
+    expect tab.is_visible("Not played yet") and tab.count(css("main form")) == 0
   })
 }

@@ -1,8 +1,11 @@
-// One game.
+// One game: its score, who has changed that, and the forms that the viewer may use.
+import locale
 import ../../src/account
-import ../../src/games
+import ../../src/games { ListedGame }
+import ../../src/scores { HistoryLine }
 import ./game_text
 import ./schedule_forms { GameSchedule }
+import ./score_form { ScoreForm }
 import ./tournament_layout { TournamentLayout }
 
 view GameScreen(
@@ -10,16 +13,43 @@ view GameScreen(
   game_id: Text,
 ) at "/tournaments/{id}/games/{game_id}" in TournamentLayout {
   live game = await Server.games.one(id, game_id)
+  live history = await Server.scores.history(id, game_id)
   live viewer = await Server.account.viewer()
-  live when = game_text.when(@game.slot)
 
   <title>{game_text.matchup(@game)}</title>
   <hgroup>
     <h2>{game_text.matchup(@game)}</h2>
-    <p>
-      "Round {@game.slot.round}"
-      if not @when.is_empty() { ", {@when}" }
-    </p>
+    <p>{game_text.round_and_time(@game.slot)}</p>
   </hgroup>
+  <p class="scoreboard" class.unplayed={@game.score is none} role="status">
+    {game_text.result(@game) else "Not played yet"}
+  </p>
+  <div class="columns">
+    if @viewer.may_enter_scores { <ScoreForm tournament_id={id} game={@game}/> }
+    if not @history.is_empty() { <History game={@game} lines={@history}/> }
+  </div>
   if @viewer.may_direct { <GameSchedule tournament_id={id} game={@game}/> }
+}
+
+view History(game: ListedGame, lines: List<HistoryLine>) {
+  <div class="card stack">
+    <h3>"History of this score"</h3>
+    <ul class="list history">
+      for line in lines {
+        <li>
+          <div>
+            <span>
+              match line.score {
+                some(
+                  score
+                ) => "{line.official} entered {score.spoken(game.home.name, game.away.name)}."
+                none => "{line.official} cleared the score."
+              }
+            </span>
+            <small>{locale.date_time(line.at, :long)}</small>
+          </div>
+        </li>
+      }
+    </ul>
+  </div>
 }

@@ -5,6 +5,15 @@ import ../../src/records { Slot }
 
 pub fn matchup(game: ListedGame) -> Text { "{game.home.name} against {game.away.name}" }
 
+pub fn result(game: ListedGame) -> Text? {
+  game.score.map(score => score.spoken(game.home.name, game.away.name))
+}
+
+pub fn round_and_time(slot: Slot) -> Text {
+  time = when(slot)
+  if time.is_empty() { "Round {slot.round}" } else { "Round {slot.round}, {time}" }
+}
+
 // This is empty if neither the day nor the time has been set.
 pub fn when(slot: Slot) -> Text {
   match (slot.day, slot.time) {

@@ -19,21 +19,36 @@ view GamesScreen(id: Text) at "/tournaments/{id}/games" in TournamentLayout {
     for round in Set.of(@all_games.map(game => game.slot.round)) key round {
       <div class="card stack">
         <h2>"Round {round}"</h2>
-        <GameList tournament_id={id} shown={@all_games.filter(game => game.slot.round == round)}/>
+        <GameList
+          tournament_id={id}
+          shown={@all_games.filter(game => game.slot.round == round)}
+          may_enter_scores={@viewer.may_enter_scores}
+        />
       </div>
     }
   </div>
   if @viewer.may_direct { <NewGames tournament_id={id}/> }
 }
 
-pub view GameList(tournament_id: Text, shown: List<ListedGame>) {
+pub view GameList(tournament_id: Text, shown: List<ListedGame>, may_enter_scores: Bool) {
   <ul class="list games">
     for game in shown {
-      <li>
+      address: Href = "/tournaments/{tournament_id}/games/{game.id}"
+      matchup = game_text.matchup(game)
+      <li class.played={game.score is not none}>
         <div>
-          <a href="/tournaments/{tournament_id}/games/{game.id}">{game_text.matchup(game)}</a>
+          <a href={address}>{game_text.result(game) else matchup}</a>
           <small>{game_text.when(game.slot)}</small>
         </div>
+        if game.score is not none {
+          <span class="badge success">"Final"</span>
+        } else if may_enter_scores {
+          <a class="button small" href={address} aria-label="Enter score for {matchup}">
+            "Enter score"
+          </a>
+        } else {
+          <span class="badge">"To play"</span>
+        }
       </li>
     }
   </ul>

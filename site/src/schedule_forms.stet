@@ -103,6 +103,7 @@ pub view GameSchedule(tournament_id: Text, game: ListedGame) {
       <button
         type="button"
         class="ghost"
+        hidden={game.score is not none}
         on.click={
           if await confirm_removal("Remove this game?", "It's {game_text.matchup(game)}.") {
             await Server.games.remove(tournament_id, @decision.seen)
