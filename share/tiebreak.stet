@@ -1,0 +1,7 @@
+// The tests that separate teams that are level on points.
+
+pub type Tiebreak = goal_difference | goals_scored | head_to_head
+
+// A director chooses the order, but can't leave a tiebreak out.
+pub type TiebreakOrder = List<Tiebreak>
+  where it.size == 3 and it.has(:goal_difference) and it.has(:goals_scored) and it.has(:head_to_head), "List each tiebreak once."
