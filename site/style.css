@@ -52,3 +52,31 @@ fieldset[name=code] { display: contents }
 .scoreboard.unplayed { background: var(--secondary); color: inherit }
 .goals { align-items: end }
 .goals input { height: auto; font-size: 2rem; font-weight: 700; text-align: center }
+
+.with-aside { display: grid; gap: 1.5rem; align-items: start; grid-template-columns: minmax(0, 1fr) }
+@media (min-width: 62em) { .with-aside { grid-template-columns: minmax(0, 7fr) minmax(0, 4fr) } }
+.card h2 { font-size: 1.2rem }
+.steps { display: grid; gap: .5rem; margin: 0; padding-inline-start: 1.6em; list-style: decimal }
+.steps li::marker { color: var(--primary-text); font-weight: 700 }
+
+/* Each team is a rung, and the reason hangs on the line that joins it to the next. */
+.ladder { margin: 0; padding: 0; list-style: none }
+.rung {
+  display: flex; align-items: center; gap: 1rem; padding: .7rem 1.1rem .7rem .7rem;
+  border: 1px solid var(--border); border-radius: var(--radius); background: var(--card);
+}
+.place {
+  display: grid; place-content: center; flex: none; width: 3.5rem; height: 3.5rem; border-radius: 50%;
+  background: var(--primary); color: var(--primary-foreground);
+  font-size: 1.15rem; font-weight: 700; line-height: 1; text-align: center;
+}
+.lots .place { border: 2px dashed; background: var(--warning-soft); color: var(--warning); font-size: .95rem }
+.team { display: flex; flex: 1; flex-wrap: wrap; align-items: center; gap: .1rem .75rem; min-width: 0 }
+.team h3 { flex-basis: 100%; font-size: 1.35rem; overflow-wrap: anywhere }
+.record { color: var(--muted-foreground) }
+.points { flex: none }
+.points strong { font-size: 1.9rem; font-variant-numeric: tabular-nums }
+.reason {
+  margin: 0; margin-inline-start: 2.35rem; padding: .7rem 0; padding-inline-start: 2.7rem;
+  border-inline-start: 3px solid var(--primary-text);
+}

@@ -16,6 +16,7 @@ test "each route keeps users apart" with scenarios {
     :shared("/_calls/games/list"),
     :shared("/_calls/games/one"),
     :shared("/_calls/scores/history"),
+    :shared("/_calls/standings/official"),
     :shared("/_calls/tournaments/list"),
     :shared("/_calls/tournaments/title"),
   ])
@@ -40,6 +41,7 @@ test "only a director can tell what a member's email address is" with scenarios 
 const open_to_coaches = """
   /_calls/account/* /_calls/reset/* /_calls/session /_calls/sign_out /_calls/tournaments/list
   /_calls/tournaments/title /_calls/games/list /_calls/games/one /_calls/scores/history
+  /_calls/standings/official
   """
 
 // This is called for each of two users, on one server.

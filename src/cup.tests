@@ -50,6 +50,20 @@ pub fn Cup.clearing(self, home: Str, away: Str) -> ExportCall<()> {
   Server.scores.clear(@id, game.id, Seen.of(game.revision))
 }
 
+// Four teams have played every game. Owls, Bats and Cats beat each other in a circle. Owls have the
+// best goal difference. Bats and Cats are level on that, and Cats have scored more, but Bats beat
+// Cats.
+pub fn circle_cup(director: TestClient) -> Cup {
+  cup = Cup(director, ["Owls", "Bats", "Cats", "Dogs"])
+  cup.add_result("Owls", 5, "Bats", 1)
+  cup.add_result("Bats", 3, "Cats", 1)
+  cup.add_result("Cats", 5, "Owls", 4)
+  cup.add_result("Owls", 1, "Dogs", 0)
+  cup.add_result("Dogs", 0, "Bats", 2)
+  cup.add_result("Cats", 7, "Dogs", 6)
+  cup
+}
+
 // Adds a game that has been played.
 pub fn Cup.add_result(self, home: Str, home_goals: Goals, away: Str, away_goals: Goals) {
   _ = @add_game(home, away)

@@ -16,8 +16,14 @@ pub fn Result.points(self) -> Int {
 }
 
 fn Played.result_for(self, team_id: Str) -> Result? {
-  if team_id == @home { return Result { opponent: @away, scored: @score.home, conceded: @score.away } }
-  if team_id == @away { return Result { opponent: @home, scored: @score.away, conceded: @score.home } }
+  if team_id == @home {
+    return Result { opponent: @away, scored: @score.home, conceded: @score.away }
+  }
+
+  if team_id == @away {
+    return Result { opponent: @home, scored: @score.away, conceded: @score.home }
+  }
+
   none
 }
 

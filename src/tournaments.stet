@@ -2,15 +2,22 @@
 import calls { Edit }
 import server/backend { Tx, User }
 import ./access
+import ./league
 import ./records { Title, Tournament }
 import ./state { State }
 import ./teams { ListedTeam }
 
-pub data Summary { key id: Text, title: Title }
+pub data Summary { key id: Text, title: Title, team_count: Int, progress: Text }
 
 // Gives the newest first.
 export query list(db: State) -> List<Summary> by anyone {
-  db.tournaments.all().reversed().map(row => Summary { id: row.key(), title: row.value().title })
+  db.tournaments.all().reversed().keys().map(id => summary(db, id))
+}
+
+fn summary(db: State, id: Str) -> Summary {
+  official = league.official(db, id)
+  title = access.tournament(db, id).title
+  Summary { id, title, team_count: official.teams.size, progress: official.progress() }
 }
 
 export query title(db: State, id: Text) -> Title by anyone { access.tournament(db, id).title }

@@ -14,7 +14,12 @@ view HomeScreen() at "/" in Shell {
   </hgroup>
   if @summaries.is_empty() { <p class="empty">"There are no tournaments yet."</p> }
   <ul class="tournaments">
-    for summary in @summaries { <li class="card"><h2>{summary.title}</h2></li> }
+    for summary in @summaries {
+      <li class="card stack">
+        <h2><a href="/tournaments/{summary.id}">{summary.title}</a></h2>
+        <p>"{summary.team_count.with_noun("team", "teams")}. {summary.progress}"</p>
+      </li>
+    }
   </ul>
   if @viewer.may_direct { <NewTournament/> }
 }

@@ -1,0 +1,44 @@
+// The official standings, which anyone may read.
+import ../../src/standings
+import ../../src/tournaments
+import ./standings_views { Figures, Ladder, TiebreakList, Working }
+import ./tournament_layout { TournamentLayout }
+
+view StandingsScreen(id: Text) at "/tournaments/{id}" in TournamentLayout {
+  live title = await Server.tournaments.title(id)
+  live official = await Server.standings.official(id)
+  live rows = @official.standings.rows
+
+  <title>"Standings: {@title}"</title>
+  <header>
+    <hgroup>
+      <h2>
+        if @official.is_finished { "Final standings" } else { "Official standings" }
+      </h2>
+      // A screen reader announces this whenever an official enters a score.
+      <p class="progress" role="status">
+        {@official.progress}
+        if @official.latest_result is some(result) { " Latest result: {result}." }
+      </p>
+    </hgroup>
+  </header>
+  if @rows.is_empty() {
+    <p class="empty">"The director hasn't listed any teams yet."</p>
+  } else {
+    <div class="with-aside">
+      <div class="stack">
+        <Ladder rows={@rows}/>
+        if not @official.is_finished and @rows.any(row => row.draws_lots) {
+          <p class="muted">
+            "Lots are only drawn for teams that are still level after the last game."
+          </p>
+        }
+      </div>
+      <div class="stack">
+        <Working ties={@official.standings.ties}/>
+        <TiebreakList order={@official.standings.tiebreaks}/>
+      </div>
+    </div>
+    <Figures rows={@rows}/>
+  }
+}
