@@ -16,3 +16,9 @@ pub table Tiebreak.title(self) -> Str {
   :goals_scored    => "Goals scored"
   :head_to_head    => "Results among the tied teams"
 }
+
+pub table Tiebreak.meaning(self) -> Str {
+  :goal_difference => "Goals scored less goals against, in all of a team's games."
+  :goals_scored    => "Goals in all of a team's games."
+  :head_to_head    => "Points from the games between just the teams that are still level."
+}

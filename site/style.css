@@ -80,3 +80,4 @@ fieldset[name=code] { display: contents }
   margin: 0; margin-inline-start: 2.35rem; padding: .7rem 0; padding-inline-start: 2.7rem;
   border-inline-start: 3px solid var(--primary-text);
 }
+.tiebreak-order small { display: block; color: var(--muted-foreground) }

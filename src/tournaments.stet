@@ -1,6 +1,7 @@
 // The list of tournaments. Each has one table of standings.
 import calls { Edit }
 import server/backend { Tx, User }
+import ../share/tiebreak { TiebreakOrder }
 import ./access
 import ./league
 import ./records { Title, Tournament }
@@ -23,11 +24,12 @@ fn summary(db: State, id: Str) -> Summary {
 export query title(db: State, id: Text) -> Title by anyone { access.tournament(db, id).title }
 
 // What a director can change.
-pub data Setup { title: Title, teams: List<ListedTeam> }
+pub data Setup { title: Title, tiebreaks: TiebreakOrder, teams: List<ListedTeam> }
 
 export query setup(user: User, db: State, id: Text) -> Setup {
   access.check_director(user)
-  Setup { title: access.tournament(db, id).title, teams: teams.in_tournament(db, id) }
+  Tournament { title, tiebreaks } = access.tournament(db, id)
+  Setup { title, tiebreaks, teams: teams.in_tournament(db, id) }
 }
 
 export mutation create(edit db: State, edit tx: Tx, title: Title) -> Text {
@@ -43,4 +45,17 @@ export mutation rename(edit db: State, edit tx: Tx, id: Text, change: Edit<Title
   tournament.title = change.over(tournament.title)
   db.tournaments.put(id, tournament)
   tournament.title
+}
+
+export mutation order_tiebreaks(
+  edit db: State,
+  edit tx: Tx,
+  id: Text,
+  change: Edit<TiebreakOrder>,
+) -> TiebreakOrder {
+  access.permit(tx, :direct)
+  var tournament = access.tournament(db, id)
+  tournament.tiebreaks = change.over(tournament.tiebreaks)
+  db.tournaments.put(id, tournament)
+  tournament.tiebreaks
 }

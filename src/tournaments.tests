@@ -1,8 +1,10 @@
-import test_tabs { css, open_tab }
+import test_tabs { BrowserTab, css, open_tab }
 import server/scenarios { anonymous }
 import ./account { joined, signed_in }
+import ./cup { circle_cup }
 import ./main { play }
 import ./people { invited }
+import ./standings { ladder }
 
 test "a director starts tournaments, and a visitor sees them, newest first"
     with scenarios, test_tabs {
@@ -29,4 +31,57 @@ test "only a director starts a tournament" with scenarios {
       expect member.send(creating) fails e and e.message == "Only a director can do that."
     }
   })
+}
+
+// Moves a row of a sortable list up, by the keys.
+pub fn move_up(tab: BrowserTab, name: Str, steps: Int) {
+  tab.press_in("Move {name}", "enter")
+  for _ in 0..steps { tab.press("up") }
+  tab.press("enter")
+}
+
+test "a director reorders the tiebreaks, and the table follows once that's saved"
+    with scenarios, test_tabs {
+  play(() => {
+    cup = circle_cup(signed_in("director"))
+    tab = cup.director.open_tab(cup.address("/setup"))
+    move_up(tab, "Results among the tied teams", 2)
+    expect tab.is_visible("This order hasn't been saved yet.")
+    expect anonymous().send(Server.standings.official(cup.id)).standings.rows[1].name == "Cats"
+
+    tab.click("Save order")
+    tab.click("Standings")
+    expect ladder(tab) == ["1st Owls", "2nd Bats", "3rd Cats", "4th Dogs"]
+    expect tab.texts(css(".tiebreaks strong"))
+      == ["Results among the tied teams.", "Goal difference.", "Goals scored."]
+  })
+}
+
+test "a director's order doesn't replace another's unseen" with scenarios, test_tabs {
+  play(() => {
+    cup = circle_cup(signed_in("director"))
+    (first, second) = (cup.director, invited("dee", :director).0)
+    (tab, other) = (first.open_tab(cup.address("/setup")), second.open_tab(cup.address("/setup")))
+    move_up(tab, "Goals scored", 1)
+    move_up(other, "Results among the tied teams", 2)
+    other.click("Save order")
+    tab.click("Save order")
+    expect tab.has_text(css("form"), "while you were editing")
+    expect first.send(Server.tournaments.setup(cup.id)).tiebreaks[0] is :head_to_head
+  })
+}
+
+test "a director renames a tournament" with scenarios, test_tabs {
+  play(() => {
+    cup = circle_cup(signed_in("director"))
+    tab = cup.director.open_tab(cup.address("/setup"))
+    tab.type("Tournament name", "Winter Cup")
+    tab.click("Rename tournament")
+    expect tab.texts(css("h1")) == ["Winter Cup"]
+  })
+}
+
+test "an order has each tiebreak once" {
+  expect TiebreakOrder.of([:goals_scored, :goal_difference]) is none
+  expect TiebreakOrder.of([:goals_scored, :goals_scored, :head_to_head]) is none
 }

@@ -5,6 +5,7 @@ import ../../src/records { Title }
 import ../../src/tournaments
 import ./layout { Field }
 import ./team_list { TeamList }
+import ./tiebreak_form { TiebreakForm }
 import ./tournament_layout { TournamentLayout }
 
 view SetupScreen(id: Text) at "/tournaments/{id}/setup" in TournamentLayout {
@@ -13,7 +14,10 @@ view SetupScreen(id: Text) at "/tournaments/{id}/setup" in TournamentLayout {
   <title>"Set up: {@setup.title}"</title>
   <div class="columns">
     <TeamList tournament_id={id} teams={@setup.teams}/>
-    <div class="stack panels"><TitleForm id={id} title={@setup.title}/></div>
+    <div class="stack">
+      <TiebreakForm id={id} saved={@setup.tiebreaks}/>
+      <TitleForm id={id} title={@setup.title}/>
+    </div>
   </div>
 }
 

@@ -38,7 +38,9 @@ pub view TiebreakList(order: List<Tiebreak>) {
     <h2>"How teams are ranked"</h2>
     <p>"A win is worth 3 points, and a tie 1. Teams that are level on points are separated by:"</p>
     <ol class="steps tiebreaks">
-      for tiebreak in order key tiebreak { <li>{tiebreak.title()}</li> }
+      for tiebreak in order key tiebreak {
+        <li><strong>"{tiebreak.title()}. "</strong>{tiebreak.meaning()}</li>
+      }
     </ol>
     <p>
       "When one of those separates some teams, the rest start again from the first. Teams that survive all three draw lots."
