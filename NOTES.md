@@ -29,3 +29,13 @@ Anyone who joins is a coach. A role holds for every tournament on the server.
 10. Only a director changes a tournament, its teams, its games or its tiebreaks.
 11. A game is between two different teams of its tournament, and its teams never change.
 12. An official score is never lost by removing a team or a game.
+
+## Other rules
+- A tournament has up to 24 teams and 600 games. A team scores from 0 to 99 goals in a game, and the ten-goal mercy rule isn't enforced.
+- Two teams in a tournament can't share a name, whatever its capitals.
+- Teams that share a place are listed by name.
+- A director can reorder the tiebreaks at any time, but can't leave one out. A new tournament starts with goal difference, then goals scored, then results among the tied teams.
+- A game's day and time are the venue's, and only for information. A score can be entered before or after them.
+- A round robin adds a game for each pair of teams that has none, in rounds after the last.
+- To remove a game or a team, its scores have to be cleared first. A game's history goes with it. Deleting a whole tournament deletes everything in it.
+- A score's history shows everyone the name of the official who entered it.

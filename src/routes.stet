@@ -6,6 +6,7 @@ import ./account_mail
 import ./games
 import ./people
 import ./reset
+import ./sample
 import ./scores
 import ./standings
 import ./state { database }
@@ -25,6 +26,7 @@ pub fn add(edit router: backend.Router) {
   games.add_routes(edit router)
   people.add_routes(edit router)
   reset.add_routes(edit router)
+  sample.add_routes(edit router)
   scores.add_routes(edit router)
   standings.add_routes(edit router)
   teams.add_routes(edit router)

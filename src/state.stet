@@ -107,8 +107,9 @@ pub State is saved_state.Stored {
     kept_history = tx.keeps_rule("a game's history is never rewritten", history_stays)
     proved require kept_history
 
+    // A director can still delete a whole tournament.
     played_games_stay = games.all_changes(before.games, (key, _, game) => {
-      game is not none or before.score(key.0, key.1) is none
+      game is not none or before.score(key.0, key.1) is none or not tournaments.has(key.0)
     })
 
     tx.guard_rule("a game that has a score isn't removed", played_games_stay)

@@ -1,5 +1,5 @@
 // The list of tournaments. Each has one table of standings.
-import calls { Edit }
+import calls { Edit, Seen }
 import server/backend { Tx, User }
 import ../share/tiebreak { TiebreakOrder }
 import ./access
@@ -24,12 +24,12 @@ fn summary(db: State, id: Str) -> Summary {
 export query title(db: State, id: Text) -> Title by anyone { access.tournament(db, id).title }
 
 // What a director can change.
-pub data Setup { title: Title, tiebreaks: TiebreakOrder, teams: List<ListedTeam> }
+pub data Setup { summary: Summary, tiebreaks: TiebreakOrder, teams: List<ListedTeam> }
 
 export query setup(user: User, db: State, id: Text) -> Setup {
   access.check_director(user)
-  Tournament { title, tiebreaks } = access.tournament(db, id)
-  Setup { title, tiebreaks, teams: teams.in_tournament(db, id) }
+  tiebreaks = access.tournament(db, id).tiebreaks
+  Setup { summary: summary(db, id), tiebreaks, teams: teams.in_tournament(db, id) }
 }
 
 export mutation create(edit db: State, edit tx: Tx, title: Title) -> Text {
@@ -58,4 +58,14 @@ export mutation order_tiebreaks(
   tournament.tiebreaks = change.over(tournament.tiebreaks)
   db.tournaments.put(id, tournament)
   tournament.tiebreaks
+}
+
+// The summary has the count of games played, so this is refused if one has been since it was seen.
+export mutation delete(edit db: State, edit tx: Tx, seen: Seen<Summary>) {
+  access.permit(tx, :direct)
+  id = seen.value.id
+  seen.check_unchanged(summary(db, id))
+  for key in db.games.all().under(id).keys() { db.remove_game(id, key.1) }
+  for key in db.teams.all().under(id).keys() { db.teams.remove(key) }
+  db.tournaments.remove(id)
 }

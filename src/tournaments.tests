@@ -85,3 +85,28 @@ test "an order has each tiebreak once" {
   expect TiebreakOrder.of([:goals_scored, :goal_difference]) is none
   expect TiebreakOrder.of([:goals_scored, :goals_scored, :head_to_head]) is none
 }
+
+test "a director deletes a tournament, and the others stay" with scenarios, test_tabs {
+  play(() => {
+    director = signed_in("director")
+    (cup, other) = (circle_cup(director), circle_cup(director))
+    tab = director.open_tab(cup.address("/setup"))
+    tab.click("Delete this tournament")
+    tab.click("Delete")
+    expect tab.address() == "/" and tab.count(css(".tournaments li")) == 1
+    expect cup.games() fails e and e.kind is :not_found
+    expect other.games().count(game => game.score is not none) == 6
+  })
+}
+
+test "a tournament isn't deleted if a game has been played since the director looked"
+    with scenarios {
+  play(() => {
+    cup = circle_cup(signed_in("director"))
+    _ = cup.add_game("Dogs", "Owls")
+    seen = Seen.of(cup.director.send(Server.tournaments.setup(cup.id)).summary)
+    cup.director.send(cup.entering("Dogs", 1, "Owls", 0))
+    expect cup.director.send(Server.tournaments.delete(seen)) fails e
+      and e.code == "changed_elsewhere"
+  })
+}

@@ -1,6 +1,7 @@
 // The first screen lists the tournaments, and lets a director start one.
 import router
 import ../../src/account
+import ../../src/sample
 import ../../src/tournaments
 import ./layout { Field, Shell }
 
@@ -38,5 +39,12 @@ view NewTournament() {
       <Field label="Tournament name" name="title" required autocomplete="off"/>
       <button class="primary">"Create tournament"</button>
     </form>
+    <p>
+      "To see the tiebreaks at work first, "
+      <button class="link" on.click={await Server.sample.load()}>
+        "load two sample tournaments"
+      </button>
+      "."
+    </p>
   </section>
 }

@@ -1,8 +1,11 @@
 // Where a director sets up a tournament.
+import calls
 import editing { Draft }
+import router
+import widgets/dialog
 import widgets/toasts
 import ../../src/records { Title }
-import ../../src/tournaments
+import ../../src/tournaments { Summary }
 import ./layout { Field }
 import ./team_list { TeamList }
 import ./tiebreak_form { TiebreakForm }
@@ -11,12 +14,13 @@ import ./tournament_layout { TournamentLayout }
 view SetupScreen(id: Text) at "/tournaments/{id}/setup" in TournamentLayout {
   live setup = await Server.tournaments.setup(id)
 
-  <title>"Set up: {@setup.title}"</title>
+  <title>"Set up: {@setup.summary.title}"</title>
   <div class="columns">
     <TeamList tournament_id={id} teams={@setup.teams}/>
     <div class="stack">
       <TiebreakForm id={id} saved={@setup.tiebreaks}/>
-      <TitleForm id={id} title={@setup.title}/>
+      <TitleForm id={id} title={@setup.summary.title}/>
+      <Deletion summary={@setup.summary}/>
     </div>
   </div>
 }
@@ -39,4 +43,23 @@ view TitleForm(id: Text, title: Title) {
       <button>"Rename tournament"</button>
     </form>
   </section>
+}
+
+view Deletion(summary: Summary) {
+  live decision = calls.deciding_on(summary)
+
+  fn delete() {
+    detail = "{summary.progress} Its teams, games and scores will be gone for good."
+    if await dialog.confirm(
+      "Delete {summary.title}?",
+      detail: detail,
+      accept: "Delete",
+      is_destructive: true,
+    ) {
+      await Server.tournaments.delete(@decision.seen)
+      router.replace("/")
+    }
+  }
+
+  <div><button class="danger" on.click={await delete()}>"Delete this tournament"</button></div>
 }

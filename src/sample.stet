@@ -1,0 +1,83 @@
+// Two made-up tournaments that a director can load, to see the tiebreaks at work.
+import time
+import server/backend { Tx }
+import ../share/score { Score }
+import ../share/tiebreak { usual_order }
+import ./access
+import ./games
+import ./records { Round, Slot, Team, TeamName, Tournament }
+import ./scores
+import ./state { State }
+
+// `home` and `away` are positions in the list of teams.
+data Fixture { round: Round, home: Int, away: Int, score: Score? = none }
+
+fn played(round: Round, home: Int, away: Int, goals: (Int, Int)) -> Fixture {
+  Fixture { round, home, away, score: Score { home: goals.0, away: goals.1 } }
+}
+
+const open_teams: List<TeamName> = [
+  "Harbor Bells", "Granite City", "Northern Lights", "Riverside Rollers", "Prairie Thunder",
+  "Bay Echoes",
+]
+
+// With a round to go, three teams are level at the top, and it takes a restart to separate them.
+const open_fixtures: List<Fixture> = [
+  played(1, 0, 5, (8, 5)), played(1, 1, 4, (8, 3)), played(1, 2, 3, (7, 5)),
+  played(2, 0, 4, (7, 3)), played(2, 5, 3, (4, 11)), played(2, 1, 2, (6, 4)),
+  played(3, 0, 3, (5, 7)), played(3, 4, 2, (4, 10)), played(3, 5, 1, (2, 9)),
+  played(4, 0, 2, (4, 6)), played(4, 3, 1, (5, 4)), played(4, 4, 5, (6, 6)),
+  Fixture { round: 5, home: 0, away: 1 },
+  Fixture { round: 5, home: 2, away: 5 },
+  Fixture { round: 5, home: 3, away: 4 },
+]
+
+const youth_teams: List<TeamName> = ["Lakeside", "Maple Hill", "Cedar Park", "Westfield"]
+
+// It's over, and nothing separates the second team from the third.
+const youth_fixtures: List<Fixture> = [
+  played(1, 0, 3, (9, 1)), played(1, 1, 2, (4, 4)),
+  played(2, 0, 1, (6, 2)), played(2, 2, 3, (7, 3)),
+  played(3, 2, 0, (2, 6)), played(3, 3, 1, (3, 7)),
+]
+
+export mutation load(edit db: State, edit tx: Tx) {
+  access.permit(tx, :direct)
+  youth = Tournament { title: "Sample: Youth Festival", tiebreaks: usual_order }
+  add(edit db, edit tx, youth, youth_teams, youth_fixtures)
+
+  open = Tournament {
+    title: "Sample: Regional Open",
+    tiebreaks: [:head_to_head, :goal_difference, :goals_scored],
+  }
+
+  add(edit db, edit tx, open, open_teams, open_fixtures)
+}
+
+fn add(
+  edit db: State,
+  edit tx: Tx,
+  tournament: Tournament,
+  names: [TeamName],
+  fixtures: [Fixture],
+) {
+  id = tx.new_id()
+  db.tournaments.insert(id, tournament)
+
+  var team_ids = List<Text>()
+  for name in names {
+    team_id = tx.new_id()
+    db.teams.insert((id, team_id), Team { name })
+    team_ids.push(team_id)
+  }
+
+  for i, fixture in fixtures {
+    // There's a round each day, and the fifth is today.
+    day = time.date(tx.now).plus_days(fixture.round - 5)
+    start = time.TimeOfDay.of(10 + 2 * (i % (names.size / 2)), 0, 0)
+    slot = Slot { round: fixture.round, day, time: start }
+    game_id =
+      games.insert(edit db, edit tx, id, team_ids[fixture.home], team_ids[fixture.away], slot)
+    scores.record(edit db, tx, id, game_id, 0, fixture.score)
+  }
+}
