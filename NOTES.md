@@ -38,4 +38,5 @@ Anyone who joins is a coach. A role holds for every tournament on the server.
 - A game's day and time are the venue's, and only for information. A score can be entered before or after them.
 - A round robin adds a game for each pair of teams that has none, in rounds after the last.
 - To remove a game or a team, its scores have to be cleared first. A game's history goes with it. Deleting a whole tournament deletes everything in it.
+- Each person has one trial for each tournament, which is saved with their account. Once a game has an official score, a trial score for it is set aside, and it comes back if the official one is cleared.
 - A score's history shows everyone the name of the official who entered it.

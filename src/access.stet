@@ -2,6 +2,8 @@
 // read what's official, with or without an account.
 import calls
 import server/backend { Tx, User }
+import server/private_rows
+import ../share/score { Score }
 import ./records { Game, Team, Tournament }
 import ./roles { Role }
 import ./state { State }
@@ -39,4 +41,14 @@ pub fn team(db: State, tournament_id: Str, id: Str) -> Team {
 
 pub fn game(db: State, tournament_id: Str, id: Str) -> Game {
   db.games.get((tournament_id, id)) else fail calls.not_found("That game has been removed.")
+}
+
+// A trial score is only for whoever tried it. Not even a director may see it.
+pub fn own_trial(db: State, user: User, tournament_id: Str, game_id: Str) -> Score? {
+  claim if result is not none {
+    db.trials.row((tournament_id, game_id, user.id))?.owner == user.id
+  }
+
+  stored = try db.trials.get((tournament_id, game_id, user.id))
+  stored.read(private_rows.read_as(user.id))?.score
 }

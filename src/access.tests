@@ -19,6 +19,10 @@ test "each route keeps users apart" with scenarios {
     :shared("/_calls/standings/official"),
     :shared("/_calls/tournaments/list"),
     :shared("/_calls/tournaments/title"),
+
+    // Anyone may try scores for any game. The last test below shows that those stay private.
+    :shared_input("/_calls/trials/*", "tournament_id"),
+    :shared_input("/_calls/trials/*", "game_id"),
   ])
 }
 
@@ -37,11 +41,25 @@ test "only a director can tell what a member's email address is" with scenarios 
   })
 }
 
+test "nobody else can tell that a coach has tried a score, not even a director" with scenarios {
+  set_time_limit(5m)
+  two_worlds.run(play, worlds => {
+    (coach, rival, cup) = (joined("cy"), joined("di"), Cup(signed_in("director"), ["Owls", "Bats"]))
+    _ = cup.add_game("Owls", "Bats")
+    trying = cup.trying("Owls", 7, "Bats", 2)
+    _ = worlds.secretly(
+      owner: coach,
+      outsiders: [rival, copy cup.director, anonymous()],
+      () => coach.post_call(trying),
+    )
+  })
+}
+
 // What a role may use comes after `except`, so that a route that's added later is refused too.
 const open_to_coaches = """
   /_calls/account/* /_calls/reset/* /_calls/session /_calls/sign_out /_calls/tournaments/list
   /_calls/tournaments/title /_calls/games/list /_calls/games/one /_calls/scores/history
-  /_calls/standings/official
+  /_calls/standings/official /_calls/trials/*
   """
 
 // This is called for each of two users, on one server.
@@ -53,6 +71,7 @@ fn set_up_users(name: Str) -> Customer {
   cup = Cup(director, ["{name} Owls", "{name} Bats", "{name} Cats"])
   _ = cup.add_game("{name} Owls", "{name} Bats")
   cup.add_result("{name} Bats", 5, "{name} Cats", 3)
+  coach.send(cup.trying("{name} Owls", 2, "{name} Bats", 1))
   Customer {
     people: [copy coach],
     staff: [copy director, copy official],

@@ -7,6 +7,7 @@ import ./records { Round, Slot, TeamName }
 import ./scores
 import ./teams
 import ./tournaments
+import ./trials
 
 pub data Cup { id: Text, director: TestClient, team_ids: Map<Text, Text> }
 
@@ -43,6 +44,16 @@ pub fn Cup.entering(
     home: home_goals,
     away: away_goals,
   })
+}
+
+pub fn Cup.trying(
+  self,
+  home: Str,
+  home_goals: Goals,
+  away: Str,
+  away_goals: Goals,
+) -> ExportCall<()> {
+  Server.trials.try_score(@id, @game(home, away).id, Score { home: home_goals, away: away_goals })
 }
 
 pub fn Cup.clearing(self, home: Str, away: Str) -> ExportCall<()> {

@@ -32,3 +32,5 @@ pub fn Game.involves(self, team_id: Str) -> Bool { @home == team_id or @away == 
 
 // One line of a game's history. It has no score if the official cleared the one before.
 pub data ScoreEntry { score: Score?, official_id: Text, at: Moment }
+
+pub data TrialScore { score: Score }

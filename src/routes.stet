@@ -12,6 +12,7 @@ import ./standings
 import ./state { database }
 import ./teams
 import ./tournaments
+import ./trials
 
 // To keep one user from filling the server, add `calls_per_tenant` (`stet doc OVERLOAD`).
 pub fn config() -> http.Config {
@@ -31,6 +32,7 @@ pub fn add(edit router: backend.Router) {
   standings.add_routes(edit router)
   teams.add_routes(edit router)
   tournaments.add_routes(edit router)
+  trials.add_routes(edit router)
   backend.add_sign_out(edit router, database)
   router.background(() => account_mail.send_codes(database))
   router.background(() => account_mail.send_links(database))

@@ -1,10 +1,11 @@
 // The server's tables, and the rules that every change to them has to follow.
 import unicode
 import server/members
+import server/private_rows { Private }
 import server/saved_state
 import server/store
 import ../share/score { Score }
-import ./records { Game, ScoreEntry, Team, Tournament, UserName }
+import ./records { Game, ScoreEntry, Team, Tournament, TrialScore, UserName }
 import ./roles { Role }
 
 // A tournament's id, and then the id of one of its teams or games.
@@ -28,6 +29,9 @@ pub type State {
 
   // By tournament, game and revision, which counts from 1.
   pub scores: store.Table<(Text, Text, Int), ScoreEntry> = store.Table(),
+
+  // By tournament, game and the user who tried the score.
+  pub trials: store.Table<(Text, Text, Text), Private<TrialScore>> = store.Table(),
 }
 
 pub State is store.Tables
@@ -50,6 +54,7 @@ pub fn State.score(self, tournament_id: Str, game_id: Str) -> Score? {
 pub fn State.remove_game(edit self, tournament_id: Str, game_id: Str) {
   @games.remove((tournament_id, game_id))
   for key in @scores.all().under((tournament_id, game_id)).keys() { @scores.remove(key) }
+  for key in @trials.all().under((tournament_id, game_id)).keys() { @trials.remove(key) }
 }
 
 pub const database = saved_state.Database<State>.new()
@@ -70,7 +75,7 @@ pub State is saved_state.Stored {
 
   // This runs after every change. If a rule is broken, nothing is saved.
   fn rules(before: State, after: State, edit tx: saved_state.Tx) {
-    State { names, tournaments, teams, games, scores } = after
+    State { names, tournaments, teams, games, scores, trials } = after
     is_director = tx.role >= Role.director.rank()
 
     only_own_name = names.all_changes(before.names, (member_id, _, _) => member_id == tx.user_id)
@@ -113,6 +118,24 @@ pub State is saved_state.Stored {
     })
 
     tx.guard_rule("a game that has a score isn't removed", played_games_stay)
+
+    same_scores = scores.all_changes(before.scores, (_, _, _) => false)
+    saves_no_trial = trials.all_changes(before.trials, (_, _, trial) => trial is none)
+    kept_apart = tx.keeps_rule(
+      "trying a score changes nothing that's official",
+      saves_no_trial or (same_setup and same_scores),
+    )
+    proved require kept_apart
+
+    only_own_trials = trials.all_changes(before.trials, (key, _, new_trial) => {
+      match new_trial {
+        some(trial) => key.2 == tx.user_id and trial.owner == tx.user_id
+        none => key.2 == tx.user_id or not games.has((key.0, key.1))
+      }
+    })
+
+    kept_trials = tx.keeps_rule("nobody changes another person's trial scores", only_own_trials)
+    proved require kept_trials
   }
 
   // These are true of all the rows, and a release tests them on the rows that it starts with.

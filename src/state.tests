@@ -9,7 +9,8 @@ fn entry(official_id: Str, home: Goals = 5) -> ScoreEntry {
   ScoreEntry { score: Score { home, away: 3 }, official_id, at: Moment.epoch() }
 }
 
-// The game between a and b is unplayed, and the one between b and d has a score.
+// The game between a and b is unplayed, though Cy has tried it, and the one between b and d has a
+// score.
 fn example() -> State {
   var db = State {}
   db.tournaments.insert("cup", Tournament { title: "Cup" })
@@ -17,6 +18,7 @@ fn example() -> State {
   db.games.insert(("cup", "ab"), game("a", "b"))
   db.games.insert(("cup", "bd"), game("b", "d"))
   db.scores.insert(("cup", "bd", 1), entry("ann"))
+  try_score(edit db, "cy", "cy")
   db
 }
 
@@ -44,7 +46,7 @@ test "only a director sets up a tournament" {
   expect broken_rule(role, db => db.teams.put(("cup", "e"), Team { name: "e" })) == expected
   expect broken_rule(role, db => db.teams.remove(("cup", "c"))) == expected
   expect broken_rule(role, db => db.games.put(("cup", "ac"), game("a", "c"))) == expected
-  expect broken_rule(role, db => db.games.remove(("cup", "ab"))) == expected
+  expect broken_rule(role, db => db.remove_game("cup", "ab")) == expected
 }
 
 test "a team's tournament exists" {
@@ -90,4 +92,33 @@ test "a score follows the one before it, in a game that exists" {
     == "a score's game exists"
   expect broken_rule(:official, db => db.scores.put(("cup", "bd", each(0, 3)), entry("ann")))
     == "a game's revisions count up from 1"
+}
+
+fn try_score(edit db: State, user_id: Str, owner: Str) {
+  db.trials.put(("cup", "ab", user_id), Private(owner, TrialScore {
+    score: Score { home: 1, away: 0 },
+  }))
+}
+
+test "trying a score changes nothing that's official" {
+  expect broken_rule(:coach, db => try_score(edit db, "ann", "ann")) is none
+  is_score = each(true, false)
+  broken = broken_rule(:director, db => {
+    try_score(edit db, "ann", "ann")
+    if is_score {
+      db.scores.put(("cup", "ab", 1), entry("ann"))
+    } else {
+      db.teams.remove(("cup", "c"))
+    }
+  })
+
+  expect broken == "trying a score changes nothing that's official"
+}
+
+test "nobody changes another person's trial scores" {
+  rule = "nobody changes another person's trial scores"
+  expect broken_rule(:director, db => try_score(edit db, "bo", each("ann", "bo"))) == rule
+  expect broken_rule(:director, db => try_score(edit db, "ann", "bo")) == rule
+  expect broken_rule(:director, db => db.trials.remove(("cup", "ab", "cy"))) == rule
+  expect broken_rule(:director, db => db.remove_game("cup", "ab")) is none
 }
