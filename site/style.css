@@ -54,7 +54,10 @@ fieldset[name=code] { display: contents }
 .goals input { height: auto; font-size: 2rem; font-weight: 700; text-align: center }
 
 .with-aside { display: grid; gap: 1.5rem; align-items: start; grid-template-columns: minmax(0, 1fr) }
-@media (min-width: 62em) { .with-aside { grid-template-columns: minmax(0, 7fr) minmax(0, 4fr) } }
+@media (min-width: 62em) {
+  .with-aside { grid-template-columns: minmax(0, 7fr) minmax(0, 4fr) }
+  .with-aside.aside-first { grid-template-columns: minmax(0, 4fr) minmax(0, 7fr) }
+}
 .card h2 { font-size: 1.2rem }
 .steps { display: grid; gap: .5rem; margin: 0; padding-inline-start: 1.6em; list-style: decimal }
 .steps li::marker { color: var(--primary-text); font-weight: 700 }
@@ -81,3 +84,17 @@ fieldset[name=code] { display: contents }
   border-inline-start: 3px solid var(--primary-text);
 }
 .tiebreak-order small { display: block; color: var(--muted-foreground) }
+
+/* A trial has its own color and square places, so that it can't be taken for the official table. */
+.trial, .trial-notice { @palette { color: #7a1fa2; gray: cool } }
+.trial, .trial-notice { --muted-foreground: inherit; --border: inherit }
+.trial .place { border-radius: .6rem }
+.trial-notice {
+  display: flex; align-items: center; gap: .75rem; max-width: none; padding: .75rem 1rem;
+  border: 2px dashed var(--primary-text); border-radius: var(--radius); background: var(--selected);
+}
+.trial-notice svg { flex: none; color: var(--primary-text) }
+.trial-game { gap: .6rem }
+.trial-game.tried { border-color: var(--primary-text); background: var(--selected) }
+.trial-game label { grid-template-columns: minmax(0, 1fr) 4.5rem; align-items: center }
+.trial-game input { font-size: 1.25rem; font-weight: 700; text-align: center }

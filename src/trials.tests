@@ -1,8 +1,10 @@
 import tasks
-import server/scenarios { TestClient, anonymous, kill, start }
-import ./account { joined, signed_in }
+import test_tabs { BrowserTab, css, open_tab }
+import server/scenarios { TestClient, anonymous, becomes_true, kill, start }
+import ./account { joined, sign_in_by_form, signed_in }
 import ./cup { Cup }
 import ./main { play }
+import ./standings { ladder }
 
 with scenarios
 
@@ -70,5 +72,66 @@ test "a trial doesn't stop its game from being removed" {
     cup.director.send(Server.games.remove(cup.id, calls.Seen.of(cup.game("Cats", "Owls"))))
     expect trial_table(cup, coach) == "Owls 3, Cats 0, Bats 0"
     expect coach.send(trying) fails e and e.message == "That game has been removed."
+  })
+}
+
+// ## Through the page
+
+pub fn try_by_form(tab: BrowserTab, home: Str, home_goals: Int, away: Str, away_goals: Int) {
+  tab.type("Goals for {home}, playing {away}", "{home_goals}")
+  tab.type("Goals for {away}, playing {home}", "{away_goals}")
+  tab.click("Try this score for {home} against {away}")
+}
+
+test "a coach tries scores, hears who moves, and clears them" with test_tabs {
+  play(() => {
+    cup = half_played()
+    tab = joined("cy").open_tab(cup.address("/trial"))
+    expect tab.count(css(".trial-game")) == 2
+    try_by_form(tab, "Cats", 9, "Owls", 0)
+    expect tab.is_visible("With 1 trial score: Cats 1st, up from 2nd. Owls 2nd, down from 1st.")
+    expect tab.texts(css(".movement")) == ["up from 2nd", "down from 1st"]
+    expect tab.texts(css(".reason"))[0]
+      == "Goal difference puts Cats above Owls, plus 9 against minus 7, with both level on 3 points."
+
+    try_by_form(tab, "Bats", 5, "Cats", 0)
+    expect ladder(tab) == ["1st Cats", "2nd Bats", "3rd Owls"]
+    tab.click("Standings")
+    expect ladder(tab) == ["1st Owls", "2nd Cats", "3rd Bats"]
+
+    tab.click("Try results")
+    expect tab.value("Goals for Cats, playing Owls") == "9"
+    tab.click("Clear Cats against Owls")
+    expect ladder(tab) == ["1st Bats", "2nd Owls", "3rd Cats"]
+    expect tab.value("Goals for Cats, playing Owls") == ""
+    tab.click("Clear all my trial scores")
+    expect tab.is_visible("You haven't tried a score yet, so this is the official table.")
+    expect tab.value("Goals for Bats, playing Cats") == ""
+  })
+}
+
+test "a coach is told when an official score takes the place of their trial" with test_tabs {
+  play(() => {
+    cup = half_played()
+    tab = joined("cy").open_tab(cup.address("/trial"))
+    try_by_form(tab, "Cats", 0, "Owls", 1)
+    expect tab.is_visible("With 1 trial score, no team changes place.")
+    cup.director.send(cup.entering("Cats", 4, "Owls", 2))
+    notice = "An official score has taken the place of your trial: Cats 4, Owls 2."
+    expect becomes_true(5s, () => tab.is_visible(notice))
+    expect tab.count(css(".trial-game")) == 1 and ladder(tab)[0] == "1st Cats"
+
+    cup.director.send(cup.entering("Bats", 4, "Cats", 2))
+    expect becomes_true(5s, () => tab.is_visible("There are no unplayed games to try."))
+  })
+}
+
+test "a visitor who wants to try results signs in, and carries on" with test_tabs {
+  play(() => {
+    (cup, _) = (half_played(), joined("cy"))
+    tab = open_tab(cup.address())
+    tab.click("Try results")
+    sign_in_by_form(tab, "cy", "a-password")
+    expect tab.is_visible("Your trial standings")
   })
 }

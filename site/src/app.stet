@@ -12,6 +12,7 @@ import ./reset_screens
 import ./setup_screen
 import ./sign_in { SignInForm }
 import ./standings_screen
+import ./trial_screen
 
 // The page's settings, which an ordinary app leaves as they are.
 const config = site.Config {}

@@ -14,3 +14,12 @@ pub fn record(row: Row) -> Text {
   if row.lost > 0 { parts.push(row.lost.with_noun("loss", "losses")) }
   if parts.is_empty() { "no games yet" } else { words.list(parts) }
 }
+
+// Compares a row of a trial with the official table, and returns none if its place is the same.
+pub fn movement(row: Row, official: [Row]) -> Text? {
+  was = try official.first_where(other => other.id == row.id)
+  if place(row) == place(was) { return none }
+  if row.place < was.place { return "up from {place(was)}" }
+  if row.place > was.place { return "down from {place(was)}" }
+  "instead of {place(was)}"
+}

@@ -39,6 +39,6 @@ view StandingsScreen(id: Text) at "/tournaments/{id}" in TournamentLayout {
         <TiebreakList order={@official.standings.tiebreaks}/>
       </div>
     </div>
-    <Figures rows={@rows}/>
+    <Figures rows={@rows} label="All the figures"/>
   }
 }

@@ -8,8 +8,9 @@ import ../../src/working { Tie }
 import ./row_text
 
 // The teams in order, each with the reason that it stands above the next. A list reads better
-// aloud than a table does, so this comes before the figures.
-pub view Ladder(rows: List<Row>) {
+// aloud than a table does, so this comes before the figures. A trial passes the `official` rows
+// too, to show who has moved.
+pub view Ladder(rows: List<Row>, official: List<Row> = []) {
   <ol class="ladder" role="list">
     for row in rows {
       <li class.lots={row.draws_lots}>
@@ -18,6 +19,9 @@ pub view Ladder(rows: List<Row>) {
           <div class="team">
             <h3>{row.name}</h3>
             <span class="record">{row_text.record(row)}</span>
+            if row_text.movement(row, official) is some(movement) {
+              <span class="badge primary movement">{movement}</span>
+            }
             if row.draws_lots {
               <span class="badge warning"><Icon name={icons.dices}/>"Marked for drawing lots"</span>
             }
@@ -61,7 +65,7 @@ pub view Working(ties: List<Tie>) {
 }
 
 // The headings are whole words, since a screen reader says one before each cell.
-pub view Figures(rows: List<Row>) {
+pub view Figures(rows: List<Row>, label: Str) {
   live columns = [
     data_table.column("place", "Place"),
     data_table.column("name", "Team", cell_class: "card-top"),
@@ -77,8 +81,8 @@ pub view Figures(rows: List<Row>) {
   live table = data_table.table(rows, row => copy row.id, @columns, default_sort: "place")
 
   <section class="stack">
-    <h2>"All the figures"</h2>
-    <data_table.Table table={@table} label="All the figures" class="figures">
+    <h2>{label}</h2>
+    <data_table.Table table={@table} label={label} class="figures">
       view cell(row, field) {
         match field {
           "place" => "{row_text.place(row)}"

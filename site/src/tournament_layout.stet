@@ -12,6 +12,7 @@ pub view TournamentLayout(id: Text, children: view()) at "/tournaments/{id}" in 
   <nav class="sections" aria-label="Tournament">
     <NavLink to="/tournaments/{id}"><Icon name={icons.list_ordered}/>"Standings"</NavLink>
     <NavLink to="/tournaments/{id}/games"><Icon name={icons.calendar_days}/>"Games"</NavLink>
+    <NavLink to="/tournaments/{id}/trial"><Icon name={icons.flask_conical}/>"Try results"</NavLink>
     if @viewer.may_direct {
       <NavLink to="/tournaments/{id}/setup"><Icon name={icons.settings}/>"Set up"</NavLink>
     }
