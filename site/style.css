@@ -98,3 +98,9 @@ fieldset[name=code] { display: contents }
 .trial-game.tried { border-color: var(--primary-text); background: var(--selected) }
 .trial-game label { grid-template-columns: minmax(0, 1fr) 4.5rem; align-items: center }
 .trial-game input { font-size: 1.25rem; font-weight: 700; text-align: center }
+.outlook dl { display: grid; margin: 0 }
+.outlook dl > div {
+  display: grid; grid-template-columns: 1fr 1fr; gap: 1rem; padding: .5rem 0; border-top: 1px solid var(--border);
+}
+.outlook dt { color: inherit; font-weight: 400 }
+.outlook dd { margin: 0; font-weight: 700; text-align: end }

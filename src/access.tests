@@ -23,6 +23,8 @@ test "each route keeps users apart" with scenarios {
     // Anyone may try scores for any game. The last test below shows that those stay private.
     :shared_input("/_calls/trials/*", "tournament_id"),
     :shared_input("/_calls/trials/*", "game_id"),
+    :shared_input("/_calls/outlook/*", "tournament_id"),
+    :shared_input("/_calls/outlook/*", "team_id"),
   ])
 }
 
@@ -59,7 +61,7 @@ test "nobody else can tell that a coach has tried a score, not even a director" 
 const open_to_coaches = """
   /_calls/account/* /_calls/reset/* /_calls/session /_calls/sign_out /_calls/tournaments/list
   /_calls/tournaments/title /_calls/games/list /_calls/games/one /_calls/scores/history
-  /_calls/standings/official /_calls/trials/*
+  /_calls/standings/official /_calls/trials/* /_calls/outlook/*
   """
 
 // This is called for each of two users, on one server.

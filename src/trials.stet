@@ -1,5 +1,5 @@
 // Trial scores, which anyone with an account can give to unplayed games. They're in a table of
-// their own, which only this file's queries read.
+// their own, which the official standings never read.
 import calls
 import server/backend { Tx, User }
 import server/private_rows { Private }

@@ -1,16 +1,19 @@
 // Where a coach tries scores for the games that are left, and sees the table that they would make.
 import icons { Icon }
+import ../../src/outlook
 import ../../src/tournaments
 import ../../src/trials { Trial }
 import ./game_text
+import ./outlook_card { OutlookCard }
 import ./row_text
 import ./standings_views { Figures, Ladder, Working }
 import ./tournament_layout { TournamentLayout }
 import ./trial_form { TrialForm }
 
-view TrialScreen(id: Text) at "/tournaments/{id}/trial" in TournamentLayout {
+view TrialScreen(id: Text, edit team: Text = "") at "/tournaments/{id}/trial" in TournamentLayout {
   live title = await Server.tournaments.title(id)
   live trial = await Server.trials.mine(id)
+  live needs = await Server.outlook.for_team(id, @team)
 
   <title>"Try results: {@title}"</title>
   <p class="trial-notice">
@@ -24,7 +27,10 @@ view TrialScreen(id: Text) at "/tournaments/{id}/trial" in TournamentLayout {
     <p class="empty">"There are no unplayed games to try."</p>
   } else {
     <div class="with-aside aside-first trial">
-      <OpenGames tournament_id={id} trial={@trial}/>
+      <div class="stack">
+        <OutlookCard rows={@trial.official_rows} team_id={edit @team} outlook={@needs}/>
+        <OpenGames tournament_id={id} trial={@trial}/>
+      </div>
       <div class="stack">
         <hgroup>
           <h2>"Your trial standings"</h2>

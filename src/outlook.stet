@@ -1,0 +1,134 @@
+// What a team needs from its next game. This tries every likely score, and groups them by margin.
+import server/backend { User }
+import ../share/tiebreak { Tiebreak }
+import ../share/words
+import ./entrant { Entrant, Result }
+import ./league { League }
+import ./ranking { Places }
+import ./state { State }
+import ./trials
+
+// A goalball game ends once a team leads by ten, so few scores are higher than this.
+const most_goals = 20
+
+pub data Prospect { key result: Text, place: Text }
+
+pub data Outlook { team: Text, opponent: Text, prospects: List<Prospect>, assumptions: Text }
+
+// Returns none if the team has no game left. The user's trial scores count for the other games.
+export query for_team(user: User, db: State, tournament_id: Text, team_id: Text) -> Outlook? {
+  official = league.official(db, tournament_id)
+  next = try official.games.first_where(game => game.score is none and game.involves(team_id))
+  (team, opponent) = if next.home.id == team_id {
+    (next.home, next.away)
+  } else {
+    (next.away, next.home)
+  }
+
+  var others = trials.league_for(db, user, tournament_id)
+  others.games.retain(game => game.id != next.id)
+  Outlook {
+    team: team.name,
+    opponent: opponent.name,
+    prospects: prospects(others.tiebreaks, others.entrants(), team.id, opponent.id),
+    assumptions: assumptions(others),
+  }
+}
+
+fn assumptions(others: League) -> Text {
+  covered = "This covers every score up to {most_goals} goals a side, and counts your trial scores for other games."
+  match others.games.size - others.played_count() {
+    0 => covered
+    1 => "{covered} 1 other game has no score yet, and could change it."
+    left => "{covered} {left} other games have no score yet, and could change it."
+  }
+}
+
+// Where a set of scores would leave the team.
+data Spread { places: Places, depends_on_score: Bool = false, may_draw_lots: Bool }
+
+fn Spread.including(self, places: Places) -> Spread {
+  Spread {
+    places: Places {
+      best: min(@places.best, places.best),
+      worst: max(@places.worst, places.worst),
+    },
+    depends_on_score: @depends_on_score or places != @places,
+    may_draw_lots: @may_draw_lots or places.worst > places.best,
+  }
+}
+
+// Margins that have the same spread. They're negative for a loss.
+data Band { highest: Int, lowest: Int, spread: Spread }
+
+fn prospects(
+  order: [Tiebreak],
+  take teams: List<Entrant>,
+  team_id: Str,
+  opponent_id: Str,
+) -> List<Prospect> {
+  us = teams.find_where(team => team.id == team_id) else panic("a game's teams are listed")
+  them = teams.find_where(team => team.id == opponent_id) else panic("a game's teams are listed")
+  var bands = List<Band>()
+  for margin in reverse -most_goals..=most_goals {
+    spread = spread_for(order, edit teams, us, them, margin)
+    is_same_kind = margin != 0 and margin != -1  // A band is all wins, the tie, or all losses.
+    if is_same_kind and bands.last()?.spread == spread {
+      bands[bands.size - 1].lowest = margin
+    } else {
+      bands.push(Band { highest: margin, lowest: margin, spread })
+    }
+  }
+
+  bands.map(band => Prospect { result: result_text(band), place: place_text(band.spread) })
+}
+
+// `us` and `them` are positions in `teams`, which is left as it was.
+fn spread_for(
+  order: [Tiebreak],
+  edit teams: List<Entrant>,
+  us: Int,
+  them: Int,
+  margin: Int,
+) -> Spread {
+  var spread: Spread? = none
+  for theirs in max(0, -margin)..=min(most_goals, most_goals - margin) {
+    ours = theirs + margin
+    teams[us].results.push(Result { opponent: teams[them].id, scored: ours, conceded: theirs })
+    teams[them].results.push(Result { opponent: teams[us].id, scored: theirs, conceded: ours })
+    places = ranking.places(order, teams, teams[us])
+    _ = (teams[us].results.pop(), teams[them].results.pop())
+    spread = (spread else Spread { places, may_draw_lots: false }).including(places)
+  }
+
+  spread else panic("every margin has a score")
+}
+
+fn result_text(band: Band) -> Text {
+  if band.highest == 0 { return "A tie" }
+  (kind, least, most) = if band.highest > 0 {
+    ("win", band.lowest, band.highest)
+  } else {
+    ("loss", -band.highest, -band.lowest)
+  }
+
+  if least == 1 and most == most_goals { return "Any {kind}" }
+  if least == most { return "A {kind} by {least.with_noun("goal", "goals")}" }
+  if most == most_goals { return "A {kind} by {least} or more goals" }
+  "A {kind} by {least} {if most == least + 1 { "or" } else { "to" }} {most} goals"
+}
+
+fn place_text(spread: Spread) -> Text {
+  (best, worst) = (words.ordinal(spread.places.best), words.ordinal(spread.places.worst))
+  range: Text = match spread.places.worst - spread.places.best {
+    0 => return best
+    1 => "{best} or {worst}"
+    else => "Between {best} and {worst}"
+  }
+
+  match (spread.depends_on_score, spread.may_draw_lots) {
+    (true, true) => "{range}, depending on the exact score and perhaps on drawing lots"
+    (true, false) => "{range}, depending on the exact score"
+    (false, _) => "{range}, by drawing lots"
+  }
+}
