@@ -4,7 +4,7 @@
 - **Which games count toward goal difference and goals scored in a tiebreak?** All of a team's games, even after the tiebreaks have started again. Only "results among just the tied teams" is limited to the games between them.
 - **What are "results among just the tied teams"?** The points that each took from the games between them, at three for a win and one for a tie. Goals in those games aren't a further test.
 - **What if the tied teams haven't all met yet?** The games between them that have been played count, and the rest count for nothing.
-- **Who draws the lots?** People do, at the venue. The app never picks an order itself.
+- **Who draws the lots?** People do, at the venue. The app never picks an order itself, but a director can record the one that was drawn.
 
 ## Who may do what
 | | Visitor | Coach | Official | Director |
@@ -12,7 +12,7 @@
 | Read the standings, the games and each score's history | yes | yes | yes | yes |
 | Try scores for unplayed games, in private | | yes | yes | yes |
 | Enter, correct and clear official scores | | | yes | yes |
-| List teams and games, order the tiebreaks, and give out roles | | | | yes |
+| List teams and games, order the tiebreaks, record a draw, and give out roles | | | | yes |
 
 Anyone who joins is a coach. A role holds for every tournament on the server.
 
@@ -20,7 +20,7 @@ Anyone who joins is a coach. A role holds for every tournament on the server.
 1. A win is worth three points and a tie one, and no team stands below a team that has fewer points.
 2. Teams that are level on points are separated by the tiebreaks, in the director's order.
 3. When a tiebreak separates some teams, those still level start the tiebreaks again among themselves.
-4. Teams that no test separates share a place, and are marked for drawing lots.
+4. Teams that no test separates share a place, and are marked for drawing lots. A draw never overrules a test.
 5. Every team is in the table once, and the sentence under it gives the real reason that it stands above the next.
 6. A trial score never changes the official standings, and never stands in for an official score.
 7. Nobody sees or changes another person's trial scores.
@@ -39,4 +39,5 @@ Anyone who joins is a coach. A role holds for every tournament on the server.
 - A round robin adds a game for each pair of teams that has none, in rounds after the last.
 - To remove a game or a team, its scores have to be cleared first. A game's history goes with it. Deleting a whole tournament deletes everything in it.
 - Each person has one trial for each tournament, which is saved with their account. Once a game has an official score, a trial score for it is set aside, and it comes back if the official one is cleared.
+- A draw can be recorded once every game has been played. It only counts while that's still so, and exactly its teams are level. A director can withdraw it.
 - A score's history shows everyone the name of the official who entered it.

@@ -79,10 +79,10 @@ fn set_up_users(name: Str) -> Customer {
     staff: [copy director, copy official],
     staff_only: [
       "/_calls/people/*", "/_calls/tournaments/create", "/_calls/tournaments/rename",
-      "/_calls/tournaments/setup", "/_calls/teams/*", "/_calls/tournaments/delete",
-      "/_calls/sample/load", "/_calls/tournaments/order_tiebreaks", "/_calls/scores/enter",
-      "/_calls/scores/clear", "/_calls/games/add", "/_calls/games/add_round_robin",
-      "/_calls/games/move", "/_calls/games/remove",
+      "/_calls/tournaments/setup", "/_calls/teams/*", "/_calls/lots/*",
+      "/_calls/tournaments/delete", "/_calls/sample/load", "/_calls/tournaments/order_tiebreaks",
+      "/_calls/scores/enter", "/_calls/scores/clear", "/_calls/games/add",
+      "/_calls/games/add_round_robin", "/_calls/games/move", "/_calls/games/remove",
     ],
     refused: [
       (signed_out, "/_calls/account/profile"),

@@ -27,7 +27,8 @@ fn Played.result_for(self, team_id: Str) -> Result? {
   none
 }
 
-pub data Entrant { id: Text, name: Text, results: List<Result> }
+// If the team has drawn lots, `draw` has the ids of all who took part, with the winner first.
+pub data Entrant { id: Text, name: Text, results: List<Result>, draw: List<Text> = [] }
 
 pub fn Entrant.new(id: Str, name: Str, games: [Played]) -> Entrant {
   Entrant { id, name, results: games.filter_map(game => game.result_for(id)) }
@@ -44,4 +45,12 @@ pub fn Entrant.results_against(self, group: [Entrant]) -> List<Result> {
 
 pub fn Entrant.points_against(self, group: [Entrant]) -> Int {
   @results_against(group).sum(result => result.points())
+}
+
+// How many teams this one beat in drawing lots. A draw only counts among exactly those who took
+// part in it, since a corrected score may have changed who is level.
+pub fn Entrant.beaten_in_draw(self, group: [Entrant]) -> Int {
+  if @draw.size != group.size or not group.all(other => @draw.has(other.id)) { return 0 }
+  position = @draw.find(@id) else return 0
+  @draw.size - 1 - position
 }

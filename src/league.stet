@@ -4,17 +4,28 @@ import ../share/tiebreak { TiebreakOrder }
 import ./access
 import ./entrant { Entrant, Played }
 import ./games { ListedGame }
+import ./records { Draw }
 import ./state { State }
 import ./teams { ListedTeam }
 
-pub data League { tiebreaks: TiebreakOrder, teams: List<ListedTeam>, games: List<ListedGame> }
+pub data League {
+  tiebreaks: TiebreakOrder,
+  teams: List<ListedTeam>,
+  games: List<ListedGame>,
+  draws: List<Draw> = [],
+}
 
 pub fn official(db: State, tournament_id: Str) -> League {
-  League {
-    tiebreaks: access.tournament(db, tournament_id).tiebreaks,
+  tournament = access.tournament(db, tournament_id)
+  var official = League {
+    tiebreaks: tournament.tiebreaks,
     teams: teams.in_tournament(db, tournament_id),
     games: games.in_tournament(db, tournament_id),
   }
+
+  // A game that's still to be played may yet separate teams that have drawn lots.
+  if official.is_finished() { official.draws = tournament.draws }
+  official
 }
 
 pub fn League.entrants(self) -> List<Entrant> {
@@ -22,7 +33,10 @@ pub fn League.entrants(self) -> List<Entrant> {
     Played { home: game.home.id, away: game.away.id, score: try game.score }
   })
 
-  @teams.map(team => Entrant(team.id, team.name, played))
+  @teams.map(team => {
+    draw = @draws.first_where(it => it.order.has(team.id))?.order else []
+    Entrant { ..Entrant(team.id, team.name, played), draw }
+  })
 }
 
 pub fn League.played_count(self) -> Int { @games.count(game => game.score is not none) }

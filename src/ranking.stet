@@ -3,7 +3,7 @@
 import ../share/tiebreak { Tiebreak }
 import ./entrant { Entrant }
 
-pub type Test = points | tiebreak(Tiebreak)
+pub type Test = points | tiebreak(Tiebreak) | recorded_draw
 
 // How well a team does on a test, where more is better. `group` is the teams that it's tied with.
 pub fn measure(test: Test, group: [Entrant], team: Entrant) -> Int {
@@ -12,6 +12,7 @@ pub fn measure(test: Test, group: [Entrant], team: Entrant) -> Int {
     :tiebreak(:goal_difference) => team.goal_difference()
     :tiebreak(:goals_scored) => team.goals_scored()
     :tiebreak(:head_to_head) => team.points_against(group)
+    :recorded_draw => team.beaten_in_draw(group)
   }
 }
 
@@ -28,7 +29,7 @@ pub fn deciding_test(order: [Tiebreak], group: [Entrant]) -> Test? {
     if separates(:tiebreak(tiebreak), group) { return :tiebreak(tiebreak) }
   }
 
-  none
+  if separates(:recorded_draw, group) { :recorded_draw } else { none }
 }
 
 // The teams of a group that get exactly `value` on a test.

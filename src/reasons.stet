@@ -15,12 +15,18 @@ pub fn why_above(order: [Tiebreak], teams: [Entrant], upper: Entrant, lower: Ent
       reason = decided_by(tiebreak, verdict.group, upper, lower)
       "{reason}, {level_on(earlier, verdict.group, upper)}{restart(verdict)}."
     }
+    some(:recorded_draw) => {
+      "Drawing lots put {upper.name} above {lower.name}, {level_on_all(verdict.group, upper)}."
+    }
     none => {
-      level =
-        "with {who(verdict.group)} level on {words.points(upper.points())} and on every tiebreak"
+      level = level_on_all(verdict.group, upper)
       "Nothing separates {upper.name} from {lower.name}, {level}, so they are marked for drawing lots."
     }
   }
+}
+
+fn level_on_all(group: [Entrant], member: Entrant) -> Text {
+  "with {who(group)} level on {words.points(member.points())} and on every tiebreak"
 }
 
 fn decided_by(tiebreak: Tiebreak, group: [Entrant], upper: Entrant, lower: Entrant) -> Text {
@@ -79,6 +85,7 @@ pub fn name_of(test: Test, group: [Entrant]) -> Text {
     :tiebreak(:goal_difference) => "goal difference"
     :tiebreak(:goals_scored) => "goals scored"
     :tiebreak(:head_to_head) => "results {among(group)}"
+    :recorded_draw => "drawing lots"
   }
 }
 

@@ -9,7 +9,10 @@ pub type UserName = Text
 pub type Title = Text
   where not it.is_blank() and it.char_count() <= 80, "Enter a name of up to 80 characters."
 
-pub data Tournament { title: Title, tiebreaks: TiebreakOrder = usual_order }
+// The ids of teams that have drawn lots, with the winner first.
+pub data Draw { order: List<Text> }
+
+pub data Tournament { title: Title, tiebreaks: TiebreakOrder = usual_order, draws: List<Draw> = [] }
 
 pub type TeamName = Text
   where not it.is_blank() and it.char_count() <= 40, "Enter a name of up to 40 characters."

@@ -4,6 +4,7 @@ import server/http
 import ./account
 import ./account_mail
 import ./games
+import ./lots
 import ./outlook
 import ./people
 import ./reset
@@ -26,6 +27,7 @@ pub fn config() -> http.Config {
 pub fn add(edit router: backend.Router) {
   account.add_routes(edit router)
   games.add_routes(edit router)
+  lots.add_routes(edit router)
   outlook.add_routes(edit router)
   people.add_routes(edit router)
   reset.add_routes(edit router)

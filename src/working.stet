@@ -34,7 +34,13 @@ fn steps(order: [Tiebreak], group: [Entrant]) -> List<Text> {
     lines.push(left_level(tiebreak, group))
   }
 
-  lines.push("No tiebreak is left, so {reasons.names(group)} are marked for drawing lots.")
+  if deciding is none {
+    lines.push("No tiebreak is left, so {reasons.names(group)} are marked for drawing lots.")
+  } else {
+    drawn = split(:recorded_draw, group).map(part => reasons.names(part)).join(", then ")
+    lines.push("No tiebreak is left, so lots were drawn, and the order was {drawn}.")
+  }
+
   lines
 }
 

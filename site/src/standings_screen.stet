@@ -1,19 +1,27 @@
 // The official standings, which anyone may read.
+import ../../src/account
 import ../../src/standings
 import ../../src/tournaments
+import ./lots_forms { Lots }
 import ./standings_views { Figures, Ladder, TiebreakList, Working }
 import ./tournament_layout { TournamentLayout }
 
 view StandingsScreen(id: Text) at "/tournaments/{id}" in TournamentLayout {
   live title = await Server.tournaments.title(id)
   live official = await Server.standings.official(id)
+  live viewer = await Server.account.viewer()
   live rows = @official.standings.rows
+  live needs_lots = @rows.any(row => row.draws_lots)
 
   <title>"Standings: {@title}"</title>
   <header>
     <hgroup>
       <h2>
-        if @official.is_finished { "Final standings" } else { "Official standings" }
+        if @official.is_finished and not @needs_lots {
+          "Final standings"
+        } else {
+          "Official standings"
+        }
       </h2>
       // A screen reader announces this whenever an official enters a score.
       <p class="progress" role="status">
@@ -28,13 +36,14 @@ view StandingsScreen(id: Text) at "/tournaments/{id}" in TournamentLayout {
     <div class="with-aside">
       <div class="stack">
         <Ladder rows={@rows}/>
-        if not @official.is_finished and @rows.any(row => row.draws_lots) {
+        if not @official.is_finished and @needs_lots {
           <p class="muted">
             "Lots are only drawn for teams that are still level after the last game."
           </p>
         }
       </div>
       <div class="stack">
+        if @viewer.may_direct { <Lots tournament_id={id}/> }
         <Working ties={@official.standings.ties}/>
         <TiebreakList order={@official.standings.tiebreaks}/>
       </div>

@@ -1,0 +1,64 @@
+// Where a director records the order in which lots were drawn.
+import calls
+import extra/sortable { Sortable }
+import ../../share/words
+import ../../src/lots { Deadlock }
+import ../../src/teams { ListedTeam }
+
+pub view Lots(tournament_id: Text) {
+  live deadlocks = Server.lots.list(tournament_id)
+
+  for tie in @deadlocks else [] {
+    <div class="card stack draw" tabindex="-1">
+      <h2>"Lots for {words.ordinal(tie.place)} place"</h2>
+      if tie.is_drawn {
+        <RecordedDraw tournament_id={tournament_id} tie={tie}/>
+      } else {
+        // The order starts over if a corrected score changes who is level.
+        <DrawForm
+          key={tie.teams.map(team => copy team.id).join(" ")}
+          tournament_id={tournament_id}
+          level={tie.teams}
+        />
+      }
+    </div>
+  }
+}
+
+view DrawForm(tournament_id: Text, level: List<ListedTeam>) {
+  var order = copy level
+
+  <p>
+    "Draw lots at the venue, and then put the winner at the top. Drag a team, or press its handle and use the arrow keys."
+  </p>
+  <Sortable
+    items={@order}
+    id={team => copy team.id}
+    name={team => Text(team.name)}
+    label="Order of the draw"
+    on.move={value.apply(edit @order, team => copy team.id)}
+  >
+    view row(team) { <strong>{team.name}</strong> }
+  </Sortable>
+  <div>
+    <button
+      class="primary"
+      on.click={await Server.lots.record(tournament_id, @order.map(team => copy team.id))}
+    >
+      "Record this order"
+    </button>
+  </div>
+}
+
+view RecordedDraw(tournament_id: Text, tie: Deadlock) {
+  live decision = calls.deciding_on(tie)
+
+  <p role="status">
+    "The draw's order was {tie.teams.map(team => Text(team.name)).join(", then ")}."
+  </p>
+  <div>
+    <button on.click={await Server.lots.withdraw(tournament_id, @decision.seen)}>
+      "Withdraw this draw"
+    </button>
+  </div>
+}

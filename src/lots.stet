@@ -1,0 +1,72 @@
+// Lots are drawn by people, at the venue. Afterward a director records the order that came out.
+import calls { Seen }
+import server/backend { Tx, User }
+import ./access
+import ./league { League }
+import ./ranking
+import ./records { Draw }
+import ./state { State }
+import ./teams { ListedTeam }
+
+// Teams that every test leaves level after the last game. Once their draw has been recorded,
+// they're in its order.
+pub data Deadlock { key place: Int, teams: List<ListedTeam>, is_drawn: Bool }
+
+fn deadlocks(official: League) -> List<Deadlock> {
+  if not official.is_finished() { return [] }
+  undrawn = League { ..official, draws: [] }
+  var by_place = Map<Int, List<ListedTeam>>()
+  for standing in ranking.standings(undrawn.tiebreaks, undrawn.entrants()) {
+    team = ListedTeam { id: standing.team.id, name: standing.team.name }
+    by_place.get_or_insert(standing.places.best, []).push(team)
+  }
+
+  by_place.retain((_, level) => level.size > 1)
+  by_place.keys().map(place => deadlock(place, by_place[place], official.draws))
+}
+
+fn deadlock(place: Int, level: List<ListedTeam>, draws: [Draw]) -> Deadlock {
+  draw = draws.first_where(it => has_just(level, it.order))
+    else return Deadlock { place, teams: level, is_drawn: false }
+  Deadlock {
+    place,
+    teams: level.sorted_by(team => draw.order.find(team.id) else 0),
+    is_drawn: true,
+  }
+}
+
+fn has_just(level: [ListedTeam], ids: [Text]) -> Bool {
+  level.size == ids.size and level.all(team => ids.has(team.id))
+}
+
+export query list(user: User, db: State, tournament_id: Text) -> List<Deadlock> {
+  access.check_director(user)
+  deadlocks(league.official(db, tournament_id))
+}
+
+// `order` has the teams' ids, with the winner of the draw first.
+export mutation record(edit db: State, edit tx: Tx, tournament_id: Text, order: List<Text>) {
+  access.permit(tx, :direct)
+  tie = deadlocks(league.official(db, tournament_id)).first_where(it => has_just(it.teams, order))
+    else fail calls.invalid("Lots are only for teams that nothing separates after the last game.")
+  if tie.is_drawn {
+    fail calls.invalid("A draw has already been recorded for those teams.")
+  }
+
+  // An earlier draw may be left over from before a score was corrected.
+  var tournament = access.tournament(db, tournament_id)
+  tournament.draws.retain(draw => not draw.order.any(id => order.has(id)))
+  tournament.draws.push(Draw { order })
+  db.tournaments.put(tournament_id, tournament)
+}
+
+// For a draw that was recorded wrongly. Its teams are marked for drawing lots again.
+export mutation withdraw(edit db: State, edit tx: Tx, tournament_id: Text, seen: Seen<Deadlock>) {
+  access.permit(tx, :direct)
+  var tournament = access.tournament(db, tournament_id)
+  order = seen.value.teams.map(team => copy team.id)
+  at = tournament.draws.find_where(draw => draw.order == order)
+    else fail calls.invalid("That draw has already been withdrawn.")
+  _ = tournament.draws.remove(at)
+  db.tournaments.put(tournament_id, tournament)
+}

@@ -1,0 +1,111 @@
+import calls { ExportCall }
+import test_tabs { css }
+import server/scenarios { anonymous }
+import ./account { signed_in }
+import ./cup { Cup }
+import ./main { play }
+import ./people { invited }
+import ./standings { ladder }
+import ./tournaments { move_up }
+
+with scenarios
+
+// Owls and Bats have tied, and each has beaten Cats by the same score.
+fn deadlocked() -> Cup {
+  cup = Cup(signed_in("director"), ["Owls", "Bats", "Cats"])
+  cup.add_result("Owls", 2, "Bats", 2)
+  cup.add_result("Owls", 2, "Cats", 0)
+  cup.add_result("Bats", 2, "Cats", 0)
+  cup
+}
+
+fn drawing(cup: Cup, names: [Str]) -> ExportCall<()> {
+  Server.lots.record(cup.id, names.map(name => cup.team(name)))
+}
+
+fn places(cup: Cup) -> Text {
+  rows = anonymous().send(Server.standings.official(cup.id)).standings.rows
+  rows.map(row => "{row.place} {row.name}").join(", ")
+}
+
+const not_level = "Lots are only for teams that nothing separates after the last game."
+
+test "a director records a draw, and then withdraws it" with test_tabs {
+  play(() => {
+    cup = deadlocked()
+    tab = cup.director.open_tab(cup.address())
+    expect tab.is_visible("Official standings") and tab.is_visible("Lots for 1st place")
+    move_up(tab, "Owls", 1)
+    tab.click("Record this order")
+    expect ladder(tab) == ["1st Owls", "2nd Bats", "3rd Cats"] and tab.is_visible("Final standings")
+    expect tab.texts(css(".reason"))[0]
+      == "Drawing lots put Owls above Bats, with both level on 4 points and on every tiebreak."
+    expect tab.is_visible(
+      "No tiebreak is left, so lots were drawn, and the order was Owls, then Bats."
+    )
+    expect tab.is_visible("The draw's order was Owls, then Bats.")
+
+    tab.click("Withdraw this draw")
+    expect ladder(tab) == ["joint 1st Bats", "joint 1st Owls", "3rd Cats"]
+  })
+}
+
+test "a draw is for exactly the teams that are level, after the last game" {
+  play(() => {
+    cup = deadlocked()
+    wrong: [List<Str>] = [
+      [],
+      ["Owls"],
+      ["Owls", "Owls"],
+      ["Cats", "Owls"],
+      ["Owls", "Bats", "Cats"],
+    ]
+    for names in wrong {
+      expect cup.director.send(drawing(cup, names)) fails e and e.message == not_level
+    }
+
+    _ = cup.add_game("Cats", "Owls")
+    expect cup.director.send(drawing(cup, ["Owls", "Bats"])) fails e and e.message == not_level
+  })
+}
+
+test "only a director records a draw, and a second doesn't replace the first" {
+  play(() => {
+    (cup, (official, _)) = (deadlocked(), invited("ola", :official))
+    expect official.send(drawing(cup, ["Bats", "Owls"])) fails e and e.kind is :forbidden
+    cup.director.send(drawing(cup, ["Owls", "Bats"]))
+    expect cup.director.send(drawing(cup, ["Bats", "Owls"])) fails e
+      and e.message == "A draw has already been recorded for those teams."
+    expect places(cup) == "1 Owls, 2 Bats, 3 Cats"
+  })
+}
+
+test "an old screen can't withdraw a newer draw" {
+  play(() => {
+    cup = deadlocked()
+    cup.director.send(drawing(cup, ["Bats", "Owls"]))
+    seen = Seen.of(cup.director.send(Server.lots.list(cup.id))[0])
+    cup.director.send(Server.lots.withdraw(cup.id, seen))
+    cup.director.send(drawing(cup, ["Owls", "Bats"]))
+    expect cup.director.send(Server.lots.withdraw(cup.id, seen)) fails e
+      and e.message == "That draw has already been withdrawn."
+  })
+}
+
+test "a draw stops counting when a correction changes who is level, or a game is added" {
+  play(() => {
+    cup = deadlocked()
+    cup.director.send(drawing(cup, ["Owls", "Bats"]))
+    cup.director.send(cup.entering("Bats", 3, "Cats", 1))
+    expect places(cup) == "1 Bats, 2 Owls, 3 Cats"
+
+    cup.director.send(cup.entering("Bats", 2, "Cats", 2))
+    cup.director.send(cup.entering("Owls", 2, "Cats", 2))
+    expect places(cup) == "1 Bats, 1 Cats, 1 Owls"
+    cup.director.send(drawing(cup, ["Cats", "Bats", "Owls"]))
+    expect places(cup) == "1 Cats, 2 Bats, 3 Owls"
+
+    _ = cup.add_game("Cats", "Owls")
+    expect places(cup) == "1 Bats, 1 Cats, 1 Owls"
+  })
+}
