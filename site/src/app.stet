@@ -13,6 +13,9 @@ import ./setup_screen
 import ./sign_in { SignInForm }
 import ./standings_screen
 import ./trial_screen
+import ./voice { DeviceVoice, Voice }
+
+with Voice = DeviceVoice {}
 
 // The page's settings, which an ordinary app leaves as they are.
 const config = site.Config {}

@@ -3,6 +3,7 @@ import ../../src/account
 import ../../src/standings
 import ../../src/tournaments
 import ./lots_forms { Lots }
+import ./read_aloud { ReadAloud }
 import ./standings_views { Figures, Ladder, TiebreakList, Working }
 import ./tournament_layout { TournamentLayout }
 
@@ -29,6 +30,9 @@ view StandingsScreen(id: Text) at "/tournaments/{id}" in TournamentLayout {
         if @official.latest_result is some(result) { " Latest result: {result}." }
       </p>
     </hgroup>
+    <ReadAloud
+      sentences={read_aloud.script(["Standings for {@title}.", @official.progress], @rows)}
+    />
   </header>
   if @rows.is_empty() {
     <p class="empty">"The director hasn't listed any teams yet."</p>

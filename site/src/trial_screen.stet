@@ -5,6 +5,7 @@ import ../../src/tournaments
 import ../../src/trials { Trial }
 import ./game_text
 import ./outlook_card { OutlookCard }
+import ./read_aloud { ReadAloud }
 import ./row_text
 import ./standings_views { Figures, Ladder, Working }
 import ./tournament_layout { TournamentLayout }
@@ -32,11 +33,19 @@ view TrialScreen(id: Text, edit team: Text = "") at "/tournaments/{id}/trial" in
         <OpenGames tournament_id={id} trial={@trial}/>
       </div>
       <div class="stack">
-        <hgroup>
-          <h2>"Your trial standings"</h2>
-          // A screen reader announces this after each score that's tried.
-          <p class="effect" role="status">{effect(@trial)}</p>
-        </hgroup>
+        <header class="row">
+          <hgroup>
+            <h2>"Your trial standings"</h2>
+            // A screen reader announces this after each score that's tried.
+            <p class="effect" role="status">{effect(@trial)}</p>
+          </hgroup>
+          <ReadAloud
+            sentences={read_aloud.script(
+              ["These standings are a trial, and are not official."],
+              @trial.standings.rows,
+            )}
+          />
+        </header>
         <Ladder rows={@trial.standings.rows} official={@trial.official_rows}/>
         <Working ties={@trial.standings.ties}/>
       </div>

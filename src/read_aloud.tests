@@ -1,0 +1,53 @@
+import test_tabs { open_tab }
+import server/scenarios { wait }
+import ../site/src/voice { Voice }
+import ./account { joined }
+import ./main { play }
+import ./trials { half_played }
+
+with scenarios, test_tabs, Voice = FakeVoice {}
+
+type FakeVoice {}
+
+FakeVoice is Voice {
+  fn say(self, _sentence: Str) -> Voice.say { :said }
+}
+
+test "the standings are read out from the top, each with its reason" {
+  play(() => {
+    tab = open_tab(half_played().address())
+    tab.click("Read aloud")
+    wait(5s)
+    expect Voice.say.calls.map(call => Text(call.args.sentence)) == [
+      "Standings for Spring Cup.",
+      "1 of 3 games played.",
+      "In 1st place, Owls, with 3 points.",
+      "Points put Owls above Cats, 3 to 0.",
+      "In 2nd place, Cats, with 0 points.",
+      "Goal difference puts Cats above Bats, zero against minus 2, with both level on 0 points.",
+      "In 3rd place, Bats, with 0 points.",
+    ]
+    expect tab.is_visible("Read aloud")
+  })
+}
+
+test "a trial is announced as one, and the reading can be stopped" {
+  play(() => {
+    tab = joined("cy").open_tab(half_played().address("/trial"))
+    tab.click("Read aloud")
+    tab.click("Stop reading")
+    wait(5s)
+    expect Voice.say.calls[0].args.sentence == "These standings are a trial, and are not official."
+    expect Voice.say.calls.size < 6
+  })
+}
+
+test "a device that has no voice says so" {
+  play(() => {
+    tab = open_tab(half_played().address())
+    Voice.say.answer_next(:no_voice)
+    tab.click("Read aloud")
+    wait(1s)
+    expect tab.is_visible("This device has no voice to read with.") and tab.is_visible("Read aloud")
+  })
+}
