@@ -104,3 +104,7 @@ fieldset[name=code] { display: contents }
 }
 .outlook dt { color: inherit; font-weight: 400 }
 .outlook dd { margin: 0; font-weight: 700; text-align: end }
+
+.filters { gap: .75rem 1.5rem }
+.filters select { width: auto; max-width: 100% }
+.team h3 a { color: inherit }

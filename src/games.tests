@@ -1,9 +1,10 @@
-import test_tabs { css }
+import test_tabs { css, open_tab }
 import time
-import server/scenarios
+import server/scenarios { becomes_true }
 import ./account { signed_in }
 import ./cup { Cup }
 import ./main { play }
+import ./trials { half_played }
 
 with scenarios
 
@@ -100,15 +101,29 @@ test "a director moves a game and then removes it, and a visitor is offered neit
   play(() => {
     cup = Cup(signed_in("director"), ["Owls", "Bats"])
     address = cup.address("/games/{cup.add_game("Owls", "Bats")}")
-    (tab, visitor) = (cup.director.open_tab(address), test_tabs.open_tab(address, browser: "other"))
+    (tab, visitor) = (cup.director.open_tab(address), open_tab(address, browser: "other"))
     tab.type("Round", "3")
     tab.type("Time (optional)", "14:30")
     tab.click("Save schedule")
-    expect test_tabs.becomes_true(5s, () => visitor.has_text(css("hgroup"), "Round 3, 2:30"))
+    expect becomes_true(5s, () => visitor.has_text(css("hgroup"), "Round 3, 2:30"))
     expect not visitor.is_visible("Save schedule") and not visitor.is_visible("Remove game")
 
     tab.click("Remove game")
     tab.click("Remove")
     expect tab.address() == cup.address("/games") and cup.games().is_empty()
+  })
+}
+
+test "a team's name leads to its games, which can be narrowed to those still to play"
+    with test_tabs {
+  play(() => {
+    tab = open_tab(half_played().address())
+    tab.click("Owls")
+    expect tab.texts(css(".games div > a")) == ["Owls 5, Bats 3", "Cats against Owls"]
+    tab.click("Only games still to play")
+    expect tab.texts(css(".games div > a")) == ["Cats against Owls"]
+    expect tab.is_visible("Showing 1 of 3 games.")
+    tab.type("Whose games", "Every team")
+    expect tab.texts(css(".rounds h2")) == ["Round 2", "Round 3"]
   })
 }

@@ -21,6 +21,7 @@ test "a visitor reads each team's place, its figures, and why it stands above th
     _ = circle_cup(signed_in("director"))
     tab = open_tab("/")
     expect tab.is_visible("4 teams. Every game has been played.")
+    expect tab.is_visible("In 1st place: Owls, with 6 points.")
     tab.click("Spring Cup")
     expect tab.is_visible("Final standings")
     expect ladder(tab) == ["1st Owls", "2nd Cats", "3rd Bats", "4th Dogs"]
@@ -51,6 +52,7 @@ test "level teams are marked for lots, and an open screen follows the scores" {
     expect tab.count(css(".ladder .badge", text: "Marked for drawing lots")) == 2
     expect tab.is_visible("1 of 2 games played. Latest result: Owls 2, Bats 2.")
     expect figures(tab, 2) == "joint 1st|Owls|1|1|0|1|0|2|2|zero"
+    expect open_tab("/").is_visible("In joint 1st place: Bats and Owls, with 1 point.")
 
     wait(1m)
     cup.director.send(cup.entering("Cats", 4, "Owls", 0))

@@ -2,13 +2,15 @@
 import calls { Edit, Seen }
 import server/backend { Tx, User }
 import ../share/tiebreak { TiebreakOrder }
+import ../share/words
 import ./access
-import ./league
+import ./league { League }
+import ./ranking
 import ./records { Title, Tournament }
 import ./state { State }
 import ./teams { ListedTeam }
 
-pub data Summary { key id: Text, title: Title, team_count: Int, progress: Text }
+pub data Summary { key id: Text, title: Title, team_count: Int, progress: Text, leaders: Text? }
 
 // Gives the newest first.
 export query list(db: State) -> List<Summary> by anyone {
@@ -18,7 +20,22 @@ export query list(db: State) -> List<Summary> by anyone {
 fn summary(db: State, id: Str) -> Summary {
   official = league.official(db, id)
   title = access.tournament(db, id).title
-  Summary { id, title, team_count: official.teams.size, progress: official.progress() }
+  Summary {
+    id,
+    title,
+    team_count: official.teams.size,
+    progress: official.progress(),
+    leaders: leaders(official),
+  }
+}
+
+fn leaders(official: League) -> Text? {
+  if official.played_count() == 0 { return none }
+  first =
+    ranking.standings(official.tiebreaks, official.entrants()).filter(it => it.places.best == 1)
+  names = words.list(first.map(it => copy it.team.name))
+  points = words.points((try first.first()).team.points())
+  "In {if first.size > 1 { "joint " } else { "" }}1st place: {names}, with {points}."
 }
 
 export query title(db: State, id: Text) -> Title by anyone { access.tournament(db, id).title }

@@ -6,22 +6,38 @@ import ./game_text
 import ./schedule_forms { NewGames }
 import ./tournament_layout { TournamentLayout }
 
-view GamesScreen(id: Text) at "/tournaments/{id}/games" in TournamentLayout {
+view GamesScreen(
+  id: Text,
+  edit team: Text = "",
+  edit unplayed: Bool = false,
+) at "/tournaments/{id}/games" in TournamentLayout {
   live title = await Server.tournaments.title(id)
   live all_games = await Server.games.list(id)
   live viewer = await Server.account.viewer()
+  live shown = @all_games.filter(game => {
+    (@team.is_empty() or @team == game.home.id or @team == game.away.id)
+      and (not @unplayed or game.score is none)
+  })
 
   <title>"Games: {@title}"</title>
   if @all_games.is_empty() {
     <p class="empty">"The director hasn't listed any games yet."</p>
+  } else {
+    <div class="row filters">
+      <TeamFilter all_games={@all_games} team_id={edit @team}/>
+      <label><input type="checkbox" checked={edit @unplayed}/> "Only games still to play"</label>
+      <p class="muted end" role="status">
+        "Showing {@shown.size} of {@all_games.size.with_noun("game", "games")}."
+      </p>
+    </div>
   }
   <div class="rounds">
-    for round in Set.of(@all_games.map(game => game.slot.round)) key round {
+    for round in Set.of(@shown.map(game => game.slot.round)) key round {
       <div class="card stack">
         <h2>"Round {round}"</h2>
         <GameList
           tournament_id={id}
-          shown={@all_games.filter(game => game.slot.round == round)}
+          shown={@shown.filter(game => game.slot.round == round)}
           may_enter_scores={@viewer.may_enter_scores}
         />
       </div>
@@ -30,7 +46,20 @@ view GamesScreen(id: Text) at "/tournaments/{id}/games" in TournamentLayout {
   if @viewer.may_direct { <NewGames tournament_id={id}/> }
 }
 
-pub view GameList(tournament_id: Text, shown: List<ListedGame>, may_enter_scores: Bool) {
+view TeamFilter(all_games: List<ListedGame>, edit team_id: Text) {
+  live playing = Set.of(
+    all_games
+      .flat_map(game => [copy game.home, copy game.away])
+      .sorted_by(team => team.name.lower_ascii())
+  )
+
+  <select aria-label="Whose games" value={edit @team_id}>
+    <option value="">"Every team"</option>
+    for team in @playing key team.id { <option value={team.id}>{team.name}</option> }
+  </select>
+}
+
+view GameList(tournament_id: Text, shown: List<ListedGame>, may_enter_scores: Bool) {
   <ul class="list games">
     for game in shown {
       address: Href = "/tournaments/{tournament_id}/games/{game.id}"
@@ -41,7 +70,7 @@ pub view GameList(tournament_id: Text, shown: List<ListedGame>, may_enter_scores
           <small>{game_text.when(game.slot)}</small>
         </div>
         if game.score is not none {
-          <span class="badge success">"Final"</span>
+          <span class="badge success">"Played"</span>
         } else if may_enter_scores {
           <a class="button small" href={address} aria-label="Enter score for {matchup}">
             "Enter score"

@@ -18,7 +18,8 @@ view HomeScreen() at "/" in Shell {
     for summary in @summaries {
       <li class="card stack">
         <h2><a href="/tournaments/{summary.id}">{summary.title}</a></h2>
-        <p>"{summary.team_count.with_noun("team", "teams")}. {summary.progress}"</p>
+        if summary.leaders is some(leaders) { <p class="leaders">{leaders}</p> }
+        <p class="muted">"{summary.team_count.with_noun("team", "teams")}. {summary.progress}"</p>
       </li>
     }
   </ul>

@@ -39,7 +39,7 @@ view StandingsScreen(id: Text) at "/tournaments/{id}" in TournamentLayout {
   } else {
     <div class="with-aside">
       <div class="stack">
-        <Ladder rows={@rows}/>
+        <Ladder tournament_id={id} rows={@rows}/>
         if not @official.is_finished and @needs_lots {
           <p class="muted">
             "Lots are only drawn for teams that are still level after the last game."

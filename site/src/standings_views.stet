@@ -10,14 +10,14 @@ import ./row_text
 // The teams in order, each with the reason that it stands above the next. A list reads better
 // aloud than a table does, so this comes before the figures. A trial passes the `official` rows
 // too, to show who has moved.
-pub view Ladder(rows: List<Row>, official: List<Row> = []) {
+pub view Ladder(tournament_id: Text, rows: List<Row>, official: List<Row> = []) {
   <ol class="ladder" role="list">
     for row in rows {
       <li class.lots={row.draws_lots}>
         <div class="rung">
           <span class="place">{row_text.place(row)}</span>
           <div class="team">
-            <h3>{row.name}</h3>
+            <h3><a href="/tournaments/{tournament_id}/games?team={row.id}">{row.name}</a></h3>
             <span class="record">{row_text.record(row)}</span>
             if row_text.movement(row, official) is some(movement) {
               <span class="badge primary movement">{movement}</span>

@@ -46,7 +46,7 @@ view TrialScreen(id: Text, edit team: Text = "") at "/tournaments/{id}/trial" in
             )}
           />
         </header>
-        <Ladder rows={@trial.standings.rows} official={@trial.official_rows}/>
+        <Ladder tournament_id={id} rows={@trial.standings.rows} official={@trial.official_rows}/>
         <Working ties={@trial.standings.ties}/>
       </div>
     </div>
