@@ -11,11 +11,11 @@
   --border: light-dark(#c5cad6, #474e5e);
 }
 :focus-visible { outline: 3px solid var(--foreground); outline-offset: 2px }
+button:not(.primary, .danger, .ghost, .link, .plain, [class*=handle], th *), .button:not(.ghost) { border: 1px solid var(--input) }
 h1:focus-visible, main:focus-visible { outline: none }
 
 .skip-link { position: absolute; z-index: 100; padding: .75rem 1rem; background: var(--background) }
 .skip-link:not(:focus) { translate: 0 -200% }
-.short-form { max-width: 30rem }
 
 .sign-in { width: 100%; max-width: 28rem; margin-inline: auto }
 .signed-out { visibility: hidden }
@@ -24,8 +24,11 @@ h1:focus-visible, main:focus-visible { outline: none }
 .sign-in-again > .row { order: -1 }
 .sign-in-again::backdrop { background: var(--background) }
 fieldset[name=code] { display: contents }
-.inline-form { align-items: end }
 .inline-form > div { flex: 1 1 12rem; max-width: 28rem }
+.inline-form > button { align-self: end }
+
+/* A bar that stays put would cover much of a magnified screen. */
+.shell > header { position: static }
 
 .sections { display: flex; flex-wrap: wrap; gap: .25rem; border-bottom: 2px solid var(--border) }
 .sections a {
@@ -35,12 +38,18 @@ fieldset[name=code] { display: contents }
 .sections a:hover { background: var(--muted) }
 .sections a[aria-current] { border-color: var(--primary-text); color: var(--primary-text) }
 
+.card footer > p:empty { position: absolute }
 .fields { display: grid; grid-template-columns: repeat(auto-fit, minmax(9rem, 1fr)); gap: 1rem }
-.rounds, .tournaments {
+.rounds, .tournaments, .tiles {
   display: grid; grid-template-columns: repeat(auto-fill, minmax(min(26rem, 100%), 1fr)); gap: 1.25rem;
   padding: 0; list-style: none;
 }
-.card.stack { align-content: start }
+.card.stack { align-content: start; --gap: .75rem }
+form.card { max-width: none }
+form.short-form { max-width: 30rem }
+.teams li > div { flex: 1 1 6rem; overflow-wrap: anywhere }
+.columns { align-items: start; --gap: 1.5rem }
+.leaders { font-size: 1.15rem; font-weight: 600 }
 
 .games div > a { color: inherit }
 .games .played div > a { font-weight: 650 }
@@ -58,7 +67,8 @@ fieldset[name=code] { display: contents }
   .with-aside { grid-template-columns: minmax(0, 7fr) minmax(0, 4fr) }
   .with-aside.aside-first { grid-template-columns: minmax(0, 4fr) minmax(0, 7fr) }
 }
-.card h2 { font-size: 1.2rem }
+main h2 { font-size: 1.5rem }
+.card h2, .card h3 { font-size: 1.2rem }
 .steps { display: grid; gap: .5rem; margin: 0; padding-inline-start: 1.6em; list-style: decimal }
 .steps li::marker { color: var(--primary-text); font-weight: 700 }
 
@@ -75,7 +85,7 @@ fieldset[name=code] { display: contents }
 }
 .lots .place { border: 2px dashed; background: var(--warning-soft); color: var(--warning); font-size: .95rem }
 .team { display: flex; flex: 1; flex-wrap: wrap; align-items: center; gap: .1rem .75rem; min-width: 0 }
-.team h3 { flex-basis: 100%; font-size: 1.35rem; overflow-wrap: anywhere }
+.team h3 { flex-basis: 100%; margin: 0; font-size: 1.35rem; overflow-wrap: anywhere }
 .record { color: var(--muted-foreground) }
 .points { flex: none }
 .points strong { font-size: 1.9rem; font-variant-numeric: tabular-nums }
@@ -88,6 +98,8 @@ fieldset[name=code] { display: contents }
 /* A trial has its own color and square places, so that it can't be taken for the official table. */
 .trial, .trial-notice { @palette { color: #7a1fa2; gray: cool } }
 .trial, .trial-notice { --muted-foreground: inherit; --border: inherit }
+.trial header { justify-content: space-between }
+.trial hgroup { flex: 1 1 20rem }
 .trial .place { border-radius: .6rem }
 .trial-notice {
   display: flex; align-items: center; gap: .75rem; max-width: none; padding: .75rem 1rem;
@@ -96,15 +108,24 @@ fieldset[name=code] { display: contents }
 .trial-notice svg { flex: none; color: var(--primary-text) }
 .trial-game { gap: .6rem }
 .trial-game.tried { border-color: var(--primary-text); background: var(--selected) }
-.trial-game label { grid-template-columns: minmax(0, 1fr) 4.5rem; align-items: center }
-.trial-game input { font-size: 1.25rem; font-weight: 700; text-align: center }
+.trial-game label { display: flex; flex-direction: row; align-items: center; justify-content: space-between; gap: 1rem }
+.trial-game input { flex: none; width: 4.5rem; font-size: 1.25rem; font-weight: 700; text-align: center }
 .outlook dl { display: grid; margin: 0 }
 .outlook dl > div {
   display: grid; grid-template-columns: 1fr 1fr; gap: 1rem; padding: .5rem 0; border-top: 1px solid var(--border);
 }
-.outlook dt { color: inherit; font-weight: 400 }
+.outlook dt { color: inherit; font-size: inherit; font-weight: 400 }
 .outlook dd { margin: 0; font-weight: 700; text-align: end }
 
 .filters { gap: .75rem 1.5rem }
 .filters select { width: auto; max-width: 100% }
 .team h3 a { color: inherit }
+
+@media (max-width: 40em) {
+  .sections { display: grid; grid-auto-columns: 1fr; grid-auto-flow: column; gap: 0 }
+  .sections a { flex-direction: column; gap: .1rem; padding-inline: .1rem; font-size: .9rem; text-align: center }
+  .shell > header nav a { font-size: .95rem }
+  .rung { gap: .6rem; padding-inline-end: .7rem }
+  .points { display: grid; justify-items: center; line-height: 1.1 }
+  .reason { margin-inline-start: 1rem; padding-inline-start: 1rem }
+}

@@ -24,11 +24,11 @@ view GameScreen(
   <p class="scoreboard" class.unplayed={@game.score is none} role="status">
     {game_text.result(@game) else "Not played yet"}
   </p>
-  <div class="columns">
+  <div class="tiles">
     if @viewer.may_enter_scores { <ScoreForm tournament_id={id} game={@game}/> }
     if not @history.is_empty() { <History game={@game} lines={@history}/> }
+    if @viewer.may_direct { <GameSchedule tournament_id={id} game={@game}/> }
   </div>
-  if @viewer.may_direct { <GameSchedule tournament_id={id} game={@game}/> }
 }
 
 view History(game: ListedGame, lines: List<HistoryLine>) {

@@ -70,7 +70,7 @@ view GameList(tournament_id: Text, shown: List<ListedGame>, may_enter_scores: Bo
           <small>{game_text.when(game.slot)}</small>
         </div>
         if game.score is not none {
-          <span class="badge success">"Played"</span>
+          <span class="badge success wide-only">"Played"</span>
         } else if may_enter_scores {
           <a class="button small" href={address} aria-label="Enter score for {matchup}">
             "Enter score"

@@ -50,9 +50,10 @@ pub view Shell(children: view()) in Layout {
   </div>
 }
 
-// A link that says when it leads to the screen that's open.
-pub view NavLink(to: Href, children: view()) {
-  live is_current = "{to}" == "/{router.segments().join("/")}"
+// A link that says when it leads to the screen that's open, or to the list that the screen is from.
+pub view NavLink(to: Href, is_list: Bool = false, children: view()) {
+  live path: Text = "/{router.segments().join("/")}"
+  live is_current = @path == "{to}" or (is_list and @path.starts_with("{to}/"))
 
   <a href={to} aria-current={if @is_current { "page" }}>
     children()

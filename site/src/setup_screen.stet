@@ -28,7 +28,7 @@ view SetupScreen(id: Text) at "/tournaments/{id}/setup" in TournamentLayout {
 view TitleForm(id: Text, title: Title) {
   var draft = Draft.of(title)
 
-  <section class="card stack">
+  <div class="card stack">
     <h2>"Name"</h2>
     <form
       class="row inline-form"
@@ -42,7 +42,7 @@ view TitleForm(id: Text, title: Title) {
       <Field label="Tournament name" value={edit @draft} required/>
       <button>"Rename tournament"</button>
     </form>
-  </section>
+  </div>
 }
 
 view Deletion(summary: Summary) {

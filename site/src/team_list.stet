@@ -5,7 +5,7 @@ import ../../src/teams { ListedTeam }
 import ./layout { confirm_removal, Field }
 
 pub view TeamList(tournament_id: Text, teams: List<ListedTeam>) {
-  <section class="card stack">
+  <div class="card stack">
     <h2>"Teams"</h2>
     <form
       class="row inline-form"
@@ -21,7 +21,7 @@ pub view TeamList(tournament_id: Text, teams: List<ListedTeam>) {
     <ul class="list teams" tabindex="-1">
       for team in teams { <TeamRow tournament_id={tournament_id} team={team}/> }
     </ul>
-  </section>
+  </div>
 }
 
 view TeamRow(tournament_id: Text, team: ListedTeam) {

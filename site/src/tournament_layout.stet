@@ -11,7 +11,9 @@ pub view TournamentLayout(id: Text, children: view()) at "/tournaments/{id}" in 
   <h1>{@title}</h1>
   <nav class="sections" aria-label="Tournament">
     <NavLink to="/tournaments/{id}"><Icon name={icons.list_ordered}/>"Standings"</NavLink>
-    <NavLink to="/tournaments/{id}/games"><Icon name={icons.calendar_days}/>"Games"</NavLink>
+    <NavLink to="/tournaments/{id}/games" is_list>
+      <Icon name={icons.calendar_days}/>"Games"
+    </NavLink>
     <NavLink to="/tournaments/{id}/trial"><Icon name={icons.flask_conical}/>"Try results"</NavLink>
     if @viewer.may_direct {
       <NavLink to="/tournaments/{id}/setup"><Icon name={icons.settings}/>"Set up"</NavLink>
