@@ -72,6 +72,8 @@ fn add(
   }
 
   for i, fixture in fixtures {
+    invariant only_adds_games(old db, db)
+
     // There's a round each day, and the fifth is today.
     day = time.date(tx.now).plus_days(fixture.round - 5)
     start = time.TimeOfDay.of(10 + 2 * (i % (names.size / 2)), 0, 0)
@@ -80,4 +82,13 @@ fn add(
       games.insert(edit db, edit tx, id, team_ids[fixture.home], team_ids[fixture.away], slot)
     scores.record(edit db, tx, id, game_id, 0, fixture.score)
   }
+}
+
+spec fn only_adds_games(before: State, after: State) -> Bool {
+  (every key: (Text, Text) {
+    if before.games.row(key) is some(game) { after.games.row(key) == game }
+  })
+    and every key: (Text, Text, Int) {
+      if before.scores.row(key) is some(entry) { after.scores.row(key) == entry }
+    }
 }

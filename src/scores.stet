@@ -6,6 +6,7 @@ import ../share/score { Score }
 import ./access
 import ./account
 import ./records { ScoreEntry }
+import ./roles { Role }
 import ./state { State }
 
 // `revision` is that of the game on the official's screen.
@@ -40,6 +41,19 @@ pub fn record(
   seen_revision: Int,
   score: Score?,
 ) {
+  // A save succeeds exactly when an official makes it for a game that exists, from its latest
+  // revision.
+  claim succeeds
+    == (tx.role >= Role.official.rank()
+      and db.games.has((tournament_id, game_id))
+      and seen_revision == (old db).revision(tournament_id, game_id))
+
+  // It then follows the revision that they saw, unless it would change nothing.
+  claim if succeeds and score != (old db).score(tournament_id, game_id) {
+    db.scores.row((tournament_id, game_id, seen_revision + 1)) is some(saved)
+      and saved.score == score
+  }
+
   access.permit(tx, :enter_scores)
   _ = access.game(db, tournament_id, game_id)
   revision = db.revision(tournament_id, game_id)

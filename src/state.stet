@@ -53,8 +53,16 @@ pub fn State.score(self, tournament_id: Str, game_id: Str) -> Score? {
 // Removes a game and the rows that belong to it.
 pub fn State.remove_game(edit self, tournament_id: Str, game_id: Str) {
   @games.remove((tournament_id, game_id))
-  for key in @scores.all().under((tournament_id, game_id)).keys() { @scores.remove(key) }
-  for key in @trials.all().under((tournament_id, game_id)).keys() { @trials.remove(key) }
+  _ = @scores.remove_range(:under((tournament_id, game_id)))
+  _ = @trials.remove_range(:under((tournament_id, game_id)))
+}
+
+pub fn State.remove_tournament(edit self, id: Str) {
+  @tournaments.remove(id)
+  _ = @teams.remove_range(:under(id))
+  _ = @games.remove_range(:under(id))
+  _ = @scores.remove_range(:under(id))
+  _ = @trials.remove_range(:under(id))
 }
 
 pub const database = saved_state.Database<State>.new()

@@ -82,7 +82,5 @@ export mutation delete(edit db: State, edit tx: Tx, seen: Seen<Summary>) {
   access.permit(tx, :direct)
   id = seen.value.id
   seen.check_unchanged(summary(db, id))
-  for key in db.games.all().under(id).keys() { db.remove_game(id, key.1) }
-  for key in db.teams.all().under(id).keys() { db.teams.remove(key) }
-  db.tournaments.remove(id)
+  db.remove_tournament(id)
 }

@@ -22,6 +22,8 @@ pub fn league_for(db: State, user: User, tournament_id: Str) -> League {
 }
 
 fn with_trial(game: ListedGame, trial: Score?) -> ListedGame {
+  claim if game.score is some(official) { result.score == official } else { result.score == trial }
+
   if game.score is none { ListedGame { ..game, score: trial } } else { game }
 }
 
@@ -75,4 +77,16 @@ export mutation forget_all(edit db: State, edit tx: Tx, tournament_id: Text) {
   for key in db.games.all().under(tournament_id).keys() {
     db.trials.remove((tournament_id, key.1, tx.user_id))
   }
+}
+
+// Nothing calls this. It's here to be proved: the official table is worked out from the same teams,
+// scores and tiebreaks, whatever is in the table of trial scores.
+pub fn leave_official_alone(edit db: State, tournament_id: Text, take other: State) -> Bool
+    fails nothing {
+  claim result
+
+  before: League? = league.official(db, tournament_id) catch _ { none }
+  db.trials = other.trials
+  after: League? = league.official(db, tournament_id) catch _ { none }
+  before == after
 }

@@ -6,6 +6,7 @@ import ./game_text
 pub view TrialForm(tournament_id: Text, game: ListedGame) {
   live matchup = game_text.matchup(game)
 
+  // allow(unchecked-edit): A trial is one person's scratch work, so their last try wins.
   <form
     class="card trial-game"
     class.tried={game.score is not none}
