@@ -31,7 +31,30 @@ fn Played.result_for(self, team_id: Str) -> Result? {
 pub data Entrant { id: Text, name: Text, results: List<Result>, draw: List<Text> = [] }
 
 pub fn Entrant.new(id: Str, name: Str, games: [Played]) -> Entrant {
+  // A win is worth three points and a tie one, whichever side the team was listed on.
+  claim result.points() == games.sum(game => {
+    if game.home == id {
+      points_for(game.score.home, game.score.away)
+    } else if game.away == id {
+      points_for(game.score.away, game.score.home)
+    } else {
+      0
+    }
+  })
+
+  claim result.goals_scored() == games.sum(game => {
+    if game.home == id { game.score.home } else if game.away == id { game.score.away } else { 0 }
+  })
+
+  claim result.goals_conceded() == games.sum(game => {
+    if game.home == id { game.score.away } else if game.away == id { game.score.home } else { 0 }
+  })
+
   Entrant { id, name, results: games.filter_map(game => game.result_for(id)) }
+}
+
+spec fn points_for(scored: Int, conceded: Int) -> Int {
+  3 * Int(scored > conceded) + Int(scored == conceded)
 }
 
 pub fn Entrant.points(self) -> Int { @results.sum(result => result.points()) }

@@ -2,6 +2,8 @@
 // and the teams that it leaves level become a group of their own, which starts the tests again.
 import ../share/tiebreak { Tiebreak }
 import ./entrant { Entrant }
+import ./ranking_lemmas
+import ./ranking_spec { count_above, count_below, is_level, stands_above }
 
 pub type Test = points | tiebreak(Tiebreak) | recorded_draw
 
@@ -17,6 +19,8 @@ pub fn measure(test: Test, group: [Entrant], team: Entrant) -> Int {
 }
 
 fn separates(test: Test, group: [Entrant]) -> Bool {
+  claim result == not is_level(test, group)
+
   first = group.first() else return false
   level = measure(test, group, first)
   group.any(team => measure(test, group, team) != level)
@@ -24,6 +28,23 @@ fn separates(test: Test, group: [Entrant]) -> Bool {
 
 // Returns the test that splits a group, or none if its teams survive them all.
 pub fn deciding_test(order: [Tiebreak], group: [Entrant]) -> Test? {
+  claim if result is some(test) { not is_level(test, group) }
+
+  // Points come first, and then the tiebreaks in the director's order.
+  claim if result != some(Test.points) { is_level(:points, group) }
+  claim if result is some(:tiebreak(chosen)) {
+    any i in 0..order.size {
+      order[i] == chosen and every j in 0..i { is_level(:tiebreak(order[j]), group) }
+    }
+  }
+
+  // Lots only come into it when every tiebreak leaves the group level.
+  claim if result is none | some(:recorded_draw) {
+    every tiebreak in order { is_level(:tiebreak(tiebreak), group) }
+  }
+
+  claim if result is none { is_level(:recorded_draw, group) }
+
   if separates(:points, group) { return :points }
   for tiebreak in order {
     if separates(:tiebreak(tiebreak), group) { return :tiebreak(tiebreak) }
@@ -41,10 +62,15 @@ pub fn level_on(test: Test, group: [Entrant], value: Int) -> List<Entrant> {
 pub data Places { best: Int, worst: Int }
 
 pub fn places(order: [Tiebreak], group: [Entrant], team: Entrant) -> Places {
+  claim result.best == 1 + count_above(order, group, team)
+  claim result.worst == group.size - count_below(order, group, team)
+  decreases group.size
+
   test = deciding_test(order, group) else return Places { best: 1, worst: group.size }
   value = measure(test, group, team)
   ahead = group.count(other => measure(test, group, other) > value)
   within = places(order, level_on(test, group, value), team)
+  proof ranking_lemmas.counts_split(order, group, test, team)
   Places { best: ahead + within.best, worst: ahead + within.worst }
 }
 
@@ -52,6 +78,34 @@ pub data Standing { team: Entrant, places: Places }
 
 // Teams that share a place stay in the order that they were given in.
 pub fn standings(order: [Tiebreak], teams: [Entrant]) -> List<Standing> {
+  claim is_permutation(result.map(standing => standing.team), teams)
+  claim every row in result { row.places.best == 1 + count_above(order, teams, row.team) }
+  claim every row in result {
+    row.places.worst == teams.size - count_below(order, teams, row.team)
+  }
+
+  claim every i in 0..result.size {
+    every j in 0..i { result[j].places.best <= result[i].places.best }
+  }
+
+  // No team is listed below one that it should stand above, or below one that has fewer points.
+  claim every i in 0..result.size {
+    every j in 0..i {
+      not stands_above(order, teams, result[i].team, result[j].team)
+    }
+  }
+
+  claim every i in 0..result.size {
+    every j in 0..i { result[j].team.points() >= result[i].team.points() }
+  }
+
+  proof ranking_lemmas.above_means_better_place(order, teams)
+  prove every a in teams {
+    every b in teams {
+      if a.points() > b.points() { stands_above(order, teams, a, b) }
+    }
+  }
+
   placed = teams.map(team => Standing { team, places: places(order, teams, team) })
   placed.sorted_by(standing => standing.places.best)
 }
@@ -70,6 +124,24 @@ pub fn verdict(
   second: Entrant,
   narrowed_by: Test? = none,
 ) -> Verdict {
+  claim result.test == deciding_test(order, result.group)
+  claim if group.has(first) and group.has(second) {
+    result.group.has(first) and result.group.has(second)
+  }
+
+  // The test that's named really does tell the two apart, and the same way round as the table.
+  claim stands_above(order, group, first, second)
+    == (result.test is some(test)
+      and measure(test, result.group, first) > measure(test, result.group, second))
+  claim stands_above(order, group, second, first)
+    == (result.test is some(test)
+      and measure(test, result.group, first) < measure(test, result.group, second))
+  claim if result.test is some(test) {
+    measure(test, result.group, first) != measure(test, result.group, second)
+  }
+
+  decreases group.size
+
   test = deciding_test(order, group) else return Verdict { test: none, group, narrowed_by }
   value = measure(test, group, first)
   if value != measure(test, group, second) { return Verdict { test, group, narrowed_by } }

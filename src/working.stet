@@ -28,6 +28,7 @@ fn steps(order: [Tiebreak], group: [Entrant]) -> List<Text> {
   var lines = List<Text>()
   for tiebreak in order {
     if deciding == some(Test.tiebreak(tiebreak)) {
+      // allow(may-not-terminate): A test that splits a group leaves smaller ones.
       return lines + separated(order, tiebreak, group)
     }
 
