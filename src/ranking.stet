@@ -64,11 +64,14 @@ pub data Places { best: Int, worst: Int }
 pub fn places(order: [Tiebreak], group: [Entrant], team: Entrant) -> Places {
   claim result.best == 1 + count_above(order, group, team)
   claim result.worst == group.size - count_below(order, group, team)
+  claim terminates
   decreases group.size
 
   test = deciding_test(order, group) else return Places { best: 1, worst: group.size }
   value = measure(test, group, team)
   ahead = group.count(other => measure(test, group, other) > value)
+
+  // allow(deep-input): Each call's group is smaller, and a table has up to 24 teams.
   within = places(order, level_on(test, group, value), team)
   proof ranking_lemmas.counts_split(order, group, test, team)
   Places { best: ahead + within.best, worst: ahead + within.worst }
@@ -140,10 +143,13 @@ pub fn verdict(
     measure(test, result.group, first) != measure(test, result.group, second)
   }
 
+  claim terminates
   decreases group.size
 
   test = deciding_test(order, group) else return Verdict { test: none, group, narrowed_by }
   value = measure(test, group, first)
   if value != measure(test, group, second) { return Verdict { test, group, narrowed_by } }
+
+  // allow(deep-input): Each call's group is smaller, and a table has up to 24 teams.
   verdict(order, level_on(test, group, value), first, second, narrowed_by: test)
 }

@@ -87,7 +87,6 @@ pub proof fn counts_split(order: [Tiebreak], group: [Entrant], test: Test, team:
     other => measure(test, group, other) == value,
     other => stands_above(order, level, team, other),
   )
-  prove group.size == ahead + level.size + group.count(other => measure(test, group, other) < value)
 }
 
 proof fn count_in_two_parts(
