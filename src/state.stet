@@ -5,6 +5,7 @@ import server/private_rows { Private }
 import server/saved_state
 import server/store
 import ../share/score { Score }
+import ./invariants
 import ./records { Game, ScoreEntry, Team, Tournament, TrialScore, UserName }
 import ./roles { Role }
 
@@ -81,7 +82,8 @@ pub State is saved_state.Stored {
   keeps_jobs = true
   staff_role = Role.director.rank()
 
-  // This runs after every change. If a rule is broken, nothing is saved.
+  // This runs after every change. If a rule is broken, nothing is saved. Those that have a
+  // `proved require` are also proved for every mutation, including any that's added later.
   fn rules(before: State, after: State, edit tx: saved_state.Tx) {
     State { names, tournaments, teams, games, scores, trials } = after
     is_director = tx.role >= Role.director.rank()
@@ -148,40 +150,18 @@ pub State is saved_state.Stored {
 
   // These are true of all the rows, and a release tests them on the rows that it starts with.
   fn invariants(before: State, after: State, edit checks: saved_state.Checks) {
-    State { tournaments, teams, games, scores, .. } = after
-
-    teams_belong = teams.all_changes(before.teams, (key, _, team) => {
-      team is none or tournaments.has(key.0)
-    })
-      and tournaments.all_changes(before.tournaments, (id, _, tournament) => {
-        tournament is not none or teams.count_under(id) == 0
-      })
-
-    checks.guard_rule("a team's tournament exists", teams_belong)
-
-    games_have_teams = games.all_changes(before.games, (key, _, new_game) => {
-      game = new_game else return true
-      teams.has((key.0, game.home)) and teams.has((key.0, game.away))
-    })
-      and teams.all_changes(before.teams, (key, _, team) => {
-        team is not none or not games.all().under(key.0).values().any(game => game.involves(key.1))
-      })
-
-    checks.guard_rule("a game's teams are in its tournament", games_have_teams)
-
-    scores_have_games = scores.all_changes(before.scores, (key, _, entry) => {
-      entry is none or games.has((key.0, key.1))
-    })
-      and games.all_changes(before.games, (key, _, game) => {
-        game is not none or scores.count_under(key) == 0
-      })
-
-    checks.guard_rule("a score's game exists", scores_have_games)
-
-    has_no_gaps = scores.all_changes(before.scores, (key, _, entry) => {
-      entry is none or 1 <= key.2 <= after.revision(key.0, key.1)
-    })
-
-    checks.guard_rule("a game's revisions count up from 1", has_no_gaps)
+    checks.guard_rule(
+      "a team's tournament exists",
+      invariants.teams_have_tournaments(before, after),
+    )
+    checks.guard_rule(
+      "a game's teams are in its tournament",
+      invariants.games_have_teams(before, after),
+    )
+    checks.guard_rule("a score's game exists", invariants.scores_have_games(before, after))
+    checks.guard_rule(
+      "a game's revisions count up from 1",
+      invariants.revisions_count_up(before, after),
+    )
   }
 }

@@ -1,0 +1,39 @@
+// How rows have to agree with one another. A reference is tested from both ends, since saving a row
+// can break it, and so can removing one.
+import ./state { State }
+
+pub fn teams_have_tournaments(before: State, after: State) -> Bool {
+  after.teams.all_changes(
+    before.teams,
+    (key, _, team) => team is none or after.tournaments.has(key.0),
+  )
+    and after.tournaments.all_changes(before.tournaments, (id, _, tournament) => {
+      tournament is not none or after.teams.count_under(id) == 0
+    })
+}
+
+pub fn games_have_teams(before: State, after: State) -> Bool {
+  after.games.all_changes(before.games, (key, _, new_game) => {
+    game = new_game else return true
+    after.teams.has((key.0, game.home)) and after.teams.has((key.0, game.away))
+  })
+    and after.teams.all_changes(before.teams, (key, _, team) => {
+      team is not none or not after.games.all().under(key.0).values().any(it => it.involves(key.1))
+    })
+}
+
+pub fn scores_have_games(before: State, after: State) -> Bool {
+  after.scores.all_changes(
+    before.scores,
+    (key, _, entry) => entry is none or after.games.has((key.0, key.1)),
+  )
+    and after.games.all_changes(before.games, (key, _, game) => {
+      game is not none or after.scores.count_under(key) == 0
+    })
+}
+
+pub fn revisions_count_up(before: State, after: State) -> Bool {
+  after.scores.all_changes(before.scores, (key, _, entry) => {
+    entry is none or 1 <= key.2 <= after.revision(key.0, key.1)
+  })
+}
