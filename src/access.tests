@@ -1,10 +1,18 @@
+import calls { Edit, Seen }
+import time
 import server/access_test { Customer }
-import server/scenarios { anonymous }
+import server/request_search
+import server/scenarios { TestClient, anonymous }
 import server/two_worlds
 import ./account { joined, signed_in }
 import ./cup { Cup }
+import ./games
+import ./lots
 import ./main { play }
 import ./people { invited }
+import ./records { Slot }
+import ./teams
+import ./tournaments
 
 // This finds each export by itself, and fails if a user can see or change what's another's, or use
 // what's only for a higher role. What's meant for everyone is listed here.
@@ -57,6 +65,11 @@ test "nobody else can tell that a coach has tried a score, not even a director" 
   })
 }
 
+test "no request breaks a rule, or panics" (seed: request_search.Seed) with scenarios {
+  set_time_limit(5m)
+  request_search.run(play, seed, set_up_users)
+}
+
 // What a role may use comes after `except`, so that a route that's added later is refused too.
 const open_to_coaches = """
   /_calls/account/* /_calls/reset/* /_calls/session /_calls/sign_out /_calls/tournaments/list
@@ -70,10 +83,8 @@ fn set_up_users(name: Str) -> Customer {
   expect signed_out.post("/_calls/sign_out", "").status() == 204
   (official, _) = invited("official-{name}", :official)
   (leaver, leaver_id) = invited("left-{name}", :director)
-  cup = Cup(director, ["{name} Owls", "{name} Bats", "{name} Cats"])
-  _ = cup.add_game("{name} Owls", "{name} Bats")
-  cup.add_result("{name} Bats", 5, "{name} Cats", 3)
-  coach.send(cup.trying("{name} Owls", 2, "{name} Bats", 1))
+  set_up_tournament(name, director, coach)
+  send_examples(name, director)
   Customer {
     people: [copy coach],
     staff: [copy director, copy official],
@@ -91,4 +102,31 @@ fn set_up_users(name: Str) -> Customer {
     ],
     leavers: [(leaver, director.new_call(Server.people.set_disabled(leaver_id, true)))],
   }
+}
+
+// Leaves a tournament that has an unplayed game, a score and a trial.
+fn set_up_tournament(name: Str, director: TestClient, coach: TestClient) {
+  (owls, bats, cats) = ("{name} Owls", "{name} Bats", "{name} Cats")
+  cup = Cup(director, [owls, bats, cats])
+  _ = cup.add_game(owls, bats)
+  cup.add_result(bats, 5, cats, 3)
+  coach.send(cup.trying(owls, 2, bats, 1))
+}
+
+// The tests can't make up requests that have to match what's saved, so this sends one of each.
+fn send_examples(name: Str, director: TestClient) {
+  (owls, bats) = ("{name} Owls", "{name} Bats")
+  cup = Cup(director, [owls, bats])
+  cup.add_result(owls, 3, bats, 3)
+  director.send(Server.lots.record(cup.id, [cup.team(bats), cup.team(owls)]))
+  director.send(Server.lots.withdraw(cup.id, Seen.of(director.send(Server.lots.list(cup.id))[0])))
+  director.send(cup.clearing(owls, bats))
+
+  game = cup.game(owls, bats)
+  slot = Slot { round: 2, time: time.TimeOfDay.of(9, 30, 0) }
+  _ = director.send(Server.games.move(cup.id, game.id, Edit.of(game.slot, slot)))
+  director.send(Server.games.remove(cup.id, Seen.of(cup.game(owls, bats))))
+  director.send(Server.teams.remove(cup.id, Seen.of(game.home)))
+  summary = director.send(Server.tournaments.setup(cup.id)).summary
+  director.send(Server.tournaments.delete(Seen.of(summary)))
 }

@@ -7,9 +7,9 @@ import ./trials { half_played }
 
 with scenarios, test_tabs, Voice = FakeVoice {}
 
-type FakeVoice {}
+pub data FakeVoice {}
 
-FakeVoice is Voice {
+pub FakeVoice is Voice {
   fn say(self, _sentence: Str) -> Voice.say { :said }
 }
 

@@ -1,7 +1,9 @@
 import test_tabs { css }
 import server/scenarios
+import ../site/src/voice { Voice }
 import ./account { signed_in }
 import ./main { play }
+import ./read_aloud { FakeVoice }
 import ./standings { ladder }
 
 test "the samples show a restart and a tie that needs lots" with scenarios, test_tabs {
@@ -16,5 +18,17 @@ test "the samples show a restart and a tie that needs lots" with scenarios, test
     tab.click("Tournaments")
     tab.click("Sample: Youth Festival")
     expect ladder(tab)[1..3] == ["joint 2nd Cedar Park", "joint 2nd Maple Hill"]
+  })
+}
+
+test "nothing that a director presses or types breaks the page"
+    with scenarios, test_tabs, Voice = FakeVoice {} {
+  set_time_limit(2m)
+  play(() => {
+    tab = signed_in("director").open_tab("/")
+    tab.click("load two sample tournaments")
+    tab.click("Sample: Regional Open")
+    tab.click(each("Games", "Try results"))
+    tab.run_random_steps(60)
   })
 }
