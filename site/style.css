@@ -11,7 +11,7 @@
   --border: light-dark(#c5cad6, #474e5e);
 }
 :focus-visible { outline: 3px solid var(--foreground); outline-offset: 2px }
-button:not(.primary, .danger, .ghost, .link, .plain, [class*=handle], th *), .button:not(.ghost) { border: 1px solid var(--input) }
+main button:not(.primary, .danger, .ghost, .link, .plain, [class*=handle], th *), .button:not(.ghost) { border: 1px solid var(--input) }
 h1:focus-visible, main:focus-visible { outline: none }
 
 .skip-link { position: absolute; z-index: 100; padding: .75rem 1rem; background: var(--background) }
@@ -47,7 +47,8 @@ fieldset[name=code] { display: contents }
 .card.stack { align-content: start; --gap: .75rem }
 form.card { max-width: none }
 form.short-form { max-width: 30rem }
-.teams li > div { flex: 1 1 6rem; overflow-wrap: anywhere }
+.teams li { flex-wrap: nowrap; gap: .25rem }
+.teams li > div { min-width: 0; overflow-wrap: anywhere }
 .columns { align-items: start; --gap: 1.5rem }
 .leaders { font-size: 1.15rem; font-weight: 600 }
 
@@ -125,6 +126,7 @@ main h2 { font-size: 1.5rem }
   .sections { display: grid; grid-auto-columns: 1fr; grid-auto-flow: column; gap: 0 }
   .sections a { flex-direction: column; gap: .1rem; padding-inline: .1rem; font-size: .9rem; text-align: center }
   .shell > header nav a { font-size: .95rem }
+  main h1 { font-size: 1.6rem }
   .rung { gap: .6rem; padding-inline-end: .7rem }
   .points { display: grid; justify-items: center; line-height: 1.1 }
   .reason { margin-inline-start: 1rem; padding-inline-start: 1rem }

@@ -39,12 +39,12 @@ view StandingsScreen(id: Text) at "/tournaments/{id}" in TournamentLayout {
   } else {
     <div class="with-aside">
       <div class="stack">
-        <Ladder tournament_id={id} rows={@rows}/>
         if not @official.is_finished and @needs_lots {
-          <p class="muted">
+          <p class="alert">
             "Lots are only drawn for teams that are still level after the last game."
           </p>
         }
+        <Ladder tournament_id={id} rows={@rows}/>
       </div>
       <div class="stack">
         if @viewer.may_direct { <Lots tournament_id={id}/> }
