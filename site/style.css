@@ -28,7 +28,7 @@ fieldset[name=code] { display: contents }
 .inline-form > button { align-self: end }
 
 /* A bar that stays put would cover much of a magnified screen. */
-.shell > header { position: static }
+.shell > header { position: relative }
 
 .sections { display: flex; flex-wrap: wrap; gap: .25rem; border-bottom: 2px solid var(--border) }
 .sections a {
@@ -87,6 +87,7 @@ main h2 { font-size: 1.5rem }
 .lots .place { border: 2px dashed; background: var(--warning-soft); color: var(--warning); font-size: .95rem }
 .team { display: flex; flex: 1; flex-wrap: wrap; align-items: center; gap: .1rem .75rem; min-width: 0 }
 .team h3 { flex-basis: 100%; margin: 0; font-size: 1.35rem; overflow-wrap: anywhere }
+.team .badge { height: auto; max-width: 100%; white-space: normal }
 .record { color: var(--muted-foreground) }
 .points { flex: none }
 .points strong { font-size: 1.9rem; font-variant-numeric: tabular-nums }
