@@ -37,7 +37,8 @@ The saved data, for every mutation:
 And these functions:
 - The one that saves a score accepts it exactly when an official or a director sends the latest revision of a game that exists. That the page sends the revision that it showed is only tested.
 - What the official table is worked out from is the same whatever trial scores are saved.
-- A trial score is only used for a game that has no official one. Only one function can open a saved trial score, and only for its owner.
+- The one that puts a trial score into a game keeps the official score if there is one.
+- Only one function can open a saved trial score, and only for its owner.
 
 ## What's checked on every change
 A game that has a score can't be removed, unless its whole tournament is. A team, a game or a score can't be left without what it belongs to.

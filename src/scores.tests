@@ -170,6 +170,20 @@ test "a score that arrives while an official is typing stops their save, once" w
   })
 }
 
+test "so does one that arrives while they're being asked whether to clear it" with test_tabs {
+  play(() => {
+    (cup, pat) = (one_game(), official("pat"))
+    pat.send(cup.entering("Owls", 5, "Bats", 3))
+    tab = open_game(cup, official("ola"))
+    tab.click("Clear score")
+    pat.send(cup.entering("Owls", 5, "Bats", 4))
+    wait(5s)
+    tab.click("Clear")
+    expect tab.has_text(css("body"), "changed since")
+    expect entries(cup) == ["pat: Owls 5, Bats 4", "pat: Owls 5, Bats 3"]
+  })
+}
+
 test "a save that's overtaken on a slow connection is refused" with test_tabs {
   play(() => {
     (cup, pat) = (one_game(), official("pat"))

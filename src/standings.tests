@@ -12,7 +12,7 @@ pub fn ladder(tab: BrowserTab) -> List<Text> {
   List.filled_by(names.size, i => "{places[i]} {names[i]}")
 }
 
-fn figures(tab: BrowserTab, row: Int) -> Text {
+pub fn figures(tab: BrowserTab, row: Int) -> Text {
   tab.texts(css(".figures tbody tr:nth-child({row}) td")).join("|")
 }
 

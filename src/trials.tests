@@ -4,7 +4,7 @@ import server/scenarios { TestClient, anonymous, becomes_true, kill, start }
 import ./account { joined, sign_in_by_form, signed_in }
 import ./cup { Cup }
 import ./main { play }
-import ./standings { ladder }
+import ./standings { figures, ladder }
 
 with scenarios
 
@@ -107,6 +107,17 @@ test "a coach tries scores, hears who moves, and clears them" with test_tabs {
     tab.click("Clear all my trial scores")
     expect tab.is_visible("You haven't tried a score yet, so this is the official table.")
     expect tab.value("Goals for Bats, playing Cats") == ""
+  })
+}
+
+test "a trial can end in lots, and has figures of its own" with test_tabs {
+  play(() => {
+    tab = joined("cy").open_tab(half_played().address("/trial"))
+    try_by_form(tab, "Bats", 3, "Cats", 5)
+    expect tab.texts(css(".effect"))
+      == ["With 1 trial score: Cats joint 1st, up from 2nd. Owls joint 1st, instead of 1st."]
+    expect tab.is_visible("No tiebreak is left, so Cats and Owls are marked for drawing lots.")
+    expect figures(tab, 3) == "3rd|Bats|0|2|0|0|2|6|10|minus 4"
   })
 }
 
