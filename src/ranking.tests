@@ -1,6 +1,7 @@
 import random
 import ../share/score { Goals, Score }
 import ./entrant { Played }
+import ./model { Paper }
 
 pub const goals_first: List<Tiebreak> = [:goal_difference, :goals_scored, :head_to_head]
 pub const meetings_first: List<Tiebreak> = [:head_to_head, :goal_difference, :goals_scored]
@@ -76,84 +77,11 @@ test "teams that survive every test share their places" {
   expect rows.map(row => (row.places.best, row.places.worst)) == [(1, 1), (2, 3), (2, 3), (4, 4)]
 }
 
-// ## Against a plain model
-// The model shares no code with the ranking. It keeps the table as a list of blocks of level teams,
-// and splits one block at a time, as an official would on paper.
-
-fn model_figure(kind: Str, team: Str, block: [Text], games: [Played]) -> Int {
-  var total = 0
-  for game in games {
-    sides = [
-      (game.home[..], game.away[..], game.score.home, game.score.away),
-      (game.away[..], game.home[..], game.score.away, game.score.home),
-    ]
-    for (us, them, ours, theirs) in sides {
-      if us != team { continue }
-      points = if ours > theirs { 3 } else if ours == theirs { 1 } else { 0 }
-      total += match kind {
-        "points" => points
-        "goal_difference" => Int(ours) - theirs
-        "goals_scored" => Int(ours)
-        else => if block.has(them) { points } else { 0 }
-      }
-    }
-  }
-
-  total
-}
-
-fn model_split(kinds: [Text], block: [Text], games: [Played]) -> List<List<Text>> {
-  for kind in kinds {
-    var parts = Map<Int, List<Text>>()
-    for team in block {
-      parts.get_or_insert(model_figure(kind, team, block, games), []).push(team)
-    }
-
-    if parts.size > 1 {
-      return parts.keys().sorted().reversed().map(figure => copy parts[figure])
-    }
-  }
-
-  [block]
-}
-
-fn model(order: [Tiebreak], names: [Text], games: [Played]) -> List<(Text, Places)> {
-  kinds = order.map(tiebreak => Text(tiebreak.name))
-  var blocks = model_split(["points"], names, games)
-  for _ in names {
-    blocks = blocks.flat_map(block => model_split(kinds, block, games))
-  }
-
-  var rows = List<(Text, Places)>()
-  for block in blocks {
-    shared = Places { best: rows.size + 1, worst: rows.size + block.size }
-    for team in block { rows.push((copy team, shared)) }
-  }
-
-  rows
-}
-
-// Scores are low and few games are missing, so that ties of three and four teams are common.
-pub fn random_games(edit rng: random.Rng, names: [Text]) -> List<Played> {
-  var games = List<Played>()
-  for i, home in names {
-    for away in names[..i] {
-      for _ in 0..[0, 1, 1, 1, 1, 1, 1, 2][rng.below(8)] {
-        games.push(Played { home, away, score: Score { home: rng.below(3), away: rng.below(3) } })
-      }
-    }
-  }
-
-  games
-}
-
 test "the standings match the model's" (seed: u32) {
-  var rng = random.new(seed), order = copy goals_first
+  var rng = random.new(seed)
   for _ in 0..20 {
-    rng.shuffle(edit order)
-    names = List.filled_by(2 + rng.below(6), i => "T{i}")
-    games = random_games(edit rng, names)
-    rows = standings(order, entrants(names.join(" "), games))
-    expect rows.map(row => (copy row.team.id, row.places)) == model(order, names, games)
+    paper = Paper { ..model.random_paper(edit rng), draws: [] }
+    rows = standings(paper.order, entrants(paper.names.join(" "), paper.played()))
+    expect rows.map(row => (copy row.team.id, row.places)) == paper.places()
   }
 }

@@ -1,0 +1,115 @@
+// Saves generated tournaments as rows, and compares what the queries send with the model.
+import random
+import server/backend
+import server/private_rows { Private }
+import ../share/score { Score }
+import ./model { Paper }
+import ./records { Draw, Game, ScoreEntry, Slot, Team, TeamName, Tournament, TrialScore }
+import ./standings { Row, Standings }
+import ./state { State }
+import ./trials
+
+// An id is unlike its team's name, and the ids are in another order.
+pub fn team_id(name: Str) -> Text {
+  "{name.size}-{name.bytes[2]}-{name.bytes[1]}-{name.bytes[0]}"
+}
+
+fn game_id(position: Int) -> Text { "game-{position.zero_pad(3)}" }
+
+// Some games get an earlier score, which was corrected or cleared.
+fn save(edit db: State, id: Str, paper: Paper) {
+  draws = paper.draws.map(draw => Draw { order: draw.map(name => team_id(name)) })
+  db.tournaments.insert(id, Tournament { title: "Cup", tiebreaks: paper.order, draws })
+  for name in paper.names {
+    db.teams.insert((id, team_id(name)), Team { name: TeamName.of(name) else panic("it's short") })
+  }
+
+  for i, game in paper.games {
+    (home, away) = (team_id(game.home), team_id(game.away))
+    db.games.insert((id, game_id(i)), Game { home, away, slot: Slot { round: 1 } })
+    if i % 3 == 0 { enter(edit db, id, game_id(i), Score { home: 9, away: 0 }) }
+    if i % 3 == 0 or game.score is not none { enter(edit db, id, game_id(i), game.score) }
+  }
+}
+
+fn enter(edit db: State, id: Str, game: Str, score: Score?) {
+  entry = ScoreEntry { score, official_id: "ola", at: Moment.epoch() }
+  db.scores.insert((id, game, db.revision(id, game) + 1), entry)
+}
+
+// `tried` is the tournament as it should look to Cy, who has tried some scores.
+pub data Generated { db: State, official: Paper, tried: Paper }
+
+// The tournament's id is "cup". Another beside it has the same ids for its teams and games, and Di
+// has trial scores too. Some trials are for games that have been played since.
+pub fn generate(edit rng: random.Rng) -> Generated {
+  official = model.random_paper(edit rng)
+  var db = State {}, tried = copy official
+  save(edit db, "cup", official)
+  save(edit db, "cup-2", model.random_paper(edit rng))
+  if not official.is_over() { tried.draws = [] }
+  for i, game in official.games {
+    for user in ["cy", "di"] {
+      if rng.chance(0.3) { continue }
+      score = model.random_score(edit rng, 2)
+      db.trials.insert(("cup", game_id(i), user), Private(user, TrialScore { score }))
+      if user == "cy" and game.score is none { tried.games[i].score = score }
+    }
+  }
+
+  Generated { db, official, tried }
+}
+
+// Calls `check` on official and trial tables, each with the tournament that it should be of.
+pub fn for_tables(seed: u32, check: fn(Standings, Paper)) {
+  var rng = random.new(seed)
+  for _ in 0..10 {
+    Generated { db, official, tried } = generate(edit rng)
+    check(standings.official(db, "cup").standings, official)
+    check(trials.mine(backend.fake_user("cy"), db, "cup").standings, tried)
+  }
+}
+
+pub fn expected_rows(paper: Paper) -> List<Row> {
+  paper.places().map(((name, places)) => {
+    scores = paper.scores(name, paper.names)
+    Row {
+      id: team_id(name),
+      name,
+      place: places.best,
+      draws_lots: places.worst != places.best,
+      played: scores.size,
+      won: scores.count(((ours, theirs)) => ours > theirs),
+      tied: scores.count(((ours, theirs)) => ours == theirs),
+      lost: scores.count(((ours, theirs)) => ours < theirs),
+      scored: paper.figure("goals_scored", name, []),
+      conceded: scores.sum(((_, theirs)) => theirs),
+      difference: paper.figure("goal_difference", name, []),
+      points: paper.figure("points", name, []),
+      reason: none,
+    }
+  })
+}
+
+test "the official and trial tables have the model's places and figures" (seed: u32) {
+  for_tables(seed, (table, paper) => {
+    expect table.rows.map(row => Row { ..row, reason: none }) == expected_rows(paper)
+    expect table.tiebreaks == paper.order
+  })
+}
+
+test "a coach is shown the official table beside their trial, and their own scores" (seed: u32) {
+  var rng = random.new(seed)
+  Generated { db, official, tried } = generate(edit rng)
+  trial = trials.mine(backend.fake_user("cy"), db, "cup")
+  expect trial.official_rows == standings.official(db, "cup").standings.rows
+
+  positions = List.filled_by(official.games.size, i => i)
+  open = positions.filter(i => official.games[i].score is none)
+  expect trial.open_games.map(game => (copy game.id, game.score))
+    == open.map(i => (game_id(i), tried.games[i].score))
+
+  overtaken = positions.filter(i => not open.has(i) and db.trials.has(("cup", game_id(i), "cy")))
+  expect trial.overtaken.map(game => (copy game.id, game.score))
+    == overtaken.map(i => (game_id(i), official.games[i].score))
+}
