@@ -37,6 +37,10 @@ pub fn Paper.scores(self, team: Str, opponents: [Text]) -> List<(Int, Int)> {
   scores
 }
 
+pub fn Paper.have_met(self, block: [Text]) -> Bool {
+  @played().any(game => block.has(game.home) and block.has(game.away))
+}
+
 // `kind` is "points", the name of a tiebreak, or "lots".
 pub fn Paper.figure(self, kind: Str, team: Str, block: [Text]) -> Int {
   if kind == "lots" {
@@ -85,6 +89,43 @@ pub fn Paper.places(self) -> List<(Text, Places)> {
   }
 
   rows
+}
+
+// ## Words
+// These don't use share/words.stet, so that a slip there shows too.
+
+pub fn listed(items: [Text]) -> Text {
+  var text = ""
+  for i, item in items {
+    text.add(if i == 0 { "" } else if i == items.size - 1 { " and " } else { ", " })
+    text.add(item)
+  }
+
+  text
+}
+
+pub fn title(kind: Str, block: [Text]) -> Text {
+  if kind != "head_to_head" { return kind.replace("_", " ") }
+  if block.size == 2 { "results between them" } else { "results among the tied teams" }
+}
+
+pub fn spoken(kind: Str, figure: Int) -> Text {
+  plural = if figure == 1 { "" } else { "s" }
+  match kind {
+    "goal_difference" if figure == 0 => "zero"
+    "goal_difference" if figure < 0 => "minus {-figure}"
+    "goal_difference" => "plus {figure}"
+    "goals_scored" => "{figure} goal{plural}"
+    else => "{figure} point{plural}"
+  }
+}
+
+// Whether this is one sentence, with no sign that a voice might skip, and no gap left by a figure or
+// a name that's missing.
+pub fn is_fit_to_hear(sentence: Str) -> Bool {
+  body = sentence.strip_suffix(".") else return false
+  body.bytes.all(c => c is 'a'..='z' | 'A'..='Z' | '0'..='9' | ' ' | ',')
+    and body.split(' ').list().all(word => not word.is_empty() and not word.starts_with(","))
 }
 
 // ## Generated tournaments
