@@ -37,15 +37,21 @@ fn enter(edit db: State, id: Str, game: Str, score: Score?) {
   db.scores.insert((id, game, db.revision(id, game) + 1), entry)
 }
 
+// The tournament's id is "cup".
+pub fn saved(paper: Paper) -> State {
+  var db = State {}
+  save(edit db, "cup", paper)
+  db
+}
+
 // `tried` is the tournament as it should look to Cy, who has tried some scores.
 pub data Generated { db: State, official: Paper, tried: Paper }
 
-// The tournament's id is "cup". Another beside it has the same ids for its teams and games, and Di
-// has trial scores too. Some trials are for games that have been played since.
+// Another tournament, beside "cup", has the same ids for its teams and games, and Di has trial
+// scores too. Some trials are for games that have been played since.
 pub fn generate(edit rng: random.Rng) -> Generated {
   official = model.random_paper(edit rng)
-  var db = State {}, tried = copy official
-  save(edit db, "cup", official)
+  var db = saved(official), tried = copy official
   save(edit db, "cup-2", model.random_paper(edit rng))
   if not official.is_over() { tried.draws = [] }
   for i, game in official.games {

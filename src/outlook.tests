@@ -1,8 +1,13 @@
+import random
 import test_tabs { BrowserTab, css }
+import server/backend
 import server/scenarios
+import ../share/score { Score }
 import ../share/tiebreak { usual_order }
 import ./account { joined }
+import ./generated { Generated, team_id }
 import ./main { play }
+import ./model { Paper }
 import ./ranking { entrants, games_from, meetings_first }
 import ./trials { half_played, try_by_form }
 
@@ -58,4 +63,106 @@ test "a coach's outlook counts their trials of other games, but not of this one"
     expect shown(tab) == ["Any win: 1st", "A tie: 2nd", "Any loss: 2nd"]
     expect not tab.has_text(css(".outlook"), "no score yet")
   })
+}
+
+// ## Against the model
+
+// Returns the margins that a listener would take a line to mean, from the best for the team.
+fn margins_heard(result: Str) -> List<Int> {
+  if result == "A tie" { return [0] }
+  (least, most): (Int, Int) = match result.words().list() {
+    ["Any", _] => (1, 20)
+    ["A", _, "by", "1", "goal"] => (1, 1)
+    ["A", _, "by", only, "goals"] if only != "1" => (number(only), number(only))
+    ["A", _, "by", low, "or", "more", "goals"] => (number(low), 20)
+    ["A", _, "by", low, "or", high, "goals"] if number(high) == number(low) + 1 =>
+      (number(low), number(high))
+    ["A", _, "by", low, "to", high, "goals"] => (number(low), number(high))
+    else => panic("this can't be understood: {result}")
+  }
+
+  sizes = List.filled_by(most - least + 1, i => least + i)
+  if result.contains("win") { sizes.reversed() } else { sizes.map(size => -size) }
+}
+
+fn number(word: Str) -> Int { word.to_int() else panic("not a number: {word}") }
+
+// Plays the game at `next` on paper, with every score that has this margin.
+fn expected_place(take paper: Paper, next: Int, team: Str, margin: Int) -> Text {
+  var reached = List<Places>()
+  for ours in 0..=20 {
+    theirs = ours - margin
+    if not 0 <= theirs <= 20 { continue }
+    (home, away) = if paper.games[next].home == team { (ours, theirs) } else { (theirs, ours) }
+    paper.games[next].score = Score { home, away }
+    reached.push((paper.places().first_where(it => it.0 == team) else panic("it's listed")).1)
+  }
+
+  ordinals: [Str] = ["", "1st", "2nd", "3rd", "4th", "5th", "6th", "7th"]
+  best = reached.map(it => it.best).min() else panic("some score has this margin")
+  worst = reached.map(it => it.worst).max() else panic("some score has this margin")
+  if best == worst { return ordinals[best] }
+
+  range = if worst == best + 1 {
+    "{ordinals[best]} or {ordinals[worst]}"
+  } else {
+    "Between {ordinals[best]} and {ordinals[worst]}"
+  }
+
+  if reached.all(it => it == reached[0]) { return "{range}, by drawing lots" }
+  lots = if reached.any(it => it.best != it.worst) { " and perhaps on drawing lots" } else { "" }
+  "{range}, depending on the exact score{lots}"
+}
+
+// Few tournaments have a game left, so this looks for one that does.
+fn unfinished(edit rng: random.Rng) -> Generated {
+  loop {
+    found = generated.generate(edit rng)
+    if found.official.games.any(game => game.score is none) { return found }
+  }
+}
+
+test "a team is told the place that it would get by playing each score" (seed: u32) {
+  var rng = random.new(seed)
+  Generated { db, official, tried } = unfinished(edit rng)
+  team = rng.choice(official.names) else panic("there are at least two")
+  told = for_team(backend.fake_user("cy"), db, "cup", team_id(team))
+  found = official.games.find_where(it => it.score is none and (it.home == team or it.away == team))
+  expect (told is none) == (found is none)
+
+  (some(outlook), some(next)) = (told, found) else return
+  game = official.games[next]
+  expect outlook.team == team
+  expect outlook.opponent == if game.home == team { game.away } else { game.home }
+
+  left = tried.games.count(it => it.score is none) - Int(tried.games[next].score is none)
+  expect outlook.assumptions.contains("no score yet") == (left > 0)
+  expect left == 0 or outlook.assumptions.contains(". {left} other game")
+
+  // The lines cover each margin once, from the best to the worst.
+  heard = outlook.prospects.flat_map(prospect => margins_heard(prospect.result))
+  expect heard == List.filled_by(41, i => 20 - i)
+  for i, prospect in outlook.prospects {
+    margins = margins_heard(prospect.result)
+    for margin in margins {
+      expect prospect.place == expected_place(tried, next, team, margin)
+    }
+
+    // Two lines in a row only say the same if one of them is the tie.
+    expect margins[0] is 20 | 0 | -1 or prospect.place != outlook.prospects[i - 1].place
+  }
+}
+
+test "a team that has played all of its games has no outlook" {
+  db = generated.saved(Paper {
+    order: usual_order,
+    names: ["Ants", "Bats", "Cats"],
+    games: [
+      model.Fixture { home: "Ants", away: "Bats", score: Score { home: 0, away: 0 } },
+      model.Fixture { home: "Bats", away: "Cats" },
+    ],
+  })
+
+  expect for_team(backend.fake_user("cy"), db, "cup", team_id("Ants")) is none
+  expect for_team(backend.fake_user("cy"), db, "cup", team_id("Bats"))?.opponent == "Cats"
 }
