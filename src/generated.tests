@@ -33,13 +33,12 @@ fn save(edit db: State, id: Str, paper: Paper) {
 }
 
 fn enter(edit db: State, id: Str, game: Str, score: Score?) {
-  entry = ScoreEntry { score, official_id: "ola", at: Moment.epoch() }
-  db.scores.insert((id, game, db.revision(id, game) + 1), entry)
+  db.add_entry(id, game, ScoreEntry { score, official_id: "ola", at: Moment.epoch() })
 }
 
 // The tournament's id is "cup".
 pub fn saved(paper: Paper) -> State {
-  var db = State {}
+  var db = state.empty()
   save(edit db, "cup", paper)
   db
 }

@@ -1,6 +1,7 @@
 // Starts the server, which embeds the built page. Its settings are HOST, PORT, HOSTS, DATA,
 // STET_BEHIND_PROXY, ADMIN_EMAIL, ADMIN_PASSWORD and those in mail_settings.stet.
 
+import calls
 import cores
 import settings
 import system
@@ -15,10 +16,20 @@ import server/saved_state
 import ./access
 import ./people
 import ./routes
+import ./sample
+import ./scores
 import ./state { database }
 
 // Only access.own_trial can look inside a saved trial score.
 claim never uses private_rows.read_as except [access.own_trial]
+
+// A score is only saved by way of the revision check, and only by the mutations that have claims
+// about it. Any other could pass the latest revision, and overwrite a score that nobody had seen.
+claim never uses state.State.add_entry except [scores.record]
+claim never uses scores.record except [scores.enter, scores.clear, sample.load]
+
+// Only the page can say what someone saw.
+claim never uses calls.Seen.of
 
 fn main() {
   system.private_file_modes()  // so that this machine's other users can't read what it saves

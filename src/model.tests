@@ -1,6 +1,6 @@
-// A plain model of a tournament, written from NOTES.md. It shares no code with the ranking. It keeps
-// the table as a list of blocks of level teams, and splits one block at a time, as an official would
-// on paper.
+// A plain model of a tournament, written from NOTES.md. It shares no code with the ranking. It
+// keeps the table as a list of blocks of level teams, and splits one block at a time, as an
+// official would on paper.
 import random
 import ../share/score { Score }
 import ../share/tiebreak { Tiebreak, TiebreakOrder }
@@ -59,7 +59,10 @@ pub fn Paper.figure(self, kind: Str, team: Str, block: [Text]) -> Int {
 // The parts that one kind of figure leaves level, best first.
 pub fn Paper.split(self, kind: Str, block: [Text]) -> List<List<Text>> {
   var parts = Map<Int, List<Text>>()
-  for team in block { parts.get_or_insert(@figure(kind, team, block), []).push(team) }
+  for team in block {
+    parts.get_or_insert(@figure(kind, team, block), []).push(team)
+  }
+
   parts.keys().sorted().reversed().map(figure => copy parts[figure])
 }
 
@@ -120,8 +123,8 @@ pub fn spoken(kind: Str, figure: Int) -> Text {
   }
 }
 
-// Whether this is one sentence, with no sign that a voice might skip, and no gap left by a figure or
-// a name that's missing.
+// Whether this is one sentence, with no sign that a voice might skip, and no gap left by a figure
+// or a name that's missing.
 pub fn is_fit_to_hear(sentence: Str) -> Bool {
   body = sentence.strip_suffix(".") else return false
   body.bytes.all(c => c is 'a'..='z' | 'A'..='Z' | '0'..='9' | ' ' | ',')

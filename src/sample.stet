@@ -42,6 +42,9 @@ const youth_fixtures: List<Fixture> = [
 ]
 
 export mutation load(edit db: State, edit tx: Tx) {
+  // It has no revision from a screen, so it only gives scores to the games that it adds.
+  claim if succeeds { leaves_scores_alone(old db, db) }
+
   access.permit(tx, :direct)
   youth = Tournament { title: "Sample: Youth Festival", tiebreaks: usual_order }
   add(edit db, edit tx, youth, youth_teams, youth_fixtures)
@@ -72,7 +75,7 @@ fn add(
   }
 
   for i, fixture in fixtures {
-    invariant only_adds_games(old db, db)
+    invariant only_adds_games(old db, db) and leaves_scores_alone(old db, db)
 
     // There's a round each day, and the fifth is today.
     day = time.date(tx.now).plus_days(fixture.round - 5)
@@ -91,4 +94,10 @@ spec fn only_adds_games(before: State, after: State) -> Bool {
     and every key: (Text, Text, Int) {
       if before.scores.row(key) is some(entry) { after.scores.row(key) == entry }
     }
+}
+
+spec fn leaves_scores_alone(before: State, after: State) -> Bool {
+  every key: (Text, Text, Int) {
+    if before.games.has((key.0, key.1)) { after.scores.row(key) == before.scores.row(key) }
+  }
 }

@@ -7,7 +7,7 @@ import ./access
 import ./account
 import ./records { ScoreEntry }
 import ./roles { Role }
-import ./state { State }
+import ./state { Key, State }
 
 // `revision` is that of the game on the official's screen.
 export mutation enter(
@@ -18,6 +18,9 @@ export mutation enter(
   revision: Seen<Int>,
   score: Score,
 ) {
+  claim succeeds == may_save(old db, tx.role, (tournament_id, game_id), revision.value)
+  claim if succeeds { is_saved(old db, db, (tournament_id, game_id), score) }
+
   record(edit db, tx, tournament_id, game_id, revision.value, score)
 }
 
@@ -29,7 +32,27 @@ export mutation clear(
   game_id: Text,
   revision: Seen<Int>,
 ) {
+  claim succeeds == may_save(old db, tx.role, (tournament_id, game_id), revision.value)
+  claim if succeeds { is_saved(old db, db, (tournament_id, game_id), none) }
+
   record(edit db, tx, tournament_id, game_id, revision.value, none)
+}
+
+// A save has to be an official's, for a game that exists, from a screen that showed every line of
+// that game's history.
+spec fn may_save(db: State, rank: Int, game: Key, seen_revision: Int) -> Bool {
+  rank >= Role.official.rank() and db.games.has(game) and seen_revision == db.history_size(game)
+}
+
+// The game now has this score. If that's a change, its history has grown, so every screen that
+// showed another score is now old. No other game's history is touched.
+spec fn is_saved(before: State, after: State, game: Key, score: Score?) -> Bool {
+  after.last_score(game) == score
+    and after.history_size(game)
+      == before.history_size(game) + Int(score != before.last_score(game))
+    and every key: (Text, Text, Int) {
+      if (key.0, key.1) != game { after.scores.row(key) == before.scores.row(key) }
+    }
 }
 
 // Revisions are compared, and not scores, since a score may have been changed and changed back.
@@ -49,7 +72,7 @@ pub fn record(
       and seen_revision == (old db).revision(tournament_id, game_id))
 
   // It then follows the revision that they saw, unless it would change nothing.
-  claim if succeeds and score != (old db).score(tournament_id, game_id) {
+  claim if succeeds and score != (old db).last_score((tournament_id, game_id)) {
     db.scores.row((tournament_id, game_id, seen_revision + 1)) is some(saved)
       and saved.score == score
   }
@@ -60,8 +83,7 @@ pub fn record(
   if seen_revision != revision { fail too_late(db, tournament_id, game_id) }
   if score == db.score(tournament_id, game_id) { return }
 
-  entry = ScoreEntry { score, official_id: tx.user_id, at: tx.now }
-  db.scores.insert((tournament_id, game_id, revision + 1), entry)
+  db.add_entry(tournament_id, game_id, ScoreEntry { score, official_id: tx.user_id, at: tx.now })
 }
 
 fn too_late(db: State, tournament_id: Str, game_id: Str) -> calls.CallError {

@@ -28,14 +28,21 @@ pub type State {
   pub teams: store.Table<Key, Team, store.InMemory, TeamIndexes> = store.Table(),
   pub games: store.Table<Key, Game> = store.Table(),
 
-  // By tournament, game and revision, which counts from 1.
-  pub scores: store.Table<(Text, Text, Int), ScoreEntry> = store.Table(),
+  // By tournament, game and revision, which counts from 1. Only `add_entry` adds to it.
+  pub readonly scores: store.Table<(Text, Text, Int), ScoreEntry> = store.Table(),
 
   // By tournament, game and the user who tried the score.
   pub trials: store.Table<(Text, Text, Text), Private<TrialScore>> = store.Table(),
 }
 
 pub State is store.Tables
+
+// Claims read a game's history with these two, and not with the code's own helpers below.
+pub spec fn State.history_size(self, game: Key) -> Int { @scores.count_in(:under(game)) }
+
+pub spec fn State.last_score(self, game: Key) -> Score? {
+  (try @scores.row((game.0, game.1, @history_size(game)))).score
+}
 
 // How many times a game's score has been entered or cleared.
 pub fn State.revision(self, tournament_id: Str, game_id: Str) -> Int {
@@ -49,6 +56,11 @@ pub fn State.latest_entry(self, tournament_id: Str, game_id: Str) -> ScoreEntry?
 // A game's official score, which is none until it has been played.
 pub fn State.score(self, tournament_id: Str, game_id: Str) -> Score? {
   (try @latest_entry(tournament_id, game_id)).score
+}
+
+// This doesn't know what the official saw, so main.stet only lets `scores.record` call it.
+pub fn State.add_entry(edit self, tournament_id: Str, game_id: Str, take entry: ScoreEntry) {
+  @scores.insert((tournament_id, game_id, @revision(tournament_id, game_id) + 1), entry)
 }
 
 // Removes a game and the rows that belong to it.

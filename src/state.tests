@@ -3,6 +3,8 @@
 import ../share/score { Goals }
 import ./records
 
+pub fn empty() -> State { State {} }
+
 fn game(home: Str, away: Str) -> Game { Game { home, away, slot: records.Slot { round: 1 } } }
 
 fn entry(official_id: Str, home: Goals = 5) -> ScoreEntry {
