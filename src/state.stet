@@ -139,7 +139,8 @@ pub State is saved_state.Stored {
       game is not none or before.score(key.0, key.1) is none or not tournaments.has(key.0)
     })
 
-    tx.guard_rule("a game that has a score isn't removed", played_games_stay)
+    kept_played = tx.keeps_rule("a game that has a score isn't removed", played_games_stay)
+    proved require kept_played
 
     same_scores = scores.all_changes(before.scores, (_, _, _) => false)
     saves_no_trial = trials.all_changes(before.trials, (_, _, trial) => trial is none)

@@ -52,15 +52,15 @@ export mutation remove(edit db: State, edit tx: Tx, tournament_id: Text, seen: S
   access.permit(tx, :direct)
   id = seen.value.id
   seen.check_unchanged(listed(db, tournament_id, id))
-  for key in db.games.all().under(tournament_id).keys() {
-    if db.games.get(key)?.involves(id) != true { continue }
-    if db.score(tournament_id, key.1) is not none {
-      fail calls.invalid("{seen.value.name} can't be removed while one of its games has a score.")
-    }
-
-    db.remove_game(tournament_id, key.1)
+  its_games = db.games.all()
+    .under(tournament_id)
+    .keys()
+    .filter(key => db.games.get(key)?.involves(id) == true)
+  if its_games.any(key => db.score(key.0, key.1) is not none) {
+    fail calls.invalid("{seen.value.name} can't be removed while one of its games has a score.")
   }
 
+  for key in its_games { db.remove_game(key.0, key.1) }
   db.teams.remove((tournament_id, id))
 }
 
