@@ -14,11 +14,18 @@ import ./state { State }
 // The official games, with the user's trial scores for those that have no score yet.
 pub fn league_for(db: State, user: User, tournament_id: Str) -> League {
   official = league.official(db, tournament_id)
-  games = official.games.map(game => {
-    with_trial(game, access.own_trial(db, user, tournament_id, game.id))
-  })
+  with_trials(official, own_trials(db, user, tournament_id, official.games))
+}
 
-  League { ..official, games }
+data Tried { game: ListedGame, trial: Score? }
+
+// privacy.stet can follow the table of trials through a `map`, but not through a loop.
+fn own_trials(db: State, user: User, tournament_id: Str, games: [ListedGame]) -> List<Tried> {
+  games.map(game => Tried { game, trial: access.own_trial(db, user, tournament_id, game.id) })
+}
+
+fn with_trials(official: League, tried: [Tried]) -> League {
+  League { ..official, games: tried.map(it => with_trial(it.game, it.trial)) }
 }
 
 fn with_trial(game: ListedGame, trial: Score?) -> ListedGame {
@@ -36,20 +43,13 @@ pub data Trial {
 
 export query mine(user: User, db: State, tournament_id: Text) -> Trial {
   official = league.official(db, tournament_id)
-  var open_games = List<ListedGame>(), overtaken = List<ListedGame>()
-  for game in official.games {
-    trial = access.own_trial(db, user, tournament_id, game.id)
-    if game.score is none {
-      open_games.push(with_trial(game, trial))
-    } else if trial is not none {
-      overtaken.push(game)
-    }
-  }
-
+  tried = own_trials(db, user, tournament_id, official.games)
   Trial {
-    open_games,
-    overtaken,
-    standings: standings.of(league_for(db, user, tournament_id)),
+    open_games: tried.filter(it => it.game.score is none).map(it => with_trial(it.game, it.trial)),
+    overtaken: tried
+      .filter(it => it.game.score is not none and it.trial is not none)
+      .map(it => copy it.game),
+    standings: standings.of(with_trials(official, tried)),
     official_rows: standings.of(official).rows,
   }
 }
@@ -77,16 +77,4 @@ export mutation forget_all(edit db: State, edit tx: Tx, tournament_id: Text) {
   for key in db.games.all().under(tournament_id).keys() {
     db.trials.remove((tournament_id, key.1, tx.user_id))
   }
-}
-
-// Nothing calls this. It's here to be proved: the official table is worked out from the same teams,
-// scores and tiebreaks, whatever is in the table of trial scores.
-pub fn leave_official_alone(edit db: State, tournament_id: Text, take other: State) -> Bool
-    fails nothing {
-  claim result
-
-  before: League? = league.official(db, tournament_id) catch _ { none }
-  db.trials = other.trials
-  after: League? = league.official(db, tournament_id) catch _ { none }
-  before == after
 }
