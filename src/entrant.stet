@@ -1,5 +1,6 @@
 // A team and its results, which is all that the ranking needs to know about it.
 import ../share/score { Goals, Score }
+import ./ranking_spec { points_for }
 
 // A game that has a score. `home` and `away` are teams' ids.
 pub data Played { home: Text, away: Text, score: Score }
@@ -51,10 +52,6 @@ pub fn Entrant.new(id: Str, name: Str, games: [Played]) -> Entrant {
   })
 
   Entrant { id, name, results: games.filter_map(game => game.result_for(id)) }
-}
-
-spec fn points_for(scored: Int, conceded: Int) -> Int {
-  3 * Int(scored > conceded) + Int(scored == conceded)
 }
 
 pub fn Entrant.points(self) -> Int { @results.sum(result => result.points()) }

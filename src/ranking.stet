@@ -3,12 +3,14 @@
 import ../share/tiebreak { Tiebreak }
 import ./entrant { Entrant }
 import ./ranking_lemmas
-import ./ranking_spec { count_above, count_below, is_level, stands_above }
+import ./ranking_spec { count_above, count_below, is_level, stands_above, worth }
 
 pub type Test = points | tiebreak(Tiebreak) | recorded_draw
 
 // How well a team does on a test, where more is better. `group` is the teams that it's tied with.
 pub fn measure(test: Test, group: [Entrant], team: Entrant) -> Int {
+  claim result == worth(test, group, team)
+
   match test {
     :points => team.points()
     :tiebreak(:goal_difference) => team.goal_difference()

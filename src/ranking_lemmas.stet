@@ -2,7 +2,7 @@
 import ../share/tiebreak { Tiebreak }
 import ./entrant { Entrant }
 import ./ranking { deciding_test, measure, Test }
-import ./ranking_spec { count_above, count_below, stands_above }
+import ./ranking_spec { count_above, count_below, is_level, stands_above }
 
 proof fn never_above_itself(order: [Tiebreak], group: [Entrant], team: Entrant) {
   claim not stands_above(order, group, team, team)
@@ -106,4 +106,23 @@ proof fn count_in_two_parts(
 
   claim group.count(counts)
     == group.count(counts_outright) + group.filter(is_inner).count(counts_inside)
+}
+
+// Teams that drew lots with each other stand in the order that they came out, if nothing else
+// separates them.
+pub proof fn follows_the_draw(order: [Tiebreak], group: [Entrant], a: Entrant, b: Entrant) {
+  require group.has(a) and group.has(b) and is_level(:points, group)
+  require every tiebreak: Tiebreak { is_level(:tiebreak(tiebreak), group) }
+  require a.draw == b.draw and is_permutation(a.draw, group.map(team => team.id))
+  claim if a.draw.find(a.id) is some(first) and a.draw.find(b.id) is some(second) {
+    if first < second { stands_above(order, group, a, b) }
+  }
+
+  first = a.draw.find(a.id) else return
+  second = a.draw.find(b.id) else return
+  prove a.draw.size == group.size
+  prove every i, team in group { group.map(it => it.id)[i] == team.id and a.draw.has(team.id) }
+  prove measure(:recorded_draw, group, a) == group.size - 1 - first
+  prove measure(:recorded_draw, group, b) == group.size - 1 - second
+  prove if first < second { deciding_test(order, group) == some(Test.recorded_draw) }
 }

@@ -1,8 +1,35 @@
 // What the ranking has to do, said one pair of teams at a time. None of this runs: ranking.stet is
-// proved to agree with it.
+// proved to agree with it. The two functions that this borrows from there have claims of their own.
 import ../share/tiebreak { Tiebreak }
 import ./entrant { Entrant }
 import ./ranking { deciding_test, measure, Test }
+
+// What each test is worth to a team, from its results. This calls none of the code that it checks.
+pub spec fn worth(test: Test, group: [Entrant], team: Entrant) -> Int {
+  match test {
+    :points => team.results.sum(it => points_for(it.scored, it.conceded))
+    :tiebreak(:goal_difference) => team.results.sum(it => Int(it.scored) - it.conceded)
+    :tiebreak(:goals_scored) => team.results.sum(it => it.scored)
+    :tiebreak(:head_to_head) => team.results.sum(it => {
+      if is_in(group, it.opponent) { points_for(it.scored, it.conceded) } else { 0 }
+    })
+    :recorded_draw => drawn_ahead_of(group, team)
+  }
+}
+
+pub spec fn points_for(scored: Int, conceded: Int) -> Int {
+  3 * Int(scored > conceded) + Int(scored == conceded)
+}
+
+pub spec fn is_in(group: [Entrant], id: Str) -> Bool {
+  any team in group { team.id == id }
+}
+
+// How many came out after a team in its draw, if that was a draw for just this group.
+spec fn drawn_ahead_of(group: [Entrant], team: Entrant) -> Int {
+  is_theirs = team.draw.size == group.size and every other in group { team.draw.has(other.id) }
+  if is_theirs and team.draw.find(team.id) is some(at) { team.draw[at + 1..].size } else { 0 }
+}
 
 pub spec fn is_level(test: Test, group: [Entrant]) -> Bool {
   every a in group {
