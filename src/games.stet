@@ -6,6 +6,7 @@ import ./access
 import ./records { Game, max_games, Round, Slot }
 import ./round_robin
 import ./state { State }
+import ./table_spec { is_as_saved, lists_games }
 import ./teams { ListedTeam }
 
 pub data ListedGame {
@@ -18,6 +19,11 @@ pub data ListedGame {
 }
 
 fn listed(db: State, tournament_id: Str, id: Str, game: Game) -> ListedGame {
+  claim if succeeds { result.id == id }
+  claim if succeeds and db.games.row((tournament_id, id)) == game {
+    is_as_saved(db, tournament_id, result)
+  }
+
   ListedGame {
     id,
     home: teams.listed(db, tournament_id, game.home),
@@ -30,13 +36,24 @@ fn listed(db: State, tournament_id: Str, id: Str, game: Game) -> ListedGame {
 
 // Gives the games in the order that they're played.
 pub fn in_tournament(db: State, tournament_id: Str) -> List<ListedGame> {
+  claim if succeeds { lists_games(db, tournament_id, result) }
+
   _ = access.tournament(db, tournament_id)
-  var games = List<ListedGame>()
-  for row in db.games.all().under(tournament_id) {
-    games.push(listed(db, tournament_id, row.key().1, row.value()))
+  rows = db.games.all().under(tournament_id).to_list()
+  games = rows.map(((key, game)) => listed(db, tournament_id, key.1, game))
+  prove every i, row in rows { rows.map(it => it.0)[i] == row.0 and games[i].id == row.0.1 }
+  prove every id: Text {
+    if db.games.row((tournament_id, id)) is not none {
+      rows.map(it => it.0).has((tournament_id, id))
+    }
   }
 
-  games.sorted_by(game => playing_order(game.slot))
+  prove every game in games { is_as_saved(db, tournament_id, game) }
+  prove lists_games(db, tournament_id, games)
+  spec unsorted = games
+  sorted = games.sorted_by(game => playing_order(game.slot))
+  prove every game in unsorted { sorted.has(game) }
+  sorted
 }
 
 // Within a round, a game that has no day or time yet comes after those that do.
@@ -46,10 +63,14 @@ fn playing_order(slot: Slot) -> (Int, Text, Int) {
 }
 
 export query list(db: State, tournament_id: Text) -> List<ListedGame> by anyone {
+  claim if succeeds { lists_games(db, tournament_id, result) }
+
   in_tournament(db, tournament_id)
 }
 
 export query one(db: State, tournament_id: Text, id: Text) -> ListedGame by anyone {
+  claim if succeeds { result.id == id and is_as_saved(db, tournament_id, result) }
+
   listed(db, tournament_id, id, access.game(db, tournament_id, id))
 }
 

@@ -6,6 +6,7 @@ import ./entrant { Entrant, Played }
 import ./games { ListedGame }
 import ./records { Draw }
 import ./state { State }
+import ./table_spec { lists_games, lists_teams, results_of }
 import ./teams { ListedTeam }
 
 pub data League {
@@ -16,6 +17,17 @@ pub data League {
 }
 
 pub fn official(db: State, tournament_id: Str) -> League {
+  claim if succeeds {
+    lists_teams(db, tournament_id, result.teams) and lists_games(db, tournament_id, result.games)
+  }
+
+  claim if succeeds {
+    is_over = result.games.size > 0 and every game in result.games { game.score is not none }
+    db.tournaments.row(tournament_id) is some(saved)
+      and result.tiebreaks == saved.tiebreaks
+      and if is_over { result.draws == saved.draws } else { result.draws.is_empty() }
+  }
+
   tournament = access.tournament(db, tournament_id)
   var official = League {
     tiebreaks: tournament.tiebreaks,
@@ -29,14 +41,38 @@ pub fn official(db: State, tournament_id: Str) -> League {
 }
 
 pub fn League.entrants(self) -> List<Entrant> {
-  played = @games.filter_map(game => {
-    Played { home: game.home.id, away: game.away.id, score: try game.score }
-  })
+  claim result.size == @teams.size
+  claim every i, team in result { team.id == @teams[i].id and team.name == @teams[i].name }
+  claim every team in result { team.results == results_of(@games, team.id) }
+  claim every team in result {
+    if any draw in @draws { draw.order.has(team.id) } {
+      team.draw.has(team.id) and any draw in @draws { draw.order == team.draw }
+    } else {
+      team.draw.is_empty()
+    }
+  }
+
+  played = with_scores(@games)
+  prove every team in @teams {
+    Entrant(team.id, team.name, played).results == results_of(@games, team.id)
+  } by {
+    keeps_results(@games, team.id, team.name)
+  }
 
   @teams.map(team => {
     draw = @draws.first_where(it => it.order.has(team.id))?.order else []
     Entrant { ..Entrant(team.id, team.name, played), draw }
   })
+}
+
+fn with_scores(games: [ListedGame]) -> List<Played> {
+  games.filter_map(game => Played { home: game.home.id, away: game.away.id, score: try game.score })
+}
+
+proof fn keeps_results(games: [ListedGame], id: Str, name: Str) {
+  claim Entrant(id, name, with_scores(games)).results == results_of(games, id)
+
+  if games.size > 0 { keeps_results(games[..games.size - 1], id, name) }
 }
 
 pub fn League.played_count(self) -> Int { @games.count(game => game.score is not none) }

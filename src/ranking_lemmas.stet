@@ -121,8 +121,6 @@ pub proof fn follows_the_draw(order: [Tiebreak], group: [Entrant], a: Entrant, b
   first = a.draw.find(a.id) else return
   second = a.draw.find(b.id) else return
   prove a.draw.size == group.size
-  prove every i, team in group { group.map(it => it.id)[i] == team.id and a.draw.has(team.id) }
   prove measure(:recorded_draw, group, a) == group.size - 1 - first
   prove measure(:recorded_draw, group, b) == group.size - 1 - second
-  prove if first < second { deciding_test(order, group) == some(Test.recorded_draw) }
 }

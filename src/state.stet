@@ -41,7 +41,9 @@ pub State is store.Tables
 pub spec fn State.history_size(self, game: Key) -> Int { @scores.count_in(:under(game)) }
 
 pub spec fn State.last_score(self, game: Key) -> Score? {
-  (try @scores.row((game.0, game.1, @history_size(game)))).score
+  size = @history_size(game)
+  if size > Int.max_value() { return none }  // A proof's numbers have no limit, but a key's do.
+  (try @scores.row((game.0, game.1, size))).score
 }
 
 // How many times a game's score has been entered or cleared.

@@ -5,6 +5,7 @@ import server/backend { Tx }
 import ./access
 import ./records { max_teams, Team, TeamName }
 import ./state { State }
+import ./table_spec { lists_teams }
 
 pub data ListedTeam { key id: Text, name: TeamName }
 
@@ -14,10 +15,19 @@ pub fn listed(db: State, tournament_id: Str, id: Str) -> ListedTeam {
 
 // Gives the teams in the order of their names.
 pub fn in_tournament(db: State, tournament_id: Str) -> List<ListedTeam> {
-  teams = db.teams.all()
-    .under(tournament_id)
-    .map(row => { ListedTeam { id: row.key().1, name: row.value().name } })
+  claim lists_teams(db, tournament_id, result)
 
+  rows = db.teams.all().under(tournament_id).to_list()
+  teams = rows.map(((key, team)) => ListedTeam { id: key.1, name: team.name })
+  prove every i, row in rows { rows.map(it => it.0)[i] == row.0 and teams[i].id == row.0.1 }
+  prove every id: Text {
+    if db.teams.row((tournament_id, id)) is not none {
+      rows.map(it => it.0).has((tournament_id, id))
+    }
+  }
+
+  prove every row in rows { db.teams.row((tournament_id, row.0.1))?.name == row.1.name }
+  prove lists_teams(db, tournament_id, teams)
   teams.sorted_by(team => unicode.name_key(team.name))
 }
 
