@@ -5,6 +5,7 @@ import ./league { League }
 import ./ranking { Standing }
 import ./reasons
 import ./state { State }
+import ./table_spec { has_figures, is_row_of, results_of }
 import ./working { Tie }
 
 pub data Row {
@@ -28,6 +29,32 @@ pub Row is fields.Fields
 pub data Standings { rows: List<Row>, ties: List<Tie>, tiebreaks: TiebreakOrder }
 
 pub fn of(source: League) -> Standings {
+  spec order = source.tiebreaks
+  spec entrants = source.entrants()
+  spec ranked_teams = ranking.standings(order, entrants)
+
+  // The rows are the ranking's, and each has the sentence about it and the row below.
+  claim result.rows.size == ranked_teams.size
+  claim every i, it in result.rows { is_row_of(it, ranked_teams[i]) }
+  claim every i, it in result.rows {
+    it.reason == ranked_teams.get(i + 1)
+      .map(next => reasons.why_above(order, entrants, ranked_teams[i].team, next.team))
+  }
+
+  claim result.ties == working.ties(order, entrants) and result.tiebreaks == order
+
+  // The rest say what a reader relies on, without the ranking. Each team has one row, whose figures
+  // come from its games.
+  claim is_permutation(result.rows.map(it => it.id), source.teams.map(team => team.id))
+  claim every it in result.rows { has_figures(it, results_of(source.games, it.id)) }
+
+  // Further down, places never get better and points never go up.
+  claim every i, lower in result.rows {
+    every j in 0..i {
+      result.rows[j].place <= lower.place and result.rows[j].points >= lower.points
+    }
+  }
+
   teams = source.entrants()
   ranked = ranking.standings(source.tiebreaks, teams)
   var rows = List<Row>()
@@ -39,10 +66,19 @@ pub fn of(source: League) -> Standings {
     rows.push(row(standing, reason))
   }
 
+  prove every i, it in rows {
+    it.id == ranked[i].team.id and it.points == ranked[i].team.points()
+  }
+
+  prove rows.map(it => it.id) == ranked.map(it => it.team).map(team => team.id)
+  prove teams.map(team => team.id) == source.teams.map(team => team.id)
+  proof permutation_map(ranked.map(it => it.team), teams, team => team.id)
   Standings { rows, ties: working.ties(source.tiebreaks, teams), tiebreaks: source.tiebreaks }
 }
 
 fn row(standing: Standing, reason: Text?) -> Row {
+  claim is_row_of(result, standing) and result.reason == reason
+
   Standing { team, places } = standing
   Row {
     id: team.id,
@@ -64,6 +100,9 @@ fn row(standing: Standing, reason: Text?) -> Row {
 pub data Official { standings: Standings, progress: Text, is_finished: Bool, latest_result: Text? }
 
 export query official(db: State, tournament_id: Text) -> Official by anyone {
+  claim succeeds == (league.official(db, tournament_id) succeeds)
+  claim if succeeds { result.standings == of(league.official(db, tournament_id)) }
+
   source = league.official(db, tournament_id)
   Official {
     standings: of(source),

@@ -2,6 +2,9 @@
 // league.stet, standings.stet and trials.stet are proved to agree with it.
 import ./entrant { Result }
 import ./games { ListedGame }
+import ./ranking { Standing }
+import ./ranking_spec { points_for }
+import ./standings { Row }
 import ./state { State }
 import ./teams { ListedTeam }
 
@@ -49,4 +52,23 @@ pub spec fn results_of(games: [ListedGame], team_id: Str) -> [Result] {
       some(Result { opponent: game.home.id, scored: score.away, conceded: score.home })
     else => none
   })
+}
+
+pub spec fn is_row_of(row: Row, standing: Standing) -> Bool {
+  row.id == standing.team.id
+    and row.name == standing.team.name
+    and row.place == standing.places.best
+    and row.draws_lots == (standing.places.worst > standing.places.best)
+    and has_figures(row, standing.team.results)
+}
+
+pub spec fn has_figures(row: Row, results: [Result]) -> Bool {
+  row.played == results.size
+    and row.won == results.count(it => it.scored > it.conceded)
+    and row.tied == results.count(it => it.scored == it.conceded)
+    and row.lost == results.count(it => it.scored < it.conceded)
+    and row.scored == results.sum(it => it.scored)
+    and row.conceded == results.sum(it => it.conceded)
+    and row.difference == row.scored - row.conceded
+    and row.points == results.sum(it => points_for(it.scored, it.conceded))
 }

@@ -13,6 +13,22 @@ import ./state { State }
 
 // The official games, with the user's trial scores for those that have no score yet.
 pub fn league_for(db: State, user: User, tournament_id: Str) -> League {
+  // Only the scores of unplayed games differ from the official league's.
+  claim if succeeds {
+    official = league.official(db, tournament_id)
+    result == League { ..official, games: result.games }
+      and result.games.size == official.games.size
+      and every i, game in official.games {
+        score = if game.score is none {
+          access.own_trial(db, user, tournament_id, game.id)
+        } else {
+          game.score
+        }
+
+        result.games[i] == ListedGame { ..game, score }
+      }
+  }
+
   official = league.official(db, tournament_id)
   with_trials(official, own_trials(db, user, tournament_id, official.games))
 }
@@ -42,6 +58,14 @@ pub data Trial {
 }
 
 export query mine(user: User, db: State, tournament_id: Text) -> Trial {
+  claim if succeeds {
+    result.standings == standings.of(league_for(db, user, tournament_id))
+  }
+
+  claim if succeeds {
+    result.official_rows == standings.of(league.official(db, tournament_id)).rows
+  }
+
   official = league.official(db, tournament_id)
   tried = own_trials(db, user, tournament_id, official.games)
   Trial {
