@@ -3,7 +3,9 @@
 import ../share/tiebreak { Tiebreak }
 import ./entrant { Entrant }
 import ./ranking_lemmas
-import ./ranking_spec { count_above, count_below, is_level, stands_above, worth }
+import ./ranking_spec {
+  are_inseparable, count_above, count_below, is_level, last_group, stands_above, worth,
+}
 
 pub type Test = points | tiebreak(Tiebreak) | recorded_draw
 
@@ -104,6 +106,35 @@ pub fn standings(order: [Tiebreak], teams: [Entrant]) -> List<Standing> {
     every j in 0..i { result[j].team.points() >= result[i].team.points() }
   }
 
+  // Two teams share a place exactly when nothing separates them, and a place is as wide as the
+  // number who share it.
+  claim every a in result {
+    every b in result {
+      (a.places.best == b.places.best) == are_inseparable(order, teams, a.team, b.team)
+    }
+  }
+
+  claim every row in result {
+    row.places.worst - row.places.best + 1
+      == teams.count(team => are_inseparable(order, teams, team, row.team))
+  } by {
+    ranking_lemmas.three_ways(order, teams, row.team)
+  }
+
+  claim every row in result {
+    row.places.worst - row.places.best + 1
+      == result.count(other => other.places.best == row.places.best)
+  } by {
+    count_same(
+      result,
+      other => other.places.best == row.places.best,
+      other => are_inseparable(order, teams, other.team, row.team),
+    )
+    prove result.count(other => are_inseparable(order, teams, other.team, row.team))
+      == result.map(it => it.team).count(team => are_inseparable(order, teams, team, row.team))
+  }
+
+  proof ranking_lemmas.inseparable_means_same_place(order, teams)
   proof ranking_lemmas.above_means_better_place(order, teams)
   prove every a in teams {
     every b in teams {
@@ -129,6 +160,7 @@ pub fn verdict(
   second: Entrant,
   narrowed_by: Test? = none,
 ) -> Verdict {
+  claim result.group == last_group(order, group, first, second)
   claim result.test == deciding_test(order, result.group)
   claim if group.has(first) and group.has(second) {
     result.group.has(first) and result.group.has(second)

@@ -2,7 +2,7 @@
 import ../share/tiebreak { Tiebreak }
 import ./entrant { Entrant }
 import ./ranking { deciding_test, measure, Test }
-import ./ranking_spec { count_above, count_below, is_level, stands_above }
+import ./ranking_spec { are_inseparable, count_above, count_below, is_level, stands_above }
 
 proof fn never_above_itself(order: [Tiebreak], group: [Entrant], team: Entrant) {
   claim not stands_above(order, group, team, team)
@@ -123,4 +123,70 @@ pub proof fn follows_the_draw(order: [Tiebreak], group: [Entrant], a: Entrant, b
   prove a.draw.size == group.size
   prove measure(:recorded_draw, group, a) == group.size - 1 - first
   prove measure(:recorded_draw, group, b) == group.size - 1 - second
+}
+
+// Any third team is above both of two teams that nothing separates, or below both, or neither.
+proof fn stay_together(order: [Tiebreak], group: [Entrant], a: Entrant, b: Entrant, c: Entrant) {
+  claim if are_inseparable(order, group, a, b) {
+    stands_above(order, group, c, a) == stands_above(order, group, c, b)
+      and stands_above(order, group, a, c) == stands_above(order, group, b, c)
+  }
+
+  decreases group.size
+
+  test = deciding_test(order, group) else return
+  stay_together(
+    order,
+    group.filter(team => measure(test, group, team) == measure(test, group, a)),
+    a,
+    b,
+    c,
+  )
+}
+
+proof fn have_same_counts(order: [Tiebreak], group: [Entrant], a: Entrant, b: Entrant) {
+  claim if are_inseparable(order, group, a, b) {
+    count_above(order, group, a) == count_above(order, group, b)
+  }
+
+  if not are_inseparable(order, group, a, b) { return }
+  prove every c in group {
+    stands_above(order, group, c, a) == stands_above(order, group, c, b)
+  } by {
+    stay_together(order, group, a, b, c)
+  }
+}
+
+pub proof fn inseparable_means_same_place(order: [Tiebreak], group: [Entrant]) {
+  claim every a in group {
+    every b in group {
+      are_inseparable(order, group, a, b)
+        == (count_above(order, group, a) == count_above(order, group, b))
+    }
+  } by {
+    have_same_counts(order, group, a, b)
+    has_fewer_above(order, group, a, b)
+    has_fewer_above(order, group, b, a)
+  }
+}
+
+proof fn never_above_each_other(order: [Tiebreak], group: [Entrant], a: Entrant, b: Entrant) {
+  claim not (stands_above(order, group, a, b) and stands_above(order, group, b, a))
+
+  is_transitive(order, group, a, b, a)
+  never_above_itself(order, group, a)
+}
+
+// Every team is above a given one, or below it, or shares its place.
+pub proof fn three_ways(order: [Tiebreak], group: [Entrant], team: Entrant) {
+  claim count_above(order, group, team)
+      + count_below(order, group, team)
+      + group.count(other => are_inseparable(order, group, other, team))
+    == group.size
+
+  prove every other in group {
+    not (stands_above(order, group, other, team) and stands_above(order, group, team, other))
+  } by {
+    never_above_each_other(order, group, other, team)
+  }
 }

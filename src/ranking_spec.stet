@@ -48,10 +48,24 @@ pub spec fn stands_above(order: [Tiebreak], group: [Entrant], a: Entrant, b: Ent
   stands_above(order, group.filter(team => measure(test, group, team) == value), a, b)
 }
 
+pub spec fn are_inseparable(order: [Tiebreak], group: [Entrant], a: Entrant, b: Entrant) -> Bool {
+  not stands_above(order, group, a, b) and not stands_above(order, group, b, a)
+}
+
 pub spec fn count_above(order: [Tiebreak], group: [Entrant], team: Entrant) -> Int {
   group.count(other => stands_above(order, group, other, team))
 }
 
 pub spec fn count_below(order: [Tiebreak], group: [Entrant], team: Entrant) -> Int {
   group.count(other => stands_above(order, group, team, other))
+}
+
+// The teams that are still level with a and b when a test parts those two, or when none is left.
+pub spec fn last_group(order: [Tiebreak], group: [Entrant], a: Entrant, b: Entrant) -> [Entrant] {
+  decreases group.size
+
+  test = deciding_test(order, group) else return group
+  value = measure(test, group, a)
+  if value != measure(test, group, b) { return group }
+  last_group(order, group.filter(team => measure(test, group, team) == value), a, b)
 }

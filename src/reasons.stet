@@ -4,8 +4,12 @@ import ../share/tiebreak { Tiebreak }
 import ../share/words
 import ./entrant { Entrant }
 import ./ranking { Test, Verdict }
+import ./ranking_spec { last_group }
 
 pub fn why_above(order: [Tiebreak], teams: [Entrant], upper: Entrant, lower: Entrant) -> Text {
+  spec group = last_group(order, teams, upper, lower)
+  claim result.starts_with(opening(ranking.deciding_test(order, group), group, upper, lower))
+
   verdict = ranking.verdict(order, teams, upper, lower)
   match verdict.test {
     some(:points) =>
@@ -22,6 +26,26 @@ pub fn why_above(order: [Tiebreak], teams: [Entrant], upper: Entrant, lower: Ent
       level = level_on_all(verdict.group, upper)
       "Nothing separates {upper.name} from {lower.name}, {level}, so they are marked for drawing lots."
     }
+  }
+}
+
+// How the sentence has to begin: with the test that decided, the teams in order, and their figures.
+spec fn opening(deciding: Test?, group: [Entrant], upper: Entrant, lower: Entrant) -> Text {
+  test = deciding else return "Nothing separates {upper.name} from {lower.name}, "
+  above = "{upper.name} above {lower.name}"
+  (high, low) = (ranking.measure(test, group, upper), ranking.measure(test, group, lower))
+  match test {
+    :points => "Points put {above}, {high} to {low}."
+    :tiebreak(:goal_difference) =>
+      "Goal difference puts {above}, {words.signed(high)} against {words.signed(low)}, "
+    :tiebreak(:goals_scored) => "Goals scored put {above}, {high} to {low}, "
+    :tiebreak(:head_to_head) if group.size != 2 =>
+      "Results among the tied teams put {above}, {words.points(high)} to {low}, "
+    :tiebreak(:head_to_head) => match upper.results_against(group) {
+      [game] => "Winning the game between them {game.scored} to {game.conceded} puts {above}, "
+      else => "Results between them put {above}, {words.points(high)} to {low}, "
+    }
+    :recorded_draw => "Drawing lots put {above}, "
   }
 }
 

@@ -55,6 +55,11 @@ pub fn of(source: League) -> Standings {
     }
   }
 
+  // A team is marked for drawing lots exactly when it shares its place.
+  claim every it in result.rows {
+    it.draws_lots == (result.rows.count(other => other.place == it.place) > 1)
+  }
+
   teams = source.entrants()
   ranked = ranking.standings(source.tiebreaks, teams)
   var rows = List<Row>()
@@ -73,6 +78,12 @@ pub fn of(source: League) -> Standings {
   prove rows.map(it => it.id) == ranked.map(it => it.team).map(team => team.id)
   prove teams.map(team => team.id) == source.teams.map(team => team.id)
   proof permutation_map(ranked.map(it => it.team), teams, team => team.id)
+  prove rows.map(it => it.place) == ranked.map(it => it.places.best)
+  prove every i, it in rows {
+    rows.count(other => other.place == it.place)
+      == ranked.count(other => other.places.best == ranked[i].places.best)
+  }
+
   Standings { rows, ties: working.ties(source.tiebreaks, teams), tiebreaks: source.tiebreaks }
 }
 
