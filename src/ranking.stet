@@ -130,8 +130,6 @@ pub fn standings(order: [Tiebreak], teams: [Entrant]) -> List<Standing> {
       other => other.places.best == row.places.best,
       other => are_inseparable(order, teams, other.team, row.team),
     )
-    prove result.count(other => are_inseparable(order, teams, other.team, row.team))
-      == result.map(it => it.team).count(team => are_inseparable(order, teams, team, row.team))
   }
 
   proof ranking_lemmas.inseparable_means_same_place(order, teams)

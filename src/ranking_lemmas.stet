@@ -119,10 +119,8 @@ pub proof fn follows_the_draw(order: [Tiebreak], group: [Entrant], a: Entrant, b
   }
 
   first = a.draw.find(a.id) else return
-  second = a.draw.find(b.id) else return
   prove a.draw.size == group.size
   prove measure(:recorded_draw, group, a) == group.size - 1 - first
-  prove measure(:recorded_draw, group, b) == group.size - 1 - second
 }
 
 // Any third team is above both of two teams that nothing separates, or below both, or neither.
@@ -166,15 +164,11 @@ pub proof fn inseparable_means_same_place(order: [Tiebreak], group: [Entrant]) {
   } by {
     have_same_counts(order, group, a, b)
     has_fewer_above(order, group, a, b)
-    has_fewer_above(order, group, b, a)
   }
 }
 
 proof fn never_above_each_other(order: [Tiebreak], group: [Entrant], a: Entrant, b: Entrant) {
   claim not (stands_above(order, group, a, b) and stands_above(order, group, b, a))
-
-  is_transitive(order, group, a, b, a)
-  never_above_itself(order, group, a)
 }
 
 // Every team is above a given one, or below it, or shares its place.

@@ -69,3 +69,16 @@ pub spec fn last_group(order: [Tiebreak], group: [Entrant], a: Entrant, b: Entra
   if value != measure(test, group, b) { return group }
   last_group(order, group.filter(team => measure(test, group, team) == value), a, b)
 }
+
+pub spec fn level_with(test: Test, group: [Entrant], team: Entrant) -> [Entrant] {
+  group.filter(other => measure(test, group, other) == measure(test, group, team))
+}
+
+// These are some of the teams, and ranking just them puts them in the order that ranking all does.
+pub spec fn is_block_of(order: [Tiebreak], teams: [Entrant], block: [Entrant]) -> Bool {
+  every a in block {
+    teams.has(a) and every b in block {
+      stands_above(order, block, a, b) == stands_above(order, teams, a, b)
+    }
+  }
+}
