@@ -1,15 +1,17 @@
 // What a team needs from its next game. This tries every likely score, and groups them by margin.
 import server/backend { User }
+import ../share/score { Goals }
 import ../share/tiebreak { Tiebreak }
 import ../share/words
 import ./entrant { Entrant, Result }
 import ./league { League }
+import ./outlook_spec { is_true_of_each_margin, places_after, spans }
 import ./ranking { Places }
 import ./state { State }
 import ./trials
 
 // A goalball game ends once a team leads by ten, so few scores are higher than this.
-const most_goals = 20
+pub const most_goals = 20
 
 pub data Prospect { key result: Text, place: Text }
 
@@ -45,7 +47,7 @@ fn assumptions(others: League) -> Text {
 }
 
 // Where a set of scores would leave the team.
-data Spread { places: Places, depends_on_score: Bool = false, may_draw_lots: Bool }
+pub data Spread { places: Places, depends_on_score: Bool = false, may_draw_lots: Bool }
 
 fn Spread.including(self, places: Places) -> Spread {
   Spread {
@@ -59,7 +61,7 @@ fn Spread.including(self, places: Places) -> Spread {
 }
 
 // Margins that have the same spread. They're negative for a loss.
-data Band { highest: Int, lowest: Int, spread: Spread }
+pub data Band { highest: Int, lowest: Int, spread: Spread }
 
 fn prospects(
   order: [Tiebreak],
@@ -69,8 +71,25 @@ fn prospects(
 ) -> List<Prospect> {
   us = teams.find_where(team => team.id == team_id) else panic("a game's teams are listed")
   them = teams.find_where(team => team.id == opponent_id) else panic("a game's teams are listed")
+  bands_for(order, teams, us, them)
+    .map(band => Prospect { result: result_text(band), place: place_text(band.spread) })
+}
+
+// `us` and `them` are positions in `teams`.
+fn bands_for(order: [Tiebreak], take teams: List<Entrant>, us: Int, them: Int) -> List<Band> {
+  require 0 <= us < teams.size and 0 <= them < teams.size and us != them
+
+  // The bands run from the biggest win to the biggest loss, with no gap and no overlap.
+  claim result.first()?.highest == most_goals and result.last()?.lowest == -most_goals
+  claim every i in 1..result.size { result[i].highest == result[i - 1].lowest - 1 }
+  claim every band in result { is_true_of_each_margin(band, order, old teams, us, them) }
+
   var bands = List<Band>()
   for margin in reverse -most_goals..=most_goals {
+    invariant identical(teams, old teams)
+    invariant (bands.last()?.lowest else most_goals + 1) == margin + 1
+    invariant every band in bands { is_true_of_each_margin(band, order, old teams, us, them) }
+
     spread = spread_for(order, edit teams, us, them, margin)
     is_same_kind = margin != 0 and margin != -1  // A band is all wins, the tie, or all losses.
     if is_same_kind and bands.last()?.spread == spread {
@@ -80,10 +99,9 @@ fn prospects(
     }
   }
 
-  bands.map(band => Prospect { result: result_text(band), place: place_text(band.spread) })
+  bands
 }
 
-// `us` and `them` are positions in `teams`, which is left as it was.
 fn spread_for(
   order: [Tiebreak],
   edit teams: List<Entrant>,
@@ -91,17 +109,46 @@ fn spread_for(
   them: Int,
   margin: Int,
 ) -> Spread {
+  require 0 <= us < teams.size
+    and 0 <= them < teams.size
+    and us != them
+    and -most_goals <= margin <= most_goals
+  claim identical(teams, old teams)
+  claim spans(result.places, order, old teams, us, them, margin, most_goals - max(0, margin))
+
   var spread: Spread? = none
   for theirs in max(0, -margin)..=min(most_goals, most_goals - margin) {
-    ours = theirs + margin
-    teams[us].results.push(Result { opponent: teams[them].id, scored: ours, conceded: theirs })
-    teams[them].results.push(Result { opponent: teams[us].id, scored: theirs, conceded: ours })
-    places = ranking.places(order, teams, teams[us])
-    _ = (teams[us].results.pop(), teams[them].results.pop())
+    invariant identical(teams, old teams)
+    invariant (spread is none) == (theirs == max(0, -margin))
+    invariant if spread is some(so_far) {
+      spans(so_far.places, order, old teams, us, them, margin, theirs - 1)
+    }
+
+    places = try_score(order, edit teams, us, them, theirs + margin, theirs)
     spread = (spread else Spread { places, may_draw_lots: false }).including(places)
   }
 
   spread else panic("every margin has a score")
+}
+
+// Adds the game to both teams' results, and takes it out again, which saves copying them all.
+fn try_score(
+  order: [Tiebreak],
+  edit teams: List<Entrant>,
+  us: Int,
+  them: Int,
+  ours: Goals,
+  theirs: Goals,
+) -> Places {
+  require 0 <= us < teams.size and 0 <= them < teams.size and us != them
+  claim identical(teams, old teams)
+  claim result == places_after(order, old teams, us, them, ours, theirs)
+
+  teams[us].results.push(Result { opponent: teams[them].id, scored: ours, conceded: theirs })
+  teams[them].results.push(Result { opponent: teams[us].id, scored: theirs, conceded: ours })
+  places = ranking.places(order, teams, teams[us])
+  _ = (teams[us].results.pop(), teams[them].results.pop())
+  places
 }
 
 fn result_text(band: Band) -> Text {
