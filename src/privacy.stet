@@ -2,6 +2,7 @@
 // a query twice, with different trial scores saved, and compares the replies or the refusals.
 import server/backend { User }
 import server/private_rows { Private }
+import ./access
 import ./games
 import ./lots
 import ./outlook
@@ -61,6 +62,10 @@ pub fn nobody_sees_anothers_trial(
 
   // allow(lost-edit): This copy is only for comparing.
   if trial is some(row) { changed.trials.put(key, row) } else { changed.trials.remove(key) }
+  prove every game_id: Text {
+    access.own_trial(db, user, id, game_id) == access.own_trial(changed, user, id, game_id)
+  }
+
   match query {
     :mine => agree(db, changed, it => trials.mine(user, it, id))
     :outlook(team_id) => agree(db, changed, it => outlook.for_team(user, it, id, team_id))
