@@ -4,12 +4,14 @@ import server/access_test { Customer }
 import server/request_search
 import server/scenarios { TestClient, anonymous }
 import server/two_worlds
+import ../share/tiebreak { TiebreakOrder, usual_order }
 import ./account { joined, signed_in }
 import ./cup { Cup }
 import ./games
 import ./lots
 import ./main { play }
-import ./people { invited }
+import ./outlook
+import ./people { id_of, invited }
 import ./records { Slot }
 import ./teams
 import ./tournaments
@@ -42,12 +44,17 @@ test "only a director can tell what a member's email address is" with scenarios 
   set_time_limit(5m)
   two_worlds.run(play, worlds => {
     (director, (ola, _)) = (signed_in("director"), invited("ola", :official))
+    cup = Cup(director, ["Owls", "Bats"])
+    _ = cup.add_game("Owls", "Bats")
     _ = worlds.secretly_either(
       owner: director,
       outsiders: [ola, anonymous()],
       () => director.post_call(Server.people.invite("Ann", "ann@example.com", :coach)),
       () => director.post_call(Server.people.invite("Ann", "amy@example.com", :coach)),
     )
+
+    try_edits(cup, ola)
+    try_edits(cup, anonymous())
   })
 }
 
@@ -55,15 +62,33 @@ test "nobody else can tell that a coach has tried a score, not even a director" 
   set_time_limit(5m)
   two_worlds.run(play, worlds => {
     (coach, rival, cup) = (joined("cy"), joined("di"), Cup(signed_in("director"), ["Owls", "Bats"]))
+    (ola, _) = invited("ola", :official)
     _ = cup.add_game("Owls", "Bats")
     trying = cup.trying("Owls", 7, "Bats", 2)
     _ = worlds.secretly(
       owner: coach,
-      outsiders: [rival, copy cup.director, anonymous()],
+      outsiders: [rival, ola, copy cup.director, anonymous()],
       () => coach.post_call(trying),
     )
+
+    for outsider in [rival, ola, anonymous(), copy cup.director] { try_edits(cup, outsider) }
   })
 }
+
+// Has an outsider send the writes that two_worlds can't make up, so that their replies are compared
+// too. The game between Owls and Bats is left unplayed.
+fn try_edits(cup: Cup, outsider: TestClient) {
+  (game, owls, bats) = (cup.game("Owls", "Bats"), cup.team("Owls"), cup.team("Bats"))
+  _ = outsider.post_call(Server.games.move(cup.id, game.id, Edit.of(game.slot, Slot { round: 2 })))
+  _ = outsider.post_call(
+    Server.tournaments.order_tiebreaks(cup.id, Edit.of(usual_order, reversed_order))
+  )
+  _ = outsider.post_call(Server.lots.record(cup.id, [owls, bats]))
+  _ = outsider.post_call(Server.games.add(cup.id, bats, owls, Slot { round: 3 }))
+  _ = outsider.post_call(Server.games.add_round_robin(cup.id))
+}
+
+const reversed_order: TiebreakOrder = [:head_to_head, :goals_scored, :goal_difference]
 
 test "no request breaks a rule, or panics" (seed: request_search.Seed) with scenarios {
   set_time_limit(5m)
@@ -83,6 +108,7 @@ fn set_up_users(name: Str) -> Customer {
   expect signed_out.post("/_calls/sign_out", "").status() == 204
   (official, _) = invited("official-{name}", :official)
   (leaver, leaver_id) = invited("left-{name}", :director)
+  change_invitation(name, director)
   set_up_tournament(name, director, coach)
   send_examples(name, director)
   Customer {
@@ -104,6 +130,13 @@ fn set_up_users(name: Str) -> Customer {
   }
 }
 
+fn change_invitation(name: Str, director: TestClient) {
+  director.send(Server.people.invite("guest-{name}", "guest-{name}@example.com", :coach))
+  id = id_of(director, "guest-{name}")
+  director.send(Server.people.set_role(id, :official))
+  director.send(Server.people.withdraw(id))
+}
+
 // Leaves a tournament that has an unplayed game, a score and a trial.
 fn set_up_tournament(name: Str, director: TestClient, coach: TestClient) {
   (owls, bats, cats) = ("{name} Owls", "{name} Bats", "{name} Cats")
@@ -111,12 +144,25 @@ fn set_up_tournament(name: Str, director: TestClient, coach: TestClient) {
   _ = cup.add_game(owls, bats)
   cup.add_result(bats, 5, cats, 3)
   coach.send(cup.trying(owls, 2, bats, 1))
+  _ = coach.send(Server.outlook.for_team(cup.id, cup.team(owls)))
 }
 
 // The tests can't make up requests that have to match what's saved, so this sends one of each.
 fn send_examples(name: Str, director: TestClient) {
   (owls, bats) = ("{name} Owls", "{name} Bats")
   cup = Cup(director, [owls, bats])
+  _ = cup.add_game(bats, owls)
+  director.send(Server.games.remove(cup.id, Seen.of(director.send(Server.games.list(cup.id))[0])))
+  _ = director.send(
+    Server.tournaments.order_tiebreaks(cup.id, Edit.of(usual_order, reversed_order))
+  )
+  _ = director.send(Server.tournaments.order_tiebreaks(cup.id, Edit.of(reversed_order, [
+    :goals_scored, :head_to_head, :goal_difference,
+  ])))
+  _ = director.send(Server.tournaments.rename(cup.id, Edit.of("Spring Cup", "{name} Cup")))
+  cats = director.send(Server.teams.add(cup.id, "{name} Cats"))
+  _ = director.send(Server.teams.rename(cup.id, cats, Edit.of("{name} Cats", "{name} Lions")))
+
   cup.add_result(owls, 3, bats, 3)
   director.send(Server.lots.record(cup.id, [cup.team(bats), cup.team(owls)]))
   director.send(Server.lots.withdraw(cup.id, Seen.of(director.send(Server.lots.list(cup.id))[0])))

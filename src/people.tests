@@ -1,6 +1,6 @@
 import test_tabs { open_tab }
 import server/scenarios { TestClient, anonymous, checkpoint }
-import ./account { mailed_code, signed_in }
+import ./account { joined, mailed_code, Profile, signed_in }
 import ./main { play }
 import ./people
 import ./reset
@@ -14,7 +14,7 @@ pub fn invited(name: Str, role: Role = :coach) -> (TestClient, Text) {
   (signed_in(name), id_of(director, name))
 }
 
-fn id_of(director: TestClient, name: Str) -> Text {
+pub fn id_of(director: TestClient, name: Str) -> Text {
   everyone = director.send(Server.people.list())
   copy (everyone.first_where(it => it.email == "{name}@example.com") else panic("not listed")).id
 }
@@ -35,6 +35,30 @@ test "a director invites another, demotes them, and disables them" with scenario
     expect ann.send(Server.people.list()) fails e and e.kind is :forbidden
     office.click("Disable ann@example.com")
     expect ann.send(Server.people.list()) fails e and e.kind is :signed_out
+  })
+}
+
+test "withdrawing an invitation ends its link, and frees its address" with scenarios, test_tabs {
+  play(() => {
+    (director, since) = (signed_in("director"), checkpoint())
+    director.send(Server.people.invite("Ann", "ann@example.com", :director))
+    (code, office) = (mailed_code("ann", since), director.open_tab("/people"))
+    office.click("Delete ann@example.com")
+    expect director.send(Server.people.list()).map(it => copy it.name) == ["The director"]
+    expect anonymous().send(Server.reset.set_password(code, "a-password")) fails e
+      and e.kind is :invalid
+
+    // The role went with the invitation.
+    expect joined("ann").send(Server.account.profile()) == Profile { name: "ann", role: :coach }
+  })
+}
+
+// Their name is in the history of each score that they've entered.
+test "someone who has accepted can't be withdrawn, and keeps their name" with scenarios {
+  play(() => {
+    (ola, ola_id) = invited("ola", :official)
+    expect signed_in("director").send(Server.people.withdraw(ola_id)) fails e and e.kind is :invalid
+    expect ola.send(Server.account.profile()) == Profile { name: "ola", role: :official }
   })
 }
 
