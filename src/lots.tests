@@ -80,6 +80,22 @@ test "only a director records a draw, and a second doesn't replace the first" {
   })
 }
 
+test "two ties draw lots apart from each other" {
+  play(() => {
+    cup = Cup(signed_in("director"), ["Owls", "Bats", "Cats", "Dogs"])
+    cup.add_result("Owls", 2, "Cats", 0)
+    cup.add_result("Bats", 2, "Dogs", 0)
+    cup.director.send(drawing(cup, ["Dogs", "Cats"]))
+    cup.director.send(drawing(cup, ["Owls", "Bats"]))
+    expect places(cup) == "1 Owls, 2 Bats, 3 Dogs, 4 Cats"
+
+    ties = cup.director.send(Server.lots.list(cup.id))
+    expect ties.map(tie => (tie.place, tie.is_drawn)) == [(1, true), (3, true)]
+    cup.director.send(Server.lots.withdraw(cup.id, Seen.of(ties[0])))
+    expect places(cup) == "1 Bats, 1 Owls, 3 Dogs, 4 Cats"
+  })
+}
+
 test "an old screen can't withdraw a newer draw" {
   play(() => {
     cup = deadlocked()

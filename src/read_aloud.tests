@@ -1,7 +1,8 @@
 import test_tabs { open_tab }
 import server/scenarios { wait }
 import ../site/src/voice { Voice }
-import ./account { joined }
+import ./account { joined, signed_in }
+import ./cup { Cup }
 import ./main { play }
 import ./trials { half_played }
 
@@ -28,6 +29,20 @@ test "the standings are read out from the top, each with its reason" {
       "In 3rd place, Bats, with 0 points.",
     ]
     expect tab.is_visible("Read aloud")
+  })
+}
+
+test "a shared place is read out as one" {
+  play(() => {
+    cup = Cup(signed_in("director"), ["Owls", "Bats"])
+    cup.add_result("Owls", 2, "Bats", 2)
+    open_tab(cup.address()).click("Read aloud")
+    wait(5s)
+    expect Voice.say.calls.map(call => Text(call.args.sentence))[2..] == [
+      "In joint 1st place, Bats, with 1 point.",
+      "Nothing separates Bats from Owls, with both level on 1 point and on every tiebreak, so they are marked for drawing lots.",
+      "In joint 1st place, Owls, with 1 point.",
+    ]
   })
 }
 

@@ -38,6 +38,21 @@ test "officials enter, correct and clear a score, and each change is kept" {
   })
 }
 
+test "a history says when each change was made, and inviting its official again doesn't rename them" {
+  play(() => {
+    (cup, ola) = (one_game(), official("ola"))
+    ola.send(cup.entering("Owls", 5, "Bats", 3))
+    wait(1h)
+    ola.send(cup.entering("Owls", 5, "Bats", 4))
+    expect cup.director.send(Server.people.invite("Pat", "ola@example.com", :coach)) fails e
+      and e.kind is :invalid
+
+    lines = anonymous().send(Server.scores.history(cup.id, cup.game("Owls", "Bats").id))
+    expect lines.map(line => "{line.revision} {line.official}") == ["2 ola", "1 ola"]
+    expect 1h <= lines[0].at - lines[1].at < 61m
+  })
+}
+
 test "an old screen can't overwrite or clear a newer score, and is told who entered it" {
   play(() => {
     (cup, ola, pat) = (one_game(), official("ola"), official("pat"))
@@ -116,6 +131,20 @@ test "a score isn't lost by removing its game or one of its teams" {
     late = cup.entering("Owls", 1, "Bats", 0)
     cup.director.send(Server.games.remove(cup.id, Seen.of(cup.game("Owls", "Bats"))))
     expect cup.director.send(late) fails e and e.message == "That game has been removed."
+  })
+}
+
+test "a score and the removal of its team can race, and only one of them is saved" {
+  play(() => {
+    simulate(only: [], () => {
+      cup = one_game()
+      removing = Server.teams.remove(cup.id, Seen.of(cup.game("Owls", "Bats").home))
+      changes = [cup.entering("Owls", 5, "Bats", 3), removing]
+      is_saved = tasks.map_index(2, i => cup.director.post_call(changes[i]).status() == 200)
+      expect is_saved[0] != is_saved[1]
+      expect cup.games().map(game => game.score)
+        == if is_saved[0] { [some(Score { home: 5, away: 3 })] } else { List<Score?>() }
+    })
   })
 }
 

@@ -68,6 +68,18 @@ test "level teams are marked for lots, and an open screen follows the scores" {
   })
 }
 
+test "a correction to an earlier game becomes the latest result" {
+  play(() => {
+    cup = circle_cup(signed_in("director"))
+    wait(1m)
+    cup.director.send(cup.entering("Bats", 3, "Cats", 3))
+    tab = open_tab(cup.address())
+    expect tab.is_visible("Every game has been played. Latest result: Bats 3, Cats 3.")
+    expect tab.texts(css(".record"))
+      == ["2 wins and 1 tie", "2 wins and 1 loss", "1 win, 1 tie and 1 loss", "3 losses"]
+  })
+}
+
 test "a tournament that has no teams says so, and so does one that doesn't exist" {
   play(() => {
     tab = open_tab(Cup(signed_in("director"), []).address())
