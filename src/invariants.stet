@@ -32,6 +32,17 @@ pub fn scores_have_games(before: State, after: State) -> Bool {
     })
 }
 
+// Otherwise what someone tried in private would outlive its tournament, with no way to delete it.
+pub fn trials_have_games(before: State, after: State) -> Bool {
+  after.trials.all_changes(
+    before.trials,
+    (key, _, trial) => trial is none or after.games.has((key.0, key.1)),
+  )
+    and after.games.all_changes(before.games, (key, _, game) => {
+      game is not none or after.trials.count_under(key) == 0
+    })
+}
+
 pub fn revisions_count_up(before: State, after: State) -> Bool {
   after.scores.all_changes(before.scores, (key, _, entry) => {
     entry is none or 1 <= key.2 <= after.revision(key.0, key.1)

@@ -174,6 +174,7 @@ pub State is saved_state.Stored {
       invariants.games_have_teams(before, after),
     )
     checks.guard_rule("a score's game exists", invariants.scores_have_games(before, after))
+    checks.guard_rule("a trial score's game exists", invariants.trials_have_games(before, after))
     checks.guard_rule(
       "a game's revisions count up from 1",
       invariants.revisions_count_up(before, after),

@@ -102,6 +102,17 @@ fn try_score(edit db: State, user_id: Str, owner: Str) {
   }))
 }
 
+test "a trial score's game exists" {
+  rule = "a trial score's game exists"
+  stray = Private("ann", TrialScore { score: Score { home: 1, away: 0 } })
+  expect broken_rule(:coach, db => db.trials.put(("cup", "gone", "ann"), stray)) == rule
+  expect broken_rule(:director, db => db.games.remove(("cup", "ab"))) == rule
+}
+
+test "deleting a tournament leaves nothing of it, and breaks no rule" {
+  expect broken_rule(:director, db => db.remove_tournament("cup")) is none
+}
+
 test "trying a score changes nothing that's official" {
   expect broken_rule(:coach, db => try_score(edit db, "ann", "ann")) is none
   is_score = each(true, false)
