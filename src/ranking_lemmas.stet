@@ -119,7 +119,6 @@ pub proof fn follows_the_draw(order: [Tiebreak], group: [Entrant], a: Entrant, b
   }
 
   first = a.draw.find(a.id) else return
-  prove a.draw.size == group.size
   prove measure(:recorded_draw, group, a) == group.size - 1 - first
 }
 
