@@ -20,39 +20,58 @@ Open http://127.0.0.1:8081, sign in as that director, and load the sample tourna
     stet test --thorough --scripts
 
 ## What's proved
-The ranking, for any teams, results and order of tiebreaks (src/ranking_spec.stet says it one pair of teams at a time):
-- A team's points are three for each win and one for each tie, and its goals are those of its games.
-- Every team is ranked once, and none is below a team that has fewer points.
+These are about calls that return. They take the word of Stet's store for what its tables do, and of src/roles.stet for each role's rank.
+
+**The table** that the official and trial queries send, for any teams, games and order of tiebreaks (src/table_spec.stet and src/ranking_spec.stet):
+- It's worked out from just that tournament's teams, games and tiebreaks, and each game's latest score. Recorded draws only count once every game has an official score.
+- Every team has one row, whose wins, ties, losses, goals and points are those of its games, at three for a win and one for a tie. None is below a team that has fewer points.
+- Goal difference and goals scored count all of a team's games. Results among the tied teams count the points from games between just those that are still level.
 - The first test that splits a group decides, in the director's order, and the teams that it leaves level start again among themselves. A team's place is one more than the number that stand above it by that rule.
-- Lots only come into it when points and every tiebreak leave a group level.
-- The test that's picked to explain two teams' order does tell them apart, the same way round as the table.
+- Two teams share a place exactly when nothing separates them, and just those are marked for drawing lots.
+- A draw only comes into it when points and every tiebreak leave a group level, and it then puts that group in the order that was drawn. Which draws can be recorded or withdrawn is only tested.
 
-Those proofs take each tiebreak's figure as given. Working out goal difference, the points among tied teams and a recorded draw's order is only tested. So is fetching the right games for the ranking, and putting its answer into rows and sentences.
+**The explanations:**
+- The sentence under a team opens with the test that really put it above the next, the two names the right way round, and the figures that were compared, or else says that nothing separates them. The rest of it, which says what they were level on and whether the tiebreaks started again, is only tested. So is spelling out a figure.
+- A tie's working splits each group into the order that the table has, and leaves for lots only teams that share a place. It leaves out no group that settles two teams' order. Putting those groups into sentences is only tested.
+- What a team needs covers each margin up to 20 once. No score puts the team outside the places that are worked out for its margin, and some score gives it the best of those, and some the worst. Picking its next game, gathering the other results and the wording, including "depending on the exact score" and "drawing lots", are only tested.
 
-The saved data, for every mutation:
-- Only a director changes a tournament, its teams or its games, and a game's teams never change.
-- Only an official or a director enters a score, in their own name. A game's history is never rewritten, and only goes when the game does.
-- Saving a trial score changes no tournament, team, game or official score, and nobody changes another person's trial, except by removing its game.
-
-And these functions:
-- The one that saves a score accepts it exactly when an official or a director sends the latest revision of a game that exists. That the page sends the revision that it showed is only tested.
-- What the official table is worked out from is the same whatever trial scores are saved.
-- The one that puts a trial score into a game keeps the official score if there is one.
+**Trials** (src/privacy.stet and src/trials.stet):
+- The standings, the games, a game, its history, the list of tournaments, a title, a director's set-up and their list of draws each give the same reply or refusal, whatever trial scores are saved.
+- A person's own trial, and what their team needs, are the same whatever anyone else has tried.
+- A trial's table differs from the official one only by that person's scores for games that have no official score.
 - Only one function can open a saved trial score, and only for its owner.
 
+A new query has to be added to src/privacy.stet by hand. Those proofs say nothing of a mutation's reply, or of how long a reply takes.
+
+**Old screens** (src/scores.stet and src/main.stet):
+- Entering or clearing a score succeeds exactly when an official or a director sends the latest revision of a game that exists. The game then has that score, any change gives it a new revision, and no other game's history is touched.
+- A game is sent to the page with the revision that its score belongs to. That the page sends that one back is only tested.
+- The compiler refuses any other mutation that adds a score, or makes up the revision that someone saw. The exception is loading the samples, which is proved to leave the scores of existing games alone. A new method in src/state.stet could still add one.
+
+**The saved data,** for every mutation, including any that's added later:
+- Only a director changes a tournament, its teams or its games, and a game's teams never change.
+- Only an official or a director enters a score, in their own name. A game's history is never rewritten, and only goes when the game does.
+- A game that has a score isn't removed, whether by itself or with a team, unless its whole tournament is.
+- Saving a trial score changes no tournament, team, game or official score, and nobody changes another person's trial, except by removing its game.
+
+Those would also hold if every change were refused. Apart from entering and clearing a score, that a fair change is accepted is only tested.
+
 ## What's checked on every change
-A game that has a score can't be removed, unless its whole tournament is. A team, a game or a score can't be left without what it belongs to.
+A game is between two different teams of its tournament. A team, a game, a score or a trial score can't be left without what it belongs to, a game's revisions count up from 1, and only a director sets someone else's name.
 
 ## What's only tested
-- The standings are compared with a plain model on generated tournaments, and the sentences, the working and what a team needs with answers that were worked out by hand.
-- Scenes open the page as each kind of person. They cover old screens, officials who save at once, lost replies, restarts and direct calls to the server.
+- src/model.tests is a plain model, which shares no code with the ranking. Generated tournaments of up to seven teams, with unplayed games, corrections, draws and trials, are read through the queries. Every row, sentence and step of the working has to be the model's, and what a team needs has to match playing all 441 scores.
+- Without the model, each sentence has to be fit to hear and agree with the rows that it's between, and following the working has to lead to the table.
+- src/sequences.tests makes long runs of changes as each role, and each has to be accepted, refused and shown as it is in the model.
+- Scenes open the page as each kind of person. They cover old screens, officials who save at once, a score that races its team's removal, lost replies, restarts and direct calls to the server. The races run in only a few orders.
 - A scene is played with a coach's trial and without it, and everyone else has to get the same replies.
+- A search sends generated requests, looking for one that breaks a rule or panics. It can't replay withdrawing an invitation or using a mailed link, so only scenes have those succeed.
 - test/largest.py runs 24 teams and 600 games through the built server.
 
 Nothing about the page is proved. Reading aloud is tested with a fake voice, and nobody has yet tried the app with a real voice or a screen reader.
 
 ## The code
-src/ is the server. Start with ranking.stet and reasons.stet for the table, state.stet for the saved data and its rules, and access.stet for who may do what. site/ is the page, and share/ is what both use. Run `stet accept` after changing a saved type.
+src/ is the server. Start with ranking.stet and reasons.stet for the table, state.stet for the saved data and its rules, and access.stet for who may do what. The files that end in _spec or _lemmas, and privacy.stet, are only for proofs. site/ is the page, and share/ is what both use. Run `stet accept` after changing a saved type.
 
 The page uses Stet's look, data table, sortable lists, dialogs, toasts and icons. These parts were left:
 - The data table has the figures, but the standings themselves are an ordered list, since a sentence between two rows reads badly as a table's cell.
