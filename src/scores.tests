@@ -227,6 +227,37 @@ test "a save that's overtaken on a slow connection is refused" with test_tabs {
   })
 }
 
+test "a score that arrives while the schedule is being saved isn't overwritten unseen"
+    with test_tabs {
+  play(() => {
+    (cup, pat) = (one_game(), official("pat"))
+    tab = open_game(cup, cup.director)
+    type_score(tab, "1", "0")
+    tab.type("Round", "2")
+    tab.set_network(:late_request(3s))
+    tab.click("Save schedule")
+    pat.send(cup.entering("Owls", 5, "Bats", 3))
+    wait(45s)
+    tab.click("Save score")
+    expect entries(cup) == ["pat: Owls 5, Bats 3"]
+  })
+}
+
+test "nor is one that arrives while the reply to an official's own save is lost" with test_tabs {
+  play(() => {
+    (cup, pat) = (one_game(), official("pat"))
+    tab = open_game(cup, official("ola"))
+    type_score(tab, "1", "0")
+    tab.set_network(:lost_reply(1))
+    tab.click("Save score")
+    pat.send(cup.entering("Owls", 5, "Bats", 3))
+    wait(45s)
+    type_score(tab, "1", "1")
+    tab.click("Save score")
+    expect entries(cup) == ["pat: Owls 5, Bats 3", "ola: Owls 1, Bats 0"]
+  })
+}
+
 test "a score is saved once, whatever the network does" with test_tabs {
   play(() => {
     cup = one_game()
