@@ -258,6 +258,69 @@ test "nor is one that arrives while the reply to an official's own save is lost"
   })
 }
 
+type Press = save_score | clear_score | save_schedule
+
+fn press(tab: BrowserTab, what: Press, owls: Str) {
+  match what {
+    :save_score => {
+      type_score(tab, owls, "0")
+      tab.click("Save score")
+    }
+    :clear_score => {
+      tab.click("Clear score")
+      tab.click("Clear")
+    }
+    :save_schedule => {
+      tab.type("Round", "2")
+      tab.click("Save schedule")
+    }
+  }
+}
+
+test "whatever is under way when another's score arrives, it takes one warning to replace it"
+    with test_tabs {
+  play(() => {
+    (cup, pat) = (one_game(), official("pat"))
+    pat.send(cup.entering("Owls", 5, "Bats", 3))
+    tab = open_game(cup, cup.director)
+    tab.set_network(each(:late_request(3s), :late_reply(3s), :lost_request(2), :lost_reply(2)))
+    press(tab, each(Press.all), "1")
+    pat.send(cup.entering("Owls", 6, "Bats", 3))
+    wait(45s)
+    tab.set_network(:ok)
+
+    // If the first press was overtaken, its refusal was the warning.
+    next = each(Press.save_score, Press.clear_score)
+    if not tab.has_text(css("body"), pats_warning) {
+      press(tab, next, "2")
+      expect entries(cup)[0] == "pat: Owls 6, Bats 3"
+      expect tab.has_text(css("body"), pats_warning)
+    }
+
+    press(tab, next, "2")
+    replacement = if next is :save_score { "Owls 2, Bats 0" } else { "cleared" }
+    expect entries(cup)[..2] == ["The director: {replacement}", "pat: Owls 6, Bats 3"]
+  })
+}
+
+const pats_warning = "Nothing was saved. pat has entered Owls 6, Bats 3"
+
+test "an official's own saves never stop them, even those that change nothing" with test_tabs {
+  play(() => {
+    cup = one_game()
+    tab = open_game(cup, cup.director)
+    for (what, owls) in [
+      (Press.save_score, "1"), (:save_score, "1"), (:save_schedule, ""), (:save_score, "2"),
+      (:clear_score, ""), (:save_score, "3"),
+    ] {
+      press(tab, what, owls)
+    }
+
+    expect entries(cup).map(line => line.replace("The director: ", ""))
+      == ["Owls 3, Bats 0", "cleared", "Owls 2, Bats 0", "Owls 1, Bats 0"]
+  })
+}
+
 test "a score is saved once, whatever the network does" with test_tabs {
   play(() => {
     cup = one_game()
