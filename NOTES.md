@@ -41,4 +41,5 @@ Anyone who joins is a coach. A role holds for every tournament on the server.
 - Each person has one trial for each tournament, which is saved with their account. Once a game has an official score, a trial score for it is set aside, and it comes back if the official one is cleared.
 - A draw can be recorded once every game has been played. It only counts while that's still so, and exactly its teams are level. A director can withdraw it.
 - What a team needs is worked out for its next unplayed game, over every score up to 20 goals a side.
+- If someone else has changed a score since an official opened its game, their next save or clear is refused, and they're told who entered what. Pressing again then replaces that score.
 - A score's history shows everyone the name of the official who entered it.

@@ -9,7 +9,7 @@ import ./records { ScoreEntry }
 import ./roles { Role }
 import ./state { Key, State }
 
-// `revision` is that of the game on the official's screen.
+// `revision` is the latest that the official knows of.
 export mutation enter(
   edit db: State,
   edit tx: Tx,
@@ -101,8 +101,7 @@ fn too_late(db: State, tournament_id: Str, game_id: Str) -> calls.CallError {
     none => "This game has changed"
   }
 
-  calls.invalid("Nothing was saved. {news} since your screen was last updated.")
-    .with_code("changed_elsewhere")
+  calls.invalid("Nothing was saved. {news} in the meantime.").with_code("changed_elsewhere")
 }
 
 pub data HistoryLine { key revision: Int, score: Score?, official: Text, at: Moment }

@@ -59,8 +59,7 @@ test "an old screen can't overwrite or clear a newer score, and is told who ente
     late = each(cup.entering("Owls", 1, "Bats", 0), cup.clearing("Owls", "Bats"))
     pat.send(cup.entering("Owls", 5, "Bats", 3))
     expect ola.send(late) fails e
-      and e.message
-        == "Nothing was saved. pat has entered Owls 5, Bats 3 since your screen was last updated."
+      and e.message == "Nothing was saved. pat has entered Owls 5, Bats 3 in the meantime."
     expect entries(cup) == ["pat: Owls 5, Bats 3"]
   })
 }
@@ -191,7 +190,7 @@ test "a score that arrives while an official is typing stops their save, once" w
     official("pat").send(cup.entering("Owls", 5, "Bats", 3))
     expect becomes_true(5s, () => tab.is_visible("pat entered Owls 5, Bats 3."))
     tab.click("Save score")
-    expect tab.has_text(css("form"), "changed since")
+    expect tab.has_text(css("form"), "Nothing was saved. pat has entered Owls 5, Bats 3")
     expect entries(cup) == ["pat: Owls 5, Bats 3"]
 
     tab.click("Save score")
@@ -208,7 +207,7 @@ test "so does one that arrives while they're being asked whether to clear it" wi
     pat.send(cup.entering("Owls", 5, "Bats", 4))
     wait(5s)
     tab.click("Clear")
-    expect tab.has_text(css("body"), "changed since")
+    expect tab.has_text(css("body"), "Nothing was saved. pat has entered Owls 5, Bats 4")
     expect entries(cup) == ["pat: Owls 5, Bats 4", "pat: Owls 5, Bats 3"]
   })
 }
@@ -304,6 +303,24 @@ test "whatever is under way when another's score arrives, it takes one warning t
 }
 
 const pats_warning = "Nothing was saved. pat has entered Owls 6, Bats 3"
+
+test "a warning covers the score that it names, and not a later one" with test_tabs {
+  play(() => {
+    (cup, pat) = (one_game(), official("pat"))
+    tab = open_game(cup, official("ola"))
+    is_behind = each(false, true)
+    if is_behind { tab.set_network(:lost_request(1000), only: "/_calls/live") }
+    for owls in [5, 6] {
+      pat.send(cup.entering("Owls", owls, "Bats", 3))
+      wait(5s)
+      press(tab, :save_score, "1")
+      expect tab.has_text(css("form"), "pat has entered Owls {owls}, Bats 3")
+    }
+
+    press(tab, :save_score, "1")
+    expect entries(cup) == ["ola: Owls 1, Bats 0", "pat: Owls 6, Bats 3", "pat: Owls 5, Bats 3"]
+  })
+}
 
 test "an official's own saves never stop them, even those that change nothing" with test_tabs {
   play(() => {

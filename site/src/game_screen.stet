@@ -25,7 +25,9 @@ view GameScreen(
     {game_text.result(@game) else "Not played yet"}
   </p>
   <div class="tiles">
-    if @viewer.may_enter_scores { <ScoreForm tournament_id={id} game={@game}/> }
+    if @viewer.may_enter_scores {
+      <ScoreForm key={@game.id} tournament_id={id} game={@game}/>
+    }
     if not @history.is_empty() { <History game={@game} lines={@history}/> }
     if @viewer.may_direct { <GameSchedule tournament_id={id} game={@game}/> }
   </div>

@@ -1,5 +1,5 @@
 // An official's form for a game's score.
-import calls
+import calls { Seen }
 import widgets/dialog
 import widgets/toasts
 import ../../share/score { Goals, Score }
@@ -8,14 +8,35 @@ import ../../src/scores
 import ./layout { Field }
 
 // The page follows other people's changes, but can't tell whether the official has noticed one. So
-// `deciding_on` stops their next press after a change, as the server would if it hadn't arrived.
+// the form sends the last revision that they've opened, saved or been warned of, and the server's
+// refusal reads out any newer score. `calls.deciding_on` won't do here, since it takes whatever
+// arrives during a save for the official's own change.
 pub view ScoreForm(tournament_id: Text, game: ListedGame) {
-  live decision = calls.deciding_on(game.revision)
+  var known_revision = game.revision
+
+  // None clears the score.
+  fn send(score: Score?) {
+    (known, shown) = (@known_revision, game.revision)
+    adds_revision = shown == known and score != game.score
+
+    // allow(unchecked-edit): A refresh never changes the known revision.
+    seen = Seen.of(known)
+    match score {
+      some(goals) => await Server.scores.enter(tournament_id, game.id, seen, goals)
+      none => await Server.scores.clear(tournament_id, game.id, seen)
+    } catch error {
+      // The refusal tells them of the latest revision, which is at least this one.
+      if error.code == "changed_elsewhere" { @known_revision = max(known + 1, shown) }
+      fail error
+    }
+
+    if adds_revision { @known_revision = known + 1 }
+  }
 
   fn save(home: Goals, away: Goals) {
     score = Score { home, away }
     spoken = score.spoken(game.home.name, game.away.name)
-    await Server.scores.enter(tournament_id, game.id, @decision.seen, score)
+    await send(score)
     toasts.show("Saved: {spoken}.", kind: :success)
   }
 
@@ -27,7 +48,7 @@ pub view ScoreForm(tournament_id: Text, game: ListedGame) {
       accept: "Clear",
       is_destructive: true,
     ) {
-      await Server.scores.clear(tournament_id, game.id, @decision.seen)
+      await send(none)
     }
   }
 
