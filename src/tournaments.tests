@@ -110,3 +110,14 @@ test "a tournament isn't deleted if a game has been played since the director lo
       and e.code == "changed_elsewhere"
   })
 }
+
+test "nor if it was over when they looked, and another game has been added and played"
+    with scenarios {
+  play(() => {
+    cup = circle_cup(signed_in("director"))
+    seen = Seen.of(cup.director.send(Server.tournaments.setup(cup.id)).summary)
+    cup.add_result("Bats", 0, "Dogs", 1)
+    expect cup.director.send(Server.tournaments.delete(seen)) fails e
+      and e.code == "changed_elsewhere"
+  })
+}
