@@ -121,3 +121,29 @@ test "nor if it was over when they looked, and another game has been added and p
       and e.code == "changed_elsewhere"
   })
 }
+
+type GameChange = nothing | correct | clear | enter | add
+
+test "a tournament is deleted just when its games are as the director saw them" with scenarios {
+  play(() => {
+    cup = circle_cup(signed_in("director"))
+    _ = cup.add_game("Dogs", "Cats")
+    if each(false, true) { cup.director.send(cup.entering("Dogs", 1, "Cats", 0)) }
+    games_seen = cup.games()
+    seen = Seen.of(cup.director.send(Server.tournaments.setup(cup.id)).summary)
+    for change in [each(GameChange.all), each(GameChange.all)] {
+      match change {
+        :nothing => {}
+        :correct => cup.director.send(cup.entering("Dogs", 0, "Bats", 1))
+        :clear => cup.director.send(cup.clearing("Dogs", "Bats"))
+        :enter => cup.director.send(cup.entering("Dogs", 1, "Cats", 0))
+        :add => _ = cup.add_game("Bats", "Dogs")
+      }
+    }
+
+    is_as_seen = cup.games() == games_seen
+    reply = cup.director.post_call(Server.tournaments.delete(seen))
+    expect (reply.status() == 200) == is_as_seen
+    expect is_as_seen or reply.text_at("code") == "changed_elsewhere"
+  })
+}
