@@ -173,6 +173,6 @@ fn send_examples(name: Str, director: TestClient) {
   _ = director.send(Server.games.move(cup.id, game.id, Edit.of(game.slot, slot)))
   director.send(Server.games.remove(cup.id, Seen.of(cup.game(owls, bats))))
   director.send(Server.teams.remove(cup.id, Seen.of(game.home)))
-  summary = director.send(Server.tournaments.setup(cup.id)).summary
-  director.send(Server.tournaments.delete(Seen.of(summary)))
+  setup = director.send(Server.tournaments.setup(cup.id))
+  director.send(Server.tournaments.delete(Seen.of(setup)))
 }

@@ -4,10 +4,12 @@ import server/backend { Tx, User }
 import ../share/tiebreak { TiebreakOrder }
 import ../share/words
 import ./access
+import ./games { ListedGame }
 import ./league { League }
 import ./ranking
 import ./records { Title, Tournament }
 import ./state { State }
+import ./table_spec { lists_games }
 import ./teams { ListedTeam }
 
 pub data Summary { key id: Text, title: Title, team_count: Int, progress: Text, leaders: Text? }
@@ -40,13 +42,22 @@ fn leaders(official: League) -> Text? {
 
 export query title(db: State, id: Text) -> Title by anyone { access.tournament(db, id).title }
 
-// What a director can change.
-pub data Setup { summary: Summary, tiebreaks: TiebreakOrder, teams: List<ListedTeam> }
+// What a director can change, and all that deleting the tournament would lose.
+pub data Setup {
+  summary: Summary,
+  tiebreaks: TiebreakOrder,
+  teams: List<ListedTeam>,
+  games: List<ListedGame>,
+}
 
 export query setup(user: User, db: State, id: Text) -> Setup {
   access.check_director(user)
-  tiebreaks = access.tournament(db, id).tiebreaks
-  Setup { summary: summary(db, id), tiebreaks, teams: teams.in_tournament(db, id) }
+  setup_of(db, id)
+}
+
+fn setup_of(db: State, id: Str) -> Setup {
+  League { tiebreaks, teams, games, .. } = league.official(db, id)
+  Setup { summary: summary(db, id), tiebreaks, teams, games }
 }
 
 export mutation create(edit db: State, edit tx: Tx, title: Title) -> Text {
@@ -77,10 +88,12 @@ export mutation order_tiebreaks(
   tournament.tiebreaks
 }
 
-// The summary has the count of games played, so this is refused if one has been since it was seen.
-export mutation delete(edit db: State, edit tx: Tx, seen: Seen<Summary>) {
+export mutation delete(edit db: State, edit tx: Tx, seen: Seen<Setup>) {
+  // The director's screen had every game, with its latest score and revision.
+  claim if succeeds { lists_games(old db, seen.value.summary.id, seen.value.games) }
+
   access.permit(tx, :direct)
-  id = seen.value.id
-  seen.check_unchanged(summary(db, id))
+  id = seen.value.summary.id
+  seen.check_unchanged(setup_of(db, id))
   db.remove_tournament(id)
 }

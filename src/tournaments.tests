@@ -104,7 +104,7 @@ test "a tournament isn't deleted if a game has been played since the director lo
   play(() => {
     cup = circle_cup(signed_in("director"))
     _ = cup.add_game("Dogs", "Owls")
-    seen = Seen.of(cup.director.send(Server.tournaments.setup(cup.id)).summary)
+    seen = Seen.of(cup.director.send(Server.tournaments.setup(cup.id)))
     cup.director.send(cup.entering("Dogs", 1, "Owls", 0))
     expect cup.director.send(Server.tournaments.delete(seen)) fails e
       and e.code == "changed_elsewhere"
@@ -115,7 +115,7 @@ test "nor if it was over when they looked, and another game has been added and p
     with scenarios {
   play(() => {
     cup = circle_cup(signed_in("director"))
-    seen = Seen.of(cup.director.send(Server.tournaments.setup(cup.id)).summary)
+    seen = Seen.of(cup.director.send(Server.tournaments.setup(cup.id)))
     cup.add_result("Bats", 0, "Dogs", 1)
     expect cup.director.send(Server.tournaments.delete(seen)) fails e
       and e.code == "changed_elsewhere"
@@ -130,7 +130,7 @@ test "a tournament is deleted just when its games are as the director saw them" 
     _ = cup.add_game("Dogs", "Cats")
     if each(false, true) { cup.director.send(cup.entering("Dogs", 1, "Cats", 0)) }
     games_seen = cup.games()
-    seen = Seen.of(cup.director.send(Server.tournaments.setup(cup.id)).summary)
+    seen = Seen.of(cup.director.send(Server.tournaments.setup(cup.id)))
     for change in [each(GameChange.all), each(GameChange.all)] {
       match change {
         :nothing => {}
@@ -145,5 +145,18 @@ test "a tournament is deleted just when its games are as the director saw them" 
     reply = cup.director.post_call(Server.tournaments.delete(seen))
     expect (reply.status() == 200) == is_as_seen
     expect is_as_seen or reply.text_at("code") == "changed_elsewhere"
+  })
+}
+
+test "a director's own changes on the set-up screen don't stop its deletion"
+    with scenarios, test_tabs {
+  play(() => {
+    cup = circle_cup(signed_in("director"))
+    tab = cup.director.open_tab(cup.address("/setup"))
+    tab.type("New team", "Elks")
+    tab.click("Add team")
+    tab.click("Delete this tournament")
+    tab.click("Delete")
+    expect cup.games() fails e and e.kind is :not_found
   })
 }

@@ -81,6 +81,10 @@ def check():
     assert prospects[0] == {"result": "Any win", "place": "1st"}
     assert prospects[-1] == {"result": "Any loss", "place": "24th"}
 
+    # A deletion sends back every game that the director saw, which makes it the largest request.
+    timed("tournaments/delete", seen=call("tournaments/setup", id=cup))
+    assert call("tournaments/list") == []
+
 
 with tempfile.TemporaryDirectory() as folder:
     settings = {

@@ -5,7 +5,7 @@ import router
 import widgets/dialog
 import widgets/toasts
 import ../../src/records { Title }
-import ../../src/tournaments { Summary }
+import ../../src/tournaments { Setup }
 import ./layout { Field }
 import ./team_list { TeamList }
 import ./tiebreak_form { TiebreakForm }
@@ -20,7 +20,7 @@ view SetupScreen(id: Text) at "/tournaments/{id}/setup" in TournamentLayout {
     <div class="stack">
       <TiebreakForm id={id} saved={@setup.tiebreaks}/>
       <TitleForm id={id} title={@setup.summary.title}/>
-      <Deletion summary={@setup.summary}/>
+      <Deletion setup={@setup}/>
     </div>
   </div>
 }
@@ -45,10 +45,11 @@ view TitleForm(id: Text, title: Title) {
   </div>
 }
 
-view Deletion(summary: Summary) {
-  live decision = calls.deciding_on(summary)
+view Deletion(setup: Setup) {
+  live decision = calls.deciding_on(setup)
 
   fn delete() {
+    summary = setup.summary
     detail = "{summary.progress} Its teams, games and scores will be gone for good."
     if await dialog.confirm(
       "Delete {summary.title}?",
