@@ -65,3 +65,13 @@ test "a table takes 24 teams and no more" {
     expect director.send(Server.teams.add(cup, "Owls")) fails e and e.message.contains("up to 24")
   })
 }
+
+test "a doubled space doesn't make a new name" {
+  play(() => {
+    director = signed_in("director")
+    cup = director.send(Server.tournaments.create("Cup"))
+    _ = director.send(Server.teams.add(cup, "Red Sox"))
+    expect director.send(Server.teams.add(cup, "Red  Sox")) fails e
+      and e.message == "There's already a team called Red Sox."
+  })
+}
