@@ -75,3 +75,30 @@ test "a doubled space doesn't make a new name" {
       and e.message == "There's already a team called Red Sox."
   })
 }
+
+// Pasted text can have these, and they're neither drawn nor spoken.
+const unseen: [Str] = ["", "\u{ad}", "\u{200b}", "\u{200e}", "\u{2060}", "\u{feff}"]
+
+test "a name is taken just when it has the same words, whatever is between and inside them" {
+  play(() => {
+    director = signed_in("director")
+    cup = director.send(Server.tournaments.create("Cup"))
+    _ = director.send(Server.teams.add(cup, "Red Sox"))
+    owls = director.send(Server.teams.add(cup, "Owls"))
+    for gap in [" ", "  ", "\t", "\n", "\u{a0}", " \u{3000}"] {
+      for mark in unseen {
+        name = TeamName.of("{mark}RE{mark}D{gap}{mark}{gap}sox{mark}") else panic("it's short")
+        expect director.send(Server.teams.add(cup, name)) fails e and e.message == taken_by_sox
+        expect director.send(Server.teams.rename(cup, owls, Edit.of("Owls", name))) fails e
+          and e.message == taken_by_sox
+      }
+    }
+
+    different: [TeamName] = ["Red Sox 2", "Réd Sox", "Sox Red", "Red"]
+    for name in different { expect director.send(Server.teams.add(cup, name)) succeeds }
+    expect director.send(Server.teams.add(cup, "\u{200e} \u{200e}")) fails e
+      and e.message == "Enter the team's name."
+  })
+}
+
+const taken_by_sox = "There's already a team called Red Sox."
