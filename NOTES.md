@@ -32,7 +32,7 @@ Anyone who joins is a coach. A role holds for every tournament on the server.
 
 ## Other rules
 - A tournament has up to 24 teams and 600 games. A team scores from 0 to 99 goals in a game, and the ten-goal mercy rule isn't enforced.
-- Two teams in a tournament can't share a name, whatever its capitals.
+- Two teams in a tournament can't share a name, whatever its capitals, the spaces between its words, or any invisible marks.
 - Teams that share a place are listed by name.
 - A director can reorder the tiebreaks at any time, but can't leave one out. A new tournament starts with goal difference, then goals scored, then results among the tied teams.
 - A game's day and time are the venue's, and only for information. A score can be entered before or after them.

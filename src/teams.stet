@@ -76,11 +76,23 @@ export mutation remove(edit db: State, edit tx: Tx, tournament_id: Text, seen: S
 
 // Returns the name without the spaces around it, unless another team has it.
 fn free_name(db: State, tournament_id: Str, team_id: Str, typed: Str) -> TeamName {
-  name = TeamName.of(unicode.trim(typed)) else fail calls.invalid("Enter the team's name.")
-  holder = db.teams.find(it => it.name, (tournament_id, unicode.name_key(name)))
-  if holder is some((key, team)) and key.1 != team_id {
-    fail calls.invalid("There's already a team called {team.name}.")
+  words = heard_words(typed)
+  if words.is_empty() { fail calls.invalid("Enter the team's name.") }
+  for team in in_tournament(db, tournament_id) {
+    if team.id != team_id and heard_words(team.name) == words {
+      fail calls.invalid("There's already a team called {team.name}.")
+    }
   }
 
-  name
+  TeamName.of(unicode.trim(typed)) else fail calls.invalid("Enter the team's name.")
+}
+
+// Nobody hears a name's capitals, how its words are spaced, or an invisible mark that was pasted.
+fn heard_words(name: Str) -> List<Text> {
+  var visible = ""
+  for character in unicode.name_key(name).chars {
+    if not unicode.is_default_ignorable(character) { visible.push_char(character) }
+  }
+
+  unicode.words(visible).map(word => Text(word))
 }
