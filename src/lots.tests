@@ -1,11 +1,13 @@
-import calls { ExportCall }
+import calls { Edit, ExportCall }
 import test_tabs { css }
-import server/scenarios { anonymous }
+import server/scenarios { anonymous, wait }
 import ./account { signed_in }
 import ./cup { Cup }
 import ./main { play }
 import ./people { invited }
+import ./records { TeamName }
 import ./standings { ladder }
+import ./teams
 import ./tournaments { move_up }
 
 with scenarios
@@ -123,5 +125,22 @@ test "a draw stops counting when a correction changes who is level, or a game is
 
     _ = cup.add_game("Cats", "Owls")
     expect places(cup) == "1 Bats, 1 Cats, 1 Owls"
+  })
+}
+
+fn rename(cup: Cup, name: TeamName, new_name: TeamName) {
+  _ = cup.director.send(Server.teams.rename(cup.id, cup.team(name), Edit.of(name, new_name)))
+  wait(5s)
+}
+
+test "renaming a team doesn't undo the order that a director has arranged" with test_tabs {
+  play(() => {
+    cup = deadlocked()
+    tab = cup.director.open_tab(cup.address())
+    move_up(tab, "Owls", 1)
+    rename(cup, "Bats", "Vampires")
+    rename(cup, "Owls", "Wrens")
+    tab.click("Record this order")
+    expect places(cup) == "1 Wrens, 2 Vampires, 3 Cats"
   })
 }
