@@ -144,3 +144,38 @@ test "renaming a team doesn't undo the order that a director has arranged" with 
     expect places(cup) == "1 Wrens, 2 Vampires, 3 Cats"
   })
 }
+
+test "the form for a draw shows today's names in the director's order, and records just that"
+    with test_tabs {
+  play(() => {
+    cup = deadlocked()
+    tab = cup.director.open_tab(cup.address())
+    var expected: List<Text> = ["Bats", "Owls"]
+    if each(false, true) {
+      move_up(tab, "Owls", 1)
+      expected.reverse()
+    }
+
+    // The new name comes before the other team's, or after it.
+    (name, new_name): (TeamName, TeamName) = (each("Bats", "Owls"), each("Ants", "Wrens"))
+    rename(cup, name, new_name)
+    expected = expected.map(it => if it == name { Text(new_name) } else { copy it })
+    expect tab.texts(css(".draw strong")) == expected
+    tab.click("Record this order")
+    expect places(cup) == "1 {expected[0]}, 2 {expected[1]}, 3 Cats"
+  })
+}
+
+test "that order also outlasts a correction that moves the tie to another place" with test_tabs {
+  play(() => {
+    cup = Cup(signed_in("director"), ["Owls", "Bats", "Cats", "Dogs"])
+    cup.add_result("Owls", 2, "Bats", 2)
+    cup.add_result("Cats", 1, "Dogs", 1)
+    tab = cup.director.open_tab(cup.address())
+    move_up(tab, "Owls", 1)
+    cup.director.send(cup.entering("Cats", 1, "Dogs", 0))
+    wait(5s)
+    tab.click("Record this order")
+    expect places(cup) == "1 Cats, 2 Owls, 3 Bats, 4 Dogs"
+  })
+}
