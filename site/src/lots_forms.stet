@@ -8,43 +8,40 @@ import ../../src/teams { ListedTeam }
 pub view Lots(tournament_id: Text) {
   live deadlocks = Server.lots.list(tournament_id)
 
-  for tie in @deadlocks else [] {
+  // A form starts over if a corrected score changes who is level, and only then.
+  for tie in @deadlocks else [] key ids(tie.teams).sorted().join(" ") {
     <div class="card stack draw" tabindex="-1">
       <h2>"Lots for {words.ordinal(tie.place)} place"</h2>
       if tie.is_drawn {
         <RecordedDraw tournament_id={tournament_id} tie={tie}/>
       } else {
-        // The order starts over if a corrected score changes who is level.
-        <DrawForm
-          key={tie.teams.map(team => copy team.id).join(" ")}
-          tournament_id={tournament_id}
-          level={tie.teams}
-        />
+        <DrawForm tournament_id={tournament_id} level={tie.teams}/>
       }
     </div>
   }
 }
 
+fn ids(level: [ListedTeam]) -> List<Text> { level.map(team => copy team.id) }
+
 view DrawForm(tournament_id: Text, level: List<ListedTeam>) {
-  var order = copy level
+  var order = ids(level)
+  live arranged =
+    level.sorted_by(team => @order.find(team.id) else panic("it's keyed by its teams"))
 
   <p>
     "Draw lots at the venue, and then put the winner at the top. Drag a team, or press its handle and use the arrow keys."
   </p>
   <Sortable
-    items={@order}
+    items={@arranged}
     id={team => copy team.id}
     name={team => Text(team.name)}
     label="Order of the draw"
-    on.move={value.apply(edit @order, team => copy team.id)}
+    on.move={value.apply(edit @order, id => copy id)}
   >
     view row(team) { <strong>{team.name}</strong> }
   </Sortable>
   <div>
-    <button
-      class="primary"
-      on.click={await Server.lots.record(tournament_id, @order.map(team => copy team.id))}
-    >
+    <button class="primary" on.click={await Server.lots.record(tournament_id, @order)}>
       "Record this order"
     </button>
   </div>
