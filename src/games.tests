@@ -127,3 +127,14 @@ test "a team's name leads to its games, which can be narrowed to those still to 
     expect tab.texts(css(".rounds h2")) == ["Round 2", "Round 3"]
   })
 }
+
+test "the name of a team that has no games leads to a filter that says whose they are"
+    with test_tabs {
+  play(() => {
+    cup = Cup(signed_in("director"), ["Owls", "Bats", "Cats"])
+    _ = cup.add_game("Owls", "Bats")
+    tab = open_tab(cup.address())
+    tab.click("Cats")
+    expect tab.is_visible("Showing 0 of 1 game.") and tab.value("Whose games") == cup.team("Cats")
+  })
+}
