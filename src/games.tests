@@ -1,9 +1,10 @@
 import test_tabs { css, open_tab }
 import time
-import server/scenarios { becomes_true }
+import server/scenarios { becomes_true, wait }
 import ./account { signed_in }
 import ./cup { Cup }
 import ./main { play }
+import ./records { TeamName }
 import ./trials { half_played }
 
 with scenarios
@@ -136,5 +137,25 @@ test "the name of a team that has no games leads to a filter that says whose the
     tab = open_tab(cup.address())
     tab.click("Cats")
     expect tab.is_visible("Showing 0 of 1 game.") and tab.value("Whose games") == cup.team("Cats")
+  })
+}
+
+test "a screen that's about one team says which, or else is about none" with test_tabs {
+  play(() => {
+    cup = Cup(signed_in("director"), ["Owls", "Bats", "Cats", "Dogs"])
+    _ = (cup.add_game("Owls", "Bats"), cup.add_game("Cats", "Bats"))
+    (screen, choice) = each(("games", "Whose games"), ("trial", "Your team"))
+    name: TeamName = each("Cats", "Dogs")
+    tab = cup.director.open_tab(cup.address("/{screen}?team={cup.team(name)}"))
+    expect tab.value(choice) == cup.team(name)
+
+    // The team is removed while the screen is open, and then an old link to it is followed.
+    cup.director.send(Server.teams.remove(cup.id, Seen.of(ListedTeam { id: cup.team(name), name })))
+    for is_reopened in [false, true] {
+      if is_reopened { tab.visit(cup.address("/{screen}?team={cup.team(name)}")) }
+      wait(5s)
+      expect tab.value(choice) == "" and not tab.has_text(css("main"), "That team")
+      expect tab.count(css(".games li, .trial-game")) == cup.games().size
+    }
   })
 }
