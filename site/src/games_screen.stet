@@ -1,9 +1,11 @@
 // A tournament's games, round by round.
 import ../../src/account
 import ../../src/games { ListedGame }
+import ../../src/standings
 import ../../src/tournaments
 import ./game_text
 import ./schedule_forms { NewGames }
+import ./team_choice { TeamChoice }
 import ./tournament_layout { TournamentLayout }
 
 view GamesScreen(
@@ -13,6 +15,7 @@ view GamesScreen(
 ) at "/tournaments/{id}/games" in TournamentLayout {
   live title = await Server.tournaments.title(id)
   live all_games = await Server.games.list(id)
+  live official = await Server.standings.official(id)
   live viewer = await Server.account.viewer()
   live shown = @all_games.filter(game => {
     (@team.is_empty() or @team == game.home.id or @team == game.away.id)
@@ -24,7 +27,12 @@ view GamesScreen(
     <p class="empty">"The director hasn't listed any games yet."</p>
   } else {
     <div class="row filters">
-      <TeamFilter all_games={@all_games} team_id={edit @team}/>
+      <TeamChoice
+        aria-label="Whose games"
+        rows={@official.standings.rows}
+        team_id={edit @team}
+        no_team="Every team"
+      />
       <label><input type="checkbox" checked={edit @unplayed}/> "Only games still to play"</label>
       <p class="muted end" role="status">
         "Showing {@shown.size} of {@all_games.size.with_noun("game", "games")}."
@@ -44,19 +52,6 @@ view GamesScreen(
     }
   </div>
   if @viewer.may_direct { <NewGames tournament_id={id}/> }
-}
-
-view TeamFilter(all_games: List<ListedGame>, edit team_id: Text) {
-  live playing = Set.of(
-    all_games
-      .flat_map(game => [copy game.home, copy game.away])
-      .sorted_by(team => team.name.lower_ascii())
-  )
-
-  <select aria-label="Whose games" value={edit @team_id}>
-    <option value="">"Every team"</option>
-    for team in @playing key team.id { <option value={team.id}>{team.name}</option> }
-  </select>
 }
 
 view GameList(tournament_id: Text, shown: List<ListedGame>, may_enter_scores: Bool) {

@@ -1,18 +1,14 @@
 // Tells a coach what their team needs from its next game.
 import ../../src/outlook { Outlook }
 import ../../src/standings { Row }
+import ./team_choice { TeamChoice }
 
 pub view OutlookCard(rows: List<Row>, edit team_id: Text, outlook: Outlook?) {
   <div class="card stack outlook">
     <h2>"What does your team need?"</h2>
     <label>
       "Your team"
-      <select value={edit @team_id}>
-        <option value="">"Choose a team"</option>
-        for row in rows.sorted_by(row => row.name.lower_ascii()) {
-          <option value={row.id}>{row.name}</option>
-        }
-      </select>
+      <TeamChoice rows={rows} team_id={edit @team_id} no_team="Choose a team"/>
     </label>
     if outlook is some(next) {
       <p>"Where the next game, against {next.opponent}, would leave {next.team}:"</p>
