@@ -39,14 +39,14 @@ These are about calls that return. They take the word of Stet's store for what i
 - The standings, the games, a game, its history, the list of tournaments, a title, a director's set-up and their list of draws each give the same reply or refusal, whatever trial scores are saved.
 - A person's own trial, and what their team needs, are the same whatever anyone else has tried.
 - A trial's table differs from the official one only by that person's scores for games that have no official score.
-- Only one function can open a saved trial score, and only for its owner.
+- The compiler refuses any query or mutation that opens a saved trial score, apart from those two, and they only open it for its owner.
 
-A new query has to be added to src/privacy.stet by hand. Those proofs say nothing of a mutation's reply, or of how long a reply takes.
+Any code can still see who has tried which game, or test a guess at their score, so a new query has to be added to src/privacy.stet by hand. Those proofs say nothing of a mutation's reply, or of how long a reply takes.
 
 **Old screens** (src/scores.stet and src/main.stet):
 - Entering or clearing a score succeeds exactly when an official or a director sends the latest revision of a game that exists. The game then has that score, any change gives it a new revision, and no other game's history is touched.
 - A game is sent to the page with the revision that its score belongs to. That the page sends that one back is only tested.
-- The compiler refuses any other mutation that adds a score, or makes up the revision that someone saw. The exception is loading the samples, which is proved to leave the scores of existing games alone. A new method in src/state.stet could still add one.
+- The compiler refuses a mutation in any other file that adds a score. The exception is loading the samples, which is proved to leave the scores of existing games alone. New code in src/scores.stet or src/state.stet could still add one without the official's revision.
 
 **The saved data,** for every mutation, including any that's added later:
 - Only a director changes a tournament, its teams or its games, and a game's teams never change.

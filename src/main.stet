@@ -14,22 +14,30 @@ import server/http
 import server/private_rows
 import server/saved_state
 import ./access
+import ./outlook
 import ./people
 import ./privacy
 import ./routes
 import ./sample
 import ./scores
 import ./state { database }
+import ./trials
 
 // Only access.own_trial can look inside a saved trial score.
 claim never uses private_rows.read_as except [access.own_trial]
+
+// Only these two queries show one. Any that's added here has to be added to privacy.stet too.
+claim never uses access.own_trial except [trials.mine, outlook.for_team]
 
 // A score is only saved by way of the revision check, and only by the mutations that have claims
 // about it. Any other could pass the latest revision, and overwrite a score that nobody had seen.
 claim never uses state.State.add_entry except [scores.record]
 claim never uses scores.record except [scores.enter, scores.clear, sample.load]
 
-// Only the page can say what someone saw.
+// Only the page can say what someone saw. A Seen can also be decoded, or passed on for another
+// game, so no other file may call those two mutations either.
+claim never uses scores.enter except [scores.add_routes]
+claim never uses scores.clear except [scores.add_routes]
 claim never uses calls.Seen.of
 
 fn main() {
