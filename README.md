@@ -20,7 +20,7 @@ Open http://127.0.0.1:8081, sign in as that director, and load the sample tourna
     stet test --thorough --scripts
 
 ## What's proved
-These are about calls that return. They take the word of Stet's store for what its tables do, and of src/roles.stet for each role's rank.
+These are about calls that return. They take the word of Stet's store for what its tables do. Whoever joins has a coach's rank, which is below an official's, and that's below a director's.
 
 **The table** that the official and trial queries send, for any teams, games and order of tiebreaks (src/table_spec.stet and src/ranking_spec.stet):
 - It's worked out from just that tournament's teams, games and tiebreaks, and each game's latest score. Recorded draws only count once every game has an official score.
@@ -38,14 +38,15 @@ These are about calls that return. They take the word of Stet's store for what i
 **Trials** (src/privacy.stet and src/trials.stet):
 - The standings, the games, a game, its history, the list of tournaments, a title, a director's set-up and their list of draws each give the same reply or refusal, whatever trial scores are saved.
 - A person's own trial, and what their team needs, are the same whatever anyone else has tried.
-- A trial's table differs from the official one only by that person's scores for games that have no official score.
+- A trial score is saved and read back as it was sent. A trial's table differs from the official one only by that person's scores for games that have no official score.
 - The compiler refuses any query or mutation that opens a saved trial score, apart from those two, and they only open it for its owner.
 
 Any code can still see who has tried which game, or test a guess at their score, so a new query has to be added to src/privacy.stet by hand. Those proofs say nothing of a mutation's reply, or of how long a reply takes.
 
 **Old screens** (src/scores.stet and src/main.stet):
 - Entering or clearing a score succeeds exactly when an official or a director sends the latest revision of a game that exists. The game then has that score, any change gives it a new revision, and no other game's history is touched.
-- A game is sent to the page with the revision that its score belongs to. That the page sends that one back is only tested.
+- A game is sent to the page with each team under its own name, and with the revision that its score belongs to. That the page only sends back a revision that the official has opened, saved or been warned of is only tested.
+- A tournament is only deleted from a screen that had every game's latest score and revision (src/tournaments.stet).
 - The compiler refuses a mutation in any other file that adds a score. The exception is loading the samples, which is proved to leave the scores of existing games alone. New code in src/scores.stet or src/state.stet could still add one without the official's revision.
 
 **The saved data,** for every mutation, including any that's added later:

@@ -2,9 +2,9 @@
 // read what's official, with or without an account.
 import calls
 import server/backend { Tx, User }
-import server/private_rows
+import server/private_rows { Private }
 import ../share/score { Score }
-import ./records { Game, Team, Tournament }
+import ./records { Game, Team, Tournament, TrialScore }
 import ./roles { Role }
 import ./state { State }
 
@@ -47,6 +47,13 @@ pub fn game(db: State, tournament_id: Str, id: Str) -> Game {
 pub fn own_trial(db: State, user: User, tournament_id: Str, game_id: Str) -> Score? {
   claim if result is not none {
     db.trials.row((tournament_id, game_id, user.id))?.owner == user.id
+  }
+
+  // It's just the score that they saved for this game.
+  claim every score: Score {
+    (result == score)
+      == (db.trials.row((tournament_id, game_id, user.id))
+        == Private(user.id, TrialScore { score }))
   }
 
   stored = try db.trials.get((tournament_id, game_id, user.id))

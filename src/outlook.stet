@@ -80,7 +80,7 @@ fn bands_for(order: [Tiebreak], take teams: List<Entrant>, us: Int, them: Int) -
   require 0 <= us < teams.size and 0 <= them < teams.size and us != them
 
   // The bands run from the biggest win to the biggest loss, with no gap and no overlap.
-  claim result.first()?.highest == most_goals and result.last()?.lowest == -most_goals
+  claim result.first()?.highest == 20 and result.last()?.lowest == -20
   claim every i in 1..result.size { result[i].highest == result[i - 1].lowest - 1 }
   claim every band in result { is_true_of_each_margin(band, order, old teams, us, them) }
 

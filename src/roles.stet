@@ -10,6 +10,9 @@ pub table Role.rank(self) -> Int {
   :director => 5
 }
 
+// Whoever joins has rank 0, and the rules in state.stet go by this order.
+claim 0 == Role.coach.rank() < Role.official.rank() < Role.director.rank()
+
 pub fn with_rank(rank: Int) -> Role {
   Role.all.filter(role => role.rank() <= rank).max_by(role => role.rank()) else :coach
 }

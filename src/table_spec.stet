@@ -32,11 +32,14 @@ pub spec fn lists_games(db: State, tournament_id: Str, games: [ListedGame]) -> B
     }
 }
 
-// A game is shown with its own teams, and with the revision that its score belongs to.
+// A game is shown with its own teams, each under its own name, and with the revision that its score
+// belongs to.
 pub spec fn is_as_saved(db: State, tournament_id: Str, game: ListedGame) -> Bool {
   db.games.row((tournament_id, game.id)) is some(saved)
     and saved.home == game.home.id
     and saved.away == game.away.id
+    and db.teams.row((tournament_id, saved.home))?.name == game.home.name
+    and db.teams.row((tournament_id, saved.away))?.name == game.away.name
     and game.score == db.last_score((tournament_id, game.id))
     and game.revision == db.history_size((tournament_id, game.id))
 }

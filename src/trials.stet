@@ -85,6 +85,10 @@ export mutation try_score(
   game_id: Text,
   score: Score,
 ) {
+  claim if succeeds {
+    db.trials.row((tournament_id, game_id, tx.user_id)) == Private(tx.user_id, TrialScore { score })
+  }
+
   _ = access.game(db, tournament_id, game_id)
   if db.score(tournament_id, game_id) is not none {
     fail calls.invalid("That game has been played now, so its official score counts.")
