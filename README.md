@@ -66,7 +66,7 @@ A game is between two different teams of its tournament. A team, a game, a score
 - src/sequences.tests makes long runs of changes as each role, and each has to be accepted, refused and shown as it is in the model.
 - Scenes open the page as each kind of person. They cover old screens, officials who save at once, a score that races its team's removal, lost replies, restarts and direct calls to the server. The races run in only a few orders.
 - A scene is played with a coach's trial and without it, and everyone else has to get the same replies.
-- A search sends generated requests, looking for one that breaks a rule or panics. It can't replay withdrawing an invitation or using a mailed link, so only scenes have those succeed.
+- A search sends generated requests, looking for one that breaks a rule or panics. It can't replay using a mailed link, so only scenes have that succeed.
 - test/largest.py runs 24 teams and 600 games through the built server.
 
 Nothing about the page is proved. Reading aloud is tested with a fake voice, and nobody has yet tried the app with a real voice or a screen reader.

@@ -11,7 +11,7 @@ import ./games
 import ./lots
 import ./main { play }
 import ./outlook
-import ./people { id_of, invited }
+import ./people { invited }
 import ./records { Slot }
 import ./teams
 import ./tournaments
@@ -131,8 +131,7 @@ fn set_up_users(name: Str) -> Customer {
 }
 
 fn change_invitation(name: Str, director: TestClient) {
-  director.send(Server.people.invite("guest-{name}", "guest-{name}@example.com", :coach))
-  id = id_of(director, "guest-{name}")
+  id = director.send(Server.people.invite("guest-{name}", "guest-{name}@example.com", :coach))
   director.send(Server.people.set_role(id, :official))
   director.send(Server.people.withdraw(id))
 }

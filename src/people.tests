@@ -1,5 +1,5 @@
 import test_tabs { open_tab }
-import server/scenarios { TestClient, anonymous, checkpoint }
+import server/scenarios { TestClient, anonymous, checkpoint, stored_rows }
 import ./account { joined, mailed_code, Profile, signed_in }
 import ./main { play }
 import ./people
@@ -9,9 +9,9 @@ import ./roles { Role }
 // Returns someone whom the director has invited, and their account's id.
 pub fn invited(name: Str, role: Role = :coach) -> (TestClient, Text) {
   (director, since) = (signed_in("director"), checkpoint())
-  director.send(Server.people.invite(name, "{name}@example.com", role))
+  id = director.send(Server.people.invite(name, "{name}@example.com", role))
   anonymous().send(Server.reset.set_password(mailed_code(name, since), "a-password"))
-  (signed_in(name), id_of(director, name))
+  (signed_in(name), id)
 }
 
 pub fn id_of(director: TestClient, name: Str) -> Text {
@@ -38,12 +38,18 @@ test "a director invites another, demotes them, and disables them" with scenario
   })
 }
 
-test "withdrawing an invitation ends its link, and frees its address" with scenarios, test_tabs {
+// No query shows the name of someone who has no account, so this looks in the store.
+fn is_name_saved(name: Str) -> Bool { stored_rows("names").any(row => row.value.contains(name)) }
+
+test "withdrawing an invitation ends its link, forgets its name and frees its address"
+    with scenarios, test_tabs {
   play(() => {
     (director, since) = (signed_in("director"), checkpoint())
-    director.send(Server.people.invite("Ann", "ann@example.com", :director))
+    _ = director.send(Server.people.invite("Ann", "ann@example.com", :director))
     (code, office) = (mailed_code("ann", since), director.open_tab("/people"))
+    expect is_name_saved("Ann")
     office.click("Delete ann@example.com")
+    expect not is_name_saved("Ann")
     expect director.send(Server.people.list()).map(it => copy it.name) == ["The director"]
     expect anonymous().send(Server.reset.set_password(code, "a-password")) fails e
       and e.kind is :invalid
