@@ -50,7 +50,7 @@ Any code can still see who has tried which game, or test a guess at their score,
 - The compiler refuses a mutation in any other file that adds a score. The exception is loading the samples, which is proved to leave the scores of existing games alone. New code in src/scores.stet or src/state.stet could still add one without the official's revision.
 
 **The saved data,** for every mutation, including any that's added later:
-- Only a director changes a tournament, its teams or its games, and a game's teams never change.
+- Only a director changes a tournament, its teams or its games. A game is only added between teams of its tournament, and its teams never change.
 - Only an official or a director enters a score, in their own name. A game's history is never rewritten, and only goes when the game does.
 - A game that has a score isn't removed, whether by itself or with a team, unless its whole tournament is.
 - Saving a trial score changes no tournament, team, game or official score, and nobody changes another person's trial, except by removing its game.
@@ -58,7 +58,7 @@ Any code can still see who has tried which game, or test a guess at their score,
 Those would also hold if every change were refused. Apart from entering and clearing a score, that a fair change is accepted is only tested.
 
 ## What's checked on every change
-A game is between two different teams of its tournament. A team, a game, a score or a trial score can't be left without what it belongs to, a game's revisions count up from 1, and only a director sets someone else's name.
+A game's two teams are different, and neither is removed without it. A team, a game, a score or a trial score can't be left without what it belongs to, a game's revisions count up from 1, and only a director sets someone else's name.
 
 ## What's only tested
 - src/model.tests is a plain model, which shares no code with the ranking. Generated tournaments of up to seven teams, with unplayed games, corrections, draws and trials, are read through the queries. Every row, sentence and step of the working has to be the model's, and what a team needs has to match playing all 441 scores.

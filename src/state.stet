@@ -120,6 +120,14 @@ pub State is saved_state.Stored {
     kept_teams = tx.keeps_rule("a game's teams never change", same_teams)
     proved require kept_teams
 
+    has_teams = games.all_changes(before.games, (key, old_game, new_game) => {
+      (none, some(game)) = (old_game, new_game) else return true
+      teams.has((key.0, game.home)) and teams.has((key.0, game.away))
+    })
+
+    kept_has_teams = tx.keeps_rule("a new game's teams are in its tournament", has_teams)
+    proved require kept_has_teams
+
     is_official = tx.role >= Role.official.rank()
     is_signed = scores.all_changes(before.scores, (_, _, new_entry) => {
       entry = new_entry else return true

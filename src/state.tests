@@ -66,7 +66,13 @@ test "a game's teams never change" {
 test "a game's teams are in its tournament" {
   rule = "a game's teams are in its tournament"
   stray = each(game("a", "z"), game("z", "a"))
-  expect broken_rule(:director, db => db.games.put(("cup", "new"), stray)) == rule
+  expect broken_rule(:director, db => db.games.put(("cup", "new"), stray))
+    == "a new game's teams are in its tournament"
+
+  // That rule comes first, but the invariant is what tests the rows that a release starts with.
+  var saved = example()
+  saved.games.put(("cup", "new"), stray)
+  expect not invariants.games_have_teams(example(), saved)
   expect broken_rule(:director, db => db.teams.remove(("cup", each("a", "b")))) == rule
 }
 
