@@ -1,3 +1,4 @@
+import tasks
 import test_tabs { open_tab }
 import server/scenarios { TestClient, anonymous, checkpoint, stored_rows }
 import ./account { joined, mailed_code, Profile, signed_in }
@@ -84,5 +85,23 @@ test "a director can disable another, even the first, but not themselves" with s
     ann.send(Server.people.set_disabled(id_of(ann, "director"), true))
     expect first.send(Server.people.list()) fails e and e.kind is :signed_out
     expect ann.send(Server.people.set_disabled(ann_id, true)) fails e and e.kind is :forbidden
+  })
+}
+
+test "of two directors who demote or disable each other at once, one is left" with scenarios {
+  play(() => {
+    simulate(only: [], () => {
+      (first, (ann, ann_id)) = (signed_in("director"), invited("ann", :director))
+      (directors, rivals) = ([first, ann], [ann_id, id_of(ann, "director")])
+      is_demotion = each(true, false)
+      changes = rivals.map(id => if is_demotion {
+        Server.people.set_role(id, :coach)
+      } else {
+        Server.people.set_disabled(id, true)
+      })
+
+      _ = tasks.map_index(2, i => directors[i].post_call(changes[i]))
+      expect directors.count(it => it.post_call(Server.people.list()).status() == 200) == 1
+    })
   })
 }
