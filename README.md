@@ -64,10 +64,12 @@ A game's two teams are different, and neither is removed without it. A team, a g
 - src/model.tests is a plain model, which shares no code with the ranking. Generated tournaments of up to seven teams, with unplayed games, corrections, draws and trials, are read through the queries. Every row, sentence and step of the working has to be the model's, and what a team needs has to match playing all 441 scores.
 - Without the model, each sentence has to be fit to hear and agree with the rows that it's between, and following the working has to lead to the table.
 - src/sequences.tests makes long runs of changes as each role, and each has to be accepted, refused and shown as it is in the model.
-- Scenes open the page as each kind of person. They cover old screens, officials who save at once, a score that races its team's removal, lost replies, restarts and direct calls to the server. The races run in only a few orders.
+- Scenes open the page as each kind of person. They cover old screens, a score that arrives during another save, officials who save at once, directors who remove each other at once, a score that races its team's removal, lost replies, restarts and direct calls to the server. The races run in only a few orders.
 - A scene is played with a coach's trial and without it, and everyone else has to get the same replies.
 - A search sends generated requests, looking for one that breaks a rule or panics. It can't replay using a mailed link, so only scenes have that succeed.
 - test/largest.py runs 24 teams and 600 games through the built server.
+
+Nothing limits how often someone reads. The list of tournaments ranks each one afresh, which takes about 10 ms for a hundred of eight teams, and up to 35 ms more for each of the largest.
 
 Nothing about the page is proved. Reading aloud is tested with a fake voice, and nobody has yet tried the app with a real voice or a screen reader.
 
@@ -77,6 +79,7 @@ src/ is the server. Start with ranking.stet and reasons.stet for the table, stat
 The page uses Stet's look, data table, sortable lists, dialogs, toasts and icons. These parts were left:
 - The data table has the figures, but the standings themselves are an ordered list, since a sentence between two rows reads badly as a table's cell.
 - Tabs, since a tournament's sections are screens with addresses of their own, and so are links.
+- `calls.deciding_on`, for the score form alone, since it takes a score that arrives during a save for the official's own.
 - The combobox, since a plain select is enough for 24 teams.
 
 ## Putting it online
