@@ -65,13 +65,24 @@ test "nobody else can tell that a coach has tried a score, not even a director" 
     (ola, _) = invited("ola", :official)
     _ = cup.add_game("Owls", "Bats")
     trying = cup.trying("Owls", 7, "Bats", 2)
+
+    // This one has a trial score too, and is then deleted.
+    spare = Cup(cup.director, ["Cats", "Dogs"])
+    _ = spare.add_game("Cats", "Dogs")
+    trying_spare = spare.trying("Cats", 7, "Dogs", 2)
+    deleting =
+      Server.tournaments.delete(Seen.of(cup.director.send(Server.tournaments.setup(spare.id))))
     _ = worlds.secretly(
       owner: coach,
       outsiders: [rival, ola, copy cup.director, anonymous()],
-      () => coach.post_call(trying),
+      () => {
+        coach.send(trying_spare)
+        coach.post_call(trying)
+      },
     )
 
     for outsider in [rival, ola, anonymous(), copy cup.director] { try_edits(cup, outsider) }
+    cup.director.send(deleting)
   })
 }
 
@@ -79,6 +90,7 @@ test "nobody else can tell that a coach has tried a score, not even a director" 
 // too. The game between Owls and Bats is left unplayed.
 fn try_edits(cup: Cup, outsider: TestClient) {
   (game, owls, bats) = (cup.game("Owls", "Bats"), cup.team("Owls"), cup.team("Bats"))
+  setup = cup.director.send(Server.tournaments.setup(cup.id))
   _ = outsider.post_call(Server.games.move(cup.id, game.id, Edit.of(game.slot, Slot { round: 2 })))
   _ = outsider.post_call(
     Server.tournaments.order_tiebreaks(cup.id, Edit.of(usual_order, reversed_order))
@@ -86,6 +98,9 @@ fn try_edits(cup: Cup, outsider: TestClient) {
   _ = outsider.post_call(Server.lots.record(cup.id, [owls, bats]))
   _ = outsider.post_call(Server.games.add(cup.id, bats, owls, Slot { round: 3 }))
   _ = outsider.post_call(Server.games.add_round_robin(cup.id))
+
+  // Any of those edits makes this screen old, so the tournament stays.
+  _ = outsider.post_call(Server.tournaments.delete(Seen.of(setup)))
 }
 
 const reversed_order: TiebreakOrder = [:head_to_head, :goals_scored, :goal_difference]
