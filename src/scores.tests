@@ -359,3 +359,28 @@ test "a coach sees a game, but no form" with test_tabs {
     expect tab.is_visible("Not played yet") and tab.count(css("main form")) == 0
   })
 }
+
+test "a score isn't run into a name that ends in a digit, on any screen" with test_tabs {
+  play(() => {
+    (cup, coach) = (Cup(signed_in("director"), ["USA 1", "Canada"]), joined("cy"))
+    tab = official("ola").open_tab(cup.address("/games/{cup.add_game("USA 1", "Canada")}"))
+    late = cup.entering("USA 1", 0, "Canada", 0)
+    _ = cup.add_game("Canada", "USA 1")
+    coach.send(cup.trying("USA 1", 2, "Canada", 2))
+    tab.type("Goals for USA 1", "5")
+    tab.type("Goals for Canada", "1")
+    tab.click("Save score")
+
+    said = "USA 1 with 5 goals, Canada with 1 goal"
+    expect tab.texts(css(".scoreboard")) == [said]
+    expect tab.is_visible("Saved: {said}.") and tab.is_visible("ola entered {said}.")
+    tab.click("Games")
+    expect tab.texts(css(".games .played a")) == [said]
+    tab.click("Standings")
+    expect tab.is_visible("1 of 2 games played. Latest result: {said}.")
+    expect cup.director.send(late) fails e
+      and e.message == "Nothing was saved. ola has entered {said} in the meantime."
+    expect coach.open_tab(cup.address("/trial"))
+      .is_visible("An official score has taken the place of your trial: {said}.")
+  })
+}
