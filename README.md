@@ -9,7 +9,9 @@ A goalball tournament table that explains every tiebreak in sentences fit to rea
 - **Officials** enter and correct scores. Every change is kept in the game's history.
 - **Directors** list teams and games, order the tiebreaks, record the drawing of lots, and give out roles. They can also demote or disable each other.
 
-NOTES.md has the rules, and what was decided where the spec is silent.
+A score is said as "Owls 5, Bats 3". If either team's name ends in a digit, it's "USA 1 with 5 goals, Canada with 1 goal". Only digits are noticed, so "USA Two" and "USA II" get the short form.
+
+NOTES.md has the other rules, and what was decided where the spec is silent.
 
 ## Starting it
     ADMIN_EMAIL=you@example.com ADMIN_PASSWORD=a-long-password stet run --watch

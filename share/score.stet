@@ -1,4 +1,5 @@
 // A game's score, whether it's official or a coach's trial.
+import unicode
 
 pub type Goals = Int where 0 <= it <= 99, "Enter a whole number of goals, from 0 to 99."
 
@@ -6,5 +7,19 @@ pub data Score { home: Goals, away: Goals }
 
 // This is how a score is read out, as in "Owls 5, Bats 3".
 pub fn Score.spoken(self, home_name: Str, away_name: Str) -> Text {
-  "{home_name} {@home}, {away_name} {@away}"
+  if ends_in_digit(home_name) or ends_in_digit(away_name) {
+    "{with_goals(home_name, @home)}, {with_goals(away_name, @away)}"
+  } else {
+    "{home_name} {@home}, {away_name} {@away}"
+  }
+}
+
+// In "USA 1 5", a listener can't tell where the name stops.
+fn with_goals(name: Str, goals: Goals) -> Text { "{name} with {goals.with_noun("goal", "goals")}" }
+
+// A name that was pasted may have an invisible mark at its end, which nobody hears.
+fn ends_in_digit(name: Str) -> Bool {
+  heard = unicode.trim_where(name, it => it.is_space() or unicode.is_default_ignorable(it))
+  (_, digits) = unicode.split_suffix_where(heard, unicode.is_digit)
+  not digits.is_empty()
 }
