@@ -1,14 +1,19 @@
+import calls { Edit }
 import random
 import test_tabs { BrowserTab, css }
+import time
 import server/backend
 import server/scenarios
 import ../share/score { Score }
 import ../share/tiebreak { usual_order }
-import ./account { joined }
+import ./account { joined, signed_in }
+import ./cup { Cup }
+import ./games
 import ./generated { Generated, team_id }
 import ./main { play }
 import ./model { Paper }
 import ./ranking { entrants, games_from, meetings_first }
+import ./records { Slot }
 import ./trials { half_played, try_by_form }
 
 // Returns A's prospects in a game against B.
@@ -62,6 +67,40 @@ test "a coach's outlook counts their trials of other games, but not of this one"
     try_by_form(tab, "Cats", 0, "Owls", 9)
     expect shown(tab) == ["Any win: 1st", "A tie: 2nd", "Any loss: 2nd"]
     expect not tab.has_text(css(".outlook"), "no score yet")
+  })
+}
+
+// Moves the game that Owls have against this opponent.
+fn move(cup: Cup, opponent: Str, slot: Slot) {
+  game = cup.game("Owls", opponent)
+  _ = cup.director.send(Server.games.move(cup.id, game.id, Edit.of(game.slot, slot)))
+}
+
+fn next_for_owls(cup: Cup) -> Text? {
+  cup.director.send(Server.outlook.for_team(cup.id, cup.team("Owls")))?.opponent
+}
+
+test "a postponed game isn't the next one, but keeps its place in the list" with scenarios {
+  play(() => {
+    cup = Cup(signed_in("director"), ["Owls", "Bats", "Foxes", "Hares"])
+    opponents: List<Text> = ["Bats", "Foxes", "Hares"]
+    for opponent in opponents { _ = cup.add_game("Owls", opponent) }
+    (sixth, seventh) = (time.Date.of(2027, 3, 6), time.Date.of(2027, 3, 7))
+    move(cup, "Bats", Slot { round: 1, day: seventh, time: time.TimeOfDay.of(10, 0, 0) })
+    move(cup, "Foxes", Slot { round: 2, day: sixth, time: time.TimeOfDay.of(14, 0, 0) })
+    move(cup, "Hares", Slot { round: 3, day: sixth })
+    expect next_for_owls(cup) == "Foxes"
+    expect cup.games().map(game => Text(game.away.name)) == opponents
+
+    cup.director.send(cup.entering("Owls", 1, "Foxes", 0))
+    expect next_for_owls(cup) == "Hares"
+    move(cup, "Bats", Slot { round: 1 })
+    expect next_for_owls(cup) == "Hares"
+
+    cup.director.send(cup.clearing("Owls", "Foxes"))
+    move(cup, "Foxes", Slot { round: 2 })
+    move(cup, "Hares", Slot { round: 3 })
+    expect next_for_owls(cup) == "Bats"
   })
 }
 
