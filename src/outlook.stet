@@ -4,8 +4,9 @@ import ../share/score { Goals }
 import ../share/tiebreak { Tiebreak }
 import ../share/words
 import ./entrant { Entrant, Result }
+import ./games { ListedGame }
 import ./league { League }
-import ./outlook_spec { is_true_of_each_margin, places_after, spans }
+import ./outlook_spec { is_left_for, is_next, is_true_of_each_margin, places_after, spans }
 import ./ranking { Places }
 import ./state { State }
 import ./trials
@@ -20,7 +21,7 @@ pub data Outlook { team: Text, opponent: Text, prospects: List<Prospect>, assump
 // Returns none if the team has no game left. The user's trial scores count for the other games.
 export query for_team(user: User, db: State, tournament_id: Text, team_id: Text) -> Outlook? {
   official = league.official(db, tournament_id)
-  next = try official.games.first_where(game => game.score is none and game.involves(team_id))
+  next = try next_game(official.games, team_id)
   (team, opponent) = if next.home.id == team_id {
     (next.home, next.away)
   } else {
@@ -35,6 +36,15 @@ export query for_team(user: User, db: State, tournament_id: Text, team_id: Text)
     prospects: prospects(others.tiebreaks, others.entrants(), team.id, opponent.id),
     assumptions: assumptions(others),
   }
+}
+
+fn next_game(listed: [ListedGame], team_id: Str) -> ListedGame? {
+  claim match result {
+    some(next) => any at, game in listed { game == next and is_next(listed, at, team_id) }
+    none => every game in listed { not is_left_for(game, team_id) }
+  }
+
+  listed.first_where(game => game.score is none and game.involves(team_id))
 }
 
 fn assumptions(others: League) -> Text {

@@ -2,8 +2,35 @@
 // agree with it. `us` and `them` are positions in `teams`.
 import ../share/tiebreak { Tiebreak }
 import ./entrant { Entrant, Result }
+import ./games { ListedGame }
 import ./outlook { Band, most_goals }
 import ./ranking { Places }
+import ./records { Slot }
+
+pub spec fn is_left_for(game: ListedGame, team_id: Str) -> Bool {
+  game.score is none and (game.home.id == team_id or game.away.id == team_id)
+}
+
+// No game that the team has left is sooner, and any that's just as soon is later in the list.
+pub spec fn is_next(games: [ListedGame], at: Int, team_id: Str) -> Bool {
+  next = games.get(at) else return false
+  is_left_for(next, team_id) and every i, other in games {
+    if is_left_for(other, team_id) {
+      if i < at { is_sooner(next.slot, other.slot) } else { not is_sooner(other.slot, next.slot) }
+    }
+  }
+}
+
+// Games that have a day come first: by day, then time, with no time last, and then round.
+spec fn is_sooner(slot: Slot, other: Slot) -> Bool {
+  day = slot.day else return false
+  other_day = other.day else return true
+  if day != other_day { return day < other_day }
+  if slot.time == other.time { return slot.round < other.round }
+  start = slot.time else return false
+  other_start = other.time else return true
+  start < other_start
+}
 
 // Where the ranking would put the team, once the game had been played with this score.
 pub spec fn places_after(
