@@ -9,6 +9,8 @@ A goalball tournament table that explains every tiebreak in sentences fit to rea
 - **Officials** enter and correct scores. Every change is kept in the game's history.
 - **Directors** list teams and games, order the tiebreaks, record the drawing of lots, and give out roles. They can also demote or disable each other.
 
+A team's next game is the first of its unplayed games in this order. Those that have a day come first: by day, then time, with no time last, and then round. The rest follow as they're listed. The list of games always goes by round.
+
 A score is said as "Owls 5, Bats 3". If either team's name ends in a digit, it's "USA 1 with 5 goals, Canada with 1 goal". Only digits are noticed, so "USA Two" and "USA II" get the short form.
 
 NOTES.md has the other rules, and what was decided where the spec is silent.
@@ -35,7 +37,8 @@ These are about calls that return. They take the word of Stet's store for what i
 **The explanations:**
 - The sentence under a team opens with the test that really put it above the next, the two names the right way round, and the figures that were compared, or else says that nothing separates them. The rest of it, which says what they were level on and whether the tiebreaks started again, is only tested. So is spelling out a figure.
 - A tie's working splits each group into the order that the table has, and leaves for lots only teams that share a place. It leaves out no group that settles two teams' order. Putting those groups into sentences is only tested.
-- What a team needs covers each margin up to 20 once. No score puts the team outside the places that are worked out for its margin, and some score gives it the best of those, and some the worst. Picking its next game, gathering the other results and the wording, including "depending on the exact score" and "drawing lots", are only tested.
+- The game that's picked as a team's next is the first by the order above, and there's none only if it has no game left.
+- What a team needs covers each margin up to 20 once. No score puts the team outside the places that are worked out for its margin, and some score gives it the best of those, and some the worst. Gathering the other results and the wording, including "depending on the exact score" and "drawing lots", are only tested.
 
 **Trials** (src/privacy.stet and src/trials.stet):
 - The standings, the games, a game, its history, the list of tournaments, a title, a director's set-up and their list of draws each give the same reply or refusal, whatever trial scores are saved.

@@ -8,6 +8,7 @@ import ./games { ListedGame }
 import ./league { League }
 import ./outlook_spec { is_left_for, is_next, is_true_of_each_margin, places_after, spans }
 import ./ranking { Places }
+import ./records { Slot }
 import ./state { State }
 import ./trials
 
@@ -44,7 +45,15 @@ fn next_game(listed: [ListedGame], team_id: Str) -> ListedGame? {
     none => every game in listed { not is_left_for(game, team_id) }
   }
 
-  listed.first_where(game => game.score is none and game.involves(team_id))
+  listed
+    .filter(game => game.score is none and game.involves(team_id))
+    .min_by(game => calendar_order(game.slot))
+}
+
+// Games that have no day come last, and are all equal, so that the list's order decides among them.
+fn calendar_order(slot: Slot) -> (Int, Int, Int) {
+  day = slot.day else return (Int.max_value(), 0, 0)
+  (day.day_number(), slot.time?.ms_since_midnight() else Int.max_value(), slot.round)
 }
 
 fn assumptions(others: League) -> Text {
