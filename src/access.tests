@@ -134,7 +134,7 @@ fn set_up_users(name: Str) -> Customer {
       "/_calls/tournaments/setup", "/_calls/teams/*", "/_calls/lots/*",
       "/_calls/tournaments/delete", "/_calls/sample/load", "/_calls/tournaments/order_tiebreaks",
       "/_calls/scores/enter", "/_calls/scores/clear", "/_calls/games/add",
-      "/_calls/games/add_round_robin", "/_calls/games/move", "/_calls/games/remove",
+      "/_calls/games/add_round_robin", "/_calls/games/move", "/_calls/games/remove", "/_calls/ending/*",
     ],
     refused: [
       (signed_out, "/_calls/account/profile"),
@@ -178,8 +178,10 @@ fn send_examples(name: Str, director: TestClient) {
   _ = director.send(Server.teams.rename(cup.id, cats, Edit.of("{name} Cats", "{name} Lions")))
 
   cup.add_result(owls, 3, bats, 3)
+  cup.end_play()
   director.send(Server.lots.record(cup.id, [cup.team(bats), cup.team(owls)]))
   director.send(Server.lots.withdraw(cup.id, Seen.of(director.send(Server.lots.list(cup.id))[0])))
+  director.send(cup.reopening())
   director.send(cup.clearing(owls, bats))
 
   game = cup.game(owls, bats)

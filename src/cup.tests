@@ -2,9 +2,11 @@
 import calls { ExportCall, Seen }
 import server/scenarios { TestClient, anonymous }
 import ../share/score { Goals, Score }
+import ./ending
 import ./games { ListedGame }
 import ./records { Round, Slot, TeamName }
 import ./scores
+import ./standings { Official }
 import ./teams
 import ./tournaments
 import ./trials
@@ -80,5 +82,11 @@ pub fn Cup.add_result(self, home: Str, home_goals: Goals, away: Str, away_goals:
   _ = @add_game(home, away)
   @director.send(@entering(home, home_goals, away, away_goals))
 }
+
+pub fn Cup.end_play(self) { @director.send(Server.ending.end_play(@id)) }
+
+pub fn Cup.reopening(self) -> ExportCall<()> { Server.ending.reopen_play(@id) }
+
+pub fn Cup.official(self) -> Official { anonymous().send(Server.standings.official(@id)) }
 
 pub fn Cup.address(self, screen: Str = "") -> Text { "/tournaments/{@id}{screen}" }

@@ -4,7 +4,7 @@ import ../share/tiebreak { TiebreakOrder }
 import ./access
 import ./entrant { Entrant, Played }
 import ./games { ListedGame }
-import ./records { Draw }
+import ./records { Draw, Play }
 import ./state { State }
 import ./table_spec { lists_games, lists_teams, results_of }
 import ./teams { ListedTeam }
@@ -13,6 +13,7 @@ pub data League {
   tiebreaks: TiebreakOrder,
   teams: List<ListedTeam>,
   games: List<ListedGame>,
+  play: Play,
   draws: List<Draw> = [],
 }
 
@@ -25,6 +26,7 @@ pub fn official(db: State, tournament_id: Str) -> League {
     is_over = result.games.size > 0 and every game in result.games { game.score is not none }
     db.tournaments.row(tournament_id) is some(saved)
       and result.tiebreaks == saved.tiebreaks
+      and result.play == saved.play
       and if is_over { result.draws == saved.draws } else { result.draws.is_empty() }
   }
 
@@ -33,6 +35,7 @@ pub fn official(db: State, tournament_id: Str) -> League {
     tiebreaks: tournament.tiebreaks,
     teams: teams.in_tournament(db, tournament_id),
     games: games.in_tournament(db, tournament_id),
+    play: tournament.play,
   }
 
   // A game that's still to be played may yet separate teams that have drawn lots.

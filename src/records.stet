@@ -12,7 +12,9 @@ pub type Title = Text
 // The ids of teams that have drawn lots, with the winner first.
 pub data Draw { order: List<Text> }
 
-pub data Tournament { title: Title, tiebreaks: TiebreakOrder = usual_order, draws: List<Draw> = [] }
+pub type Play = open | ended
+
+pub data Tournament { title: Title, tiebreaks: TiebreakOrder = usual_order, draws: List<Draw> = [], play: Play = :open }
 
 pub type TeamName = Text
   where not it.is_blank() and it.char_count() <= 40, "Enter a name of up to 40 characters."

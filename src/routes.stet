@@ -3,6 +3,7 @@ import server/backend
 import server/http
 import ./account
 import ./account_mail
+import ./ending
 import ./games
 import ./lots
 import ./outlook
@@ -26,6 +27,7 @@ pub fn config() -> http.Config {
 // A file's add_routes serves its queries and mutations.
 pub fn add(edit router: backend.Router) {
   account.add_routes(edit router)
+  ending.add_routes(edit router)
   games.add_routes(edit router)
   lots.add_routes(edit router)
   outlook.add_routes(edit router)

@@ -108,7 +108,7 @@ fn row(standing: Standing, reason: Text?) -> Row {
   }
 }
 
-pub data Official { standings: Standings, progress: Text, is_finished: Bool, latest_result: Text? }
+pub data Official { standings: Standings, progress: Text, is_finished: Bool, is_ended: Bool, latest_result: Text? }
 
 export query official(db: State, tournament_id: Text) -> Official by anyone {
   claim succeeds == (league.official(db, tournament_id) succeeds)
@@ -119,6 +119,7 @@ export query official(db: State, tournament_id: Text) -> Official by anyone {
     standings: of(source),
     progress: source.progress(),
     is_finished: source.is_finished(),
+    is_ended: source.play is not :open,
     latest_result: latest_result(db, tournament_id, source),
   }
 }
