@@ -35,6 +35,13 @@ pub fn tournament(db: State, id: Str) -> Tournament {
   db.tournaments.get(id) else fail calls.not_found("That tournament doesn't exist any more.")
 }
 
+// For the changes that could leave a game unplayed, or change who takes part.
+pub fn check_play_open(db: State, tournament_id: Str) {
+  if db.is_ended(tournament_id) {
+    fail calls.invalid("Play has ended. A director has to reopen play first.")
+  }
+}
+
 pub fn team(db: State, tournament_id: Str, id: Str) -> Team {
   db.teams.get((tournament_id, id)) else fail calls.not_found("That team has been removed.")
 }

@@ -1,8 +1,14 @@
+import calls { Edit, Seen }
+import tasks
 import server/scenarios { anonymous, kill, start }
+import ../share/tiebreak { usual_order }
 import ./account { signed_in }
 import ./cup { circle_cup, Cup }
 import ./main { play }
 import ./people { invited }
+import ./records { Slot }
+import ./teams
+import ./tournaments { Setup }
 
 with scenarios
 
@@ -37,5 +43,82 @@ test "ending play changes no place, and no other tournament" {
     before = cup.official()
     cup.end_play()
     expect cup.official().standings == before.standings and not other.official().is_ended
+  })
+}
+
+// Owls and Bats have tied the only game, and Foxes have none.
+fn one_tie() -> Cup {
+  cup = Cup(signed_in("director"), ["Owls", "Bats", "Foxes"])
+  cup.add_result("Owls", 3, "Bats", 3)
+  cup
+}
+
+fn setup(cup: Cup) -> Setup { cup.director.send(Server.tournaments.setup(cup.id)) }
+
+const reopen_first = "Play has ended. A director has to reopen play first."
+
+test "while play is ended, no team or game comes or goes, and no score is cleared" {
+  play(() => {
+    cup = one_tie()
+    cup.end_play()
+    (director, before) = (cup.director, setup(cup))
+    replies = [
+      director.post_call(Server.games.add(cup.id, cup.team("Owls"), cup.team("Foxes"), Slot {
+        round: 2,
+      })),
+      director.post_call(Server.games.add_round_robin(cup.id)),
+      director.post_call(Server.games.remove(cup.id, Seen.of(before.games[0]))),
+      director.post_call(Server.teams.add(cup.id, "Hares")),
+      director.post_call(Server.teams.remove(cup.id, Seen.of(before.teams[1]))),
+      director.post_call(cup.clearing("Owls", "Bats")),
+    ]
+    for reply in replies { expect reply.contains(reopen_first) }
+    expect setup(cup) == before and before.teams[1].name == "Foxes"
+  })
+}
+
+test "a round robin is refused then too, even if it has nothing to add" {
+  play(() => {
+    cup = circle_cup(signed_in("director"))
+    cup.end_play()
+    expect cup.director.send(Server.games.add_round_robin(cup.id)) fails e
+      and e.message == reopen_first
+  })
+}
+
+test "everything else still works, and leaves play ended" {
+  play(() => {
+    cup = one_tie()
+    cup.end_play()
+    (director, game) = (cup.director, cup.game("Owls", "Bats"))
+    director.send(cup.entering("Owls", 3, "Bats", 4))
+    _ = director.send(Server.games.move(cup.id, game.id, Edit.of(game.slot, Slot { round: 2 })))
+    _ = director.send(Server.teams.rename(cup.id, game.away.id, Edit.of("Bats", "Wrens")))
+    _ = director.send(Server.tournaments.rename(cup.id, Edit.of("Spring Cup", "Shield")))
+    _ = director.send(Server.tournaments.order_tiebreaks(cup.id, Edit.of(usual_order, [
+      :goals_scored, :head_to_head, :goal_difference,
+    ])))
+    expect cup.official().is_ended and cup.official().standings.rows[0].name == "Wrens"
+    director.send(Server.tournaments.delete(Seen.of(setup(cup))))
+    expect cup.games() fails e and e.kind is :not_found
+  })
+}
+
+test "ending play can race a change that leaves a game unplayed, and only one is saved" {
+  play(() => {
+    is_clearing = each(true, false)
+    simulate(only: [], () => {
+      cup = one_tie()
+      rival = if is_clearing {
+        cup.director.new_call(cup.clearing("Owls", "Bats"))
+      } else {
+        cup.director.new_call(Server.games.add_round_robin(cup.id))
+      }
+
+      changes = [cup.director.new_call(Server.ending.end_play(cup.id)), rival]
+      is_saved = tasks.map_index(2, i => changes[i].send().status() == 200)
+      expect is_saved[0] != is_saved[1] and cup.official().is_ended == is_saved[0]
+      expect cup.games().all(game => game.score is not none) == is_saved[0]
+    })
   })
 }

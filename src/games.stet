@@ -94,6 +94,7 @@ pub fn insert(
   slot: Slot,
 ) -> Text {
   access.permit(tx, :direct)
+  access.check_play_open(db, tournament_id)
   _ = (access.team(db, tournament_id, home), access.team(db, tournament_id, away))
   if home == away {
     fail calls.invalid("A team can't play itself.", field: "away")
@@ -111,6 +112,7 @@ pub fn insert(
 // Adds a game, in new rounds, for each pair of teams that has none. Returns how many it added.
 export mutation add_round_robin(edit db: State, edit tx: Tx, tournament_id: Text) -> Int {
   access.permit(tx, :direct)
+  access.check_play_open(db, tournament_id)
   existing = in_tournament(db, tournament_id)
   ids = teams.in_tournament(db, tournament_id).map(team => copy team.id)
   if ids.size < 2 { fail calls.invalid("Add at least two teams first.") }
@@ -154,6 +156,7 @@ export mutation move(
 
 export mutation remove(edit db: State, edit tx: Tx, tournament_id: Text, seen: Seen<ListedGame>) {
   access.permit(tx, :direct)
+  access.check_play_open(db, tournament_id)
   id = seen.value.id
   seen.check_unchanged(listed(db, tournament_id, id, access.game(db, tournament_id, id)))
   if db.score(tournament_id, id) is not none {

@@ -14,6 +14,7 @@ pub data Paper {
   order: TiebreakOrder,
   names: List<Text>,
   games: List<Fixture> = [],
+  is_ended: Bool = false,
   draws: List<List<Text>> = [],
 }
 

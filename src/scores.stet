@@ -32,7 +32,9 @@ export mutation clear(
   game_id: Text,
   revision: Seen<Int>,
 ) {
-  claim succeeds == may_save(old db, tx.role, (tournament_id, game_id), revision.value)
+  claim succeeds
+    == (may_save(old db, tx.role, (tournament_id, game_id), revision.value)
+      and not (old db).is_saved_as_ended(tournament_id))
   claim if succeeds { is_saved(old db, db, (tournament_id, game_id), none) }
 
   record(edit db, tx, tournament_id, game_id, revision.value, none)
@@ -65,11 +67,12 @@ pub fn record(
   score: Score?,
 ) {
   // A save succeeds exactly when an official makes it for a game that exists, from its latest
-  // revision.
+  // revision, unless it clears a score while play is ended.
   claim succeeds
     == (tx.role >= Role.official.rank()
       and db.games.has((tournament_id, game_id))
-      and seen_revision == (old db).revision(tournament_id, game_id))
+      and seen_revision == (old db).revision(tournament_id, game_id)
+      and (score is not none or not (old db).is_saved_as_ended(tournament_id)))
 
   // It then follows the revision that they saw, unless it would change nothing.
   claim if succeeds and score != (old db).last_score((tournament_id, game_id)) {
@@ -79,6 +82,7 @@ pub fn record(
 
   access.permit(tx, :enter_scores)
   _ = access.game(db, tournament_id, game_id)
+  if score is none { access.check_play_open(db, tournament_id) }
   revision = db.revision(tournament_id, game_id)
   if seen_revision != revision { fail too_late(db, tournament_id, game_id) }
   if score == db.score(tournament_id, game_id) { return }

@@ -6,6 +6,7 @@ import server/backend { Tx }
 import server/saved_state
 import ../share/score { Score }
 import ../share/tiebreak { TiebreakOrder, usual_order }
+import ./ending
 import ./games
 import ./generated
 import ./lots
@@ -32,10 +33,12 @@ type Step =
   | forget_all
   | record_draw
   | withdraw_draw
+  | end_play
+  | reopen_play
 
 // Scores and draws come up most, so that tournaments often finish with teams level.
 const likely_steps: List<Step> =
-  Step.all + [:enter, :enter, :enter, :enter, :record_draw, :record_draw]
+  Step.all + [:enter, :enter, :enter, :enter, :end_play, :record_draw, :record_draw]
 
 const team_names: List<TeamName> = ["Ants", "Bats", "Cats", "Dogs"]
 
@@ -87,6 +90,7 @@ fn Run.take_step(edit self, step: Step) {
   match step {
     :add_team | :remove_team | :add_game => @change_teams(step, role)
     :record_draw | :withdraw_draw => @change_draws(step, role)
+    :end_play | :reopen_play => @change_play(step, role)
     :reorder => {
       (id, was) = (copy @id, copy @paper.order)
       order = TiebreakOrder.of(@rng.sample(usual_order, 3)) else panic("it has each tiebreak")
@@ -104,10 +108,11 @@ fn Run.change_teams(edit self, step: Step, role: Role) {
   (id, name, other) = (copy @id, team_names[@rng.below(4)], team_names[@rng.below(4)])
   (team_id, other_id) =
     (copy @team_ids.get(name) else "gone", copy @team_ids.get(other) else "gone")
-  may_use = role is :director and @paper.names.has(name)
+  may_list = role is :director and not @paper.is_ended
+  may_use = may_list and @paper.names.has(name)
   var new_id = ""
   if step is :add_team {
-    is_allowed = role is :director and not @paper.names.has(name)
+    is_allowed = may_list and not @paper.names.has(name)
     if @send(role, is_allowed, (edit db, edit tx) => {
       new_id = teams.add(edit db, edit tx, id, name)
     }) {
@@ -144,7 +149,9 @@ fn Run.change_game(edit self, step: Step, role: Role, at: Int) {
     :enter | :clear => {
       // Now and then the screen is a revision behind, or claims to be one ahead.
       seen = @extras[at].revision + [0, 0, 0, 0, 0, 0, -1, 1][@rng.below(8)]
-      is_allowed = role is not :coach and seen == @extras[at].revision
+      is_allowed = role is not :coach
+        and seen == @extras[at].revision
+        and (step is :enter or not @paper.is_ended)
       is_saved = @send(role, is_allowed, (edit db, edit tx) => if step is :enter {
         scores.enter(edit db, edit tx, id, game_id, Seen.of(seen), score)
       } else {
@@ -214,9 +221,26 @@ fn Run.change_draws(edit self, step: Step, role: Role) {
   }
 }
 
+fn Run.change_play(edit self, step: Step, role: Role) {
+  id = copy @id
+  if step is :end_play {
+    is_allowed = role is :director and @paper.is_over()
+    if @send(role, is_allowed, (edit db, edit tx) => ending.end_play(edit db, edit tx, id)) {
+      @paper.is_ended = true
+    }
+  } else if @send(
+    role,
+    role is :director,
+    (edit db, edit tx) => ending.reopen_play(edit db, edit tx, id),
+  ) {
+    @paper.is_ended = false
+  }
+}
+
 fn Run.compare(self) {
-  expect figures(standings.official(@db, @id).standings.rows)
-    == figures(generated.expected_rows(@paper))
+  official = standings.official(@db, @id)
+  expect official.is_ended == @paper.is_ended
+  expect figures(official.standings.rows) == figures(generated.expected_rows(@paper))
   expect games.list(@db, @id).map(game => (copy game.id, game.score, game.revision))
     == List.filled_by(
       @extras.size,

@@ -46,6 +46,14 @@ pub spec fn State.last_score(self, game: Key) -> Score? {
   (try @scores.row((game.0, game.1, size))).score
 }
 
+pub spec fn State.is_saved_as_ended(self, id: Str) -> Bool {
+  @tournaments.row(id)?.play is some(:ended)
+}
+
+pub fn State.is_ended(self, tournament_id: Str) -> Bool {
+  @tournaments.get(tournament_id)?.play is some(:ended)
+}
+
 // How many times a game's score has been entered or cleared.
 pub fn State.revision(self, tournament_id: Str, game_id: Str) -> Int {
   @scores.count_under((tournament_id, game_id))
@@ -58,6 +66,12 @@ pub fn State.latest_entry(self, tournament_id: Str, game_id: Str) -> ScoreEntry?
 // A game's official score, which is none until it has been played.
 pub fn State.score(self, tournament_id: Str, game_id: Str) -> Score? {
   (try @latest_entry(tournament_id, game_id)).score
+}
+
+// Whether a tournament has a game, and every one has a score.
+pub fn State.is_all_played(self, tournament_id: Str) -> Bool {
+  keys = @games.all().under(tournament_id).keys()
+  not keys.is_empty() and keys.all(key => @score(key.0, key.1) is not none)
 }
 
 // This doesn't know what the official saw, so main.stet only lets `scores.record` call it.
@@ -151,6 +165,32 @@ pub State is saved_state.Stored {
 
     kept_played = tx.keeps_rule("a game that has a score isn't removed", played_games_stay)
     proved require kept_played
+
+    // Together with the two rules after it, this keeps a score on every game while play is ended.
+    ends_when_played = tournaments.all_changes(before.tournaments, (id, _, _) => {
+      before.is_ended(id) or not after.is_ended(id) or after.is_all_played(id)
+    })
+
+    kept_ending = tx.keeps_rule("play only ends once every game has a score", ends_when_played)
+    proved require kept_ending
+
+    same_lists = teams.all_changes(before.teams, (key, was, now) => {
+      (was is none) == (now is none) or not (before.is_ended(key.0) and after.is_ended(key.0))
+    })
+      and games.all_changes(before.games, (key, was, now) => {
+        (was is none) == (now is none) or not (before.is_ended(key.0) and after.is_ended(key.0))
+      })
+
+    kept_lists = tx.keeps_rule("no team or game comes or goes while play is ended", same_lists)
+    proved require kept_lists
+
+    none_cleared = scores.all_changes(before.scores, (key, _, new_entry) => {
+      entry = new_entry else return true
+      entry.score is not none or not after.is_ended(key.0)
+    })
+
+    kept_scores = tx.keeps_rule("no score is cleared while play is ended", none_cleared)
+    proved require kept_scores
 
     same_scores = scores.all_changes(before.scores, (_, _, _) => false)
     saves_no_trial = trials.all_changes(before.trials, (_, _, trial) => trial is none)

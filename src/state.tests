@@ -26,7 +26,10 @@ fn example() -> State {
 
 // Returns the rule that Ann would break by making this edit to the example in this role, if any.
 fn broken_rule(role: Role, make_edit: fn(edit State)) -> Text? {
-  before = example()
+  broken_rule_in(example(), role, make_edit)
+}
+
+fn broken_rule_in(before: State, role: Role, make_edit: fn(edit State)) -> Text? {
   var after = copy before, tx = saved_state.fake_tx("ann", Moment.epoch(), role.rank())
   make_edit(edit after)
   saved_state.run_rules(before, after, edit tx)
@@ -140,4 +143,38 @@ test "nobody changes another person's trial scores" {
   expect broken_rule(:director, db => try_score(edit db, "ann", "bo")) == rule
   expect broken_rule(:director, db => db.trials.remove(("cup", "ab", "cy"))) == rule
   expect broken_rule(:director, db => db.remove_game("cup", "ab")) is none
+}
+
+fn end_play(edit db: State, id: Str) {
+  db.tournaments.put(id, Tournament { title: "Cup", play: :ended })
+}
+
+// The example without its unplayed game, and with play ended.
+fn ended_example() -> State {
+  var db = example()
+  db.remove_game("cup", "ab")
+  end_play(edit db, "cup")
+  db
+}
+
+test "play only ends once every game has a score" {
+  expect broken_rule(:director, db => end_play(edit db, each("cup", "empty")))
+    == "play only ends once every game has a score"
+  expect broken_rule(:director, db => { db = ended_example() }) is none
+}
+
+test "no team or game comes or goes while play is ended" {
+  (ended, rule) = (ended_example(), "no team or game comes or goes while play is ended")
+  expect broken_rule_in(ended, :director, db => db.teams.put(("cup", "e"), Team { name: "e" }))
+    == rule
+  expect broken_rule_in(ended, :director, db => db.teams.remove(("cup", "c"))) == rule
+  expect broken_rule_in(ended, :director, db => db.games.put(("cup", "ac"), game("a", "c"))) == rule
+  expect broken_rule_in(ended, :director, db => db.remove_tournament("cup")) is none
+}
+
+test "no score is cleared while play is ended" {
+  (ended, cleared) = (ended_example(), ScoreEntry { ..entry("ann"), score: none })
+  expect broken_rule_in(ended, :official, db => db.add_entry("cup", "bd", entry("ann"))) is none
+  expect broken_rule_in(ended, :official, db => db.add_entry("cup", "bd", cleared))
+    == "no score is cleared while play is ended"
 }

@@ -34,6 +34,7 @@ pub fn in_tournament(db: State, tournament_id: Str) -> List<ListedTeam> {
 export mutation add(edit db: State, edit tx: Tx, tournament_id: Text, name: TeamName) -> Text {
   access.permit(tx, :direct)
   _ = access.tournament(db, tournament_id)
+  access.check_play_open(db, tournament_id)
   if db.teams.count_under(tournament_id) >= max_teams {
     fail calls.invalid("A table can have up to {max_teams} teams. Start another for the rest.")
   }
@@ -60,6 +61,7 @@ export mutation rename(
 // The team's games go with it, so none of them may have a score.
 export mutation remove(edit db: State, edit tx: Tx, tournament_id: Text, seen: Seen<ListedTeam>) {
   access.permit(tx, :direct)
+  access.check_play_open(db, tournament_id)
   id = seen.value.id
   seen.check_unchanged(listed(db, tournament_id, id))
   its_games = db.games.all()
