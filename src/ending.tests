@@ -1,5 +1,6 @@
 import calls { Edit, Seen }
 import tasks
+import test_tabs
 import server/scenarios { anonymous, kill, start }
 import ../share/tiebreak { usual_order }
 import ./account { signed_in }
@@ -120,5 +121,30 @@ test "ending play can race a change that leaves a game unplayed, and only one is
       expect is_saved[0] != is_saved[1] and cup.official().is_ended == is_saved[0]
       expect cup.games().all(game => game.score is not none) == is_saved[0]
     })
+  })
+}
+
+// ## Through the page
+
+test "a director ends and reopens play from the standings, and an official can't" with test_tabs {
+  play(() => {
+    cup = one_tie()
+    _ = cup.add_game("Foxes", "Owls")
+    tab = cup.director.open_tab(cup.address())
+    tab.click("End play")
+    expect tab.screen().contains("Play can't end, since 1 game has no score.")
+
+    cup.director.send(cup.entering("Foxes", 1, "Owls", 0))
+    expect not invited("ola", :official).0.open_tab(cup.address()).is_visible("End play")
+    tab.click("End play")
+    expect cup.official().is_ended and tab.is_focused("Reopen play")
+    tab.click("Set up")
+    tab.type("New team", "Hares")
+    tab.click("Add team")
+    expect tab.screen().contains(reopen_first)
+
+    tab.click("Standings")
+    tab.click("Reopen play")
+    expect not cup.official().is_ended and tab.is_focused("End play")
   })
 }

@@ -2,6 +2,7 @@
 import ../../src/account
 import ../../src/standings
 import ../../src/tournaments
+import ./ending_card { EndingCard }
 import ./lots_forms { Lots }
 import ./read_aloud { ReadAloud }
 import ./standings_views { Figures, Ladder, TiebreakList, Working }
@@ -47,7 +48,10 @@ view StandingsScreen(id: Text) at "/tournaments/{id}" in TournamentLayout {
         <Ladder tournament_id={id} rows={@rows}/>
       </div>
       <div class="stack">
-        if @viewer.may_direct { <Lots tournament_id={id}/> }
+        if @viewer.may_direct {
+          <EndingCard tournament_id={id} is_ended={@official.is_ended}/>
+          <Lots tournament_id={id}/>
+        }
         <Working ties={@official.standings.ties}/>
         <TiebreakList order={@official.standings.tiebreaks}/>
       </div>
