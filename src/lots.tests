@@ -1,7 +1,7 @@
 import calls { Edit, ExportCall }
 import test_tabs { css }
 import server/scenarios { anonymous, wait }
-import ./account { signed_in }
+import ./account { joined, signed_in }
 import ./cup { Cup }
 import ./main { play }
 import ./people { invited }
@@ -9,6 +9,7 @@ import ./records { TeamName }
 import ./standings { ladder }
 import ./teams
 import ./tournaments { move_up }
+import ./trials
 
 with scenarios
 
@@ -177,5 +178,29 @@ test "that order also outlasts a correction that moves the tie to another place"
     wait(5s)
     tab.click("Record this order")
     expect places(cup) == "1 Cats, 2 Owls, 3 Bats, 4 Dogs"
+  })
+}
+
+test "an old draw doesn't settle a new tie" {
+  play(() => {
+    cup = Cup(signed_in("director"), ["Owls", "Bats"])
+    cup.add_result("Owls", 3, "Bats", 3)
+    cup.end_play()
+    cup.director.send(drawing(cup, ["Owls", "Bats"]))
+    expect places(cup) == "1 Owls, 2 Bats"
+
+    cup.director.send(cup.reopening())
+    _ = cup.add_game("Bats", "Owls")
+    coach = joined("cy")
+    coach.send(cup.trying("Bats", 2, "Owls", 2))
+    tried = coach.send(Server.trials.mine(cup.id)).standings
+    expect tried.rows.map(row => (row.place, row.points)) == [(1, 2), (1, 2)]
+    cup.director.send(cup.entering("Bats", 2, "Owls", 2))
+    expect places(cup) == "1 Bats, 1 Owls" and cup.official().standings == tried
+
+    cup.end_play()
+    expect cup.official().standings == tried
+    expect cup.director.send(Server.lots.list(cup.id)).map(tie => (tie.place, tie.is_drawn))
+      == [(1, false)]
   })
 }
