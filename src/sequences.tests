@@ -280,6 +280,35 @@ test "a long run of changes is accepted, refused and shown as it is on paper" (s
   }
 }
 
+test "after any run, entering the scores that a coach tried gives the table that they saw" (
+  seed: u32,
+) {
+  var run = started(seed)
+  for _ in 0..200 {
+    run.take_random_step()
+    var db = copy run.db, tx = saved_state.fake_tx("coach", Moment.epoch(), Role.coach.rank())
+    for game in games.list(db, run.id) {
+      if game.score is not none or run.rng.chance(0.2) { continue }
+      trials.try_score(edit db, edit tx, run.id, game.id, model.random_score(edit run.rng, 1))
+    }
+
+    trial = trials.mine(backend.fake_user("coach"), db, run.id)
+    tx = saved_state.fake_tx("official", Moment.epoch(), Role.official.rank())
+    for game in trial.open_games {
+      scores.enter(
+        edit db,
+        edit tx,
+        run.id,
+        game.id,
+        Seen.of(game.revision),
+        game.score else continue,
+      )
+    }
+
+    expect standings.official(db, run.id).standings == trial.standings
+  }
+}
+
 test "those runs record draws, which later stop counting" {
   var counting = 0, stale = 0
   for seed in 0..20 {
