@@ -32,6 +32,7 @@ fn places(cup: Cup) -> Text {
 }
 
 const not_level = "Lots are only for teams that nothing separates after the last game."
+const lots_wait = "Lots wait until play has ended."
 
 test "a director records a draw, and then withdraws it" with test_tabs {
   play(() => {
@@ -202,5 +203,31 @@ test "an old draw doesn't settle a new tie" {
     expect cup.official().standings == tried
     expect cup.director.send(Server.lots.list(cup.id)).map(tie => (tie.place, tie.is_drawn))
       == [(1, false)]
+  })
+}
+
+test "one round isn't final, and no draw is offered until play has ended" with test_tabs {
+  play(() => {
+    cup = Cup(signed_in("director"), ["Owls", "Bats", "Foxes", "Hares"])
+    cup.add_result("Owls", 5, "Bats", 3)
+    cup.add_result("Foxes", 5, "Hares", 4)
+    tab = cup.director.open_tab(cup.address())
+    expect tab.texts(css("hgroup h2")) == ["Official standings"]
+
+    cup.director.send(cup.entering("Foxes", 5, "Hares", 3))
+    wait(5s)
+    expect tab.texts(css("hgroup h2")) == ["Official standings"] and tab.count(css(".draw")) == 0
+    expect cup.director.send(drawing(cup, ["Owls", "Foxes"])) fails e and e.message == lots_wait
+
+    tab.click("End play")
+    expect tab.texts(css(".draw h2")) == ["Lots for 1st place", "Lots for 3rd place"]
+    expect tab.texts(css(".draw strong")) == ["Foxes", "Owls", "Bats", "Hares"]
+    for names in [["Owls", "Foxes"], ["Bats", "Hares"]] {
+      expect tab.texts(css("hgroup h2")) == ["Official standings"]
+      cup.director.send(drawing(cup, names))
+      wait(5s)
+    }
+
+    expect tab.texts(css("hgroup h2")) == ["Final standings"]
   })
 }
