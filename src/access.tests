@@ -134,7 +134,8 @@ fn set_up_users(name: Str) -> Customer {
       "/_calls/tournaments/setup", "/_calls/teams/*", "/_calls/lots/*",
       "/_calls/tournaments/delete", "/_calls/sample/load", "/_calls/tournaments/order_tiebreaks",
       "/_calls/scores/enter", "/_calls/scores/clear", "/_calls/games/add",
-      "/_calls/games/add_round_robin", "/_calls/games/move", "/_calls/games/remove", "/_calls/ending/*",
+      "/_calls/games/add_round_robin", "/_calls/games/move", "/_calls/games/remove",
+      "/_calls/ending/*",
     ],
     refused: [
       (signed_out, "/_calls/account/profile"),

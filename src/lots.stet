@@ -40,12 +40,16 @@ fn has_just(level: [ListedTeam], ids: [Text]) -> Bool {
 }
 
 export query list(user: User, db: State, tournament_id: Text) -> List<Deadlock> {
+  claim if succeeds and not result.is_empty() { db.is_saved_as_ended(tournament_id) }
+
   access.check_director(user)
   deadlocks(league.official(db, tournament_id))
 }
 
 // `order` has the teams' ids, with the winner of the draw first.
 export mutation record(edit db: State, edit tx: Tx, tournament_id: Text, order: List<Text>) {
+  claim if succeeds { (old db).is_saved_as_ended(tournament_id) }
+
   access.permit(tx, :direct)
   tie = deadlocks(league.official(db, tournament_id)).first_where(it => has_just(it.teams, order))
     else fail calls.invalid("Lots are only for teams that nothing separates after the last game.")

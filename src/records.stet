@@ -14,7 +14,12 @@ pub data Draw { order: List<Text> }
 
 pub type Play = open | ended
 
-pub data Tournament { title: Title, tiebreaks: TiebreakOrder = usual_order, draws: List<Draw> = [], play: Play = :open }
+pub data Tournament {
+  title: Title,
+  tiebreaks: TiebreakOrder = usual_order,
+  draws: List<Draw> = [],
+  play: Play = :open,
+}
 
 pub type TeamName = Text
   where not it.is_blank() and it.char_count() <= 40, "Enter a name of up to 40 characters."

@@ -108,11 +108,18 @@ fn row(standing: Standing, reason: Text?) -> Row {
   }
 }
 
-pub data Official { standings: Standings, progress: Text, is_finished: Bool, is_ended: Bool, latest_result: Text? }
+pub data Official {
+  standings: Standings,
+  progress: Text,
+  is_finished: Bool,
+  is_ended: Bool,
+  latest_result: Text?,
+}
 
 export query official(db: State, tournament_id: Text) -> Official by anyone {
   claim succeeds == (league.official(db, tournament_id) succeeds)
   claim if succeeds { result.standings == of(league.official(db, tournament_id)) }
+  claim if succeeds { result.is_finished == db.is_saved_as_ended(tournament_id) }
 
   source = league.official(db, tournament_id)
   Official {

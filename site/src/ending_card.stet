@@ -21,7 +21,9 @@ pub view EndingCard(tournament_id: Text, is_ended: Bool) {
     </p>
     // It's one button, so that it keeps the focus.
     <div>
-      <button on.click={await change()}>if is_ended { "Reopen play" } else { "End play" }</button>
+      <button on.click={await change()}>
+        if is_ended { "Reopen play" } else { "End play" }
+      </button>
     </div>
   </div>
 }
