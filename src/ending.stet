@@ -19,15 +19,13 @@ export mutation end_play(edit db: State, edit tx: Tx, tournament_id: Text) {
     )
   }
 
-  var tournament = access.tournament(db, tournament_id)
-  if tournament.play is not :open { return }
-  tournament.play = :ended
-  db.tournaments.put(tournament_id, tournament)
+  // Ending it again mustn't lose its draws.
+  if not db.is_ended(tournament_id) { db.set_play(tournament_id, :ended([])) }
 }
 
+// This discards every draw.
 export mutation reopen_play(edit db: State, edit tx: Tx, tournament_id: Text) {
   access.permit(tx, :direct)
-  var tournament = access.tournament(db, tournament_id)
-  tournament.play = :open
-  db.tournaments.put(tournament_id, tournament)
+  _ = access.tournament(db, tournament_id)
+  db.set_play(tournament_id, :open)
 }

@@ -4,7 +4,7 @@ import server/backend
 import server/private_rows { Private }
 import ../share/score { Score }
 import ./model { Paper }
-import ./records { Draw, Game, ScoreEntry, Slot, Team, TeamName, Tournament, TrialScore }
+import ./records { Draw, Game, Play, ScoreEntry, Slot, Team, TeamName, Tournament, TrialScore }
 import ./standings { Row, Standings }
 import ./state { State }
 import ./trials
@@ -19,7 +19,8 @@ fn game_id(position: Int) -> Text { "game-{position.zero_pad(3)}" }
 // Some games get an earlier score, which was corrected or cleared.
 fn save(edit db: State, id: Str, paper: Paper) {
   draws = paper.draws.map(draw => Draw { order: draw.map(name => team_id(name)) })
-  db.tournaments.insert(id, Tournament { title: "Cup", tiebreaks: paper.order, draws })
+  play: Play = if paper.is_ended { :ended(draws) } else { :open }
+  db.tournaments.insert(id, Tournament { title: "Cup", tiebreaks: paper.order, play })
   for name in paper.names {
     db.teams.insert((id, team_id(name)), Team { name: TeamName.of(name) else panic("it's short") })
   }
@@ -52,7 +53,6 @@ pub fn generate(edit rng: random.Rng) -> Generated {
   official = model.random_paper(edit rng)
   var db = saved(official), tried = copy official
   save(edit db, "cup-2", model.random_paper(edit rng))
-  if not official.is_over() { tried.draws = [] }
   for i, game in official.games {
     for user in ["cy", "di"] {
       if rng.chance(0.3) { continue }

@@ -4,7 +4,7 @@ import ../share/tiebreak { TiebreakOrder }
 import ./access
 import ./entrant { Entrant, Played }
 import ./games { ListedGame }
-import ./records { Draw, Play }
+import ./records { Play }
 import ./state { State }
 import ./table_spec { lists_games, lists_teams, results_of }
 import ./teams { ListedTeam }
@@ -14,7 +14,6 @@ pub data League {
   teams: List<ListedTeam>,
   games: List<ListedGame>,
   play: Play,
-  draws: List<Draw> = [],
 }
 
 pub fn official(db: State, tournament_id: Str) -> League {
@@ -23,24 +22,18 @@ pub fn official(db: State, tournament_id: Str) -> League {
   }
 
   claim if succeeds {
-    is_over = result.games.size > 0 and every game in result.games { game.score is not none }
     db.tournaments.row(tournament_id) is some(saved)
       and result.tiebreaks == saved.tiebreaks
       and result.play == saved.play
-      and if is_over { result.draws == saved.draws } else { result.draws.is_empty() }
   }
 
   tournament = access.tournament(db, tournament_id)
-  var official = League {
+  League {
     tiebreaks: tournament.tiebreaks,
     teams: teams.in_tournament(db, tournament_id),
     games: games.in_tournament(db, tournament_id),
     play: tournament.play,
   }
-
-  // A game that's still to be played may yet separate teams that have drawn lots.
-  if official.is_finished() { official.draws = tournament.draws }
-  official
 }
 
 pub fn League.entrants(self) -> List<Entrant> {
@@ -48,8 +41,8 @@ pub fn League.entrants(self) -> List<Entrant> {
   claim every i, team in result { team.id == @teams[i].id and team.name == @teams[i].name }
   claim every team in result { team.results == results_of(@games, team.id) }
   claim every team in result {
-    if any draw in @draws { draw.order.has(team.id) } {
-      team.draw.has(team.id) and any draw in @draws { draw.order == team.draw }
+    if any draw in @play.draws() { draw.order.has(team.id) } {
+      team.draw.has(team.id) and any draw in @play.draws() { draw.order == team.draw }
     } else {
       team.draw.is_empty()
     }
@@ -63,7 +56,7 @@ pub fn League.entrants(self) -> List<Entrant> {
   }
 
   @teams.map(team => {
-    draw = @draws.first_where(it => it.order.has(team.id))?.order else []
+    draw = @play.draws().first_where(it => it.order.has(team.id))?.order else []
     Entrant { ..Entrant(team.id, team.name, played), draw }
   })
 }
@@ -80,10 +73,8 @@ proof fn keeps_results(games: [ListedGame], id: Str, name: Str) {
 
 pub fn League.played_count(self) -> Int { @games.count(game => game.score is not none) }
 
-pub fn League.is_finished(self) -> Bool { 0 < @games.size == @played_count() }
-
 pub fn League.progress(self) -> Text {
   if @games.is_empty() { return "No games have been listed yet." }
-  if @is_finished() { return "Every game has been played." }
+  if @played_count() == @games.size { return "Every game has been played." }
   "{@played_count()} of {@games.size.with_noun("game", "games")} played."
 }

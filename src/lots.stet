@@ -8,13 +8,13 @@ import ./records { Draw }
 import ./state { State }
 import ./teams { ListedTeam }
 
-// Teams that every test leaves level after the last game. Once their draw has been recorded,
+// Teams that every test leaves level when play has ended. Once their draw has been recorded,
 // they're in its order.
 pub data Deadlock { key place: Int, teams: List<ListedTeam>, is_drawn: Bool }
 
 fn deadlocks(official: League) -> List<Deadlock> {
-  if not official.is_finished() { return [] }
-  undrawn = League { ..official, draws: [] }
+  if official.play is :open { return [] }
+  undrawn = League { ..official, play: :ended([]) }
   var by_place = Map<Int, List<ListedTeam>>()
   for standing in ranking.standings(undrawn.tiebreaks, undrawn.entrants()) {
     team = ListedTeam { id: standing.team.id, name: standing.team.name }
@@ -22,7 +22,7 @@ fn deadlocks(official: League) -> List<Deadlock> {
   }
 
   by_place.retain((_, level) => level.size > 1)
-  by_place.keys().map(place => deadlock(place, by_place[place], official.draws))
+  by_place.keys().map(place => deadlock(place, by_place[place], official.play.draws()))
 }
 
 fn deadlock(place: Int, level: List<ListedTeam>, draws: [Draw]) -> Deadlock {
@@ -51,6 +51,7 @@ export mutation record(edit db: State, edit tx: Tx, tournament_id: Text, order: 
   claim if succeeds { (old db).is_saved_as_ended(tournament_id) }
 
   access.permit(tx, :direct)
+  var draws = recorded_draws(db, tournament_id)
   tie = deadlocks(league.official(db, tournament_id)).first_where(it => has_just(it.teams, order))
     else fail calls.invalid("Lots are only for teams that nothing separates after the last game.")
   if tie.is_drawn {
@@ -58,19 +59,24 @@ export mutation record(edit db: State, edit tx: Tx, tournament_id: Text, order: 
   }
 
   // An earlier draw may be left over from before a score was corrected.
-  var tournament = access.tournament(db, tournament_id)
-  tournament.draws.retain(draw => not draw.order.any(id => order.has(id)))
-  tournament.draws.push(Draw { order })
-  db.tournaments.put(tournament_id, tournament)
+  draws.retain(draw => not draw.order.any(id => order.has(id)))
+  draws.push(Draw { order })
+  db.set_play(tournament_id, :ended(draws))
 }
 
 // For a draw that was recorded wrongly. Its teams are marked for drawing lots again.
 export mutation withdraw(edit db: State, edit tx: Tx, tournament_id: Text, seen: Seen<Deadlock>) {
   access.permit(tx, :direct)
-  var tournament = access.tournament(db, tournament_id)
+  var draws = recorded_draws(db, tournament_id)
   order = seen.value.teams.map(team => copy team.id)
-  at = tournament.draws.find_where(draw => draw.order == order)
+  at = draws.find_where(draw => draw.order == order)
     else fail calls.invalid("That draw has already been withdrawn.")
-  _ = tournament.draws.remove(at)
-  db.tournaments.put(tournament_id, tournament)
+  _ = draws.remove(at)
+  db.set_play(tournament_id, :ended(draws))
+}
+
+fn recorded_draws(db: State, tournament_id: Str) -> List<Draw> {
+  :ended(draws) = access.tournament(db, tournament_id).play
+    else fail calls.invalid("Lots wait until play has ended.")
+  draws
 }

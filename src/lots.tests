@@ -19,6 +19,7 @@ fn deadlocked() -> Cup {
   cup.add_result("Owls", 2, "Bats", 2)
   cup.add_result("Owls", 2, "Cats", 0)
   cup.add_result("Bats", 2, "Cats", 0)
+  cup.end_play()
   cup
 }
 
@@ -54,7 +55,7 @@ test "a director records a draw, and then withdraws it" with test_tabs {
   })
 }
 
-test "a draw is for exactly the teams that are level, after the last game" {
+test "a draw is for exactly the teams that are level, while play is ended" {
   play(() => {
     cup = deadlocked()
     wrong: [List<Str>] = [
@@ -68,8 +69,9 @@ test "a draw is for exactly the teams that are level, after the last game" {
       expect cup.director.send(drawing(cup, names)) fails e and e.message == not_level
     }
 
-    _ = cup.add_game("Cats", "Owls")
-    expect cup.director.send(drawing(cup, ["Owls", "Bats"])) fails e and e.message == not_level
+    cup.director.send(cup.reopening())
+    if each(false, true) { _ = cup.add_game("Cats", "Owls") }
+    expect cup.director.send(drawing(cup, ["Owls", "Bats"])) fails e and e.message == lots_wait
   })
 }
 
@@ -89,6 +91,7 @@ test "two ties draw lots apart from each other" {
     cup = Cup(signed_in("director"), ["Owls", "Bats", "Cats", "Dogs"])
     cup.add_result("Owls", 2, "Cats", 0)
     cup.add_result("Bats", 2, "Dogs", 0)
+    cup.end_play()
     cup.director.send(drawing(cup, ["Dogs", "Cats"]))
     cup.director.send(drawing(cup, ["Owls", "Bats"]))
     expect places(cup) == "1 Owls, 2 Bats, 3 Dogs, 4 Cats"
@@ -112,7 +115,7 @@ test "an old screen can't withdraw a newer draw" {
   })
 }
 
-test "a draw stops counting when a correction changes who is level, or a game is added" {
+test "a draw stops counting when a correction changes who is level, or play is reopened" {
   play(() => {
     cup = deadlocked()
     cup.director.send(drawing(cup, ["Owls", "Bats"]))
@@ -125,8 +128,26 @@ test "a draw stops counting when a correction changes who is level, or a game is
     cup.director.send(drawing(cup, ["Cats", "Bats", "Owls"]))
     expect places(cup) == "1 Cats, 2 Bats, 3 Owls"
 
-    _ = cup.add_game("Cats", "Owls")
+    cup.director.send(cup.reopening())
     expect places(cup) == "1 Bats, 1 Cats, 1 Owls"
+  })
+}
+
+test "a draw outlasts a correction, and a second call to end play" {
+  play(() => {
+    (cup, (ola, _)) =
+      (Cup(signed_in("director"), ["Owls", "Bats", "Foxes"]), invited("ola", :official))
+    cup.add_result("Owls", 3, "Bats", 3)
+    cup.end_play()
+    cup.director.send(drawing(cup, ["Owls", "Bats"]))
+    ola.send(cup.entering("Owls", 3, "Bats", 4))
+    expect cup.official().standings.rows[0].reason == "Points put Bats above Foxes, 3 to 0."
+    expect cup.official().is_ended
+
+    ola.send(cup.entering("Owls", 4, "Bats", 4))
+    expect places(cup) == "1 Owls, 2 Bats, 3 Foxes"
+    cup.end_play()
+    expect places(cup) == "1 Owls, 2 Bats, 3 Foxes"
   })
 }
 
@@ -173,6 +194,7 @@ test "that order also outlasts a correction that moves the tie to another place"
     cup = Cup(signed_in("director"), ["Owls", "Bats", "Cats", "Dogs"])
     cup.add_result("Owls", 2, "Bats", 2)
     cup.add_result("Cats", 1, "Dogs", 1)
+    cup.end_play()
     tab = cup.director.open_tab(cup.address())
     move_up(tab, "Owls", 1)
     cup.director.send(cup.entering("Cats", 1, "Dogs", 0))

@@ -22,7 +22,7 @@ pub fn Paper.played(self) -> List<Played> {
   @games.filter_map(game => Played { home: game.home, away: game.away, score: try game.score })
 }
 
-pub fn Paper.is_over(self) -> Bool {
+pub fn Paper.is_all_played(self) -> Bool {
   @games.size > 0 and @games.all(game => game.score is not none)
 }
 
@@ -46,7 +46,7 @@ pub fn Paper.have_met(self, block: [Text]) -> Bool {
 pub fn Paper.figure(self, kind: Str, team: Str, block: [Text]) -> Int {
   if kind == "lots" {
     draw = @draws.first_where(it => it.sorted() == block.sorted()) else return 0
-    return if @is_over() { -(draw.find(team) else panic("it's in the block")) } else { 0 }
+    return if @is_ended { -(draw.find(team) else panic("it's in the block")) } else { 0 }
   }
 
   opponents = if kind == "head_to_head" { block } else { @names[..] }
@@ -158,7 +158,8 @@ pub fn random_paper(edit rng: random.Rng) -> Paper {
   }
 
   rng.shuffle(edit paper.games)
-  paper.draws = random_draws(edit rng, paper)
+  paper.is_ended = paper.is_all_played() and rng.chance(0.9)
+  if paper.is_ended { paper.draws = random_draws(edit rng, paper) }
   paper
 }
 

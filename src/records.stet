@@ -1,5 +1,6 @@
 // The rows that the server saves. A form shows the message that follows each `where`.
 import time
+import server/store
 import ../share/score { Score }
 import ../share/tiebreak { TiebreakOrder, usual_order }
 
@@ -12,14 +13,21 @@ pub type Title = Text
 // The ids of teams that have drawn lots, with the winner first.
 pub data Draw { order: List<Text> }
 
-pub type Play = open | ended
+// Draws belong to the end of play, so there's nowhere to keep one once it's reopened.
+pub type Play = open | ended(draws: List<Draw>)
+
+pub fn Play.draws(self) -> [Draw] {
+  if self is :ended(draws) { draws } else { [] }
+}
 
 pub data Tournament {
   title: Title,
   tiebreaks: TiebreakOrder = usual_order,
-  draws: List<Draw> = [],
   play: Play = :open,
+  earlier_draws: List<Draw> = [],  // These were saved before play could be ended.
 }
+
+pub Tournament is store.Row { earlier_draws as "draws" }
 
 pub type TeamName = Text
   where not it.is_blank() and it.char_count() <= 40, "Enter a name of up to 40 characters."

@@ -4,6 +4,7 @@ import server/backend { Tx }
 import ../share/score { Score }
 import ../share/tiebreak { usual_order }
 import ./access
+import ./ending
 import ./games
 import ./records { Round, Slot, Team, TeamName, Tournament }
 import ./scores
@@ -47,14 +48,15 @@ export mutation load(edit db: State, edit tx: Tx) {
 
   access.permit(tx, :direct)
   youth = Tournament { title: "Sample: Youth Festival", tiebreaks: usual_order }
-  add(edit db, edit tx, youth, youth_teams, youth_fixtures)
+  youth_id = add(edit db, edit tx, youth, youth_teams, youth_fixtures)
 
   open = Tournament {
     title: "Sample: Regional Open",
     tiebreaks: [:head_to_head, :goal_difference, :goals_scored],
   }
 
-  add(edit db, edit tx, open, open_teams, open_fixtures)
+  _ = add(edit db, edit tx, open, open_teams, open_fixtures)
+  ending.end_play(edit db, edit tx, youth_id)
 }
 
 fn add(
@@ -63,7 +65,7 @@ fn add(
   tournament: Tournament,
   names: [TeamName],
   fixtures: [Fixture],
-) {
+) -> Text {
   id = tx.new_id()
   db.tournaments.insert(id, tournament)
 
@@ -85,6 +87,8 @@ fn add(
       games.insert(edit db, edit tx, id, team_ids[fixture.home], team_ids[fixture.away], slot)
     scores.record(edit db, tx, id, game_id, 0, fixture.score)
   }
+
+  id
 }
 
 spec fn only_adds_games(before: State, after: State) -> Bool {

@@ -18,6 +18,7 @@ test "the samples show a restart and a tie that needs lots" with scenarios, test
     tab.click("Tournaments")
     tab.click("Sample: Youth Festival")
     expect ladder(tab)[1..3] == ["joint 2nd Cedar Park", "joint 2nd Maple Hill"]
+    expect tab.is_visible("Reopen play") and tab.is_visible("Lots for 2nd place")
   })
 }
 

@@ -132,7 +132,6 @@ fn Run.change_teams(edit self, step: Step, role: Role) {
     is_allowed = may_use and @paper.scores(name, @paper.names).is_empty()
     if @send(role, is_allowed, (edit db, edit tx) => teams.remove(edit db, edit tx, id, seen)) {
       @paper.names.retain(it => it != name)
-      @paper.draws.retain(draw => not draw.has(name))
       for i in reverse 0..@extras.size {
         if @paper.games[i].home == name or @paper.games[i].away == name { @drop_game(i) }
       }
@@ -202,7 +201,7 @@ fn Run.change_draws(edit self, step: Step, role: Role) {
   if step is :record_draw {
     is_drawn = @paper.draws.any(draw => draw.sorted() == names.sorted())
     is_allowed =
-      role is :director and @paper.is_over() and level.has(names.sorted()) and not is_drawn
+      role is :director and @paper.is_ended and level.has(names.sorted()) and not is_drawn
     if @send(role, is_allowed, (edit db, edit tx) => lots.record(edit db, edit tx, id, ids)) {
       @paper.draws.retain(draw => not draw.any(name => names.has(name)))
       @paper.draws.push(names)
@@ -224,7 +223,7 @@ fn Run.change_draws(edit self, step: Step, role: Role) {
 fn Run.change_play(edit self, step: Step, role: Role) {
   id = copy @id
   if step is :end_play {
-    is_allowed = role is :director and @paper.is_over()
+    is_allowed = role is :director and @paper.is_all_played()
     if @send(role, is_allowed, (edit db, edit tx) => ending.end_play(edit db, edit tx, id)) {
       @paper.is_ended = true
     }
@@ -234,12 +233,14 @@ fn Run.change_play(edit self, step: Step, role: Role) {
     (edit db, edit tx) => ending.reopen_play(edit db, edit tx, id),
   ) {
     @paper.is_ended = false
+    @paper.draws = []
   }
 }
 
 fn Run.compare(self) {
   official = standings.official(@db, @id)
   expect official.is_ended == @paper.is_ended
+  expect official.is_final == (@paper.is_ended and @paper.blocks().all(block => block.size == 1))
   expect figures(official.standings.rows) == figures(generated.expected_rows(@paper))
   expect games.list(@db, @id).map(game => (copy game.id, game.score, game.revision))
     == List.filled_by(
@@ -249,7 +250,6 @@ fn Run.compare(self) {
 
   for role in Role.all {
     var tried = copy @paper
-    if not @paper.is_over() { tried.draws = [] }
     for i, extra in @extras {
       if tried.games[i].score is none and extra.tried.get(role.name) is some(score) {
         tried.games[i].score = score

@@ -111,22 +111,27 @@ fn row(standing: Standing, reason: Text?) -> Row {
 pub data Official {
   standings: Standings,
   progress: Text,
-  is_finished: Bool,
   is_ended: Bool,
+  is_final: Bool,  // Play is ended, and no lots remain to be drawn.
   latest_result: Text?,
 }
 
 export query official(db: State, tournament_id: Text) -> Official by anyone {
   claim succeeds == (league.official(db, tournament_id) succeeds)
   claim if succeeds { result.standings == of(league.official(db, tournament_id)) }
-  claim if succeeds { result.is_finished == db.is_saved_as_ended(tournament_id) }
+  claim if succeeds { result.is_ended == db.is_saved_as_ended(tournament_id) }
+  claim if succeeds {
+    result.is_final == (result.is_ended and every it in result.standings.rows { not it.draws_lots })
+  }
 
   source = league.official(db, tournament_id)
+  (table, is_ended) = (of(source), source.play is :ended(_))
+  is_final = is_ended and not table.rows.any(it => it.draws_lots)
   Official {
-    standings: of(source),
+    standings: table,
     progress: source.progress(),
-    is_finished: source.is_finished(),
-    is_ended: source.play is not :open,
+    is_ended,
+    is_final,
     latest_result: latest_result(db, tournament_id, source),
   }
 }

@@ -18,7 +18,7 @@ pub fn figures(tab: BrowserTab, row: Int) -> Text {
 
 test "a visitor reads each team's place, its figures, and why it stands above the next" {
   play(() => {
-    _ = circle_cup(signed_in("director"))
+    circle_cup(signed_in("director")).end_play()
     tab = open_tab("/")
     expect tab.is_visible("4 teams. Every game has been played.")
     expect tab.is_visible("In 1st place: Owls, with 6 points.")

@@ -6,7 +6,7 @@ import server/saved_state
 import server/store
 import ../share/score { Score }
 import ./invariants
-import ./records { Game, ScoreEntry, Team, Tournament, TrialScore, UserName }
+import ./records { Game, Play, ScoreEntry, Team, Tournament, TrialScore, UserName }
 import ./roles { Role }
 
 // A tournament's id, and then the id of one of its teams or games.
@@ -47,11 +47,11 @@ pub spec fn State.last_score(self, game: Key) -> Score? {
 }
 
 pub spec fn State.is_saved_as_ended(self, id: Str) -> Bool {
-  @tournaments.row(id)?.play is some(:ended)
+  @tournaments.row(id)?.play is some(:ended(_))
 }
 
 pub fn State.is_ended(self, tournament_id: Str) -> Bool {
-  @tournaments.get(tournament_id)?.play is some(:ended)
+  @tournaments.get(tournament_id)?.play is some(:ended(_))
 }
 
 // How many times a game's score has been entered or cleared.
@@ -77,6 +77,10 @@ pub fn State.is_all_played(self, tournament_id: Str) -> Bool {
 // This doesn't know what the official saw, so main.stet only lets `scores.record` call it.
 pub fn State.add_entry(edit self, tournament_id: Str, game_id: Str, take entry: ScoreEntry) {
   @scores.insert((tournament_id, game_id, @revision(tournament_id, game_id) + 1), entry)
+}
+
+pub fn State.set_play(edit self, tournament_id: Str, play: Play) {
+  _ = @tournaments.update(tournament_id, tournament => { tournament.play = play })
 }
 
 // Removes a game and the rows that belong to it.

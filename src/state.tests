@@ -146,7 +146,7 @@ test "nobody changes another person's trial scores" {
 }
 
 fn end_play(edit db: State, id: Str) {
-  db.tournaments.put(id, Tournament { title: "Cup", play: :ended })
+  db.tournaments.put(id, Tournament { title: "Cup", play: :ended([]) })
 }
 
 // The example without its unplayed game, and with play ended.

@@ -19,11 +19,7 @@ view StandingsScreen(id: Text) at "/tournaments/{id}" in TournamentLayout {
   <header>
     <hgroup>
       <h2>
-        if @official.is_finished and not @needs_lots {
-          "Final standings"
-        } else {
-          "Official standings"
-        }
+        if @official.is_final { "Final standings" } else { "Official standings" }
       </h2>
       // A screen reader announces this whenever an official enters a score.
       <p class="progress" role="status">
@@ -40,7 +36,7 @@ view StandingsScreen(id: Text) at "/tournaments/{id}" in TournamentLayout {
   } else {
     <div class="with-aside">
       <div class="stack">
-        if not @official.is_finished and @needs_lots {
+        if not @official.is_ended and @needs_lots {
           <p class="alert">
             "Lots are only drawn for teams that are still level after the last game."
           </p>
