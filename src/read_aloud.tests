@@ -1,4 +1,4 @@
-import test_tabs { open_tab }
+import test_tabs { css, open_tab }
 import server/scenarios { wait }
 import ../site/src/voice { Voice }
 import ./account { joined, signed_in }
@@ -36,13 +36,30 @@ test "a shared place is read out as one" {
   play(() => {
     cup = Cup(signed_in("director"), ["Owls", "Bats"])
     cup.add_result("Owls", 2, "Bats", 2)
+    cup.end_play()
     open_tab(cup.address()).click("Read aloud")
     wait(5s)
-    expect Voice.say.calls.map(call => Text(call.args.sentence))[2..] == [
+    expect Voice.say.calls.map(call => Text(call.args.sentence))[1..] == [
+      "Every game has been played.",
       "In joint 1st place, Bats, with 1 point.",
       "Nothing separates Bats from Owls, with both level on 1 point and on every tiebreak, so they are marked for drawing lots.",
       "In joint 1st place, Owls, with 1 point.",
     ]
+  })
+}
+
+test "while play is open, the screen and the voice both say that lots wait" {
+  play(() => {
+    cup = Cup(signed_in("director"), ["Owls", "Bats", "Foxes", "Hares"])
+    cup.add_result("Owls", 5, "Bats", 3)
+    cup.add_result("Foxes", 5, "Hares", 3)
+    tab = open_tab(cup.address())
+    tab.click("Read aloud")
+    wait(5s)
+    said = Voice.say.calls.map(call => Text(call.args.sentence))
+    expect said[1..3]
+      == ["Every game listed so far has been played.", "Lots wait until play has ended."]
+    expect tab.has_text(css(".progress"), said[1]) and tab.is_visible(said[2])
   })
 }
 

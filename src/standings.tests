@@ -51,14 +51,18 @@ test "level teams are marked for lots, and an open screen follows the scores" {
     expect tab.texts(css(".record")) == ["1 tie", "1 tie", "no games yet"]
     expect tab.count(css(".ladder .badge", text: "Marked for drawing lots")) == 2
     expect tab.is_visible("1 of 2 games played. Latest result: Owls 2, Bats 2.")
+    expect tab.texts(css(".alert")) == ["Lots wait until play has ended."]
     expect figures(tab, 2) == "joint 1st|Owls|1|1|0|1|0|2|2|zero"
     expect open_tab("/").is_visible("In joint 1st place: Bats and Owls, with 1 point.")
 
     wait(1m)
     cup.director.send(cup.entering("Cats", 4, "Owls", 0))
     expect becomes_true(5s, () => ladder(tab) == ["1st Cats", "2nd Bats", "3rd Owls"])
-    expect tab.is_visible("Every game has been played. Latest result: Cats 4, Owls 0.")
-    expect tab.count(css(".ladder .badge")) == 0
+    expect tab.is_visible(
+      "Every game listed so far has been played. Latest result: Cats 4, Owls 0."
+    )
+    expect tab.count(css(".ladder .badge")) == 0 and tab.count(css(".alert")) == 0
+    expect open_tab("/").is_visible("3 teams. Every game listed so far has been played.")
 
     cup.director.send(cup.clearing("Cats", "Owls"))
     expect becomes_true(
@@ -74,7 +78,9 @@ test "a correction to an earlier game becomes the latest result" {
     wait(1m)
     cup.director.send(cup.entering("Bats", 3, "Cats", 3))
     tab = open_tab(cup.address())
-    expect tab.is_visible("Every game has been played. Latest result: Bats 3, Cats 3.")
+    expect tab.is_visible(
+      "Every game listed so far has been played. Latest result: Bats 3, Cats 3."
+    )
     expect tab.texts(css(".record"))
       == ["2 wins and 1 tie", "2 wins and 1 loss", "1 win, 1 tie and 1 loss", "3 losses"]
   })

@@ -8,12 +8,19 @@ import ./read_aloud { ReadAloud }
 import ./standings_views { Figures, Ladder, TiebreakList, Working }
 import ./tournament_layout { TournamentLayout }
 
+const lots_wait = "Lots wait until play has ended."
+
 view StandingsScreen(id: Text) at "/tournaments/{id}" in TournamentLayout {
   live title = await Server.tournaments.title(id)
   live official = await Server.standings.official(id)
   live viewer = await Server.account.viewer()
   live rows = @official.standings.rows
-  live needs_lots = @rows.any(row => row.draws_lots)
+  live are_lots_waiting = not @official.is_ended and @rows.any(row => row.draws_lots)
+  live opening = {
+    var sentences: List<Text> = ["Standings for {@title}.", @official.progress]
+    if @are_lots_waiting { sentences.push(lots_wait) }
+    sentences
+  }
 
   <title>"Standings: {@title}"</title>
   <header>
@@ -27,20 +34,14 @@ view StandingsScreen(id: Text) at "/tournaments/{id}" in TournamentLayout {
         if @official.latest_result is some(result) { " Latest result: {result}." }
       </p>
     </hgroup>
-    <ReadAloud
-      sentences={read_aloud.script(["Standings for {@title}.", @official.progress], @rows)}
-    />
+    <ReadAloud sentences={read_aloud.script(@opening, @rows)}/>
   </header>
   if @rows.is_empty() {
     <p class="empty">"The director hasn't listed any teams yet."</p>
   } else {
     <div class="with-aside">
       <div class="stack">
-        if not @official.is_ended and @needs_lots {
-          <p class="alert">
-            "Lots are only drawn for teams that are still level after the last game."
-          </p>
-        }
+        if @are_lots_waiting { <p class="alert">{lots_wait}</p> }
         <Ladder tournament_id={id} rows={@rows}/>
       </div>
       <div class="stack">
