@@ -96,6 +96,7 @@ fn try_edits(cup: Cup, outsider: TestClient) {
     Server.tournaments.order_tiebreaks(cup.id, Edit.of(usual_order, reversed_order))
   )
   _ = outsider.post_call(Server.lots.record(cup.id, [owls, bats]))
+  _ = outsider.post_call(cup.reopening())
   _ = outsider.post_call(Server.games.add(cup.id, bats, owls, Slot { round: 3 }))
   _ = outsider.post_call(Server.games.add_round_robin(cup.id))
 

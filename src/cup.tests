@@ -85,7 +85,9 @@ pub fn Cup.add_result(self, home: Str, home_goals: Goals, away: Str, away_goals:
 
 pub fn Cup.end_play(self) { @director.send(Server.ending.end_play(@id)) }
 
-pub fn Cup.reopening(self) -> ExportCall<()> { Server.ending.reopen_play(@id) }
+pub fn Cup.reopening(self) -> ExportCall<()> {
+  Server.ending.reopen_play(@id, Seen.of(@director.send(Server.ending.status(@id))))
+}
 
 pub fn Cup.official(self) -> Official { anonymous().send(Server.standings.official(@id)) }
 

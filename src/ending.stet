@@ -1,9 +1,16 @@
 // A director says when play is over, since the app can't tell whether more games will be listed.
-import calls
-import server/backend { Tx }
+import calls { Seen }
+import server/backend { Tx, User }
 import ./access
 import ./games
+import ./records { Play }
 import ./state { State }
+
+// This has every draw that reopening would discard, even one that a correction has set aside.
+export query status(user: User, db: State, tournament_id: Text) -> Play {
+  access.check_director(user)
+  access.tournament(db, tournament_id).play
+}
 
 export mutation end_play(edit db: State, edit tx: Tx, tournament_id: Text) {
   access.permit(tx, :direct)
@@ -23,9 +30,14 @@ export mutation end_play(edit db: State, edit tx: Tx, tournament_id: Text) {
   if not db.is_ended(tournament_id) { db.set_play(tournament_id, :ended([])) }
 }
 
-// This discards every draw.
-export mutation reopen_play(edit db: State, edit tx: Tx, tournament_id: Text) {
+export mutation reopen_play(edit db: State, edit tx: Tx, tournament_id: Text, seen: Seen<Play>) {
+  // Every draw is discarded, and the director's screen had them all, so it could warn of them.
+  claim if succeeds {
+    (old db).tournaments.row(tournament_id)?.play == seen.value
+      and db.tournaments.row(tournament_id)?.play == Play.open
+  }
+
   access.permit(tx, :direct)
-  _ = access.tournament(db, tournament_id)
+  seen.check_unchanged(access.tournament(db, tournament_id).play)
   db.set_play(tournament_id, :open)
 }

@@ -1,10 +1,11 @@
 import calls { Edit, Seen }
 import tasks
-import test_tabs
-import server/scenarios { anonymous, kill, start }
+import test_tabs { css }
+import server/scenarios { anonymous, kill, start, wait }
 import ../share/tiebreak { usual_order }
 import ./account { signed_in }
 import ./cup { circle_cup, Cup }
+import ./lots { drawing, places }
 import ./main { play }
 import ./people { invited }
 import ./records { Slot }
@@ -124,6 +125,17 @@ test "ending play can race a change that leaves a game unplayed, and only one is
   })
 }
 
+test "a screen that hasn't had a draw can't discard it" {
+  play(() => {
+    cup = one_tie()
+    cup.end_play()
+    late = cup.reopening()
+    cup.director.send(drawing(cup, ["Owls", "Bats"]))
+    expect cup.director.send(late) fails e and e.code == "changed_elsewhere"
+    expect places(cup) == "1 Owls, 2 Bats, 3 Foxes"
+  })
+}
+
 // ## Through the page
 
 test "a director ends and reopens play from the standings, and an official can't" with test_tabs {
@@ -146,5 +158,31 @@ test "a director ends and reopens play from the standings, and an official can't
     tab.click("Standings")
     tab.click("Reopen play")
     expect not cup.official().is_ended and tab.is_focused("End play")
+  })
+}
+
+test "a director is warned before a draw is discarded, even one that's set aside" with test_tabs {
+  play(() => {
+    cup = one_tie()
+    tab = cup.director.open_tab(cup.address())
+    tab.click("End play")
+    tab.click("Record this order")
+    expect tab.is_visible("Final standings")
+    if each(false, true) {
+      cup.director.send(cup.entering("Owls", 4, "Bats", 3))
+      wait(5s)
+    }
+
+    tab.click("Reopen play")
+    expect tab.has_text(css("dialog"), "1 recorded draw will be discarded for good.")
+    tab.click("Cancel")
+    expect cup.official().is_ended
+    tab.click("Reopen play")
+    tab.click("Reopen")
+    expect not cup.official().is_ended and tab.is_visible("Official standings")
+
+    cup.director.send(cup.entering("Owls", 3, "Bats", 3))
+    tab.click("End play")
+    expect places(cup) == "1 Bats, 1 Owls, 3 Foxes" and tab.is_visible("Record this order")
   })
 }

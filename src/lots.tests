@@ -23,11 +23,11 @@ fn deadlocked() -> Cup {
   cup
 }
 
-fn drawing(cup: Cup, names: [Str]) -> ExportCall<()> {
+pub fn drawing(cup: Cup, names: [Str]) -> ExportCall<()> {
   Server.lots.record(cup.id, names.map(name => cup.team(name)))
 }
 
-fn places(cup: Cup) -> Text {
+pub fn places(cup: Cup) -> Text {
   rows = anonymous().send(Server.standings.official(cup.id)).standings.rows
   rows.map(row => "{row.place} {row.name}").join(", ")
 }

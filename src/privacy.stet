@@ -3,6 +3,7 @@
 import server/backend { User }
 import server/private_rows { Private }
 import ./access
+import ./ending
 import ./games
 import ./lots
 import ./outlook
@@ -14,7 +15,16 @@ import ./tournaments
 import ./trials
 
 // Every query about a tournament, apart from the two below that show a trial. Add any new one here.
-pub type OfficialQuery = table | games | one_game | history | tournaments | title | setup | lots
+pub type OfficialQuery =
+  | table
+  | games
+  | one_game
+  | history
+  | tournaments
+  | title
+  | setup
+  | lots
+  | play
 
 // No official query gives anything different, whatever trial scores are saved.
 pub fn trials_change_nothing_official(
@@ -40,6 +50,7 @@ pub fn trials_change_nothing_official(
     :title => agree(db, changed, it => tournaments.title(it, id))
     :setup => agree(db, changed, it => tournaments.setup(user, it, id))
     :lots => agree(db, changed, it => lots.list(user, it, id))
+    :play => agree(db, changed, it => ending.status(user, it, id))
   }
 }
 

@@ -6,6 +6,7 @@ import server/backend { Tx }
 import server/saved_state
 import ../share/score { Score }
 import ../share/tiebreak { TiebreakOrder, usual_order }
+import ./access
 import ./ending
 import ./games
 import ./generated
@@ -221,7 +222,7 @@ fn Run.change_draws(edit self, step: Step, role: Role) {
 }
 
 fn Run.change_play(edit self, step: Step, role: Role) {
-  id = copy @id
+  (id, seen) = (copy @id, Seen.of(access.tournament(@db, @id).play))
   if step is :end_play {
     is_allowed = role is :director and @paper.is_all_played()
     if @send(role, is_allowed, (edit db, edit tx) => ending.end_play(edit db, edit tx, id)) {
@@ -230,7 +231,7 @@ fn Run.change_play(edit self, step: Step, role: Role) {
   } else if @send(
     role,
     role is :director,
-    (edit db, edit tx) => ending.reopen_play(edit db, edit tx, id),
+    (edit db, edit tx) => ending.reopen_play(edit db, edit tx, id, seen),
   ) {
     @paper.is_ended = false
     @paper.draws = []

@@ -2,7 +2,7 @@
 import ../../src/account
 import ../../src/standings
 import ../../src/tournaments
-import ./ending_card { EndingCard }
+import ./ending_card { Ending }
 import ./lots_forms { Lots }
 import ./read_aloud { ReadAloud }
 import ./standings_views { Figures, Ladder, TiebreakList, Working }
@@ -46,7 +46,7 @@ view StandingsScreen(id: Text) at "/tournaments/{id}" in TournamentLayout {
       </div>
       <div class="stack">
         if @viewer.may_direct {
-          <EndingCard tournament_id={id} is_ended={@official.is_ended}/>
+          <Ending tournament_id={id}/>
           <Lots tournament_id={id}/>
         }
         <Working ties={@official.standings.ties}/>
