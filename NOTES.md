@@ -48,7 +48,7 @@ Anyone who joins is a coach. A role holds for every tournament on the server.
 - Reopening play discards every draw for good. The director is warned first if there are any, even one that has been set aside.
 - The heading is "Final standings" only when play is ended and no lots remain to be drawn.
 - While play is open, the standings and Read aloud say "Every game listed so far has been played." if that's so, and that lots wait if any teams share a place.
-- Tournaments that were saved before play could be ended open with the places that they had.
+- Tournaments that were saved before play could be ended open with the places that they had. One opens with play ended only if a draw was deciding a place. A draw that wasn't is dropped.
 - What a team needs is worked out for its next unplayed game, over every score up to 20 goals a side.
 - If someone else has changed a score since an official opened its game, their next save or clear is refused, and they're told who entered what. Pressing again then replaces that score.
 - A score's history shows everyone the name of the official who entered it. Two people may share a name.

@@ -35,6 +35,12 @@ fn deadlock(place: Int, level: List<ListedTeam>, draws: [Draw]) -> Deadlock {
   }
 }
 
+// The draws whose teams are level, as the scores now stand.
+pub fn counting_draws(source: League) -> List<Draw> {
+  ties = deadlocks(source)
+  source.play.draws().filter(draw => ties.any(tie => has_just(tie.teams, draw.order)))
+}
+
 fn has_just(level: [ListedTeam], ids: [Text]) -> Bool {
   level.size == ids.size and level.all(team => ids.has(team.id))
 }

@@ -24,7 +24,7 @@ pub data Tournament {
   title: Title,
   tiebreaks: TiebreakOrder = usual_order,
   play: Play = :open,
-  earlier_draws: List<Draw> = [],  // These were saved before play could be ended.
+  earlier_draws: List<Draw> = [],  // earlier_draws.stet empties this as the server starts.
 }
 
 pub Tournament is store.Row { earlier_draws as "draws" }

@@ -123,10 +123,22 @@ pub State is saved_state.Stored {
     only_own_name = names.all_changes(before.names, (member_id, _, _) => member_id == tx.user_id)
     tx.guard_rule("only a director can set someone else's name", only_own_name or is_director)
 
-    same_setup = tournaments.all_changes(before.tournaments, (_, _, _) => false)
-      and teams.all_changes(before.teams, (_, _, _) => false)
+    same_teams_and_games = teams.all_changes(before.teams, (_, _, _) => false)
       and games.all_changes(before.games, (_, _, _) => false)
-    kept_setup = tx.keeps_rule("only a director sets up a tournament", same_setup or is_director)
+    same_setup =
+      same_teams_and_games and tournaments.all_changes(before.tournaments, (_, _, _) => false)
+
+    // The exception is for earlier_draws.stet, which leaves no such row for a request to find.
+    only_converted = tournaments.all_changes(before.tournaments, (_, old_row, new_row) => {
+      (some(was), some(now)) = (old_row, new_row) else return false
+      not was.earlier_draws.is_empty()
+        and now == Tournament { ..was, play: now.play, earlier_draws: [] }
+    })
+
+    kept_setup = tx.keeps_rule(
+      "only a director sets up a tournament",
+      is_director or (same_teams_and_games and only_converted),
+    )
     proved require kept_setup
 
     // Otherwise a score from an old screen could land on teams that its official never saw.

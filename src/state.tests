@@ -178,3 +178,22 @@ test "no score is cleared while play is ended" {
   expect broken_rule_in(ended, :official, db => db.add_entry("cup", "bd", cleared))
     == "no score is cleared while play is ended"
 }
+
+test "converting earlier draws needs no director, but ending or reopening play does" {
+  rule = "only a director sets up a tournament"
+  expect broken_rule_in(ended_example(), :official, db => db.set_play("cup", :open)) == rule
+  var saved = ended_example()
+  saved.set_play("cup", :open)
+  expect broken_rule_in(saved, :official, db => end_play(edit db, "cup")) == rule
+
+  saved.tournaments.put("cup", Tournament {
+    title: "Cup",
+    earlier_draws: [records.Draw { order: ["a", "c"] }],
+  })
+
+  expect broken_rule_in(saved, :coach, db => end_play(edit db, "cup")) is none
+  expect broken_rule_in(saved, :coach, db => db.set_play("cup", :ended([]))) == rule
+  expect broken_rule_in(saved, :coach, db => db.tournaments.put("cup", Tournament {
+    title: "Shield",
+  })) == rule
+}
