@@ -13,6 +13,17 @@ export query status(user: User, db: State, tournament_id: Text) -> Play {
 }
 
 export mutation end_play(edit db: State, edit tx: Tx, tournament_id: Text) {
+  claim if succeeds {
+    db.is_saved_as_ended(tournament_id) and db.has_every_score(tournament_id)
+  }
+
+  // It brings back no draw, and loses none.
+  claim if succeeds {
+    (old db).tournaments.row(tournament_id) is some(was)
+      and db.tournaments.row(tournament_id) is some(now)
+      and now.play.draws() == was.play.draws()
+  }
+
   access.permit(tx, :direct)
   listed = games.in_tournament(db, tournament_id)
   if listed.is_empty() {
@@ -26,7 +37,6 @@ export mutation end_play(edit db: State, edit tx: Tx, tournament_id: Text) {
     )
   }
 
-  // Ending it again mustn't lose its draws.
   if not db.is_ended(tournament_id) { db.set_play(tournament_id, :ended([])) }
 }
 

@@ -17,6 +17,8 @@ pub data Draw { order: List<Text> }
 pub type Play = open | ended(draws: List<Draw>)
 
 pub fn Play.draws(self) -> [Draw] {
+  claim if self is :open { result.is_empty() }
+
   if self is :ended(draws) { draws } else { [] }
 }
 

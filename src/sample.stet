@@ -66,6 +66,8 @@ fn add(
   names: [TeamName],
   fixtures: [Fixture],
 ) -> Text {
+  claim if succeeds { leaves_tournaments_alone(old db, db) }
+
   id = tx.new_id()
   db.tournaments.insert(id, tournament)
 
@@ -78,6 +80,7 @@ fn add(
 
   for i, fixture in fixtures {
     invariant only_adds_games(old db, db) and leaves_scores_alone(old db, db)
+    invariant leaves_tournaments_alone(old db, db)
 
     // There's a round each day, and the fifth is today.
     day = time.date(tx.now).plus_days(fixture.round - 5)
@@ -104,4 +107,19 @@ spec fn leaves_scores_alone(before: State, after: State) -> Bool {
   every key: (Text, Text, Int) {
     if before.games.has((key.0, key.1)) { after.scores.row(key) == before.scores.row(key) }
   }
+}
+
+spec fn leaves_tournaments_alone(before: State, after: State) -> Bool {
+  (every id: Text {
+    if before.tournaments.has(id) { after.tournaments.row(id) == before.tournaments.row(id) }
+  })
+    and (every key: (Text, Text) {
+      if before.tournaments.has(key.0) {
+        after.teams.row(key) == before.teams.row(key)
+          and after.games.row(key) == before.games.row(key)
+      }
+    })
+    and every key: (Text, Text, Int) {
+      if before.tournaments.has(key.0) { after.scores.row(key) == before.scores.row(key) }
+    }
 }

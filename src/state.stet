@@ -50,6 +50,12 @@ pub spec fn State.is_saved_as_ended(self, id: Str) -> Bool {
   @tournaments.row(id)?.play is some(:ended(_))
 }
 
+pub spec fn State.has_every_score(self, id: Str) -> Bool {
+  @games.count_in(:under(id)) > 0 and every game_id: Text {
+    if @games.row((id, game_id)) is not none { @last_score((id, game_id)) is not none }
+  }
+}
+
 pub fn State.is_ended(self, tournament_id: Str) -> Bool {
   @tournaments.get(tournament_id)?.play is some(:ended(_))
 }
@@ -70,6 +76,8 @@ pub fn State.score(self, tournament_id: Str, game_id: Str) -> Score? {
 
 // Whether a tournament has a game, and every one has a score.
 pub fn State.is_all_played(self, tournament_id: Str) -> Bool {
+  claim result == @has_every_score(tournament_id)
+
   keys = @games.all().under(tournament_id).keys()
   not keys.is_empty() and keys.all(key => @score(key.0, key.1) is not none)
 }
@@ -96,6 +104,10 @@ pub fn State.remove_tournament(edit self, id: Str) {
   _ = @games.remove_range(:under(id))
   _ = @scores.remove_range(:under(id))
   _ = @trials.remove_range(:under(id))
+}
+
+fn stays_ended(before: State, after: State, tournament_id: Str) -> Bool {
+  before.is_ended(tournament_id) and after.is_ended(tournament_id)
 }
 
 pub const database = saved_state.Database<State>.new()
@@ -191,10 +203,10 @@ pub State is saved_state.Stored {
     proved require kept_ending
 
     same_lists = teams.all_changes(before.teams, (key, was, now) => {
-      (was is none) == (now is none) or not (before.is_ended(key.0) and after.is_ended(key.0))
+      (was is none) == (now is none) or not stays_ended(before, after, key.0)
     })
       and games.all_changes(before.games, (key, was, now) => {
-        (was is none) == (now is none) or not (before.is_ended(key.0) and after.is_ended(key.0))
+        (was is none) == (now is none) or not stays_ended(before, after, key.0)
       })
 
     kept_lists = tx.keeps_rule("no team or game comes or goes while play is ended", same_lists)
@@ -202,7 +214,7 @@ pub State is saved_state.Stored {
 
     none_cleared = scores.all_changes(before.scores, (key, _, new_entry) => {
       entry = new_entry else return true
-      entry.score is not none or not after.is_ended(key.0)
+      entry.score is not none or not stays_ended(before, after, key.0)
     })
 
     kept_scores = tx.keeps_rule("no score is cleared while play is ended", none_cleared)
