@@ -81,6 +81,15 @@ def check():
     assert prospects[0] == {"result": "Any win", "place": "1st"}
     assert prospects[-1] == {"result": "Any loss", "place": "24th"}
 
+    call("scores/enter", tournament_id=cup, game_id=last_game, revision=0, score={"home": 3, "away": 3})
+    timed("ending/end_play", tournament_id=cup)
+    assert call("standings/official", tournament_id=cup)["standings"]["rows"] == rows
+    timed("lots/record", tournament_id=cup, order=teams[::-1])
+    final = timed("standings/official", tournament_id=cup)
+    assert final["is_final"] and [row["id"] for row in final["standings"]["rows"]] == teams[::-1]
+    timed("ending/reopen_play", tournament_id=cup, seen=call("ending/status", tournament_id=cup))
+    assert call("standings/official", tournament_id=cup)["standings"]["rows"] == rows
+
     # A deletion sends back every game that the director saw, which makes it the largest request.
     timed("tournaments/delete", seen=call("tournaments/setup", id=cup))
     assert call("tournaments/list") == []
