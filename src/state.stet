@@ -37,7 +37,7 @@ pub type State {
 
 pub State is store.Tables
 
-// Claims read a game's history with these two, and not with the code's own helpers below.
+// Claims read the rows with these four, and not with the code's own helpers below.
 pub spec fn State.history_size(self, game: Key) -> Int { @scores.count_in(:under(game)) }
 
 pub spec fn State.last_score(self, game: Key) -> Score? {

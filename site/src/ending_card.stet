@@ -22,7 +22,7 @@ view EndingCard(tournament_id: Text, play: Play) {
     }
   }
 
-  <div class="card stack ending">
+  <div class="card stack">
     <h2>"End of play"</h2>
     <p role="status">
       if play is :ended(_) {
