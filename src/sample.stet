@@ -66,6 +66,11 @@ fn add(
   names: [TeamName],
   fixtures: [Fixture],
 ) -> Text {
+  claim if succeeds {
+    only_adds_games(old db, db) and leaves_scores_alone(old db, db)
+  }
+
+  // So it adds nothing to one whose play is ended.
   claim if succeeds { leaves_tournaments_alone(old db, db) }
 
   id = tx.new_id()
