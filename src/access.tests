@@ -15,6 +15,7 @@ import ./people { invited }
 import ./records { Slot }
 import ./teams
 import ./tournaments
+import ./ending
 
 // This finds each export by itself, and fails if a user can see or change what's another's, or use
 // what's only for a higher role. What's meant for everyone is listed here.
@@ -72,17 +73,25 @@ test "nobody else can tell that a coach has tried a score, not even a director" 
     trying_spare = spare.trying("Cats", 7, "Dogs", 2)
     deleting =
       Server.tournaments.delete(Seen.of(cup.director.send(Server.tournaments.setup(spare.id))))
+
+    // So has this one, whose game is then played, so that play can end.
+    short = Cup(cup.director, ["Elks", "Foxes"])
+    _ = short.add_game("Elks", "Foxes")
+    trying_short = short.trying("Elks", 7, "Foxes", 2)
     _ = worlds.secretly(
       owner: coach,
       outsiders: [rival, ola, copy cup.director, anonymous()],
       () => {
         coach.send(trying_spare)
+        coach.send(trying_short)
         coach.post_call(trying)
       },
     )
 
     for outsider in [rival, ola, anonymous(), copy cup.director] { try_edits(cup, outsider) }
     cup.director.send(deleting)
+    cup.director.send(short.entering("Elks", 1, "Foxes", 1))
+    short.end_play()
   })
 }
 
@@ -96,6 +105,7 @@ fn try_edits(cup: Cup, outsider: TestClient) {
     Server.tournaments.order_tiebreaks(cup.id, Edit.of(usual_order, reversed_order))
   )
   _ = outsider.post_call(Server.lots.record(cup.id, [owls, bats]))
+  _ = outsider.post_call(Server.ending.end_play(cup.id))
   _ = outsider.post_call(cup.reopening())
   _ = outsider.post_call(Server.games.add(cup.id, bats, owls, Slot { round: 3 }))
   _ = outsider.post_call(Server.games.add_round_robin(cup.id))
