@@ -67,31 +67,24 @@ test "nobody else can tell that a coach has tried a score, not even a director" 
     _ = cup.add_game("Owls", "Bats")
     trying = cup.trying("Owls", 7, "Bats", 2)
 
-    // This one has a trial score too, and is then deleted.
+    // This one has a trial score too, and is then played, ended and deleted.
     spare = Cup(cup.director, ["Cats", "Dogs"])
     _ = spare.add_game("Cats", "Dogs")
     trying_spare = spare.trying("Cats", 7, "Dogs", 2)
-    deleting =
-      Server.tournaments.delete(Seen.of(cup.director.send(Server.tournaments.setup(spare.id))))
-
-    // So has this one, whose game is then played, so that play can end.
-    short = Cup(cup.director, ["Elks", "Foxes"])
-    _ = short.add_game("Elks", "Foxes")
-    trying_short = short.trying("Elks", 7, "Foxes", 2)
     _ = worlds.secretly(
       owner: coach,
       outsiders: [rival, ola, copy cup.director, anonymous()],
       () => {
         coach.send(trying_spare)
-        coach.send(trying_short)
         coach.post_call(trying)
       },
     )
 
     for outsider in [rival, ola, anonymous(), copy cup.director] { try_edits(cup, outsider) }
-    cup.director.send(deleting)
-    cup.director.send(short.entering("Elks", 1, "Foxes", 1))
-    short.end_play()
+    cup.director.send(spare.entering("Cats", 1, "Dogs", 1))
+    spare.end_play()
+    seen = Seen.of(cup.director.send(Server.tournaments.setup(spare.id)))
+    cup.director.send(Server.tournaments.delete(seen))
   })
 }
 
