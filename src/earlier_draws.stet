@@ -4,7 +4,7 @@ import server/rules
 import ./access
 import ./league { League }
 import ./lots
-import ./records { Draw, Play, Tournament }
+import ./records { Draw, Play }
 import ./state { database, State }
 
 pub fn convert_saved() {
@@ -23,8 +23,7 @@ fn unconverted(db: State) -> List<Text> {
 fn convert(edit db: State, id: Str) {
   tournament = access.tournament(db, id)
   if tournament.earlier_draws.is_empty() { return }
-  play = play_for(db, id, tournament.earlier_draws)
-  db.tournaments.put(id, Tournament { ..tournament, play, earlier_draws: [] })
+  db.convert_draws(id, play_for(db, id, tournament.earlier_draws))
 }
 
 // No director has said that it's over, so play is only ended if a place depends on that. A draw

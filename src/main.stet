@@ -41,6 +41,9 @@ claim never uses scores.enter except [scores.add_routes]
 claim never uses scores.clear except [scores.add_routes]
 claim never uses calls.Seen.of
 
+// Nothing converts earlier draws but the server's start. routes.stet keeps requests from that too.
+claim never uses state.State.convert_draws except [earlier_draws.convert_saved]
+
 fn main() {
   system.private_file_modes()  // so that this machine's other users can't read what it saves
   host = settings.host("HOST") else "127.0.0.1"

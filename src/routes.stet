@@ -26,6 +26,9 @@ pub fn config() -> http.Config {
 
 // A file's add_routes serves its queries and mutations.
 pub fn add(edit router: backend.Router) {
+  // This is the only change to a tournament that needs no director, and no request can make it.
+  claim never uses state.State.convert_draws
+
   account.add_routes(edit router)
   ending.add_routes(edit router)
   games.add_routes(edit router)

@@ -33,6 +33,9 @@ pub type State {
 
   // By tournament, game and the user who tried the score.
   pub trials: store.Table<(Text, Text, Text), Private<TrialScore>> = store.Table(),
+
+  // Only `convert_draws` adds to this, which is how the rules tell its change from a request's.
+  conversions: Int = 0,
 }
 
 pub State is store.Tables
@@ -91,6 +94,15 @@ pub fn State.set_play(edit self, tournament_id: Str, play: Play) {
   _ = @tournaments.update(tournament_id, tournament => { tournament.play = play })
 }
 
+// This needs no director, so routes.stet claims that no request can reach it.
+pub fn State.convert_draws(edit self, tournament_id: Str, play: Play) {
+  @conversions += 1
+  _ = @tournaments.update(tournament_id, tournament => {
+    tournament.play = play
+    tournament.earlier_draws = []
+  })
+}
+
 // Removes a game and the rows that belong to it.
 pub fn State.remove_game(edit self, tournament_id: Str, game_id: Str) {
   @games.remove((tournament_id, game_id))
@@ -129,7 +141,7 @@ pub State is saved_state.Stored {
   // This runs after every change. If a rule is broken, nothing is saved. Those that have a
   // `proved require` are also proved for every mutation, including any that's added later.
   fn rules(before: State, after: State, edit tx: saved_state.Tx) {
-    State { names, tournaments, teams, games, scores, trials } = after
+    State { names, tournaments, teams, games, scores, trials, conversions } = after
     is_director = tx.role >= Role.director.rank()
 
     only_own_name = names.all_changes(before.names, (member_id, _, _) => member_id == tx.user_id)
@@ -140,7 +152,8 @@ pub State is saved_state.Stored {
     same_setup =
       same_teams_and_games and tournaments.all_changes(before.tournaments, (_, _, _) => false)
 
-    // The exception is for earlier_draws.stet, which leaves no such row for a request to find.
+    // The server converts earlier draws itself, as it starts. No request can count as that.
+    is_conversion = conversions != before.conversions
     only_converted = tournaments.all_changes(before.tournaments, (_, old_row, new_row) => {
       (some(was), some(now)) = (old_row, new_row) else return false
       not was.earlier_draws.is_empty()
@@ -149,7 +162,7 @@ pub State is saved_state.Stored {
 
     kept_setup = tx.keeps_rule(
       "only a director sets up a tournament",
-      is_director or (same_teams_and_games and only_converted),
+      is_director or same_setup or (is_conversion and same_teams_and_games and only_converted),
     )
     proved require kept_setup
 

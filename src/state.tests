@@ -179,21 +179,37 @@ test "no score is cleared while play is ended" {
     == "no score is cleared while play is ended"
 }
 
-test "converting earlier draws needs no director, but ending or reopening play does" {
+test "only a director ends or reopens play, even while earlier draws await conversion" {
   rule = "only a director sets up a tournament"
   expect broken_rule_in(ended_example(), :official, db => db.set_play("cup", :open)) == rule
   var saved = ended_example()
   saved.set_play("cup", :open)
   expect broken_rule_in(saved, :official, db => end_play(edit db, "cup")) == rule
 
-  saved.tournaments.put("cup", Tournament {
+  (unconverted, role) = (with_earlier_draw(), each(Role.coach, Role.official))
+  expect broken_rule_in(unconverted, role, db => end_play(edit db, "cup")) == rule
+  expect broken_rule_in(unconverted, role, db => db.set_play("cup", :ended([]))) == rule
+  expect broken_rule_in(unconverted, role, db => db.tournaments.put("cup", Tournament {
+    title: each("Cup", "Shield"),
+  })) == rule
+}
+
+fn with_earlier_draw() -> State {
+  var db = ended_example()
+  db.tournaments.put("cup", Tournament {
     title: "Cup",
     earlier_draws: [records.Draw { order: ["a", "c"] }],
   })
 
-  expect broken_rule_in(saved, :coach, db => end_play(edit db, "cup")) is none
-  expect broken_rule_in(saved, :coach, db => db.set_play("cup", :ended([]))) == rule
-  expect broken_rule_in(saved, :coach, db => db.tournaments.put("cup", Tournament {
-    title: "Shield",
-  })) == rule
+  db
+}
+
+test "the server's own conversion needs no director, and can change nothing else" {
+  (saved, rule) = (with_earlier_draw(), "only a director sets up a tournament")
+  expect broken_rule_in(saved, :coach, db => db.convert_draws("cup", :ended([]))) is none
+  expect broken_rule_in(ended_example(), :coach, db => db.convert_draws("cup", :open)) == rule
+  expect broken_rule_in(saved, :coach, db => {
+    db.convert_draws("cup", :open)
+    db.tournaments.put("cup", Tournament { title: "Shield" })
+  }) == rule
 }
