@@ -3,6 +3,7 @@
 import calls
 import server/backend { Tx, User }
 import server/private_rows { Private }
+import ../share/format { Pool }
 import ../share/score { Score }
 import ./records { Game, Team, Tournament, TrialScore }
 import ./roles { Role }
@@ -39,6 +40,12 @@ pub fn tournament(db: State, id: Str) -> Tournament {
 pub fn check_play_open(db: State, tournament_id: Str) {
   if db.is_ended(tournament_id) {
     fail calls.invalid("Play has ended. A director has to reopen play first.")
+  }
+}
+
+pub fn check_pool(db: State, tournament_id: Str, pool: Pool) {
+  if not tournament(db, tournament_id).format.has(pool) {
+    fail calls.invalid("This tournament has no {pool.title}.")
   }
 }
 

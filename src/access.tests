@@ -139,7 +139,7 @@ fn set_up_users(name: Str) -> Customer {
       "/_calls/tournaments/delete", "/_calls/sample/load", "/_calls/tournaments/order_tiebreaks",
       "/_calls/scores/enter", "/_calls/scores/clear", "/_calls/games/add",
       "/_calls/games/add_round_robin", "/_calls/games/move", "/_calls/games/remove",
-      "/_calls/ending/*",
+      "/_calls/ending/*", "/_calls/tournaments/set_format",
     ],
     refused: [
       (signed_out, "/_calls/account/profile"),
@@ -181,6 +181,8 @@ fn send_examples(name: Str, director: TestClient) {
   _ = director.send(Server.tournaments.rename(cup.id, Edit.of("Spring Cup", "{name} Cup")))
   cats = director.send(Server.teams.add(cup.id, "{name} Cats"))
   _ = director.send(Server.teams.rename(cup.id, cats, Edit.of("{name} Cats", "{name} Lions")))
+  _ = director.send(cup.formatting(2, 0))
+  _ = director.send(Server.teams.move(cup.id, cats, Edit.of(:a, :b)))
 
   cup.add_result(owls, 3, bats, 3)
   cup.end_play()

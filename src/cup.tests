@@ -1,6 +1,7 @@
 // A tournament for scenes, whose teams and games go by the teams' names.
-import calls { ExportCall, Seen }
+import calls { Edit, ExportCall, Seen }
 import server/scenarios { TestClient, anonymous }
+import ../share/format { Format, Pool }
 import ../share/score { Goals, Score }
 import ./ending
 import ./games { ListedGame }
@@ -18,6 +19,29 @@ pub fn Cup.new(director: TestClient, names: [Str]) -> Cup {
   var team_ids = Map<Text, Text>()
   for name in names { team_ids[name] = director.send(Server.teams.add(id, name)) }
   Cup { id, director, team_ids }
+}
+
+// Each list of names is a pool.
+pub fn Cup.with_pools(director: TestClient, pools: [List<Text>], knockout_size: Int) -> Cup {
+  var cup = Cup(director, [])
+  _ = director.send(cup.formatting(pools.size, knockout_size))
+  for i, names in pools {
+    for name in names {
+      cup.team_ids[name] = director.send(Server.teams.add(cup.id, name, pool: Pool.all[i]))
+    }
+  }
+
+  cup
+}
+
+pub fn Cup.setup(self) -> tournaments.Setup { @director.send(Server.tournaments.setup(@id)) }
+
+pub fn Cup.formatting(self, pool_count: Int, knockout_size: Int) -> ExportCall<Format> {
+  Server.tournaments.set_format(@id, Edit.of(@setup().format, Format { pool_count, knockout_size }))
+}
+
+pub fn Cup.moving(self, name: Str, from: Pool, to: Pool) -> ExportCall<Pool> {
+  Server.teams.move(@id, @team(name), Edit.of(from, to))
 }
 
 pub fn Cup.team(self, name: Str) -> Text { @team_ids.get(name) else panic("no team {name}") }

@@ -1,6 +1,7 @@
 // A tournament's games, which a director lists and anyone can read.
 import calls { Edit, Seen }
 import server/backend { Tx }
+import ../share/format { Pool }
 import ../share/score { Score }
 import ./access
 import ./records { Game, max_games, Round, Slot }
@@ -95,9 +96,13 @@ pub fn insert(
 ) -> Text {
   access.permit(tx, :direct)
   access.check_play_open(db, tournament_id)
-  _ = (access.team(db, tournament_id, home), access.team(db, tournament_id, away))
+  (first, second) = (access.team(db, tournament_id, home), access.team(db, tournament_id, away))
   if home == away {
     fail calls.invalid("A team can't play itself.", field: "away")
+  }
+
+  if first.pool != second.pool {
+    fail calls.invalid("{first.name} and {second.name} are in different pools.", field: "away")
   }
 
   if db.games.count_under(tournament_id) >= max_games {
@@ -109,28 +114,36 @@ pub fn insert(
   id
 }
 
-// Adds a game, in new rounds, for each pair of teams that has none. Returns how many it added.
+// Adds a game, in new rounds, for each pair of teams in a pool that has none. Returns how many it
+// added.
 export mutation add_round_robin(edit db: State, edit tx: Tx, tournament_id: Text) -> Int {
   access.permit(tx, :direct)
   access.check_play_open(db, tournament_id)
-  existing = in_tournament(db, tournament_id)
-  ids = teams.in_tournament(db, tournament_id).map(team => copy team.id)
-  if ids.size < 2 { fail calls.invalid("Add at least two teams first.") }
+  (existing, all_teams) = (in_tournament(db, tournament_id), teams.in_tournament(db, tournament_id))
+  if all_teams.size < 2 { fail calls.invalid("Add at least two teams first.") }
+  pools =
+    Pool.all.map(pool => all_teams.filter(team => team.pool == pool).map(team => copy team.id))
+  if pools.all(ids => ids.size < 2) {
+    fail calls.invalid("Put at least two teams in a pool first.")
+  }
 
-  var last_round: Int = existing.last()?.slot.round else 0, added = 0
-  for pairs in round_robin.rounds(ids.size) {
-    missing = pairs.filter(((home, away)) => {
-      not existing.any(game => game.involves(ids[home]) and game.involves(ids[away]))
-    })
+  var added = 0
+  for ids in pools {
+    var last_round: Int = existing.last()?.slot.round else 0
+    for pairs in round_robin.rounds(ids.size) {
+      missing = pairs.filter(((home, away)) => {
+        not existing.any(game => game.involves(ids[home]) and game.involves(ids[away]))
+      })
 
-    if missing.is_empty() { continue }
-    last_round += 1
-    round = Round.of(last_round) else fail calls.invalid("That would go past round 999.")
-    for (home, away) in missing {
-      _ = insert(edit db, edit tx, tournament_id, ids[home], ids[away], Slot { round })
+      if missing.is_empty() { continue }
+      last_round += 1
+      round = Round.of(last_round) else fail calls.invalid("That would go past round 999.")
+      for (home, away) in missing {
+        _ = insert(edit db, edit tx, tournament_id, ids[home], ids[away], Slot { round })
+      }
+
+      added += missing.size
     }
-
-    added += missing.size
   }
 
   added

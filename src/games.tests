@@ -150,7 +150,12 @@ test "a screen that's about one team says which, or else is about none" with tes
     expect tab.value(choice) == cup.team(name)
 
     // The team is removed while the screen is open, and then an old link to it is followed.
-    cup.director.send(Server.teams.remove(cup.id, Seen.of(ListedTeam { id: cup.team(name), name })))
+    cup.director.send(Server.teams.remove(cup.id, Seen.of(ListedTeam {
+      id: cup.team(name),
+      name,
+      pool: :a,
+    })))
+
     for is_reopened in [false, true] {
       if is_reopened { tab.visit(cup.address("/{screen}?team={cup.team(name)}")) }
       wait(5s)

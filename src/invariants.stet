@@ -18,7 +18,29 @@ pub fn games_have_teams(before: State, after: State) -> Bool {
     after.teams.has((key.0, game.home)) and after.teams.has((key.0, game.away))
   })
     and after.teams.all_changes(before.teams, (key, _, team) => {
-      team is not none or not after.games.all().under(key.0).values().any(it => it.involves(key.1))
+      team is not none or not after.has_game(key.0, key.1)
+    })
+}
+
+pub fn teams_have_pools(before: State, after: State) -> Bool {
+  after.teams.all_changes(before.teams, (key, _, new_team) => {
+    team = new_team else return true
+    after.tournaments.get(key.0)?.format.has(team.pool) == true
+  })
+    and after.tournaments.all_changes(before.tournaments, (id, _, new_tournament) => {
+      tournament = new_tournament else return true
+      after.teams.all().under(id).values().all(team => tournament.format.has(team.pool))
+    })
+}
+
+pub fn games_are_within_pools(before: State, after: State) -> Bool {
+  after.games.all_changes(before.games, (key, _, new_game) => {
+    game = new_game else return true
+    after.teams.get((key.0, game.home))?.pool == after.teams.get((key.0, game.away))?.pool
+  })
+    and after.teams.all_changes(before.teams, (key, old_team, new_team) => {
+      (some(was), some(now)) = (old_team, new_team) else return true
+      was.pool == now.pool or not after.has_game(key.0, key.1)
     })
 }
 

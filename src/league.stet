@@ -1,5 +1,6 @@
 // All that a table is worked out from. The official standings and a coach's trial differ only in
 // the games that they put here.
+import ../share/format { Format }
 import ../share/tiebreak { TiebreakOrder }
 import ./access
 import ./entrant { Entrant, Played }
@@ -14,6 +15,7 @@ pub data League {
   teams: List<ListedTeam>,
   games: List<ListedGame>,
   play: Play,
+  format: Format,
 }
 
 pub fn official(db: State, tournament_id: Str) -> League {
@@ -25,6 +27,7 @@ pub fn official(db: State, tournament_id: Str) -> League {
     db.tournaments.row(tournament_id) is some(saved)
       and result.tiebreaks == saved.tiebreaks
       and result.play == saved.play
+      and result.format == saved.format
   }
 
   tournament = access.tournament(db, tournament_id)
@@ -33,6 +36,7 @@ pub fn official(db: State, tournament_id: Str) -> League {
     teams: teams.in_tournament(db, tournament_id),
     games: games.in_tournament(db, tournament_id),
     play: tournament.play,
+    format: tournament.format,
   }
 }
 

@@ -17,7 +17,7 @@ fn deadlocks(official: League) -> List<Deadlock> {
   undrawn = League { ..official, play: :ended([]) }
   var by_place = Map<Int, List<ListedTeam>>()
   for standing in ranking.standings(undrawn.tiebreaks, undrawn.entrants()) {
-    team = ListedTeam { id: standing.team.id, name: standing.team.name }
+    team = official.teams.first_where(it => it.id == standing.team.id) else panic("it was ranked")
     by_place.get_or_insert(standing.places.best, []).push(team)
   }
 

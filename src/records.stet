@@ -1,6 +1,7 @@
 // The rows that the server saves. A form shows the message that follows each `where`.
 import time
 import server/store
+import ../share/format { Format, Pool }
 import ../share/score { Score }
 import ../share/tiebreak { TiebreakOrder, usual_order }
 
@@ -27,6 +28,7 @@ pub data Tournament {
   tiebreaks: TiebreakOrder = usual_order,
   play: Play = :open,
   earlier_draws: List<Draw> = [],  // earlier_draws.stet empties this as the server starts.
+  format: Format = Format {},
 }
 
 pub Tournament is store.Row { earlier_draws as "draws" }
@@ -34,7 +36,7 @@ pub Tournament is store.Row { earlier_draws as "draws" }
 pub type TeamName = Text
   where not it.is_blank() and it.char_count() <= 40, "Enter a name of up to 40 characters."
 
-pub data Team { name: TeamName }
+pub data Team { name: TeamName, pool: Pool = :a }
 
 // The standings are worked out afresh for each reader, so a table can't be of any size.
 pub const max_teams = 24

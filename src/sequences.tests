@@ -129,7 +129,7 @@ fn Run.change_teams(edit self, step: Step, role: Role) {
       @extras.push(Extra { id: new_id })
     }
   } else {
-    seen = Seen.of(ListedTeam { id: team_id, name })
+    seen = Seen.of(ListedTeam { id: team_id, name, pool: :a })
     is_allowed = may_use and @paper.scores(name, @paper.names).is_empty()
     if @send(role, is_allowed, (edit db, edit tx) => teams.remove(edit db, edit tx, id, seen)) {
       @paper.names.retain(it => it != name)
@@ -211,6 +211,7 @@ fn Run.change_draws(edit self, step: Step, role: Role) {
     drawn = List.filled_by(ids.size, i => ListedTeam {
       id: ids[i],
       name: TeamName.of(names[i]) else panic("it's short"),
+      pool: :a,
     })
 
     seen = Seen.of(lots.Deadlock { place: 1, teams: drawn, is_drawn: true })

@@ -63,6 +63,10 @@ pub fn State.is_ended(self, tournament_id: Str) -> Bool {
   @tournaments.get(tournament_id)?.play is some(:ended(_))
 }
 
+pub fn State.has_game(self, tournament_id: Str, team_id: Str) -> Bool {
+  @games.all().under(tournament_id).values().any(game => game.involves(team_id))
+}
+
 // How many times a game's score has been entered or cleared.
 pub fn State.revision(self, tournament_id: Str, game_id: Str) -> Int {
   @scores.count_under((tournament_id, game_id))
@@ -225,6 +229,16 @@ pub State is saved_state.Stored {
     kept_lists = tx.keeps_rule("no team or game comes or goes while play is ended", same_lists)
     proved require kept_lists
 
+    same_pools = teams.all_changes(before.teams, (key, was, now) => {
+      was?.pool == now?.pool or not stays_ended(before, after, key.0)
+    })
+      and tournaments.all_changes(before.tournaments, (id, was, now) => {
+        was?.format.pool_count == now?.format.pool_count or not stays_ended(before, after, id)
+      })
+
+    kept_pools = tx.keeps_rule("the pools don't change while play is ended", same_pools)
+    proved require kept_pools
+
     none_cleared = scores.all_changes(before.scores, (key, _, new_entry) => {
       entry = new_entry else return true
       entry.score is not none or not stays_ended(before, after, key.0)
@@ -262,6 +276,8 @@ pub State is saved_state.Stored {
       "a game's teams are in its tournament",
       invariants.games_have_teams(before, after),
     )
+    checks.guard_rule("a team's pool exists", invariants.teams_have_pools(before, after))
+    checks.guard_rule("a game is within one pool", invariants.games_are_within_pools(before, after))
     checks.guard_rule("a score's game exists", invariants.scores_have_games(before, after))
     checks.guard_rule("a trial score's game exists", invariants.trials_have_games(before, after))
     checks.guard_rule(

@@ -1,5 +1,6 @@
 // These tests break each rule on purpose. The mutations never do, so nothing else would notice if a
 // rule were weakened or removed.
+import ../share/format { Format, Pool }
 import ../share/score { Goals }
 import ./records
 
@@ -212,4 +213,40 @@ test "the server's own conversion needs no director, and can change nothing else
     db.convert_draws("cup", :open)
     db.tournaments.put("cup", Tournament { title: "Shield" })
   }) == rule
+}
+
+// ## Pools
+
+fn set_pool_count(edit db: State, pool_count: Int) {
+  _ = db.tournaments.update("cup", it => { it.format = Format { pool_count } })
+}
+
+fn move_team(edit db: State, id: Str, pool: Pool) {
+  _ = db.teams.update(("cup", id), team => { team.pool = pool })
+}
+
+// The team that has no game is alone in Pool B.
+fn in_two_pools(take db: State) -> State {
+  set_pool_count(edit db, 2)
+  move_team(edit db, "c", :b)
+  db
+}
+
+test "a team's pool exists" {
+  (saved, rule) = (in_two_pools(example()), "a team's pool exists")
+  expect broken_rule_in(saved, :director, db => move_team(edit db, "c", :a)) is none
+  expect broken_rule_in(saved, :director, db => move_team(edit db, "c", :c)) == rule
+  expect broken_rule_in(saved, :director, db => set_pool_count(edit db, 1)) == rule
+}
+
+test "a game is within one pool" {
+  (saved, rule) = (in_two_pools(example()), "a game is within one pool")
+  expect broken_rule_in(saved, :director, db => db.games.put(("cup", "ac"), game("a", "c"))) == rule
+  expect broken_rule_in(saved, :director, db => move_team(edit db, each("a", "d"), :b)) == rule
+}
+
+test "the pools don't change while play is ended" {
+  (saved, rule) = (in_two_pools(ended_example()), "the pools don't change while play is ended")
+  expect broken_rule_in(saved, :director, db => move_team(edit db, "c", :a)) == rule
+  expect broken_rule_in(saved, :director, db => set_pool_count(edit db, 4)) == rule
 }

@@ -4,16 +4,22 @@ import ./entrant { Result }
 import ./games { ListedGame }
 import ./ranking { Standing }
 import ./ranking_spec { points_for }
+import ./records { Team }
 import ./standings { Row }
 import ./state { State }
 import ./teams { ListedTeam }
 
 // ## From the saved rows
 
+// A team is shown under its own name, and in its own pool.
+pub spec fn is_team(db: State, tournament_id: Str, team: ListedTeam) -> Bool {
+  db.teams.row((tournament_id, team.id)) == Team { name: team.name, pool: team.pool }
+}
+
 // These are all of the tournament's teams, and no others.
 pub spec fn lists_teams(db: State, tournament_id: Str, teams: [ListedTeam]) -> Bool {
   teams.size == db.teams.count_in(:under(tournament_id))
-    and (every team in teams { db.teams.row((tournament_id, team.id))?.name == team.name })
+    and (every team in teams { is_team(db, tournament_id, team) })
     and every id: Text {
       if db.teams.row((tournament_id, id)) is not none {
         any team in teams { team.id == id }
@@ -38,8 +44,8 @@ pub spec fn is_as_saved(db: State, tournament_id: Str, game: ListedGame) -> Bool
   db.games.row((tournament_id, game.id)) is some(saved)
     and saved.home == game.home.id
     and saved.away == game.away.id
-    and db.teams.row((tournament_id, saved.home))?.name == game.home.name
-    and db.teams.row((tournament_id, saved.away))?.name == game.away.name
+    and is_team(db, tournament_id, game.home)
+    and is_team(db, tournament_id, game.away)
     and game.score == db.last_score((tournament_id, game.id))
     and game.revision == db.history_size((tournament_id, game.id))
 }

@@ -2,15 +2,17 @@
 import calls { Edit, Seen }
 import unicode
 import server/backend { Tx }
+import ../share/format { Pool }
 import ./access
 import ./records { max_teams, Team, TeamName }
 import ./state { State }
 import ./table_spec { lists_teams }
 
-pub data ListedTeam { key id: Text, name: TeamName }
+pub data ListedTeam { key id: Text, name: TeamName, pool: Pool }
 
 pub fn listed(db: State, tournament_id: Str, id: Str) -> ListedTeam {
-  ListedTeam { id, name: access.team(db, tournament_id, id).name }
+  Team { name, pool } = access.team(db, tournament_id, id)
+  ListedTeam { id, name, pool }
 }
 
 // Gives the teams in the order of their names.
@@ -18,7 +20,7 @@ pub fn in_tournament(db: State, tournament_id: Str) -> List<ListedTeam> {
   claim lists_teams(db, tournament_id, result)
 
   rows = db.teams.all().under(tournament_id).to_list()
-  teams = rows.map(((key, team)) => ListedTeam { id: key.1, name: team.name })
+  teams = rows.map(((key, team)) => ListedTeam { id: key.1, name: team.name, pool: team.pool })
   prove every i, row in rows { rows.map(it => it.0)[i] == row.0 and teams[i].id == row.0.1 }
   prove every id: Text {
     if db.teams.row((tournament_id, id)) is not none {
@@ -26,21 +28,27 @@ pub fn in_tournament(db: State, tournament_id: Str) -> List<ListedTeam> {
     }
   }
 
-  prove every row in rows { db.teams.row((tournament_id, row.0.1))?.name == row.1.name }
+  prove every row in rows { db.teams.row((tournament_id, row.0.1)) == row.1 }
   prove lists_teams(db, tournament_id, teams)
   teams.sorted_by(team => unicode.name_key(team.name))
 }
 
-export mutation add(edit db: State, edit tx: Tx, tournament_id: Text, name: TeamName) -> Text {
+export mutation add(
+  edit db: State,
+  edit tx: Tx,
+  tournament_id: Text,
+  name: TeamName,
+  pool: Pool = :a,
+) -> Text {
   access.permit(tx, :direct)
-  _ = access.tournament(db, tournament_id)
+  access.check_pool(db, tournament_id, pool)
   access.check_play_open(db, tournament_id)
   if db.teams.count_under(tournament_id) >= max_teams {
-    fail calls.invalid("A table can have up to {max_teams} teams. Start another for the rest.")
+    fail calls.invalid("A tournament can have up to {max_teams} teams. Start another for the rest.")
   }
 
   id = tx.new_id()
-  db.teams.insert((tournament_id, id), Team { name: free_name(db, tournament_id, id, name) })
+  db.teams.insert((tournament_id, id), Team { name: free_name(db, tournament_id, id, name), pool })
   id
 }
 
@@ -52,10 +60,31 @@ export mutation rename(
   change: Edit<TeamName>,
 ) -> TeamName {
   access.permit(tx, :direct)
-  typed = change.over(access.team(db, tournament_id, id).name)
-  name = free_name(db, tournament_id, id, typed)
-  db.teams.put((tournament_id, id), Team { name })
+  team = access.team(db, tournament_id, id)
+  name = free_name(db, tournament_id, id, change.over(team.name))
+  db.teams.put((tournament_id, id), Team { ..team, name })
   name
+}
+
+export mutation move(
+  edit db: State,
+  edit tx: Tx,
+  tournament_id: Text,
+  id: Text,
+  change: Edit<Pool>,
+) -> Pool {
+  access.permit(tx, :direct)
+  team = access.team(db, tournament_id, id)
+  pool = change.over(team.pool)
+  if pool == team.pool { return pool }
+  access.check_pool(db, tournament_id, pool)
+  if db.has_game(tournament_id, id) {
+    fail calls.invalid("{team.name} can't change pools while it has a game.")
+  }
+
+  access.check_play_open(db, tournament_id)
+  db.teams.put((tournament_id, id), Team { ..team, pool })
+  pool
 }
 
 // The team's games go with it, so none of them may have a score.

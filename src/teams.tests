@@ -52,8 +52,11 @@ test "a team isn't renamed or removed from a screen that's behind" {
     _ = director.send(Server.teams.rename(cup, id, Edit.of("Owls", "Hawks")))
     expect director.send(Server.teams.rename(cup, id, Edit.of("Owls", "Bats"))) fails e
       and e.code == "changed_elsewhere"
-    expect director.send(Server.teams.remove(cup, Seen.of(ListedTeam { id, name: "Owls" }))) fails e
-      and e.code == "changed_elsewhere"
+    expect director.send(Server.teams.remove(cup, Seen.of(ListedTeam {
+      id,
+      name: "Owls",
+      pool: :a,
+    }))) fails e and e.code == "changed_elsewhere"
   })
 }
 

@@ -1,6 +1,7 @@
-// The list of tournaments. Each has one table of standings.
+// The list of tournaments. Each has a table of standings for each of its pools.
 import calls { Edit, Seen }
 import server/backend { Tx, User }
+import ../share/format { Format }
 import ../share/tiebreak { TiebreakOrder }
 import ../share/words
 import ./access
@@ -46,6 +47,7 @@ export query title(db: State, id: Text) -> Title by anyone { access.tournament(d
 pub data Setup {
   summary: Summary,
   tiebreaks: TiebreakOrder,
+  format: Format,
   teams: List<ListedTeam>,
   games: List<ListedGame>,
 }
@@ -56,8 +58,8 @@ export query setup(user: User, db: State, id: Text) -> Setup {
 }
 
 fn setup_of(db: State, id: Str) -> Setup {
-  League { tiebreaks, teams, games, .. } = league.official(db, id)
-  Setup { summary: summary(db, id), tiebreaks, teams, games }
+  League { tiebreaks, format, teams, games, .. } = league.official(db, id)
+  Setup { summary: summary(db, id), tiebreaks, format, teams, games }
 }
 
 export mutation create(edit db: State, edit tx: Tx, title: Title) -> Text {
@@ -86,6 +88,19 @@ export mutation order_tiebreaks(
   tournament.tiebreaks = change.over(tournament.tiebreaks)
   db.tournaments.put(id, tournament)
   tournament.tiebreaks
+}
+
+export mutation set_format(edit db: State, edit tx: Tx, id: Text, change: Edit<Format>) -> Format {
+  access.permit(tx, :direct)
+  tournament = access.tournament(db, id)
+  format = change.over(tournament.format)
+  if db.teams.all().under(id).values().first_where(it => not format.has(it.pool)) is some(team) {
+    fail calls.invalid("{team.pool.title} can't be removed while it has a team, such as {team.name}.")
+  }
+
+  if format.pool_count != tournament.format.pool_count { access.check_play_open(db, id) }
+  db.tournaments.put(id, Tournament { ..tournament, format })
+  format
 }
 
 export mutation delete(edit db: State, edit tx: Tx, seen: Seen<Setup>) {
