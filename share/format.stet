@@ -1,10 +1,10 @@
 // How a tournament is played: in how many pools, and with what knockout after them.
 
 pub table Pool | title: Str {
-  a | "Pool A"
-  b | "Pool B"
-  c | "Pool C"
-  d | "Pool D"
+  a            | "Pool A"
+  b            | "Pool B"
+  c            | "Pool C"
+  d            | "Pool D"
 }
 
 pub type PoolCount = Int where it == 1 or it == 2 or it == 4, "Choose one, two or four pools."

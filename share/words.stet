@@ -19,6 +19,11 @@ pub fn ordinal(number: Int) -> Text {
 
 pub fn points(number: Int) -> Text { number.with_noun("point", "points") }
 
+// Ends a phrase with its pool, as in "2nd place in Pool B", unless there's only one.
+pub fn in_pool(name: Text?) -> Text {
+  if name is some(pool) { " in {pool}" } else { "" }
+}
+
 pub fn list(items: [Text]) -> Text {
   last = items.last() else return ""
   if items.size == 1 { last } else { "{items[..items.size - 1].join(", ")} and {last}" }

@@ -7,7 +7,7 @@ import ./ending
 import ./games { ListedGame }
 import ./records { Round, Slot, TeamName }
 import ./scores
-import ./standings { Official }
+import ./standings { Official, PoolTable }
 import ./teams
 import ./tournaments
 import ./trials
@@ -107,6 +107,17 @@ pub fn Cup.add_result(self, home: Str, home_goals: Goals, away: Str, away_goals:
   @director.send(@entering(home, home_goals, away, away_goals))
 }
 
+// Enters a listed game's score, whichever of its teams is named first.
+pub fn Cup.enter(self, team: Str, goals: Goals, other: Str, other_goals: Goals) {
+  @director.send(
+    if @games().any(game => game.home.name == team and game.away.name == other) {
+      @entering(team, goals, other, other_goals)
+    } else {
+      @entering(other, other_goals, team, goals)
+    }
+  )
+}
+
 pub fn Cup.end_play(self) { @director.send(Server.ending.end_play(@id)) }
 
 pub fn Cup.reopening(self) -> ExportCall<()> {
@@ -114,5 +125,7 @@ pub fn Cup.reopening(self) -> ExportCall<()> {
 }
 
 pub fn Cup.official(self) -> Official { anonymous().send(Server.standings.official(@id)) }
+
+pub fn Cup.table(self, pool: Pool = :a) -> PoolTable { @official().pools[Int(pool)] }
 
 pub fn Cup.address(self, screen: Str = "") -> Text { "/tournaments/{@id}{screen}" }

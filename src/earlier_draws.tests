@@ -66,7 +66,7 @@ test "an earlier draw still counts, unless a game had been added since" with sce
   play_after(save_earlier_tournaments, () => {
     over = Cup { id: "over", director: signed_in("director"), team_ids: Map() }
     extended = Cup { ..over, id: "extended" }
-    expect places(over) == "1 Owls, 2 Bats" and over.official().is_final
+    expect places(over) == "1 Owls, 2 Bats" and over.table().is_final
     expect places(extended) == "1 Bats, 1 Owls" and not extended.official().is_ended
 
     // A later start doesn't bring either draw back.
@@ -103,7 +103,7 @@ test "any earlier tournament keeps its places, and is only ended if they depend 
   expect tx.broken_rule is none and unconverted(db).is_empty()
 
   official = standings.official(db, "cup")
-  expect official.standings.rows.map(row => Row { ..row, reason: none })
+  expect official.pools[0].standings.rows.map(row => Row { ..row, reason: none })
     == generated.expected_rows(paper)
   expect official.is_ended == (paper.places() != open.places())
 }

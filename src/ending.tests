@@ -42,9 +42,9 @@ test "ending play changes no place, and no other tournament" {
   play(() => {
     director = signed_in("director")
     (cup, other) = (circle_cup(director), circle_cup(director))
-    before = cup.official()
+    before = cup.table()
     cup.end_play()
-    expect cup.official().standings == before.standings and not other.official().is_ended
+    expect cup.table().standings == before.standings and not other.official().is_ended
   })
 }
 
@@ -100,7 +100,7 @@ test "everything else still works, and leaves play ended" {
     _ = director.send(Server.tournaments.order_tiebreaks(cup.id, Edit.of(usual_order, [
       :goals_scored, :head_to_head, :goal_difference,
     ])))
-    expect cup.official().is_ended and cup.official().standings.rows[0].name == "Wrens"
+    expect cup.official().is_ended and cup.table().standings.rows[0].name == "Wrens"
     director.send(Server.tournaments.delete(Seen.of(setup(cup))))
     expect cup.games() fails e and e.kind is :not_found
   })

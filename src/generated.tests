@@ -70,8 +70,8 @@ pub fn for_tables(seed: u32, check: fn(Standings, Paper)) {
   var rng = random.new(seed)
   for _ in 0..10 {
     Generated { db, official, tried } = generate(edit rng)
-    check(standings.official(db, "cup").standings, official)
-    check(trials.mine(backend.fake_user("cy"), db, "cup").standings, tried)
+    check(standings.official(db, "cup").pools[0].standings, official)
+    check(trials.mine(backend.fake_user("cy"), db, "cup").pools[0].standings, tried)
   }
 }
 
@@ -107,7 +107,7 @@ test "a coach is shown the official table beside their trial, and their own scor
   var rng = random.new(seed)
   Generated { db, official, tried } = generate(edit rng)
   trial = trials.mine(backend.fake_user("cy"), db, "cup")
-  expect trial.official_rows == standings.official(db, "cup").standings.rows
+  expect trial.pools[0].official_rows == standings.official(db, "cup").pools[0].standings.rows
 
   positions = List.filled_by(official.games.size, i => i)
   open = positions.filter(i => official.games[i].score is none)

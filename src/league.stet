@@ -1,6 +1,6 @@
-// All that a table is worked out from. The official standings and a coach's trial differ only in
-// the games that they put here.
-import ../share/format { Format }
+// All that a tournament's tables are worked out from. The official standings and a coach's trial
+// differ only in the games that they put here.
+import ../share/format { Format, Pool }
 import ../share/tiebreak { TiebreakOrder }
 import ./access
 import ./entrant { Entrant, Played }
@@ -37,6 +37,21 @@ pub fn official(db: State, tournament_id: Str) -> League {
     games: games.in_tournament(db, tournament_id),
     play: tournament.play,
     format: tournament.format,
+  }
+}
+
+// What one pool's table is worked out from. Both of a game's teams are always in the same pool.
+pub fn League.in_pool(self, pool: Pool) -> League {
+  claim result == League { ..self, teams: result.teams, games: result.games }
+  claim result.teams == @teams.filter(team => team.pool == pool)
+  claim result.games == @games.filter(game => game.home.pool == pool)
+
+  League {
+    tiebreaks: @tiebreaks,
+    teams: @teams.filter(team => team.pool == pool),
+    games: @games.filter(game => game.home.pool == pool),
+    play: @play,
+    format: @format,
   }
 }
 

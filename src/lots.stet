@@ -1,6 +1,7 @@
 // Lots are drawn by people, at the venue. Afterward a director records the order that came out.
 import calls { Seen }
 import server/backend { Tx, User }
+import ../share/format { Pool }
 import ./access
 import ./league { League }
 import ./ranking
@@ -10,10 +11,14 @@ import ./teams { ListedTeam }
 
 // Teams that every test leaves level when play has ended. Once their draw has been recorded,
 // they're in its order.
-pub data Deadlock { key place: Int, teams: List<ListedTeam>, is_drawn: Bool }
+pub data Deadlock { pool: Pool, place: Int, teams: List<ListedTeam>, is_drawn: Bool }
 
 fn deadlocks(official: League) -> List<Deadlock> {
   if official.play is :open { return [] }
+  official.format.pools().flat_map(pool => deadlocks_in(official.in_pool(pool), pool))
+}
+
+fn deadlocks_in(official: League, pool: Pool) -> List<Deadlock> {
   undrawn = League { ..official, play: :ended([]) }
   var by_place = Map<Int, List<ListedTeam>>()
   for standing in ranking.standings(undrawn.tiebreaks, undrawn.entrants()) {
@@ -22,13 +27,14 @@ fn deadlocks(official: League) -> List<Deadlock> {
   }
 
   by_place.retain((_, level) => level.size > 1)
-  by_place.keys().map(place => deadlock(place, by_place[place], official.play.draws()))
+  by_place.keys().map(place => deadlock(pool, place, by_place[place], official.play.draws()))
 }
 
-fn deadlock(place: Int, level: List<ListedTeam>, draws: [Draw]) -> Deadlock {
+fn deadlock(pool: Pool, place: Int, level: List<ListedTeam>, draws: [Draw]) -> Deadlock {
   draw = draws.first_where(it => has_just(level, it.order))
-    else return Deadlock { place, teams: level, is_drawn: false }
+    else return Deadlock { pool, place, teams: level, is_drawn: false }
   Deadlock {
+    pool,
     place,
     teams: level.sorted_by(team => draw.order.find(team.id) else 0),
     is_drawn: true,

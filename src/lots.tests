@@ -28,7 +28,7 @@ pub fn drawing(cup: Cup, names: [Str]) -> ExportCall<()> {
 }
 
 pub fn places(cup: Cup) -> Text {
-  rows = anonymous().send(Server.standings.official(cup.id)).standings.rows
+  rows = anonymous().send(Server.standings.official(cup.id)).pools[0].standings.rows
   rows.map(row => "{row.place} {row.name}").join(", ")
 }
 
@@ -141,7 +141,7 @@ test "a draw outlasts a correction, and a second call to end play" {
     cup.end_play()
     cup.director.send(drawing(cup, ["Owls", "Bats"]))
     ola.send(cup.entering("Owls", 3, "Bats", 4))
-    expect cup.official().standings.rows[0].reason == "Points put Bats above Foxes, 3 to 0."
+    expect cup.table().standings.rows[0].reason == "Points put Bats above Foxes, 3 to 0."
     expect cup.official().is_ended
 
     ola.send(cup.entering("Owls", 4, "Bats", 4))
@@ -216,13 +216,13 @@ test "an old draw doesn't settle a new tie" {
     _ = cup.add_game("Bats", "Owls")
     coach = joined("cy")
     coach.send(cup.trying("Bats", 2, "Owls", 2))
-    tried = coach.send(Server.trials.mine(cup.id)).standings
+    tried = coach.send(Server.trials.mine(cup.id)).pools[0].standings
     expect tried.rows.map(row => (row.place, row.points)) == [(1, 2), (1, 2)]
     cup.director.send(cup.entering("Bats", 2, "Owls", 2))
-    expect places(cup) == "1 Bats, 1 Owls" and cup.official().standings == tried
+    expect places(cup) == "1 Bats, 1 Owls" and cup.table().standings == tried
 
     cup.end_play()
-    expect cup.official().standings == tried
+    expect cup.table().standings == tried
     expect cup.director.send(Server.lots.list(cup.id)).map(tie => (tie.place, tie.is_drawn))
       == [(1, false)]
   })

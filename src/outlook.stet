@@ -19,7 +19,8 @@ pub data Prospect { key result: Text, place: Text }
 
 pub data Outlook { team: Text, opponent: Text, prospects: List<Prospect>, assumptions: Text }
 
-// Returns none if the team has no game left. The user's trial scores count for the other games.
+// Returns none if the team has no game left. The user's trial scores count for the other games in
+// its pool.
 export query for_team(user: User, db: State, tournament_id: Text, team_id: Text) -> Outlook? {
   official = league.official(db, tournament_id)
   next = try next_game(official.games, team_id)
@@ -29,7 +30,7 @@ export query for_team(user: User, db: State, tournament_id: Text, team_id: Text)
     (next.away, next.home)
   }
 
-  var others = trials.league_for(db, user, tournament_id)
+  var others = trials.league_for(db, user, tournament_id).in_pool(team.pool)
   others.games.retain(game => game.id != next.id)
   Outlook {
     team: team.name,

@@ -1,15 +1,21 @@
 // Pools, from setting them up to their tables. The cases are those of the ticket that added them.
 import calls { Edit }
 import tasks
-import server/scenarios
+import test_tabs { css, open_tab }
+import server/scenarios { wait }
 import ../share/format { Format }
-import ./account { signed_in }
+import ../site/src/voice { Voice }
+import ./account { joined, signed_in }
 import ./cup { Cup }
 import ./games
+import ./lots { drawing }
 import ./main { play }
 import ./people { invited }
+import ./read_aloud { FakeVoice }
 import ./records { Slot }
+import ./standings { ladder }
 import ./teams
+import ./trials { try_by_form }
 
 with scenarios
 
@@ -105,5 +111,105 @@ test "moving a team can race a game for it, or its new pool's removal, and only 
       is_saved = tasks.map_index(2, i => changes[i].send().status() == 200)
       expect is_saved[0] != is_saved[1] and (cup.setup().teams[1].pool is :b) == is_saved[0]
     })
+  })
+}
+
+// ## The tables
+
+// As in case 2, only Lynx and Moles have still to play.
+pub fn nearly_played() -> Cup {
+  cup = event()
+  cup.enter("Owls", 5, "Bats", 3)
+  cup.enter("Owls", 6, "Foxes", 2)
+  cup.enter("Bats", 4, "Foxes", 1)
+  cup.enter("Hares", 7, "Lynx", 2)
+  cup.enter("Hares", 7, "Moles", 2)
+  cup
+}
+
+test "each pool has its own table, progress and explanations" with test_tabs {
+  play(() => {
+    tab = open_tab(nearly_played().address())
+    expect tab.texts(css("hgroup h2"))
+      == ["Pool A: Official standings", "Pool B: Official standings"]
+    expect ladder(tab)
+      == ["1st Owls", "2nd Bats", "3rd Foxes", "1st Hares", "joint 2nd Lynx", "joint 2nd Moles"]
+    expect tab.texts(css(".progress")) == [
+      "Every game listed so far has been played. Latest result: Bats 4, Foxes 1.",
+      "2 of 3 games played. Latest result: Moles 2, Hares 7.",
+    ]
+    expect tab.texts(css(".reason"))[..3] == [
+      "Points put Owls above Bats, 6 to 3.",
+      "Points put Bats above Foxes, 3 to 0.",
+      "Points put Hares above Lynx, 6 to 0.",
+    ]
+    expect tab.texts(css(".working h2")) == ["The tie on 0 points in Pool B, step by step"]
+    expect tab.is_visible("Lynx and Moles are level on 0 points.")
+    expect tab.count(css(".alert")) == 1 and tab.count(css(".tiebreaks")) == 1
+    expect tab.count(css(".figures")) == 2
+    expect open_tab("/").texts(css(".leaders")) == [
+      "In 1st place in Pool A: Owls, with 6 points. In 1st place in Pool B: Hares, with 6 points.",
+    ]
+  })
+}
+
+test "a coach's trial, and what their team needs, are within its pool" with test_tabs {
+  play(() => {
+    cup = nearly_played()
+    cup.director.send(cup.clearing("Owls", "Bats"))
+    tab = joined("cy").open_tab(cup.address("/trial"))
+    tab.type("Your team", "Moles")
+    expect tab.texts(css(".outlook dt")) == ["Any win", "A tie", "Any loss"]
+    expect tab.texts(css(".outlook dd")) == ["2nd", "2nd or 3rd, by drawing lots", "3rd"]
+    expect not tab.has_text(css(".outlook"), "no score yet")
+
+    try_by_form(tab, "Lynx", 2, "Moles", 4)
+    expect ladder(tab)[3..] == ["1st Hares", "2nd Moles", "3rd Lynx"]
+    expect tab.texts(css(".effect")) == [
+      "You haven't tried a score in Pool A yet, so this is the official table.",
+      "With 1 trial score in Pool B: Moles 2nd, instead of joint 2nd. Lynx 3rd, down from joint 2nd.",
+    ]
+  })
+}
+
+test "each pool draws its own lots, and is final once it has" with test_tabs {
+  play(() => {
+    cup = Cup.with_pools(signed_in("director"), [["Owls", "Bats"], ["Hares", "Lynx"]], 0)
+    cup.add_result("Owls", 3, "Bats", 3)
+    cup.add_result("Hares", 3, "Lynx", 3)
+    tab = cup.director.open_tab(cup.address())
+    tab.click("End play")
+    expect tab.texts(css(".draw h2"))
+      == ["Lots for 1st place in Pool A", "Lots for 1st place in Pool B"]
+    expect cup.director.send(drawing(cup, ["Owls", "Bats", "Hares", "Lynx"])) fails e
+      and e.message.starts_with("Lots are only for teams that nothing separates")
+
+    cup.director.send(drawing(cup, ["Lynx", "Hares"]))
+    wait(5s)
+    expect tab.texts(css("hgroup h2")) == ["Pool A: Official standings", "Pool B: Final standings"]
+    tab.click("Record this order")
+    expect ladder(tab) == ["1st Bats", "2nd Owls", "1st Lynx", "2nd Hares"]
+  })
+}
+
+test "each pool is read aloud by itself, and one reading stops another"
+    with test_tabs, Voice = FakeVoice {} {
+  play(() => {
+    cup = Cup.with_pools(signed_in("director"), [["Owls", "Bats"], ["Hares"]], 0)
+    cup.add_result("Owls", 3, "Bats", 1)
+    tab = open_tab(cup.address())
+    tab.click("Read aloud: Pool B")
+    wait(5s)
+    expect read_aloud.said() == [
+      "Standings in Pool B for Spring Cup.",
+      "No games have been listed yet.",
+      "In 1st place, Hares, with 0 points.",
+    ]
+
+    tab.click("Read aloud: Pool A")
+    tab.click("Read aloud: Pool B")
+    expect tab.is_visible("Read aloud: Pool A") and tab.is_visible("Stop reading: Pool B")
+    wait(5s)
+    expect not read_aloud.said().has("In 2nd place, Bats, with 0 points.")
   })
 }

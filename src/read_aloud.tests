@@ -14,12 +14,14 @@ pub FakeVoice is Voice {
   fn say(self, _sentence: Str) -> Voice.say { :said }
 }
 
+pub fn said() -> List<Text> { Voice.say.calls.map(call => Text(call.args.sentence)) }
+
 test "the standings are read out from the top, each with its reason" {
   play(() => {
     tab = open_tab(half_played().address())
     tab.click("Read aloud")
     wait(5s)
-    expect Voice.say.calls.map(call => Text(call.args.sentence)) == [
+    expect said() == [
       "Standings for Spring Cup.",
       "1 of 3 games played.",
       "In 1st place, Owls, with 3 points.",
@@ -39,7 +41,7 @@ test "a shared place is read out as one" {
     cup.end_play()
     open_tab(cup.address()).click("Read aloud")
     wait(5s)
-    expect Voice.say.calls.map(call => Text(call.args.sentence))[1..] == [
+    expect said()[1..] == [
       "Every game has been played.",
       "In joint 1st place, Bats, with 1 point.",
       "Nothing separates Bats from Owls, with both level on 1 point and on every tiebreak, so they are marked for drawing lots.",
@@ -56,10 +58,9 @@ test "while play is open, the screen and the voice both say that lots wait" {
     tab = open_tab(cup.address())
     tab.click("Read aloud")
     wait(5s)
-    said = Voice.say.calls.map(call => Text(call.args.sentence))
-    expect said[1..3]
+    expect said()[1..3]
       == ["Every game listed so far has been played.", "Lots wait until play has ended."]
-    expect tab.has_text(css(".progress"), said[1]) and tab.is_visible(said[2])
+    expect tab.has_text(css(".progress"), said()[1]) and tab.is_visible(said()[2])
   })
 }
 

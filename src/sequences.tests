@@ -214,7 +214,7 @@ fn Run.change_draws(edit self, step: Step, role: Role) {
       pool: :a,
     })
 
-    seen = Seen.of(lots.Deadlock { place: 1, teams: drawn, is_drawn: true })
+    seen = Seen.of(lots.Deadlock { pool: :a, place: 1, teams: drawn, is_drawn: true })
     is_allowed = role is :director and @paper.draws.has(names)
     if @send(role, is_allowed, (edit db, edit tx) => lots.withdraw(edit db, edit tx, id, seen)) {
       @paper.draws.retain(draw => draw != names)
@@ -242,8 +242,9 @@ fn Run.change_play(edit self, step: Step, role: Role) {
 fn Run.compare(self) {
   official = standings.official(@db, @id)
   expect official.is_ended == @paper.is_ended
-  expect official.is_final == (@paper.is_ended and @paper.blocks().all(block => block.size == 1))
-  expect figures(official.standings.rows) == figures(generated.expected_rows(@paper))
+  expect official.pools[0].is_final
+    == (@paper.is_ended and @paper.blocks().all(block => block.size == 1))
+  expect figures(official.pools[0].standings.rows) == figures(generated.expected_rows(@paper))
   expect games.list(@db, @id).map(game => (copy game.id, game.score, game.revision))
     == List.filled_by(
       @extras.size,
@@ -258,7 +259,7 @@ fn Run.compare(self) {
       }
     }
 
-    rows = trials.mine(backend.fake_user(role.name), @db, @id).standings.rows
+    rows = trials.mine(backend.fake_user(role.name), @db, @id).pools[0].standings.rows
     expect figures(rows) == figures(generated.expected_rows(tried))
   }
 }
@@ -307,7 +308,7 @@ test "after any run, entering the scores that a coach tried gives the table that
       )
     }
 
-    expect standings.official(db, run.id).standings == trial.standings
+    expect standings.official(db, run.id).pools[0].standings == trial.pools[0].standings
   }
 }
 

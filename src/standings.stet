@@ -1,5 +1,6 @@
 // The table as it's shown and read out.
 import fields
+import ../share/format { Pool }
 import ../share/tiebreak { TiebreakOrder }
 import ./league { League }
 import ./ranking { Standing }
@@ -108,29 +109,49 @@ fn row(standing: Standing, reason: Text?) -> Row {
   }
 }
 
-pub data Official {
+pub data PoolTable {
+  key pool: Pool,
+  name: Text?,  // The only pool has none.
   standings: Standings,
   progress: Text,
-  is_ended: Bool,
-  is_final: Bool,  // Play is ended, and no lots remain to be drawn.
+  is_final: Bool,  // Play is ended, and no lots remain to be drawn in this pool.
   latest_result: Text?,
 }
 
+pub data Official { pools: List<PoolTable>, is_ended: Bool }
+
 export query official(db: State, tournament_id: Text) -> Official by anyone {
   claim succeeds == (league.official(db, tournament_id) succeeds)
-  claim if succeeds { result.standings == of(league.official(db, tournament_id)) }
   claim if succeeds { result.is_ended == db.is_saved_as_ended(tournament_id) }
   claim if succeeds {
-    result.is_final == (result.is_ended and every it in result.standings.rows { not it.draws_lots })
+    saved = league.official(db, tournament_id)
+    result.pools.size == saved.format.pool_count and every i, table in result.pools {
+      Int(table.pool) == i and table.standings == of(saved.in_pool(table.pool))
+    }
+  }
+
+  claim if succeeds {
+    every table in result.pools {
+      table.is_final == (result.is_ended and every it in table.standings.rows { not it.draws_lots })
+    }
   }
 
   source = league.official(db, tournament_id)
-  (table, is_ended) = (of(source), source.play is :ended(_))
-  is_final = is_ended and not table.rows.any(it => it.draws_lots)
   Official {
+    pools: source.format.pools().map(pool => pool_table(db, tournament_id, source, pool)),
+    is_ended: source.play is :ended(_),
+  }
+}
+
+fn pool_table(db: State, tournament_id: Str, whole: League, pool: Pool) -> PoolTable {
+  source = whole.in_pool(pool)
+  table = of(source)
+  is_final = source.play is :ended(_) and not table.rows.any(it => it.draws_lots)
+  PoolTable {
+    pool,
+    name: source.format.name_of(pool),
     standings: table,
     progress: source.progress(),
-    is_ended,
     is_final,
     latest_result: latest_result(db, tournament_id, source),
   }

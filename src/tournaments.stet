@@ -33,12 +33,20 @@ fn summary(db: State, id: Str) -> Summary {
 }
 
 fn leaders(official: League) -> Text? {
+  sentences = official.format.pools().filter_map(pool => {
+    pool_leaders(official.in_pool(pool), official.format.name_of(pool))
+  })
+
+  if sentences.is_empty() { none } else { sentences.join(" ") }
+}
+
+fn pool_leaders(official: League, pool_name: Text?) -> Text? {
   if official.played_count() == 0 { return none }
   first =
     ranking.standings(official.tiebreaks, official.entrants()).filter(it => it.places.best == 1)
   names = words.list(first.map(it => copy it.team.name))
   points = words.points((try first.first()).team.points())
-  "In {if first.size > 1 { "joint " } else { "" }}1st place: {names}, with {points}."
+  "In {if first.size > 1 { "joint " } else { "" }}1st place{words.in_pool(pool_name)}: {names}, with {points}."
 }
 
 export query title(db: State, id: Text) -> Title by anyone { access.tournament(db, id).title }
@@ -95,7 +103,9 @@ export mutation set_format(edit db: State, edit tx: Tx, id: Text, change: Edit<F
   tournament = access.tournament(db, id)
   format = change.over(tournament.format)
   if db.teams.all().under(id).values().first_where(it => not format.has(it.pool)) is some(team) {
-    fail calls.invalid("{team.pool.title} can't be removed while it has a team, such as {team.name}.")
+    fail calls.invalid(
+      "{team.pool.title} can't be removed while it has a team, such as {team.name}."
+    )
   }
 
   if format.pool_count != tournament.format.pool_count { access.check_play_open(db, id) }

@@ -47,7 +47,8 @@ test "a director reorders the tiebreaks, and the table follows once that's saved
     tab = cup.director.open_tab(cup.address("/setup"))
     move_up(tab, "Results among the tied teams", 2)
     expect tab.is_visible("This order hasn't been saved yet.")
-    expect anonymous().send(Server.standings.official(cup.id)).standings.rows[1].name == "Cats"
+    expect anonymous().send(Server.standings.official(cup.id)).pools[0].standings.rows[1].name
+      == "Cats"
 
     tab.click("Save order")
     tab.click("Standings")

@@ -3,6 +3,7 @@
 import calls
 import server/backend { Tx, User }
 import server/private_rows { Private }
+import ../share/format { Pool }
 import ../share/score { Score }
 import ./access
 import ./games { ListedGame }
@@ -50,32 +51,48 @@ fn with_trial(game: ListedGame, trial: Score?) -> ListedGame {
   if game.score is none { ListedGame { ..game, score: trial } } else { game }
 }
 
-pub data Trial {
-  open_games: List<ListedGame>,  // These are unplayed, so any score here is a trial.
-  overtaken: List<ListedGame>,   // These have been played since the user tried a score for them.
+pub data TrialTable {
+  key pool: Pool,
+  name: Text?,  // The only pool has none.
   standings: Standings,
   official_rows: List<Row>,
 }
 
+pub data Trial {
+  open_games: List<ListedGame>,  // These are unplayed, so any score here is a trial.
+  overtaken: List<ListedGame>,   // These have been played since the user tried a score for them.
+  pools: List<TrialTable>,
+}
+
 export query mine(user: User, db: State, tournament_id: Text) -> Trial {
   claim if succeeds {
-    result.standings == standings.of(league_for(db, user, tournament_id))
-  }
-
-  claim if succeeds {
-    result.official_rows == standings.of(league.official(db, tournament_id)).rows
+    (saved, own) = (league.official(db, tournament_id), league_for(db, user, tournament_id))
+    result.pools.size == saved.format.pool_count and every i, table in result.pools {
+      Int(table.pool) == i
+        and table.standings == standings.of(own.in_pool(table.pool))
+        and table.official_rows == standings.of(saved.in_pool(table.pool)).rows
+    }
   }
 
   official = league.official(db, tournament_id)
   tried = own_trials(db, user, tournament_id, official.games)
+  trial = with_trials(official, tried)
   Trial {
     open_games: tried.filter(it => it.game.score is none).map(it => with_trial(it.game, it.trial)),
     overtaken: tried
       .filter(it => it.game.score is not none and it.trial is not none)
       .map(it => copy it.game),
-    standings: standings.of(with_trials(official, tried)),
-    official_rows: standings.of(official).rows,
+    pools: trial_tables(official, trial),
   }
+}
+
+fn trial_tables(official: League, trial: League) -> List<TrialTable> {
+  official.format.pools().map(pool => TrialTable {
+    pool,
+    name: official.format.name_of(pool),
+    standings: standings.of(trial.in_pool(pool)),
+    official_rows: standings.of(official.in_pool(pool)).rows,
+  })
 }
 
 export mutation try_score(

@@ -19,7 +19,7 @@ pub fn half_played() -> Cup {
 fn summary(rows: [Row]) -> Text { rows.map(row => "{row.name} {row.points}").join(", ") }
 
 fn trial_table(cup: Cup, coach: TestClient) -> Text {
-  summary(coach.send(Server.trials.mine(cup.id)).standings.rows)
+  summary(coach.send(Server.trials.mine(cup.id)).pools[0].standings.rows)
 }
 
 test "two coaches try scores at once, and change only their own tables" {

@@ -29,7 +29,7 @@ view GamesScreen(
     <div class="row filters">
       <TeamChoice
         aria-label="Whose games"
-        rows={@official.standings.rows}
+        rows={@official.pools.flat_map(table => copy table.standings.rows)}
         team_id={edit @team}
         no_team="Every team"
       />

@@ -1,17 +1,19 @@
 // Where a director records the order in which lots were drawn.
 import calls
 import extra/sortable { Sortable }
+import ../../share/format { Pool }
 import ../../share/words
 import ../../src/lots { Deadlock }
 import ../../src/teams { ListedTeam }
 
-pub view Lots(tournament_id: Text) {
+pub view Lots(tournament_id: Text, pool: Pool, pool_name: Text?) {
   live deadlocks = Server.lots.list(tournament_id)
+  live ties = (@deadlocks else []).filter(tie => tie.pool == pool)
 
   // A form starts over if a corrected score changes who is level, and only then.
-  for tie in @deadlocks else [] key ids(tie.teams).sorted().join(" ") {
+  for tie in @ties key ids(tie.teams).sorted().join(" ") {
     <div class="card stack draw" tabindex="-1">
-      <h2>"Lots for {words.ordinal(tie.place)} place"</h2>
+      <h2>"Lots for {words.ordinal(tie.place)} place{words.in_pool(pool_name)}"</h2>
       if tie.is_drawn {
         <RecordedDraw tournament_id={tournament_id} tie={tie}/>
       } else {

@@ -17,13 +17,26 @@ pub fn script(opening: List<Text>, rows: [Row]) -> List<Text> {
   })
 }
 
-pub view ReadAloud(sentences: List<Text>) {
-  var is_reading = false
+// A screen can have several of these buttons, and the one that's pressed last silences the others.
+var readings_started = 0
+
+// `subject` tells this button from the screen's others.
+pub view ReadAloud(sentences: List<Text>, subject: Text? = none) {
+  var own_reading: Int? = none
+  live is_reading = @own_reading == @readings_started
+  live label = if @is_reading { "Stop reading" } else { "Read aloud" }
+
+  fn start() {
+    @readings_started += 1
+    @own_reading = @readings_started
+  }
 
   // Leaving the screen stops this too, and so silences the voice.
   task read {
     run while @is_reading
 
+    // An earlier reading silences the voice as it stops, so that has to be over first.
+    if @readings_started > 1 { await sleep(100ms) }
     for sentence in copy sentences {
       if await Voice.say(sentence) is not :said {
         toasts.show("This device has no voice to read with.", kind: :error)
@@ -31,11 +44,15 @@ pub view ReadAloud(sentences: List<Text>) {
       }
     }
 
-    @is_reading = false
+    @own_reading = none
   }
 
-  <button class="primary" on.click={@is_reading = not @is_reading}>
+  <button
+    class="primary"
+    aria-label={subject.map(name => "{@label}: {name}")}
+    on.click={if @is_reading { @own_reading = none } else { start() }}
+  >
     <Icon name={if @is_reading { icons.square } else { icons.volume_2 }}/>
-    if @is_reading { "Stop reading" } else { "Read aloud" }
+    {@label}
   </button>
 }

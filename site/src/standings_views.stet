@@ -37,6 +37,12 @@ pub view Ladder(tournament_id: Text, rows: List<Row>, official: List<Row> = []) 
   </ol>
 }
 
+pub view TableHeading(pool_name: Text?, heading: Str) {
+  <h2>
+    if pool_name is some(name) { "{name}: {heading}" } else { "{heading}" }
+  </h2>
+}
+
 pub view TiebreakList(order: List<Tiebreak>) {
   <div class="card stack">
     <h2>"How teams are ranked"</h2>
@@ -52,10 +58,10 @@ pub view TiebreakList(order: List<Tiebreak>) {
   </div>
 }
 
-pub view Working(ties: List<Tie>) {
+pub view Working(ties: List<Tie>, pool_name: Text?) {
   for tie in ties {
     <div class="card stack working">
-      <h2>"The tie on {words.points(tie.points)}, step by step"</h2>
+      <h2>"The tie on {words.points(tie.points)}{words.in_pool(pool_name)}, step by step"</h2>
       <p>{tie.heading}</p>
       <ol class="steps">
         for i, step in tie.steps key i { <li>{step}</li> }

@@ -1,13 +1,14 @@
 // Where a coach tries scores for the games that are left, and sees the table that they would make.
 import icons { Icon }
+import ../../share/words
 import ../../src/outlook
 import ../../src/tournaments
-import ../../src/trials { Trial }
+import ../../src/trials { Trial, TrialTable }
 import ./game_text
 import ./outlook_card { OutlookCard }
 import ./read_aloud { ReadAloud }
 import ./row_text
-import ./standings_views { Figures, Ladder, Working }
+import ./standings_views { Figures, Ladder, TableHeading, Working }
 import ./tournament_layout { TournamentLayout }
 import ./trial_form { TrialForm }
 
@@ -29,48 +30,70 @@ view TrialScreen(id: Text, edit team: Text = "") at "/tournaments/{id}/trial" in
   } else {
     <div class="with-aside aside-first trial">
       <div class="stack">
-        <OutlookCard rows={@trial.official_rows} team_id={edit @team} outlook={@needs}/>
+        <OutlookCard
+          rows={@trial.pools.flat_map(table => copy table.official_rows)}
+          team_id={edit @team}
+          outlook={@needs}
+        />
         <OpenGames tournament_id={id} trial={@trial}/>
       </div>
       <div class="stack">
-        <header class="row">
-          <hgroup>
-            <h2>"Your trial standings"</h2>
-            // A screen reader announces this after each score that's tried.
-            <p class="effect" role="status">{effect(@trial)}</p>
-          </hgroup>
-          <ReadAloud
-            sentences={read_aloud.script(
-              ["These standings are a trial, and are not official."],
-              @trial.standings.rows,
+        for table in @trial.pools {
+          <TrialStandings
+            tournament_id={id}
+            table={table}
+            tried={@trial.open_games.count(
+              it => it.score is not none and it.home.pool == table.pool
             )}
           />
-        </header>
-        <Ladder tournament_id={id} rows={@trial.standings.rows} official={@trial.official_rows}/>
-        <Working ties={@trial.standings.ties}/>
+        }
       </div>
     </div>
-    <Figures rows={@trial.standings.rows} label="All the figures in your trial"/>
+    for table in @trial.pools if not table.standings.rows.is_empty() {
+      <Figures
+        rows={table.standings.rows}
+        label="All the figures{words.in_pool(table.name)} in your trial"
+      />
+    }
   }
 }
 
-fn tried_count(trial: Trial) -> Int { trial.open_games.count(game => game.score is not none) }
+// `tried` is how many of the pool's games have a trial score.
+view TrialStandings(tournament_id: Text, table: TrialTable, tried: Int) {
+  live warning: Text =
+    "These standings{words.in_pool(table.name)} are a trial, and are not official."
+
+  <header class="row">
+    <hgroup>
+      <TableHeading pool_name={table.name} heading="Your trial standings"/>
+      // A screen reader announces this after each score that's tried.
+      <p class="effect" role="status">{effect(table, tried)}</p>
+    </hgroup>
+    <ReadAloud
+      sentences={read_aloud.script([@warning], table.standings.rows)}
+      subject={table.name}
+    />
+  </header>
+  <Ladder tournament_id={tournament_id} rows={table.standings.rows} official={table.official_rows}/>
+  <Working ties={table.standings.ties} pool_name={table.name}/>
+}
 
 // Says who the trial scores would move.
-fn effect(trial: Trial) -> Text {
-  if tried_count(trial) == 0 {
-    return "You haven't tried a score yet, so this is the official table."
+fn effect(table: TrialTable, tried: Int) -> Text {
+  in_pool = words.in_pool(table.name)
+  if tried == 0 {
+    return "You haven't tried a score{in_pool} yet, so this is the official table."
   }
 
-  moves = trial.standings.rows.filter_map(row => {
-    "{row.name} {row_text.place(row)}, {try row_text.movement(row, trial.official_rows)}."
+  moves = table.standings.rows.filter_map(row => {
+    "{row.name} {row_text.place(row)}, {try row_text.movement(row, table.official_rows)}."
   })
 
-  scores = tried_count(trial).with_noun("trial score", "trial scores")
+  scores = tried.with_noun("trial score", "trial scores")
   if moves.is_empty() {
-    "With {scores}, no team changes place."
+    "With {scores}{in_pool}, no team changes place."
   } else {
-    "With {scores}: {moves.join(" ")}"
+    "With {scores}{in_pool}: {moves.join(" ")}"
   }
 }
 
@@ -83,7 +106,7 @@ view OpenGames(tournament_id: Text, trial: Trial) {
       <p class="alert">"An official score has taken the place of your trial: {result}."</p>
     }
     for game in trial.open_games { <TrialForm tournament_id={tournament_id} game={game}/> }
-    if tried_count(trial) > 0 or not @overtaken.is_empty() {
+    if trial.open_games.any(game => game.score is not none) or not @overtaken.is_empty() {
       <div>
         <button on.click={await Server.trials.forget_all(tournament_id)}>
           "Clear all my trial scores"
