@@ -114,6 +114,55 @@ test "moving a team can race a game for it, or its new pool's removal, and only 
   })
 }
 
+test "a director sets up pools on the page, and puts each team in one" with test_tabs {
+  play(() => {
+    cup = Cup(signed_in("director"), ["Owls", "Hares"])
+    tab = cup.director.open_tab(cup.address("/setup"))
+    expect not tab.screen().contains("Pool A")
+    tab.type("Pools", "Two pools")
+    tab.click("Save pools and knockout")
+    tab.type("Its pool", "Pool B")
+    for name in ["Lynx", "Moles"] {
+      tab.type("New team", name)
+      tab.click("Add team")
+    }
+
+    expect tab.value("Its pool") == "b"
+    tab.click("Move Hares to another pool")
+    tab.type("Pool for Hares", "Pool B")
+    tab.click("Save")
+    expect tab.texts(css(".teams strong")) == ["Hares", "Lynx", "Moles", "Owls"]
+    expect tab.texts(css(".teams small")) == ["Pool B", "Pool B", "Pool B", "Pool A"]
+
+    tab.click("Games")
+    tab.type("First team", "Owls in Pool A")
+    tab.type("Second team", "Lynx in Pool B")
+    tab.click("Add game")
+    expect tab.is_visible("Owls and Lynx are in different pools.")
+    tab.click("Add a round robin")
+    expect tab.count(css(".games small", text: "Pool B")) == 3
+  })
+}
+
+test "case 1: four pools with a knockout of two are refused, whichever is set first"
+    with test_tabs {
+  play(() => {
+    cup = Cup(signed_in("director"), [])
+    tab = cup.director.open_tab(cup.address("/setup"))
+    var choices = [("Pools", "Four pools"), ("Teams in the knockout", "2 teams")]
+    if each(false, true) { choices.reverse() }
+    tab.type(choices[0].0, choices[0].1)
+    tab.click("Save pools and knockout")
+    first = cup.setup().format
+    tab.type(choices[1].0, choices[1].1)
+    tab.click("Save pools and knockout")
+    reason = "Four pools can't share a knockout of 2 teams equally."
+    expect tab.is_visible(reason)
+
+    expect first != Format {} and cup.setup().format == first
+  })
+}
+
 // ## The tables
 
 // As in case 2, only Lynx and Moles have still to play.

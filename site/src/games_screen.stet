@@ -46,6 +46,7 @@ view GamesScreen(
         <GameList
           tournament_id={id}
           shown={@shown.filter(game => game.slot.round == round)}
+          has_pools={@official.pools.size > 1}
           may_enter_scores={@viewer.may_enter_scores}
         />
       </div>
@@ -54,7 +55,7 @@ view GamesScreen(
   if @viewer.may_direct { <NewGames tournament_id={id}/> }
 }
 
-view GameList(tournament_id: Text, shown: List<ListedGame>, may_enter_scores: Bool) {
+view GameList(tournament_id: Text, shown: List<ListedGame>, has_pools: Bool, may_enter_scores: Bool) {
   <ul class="list games">
     for game in shown {
       address: Href = "/tournaments/{tournament_id}/games/{game.id}"
@@ -62,6 +63,7 @@ view GameList(tournament_id: Text, shown: List<ListedGame>, may_enter_scores: Bo
       <li class.played={game.score is not none}>
         <div>
           <a href={address}>{game_text.result(game) else matchup}</a>
+          if has_pools { <small>{game.home.pool.title}</small> }
           <small>{game_text.when(game.slot)}</small>
         </div>
         if game.score is not none {

@@ -3,6 +3,8 @@ import calls
 import editing { Draft }
 import router
 import widgets/toasts
+import ../../share/format { Format }
+import ../../share/words
 import ../../src/games { ListedGame }
 import ../../src/teams { ListedTeam }
 import ../../src/tournaments
@@ -19,22 +21,24 @@ pub view NewGames(tournament_id: Text) {
         <p><a href="/tournaments/{tournament_id}/setup">"Add at least two teams first."</a></p>
       } else {
         <div class="columns">
-          <RoundRobin tournament_id={tournament_id}/>
-          <NewGame tournament_id={tournament_id} teams={setup.teams}/>
+          <RoundRobin tournament_id={tournament_id} format={setup.format}/>
+          <NewGame tournament_id={tournament_id} teams={setup.teams} format={setup.format}/>
         </div>
       }
     }
   </section>
 }
 
-view RoundRobin(tournament_id: Text) {
+view RoundRobin(tournament_id: Text, format: Format) {
+  live pair = if format.pool_count > 1 { "pair of teams in a pool" } else { "pair of teams" }
+
   <div class="card stack">
     <h3>"Everyone plays everyone"</h3>
-    <p>"This adds a game for each pair of teams that has none yet, and arranges them in rounds."</p>
+    <p>"This adds a game for each {@pair} that has none yet, and arranges them in rounds."</p>
     <div>
       <button
         on.click={match await Server.games.add_round_robin(tournament_id) {
-          0 => toasts.show("Every pair of teams already has a game.")
+          0 => toasts.show("Every {@pair} already has a game.")
           added => toasts.show("Added {added.with_noun("game", "games")}.", kind: :success)
         }}
       >
@@ -45,7 +49,7 @@ view RoundRobin(tournament_id: Text) {
 }
 
 // The fields aren't cleared, since the next game is usually in the same round and on the same day.
-view NewGame(tournament_id: Text, teams: List<ListedTeam>) {
+view NewGame(tournament_id: Text, teams: List<ListedTeam>, format: Format) {
   <form
     class="card wide"
     on.submit={
@@ -55,8 +59,8 @@ view NewGame(tournament_id: Text, teams: List<ListedTeam>) {
   >
     <h3>"One game"</h3>
     <div class="fields">
-      <TeamSelect label="First team" name="home" teams={teams}/>
-      <TeamSelect label="Second team" name="away" teams={teams}/>
+      <TeamSelect label="First team" name="home" teams={teams} format={format}/>
+      <TeamSelect label="Second team" name="away" teams={teams} format={format}/>
     </div>
     <div class="fields">
       <Field label="Round" name="round" inputmode="numeric" value="1" required/>
@@ -67,13 +71,15 @@ view NewGame(tournament_id: Text, teams: List<ListedTeam>) {
   </form>
 }
 
-view TeamSelect(label: Str, teams: List<ListedTeam>, ...select) {
+view TeamSelect(label: Str, teams: List<ListedTeam>, format: Format, ...select) {
   <div>
     <label>
       {label}
       <select required ...>
         <option value="">"Choose a team"</option>
-        for team in teams { <option value={team.id}>{team.name}</option> }
+        for team in teams.sorted_by(team => Int(team.pool)) {
+          <option value={team.id}>"{team.name}{words.in_pool(format.name_of(team.pool))}"</option>
+        }
       </select>
     </label>
   </div>

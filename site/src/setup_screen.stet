@@ -6,6 +6,7 @@ import widgets/dialog
 import widgets/toasts
 import ../../src/records { Title }
 import ../../src/tournaments { Setup }
+import ./format_form { FormatForm }
 import ./layout { Field }
 import ./team_list { TeamList }
 import ./tiebreak_form { TiebreakForm }
@@ -16,8 +17,9 @@ view SetupScreen(id: Text) at "/tournaments/{id}/setup" in TournamentLayout {
 
   <title>"Set up: {@setup.summary.title}"</title>
   <div class="columns">
-    <TeamList tournament_id={id} teams={@setup.teams}/>
+    <TeamList tournament_id={id} teams={@setup.teams} format={@setup.format}/>
     <div class="stack">
+      <FormatForm id={id} saved={@setup.format}/>
       <TiebreakForm id={id} saved={@setup.tiebreaks}/>
       <TitleForm id={id} title={@setup.summary.title}/>
       <Deletion setup={@setup}/>
