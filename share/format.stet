@@ -20,6 +20,9 @@ pub fn Format.pools(self) -> List<Pool> { Pool.all[..@pool_count] }
 
 pub fn Format.has(self, pool: Pool) -> Bool { Int(pool) < @pool_count }
 
+// How many teams go through from each pool.
+pub fn Format.places_through(self) -> Int { @knockout_size / @pool_count }
+
 // A tournament that has one pool says nothing of pools.
 pub fn Format.name_of(self, pool: Pool) -> Text? {
   if @pool_count > 1 { Text(pool.title) } else { none }

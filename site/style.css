@@ -95,6 +95,7 @@ main h2 { font-size: 1.5rem }
   margin: 0; margin-inline-start: 2.35rem; padding: .7rem 0; padding-inline-start: 2.7rem;
   border-inline-start: 3px solid var(--primary-text);
 }
+.pairings header { justify-content: space-between }
 .tiebreak-order small { display: block; color: var(--muted-foreground) }
 
 /* A trial has its own color and square places, so that it can't be taken for the official table. */

@@ -3,17 +3,23 @@ import fields
 import ../share/format { Pool }
 import ../share/tiebreak { TiebreakOrder }
 import ./league { League }
-import ./ranking { Standing }
+import ./ranking { Places, Standing }
 import ./reasons
+import ./seeding { Pairing }
 import ./state { State }
 import ./table_spec { has_figures, is_row_of, results_of }
 import ./working { Tie }
+
+// Whether a team is in a place to go through to the knockout. It's `level` if it shares a place
+// across the line, and `no` if there's no knockout.
+pub type GoingThrough = yes | level | no
 
 pub data Row {
   key id: Text,
   name: Text,
   place: Int,
   draws_lots: Bool,
+  going_through: GoingThrough = :no,
   played: Int,
   won: Int,
   tied: Int,
@@ -61,6 +67,13 @@ pub fn of(source: League) -> Standings {
     it.draws_lots == (result.rows.count(other => other.place == it.place) > 1)
   }
 
+  // A team goes through if it would however lots fell, and is level if that depends on them.
+  claim every it in result.rows {
+    line = source.format.knockout_size / source.format.pool_count
+    last_shared = it.place + result.rows.count(other => other.place == it.place) - 1
+    (it.going_through is :yes) == (last_shared <= line) and (it.going_through is :no) == (it.place > line)
+  }
+
   teams = source.entrants()
   ranked = ranking.standings(source.tiebreaks, teams)
   var rows = List<Row>()
@@ -69,7 +82,7 @@ pub fn of(source: League) -> Standings {
       reasons.why_above(source.tiebreaks, teams, standing.team, next.team)
     })
 
-    rows.push(row(standing, reason))
+    rows.push(row(standing, reason, source.format.places_through()))
   }
 
   prove every i, it in rows {
@@ -88,8 +101,9 @@ pub fn of(source: League) -> Standings {
   Standings { rows, ties: working.ties(source.tiebreaks, teams), tiebreaks: source.tiebreaks }
 }
 
-fn row(standing: Standing, reason: Text?) -> Row {
+fn row(standing: Standing, reason: Text?, places_through: Int) -> Row {
   claim is_row_of(result, standing) and result.reason == reason
+  claim result.going_through == going_through(standing.places, places_through)
 
   Standing { team, places } = standing
   Row {
@@ -97,6 +111,7 @@ fn row(standing: Standing, reason: Text?) -> Row {
     name: team.name,
     place: places.best,
     draws_lots: places.worst > places.best,
+    going_through: going_through(places, places_through),
     played: team.results.size,
     won: team.results.count(result => result.is_win()),
     tied: team.results.count(result => result.is_tie()),
@@ -109,6 +124,10 @@ fn row(standing: Standing, reason: Text?) -> Row {
   }
 }
 
+fn going_through(places: Places, places_through: Int) -> GoingThrough {
+  if places.worst <= places_through { :yes } else if places.best <= places_through { :level } else { :no }
+}
+
 pub data PoolTable {
   key pool: Pool,
   name: Text?,  // The only pool has none.
@@ -118,7 +137,7 @@ pub data PoolTable {
   latest_result: Text?,
 }
 
-pub data Official { pools: List<PoolTable>, is_ended: Bool }
+pub data Official { pools: List<PoolTable>, pairings: List<Pairing>, is_ended: Bool }
 
 export query official(db: State, tournament_id: Text) -> Official by anyone {
   claim succeeds == (league.official(db, tournament_id) succeeds)
@@ -139,6 +158,7 @@ export query official(db: State, tournament_id: Text) -> Official by anyone {
   source = league.official(db, tournament_id)
   Official {
     pools: source.format.pools().map(pool => pool_table(db, tournament_id, source, pool)),
+    pairings: seeding.first_pairings(source),
     is_ended: source.play is :ended(_),
   }
 }

@@ -9,6 +9,7 @@ import ./access
 import ./games { ListedGame }
 import ./league { League }
 import ./records { TrialScore }
+import ./seeding { Pairing }
 import ./standings { Row, Standings }
 import ./state { State }
 
@@ -62,6 +63,7 @@ pub data Trial {
   open_games: List<ListedGame>,  // These are unplayed, so any score here is a trial.
   overtaken: List<ListedGame>,   // These have been played since the user tried a score for them.
   pools: List<TrialTable>,
+  pairings: List<Pairing>,
 }
 
 export query mine(user: User, db: State, tournament_id: Text) -> Trial {
@@ -83,6 +85,7 @@ export query mine(user: User, db: State, tournament_id: Text) -> Trial {
       .filter(it => it.game.score is not none and it.trial is not none)
       .map(it => copy it.game),
     pools: trial_tables(official, trial),
+    pairings: seeding.first_pairings(trial),
   }
 }
 

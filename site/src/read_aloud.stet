@@ -10,8 +10,9 @@ import ./voice { Voice }
 // Some browsers cut a long utterance short, so each sentence is its own.
 pub fn script(opening: List<Text>, rows: [Row]) -> List<Text> {
   opening + rows.flat_map(row => {
+    through = row_text.going_through(row).map(phrase => ", {phrase}") else ""
     standing: List<Text> = [
-      "In {row_text.place(row)} place, {row.name}, with {words.points(row.points)}.",
+      "In {row_text.place(row)} place, {row.name}, with {words.points(row.points)}{through}.",
     ]
     if row.reason is some(reason) { standing + [copy reason] } else { standing }
   })

@@ -6,6 +6,14 @@ pub fn place(row: Row) -> Text {
   if row.draws_lots { "joint {words.ordinal(row.place)}" } else { words.ordinal(row.place) }
 }
 
+pub fn going_through(row: Row) -> Text? {
+  match row.going_through {
+    :yes => "in a place to go through"
+    :level => "level for a place to go through"
+    :no => none
+  }
+}
+
 // Leaves out what a team has none of, as in "3 wins and 1 loss".
 pub fn record(row: Row) -> Text {
   var parts = List<Text>()

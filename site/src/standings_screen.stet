@@ -5,6 +5,7 @@ import ../../src/standings { PoolTable }
 import ../../src/tournaments
 import ./ending_card { Ending }
 import ./lots_forms { Lots }
+import ./pairings_card { Pairings }
 import ./read_aloud { ReadAloud }
 import ./standings_views { Figures, Ladder, TableHeading, TiebreakList, Working }
 import ./tournament_layout { TournamentLayout }
@@ -28,6 +29,7 @@ view StandingsScreen(id: Text) at "/tournaments/{id}" in TournamentLayout {
   }
 
   // What the pools share comes after them all.
+  <Pairings pairings={@official.pairings}/>
   if @official.pools.size > 1 {
     <section class="tiles">
       if @viewer.may_direct { <Ending tournament_id={id}/> }

@@ -22,6 +22,9 @@ pub view Ladder(tournament_id: Text, rows: List<Row>, official: List<Row> = []) 
             if row_text.movement(row, official) is some(movement) {
               <span class="badge primary movement">{movement}</span>
             }
+            if row_text.going_through(row) is some(phrase) {
+              <span class="badge through" class.success={row.going_through is :yes}>{phrase}</span>
+            }
             if row.draws_lots {
               <span class="badge warning"><Icon name={icons.dices}/>"Marked for drawing lots"</span>
             }

@@ -6,6 +6,7 @@ import ../../src/tournaments
 import ../../src/trials { Trial, TrialTable }
 import ./game_text
 import ./outlook_card { OutlookCard }
+import ./pairings_card { Pairings }
 import ./read_aloud { ReadAloud }
 import ./row_text
 import ./standings_views { Figures, Ladder, TableHeading, Working }
@@ -27,6 +28,7 @@ view TrialScreen(id: Text, edit team: Text = "") at "/tournaments/{id}/trial" in
   </p>
   if @trial.open_games.is_empty() {
     <p class="empty">"There are no unplayed games to try."</p>
+    <Pairings pairings={@trial.pairings}/>
   } else {
     <div class="with-aside aside-first trial">
       <div class="stack">
@@ -47,6 +49,7 @@ view TrialScreen(id: Text, edit team: Text = "") at "/tournaments/{id}/trial" in
             )}
           />
         }
+        <Pairings pairings={@trial.pairings} is_trial/>
       </div>
     </div>
     for table in @trial.pools if not table.standings.rows.is_empty() {

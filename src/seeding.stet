@@ -1,0 +1,76 @@
+// Who the pool tables send through to the knockout, and who would meet first.
+import ../share/format { Format, Pool }
+import ../share/stage { Stage }
+import ../share/words
+import ./league { League }
+import ./ranking { Standing }
+import ./teams { ListedTeam }
+
+pub data Seed {
+  pool: Pool,
+  place: Int,
+  team_id: Text?,     // This is none if the place is shared or empty.
+  level: List<Text>,  // The names of the teams that may take the place.
+}
+
+// Seeds go by place and then pool: A1, B1, A2, B2 and so on.
+pub fn seeds(source: League) -> List<Seed> {
+  format = source.format
+  rankings = format.pools().map(pool => {
+    ranking.standings(source.tiebreaks, source.in_pool(pool).entrants())
+  })
+
+  List.filled_by(format.knockout_size, i => {
+    (pool, place) = origin(format, i + 1)
+    seed_at(pool, place, rankings[Int(pool)])
+  })
+}
+
+fn origin(format: Format, number: Int) -> (Pool, Int) {
+  (Pool.all[(number - 1) % format.pool_count], (number - 1) / format.pool_count + 1)
+}
+
+fn seed_at(pool: Pool, place: Int, ranked: [Standing]) -> Seed {
+  Seed {
+    pool,
+    place,
+    team_id: ranked.first_where(
+      it => it.places.best == place and it.places.worst == place
+    )?.team.id,
+    level: ranked
+      .filter(it => it.places.best <= place <= it.places.worst)
+      .map(it => copy it.team.name),
+  }
+}
+
+// As in "1st in Pool A".
+pub fn title(format: Format, number: Int) -> Text {
+  (pool, place) = origin(format, number)
+  "{words.ordinal(place)} in {format.name_of(pool) else "the standings"}"
+}
+
+// One side of a knockout game. The description says who is there and why, or else who will be.
+pub data Berth { team: ListedTeam?, description: Text }
+
+pub fn berth(format: Format, number: Int, team: ListedTeam?) -> Berth {
+  place = title(format, number)
+  settled = team else return Berth { team: none, description: "{place}, not settled" }
+  Berth { team, description: "{settled.name}, {place}" }
+}
+
+pub data Pairing { key stage: Stage, home: Berth, away: Berth }
+
+// The knockout's first games, as the tables now stand.
+pub fn first_pairings(source: League) -> List<Pairing> {
+  format = source.format
+  if format.knockout_size == 0 { return [] }
+  seeded = seeds(source).map(seed => source.teams.first_where(team => team.id == seed.team_id))
+  Stage.all.filter_map(stage => {
+    (:seed(home), :seed(away)) = try stage.sources(format.knockout_size) else return none
+    Pairing {
+      stage,
+      home: berth(format, home, seeded[home - 1]),
+      away: berth(format, away, seeded[away - 1]),
+    }
+  })
+}
