@@ -43,6 +43,12 @@ pub fn check_play_open(db: State, tournament_id: Str) {
   }
 }
 
+pub fn check_knockout_waits(db: State, tournament_id: Str) {
+  if db.has_started(tournament_id) {
+    fail calls.invalid("The knockout has started. A director has to cancel it first.")
+  }
+}
+
 pub fn check_pool(db: State, tournament_id: Str, pool: Pool) {
   if not tournament(db, tournament_id).format.has(pool) {
     fail calls.invalid("This tournament has no {pool.title}.")

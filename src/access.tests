@@ -130,6 +130,7 @@ fn set_up_users(name: Str) -> Customer {
   change_invitation(name, director)
   set_up_tournament(name, director, coach)
   send_examples(name, director)
+  send_knockout_examples(name, director)
   Customer {
     people: [copy coach],
     staff: [copy director, copy official],
@@ -139,7 +140,7 @@ fn set_up_users(name: Str) -> Customer {
       "/_calls/tournaments/delete", "/_calls/sample/load", "/_calls/tournaments/order_tiebreaks",
       "/_calls/scores/enter", "/_calls/scores/clear", "/_calls/games/add",
       "/_calls/games/add_round_robin", "/_calls/games/move", "/_calls/games/remove",
-      "/_calls/ending/*", "/_calls/tournaments/set_format",
+      "/_calls/ending/*", "/_calls/tournaments/set_format", "/_calls/knockout/start", "/_calls/knockout/cancel",
     ],
     refused: [
       (signed_out, "/_calls/account/profile"),
@@ -198,4 +199,14 @@ fn send_examples(name: Str, director: TestClient) {
   director.send(Server.teams.remove(cup.id, Seen.of(game.home)))
   setup = director.send(Server.tournaments.setup(cup.id))
   director.send(Server.tournaments.delete(Seen.of(setup)))
+}
+
+fn send_knockout_examples(name: Str, director: TestClient) {
+  (owls, bats) = ("{name} Owls", "{name} Bats")
+  cup = Cup.with_pools(director, [[owls, bats]], 2)
+  cup.add_result(owls, 3, bats, 1)
+  cup.end_play()
+  cup.start_knockout()
+  cup.cancel_knockout()
+  cup.start_knockout()
 }

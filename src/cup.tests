@@ -5,6 +5,7 @@ import ../share/format { Format, Pool }
 import ../share/score { Goals, Score }
 import ./ending
 import ./games { ListedGame }
+import ./knockout
 import ./records { Round, Slot, TeamName }
 import ./scores
 import ./standings { Official, PoolTable }
@@ -119,6 +120,9 @@ pub fn Cup.enter(self, team: Str, goals: Goals, other: Str, other_goals: Goals) 
 }
 
 pub fn Cup.end_play(self) { @director.send(Server.ending.end_play(@id)) }
+
+pub fn Cup.start_knockout(self) { @director.send(Server.knockout.start(@id)) }
+pub fn Cup.cancel_knockout(self) { @director.send(Server.knockout.cancel(@id)) }
 
 pub fn Cup.reopening(self) -> ExportCall<()> {
   Server.ending.reopen_play(@id, Seen.of(@director.send(Server.ending.status(@id))))

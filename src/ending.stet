@@ -48,6 +48,7 @@ export mutation reopen_play(edit db: State, edit tx: Tx, tournament_id: Text, se
   }
 
   access.permit(tx, :direct)
+  access.check_knockout_waits(db, tournament_id)
   seen.check_unchanged(access.tournament(db, tournament_id).play)
   db.set_play(tournament_id, :open)
 }

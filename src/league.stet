@@ -94,7 +94,10 @@ pub fn League.played_count(self) -> Int { @games.count(game => game.score is not
 
 pub fn League.progress(self) -> Text {
   if @games.is_empty() { return "No games have been listed yet." }
-  if @play is :ended(_) { return "Every game has been played." }
+  if @play is :ended(_) {
+    return "Every {if @format.knockout_size > 0 { "pool game" } else { "game" }} has been played."
+  }
+
   if @played_count() == @games.size { return "Every game listed so far has been played." }
   "{@played_count()} of {@games.size.with_noun("game", "games")} played."
 }

@@ -6,6 +6,7 @@ import ./access
 import ./league { League }
 import ./ranking
 import ./records { Draw }
+import ./seeding
 import ./state { State }
 import ./teams { ListedTeam }
 
@@ -74,6 +75,7 @@ export mutation record(edit db: State, edit tx: Tx, tournament_id: Text, order: 
   draws.retain(draw => not draw.order.any(id => order.has(id)))
   draws.push(Draw { order })
   db.set_play(tournament_id, :ended(draws))
+  seeding.check_holds(db, tournament_id)
 }
 
 // For a draw that was recorded wrongly. Its teams are marked for drawing lots again.
@@ -85,6 +87,7 @@ export mutation withdraw(edit db: State, edit tx: Tx, tournament_id: Text, seen:
     else fail calls.invalid("That draw has already been withdrawn.")
   _ = draws.remove(at)
   db.set_play(tournament_id, :ended(draws))
+  seeding.check_holds(db, tournament_id)
 }
 
 fn recorded_draws(db: State, tournament_id: Str) -> List<Draw> {

@@ -29,6 +29,7 @@ pub data Tournament {
   play: Play = :open,
   earlier_draws: List<Draw> = [],  // earlier_draws.stet empties this as the server starts.
   format: Format = Format {},
+  seeds: List<Text> = [],  // The ids of the knockout's teams, best first, once it has started.
 }
 
 pub Tournament is store.Row { earlier_draws as "draws" }

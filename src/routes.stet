@@ -5,6 +5,7 @@ import ./account
 import ./account_mail
 import ./ending
 import ./games
+import ./knockout
 import ./lots
 import ./outlook
 import ./people
@@ -32,6 +33,7 @@ pub fn add(edit router: backend.Router) {
   account.add_routes(edit router)
   ending.add_routes(edit router)
   games.add_routes(edit router)
+  knockout.add_routes(edit router)
   lots.add_routes(edit router)
   outlook.add_routes(edit router)
   people.add_routes(edit router)

@@ -7,6 +7,7 @@ import ./access
 import ./account
 import ./records { ScoreEntry }
 import ./roles { Role }
+import ./seeding
 import ./state { Key, State }
 
 // `revision` is the latest that the official knows of.
@@ -18,10 +19,14 @@ export mutation enter(
   revision: Seen<Int>,
   score: Score,
 ) {
-  claim succeeds == may_save(old db, tx.role, (tournament_id, game_id), revision.value)
-  claim if succeeds { is_saved(old db, db, (tournament_id, game_id), score) }
+  // It's refused only if it isn't fair, or if it would move a seed once the knockout has started.
+  spec is_fair = may_save(old db, (old tx).role, (tournament_id, game_id), revision.value)
+  claim succeeds == (is_fair and seeding.holds(db, tournament_id))
+  claim if is_fair { is_saved(old db, db, (tournament_id, game_id), score) }
+  claim db.seeds(tournament_id) == (old db).seeds(tournament_id)
 
   record(edit db, tx, tournament_id, game_id, revision.value, score)
+  seeding.check_holds(db, tournament_id)
 }
 
 // Makes a game unplayed again, as when a score was entered for the wrong one.

@@ -1,9 +1,11 @@
 // Who the pool tables send through to the knockout, and who would meet first.
+import calls
 import ../share/format { Format, Pool }
 import ../share/stage { Stage }
 import ../share/words
 import ./league { League }
 import ./ranking { Standing }
+import ./state { State }
 import ./teams { ListedTeam }
 
 pub data Seed {
@@ -41,6 +43,32 @@ fn seed_at(pool: Pool, place: Int, ranked: [Standing]) -> Seed {
       .filter(it => it.places.best <= place <= it.places.worst)
       .map(it => copy it.team.name),
   }
+}
+
+// Whether a knockout that has started still has the seeds that its pools give it.
+pub fn holds(db: State, tournament_id: Str) -> Bool {
+  if not db.has_started(tournament_id) { return true }
+  official = league.official(db, tournament_id) catch _ { return false }
+  official.play is :ended(_) and team_ids(official) == db.seeds(tournament_id).map(id => some(copy id))
+}
+
+fn team_ids(source: League) -> List<Text?> { seeds(source).map(seed => copy seed.team_id) }
+
+// A mutation that could move a place calls this after its edit, which a refusal undoes.
+pub fn check_holds(db: State, tournament_id: Str) {
+  claim succeeds == holds(db, tournament_id)
+
+  if not holds(db, tournament_id) { fail calls.invalid(why_not(db, tournament_id)) }
+}
+
+fn why_not(db: State, tournament_id: Str) -> Text {
+  (official, saved) = (league.official(db, tournament_id), db.seeds(tournament_id))
+  var moved = List<Text>()
+  for i, id in team_ids(official) {
+    if id != saved.get(i) { moved.push(title(official.format, i + 1)) }
+  }
+
+  "The knockout has started, and that would change or unsettle who is {words.list(moved)}."
 }
 
 // As in "1st in Pool A".

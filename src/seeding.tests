@@ -73,7 +73,7 @@ pub fn in_order(sizes: [Int], knockout_size: Int) -> Cup {
   cup
 }
 
-fn matchups(cup: Cup) -> List<Text> {
+pub fn matchups(cup: Cup) -> List<Text> {
   cup.official().pairings.map(it => "{it.home.team?.name else "?"} {it.away.team?.name else "?"}")
 }
 

@@ -137,7 +137,12 @@ pub data PoolTable {
   latest_result: Text?,
 }
 
-pub data Official { pools: List<PoolTable>, pairings: List<Pairing>, is_ended: Bool }
+pub data Official {
+  pools: List<PoolTable>,
+  pairings: List<Pairing>,  // There are none once the knockout has started.
+  is_ended: Bool,
+  has_knockout_started: Bool,
+}
 
 export query official(db: State, tournament_id: Text) -> Official by anyone {
   claim succeeds == (league.official(db, tournament_id) succeeds)
@@ -156,10 +161,12 @@ export query official(db: State, tournament_id: Text) -> Official by anyone {
   }
 
   source = league.official(db, tournament_id)
+  has_knockout_started = db.has_started(tournament_id)
   Official {
     pools: source.format.pools().map(pool => pool_table(db, tournament_id, source, pool)),
-    pairings: seeding.first_pairings(source),
+    pairings: if has_knockout_started { [] } else { seeding.first_pairings(source) },
     is_ended: source.play is :ended(_),
+    has_knockout_started,
   }
 }
 

@@ -8,6 +8,7 @@ import ../share/score { Score }
 import ./invariants
 import ./records { Game, Play, ScoreEntry, Team, Tournament, TrialScore, UserName }
 import ./roles { Role }
+import ./seeding
 
 // A tournament's id, and then the id of one of its teams or games.
 pub type Key = (Text, Text)
@@ -63,6 +64,13 @@ pub fn State.is_ended(self, tournament_id: Str) -> Bool {
   @tournaments.get(tournament_id)?.play is some(:ended(_))
 }
 
+pub fn State.seeds(self, tournament_id: Str) -> List<Text> {
+  @tournaments.get(tournament_id)?.seeds else []
+}
+
+// Whether a tournament's knockout has started.
+pub fn State.has_started(self, tournament_id: Str) -> Bool { not @seeds(tournament_id).is_empty() }
+
 pub fn State.has_game(self, tournament_id: Str, team_id: Str) -> Bool {
   @games.all().under(tournament_id).values().any(game => game.involves(team_id))
 }
@@ -98,6 +106,10 @@ pub fn State.set_play(edit self, tournament_id: Str, play: Play) {
   _ = @tournaments.update(tournament_id, tournament => { tournament.play = play })
 }
 
+pub fn State.set_seeds(edit self, tournament_id: Str, seeds: List<Text>) {
+  _ = @tournaments.update(tournament_id, tournament => { tournament.seeds = seeds })
+}
+
 // This needs no director, so routes.stet claims that no request can reach it.
 pub fn State.convert_draws(edit self, tournament_id: Str, play: Play) {
   @conversions += 1
@@ -124,6 +136,15 @@ pub fn State.remove_tournament(edit self, id: Str) {
 
 fn stays_ended(before: State, after: State, tournament_id: Str) -> Bool {
   before.is_ended(tournament_id) and after.is_ended(tournament_id)
+}
+
+fn keeps_seeds(before: State, after: State, tournament_id: Str) -> Bool {
+  seeding.holds(after, tournament_id) or not seeding.holds(before, tournament_id)
+}
+
+fn is_only_renamed(old_row: Tournament?, new_row: Tournament?) -> Bool {
+  (some(was), some(now)) = (old_row, new_row) else return false
+  now == Tournament { ..was, title: now.title }
 }
 
 pub const database = saved_state.Database<State>.new()
@@ -246,6 +267,15 @@ pub State is saved_state.Stored {
 
     kept_scores = tx.keeps_rule("no score is cleared while play is ended", none_cleared)
     proved require kept_scores
+
+    // The rules above leave no change to a team or a game that could move a place.
+    seeds_hold = scores.all_changes(before.scores, (key, _, _) => keeps_seeds(before, after, key.0))
+      and tournaments.all_changes(before.tournaments, (id, old_row, new_row) => {
+        is_only_renamed(old_row, new_row) or keeps_seeds(before, after, id)
+      })
+
+    kept_seeds = tx.keeps_rule("a knockout's seeds are those of its ended pools", seeds_hold)
+    proved require kept_seeds
 
     same_scores = scores.all_changes(before.scores, (_, _, _) => false)
     saves_no_trial = trials.all_changes(before.trials, (_, _, trial) => trial is none)

@@ -250,3 +250,33 @@ test "the pools don't change while play is ended" {
   expect broken_rule_in(saved, :director, db => move_team(edit db, "c", :a)) == rule
   expect broken_rule_in(saved, :director, db => set_pool_count(edit db, 4)) == rule
 }
+
+// ## The knockout
+
+// B have beaten d, so the places are b, then a and c level, and then d. A have won the draw.
+fn ready_example() -> State {
+  var db = ended_example()
+  db.set_play("cup", :ended([records.Draw { order: ["a", "c"] }]))
+  _ = db.tournaments.update("cup", it => { it.format = Format { knockout_size: 4 } })
+  db
+}
+
+fn started_example() -> State {
+  var db = ready_example()
+  db.set_seeds("cup", ["b", "a", "c", "d"])
+  db
+}
+
+test "a knockout's seeds are those of its ended pools" {
+  (ready, started) = (ready_example(), started_example())
+  rule = "a knockout's seeds are those of its ended pools"
+  expect broken_rule_in(ready, :director, db => { db = started_example() }) is none
+  expect broken_rule_in(ready, :director, db => db.set_seeds("cup", ["b", "c", "a", "d"])) == rule
+  expect broken_rule_in(ready, :director, db => db.set_seeds("cup", ["b", "a"])) == rule
+  expect broken_rule_in(started, :director, db => db.set_play("cup", each(:open, :ended([]))))
+    == rule
+  expect broken_rule_in(started, :official, db => db.add_entry("cup", "bd", entry("ann", home: 4)))
+    is none
+  expect broken_rule_in(started, :official, db => db.add_entry("cup", "bd", entry("ann", home: 2)))
+    == rule
+}

@@ -9,6 +9,7 @@ import ./games { ListedGame }
 import ./league { League }
 import ./ranking
 import ./records { Title, Tournament }
+import ./seeding
 import ./state { State }
 import ./table_spec { lists_games }
 import ./teams { ListedTeam }
@@ -95,6 +96,7 @@ export mutation order_tiebreaks(
   var tournament = access.tournament(db, id)
   tournament.tiebreaks = change.over(tournament.tiebreaks)
   db.tournaments.put(id, tournament)
+  seeding.check_holds(db, id)
   tournament.tiebreaks
 }
 
@@ -102,6 +104,8 @@ export mutation set_format(edit db: State, edit tx: Tx, id: Text, change: Edit<F
   access.permit(tx, :direct)
   tournament = access.tournament(db, id)
   format = change.over(tournament.format)
+  if format == tournament.format { return format }
+  access.check_knockout_waits(db, id)
   if db.teams.all().under(id).values().first_where(it => not format.has(it.pool)) is some(team) {
     fail calls.invalid(
       "{team.pool.title} can't be removed while it has a team, such as {team.name}."
