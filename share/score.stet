@@ -14,6 +14,23 @@ pub fn Score.spoken(self, home_name: Str, away_name: Str) -> Text {
   }
 }
 
+pub type Side = home | away
+
+// The goals include overtime. If they're level, `extra_throws` says who won.
+pub data KnockoutScore { goals: Score, extra_throws: Side? = none }
+  where (goals.home == goals.away) == (extra_throws is not none)
+
+pub fn KnockoutScore.winner(self) -> Side {
+  @extra_throws else (if @goals.home > @goals.away { :home } else { :away })
+}
+
+// As in "Owls 4, Moles 4. Moles won on extra throws".
+pub fn KnockoutScore.spoken(self, home_name: Str, away_name: Str) -> Text {
+  goals = @goals.spoken(home_name, away_name)
+  side = @extra_throws else return goals
+  "{goals}. {if side is :home { home_name } else { away_name }} won on extra throws"
+}
+
 // In "USA 1 5", a listener can't tell where the name stops.
 fn with_goals(name: Str, goals: Goals) -> Text { "{name} with {goals.with_noun("goal", "goals")}" }
 

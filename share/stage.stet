@@ -1,15 +1,15 @@
 // The games of a knockout, and where each gets its teams.
 
 // A game's saved rows go by its `number`, so that can't change.
-pub table Stage | number: Int | title: Str {
-  quarterfinal_1 | 1 | "Quarterfinal 1"
-  quarterfinal_2 | 2 | "Quarterfinal 2"
-  quarterfinal_3 | 3 | "Quarterfinal 3"
-  quarterfinal_4 | 4 | "Quarterfinal 4"
-  semifinal_1 | 5 | "Semifinal 1"
-  semifinal_2 | 6 | "Semifinal 2"
-  bronze | 7 | "Bronze medal game"
-  final | 8 | "Final"
+pub table Stage | number: Int | title: Str | phrase: Str {
+  quarterfinal_1 | 1 | "Quarterfinal 1" | "quarterfinal 1"
+  quarterfinal_2 | 2 | "Quarterfinal 2" | "quarterfinal 2"
+  quarterfinal_3 | 3 | "Quarterfinal 3" | "quarterfinal 3"
+  quarterfinal_4 | 4 | "Quarterfinal 4" | "quarterfinal 4"
+  semifinal_1 | 5 | "Semifinal 1" | "semifinal 1"
+  semifinal_2 | 6 | "Semifinal 2" | "semifinal 2"
+  bronze | 7 | "Bronze medal game" | "the bronze medal game"
+  final | 8 | "Final" | "the final"
 }
 
 // Seeds count from 1.
@@ -29,4 +29,15 @@ pub table Stage.sources(self, size: Int) -> (Source, Source)? {
   :final | 4 or 8 => (:winner(:semifinal_1), :winner(:semifinal_2))
   :final | 2 => (:seed(1), :seed(2))
   _ | _ => none
+}
+
+// Whether this game's winner or loser plays in `later`.
+pub fn Stage.feeds(self, later: Stage, size: Int) -> Bool {
+  (home, away) = later.sources(size) else return false
+  home.game() == self or away.game() == self
+}
+
+table Source.game(self) -> Stage? {
+  :seed(_) => none
+  :winner(stage) or :loser(stage) => stage
 }

@@ -5,6 +5,8 @@ import server/backend { Tx, User }
 import server/private_rows { Private }
 import ../share/format { Pool }
 import ../share/score { Score }
+import ../share/stage { Source, Stage }
+import ./bracket
 import ./records { Game, Team, Tournament, TrialScore }
 import ./roles { Role }
 import ./state { State }
@@ -61,6 +63,13 @@ pub fn team(db: State, tournament_id: Str, id: Str) -> Team {
 
 pub fn game(db: State, tournament_id: Str, id: Str) -> Game {
   db.games.get((tournament_id, id)) else fail calls.not_found("That game has been removed.")
+}
+
+// Returns where a knockout game gets its teams.
+pub fn knockout_game(db: State, tournament_id: Str, stage: Stage) -> (Source, Source) {
+  _ = tournament(db, tournament_id)
+  if not db.has_started(tournament_id) { fail calls.not_found("The knockout hasn't started, or has been canceled.") }
+  bracket.sources(db, tournament_id, stage) else fail calls.not_found("This knockout has no such game.")
 }
 
 // A trial score is only for whoever tried it. Not even a director may see it.

@@ -12,10 +12,11 @@ import ./lots
 import ./main { play }
 import ./outlook
 import ./people { invited }
-import ./records { Slot }
+import ./records { Slot, When }
 import ./teams
 import ./tournaments
 import ./ending
+import ./knockout
 
 // This finds each export by itself, and fails if a user can see or change what's another's, or use
 // what's only for a higher role. What's meant for everyone is listed here.
@@ -26,6 +27,8 @@ test "each route keeps users apart" with scenarios {
     :shared("/_calls/reset/*"),
     :shared("/_calls/games/list"),
     :shared("/_calls/games/one"),
+    :shared("/_calls/knockout/game"),
+    :shared("/_calls/knockout_scores/history"),
     :shared("/_calls/scores/history"),
     :shared("/_calls/standings/official"),
     :shared("/_calls/tournaments/list"),
@@ -119,6 +122,7 @@ const open_to_coaches = """
   /_calls/account/* /_calls/reset/* /_calls/session /_calls/sign_out /_calls/tournaments/list
   /_calls/tournaments/title /_calls/games/list /_calls/games/one /_calls/scores/history
   /_calls/standings/official /_calls/trials/* /_calls/outlook/*
+  /_calls/knockout/game /_calls/knockout_scores/history
   """
 
 // This is called for each of two users, on one server.
@@ -140,12 +144,12 @@ fn set_up_users(name: Str) -> Customer {
       "/_calls/tournaments/delete", "/_calls/sample/load", "/_calls/tournaments/order_tiebreaks",
       "/_calls/scores/enter", "/_calls/scores/clear", "/_calls/games/add",
       "/_calls/games/add_round_robin", "/_calls/games/move", "/_calls/games/remove",
-      "/_calls/ending/*", "/_calls/tournaments/set_format", "/_calls/knockout/start", "/_calls/knockout/cancel",
+      "/_calls/ending/*", "/_calls/tournaments/set_format", "/_calls/knockout/start", "/_calls/knockout/cancel", "/_calls/knockout/schedule", "/_calls/knockout_scores/enter", "/_calls/knockout_scores/clear",
     ],
     refused: [
       (signed_out, "/_calls/account/profile"),
       (coach, "/_calls/* except {open_to_coaches}"),
-      (official, "/_calls/* except {open_to_coaches} /_calls/scores/*"),
+      (official, "/_calls/* except {open_to_coaches} /_calls/scores/* /_calls/knockout_scores/*"),
     ],
     leavers: [(leaver, director.new_call(Server.people.set_disabled(leaver_id, true)))],
   }
@@ -207,6 +211,10 @@ fn send_knockout_examples(name: Str, director: TestClient) {
   cup.add_result(owls, 3, bats, 1)
   cup.end_play()
   cup.start_knockout()
+  when = When { time: time.TimeOfDay.of(9, 30, 0) }
+  _ = director.send(Server.knockout.schedule(cup.id, :final, Edit.of(When {}, when)))
+  director.send(cup.scoring(:final, 2, 2, extra_throws: :away))
+  director.send(cup.unscoring(:final))
   cup.cancel_knockout()
   cup.start_knockout()
 }

@@ -2,11 +2,13 @@
 import calls { Edit, ExportCall, Seen }
 import server/scenarios { TestClient, anonymous }
 import ../share/format { Format, Pool }
-import ../share/score { Goals, Score }
+import ../share/score { Goals, Score, Side }
+import ../share/stage { Stage }
 import ./ending
 import ./games { ListedGame }
-import ./knockout
-import ./records { Round, Slot, TeamName }
+import ./knockout { KnockoutGame }
+import ./knockout_scores { Sight }
+import ./records { Pair, Round, Slot, TeamName }
 import ./scores
 import ./standings { Official, PoolTable }
 import ./teams
@@ -133,3 +135,21 @@ pub fn Cup.official(self) -> Official { anonymous().send(Server.standings.offici
 pub fn Cup.table(self, pool: Pool = :a) -> PoolTable { @official().pools[Int(pool)] }
 
 pub fn Cup.address(self, screen: Str = "") -> Text { "/tournaments/{@id}{screen}" }
+
+// ## The knockout's games
+
+pub fn Cup.knockout_game(self, stage: Stage) -> KnockoutGame { anonymous().send(Server.knockout.game(@id, stage)) }
+
+fn Cup.sight(self, stage: Stage) -> Seen<Sight> {
+  game = @knockout_game(stage)
+  teams = Pair { home: game.home.team?.id else "", away: game.away.team?.id else "" }
+  Seen.of(Sight { teams, revision: game.revision })
+}
+
+pub fn Cup.scoring(self, stage: Stage, home: Goals, away: Goals, extra_throws: Side? = none) -> ExportCall<()> {
+  Server.knockout_scores.enter(@id, stage, @sight(stage), Score { home, away }, extra_throws)
+}
+
+pub fn Cup.unscoring(self, stage: Stage) -> ExportCall<()> {
+  Server.knockout_scores.clear(@id, stage, @sight(stage))
+}

@@ -54,6 +54,15 @@ pub fn scores_have_games(before: State, after: State) -> Bool {
     })
 }
 
+pub fn knockouts_have_tournaments(before: State, after: State) -> Bool {
+  after.knockout_times.all_changes(before.knockout_times, (key, _, slot) => slot is none or after.tournaments.has(key.0))
+    and after.knockout_scores.all_changes(before.knockout_scores, (key, _, entry) => entry is none or after.tournaments.has(key.0))
+    and after.tournaments.all_changes(before.tournaments, (id, _, tournament) => {
+      tournament is not none
+        or (after.knockout_times.count_under(id) == 0 and after.knockout_scores.count_under(id) == 0)
+    })
+}
+
 // Otherwise what someone tried in private would outlive its tournament, with no way to delete it.
 pub fn trials_have_games(before: State, after: State) -> Bool {
   after.trials.all_changes(
@@ -69,4 +78,7 @@ pub fn revisions_count_up(before: State, after: State) -> Bool {
   after.scores.all_changes(before.scores, (key, _, entry) => {
     entry is none or 1 <= key.2 <= after.revision(key.0, key.1)
   })
+    and after.knockout_scores.all_changes(before.knockout_scores, (key, _, entry) => {
+      entry is none or 1 <= key.2 <= after.knockout_scores.count_under((key.0, key.1))
+    })
 }

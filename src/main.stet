@@ -15,6 +15,7 @@ import server/private_rows
 import server/saved_state
 import ./access
 import ./earlier_draws
+import ./knockout_scores
 import ./outlook
 import ./people
 import ./privacy
@@ -40,6 +41,12 @@ claim never uses scores.record except [scores.enter, scores.clear, sample.load]
 claim never uses scores.enter except [scores.add_routes]
 claim never uses scores.clear except [scores.add_routes]
 claim never uses calls.Seen.of
+
+// The same goes for a knockout score.
+claim never uses state.State.add_knockout_entry except [knockout_scores.record]
+claim never uses knockout_scores.record except [knockout_scores.enter, knockout_scores.clear]
+claim never uses knockout_scores.enter except [knockout_scores.add_routes]
+claim never uses knockout_scores.clear except [knockout_scores.add_routes]
 
 // Nothing converts earlier draws but the server's start. routes.stet keeps requests from that too.
 claim never uses state.State.convert_draws except [earlier_draws.convert_saved]

@@ -2,7 +2,7 @@
 import time
 import server/store
 import ../share/format { Format, Pool }
-import ../share/score { Score }
+import ../share/score { KnockoutScore, Score }
 import ../share/tiebreak { TiebreakOrder, usual_order }
 
 pub type UserName = Text
@@ -55,5 +55,17 @@ pub fn Game.involves(self, team_id: Str) -> Bool { @home == team_id or @away == 
 
 // One line of a game's history. It has no score if the official cleared the one before.
 pub data ScoreEntry { score: Score?, official_id: Text, at: Moment }
+
+// When a knockout game is played.
+pub data When { day: time.Date? = none, time: time.TimeOfDay? = none }
+
+pub data KnockoutSlot { when: When }
+
+// The ids or the names of a knockout game's teams.
+pub data Pair { home: Text, away: Text }
+
+// One line of a knockout game's history, with the teams that it was entered for. Their names are
+// kept too, since a team can be removed after the knockout is canceled.
+pub data KnockoutEntry { teams: Pair, names: Pair, score: KnockoutScore?, official_id: Text, at: Moment }
 
 pub data TrialScore { score: Score }

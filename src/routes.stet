@@ -6,6 +6,7 @@ import ./account_mail
 import ./ending
 import ./games
 import ./knockout
+import ./knockout_scores
 import ./lots
 import ./outlook
 import ./people
@@ -34,6 +35,7 @@ pub fn add(edit router: backend.Router) {
   ending.add_routes(edit router)
   games.add_routes(edit router)
   knockout.add_routes(edit router)
+  knockout_scores.add_routes(edit router)
   lots.add_routes(edit router)
   outlook.add_routes(edit router)
   people.add_routes(edit router)

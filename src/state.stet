@@ -5,8 +5,12 @@ import server/private_rows { Private }
 import server/saved_state
 import server/store
 import ../share/score { Score }
+import ../share/stage { Stage }
+import ./bracket
 import ./invariants
-import ./records { Game, Play, ScoreEntry, Team, Tournament, TrialScore, UserName }
+import ./records {
+  Game, KnockoutEntry, KnockoutSlot, Play, ScoreEntry, Team, Tournament, TrialScore, UserName,
+}
 import ./roles { Role }
 import ./seeding
 
@@ -34,6 +38,13 @@ pub type State {
 
   // By tournament, game and the user who tried the score.
   pub trials: store.Table<(Text, Text, Text), Private<TrialScore>> = store.Table(),
+
+  // The knockout has tables of its own, which no pool's standings read. They go by tournament and
+  // then by a stage's number, and are kept if it's canceled.
+  pub knockout_times: store.Table<(Text, Int), KnockoutSlot> = store.Table(),
+
+  // A key ends with the revision, which counts from 1. Only `add_knockout_entry` adds to it.
+  pub readonly knockout_scores: store.Table<(Text, Int, Int), KnockoutEntry> = store.Table(),
 
   // Only `convert_draws` adds to this, which is how the rules tell its change from a request's.
   conversions: Int = 0,
@@ -102,6 +113,25 @@ pub fn State.add_entry(edit self, tournament_id: Str, game_id: Str, take entry: 
   @scores.insert((tournament_id, game_id, @revision(tournament_id, game_id) + 1), entry)
 }
 
+pub fn State.knockout_revision(self, tournament_id: Str, stage: Stage) -> Int {
+  @knockout_scores.count_under((tournament_id, stage.number))
+}
+
+pub fn State.latest_knockout_entry(self, tournament_id: Str, stage: Stage) -> KnockoutEntry? {
+  @knockout_scores.get((tournament_id, stage.number, @knockout_revision(tournament_id, stage)))
+}
+
+// As with `add_entry`, main.stet only lets `knockout_scores.record` call this.
+pub fn State.add_knockout_entry(
+  edit self,
+  tournament_id: Str,
+  stage: Stage,
+  take entry: KnockoutEntry,
+) {
+  revision = @knockout_revision(tournament_id, stage) + 1
+  @knockout_scores.insert((tournament_id, stage.number, revision), entry)
+}
+
 pub fn State.set_play(edit self, tournament_id: Str, play: Play) {
   _ = @tournaments.update(tournament_id, tournament => { tournament.play = play })
 }
@@ -132,6 +162,8 @@ pub fn State.remove_tournament(edit self, id: Str) {
   _ = @games.remove_range(:under(id))
   _ = @scores.remove_range(:under(id))
   _ = @trials.remove_range(:under(id))
+  _ = @knockout_times.remove_range(:under(id))
+  _ = @knockout_scores.remove_range(:under(id))
 }
 
 fn stays_ended(before: State, after: State, tournament_id: Str) -> Bool {
@@ -140,6 +172,10 @@ fn stays_ended(before: State, after: State, tournament_id: Str) -> Bool {
 
 fn keeps_seeds(before: State, after: State, tournament_id: Str) -> Bool {
   seeding.holds(after, tournament_id) or not seeding.holds(before, tournament_id)
+}
+
+fn keeps_sound(before: State, after: State, tournament_id: Str) -> Bool {
+  bracket.is_sound(after, tournament_id) or not bracket.is_sound(before, tournament_id)
 }
 
 fn is_only_renamed(old_row: Tournament?, new_row: Tournament?) -> Bool {
@@ -166,7 +202,18 @@ pub State is saved_state.Stored {
   // This runs after every change. If a rule is broken, nothing is saved. Those that have a
   // `proved require` are also proved for every mutation, including any that's added later.
   fn rules(before: State, after: State, edit tx: saved_state.Tx) {
-    State { names, tournaments, teams, games, scores, trials, conversions } = after
+    State {
+      names,
+      tournaments,
+      teams,
+      games,
+      scores,
+      trials,
+      knockout_times,
+      knockout_scores,
+      conversions,
+    } = after
+
     is_director = tx.role >= Role.director.rank()
 
     only_own_name = names.all_changes(before.names, (member_id, _, _) => member_id == tx.user_id)
@@ -174,6 +221,7 @@ pub State is saved_state.Stored {
 
     same_teams_and_games = teams.all_changes(before.teams, (_, _, _) => false)
       and games.all_changes(before.games, (_, _, _) => false)
+      and knockout_times.all_changes(before.knockout_times, (_, _, _) => false)
     same_setup =
       same_teams_and_games and tournaments.all_changes(before.tournaments, (_, _, _) => false)
 
@@ -213,6 +261,10 @@ pub State is saved_state.Stored {
       entry = new_entry else return true
       is_official and entry.official_id == tx.user_id
     })
+      and knockout_scores.all_changes(before.knockout_scores, (_, _, new_entry) => {
+        entry = new_entry else return true
+        is_official and entry.official_id == tx.user_id
+      })
 
     kept_signed = tx.keeps_rule("only an official enters a score, in their own name", is_signed)
     proved require kept_signed
@@ -220,6 +272,9 @@ pub State is saved_state.Stored {
     history_stays = scores.all_changes(before.scores, (key, old_entry, new_entry) => {
       old_entry is none or (new_entry is none and not games.has((key.0, key.1)))
     })
+      and knockout_scores.all_changes(before.knockout_scores, (key, old_entry, new_entry) => {
+        old_entry is none or (new_entry is none and not tournaments.has(key.0))
+      })
 
     kept_history = tx.keeps_rule("a game's history is never rewritten", history_stays)
     proved require kept_history
@@ -277,7 +332,17 @@ pub State is saved_state.Stored {
     kept_seeds = tx.keeps_rule("a knockout's seeds are those of its ended pools", seeds_hold)
     proved require kept_seeds
 
+    // So a result stays while a game that it feeds has a score, and so do the seeds.
+    is_sound = knockout_scores.all_changes(
+      before.knockout_scores,
+      (key, _, _) => keeps_sound(before, after, key.0),
+    ) and tournaments.all_changes(before.tournaments, (id, _, _) => keeps_sound(before, after, id))
+
+    kept_sound = tx.keeps_rule("a knockout score is for the teams that its game has", is_sound)
+    proved require kept_sound
+
     same_scores = scores.all_changes(before.scores, (_, _, _) => false)
+      and knockout_scores.all_changes(before.knockout_scores, (_, _, _) => false)
     saves_no_trial = trials.all_changes(before.trials, (_, _, trial) => trial is none)
     kept_apart = tx.keeps_rule(
       "trying a score changes nothing that's official",
@@ -309,6 +374,10 @@ pub State is saved_state.Stored {
     checks.guard_rule("a team's pool exists", invariants.teams_have_pools(before, after))
     checks.guard_rule("a game is within one pool", invariants.games_are_within_pools(before, after))
     checks.guard_rule("a score's game exists", invariants.scores_have_games(before, after))
+    checks.guard_rule(
+      "a knockout's tournament exists",
+      invariants.knockouts_have_tournaments(before, after),
+    )
     checks.guard_rule("a trial score's game exists", invariants.trials_have_games(before, after))
     checks.guard_rule(
       "a game's revisions count up from 1",

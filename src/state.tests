@@ -1,7 +1,7 @@
 // These tests break each rule on purpose. The mutations never do, so nothing else would notice if a
 // rule were weakened or removed.
 import ../share/format { Format, Pool }
-import ../share/score { Goals }
+import ../share/score { Goals, KnockoutScore }
 import ./records
 
 pub fn empty() -> State { State {} }
@@ -279,4 +279,63 @@ test "a knockout's seeds are those of its ended pools" {
     is none
   expect broken_rule_in(started, :official, db => db.add_entry("cup", "bd", entry("ann", home: 2)))
     == rule
+}
+
+const any_time = KnockoutSlot { when: records.When {} }
+
+fn knockout_entry(home: Str, away: Str, official_id: Str = "ann") -> KnockoutEntry {
+  teams = records.Pair { home, away }
+  score = KnockoutScore { goals: Score { home: 1, away: 0 } }
+  KnockoutEntry { teams, names: teams, score, official_id, at: Moment.epoch() }
+}
+
+// B have beaten d, a have beaten c, and b have won the final.
+fn finished_example() -> State {
+  var db = started_example()
+  db.add_knockout_entry("cup", :semifinal_1, knockout_entry("b", "d"))
+  db.add_knockout_entry("cup", :semifinal_2, knockout_entry("a", "c"))
+  db.add_knockout_entry("cup", :final, knockout_entry("b", "a"))
+  db.knockout_times.put(("cup", Stage.final.number), any_time)
+  db
+}
+
+fn broken_by_entry(role: Role, stage: Stage, entry: KnockoutEntry) -> Text? {
+  broken_rule_in(finished_example(), role, db => db.add_knockout_entry("cup", stage, entry))
+}
+
+test "a knockout score is for the teams that its game has" {
+  rule = "a knockout score is for the teams that its game has"
+  expect broken_by_entry(:official, :bronze, knockout_entry("d", "c")) is none
+  expect broken_by_entry(:official, :bronze, knockout_entry("c", "d")) == rule
+  expect broken_by_entry(:official, :quarterfinal_1, knockout_entry("d", "c")) == rule
+
+  score = each(none, some(KnockoutScore { goals: Score { home: 0, away: 1 } }))
+  expect broken_by_entry(:official, :semifinal_1, KnockoutEntry {
+    ..knockout_entry("b", "d"),
+    score,
+  }) == rule
+
+  expect broken_rule_in(finished_example(), :director, db => db.set_seeds("cup", [])) == rule
+}
+
+test "the rules for a pool's games and scores hold for the knockout's too" {
+  (saved, entry) = (finished_example(), knockout_entry("d", "c"))
+  unsigned = "only an official enters a score, in their own name"
+  expect broken_by_entry(:coach, :bronze, entry) == unsigned
+  expect broken_by_entry(:official, :bronze, KnockoutEntry { ..entry, official_id: "bo" })
+    == unsigned
+  expect broken_rule_in(saved, :official, db => db.knockout_times.put(("cup", 7), any_time))
+    == "only a director sets up a tournament"
+  expect broken_rule_in(saved, :director, db => db.knockout_scores.remove(("cup", 8, 1)))
+    == "a game's history is never rewritten"
+  expect broken_rule_in(saved, :official, db => db.knockout_scores.put(("cup", 7, 2), entry))
+    == "a game's revisions count up from 1"
+  expect broken_rule_in(saved, :director, db => db.knockout_times.put(("gone", 8), any_time))
+    == "a knockout's tournament exists"
+  expect broken_rule_in(saved, :official, db => {
+    try_score(edit db, "ann", "ann")
+    db.add_knockout_entry("cup", :bronze, entry)
+  }) == "trying a score changes nothing that's official"
+
+  expect broken_rule_in(saved, :director, db => db.remove_tournament("cup")) is none
 }

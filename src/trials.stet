@@ -5,6 +5,7 @@ import server/backend { Tx, User }
 import server/private_rows { Private }
 import ../share/format { Pool }
 import ../share/score { Score }
+import ../share/stage { Stage }
 import ./access
 import ./games { ListedGame }
 import ./league { League }
@@ -109,6 +110,7 @@ export mutation try_score(
     db.trials.row((tournament_id, game_id, tx.user_id)) == Private(tx.user_id, TrialScore { score })
   }
 
+  if Stage.from_name(game_id) is not none { fail calls.invalid("A knockout game can't be tried.") }
   _ = access.game(db, tournament_id, game_id)
   if db.score(tournament_id, game_id) is not none {
     fail calls.invalid("That game has been played now, so its official score counts.")

@@ -1,0 +1,47 @@
+// Who plays in each knockout game. That's never saved, but follows from the seeds and the earlier
+// results, so a correction moves the later games' teams at once.
+import ../share/score { KnockoutScore }
+import ../share/stage { Source, Stage }
+import ./records { Pair }
+import ./state { State }
+
+pub fn sources(db: State, tournament_id: Str, stage: Stage) -> (Source, Source)? {
+  stage.sources(db.seeds(tournament_id).size)
+}
+
+// This is none until both are known.
+pub fn teams(db: State, tournament_id: Str, stage: Stage) -> Pair? {
+  (home, away) = try sources(db, tournament_id, stage)
+  Pair { home: try team_from(db, tournament_id, home), away: try team_from(db, tournament_id, away) }
+}
+
+pub fn team_from(db: State, tournament_id: Str, source: Source) -> Text? {
+  match source {
+    :seed(number) => db.seeds(tournament_id).get(number - 1)
+    :winner(stage) => outcome(db, tournament_id, stage)?.winner
+    :loser(stage) => outcome(db, tournament_id, stage)?.loser
+  }
+}
+
+pub data Outcome { winner: Text, loser: Text }
+
+pub fn outcome(db: State, tournament_id: Str, stage: Stage) -> Outcome? {
+  entry = try db.latest_knockout_entry(tournament_id, stage)
+  Pair { home, away } = entry.teams
+  match (try entry.score).winner() {
+    :home => Outcome { winner: home, loser: away }
+    :away => Outcome { winner: away, loser: home }
+  }
+}
+
+pub fn score(db: State, tournament_id: Str, stage: Stage) -> KnockoutScore? {
+  (try db.latest_knockout_entry(tournament_id, stage)).score
+}
+
+// Whether every score is for the teams that its game now has.
+pub fn is_sound(db: State, tournament_id: Str) -> Bool {
+  Stage.all.all(stage => {
+    entry = db.latest_knockout_entry(tournament_id, stage) else return true
+    entry.score is none or teams(db, tournament_id, stage) == entry.teams
+  })
+}

@@ -1,0 +1,136 @@
+// The knockout's official scores. They're saved as a pool game's are, except that a game's teams
+// can change, so the official has to have seen those too.
+import calls { Seen }
+import server/backend { Tx }
+import ../share/score { KnockoutScore, Score, Side }
+import ../share/stage { Stage }
+import ../share/words
+import ./access
+import ./account
+import ./bracket
+import ./records { KnockoutEntry, Pair }
+import ./state { State }
+
+// The ids of the teams that an official knows a game to have, and the latest revision.
+pub data Sight { teams: Pair, revision: Int }
+
+export mutation enter(
+  edit db: State,
+  edit tx: Tx,
+  tournament_id: Text,
+  stage: Stage,
+  seen: Seen<Sight>,
+  goals: Score,
+  extra_throws: Side?,
+) {
+  access.permit(tx, :enter_scores)
+  if goals.home == goals.away and extra_throws is none {
+    fail calls.invalid("The score is level, so say who won on extra throws.", field: "extra_throws")
+  }
+
+  if goals.home != goals.away and extra_throws is not none {
+    fail calls.invalid("Only a level score has a winner on extra throws.", field: "extra_throws")
+  }
+
+  record(edit db, tx, tournament_id, stage, seen.value, KnockoutScore { goals, extra_throws })
+}
+
+export mutation clear(
+  edit db: State,
+  edit tx: Tx,
+  tournament_id: Text,
+  stage: Stage,
+  seen: Seen<Sight>,
+) {
+  record(edit db, tx, tournament_id, stage, seen.value, none)
+}
+
+pub fn record(
+  edit db: State,
+  tx: Tx,
+  tournament_id: Str,
+  stage: Stage,
+  seen: Sight,
+  score: KnockoutScore?,
+) {
+  access.permit(tx, :enter_scores)
+  _ = access.knockout_game(db, tournament_id, stage)
+  teams = bracket.teams(db, tournament_id, stage)
+    else fail calls.invalid("A game can't take a score until both its teams are known.")
+  names = Pair {
+    home: access.team(db, tournament_id, teams.home).name,
+    away: access.team(db, tournament_id, teams.away).name,
+  }
+
+  if seen.teams != teams {
+    fail calls.invalid("Nothing was saved. This game is now {names.home} against {names.away}.")
+      .with_code("teams_changed")
+  }
+
+  if seen.revision != db.knockout_revision(tournament_id, stage) {
+    fail too_late(db, tournament_id, stage)
+  }
+
+  was = bracket.score(db, tournament_id, stage)
+  if score == was { return }
+  if score?.winner() != was?.winner() { check_feeds_no_score(db, tournament_id, stage) }
+
+  db.add_knockout_entry(tournament_id, stage, KnockoutEntry {
+    teams,
+    names,
+    score,
+    official_id: tx.user_id,
+    at: tx.now,
+  })
+}
+
+fn check_feeds_no_score(db: State, tournament_id: Str, stage: Stage) {
+  size = db.seeds(tournament_id).size
+  played = Stage.all.filter(
+    later => stage.feeds(later, size) and bracket.score(db, tournament_id, later) is not none
+  )
+  if played.is_empty() { return }
+  games = words.list(played.map(later => Text(later.phrase)))
+  ending = if played.size == 1 { "has a score. Clear that" } else { "have scores. Clear those" }
+  fail calls.invalid("This game's winner can't be changed or cleared while {games} {ending} first.")
+}
+
+fn too_late(db: State, tournament_id: Str, stage: Stage) -> calls.CallError {
+  news: Text = match db.latest_knockout_entry(tournament_id, stage) {
+    some(entry) => {
+      name = account.name_of(db, entry.official_id)
+      match spoken_result(db, tournament_id, entry) {
+        some(spoken) => "In the meantime, {name} has entered {spoken}"
+        none => "{name} has cleared this score in the meantime"
+      }
+    }
+    none => "This game has changed in the meantime"
+  }
+
+  calls.invalid("Nothing was saved. {news}.").with_code("changed_elsewhere")
+}
+
+// The score as it's said, for the teams that it was entered for.
+pub fn spoken_result(db: State, tournament_id: Str, entry: KnockoutEntry) -> Text? {
+  (try entry.score).spoken(
+    db.teams.get((tournament_id, entry.teams.home))?.name else entry.names.home,
+    db.teams.get((tournament_id, entry.teams.away))?.name else entry.names.away,
+  )
+}
+
+// It has no result if the official cleared the one before.
+pub data KnockoutLine { key revision: Int, result: Text?, official: Text, at: Moment }
+
+// Gives the newest first.
+export query history(db: State, tournament_id: Text, stage: Stage) -> List<KnockoutLine> by anyone {
+  _ = access.knockout_game(db, tournament_id, stage)
+  db.knockout_scores.all().under((tournament_id, stage.number)).reversed().map(row => {
+    entry = row.value()
+    KnockoutLine {
+      revision: row.key().2,
+      result: spoken_result(db, tournament_id, entry),
+      official: account.name_of(db, entry.official_id),
+      at: entry.at,
+    }
+  })
+}
