@@ -50,7 +50,7 @@ form.short-form { max-width: 30rem }
 .teams li { flex-wrap: nowrap; gap: .25rem }
 .teams li > div { min-width: 0; overflow-wrap: anywhere }
 .columns { align-items: start; --gap: 1.5rem }
-.leaders { font-size: 1.15rem; font-weight: 600 }
+.leaders, .result, .medals p { font-size: 1.15rem; font-weight: 600 }
 
 .games div > a { color: inherit }
 .games .played div > a { font-weight: 650 }
@@ -95,6 +95,10 @@ main h2 { font-size: 1.5rem }
   margin: 0; margin-inline-start: 2.35rem; padding: .7rem 0; padding-inline-start: 2.7rem;
   border-inline-start: 3px solid var(--primary-text);
 }
+.medals { display: flex; flex-wrap: wrap; gap: 1rem }
+.medals:empty { position: absolute }
+.medals p { flex: 1 1 14rem; max-width: none; margin: 0; border-color: var(--primary-text) }
+.knockout, .medals, .pairings { overflow-wrap: anywhere }
 .pairings header { justify-content: space-between }
 .tiebreak-order small { display: block; color: var(--muted-foreground) }
 

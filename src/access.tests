@@ -27,10 +27,12 @@ test "each route keeps users apart" with scenarios {
     :shared("/_calls/reset/*"),
     :shared("/_calls/games/list"),
     :shared("/_calls/games/one"),
+    :shared("/_calls/knockout/follow"),
     :shared("/_calls/knockout/game"),
     :shared("/_calls/knockout_scores/history"),
     :shared("/_calls/scores/history"),
     :shared("/_calls/standings/official"),
+    :shared("/_calls/tournaments/has_knockout"),
     :shared("/_calls/tournaments/list"),
     :shared("/_calls/tournaments/title"),
 
@@ -122,7 +124,8 @@ const open_to_coaches = """
   /_calls/account/* /_calls/reset/* /_calls/session /_calls/sign_out /_calls/tournaments/list
   /_calls/tournaments/title /_calls/games/list /_calls/games/one /_calls/scores/history
   /_calls/standings/official /_calls/trials/* /_calls/outlook/*
-  /_calls/knockout/game /_calls/knockout_scores/history
+  /_calls/knockout/follow /_calls/knockout/game /_calls/knockout_scores/history
+  /_calls/tournaments/has_knockout
   """
 
 // This is called for each of two users, on one server.

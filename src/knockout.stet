@@ -7,11 +7,12 @@ import ../share/stage { Source, Stage }
 import ../share/words
 import ./access
 import ./bracket
+import ./knockout_scores
 import ./league
 import ./records { KnockoutSlot, When }
-import ./seeding { Berth, Seed }
+import ./seeding { Berth, Pairing, Seed }
 import ./state { State }
-import ./teams
+import ./teams { ListedTeam }
 
 pub data KnockoutGame {
   key stage: Stage,
@@ -20,6 +21,70 @@ pub data KnockoutGame {
   when: When,
   score: KnockoutScore?,
   revision: Int,
+}
+
+// Each is none until its game has a score.
+pub data Medals { gold: ListedTeam?, silver: ListedTeam?, bronze: ListedTeam? }
+
+pub data Knockout {
+  pairings: List<Pairing>,    // There are none once it has started,
+  games: List<KnockoutGame>,  // and none of these until then.
+  progress: Text,
+  latest_result: Text?,
+  medals: Medals,
+}
+
+export query follow(db: State, tournament_id: Text) -> Knockout by anyone {
+  format = access.tournament(db, tournament_id).format
+  is_waiting = format.knockout_size > 0 and not db.has_started(tournament_id)
+  Knockout {
+    pairings: if is_waiting {
+      seeding.first_pairings(league.official(db, tournament_id))
+    } else {
+      []
+    },
+    games: games(db, tournament_id),
+    progress: progress(db, tournament_id) else "This tournament has no knockout.",
+    latest_result: latest_result(db, tournament_id),
+    medals: medals(db, tournament_id),
+  }
+}
+
+fn stages(db: State, tournament_id: Str) -> List<Stage> {
+  Stage.all.filter(stage => bracket.sources(db, tournament_id, stage) is not none)
+}
+
+pub fn games(db: State, tournament_id: Text) -> List<KnockoutGame> {
+  stages(db, tournament_id).map(stage => game(db, tournament_id, stage))
+}
+
+// This is none if there's no knockout.
+pub fn progress(db: State, tournament_id: Str) -> Text? {
+  if access.tournament(db, tournament_id).format.knockout_size == 0 { return none }
+  if not db.has_started(tournament_id) { return "The knockout hasn't started." }
+  listed = stages(db, tournament_id)
+  played = listed.count(stage => bracket.score(db, tournament_id, stage) is not none)
+  if played == listed.size { return "The knockout is over." }
+  "{played} of {listed.size.with_noun("knockout game", "knockout games")} played."
+}
+
+// The score that was entered or corrected last.
+fn latest_result(db: State, tournament_id: Str) -> Text? {
+  entries = Stage.all.filter_map(stage => db.latest_knockout_entry(tournament_id, stage))
+  entry = try entries.filter(it => it.score is not none).sorted_by(it => it.at).pop()
+  knockout_scores.spoken_result(db, tournament_id, entry)
+}
+
+pub fn medals(db: State, tournament_id: Str) -> Medals {
+  Medals {
+    gold: team_from(db, tournament_id, :winner(:final)),
+    silver: team_from(db, tournament_id, :loser(:final)),
+    bronze: team_from(db, tournament_id, :winner(:bronze)),
+  }
+}
+
+fn team_from(db: State, tournament_id: Str, source: Source) -> ListedTeam? {
+  teams.listed(db, tournament_id, try bracket.team_from(db, tournament_id, source))
 }
 
 export query game(db: State, tournament_id: Text, stage: Stage) -> KnockoutGame by anyone {
@@ -35,16 +100,15 @@ export query game(db: State, tournament_id: Text, stage: Stage) -> KnockoutGame 
 }
 
 fn berth(db: State, tournament_id: Str, source: Source) -> Berth {
-  team = bracket.team_from(db, tournament_id, source).map(id => teams.listed(db, tournament_id, id))
+  team = team_from(db, tournament_id, source)
   (stage, role, verb, other_source) = match source {
     :seed(number) => return seeding.berth(access.tournament(db, tournament_id).format, number, team)
     :winner(earlier) => (earlier, "winner", "beat", Source.loser(earlier))
     :loser(earlier) => (earlier, "loser", "lost to", Source.winner(earlier))
   }
 
-  (some(known), some(other_id)) = (team, bracket.team_from(db, tournament_id, other_source))
+  (some(known), some(other)) = (team, team_from(db, tournament_id, other_source))
     else return Berth { team, description: "the {role} of {stage.phrase}" }
-  other = access.team(db, tournament_id, other_id)
   Berth { team, description: "{known.name}, who {verb} {other.name}" }
 }
 
@@ -52,7 +116,13 @@ fn when(db: State, tournament_id: Str, stage: Stage) -> When {
   db.knockout_times.get((tournament_id, stage.number))?.when else When {}
 }
 
-export mutation schedule(edit db: State, edit tx: Tx, tournament_id: Text, stage: Stage, change: Edit<When>) -> When {
+export mutation schedule(
+  edit db: State,
+  edit tx: Tx,
+  tournament_id: Text,
+  stage: Stage,
+  change: Edit<When>,
+) -> When {
   access.permit(tx, :direct)
   _ = access.knockout_game(db, tournament_id, stage)
   chosen = change.over(when(db, tournament_id, stage))

@@ -1,15 +1,19 @@
 // Starting, canceling and following the knockout. The cases are those of the ticket that added it.
 import calls { Edit, Seen }
 import tasks
-import server/scenarios
+import test_tabs { css, open_tab }
+import server/scenarios { becomes_true, kill, wait }
 import ../share/tiebreak { usual_order }
+import ../site/src/voice { Voice }
 import ./account { signed_in }
 import ./cup { circle_cup, Cup }
+import ./knockout_scores { before_final, finished }
 import ./lots { drawing }
 import ./main { play }
 import ./people { invited }
 import ./pools { nearly_played }
-import ./seeding { in_order, matchups }
+import ./read_aloud { FakeVoice, said }
+import ./seeding { in_order, matchups, pairings }
 import ./teams
 import ./tournaments
 
@@ -121,6 +125,10 @@ test "case 7: lots that settle no seed don't hold it up, and can still be drawn"
     cup.end_play()
     expect cup.director.send(Server.lots.list(cup.id)).map(tie => tie.place) == [3]
     cup.start_knockout()
+    [final] =
+      cup.director.send(Server.knockout.follow(cup.id)).games else panic("it has only a final")
+    expect final.stage is :final and final.home.description == "Owls, 1st in the standings"
+    expect final.away.description == "Bats, 2nd in the standings"
 
     cup.director.send(drawing(cup, ["Hares", "Foxes"]))
     draw = Seen.of(cup.director.send(Server.lots.list(cup.id))[0])
@@ -139,5 +147,121 @@ test "starting can race a change that unsettles a seed, and only one is saved" {
       is_saved = tasks.map_index(2, i => cup.director.post_call(changes[i]).status() == 200)
       expect is_saved[0] != is_saved[1] and cup.official().has_knockout_started == is_saved[0]
     })
+  })
+}
+
+test "a tournament isn't deleted if its knockout has changed since the director looked" {
+  play(() => {
+    (cup, is_canceled) = (ready(), each(false, true))
+    if not is_canceled { cup.start_knockout() }
+    seen = Seen.of(cup.setup())
+    cup.start_knockout()
+    cup.director.send(cup.scoring(:semifinal_1, 1, 0))
+    if is_canceled {
+      cup.director.send(cup.unscoring(:semifinal_1))
+      cup.cancel_knockout()
+    }
+
+    expect cup.director.send(Server.tournaments.delete(seen)) fails e
+      and e.code == "changed_elsewhere"
+    cup.director.send(Server.tournaments.delete(Seen.of(cup.setup())))
+  })
+}
+
+// ## Through the page
+
+test "a director starts and cancels it on the page, and a visitor follows" with test_tabs {
+  play(() => {
+    cup = ready()
+    (tab, visitor) =
+      (cup.director.open_tab(cup.address(each("", "/knockout"))), open_tab(cup.address()))
+    expect visitor.texts(css("hgroup h2")) == ["Pool A: Final standings", "Pool B: Final standings"]
+    visitor.click("Knockout")
+    expect visitor.is_visible("The knockout hasn't started.") and pairings(visitor).size == 2
+    expect not visitor.is_visible("Start the knockout")
+
+    tab.click("Start the knockout")
+    expect tab.is_focused("Cancel the knockout") and pairings(tab).is_empty()
+    expect becomes_true(5s, () => visitor.is_visible("0 of 4 knockout games played."))
+    expect visitor.texts(css(".knockout h3"))
+      == ["Semifinal 1", "Semifinal 2", "Bronze medal game", "Final"]
+    expect visitor.texts(css(".pairing")) == [
+      "Owls, 1st in Pool A, against Moles, 2nd in Pool B.",
+      "Hares, 1st in Pool B, against Bats, 2nd in Pool A.",
+      "The loser of semifinal 1 against the loser of semifinal 2.",
+      "The winner of semifinal 1 against the winner of semifinal 2.",
+    ]
+
+    tab.click("Cancel the knockout")
+    expect becomes_true(5s, () => pairings(visitor).size == 2)
+  })
+}
+
+test "case 5: a visitor reads and hears who has the medals, after a restart too"
+    with test_tabs, Voice = FakeVoice {} {
+  play(() => {
+    cup = before_final()
+    (tables, home) = (cup.official(), open_tab("/"))
+    expect home.is_visible(
+      "6 teams. Every pool game has been played. 2 of 4 knockout games played."
+    )
+    expect home.has_text(css(".leaders"), "In 1st place in Pool A: Owls, with 6 points.")
+    tab = open_tab(cup.address("/knockout"))
+    expect tab.count(css(".medals p")) == 0
+    cup.director.send(cup.scoring(:final, 1, 5))
+    wait(1m)
+    cup.director.send(cup.scoring(:bronze, 2, 3))
+    expect becomes_true(
+      5s,
+      () => tab.is_visible("The knockout is over. Latest result: Owls 2, Bats 3."),
+    )
+
+    kill()
+    scenarios.start([])
+    tab.reload()
+    expect tab.texts(css(".medals p"))
+      == ["Gold goes to Hares.", "Silver goes to Moles.", "Bronze goes to Bats."]
+    expect tab.texts(css(".result"))[0] == "Owls 4, Moles 4. Moles won on extra throws."
+    tab.click("Read aloud")
+    wait(5s)
+    expect said() == [
+      "Knockout for Spring Cup.",
+      "The knockout is over.",
+      "Gold goes to Hares.",
+      "Silver goes to Moles.",
+      "Bronze goes to Bats.",
+      "Semifinal 1: Owls, 1st in Pool A, against Moles, 2nd in Pool B.",
+      "Owls 4, Moles 4. Moles won on extra throws.",
+      "Semifinal 2: Hares, 1st in Pool B, against Bats, 2nd in Pool A.",
+      "Hares 6, Bats 2.",
+      "Bronze medal game: Owls, who lost to Moles, against Bats, who lost to Hares.",
+      "Owls 2, Bats 3.",
+      "Final: Moles, who beat Owls, against Hares, who beat Bats.",
+      "Moles 1, Hares 5.",
+    ]
+    expect open_tab("/").texts(css(".leaders")) == ["Champion: Hares."] and cup.official() == tables
+  })
+}
+
+test "case 6: a medal goes when its game is cleared" with test_tabs {
+  play(() => {
+    cup = finished()
+    cup.director.send(cup.unscoring(:final))
+    tab = open_tab(cup.address("/knockout"))
+    expect tab.texts(css(".medals p")) == ["Bronze goes to Bats."]
+    expect open_tab("/").has_text(css(".leaders"), "In 1st place in Pool B: Hares")
+    cup.director.send(cup.unscoring(:bronze))
+    expect becomes_true(5s, () => tab.count(css(".medals p")) == 0)
+  })
+}
+
+test "a tournament that has no knockout doesn't offer one" with test_tabs {
+  play(() => {
+    cup = circle_cup(signed_in("director"))
+    tab = cup.director.open_tab(cup.address())
+    expect not tab.screen().lower_ascii().contains(each("knockout", "pool", "through"))
+    tab.visit(cup.address("/knockout"))
+    expect tab.is_visible("This tournament has no knockout.")
+      and not tab.is_visible("Start the knockout")
   })
 }

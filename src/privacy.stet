@@ -2,9 +2,12 @@
 // a query twice, with different trial scores saved, and compares the replies or the refusals.
 import server/backend { User }
 import server/private_rows { Private }
+import ../share/stage { Stage }
 import ./access
 import ./ending
 import ./games
+import ./knockout
+import ./knockout_scores
 import ./lots
 import ./outlook
 import ./records { TrialScore }
@@ -25,6 +28,10 @@ pub type OfficialQuery =
   | setup
   | lots
   | play
+  | has_knockout
+  | knockout
+  | knockout_game(Stage)
+  | knockout_history(Stage)
 
 // No official query gives anything different, whatever trial scores are saved.
 pub fn trials_change_nothing_official(
@@ -51,6 +58,10 @@ pub fn trials_change_nothing_official(
     :setup => agree(db, changed, it => tournaments.setup(user, it, id))
     :lots => agree(db, changed, it => lots.list(user, it, id))
     :play => agree(db, changed, it => ending.status(user, it, id))
+    :has_knockout => agree(db, changed, it => tournaments.has_knockout(it, id))
+    :knockout => agree(db, changed, it => knockout.follow(it, id))
+    :knockout_game(stage) => agree(db, changed, it => knockout.game(it, id, stage))
+    :knockout_history(stage) => agree(db, changed, it => knockout_scores.history(it, id, stage))
   }
 }
 

@@ -49,7 +49,8 @@ fn seed_at(pool: Pool, place: Int, ranked: [Standing]) -> Seed {
 pub fn holds(db: State, tournament_id: Str) -> Bool {
   if not db.has_started(tournament_id) { return true }
   official = league.official(db, tournament_id) catch _ { return false }
-  official.play is :ended(_) and team_ids(official) == db.seeds(tournament_id).map(id => some(copy id))
+  official.play is :ended(_)
+    and team_ids(official) == db.seeds(tournament_id).map(id => some(copy id))
 }
 
 fn team_ids(source: League) -> List<Text?> { seeds(source).map(seed => copy seed.team_id) }

@@ -6,6 +6,7 @@ import ../share/tiebreak { TiebreakOrder }
 import ../share/words
 import ./access
 import ./games { ListedGame }
+import ./knockout { KnockoutGame }
 import ./league { League }
 import ./ranking
 import ./records { Title, Tournament }
@@ -24,12 +25,13 @@ export query list(db: State) -> List<Summary> by anyone {
 fn summary(db: State, id: Str) -> Summary {
   official = league.official(db, id)
   title = access.tournament(db, id).title
+  champion = knockout.medals(db, id).gold
   Summary {
     id,
     title,
     team_count: official.teams.size,
-    progress: official.progress(),
-    leaders: leaders(official),
+    progress: official.progress() + (knockout.progress(db, id).map(it => " {it}") else ""),
+    leaders: if champion is some(team) { "Champion: {team.name}." } else { leaders(official) },
   }
 }
 
@@ -52,6 +54,10 @@ fn pool_leaders(official: League, pool_name: Text?) -> Text? {
 
 export query title(db: State, id: Text) -> Title by anyone { access.tournament(db, id).title }
 
+export query has_knockout(db: State, id: Text) -> Bool by anyone {
+  access.tournament(db, id).format.knockout_size > 0
+}
+
 // What a director can change, and all that deleting the tournament would lose.
 pub data Setup {
   summary: Summary,
@@ -59,6 +65,8 @@ pub data Setup {
   format: Format,
   teams: List<ListedTeam>,
   games: List<ListedGame>,
+  knockout_games: List<KnockoutGame>,
+  knockout_entries: Int,  // This counts the history of a knockout that was canceled too.
 }
 
 export query setup(user: User, db: State, id: Text) -> Setup {
@@ -68,7 +76,7 @@ export query setup(user: User, db: State, id: Text) -> Setup {
 
 fn setup_of(db: State, id: Str) -> Setup {
   League { tiebreaks, format, teams, games, .. } = league.official(db, id)
-  Setup { summary: summary(db, id), tiebreaks, format, teams, games }
+  Setup { summary: summary(db, id), tiebreaks, format, teams, games, knockout_games: knockout.games(db, id), knockout_entries: db.knockout_scores.count_under(id) }
 }
 
 export mutation create(edit db: State, edit tx: Tx, title: Title) -> Text {

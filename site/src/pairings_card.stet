@@ -1,14 +1,11 @@
 // The knockout's first games, as a set of tables would make them.
 import ../../src/seeding { Pairing }
+import ./game_text
 import ./read_aloud { ReadAloud }
-
-pub fn sentence(pairing: Pairing) -> Text {
-  "{pairing.stage.title}: {pairing.home.description}, against {pairing.away.description}."
-}
 
 pub view Pairings(pairings: List<Pairing>, is_trial: Bool = false) {
   live heading = if is_trial { "First pairings in your trial" } else { "First pairings, as they stand" }
-  live sentences = pairings.map(pairing => sentence(pairing))
+  live sentences = pairings.map(it => "{it.stage.title}: {game_text.pairing(it.home, it.away)}")
 
   if not pairings.is_empty() {
     <div class="card stack pairings">

@@ -8,6 +8,7 @@ import ./lots_forms { Lots }
 import ./pairings_card { Pairings }
 import ./read_aloud { ReadAloud }
 import ./standings_views { Figures, Ladder, TableHeading, TiebreakList, Working }
+import ./starting_card { Starting }
 import ./tournament_layout { TournamentLayout }
 
 const lots_wait = "Lots wait until play has ended."
@@ -18,6 +19,9 @@ view StandingsScreen(id: Text) at "/tournaments/{id}" in TournamentLayout {
   live viewer = await Server.account.viewer()
 
   <title>"Standings: {@title}"</title>
+  if @official.has_knockout_started {
+    <p class="alert primary"><a href="/tournaments/{id}/knockout">"The knockout has started. Follow it here."</a></p>
+  }
   for table in @official.pools {
     <PoolStandings
       id={id}
@@ -30,6 +34,9 @@ view StandingsScreen(id: Text) at "/tournaments/{id}" in TournamentLayout {
 
   // What the pools share comes after them all.
   <Pairings pairings={@official.pairings}/>
+  if @viewer.may_direct and (@official.has_knockout_started or not @official.pairings.is_empty()) {
+    <Starting tournament_id={id} has_started={@official.has_knockout_started}/>
+  }
   if @official.pools.size > 1 {
     <section class="tiles">
       if @viewer.may_direct { <Ending tournament_id={id}/> }

@@ -6,6 +6,7 @@ import ./layout { NavLink, Shell }
 
 pub view TournamentLayout(id: Text, children: view()) at "/tournaments/{id}" in Shell {
   live title = await Server.tournaments.title(id)
+  live has_knockout = await Server.tournaments.has_knockout(id)
   live viewer = await Server.account.viewer()
 
   <h1>{@title}</h1>
@@ -14,6 +15,9 @@ pub view TournamentLayout(id: Text, children: view()) at "/tournaments/{id}" in 
     <NavLink to="/tournaments/{id}/games" is_list>
       <Icon name={icons.calendar_days}/>"Games"
     </NavLink>
+    if @has_knockout {
+      <NavLink to="/tournaments/{id}/knockout" is_list><Icon name={icons.medal}/>"Knockout"</NavLink>
+    }
     <NavLink to="/tournaments/{id}/trial"><Icon name={icons.flask_conical}/>"Try results"</NavLink>
     if @viewer.may_direct {
       <NavLink to="/tournaments/{id}/setup"><Icon name={icons.settings}/>"Set up"</NavLink>
