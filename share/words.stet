@@ -24,6 +24,11 @@ pub fn in_pool(name: Text?) -> Text {
   if name is some(pool) { " in {pool}" } else { "" }
 }
 
+// Both the page and the server may find that a knockout game isn't the one that an official opened.
+pub fn teams_changed(home: Str, away: Str) -> Text {
+  "Nothing was saved. This game is now {home} against {away}."
+}
+
 pub fn list(items: [Text]) -> Text {
   last = items.last() else return ""
   if items.size == 1 { last } else { "{items[..items.size - 1].join(", ")} and {last}" }

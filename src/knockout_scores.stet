@@ -63,8 +63,7 @@ pub fn record(
   }
 
   if seen.teams != teams {
-    fail calls.invalid("Nothing was saved. This game is now {names.home} against {names.away}.")
-      .with_code("teams_changed")
+    fail calls.invalid(words.teams_changed(names.home, names.away)).with_code("teams_changed")
   }
 
   if seen.revision != db.knockout_revision(tournament_id, stage) {

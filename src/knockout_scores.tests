@@ -1,8 +1,9 @@
 // The knockout's scores. The cases are those of the ticket that added it.
 import calls { Edit }
 import tasks
+import test_tabs { BrowserTab, css, open_tab }
 import time
-import server/scenarios { anonymous, kill, start }
+import server/scenarios { anonymous, kill, start, wait }
 import ./account { joined }
 import ./cup { Cup }
 import ./knockout { started }
@@ -199,5 +200,99 @@ test "a score can race another, a change to its teams, or canceling, and only on
       cup.start_knockout()
       expect (cup.knockout_game(stage).score?.goals.home == 7) == is_saved[0]
     })
+  })
+}
+
+// ## Through the page
+
+fn save_by_form(tab: BrowserTab, home: Str, home_goals: Int, away: Str, away_goals: Int) {
+  tab.type("Goals for {home}", "{home_goals}")
+  tab.type("Goals for {away}", "{away_goals}")
+  tab.click("Save score")
+}
+
+test "case 5: an official enters a level score, corrects it and clears it" with test_tabs {
+  play(() => {
+    cup = started()
+    tab = invited("ola", :official).0.open_tab(cup.address("/knockout"))
+    expect tab.count(css(".knockout .button")) == 2
+    tab.click("Enter score for semifinal 1")
+    save_by_form(tab, "Owls", 4, "Moles", 4)
+    expect tab.is_visible("The score is level, so say who won on extra throws.")
+    for winner in ["Moles", "Moles", "Owls"] {
+      tab.type("Winner on extra throws", winner)
+      save_by_form(tab, "Owls", 4, "Moles", 4)
+      expect tab.texts(css(".scoreboard")) == ["Owls 4, Moles 4. {winner} won on extra throws."]
+    }
+
+    save_by_form(tab, "Owls", 5, "Moles", 4)
+    tab.click("Clear score")
+    tab.click("Clear")
+    expect tab.texts(css(".history span")) == [
+      "ola cleared the score.",
+      "ola entered Owls 5, Moles 4.",
+      "ola entered Owls 4, Moles 4. Owls won on extra throws.",
+      "ola entered Owls 4, Moles 4. Moles won on extra throws.",
+    ]
+
+    tab.click("Knockout")
+    tab.click("Final")
+    expect tab.is_visible("This game can take a score once both its teams are known.")
+    expect not tab.is_visible("Save schedule")
+  })
+}
+
+test "case 6: an official who opened the final before its teams changed is refused" with test_tabs {
+  play(() => {
+    cup = finished()
+    cup.director.send(cup.unscoring(:final))
+    cup.director.send(cup.unscoring(:bronze))
+    tab = invited("ola", :official).0.open_tab(cup.address("/knockout/final"))
+    tab.type("Goals for Moles", "2")
+    tab.type("Goals for Hares", "0")
+    is_behind = each(false, true)
+    if is_behind { tab.set_network(:lost_request(1000), only: "/_calls/live") }
+    cup.director.send(cup.scoring(:semifinal_2, 2, 6))
+    wait(5s)
+    tab.click("Save score")
+    expect tab.has_text(css("form"), "Nothing was saved. This game is now Moles against Bats.")
+    expect tab.value("Goals for Moles") == ""
+    tab.click("Save score")
+    expect cup.knockout_game(:final).score is none
+    expect tab.is_visible("The director entered Moles 1, Hares 5.")
+
+    if not is_behind {
+      save_by_form(tab, "Moles", 3, "Bats", 1)
+      expect entries(cup, :final)[0] == "ola: Moles 3, Bats 1"
+    }
+  })
+}
+
+test "a score that arrives while an official is typing stops their save, once" with test_tabs {
+  play(() => {
+    cup = started()
+    tab = invited("ola", :official).0.open_tab(cup.address("/knockout/semifinal_1"))
+    cup.director.send(cup.scoring(:semifinal_1, 5, 3))
+    wait(5s)
+    save_by_form(tab, "Owls", 1, "Moles", 0)
+    expect tab.has_text(css("form"), "The director has entered Owls 5, Moles 3.")
+    tab.click("Save score")
+    expect entries(cup, :semifinal_1) == ["ola: Owls 1, Moles 0", "The director: Owls 5, Moles 3"]
+  })
+}
+
+test "a director sets a game's day and time before its teams are known" with test_tabs {
+  play(() => {
+    cup = started()
+    tab = cup.director.open_tab(cup.address("/knockout/final"))
+    tab.type("Day (optional)", "2027-03-07")
+    tab.type("Time (optional)", "15:00")
+    tab.click("Save schedule")
+    cup.cancel_knockout()
+    cup.start_knockout()
+    visitor = open_tab(cup.address("/knockout"))
+    expect visitor.has_text(css(".knockout li:last-child"), "March 7, 2027 at 3:00")
+    visitor.click("Semifinal 1")
+    expect visitor.is_visible("Not played yet") and visitor.count(css("main form")) == 0
   })
 }

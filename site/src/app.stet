@@ -7,6 +7,7 @@ import ./account_screen
 import ./game_screen
 import ./games_screen
 import ./home_screen
+import ./knockout_game_screen
 import ./knockout_screen
 import ./people_screen
 import ./reset_screens

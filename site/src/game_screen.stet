@@ -34,24 +34,30 @@ view GameScreen(
 }
 
 view History(game: ListedGame, lines: List<HistoryLine>) {
+  <HistoryCard>
+    for line in lines {
+      <HistoryRow official={line.official} result={line.score?.spoken(game.home.name, game.away.name)} at={line.at}/>
+    }
+  </HistoryCard>
+}
+
+pub view HistoryCard(children: view()) {
   <div class="card stack">
     <h3>"History of this score"</h3>
-    <ul class="list history">
-      for line in lines {
-        <li>
-          <div>
-            <span>
-              match line.score {
-                some(
-                  score
-                ) => "{line.official} entered {score.spoken(game.home.name, game.away.name)}."
-                none => "{line.official} cleared the score."
-              }
-            </span>
-            <small>{locale.date_time(line.at, :long)}</small>
-          </div>
-        </li>
-      }
-    </ul>
+    <ul class="list history">children()</ul>
   </div>
+}
+
+pub view HistoryRow(official: Str, result: Text?, at: Moment) {
+  <li>
+    <div>
+      <span>
+        match result {
+          some(spoken) => "{official} entered {spoken}."
+          none => "{official} cleared the score."
+        }
+      </span>
+      <small>{locale.date_time(at, :long)}</small>
+    </div>
+  </li>
 }

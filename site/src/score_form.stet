@@ -41,15 +41,7 @@ pub view ScoreForm(tournament_id: Text, game: ListedGame) {
   }
 
   fn clear() {
-    detail = "The game will count as unplayed. Its history is kept."
-    if await dialog.confirm(
-      "Clear this score?",
-      detail: detail,
-      accept: "Clear",
-      is_destructive: true,
-    ) {
-      await send(none)
-    }
+    if await confirm_clearing() { await send(none) }
   }
 
   // Typing that came back after a reload could be older than the score, so none is stored.
@@ -64,22 +56,7 @@ pub view ScoreForm(tournament_id: Text, game: ListedGame) {
     <h3>
       if game.score is none { "Enter the score" } else { "Correct the score" }
     </h3>
-    <div class="fields goals">
-      <Field
-        label="Goals for {game.home.name}"
-        name="home"
-        inputmode="numeric"
-        autocomplete="off"
-        required
-      />
-      <Field
-        label="Goals for {game.away.name}"
-        name="away"
-        inputmode="numeric"
-        autocomplete="off"
-        required
-      />
-    </div>
+    <GoalsFields home={game.home.name} away={game.away.name}/>
     <footer>
       <button class="primary">"Save score"</button>
       if game.score is not none {
@@ -87,4 +64,16 @@ pub view ScoreForm(tournament_id: Text, game: ListedGame) {
       }
     </footer>
   </form>
+}
+
+pub view GoalsFields(home: Str, away: Str) {
+  <div class="fields goals">
+    <Field label="Goals for {home}" name="home" inputmode="numeric" autocomplete="off" required/>
+    <Field label="Goals for {away}" name="away" inputmode="numeric" autocomplete="off" required/>
+  </div>
+}
+
+pub fn confirm_clearing() -> Bool {
+  detail = "The game will count as unplayed. Its history is kept."
+  await dialog.confirm("Clear this score?", detail: detail, accept: "Clear", is_destructive: true)
 }
