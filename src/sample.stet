@@ -1,13 +1,19 @@
-// Two made-up tournaments that a director can load, to see the tiebreaks at work.
+// Three made-up tournaments that a director can load, to see the tiebreaks and a knockout at work.
 import time
 import server/backend { Tx }
-import ../share/score { Score }
+import ../share/format { Format, Pool }
+import ../share/score { KnockoutScore, Score }
+import ../share/stage { Stage }
 import ../share/tiebreak { usual_order }
 import ./access
+import ./bracket
 import ./ending
 import ./games
-import ./records { Round, Slot, Team, TeamName, Tournament }
+import ./knockout
+import ./knockout_scores { Sight }
+import ./records { KnockoutSlot, Round, Slot, Team, TeamName, Tournament, When }
 import ./scores
+import ./seeding
 import ./state { State }
 
 // `home` and `away` are positions in the list of teams.
@@ -42,6 +48,19 @@ const youth_fixtures: List<Fixture> = [
   played(3, 2, 0, (2, 6)), played(3, 3, 1, (3, 7)),
 ]
 
+// The first four are in Pool A.
+const national_teams: List<TeamName> = [
+  "Capital Chimes", "Eastport", "Highland Hawks", "Southern Stars",
+  "Coastal Comets", "Iron Valley", "Midland Foxes", "Western Waves",
+]
+
+const national_fixtures: List<Fixture> = [
+  played(1, 0, 3, (8, 4)), played(1, 1, 2, (3, 7)), played(1, 4, 7, (5, 5)),
+  played(1, 5, 6, (9, 2)), played(2, 0, 2, (6, 5)), played(2, 3, 1, (4, 4)),
+  played(2, 4, 6, (6, 1)), played(2, 7, 5, (3, 6)), played(3, 0, 1, (10, 3)),
+  played(3, 2, 3, (8, 2)), played(3, 4, 5, (2, 4)), played(3, 6, 7, (4, 7)),
+]
+
 export mutation load(edit db: State, edit tx: Tx) {
   // It has no revision from a screen, so it only gives scores to the games that it adds.
   claim if succeeds { leaves_scores_alone(old db, db) }
@@ -57,6 +76,31 @@ export mutation load(edit db: State, edit tx: Tx) {
 
   _ = add(edit db, edit tx, open, open_teams, open_fixtures)
   ending.end_play(edit db, edit tx, youth_id)
+
+  format = Format { pool_count: 2, knockout_size: 4 }
+  national = Tournament { title: "Sample: National Championship", format }
+  national_id = add(edit db, edit tx, national, national_teams, national_fixtures)
+  ending.end_play(edit db, edit tx, national_id)
+  begin_knockout(edit db, edit tx, national_id)
+}
+
+// The first semifinal has gone to extra throws, and the medals are decided tomorrow.
+fn begin_knockout(edit db: State, edit tx: Tx, id: Text) {
+  knockout.start(edit db, edit tx, id)
+  set_time(edit db, tx, id, :semifinal_1, 0, 10)
+  set_time(edit db, tx, id, :semifinal_2, 0, 18)
+  set_time(edit db, tx, id, :bronze, 1, 13)
+  set_time(edit db, tx, id, :final, 1, 15)
+
+  teams = bracket.teams(db, id, :semifinal_1) else panic("its seeds are settled")
+  score = KnockoutScore { goals: Score { home: 5, away: 5 }, extra_throws: :away }
+  knockout_scores.record(edit db, tx, id, :semifinal_1, Sight { teams, revision: 0 }, score)
+  seeding.check_holds(db, id)
+}
+
+fn set_time(edit db: State, tx: Tx, id: Str, stage: Stage, days_ahead: Int, hour: Int) {
+  when = When { day: time.date(tx.now).plus_days(days_ahead), time: time.TimeOfDay.of(hour, 0, 0) }
+  db.knockout_times.put((id, stage.number), KnockoutSlot { when })
 }
 
 fn add(
@@ -77,9 +121,10 @@ fn add(
   db.tournaments.insert(id, tournament)
 
   var team_ids = List<Text>()
-  for name in names {
+  for i, name in names {
     team_id = tx.new_id()
-    db.teams.insert((id, team_id), Team { name })
+    pool = Pool.all[i * tournament.format.pool_count / names.size]
+    db.teams.insert((id, team_id), Team { name, pool })
     team_ids.push(team_id)
   }
 

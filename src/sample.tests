@@ -9,7 +9,7 @@ import ./standings { ladder }
 test "the samples show a restart and a tie that needs lots" with scenarios, test_tabs {
   play(() => {
     tab = signed_in("director").open_tab("/")
-    tab.click("load two sample tournaments")
+    tab.click("load three sample tournaments")
     expect tab.is_visible("6 teams. 12 of 15 games played.")
     tab.click("Sample: Regional Open")
     expect ladder(tab)[..3] == ["1st Granite City", "2nd Northern Lights", "3rd Riverside Rollers"]
@@ -22,14 +22,34 @@ test "the samples show a restart and a tie that needs lots" with scenarios, test
   })
 }
 
+test "a sample has two pools, and a knockout under way" with scenarios, test_tabs {
+  play(() => {
+    tab = signed_in("director").open_tab("/")
+    tab.click("load three sample tournaments")
+    tab.click("Sample: National Championship")
+    expect tab.texts(css("hgroup h2")) == ["Pool A: Final standings", "Pool B: Final standings"]
+    tab.click("The knockout has started. Follow it here.")
+    expect tab.texts(css(".result"))
+      == ["Capital Chimes 5, Coastal Comets 5. Coastal Comets won on extra throws."]
+    expect tab.texts(css(".pairing"))[3]
+      == "Coastal Comets, who beat Capital Chimes, against the winner of semifinal 2."
+  })
+}
+
 test "nothing that a director presses or types breaks the page"
     with scenarios, test_tabs, Voice = FakeVoice {} {
   set_time_limit(2m)
   play(() => {
     tab = signed_in("director").open_tab("/")
-    tab.click("load two sample tournaments")
-    tab.click("Sample: Regional Open")
-    tab.click(each("Games", "Try results"))
+    tab.click("load three sample tournaments")
+    (sample, section) = each(
+      ("Sample: Regional Open", "Games"),
+      ("Sample: Regional Open", "Try results"),
+      ("Sample: National Championship", "Knockout"),
+    )
+
+    tab.click(sample)
+    tab.click(section)
     tab.run_random_steps(60)
   })
 }

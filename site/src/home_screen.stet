@@ -41,9 +41,9 @@ view NewTournament() {
       <button class="primary">"Create tournament"</button>
     </form>
     <p>
-      "To see the tiebreaks at work first, "
+      "To see the tiebreaks and a knockout at work first, "
       <button class="link" on.click={await Server.sample.load()}>
-        "load two sample tournaments"
+        "load three sample tournaments"
       </button>
       "."
     </p>
