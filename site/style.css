@@ -25,6 +25,7 @@ h1:focus-visible, main:focus-visible { outline: none }
 .sign-in-again::backdrop { background: var(--background) }
 fieldset[name=code] { display: contents }
 .inline-form > div { flex: 1 1 12rem; max-width: 28rem }
+.inline-form > label { flex: 1 0 7rem; max-width: 10rem }
 .inline-form > button { align-self: end }
 
 /* A bar that stays put would cover much of a magnified screen. */
@@ -99,6 +100,7 @@ main h2 { font-size: 1.5rem }
 .medals:empty { position: absolute }
 .medals p { flex: 1 1 14rem; max-width: none; margin: 0; border-color: var(--primary-text) }
 .knockout, .medals, .pairings { overflow-wrap: anywhere }
+.later-pool { margin-top: 3rem; padding-top: 1.5rem; border-top: 4px solid var(--primary-text) }
 .pairings header { justify-content: space-between }
 .tiebreak-order small { display: block; color: var(--muted-foreground) }
 
@@ -132,6 +134,8 @@ main h2 { font-size: 1.5rem }
   .sections { display: grid; grid-auto-columns: 1fr; grid-auto-flow: column; gap: 0 }
   .sections a { flex-direction: column; gap: .1rem; padding-inline: .1rem; font-size: .9rem; text-align: center }
   .shell > header nav a { font-size: .95rem }
+  .teams.pooled li { flex-wrap: wrap }
+  .teams.pooled li > div { flex-basis: 100% }
   main h1 { font-size: 1.6rem }
   .rung { gap: .6rem; padding-inline-end: .7rem }
   .points { display: grid; justify-items: center; line-height: 1.1 }

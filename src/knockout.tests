@@ -5,7 +5,7 @@ import test_tabs { css, open_tab }
 import server/scenarios { becomes_true, kill, wait }
 import ../share/tiebreak { usual_order }
 import ../site/src/voice { Voice }
-import ./account { signed_in }
+import ./account { joined, signed_in }
 import ./cup { circle_cup, Cup }
 import ./knockout_scores { before_final, finished }
 import ./lots { drawing }
@@ -240,6 +240,19 @@ test "case 5: a visitor reads and hears who has the medals, after a restart too"
       "Moles 1, Hares 5.",
     ]
     expect open_tab("/").texts(css(".leaders")) == ["Champion: Hares."] and cup.official() == tables
+  })
+}
+
+test "a coach is told that its games can't be tried" with test_tabs {
+  play(() => {
+    (cup, coach) = (ready(), joined("cy"))
+    tab = coach.open_tab(cup.address("/trial"))
+    expect tab.is_visible(
+      "There are no unplayed pool games to try, and a knockout game can't be tried."
+    )
+    expect pairings(tab).size == 2
+    cup.start_knockout()
+    expect becomes_true(5s, () => pairings(tab).is_empty())
   })
 }
 

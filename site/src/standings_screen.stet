@@ -38,10 +38,10 @@ view StandingsScreen(id: Text) at "/tournaments/{id}" in TournamentLayout {
     <Starting tournament_id={id} has_started={@official.has_knockout_started}/>
   }
   if @official.pools.size > 1 {
-    <section class="tiles">
+    <div class="tiles">
       if @viewer.may_direct { <Ending tournament_id={id}/> }
       <TiebreakList order={@official.pools[0].standings.tiebreaks}/>
-    </section>
+    </div>
   }
 }
 
@@ -56,7 +56,7 @@ view PoolStandings(id: Text, title: Text, table: PoolTable, is_ended: Bool, may_
     sentences
   }
 
-  <header>
+  <header class.later-pool={table.pool is not :a}>
     <hgroup>
       <TableHeading
         pool_name={table.name}

@@ -34,7 +34,7 @@ pub view TeamList(tournament_id: Text, teams: List<ListedTeam>, format: Format) 
       <button class="primary">"Add team"</button>
     </form>
     <p class="muted" role="status">"{teams.size.with_noun("team", "teams")} so far."</p>
-    <ul class="list teams" tabindex="-1">
+    <ul class="list teams" class.pooled={format.pool_count > 1} tabindex="-1">
       for team in teams { <TeamRow tournament_id={tournament_id} team={team} format={format}/> }
     </ul>
   </div>

@@ -16,6 +16,7 @@ import ./trial_form { TrialForm }
 view TrialScreen(id: Text, edit team: Text = "") at "/tournaments/{id}/trial" in TournamentLayout {
   live title = await Server.tournaments.title(id)
   live trial = await Server.trials.mine(id)
+  live has_knockout = await Server.tournaments.has_knockout(id)
   live needs = await Server.outlook.for_team(id, @team)
 
   <title>"Try results: {@title}"</title>
@@ -27,7 +28,13 @@ view TrialScreen(id: Text, edit team: Text = "") at "/tournaments/{id}/trial" in
     </span>
   </p>
   if @trial.open_games.is_empty() {
-    <p class="empty">"There are no unplayed games to try."</p>
+    <p class="empty">
+      if @has_knockout {
+        "There are no unplayed pool games to try, and a knockout game can't be tried."
+      } else {
+        "There are no unplayed games to try."
+      }
+    </p>
     <Pairings pairings={@trial.pairings}/>
   } else {
     <div class="with-aside aside-first trial">
