@@ -36,7 +36,11 @@ view GameScreen(
 view History(game: ListedGame, lines: List<HistoryLine>) {
   <HistoryCard>
     for line in lines {
-      <HistoryRow official={line.official} result={line.score?.spoken(game.home.name, game.away.name)} at={line.at}/>
+      <HistoryRow
+        official={line.official}
+        result={line.score?.spoken(game.home.name, game.away.name)}
+        at={line.at}
+      />
     }
   </HistoryCard>
 }

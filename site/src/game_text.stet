@@ -31,7 +31,12 @@ pub fn day_and_time(set: When) -> Text {
 // Says why each team is in a knockout game.
 pub fn pairing(home: Berth, away: Berth) -> Text {
   pause = if home.description.contains(",") { "," } else { "" }
-  first: Text = if home.team is none and home.description.strip_prefix("the ") is some(rest) { "The {rest}" } else { home.description }
+  first: Text = if home.team is none and home.description.strip_prefix("the ") is some(rest) {
+    "The {rest}"
+  } else {
+    home.description
+  }
+
   "{first}{pause} against {away.description}."
 }
 

@@ -55,7 +55,12 @@ view GamesScreen(
   if @viewer.may_direct { <NewGames tournament_id={id}/> }
 }
 
-view GameList(tournament_id: Text, shown: List<ListedGame>, has_pools: Bool, may_enter_scores: Bool) {
+view GameList(
+  tournament_id: Text,
+  shown: List<ListedGame>,
+  has_pools: Bool,
+  may_enter_scores: Bool,
+) {
   <ul class="list games">
     for game in shown {
       address: Href = "/tournaments/{tournament_id}/games/{game.id}"

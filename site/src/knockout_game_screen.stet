@@ -11,7 +11,10 @@ import ./knockout_score_form { KnockoutScoreForm }
 import ./layout { Field }
 import ./tournament_layout { TournamentLayout }
 
-view KnockoutGameScreen(id: Text, stage: Stage) at "/tournaments/{id}/knockout/{stage}" in TournamentLayout {
+view KnockoutGameScreen(
+  id: Text,
+  stage: Stage,
+) at "/tournaments/{id}/knockout/{stage}" in TournamentLayout {
   live game = await Server.knockout.game(id, stage)
   live history = await Server.knockout_scores.history(id, stage)
   live viewer = await Server.account.viewer()
@@ -29,14 +32,22 @@ view KnockoutGameScreen(id: Text, stage: Stage) at "/tournaments/{id}/knockout/{
   <div class="tiles">
     if @viewer.may_enter_scores {
       if (@game.home.team, @game.away.team) is (some(first), some(second)) {
-        <KnockoutScoreForm key={stage} tournament_id={id} game={@game} first={first} second={second}/>
+        <KnockoutScoreForm
+          key={stage}
+          tournament_id={id}
+          game={@game}
+          first={first}
+          second={second}
+        />
       } else {
         <p class="card">"This game can take a score once both its teams are known."</p>
       }
     }
     if not @history.is_empty() {
       <HistoryCard>
-        for line in @history { <HistoryRow official={line.official} result={line.result} at={line.at}/> }
+        for line in @history {
+          <HistoryRow official={line.official} result={line.result} at={line.at}/>
+        }
       </HistoryCard>
     }
     if @viewer.may_direct { <Schedule tournament_id={id} game={@game}/> }

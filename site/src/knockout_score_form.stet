@@ -7,11 +7,17 @@ import ../../src/knockout { KnockoutGame }
 import ../../src/knockout_scores { Sight }
 import ../../src/records { Pair }
 import ../../src/teams { ListedTeam }
-import ./score_form { confirm_clearing, GoalsFields }
+import ./layout { Field }
+import ./score_form { confirm_clearing }
 
 // This follows revisions as score_form.stet does. It only sends the teams that it shows, and if
 // those have changed since the official opened it, their next press is stopped.
-pub view KnockoutScoreForm(tournament_id: Text, game: KnockoutGame, first: ListedTeam, second: ListedTeam) {
+pub view KnockoutScoreForm(
+  tournament_id: Text,
+  game: KnockoutGame,
+  first: ListedTeam,
+  second: ListedTeam,
+) {
   var known_revision = game.revision
   var known_teams = Pair { home: first.id, away: second.id }
 
@@ -29,7 +35,8 @@ pub view KnockoutScoreForm(tournament_id: Text, game: KnockoutGame, first: Liste
     // allow(unchecked-edit): A refresh never changes the known teams or revision.
     seen = Seen.of(Sight { teams: shown_teams, revision: known })
     match goals {
-      some(score) => await Server.knockout_scores.enter(tournament_id, game.stage, seen, score, extra_throws)
+      some(score) =>
+        await Server.knockout_scores.enter(tournament_id, game.stage, seen, score, extra_throws)
       none => await Server.knockout_scores.clear(tournament_id, game.stage, seen)
     } catch error {
       if error.code == "changed_elsewhere" { @known_revision = max(known + 1, shown) }
@@ -63,7 +70,22 @@ pub view KnockoutScoreForm(tournament_id: Text, game: KnockoutGame, first: Liste
       if game.score is none { "Enter the score" } else { "Correct the score" }
     </h3>
     <p>"Include any goals in overtime."</p>
-    <GoalsFields home={first.name} away={second.name}/>
+    <div class="fields goals">
+      <Field
+        label="Goals for {first.name}"
+        name="home"
+        inputmode="numeric"
+        autocomplete="off"
+        required
+      />
+      <Field
+        label="Goals for {second.name}"
+        name="away"
+        inputmode="numeric"
+        autocomplete="off"
+        required
+      />
+    </div>
     <div>
       <label>
         "Winner on extra throws"
@@ -77,7 +99,13 @@ pub view KnockoutScoreForm(tournament_id: Text, game: KnockoutGame, first: Liste
     <footer>
       <button class="primary">"Save score"</button>
       if game.score is not none {
-        <button type="button" class="ghost" on.click={if await confirm_clearing() { await send(none, none) }}>"Clear score"</button>
+        <button
+          type="button"
+          class="ghost"
+          on.click={if await confirm_clearing() { await send(none, none) }}
+        >
+          "Clear score"
+        </button>
       }
     </footer>
   </form>

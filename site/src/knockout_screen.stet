@@ -1,4 +1,5 @@
-// The knockout, which anyone may follow. It's a list of games, since a drawn bracket can't be heard.
+// The knockout, which anyone may follow. It's a list of games, since a drawn bracket can't be
+// heard.
 import ../../src/account
 import ../../src/knockout { Knockout, KnockoutGame, Medals }
 import ../../src/tournaments
@@ -55,7 +56,9 @@ view GameCard(tournament_id: Text, game: KnockoutGame, may_enter_scores: Bool) {
       <p class="result">{result}</p>
     } else if may_enter_scores and @is_ready {
       <div>
-        <a class="button small" href={@address} aria-label="Enter score for {game.stage.phrase}">"Enter score"</a>
+        <a class="button small" href={@address} aria-label="Enter score for {game.stage.phrase}">
+          "Enter score"
+        </a>
       </div>
     } else {
       <p class="muted">"Not played yet."</p>
@@ -65,8 +68,9 @@ view GameCard(tournament_id: Text, game: KnockoutGame, may_enter_scores: Bool) {
 
 // The medal is each sentence's subject, so it reads well whether a name is singular or plural.
 fn medalists(medals: Medals) -> List<Text> {
-  [("Gold", medals.gold), ("Silver", medals.silver), ("Bronze", medals.bronze)]
-    .filter_map(((medal, team)) => "{medal} goes to {(try team).name}.")
+  [("Gold", medals.gold), ("Silver", medals.silver), ("Bronze", medals.bronze)].filter_map(
+    ((medal, team)) => "{medal} goes to {(try team).name}."
+  )
 }
 
 fn script(title: Str, followed: Knockout) -> List<Text> {

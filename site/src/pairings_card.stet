@@ -4,7 +4,12 @@ import ./game_text
 import ./read_aloud { ReadAloud }
 
 pub view Pairings(pairings: List<Pairing>, is_trial: Bool = false) {
-  live heading = if is_trial { "First pairings in your trial" } else { "First pairings, as they stand" }
+  live heading = if is_trial {
+    "First pairings in your trial"
+  } else {
+    "First pairings, as they stand"
+  }
+
   live sentences = pairings.map(it => "{it.stage.title}: {game_text.pairing(it.home, it.away)}")
 
   if not pairings.is_empty() {

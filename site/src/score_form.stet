@@ -56,7 +56,22 @@ pub view ScoreForm(tournament_id: Text, game: ListedGame) {
     <h3>
       if game.score is none { "Enter the score" } else { "Correct the score" }
     </h3>
-    <GoalsFields home={game.home.name} away={game.away.name}/>
+    <div class="fields goals">
+      <Field
+        label="Goals for {game.home.name}"
+        name="home"
+        inputmode="numeric"
+        autocomplete="off"
+        required
+      />
+      <Field
+        label="Goals for {game.away.name}"
+        name="away"
+        inputmode="numeric"
+        autocomplete="off"
+        required
+      />
+    </div>
     <footer>
       <button class="primary">"Save score"</button>
       if game.score is not none {
@@ -64,13 +79,6 @@ pub view ScoreForm(tournament_id: Text, game: ListedGame) {
       }
     </footer>
   </form>
-}
-
-pub view GoalsFields(home: Str, away: Str) {
-  <div class="fields goals">
-    <Field label="Goals for {home}" name="home" inputmode="numeric" autocomplete="off" required/>
-    <Field label="Goals for {away}" name="away" inputmode="numeric" autocomplete="off" required/>
-  </div>
 }
 
 pub fn confirm_clearing() -> Bool {

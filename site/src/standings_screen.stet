@@ -20,7 +20,9 @@ view StandingsScreen(id: Text) at "/tournaments/{id}" in TournamentLayout {
 
   <title>"Standings: {@title}"</title>
   if @official.has_knockout_started {
-    <p class="alert primary"><a href="/tournaments/{id}/knockout">"The knockout has started. Follow it here."</a></p>
+    <p class="alert primary">
+      <a href="/tournaments/{id}/knockout">"The knockout has started. Follow it here."</a>
+    </p>
   }
   for table in @official.pools {
     <PoolStandings

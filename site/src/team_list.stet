@@ -35,7 +35,9 @@ pub view TeamList(tournament_id: Text, teams: List<ListedTeam>, format: Format) 
     </form>
     <p class="muted" role="status">"{teams.size.with_noun("team", "teams")} so far."</p>
     <ul class="list teams" class.pooled={format.pool_count > 1} tabindex="-1">
-      for team in teams { <TeamRow tournament_id={tournament_id} team={team} format={format}/> }
+      for team in teams {
+        <TeamRow tournament_id={tournament_id} team={team} format={format}/>
+      }
     </ul>
   </div>
 }
@@ -49,14 +51,23 @@ view TeamRow(tournament_id: Text, team: ListedTeam, format: Format) {
     if @is_renaming {
       <TeamEditor tournament_id={tournament_id} team={team} on.close={@is_renaming = false}/>
     } else if @is_moving {
-      <PoolEditor tournament_id={tournament_id} team={team} format={format} on.close={@is_moving = false}/>
+      <PoolEditor
+        tournament_id={tournament_id}
+        team={team}
+        format={format}
+        on.close={@is_moving = false}
+      />
     } else {
       <div>
         <strong>{team.name}</strong>
         if format.pool_count > 1 { <small>{team.pool.title}</small> }
       </div>
       if format.pool_count > 1 {
-        <button class="ghost small" aria-label="Move {team.name} to another pool" on.click={@is_moving = true}>
+        <button
+          class="ghost small"
+          aria-label="Move {team.name} to another pool"
+          on.click={@is_moving = true}
+        >
           "Move"
         </button>
       }

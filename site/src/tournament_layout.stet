@@ -16,7 +16,9 @@ pub view TournamentLayout(id: Text, children: view()) at "/tournaments/{id}" in 
       <Icon name={icons.calendar_days}/>"Games"
     </NavLink>
     if @has_knockout {
-      <NavLink to="/tournaments/{id}/knockout" is_list><Icon name={icons.medal}/>"Knockout"</NavLink>
+      <NavLink to="/tournaments/{id}/knockout" is_list>
+        <Icon name={icons.medal}/>"Knockout"
+      </NavLink>
     }
     <NavLink to="/tournaments/{id}/trial"><Icon name={icons.flask_conical}/>"Try results"</NavLink>
     if @viewer.may_direct {
