@@ -68,8 +68,12 @@ pub fn game(db: State, tournament_id: Str, id: Str) -> Game {
 // Returns where a knockout game gets its teams.
 pub fn knockout_game(db: State, tournament_id: Str, stage: Stage) -> (Source, Source) {
   _ = tournament(db, tournament_id)
-  if not db.has_started(tournament_id) { fail calls.not_found("The knockout hasn't started, or has been canceled.") }
-  bracket.sources(db, tournament_id, stage) else fail calls.not_found("This knockout has no such game.")
+  if not db.has_started(tournament_id) {
+    fail calls.not_found("The knockout hasn't started, or has been canceled.")
+  }
+
+  bracket.sources(db, tournament_id, stage)
+    else fail calls.not_found("This knockout has no such game.")
 }
 
 // A trial score is only for whoever tried it. Not even a director may see it.

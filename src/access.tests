@@ -147,7 +147,9 @@ fn set_up_users(name: Str) -> Customer {
       "/_calls/tournaments/delete", "/_calls/sample/load", "/_calls/tournaments/order_tiebreaks",
       "/_calls/scores/enter", "/_calls/scores/clear", "/_calls/games/add",
       "/_calls/games/add_round_robin", "/_calls/games/move", "/_calls/games/remove",
-      "/_calls/ending/*", "/_calls/tournaments/set_format", "/_calls/knockout/start", "/_calls/knockout/cancel", "/_calls/knockout/schedule", "/_calls/knockout_scores/enter", "/_calls/knockout_scores/clear",
+      "/_calls/ending/*", "/_calls/tournaments/set_format", "/_calls/knockout/start",
+      "/_calls/knockout/cancel", "/_calls/knockout/schedule", "/_calls/knockout_scores/enter",
+      "/_calls/knockout_scores/clear",
     ],
     refused: [
       (signed_out, "/_calls/account/profile"),

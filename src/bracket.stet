@@ -12,7 +12,10 @@ pub fn sources(db: State, tournament_id: Str, stage: Stage) -> (Source, Source)?
 // This is none until both are known.
 pub fn teams(db: State, tournament_id: Str, stage: Stage) -> Pair? {
   (home, away) = try sources(db, tournament_id, stage)
-  Pair { home: try team_from(db, tournament_id, home), away: try team_from(db, tournament_id, away) }
+  Pair {
+    home: try team_from(db, tournament_id, home),
+    away: try team_from(db, tournament_id, away),
+  }
 }
 
 pub fn team_from(db: State, tournament_id: Str, source: Source) -> Text? {

@@ -138,7 +138,9 @@ pub fn Cup.address(self, screen: Str = "") -> Text { "/tournaments/{@id}{screen}
 
 // ## The knockout's games
 
-pub fn Cup.knockout_game(self, stage: Stage) -> KnockoutGame { anonymous().send(Server.knockout.game(@id, stage)) }
+pub fn Cup.knockout_game(self, stage: Stage) -> KnockoutGame {
+  anonymous().send(Server.knockout.game(@id, stage))
+}
 
 fn Cup.sight(self, stage: Stage) -> Seen<Sight> {
   game = @knockout_game(stage)
@@ -146,7 +148,13 @@ fn Cup.sight(self, stage: Stage) -> Seen<Sight> {
   Seen.of(Sight { teams, revision: game.revision })
 }
 
-pub fn Cup.scoring(self, stage: Stage, home: Goals, away: Goals, extra_throws: Side? = none) -> ExportCall<()> {
+pub fn Cup.scoring(
+  self,
+  stage: Stage,
+  home: Goals,
+  away: Goals,
+  extra_throws: Side? = none,
+) -> ExportCall<()> {
   Server.knockout_scores.enter(@id, stage, @sight(stage), Score { home, away }, extra_throws)
 }
 

@@ -78,11 +78,16 @@ pub fn for_tables(seed: u32, check: fn(Standings, Paper)) {
 pub fn expected_rows(paper: Paper) -> List<Row> {
   paper.places().map(((name, places)) => {
     scores = paper.scores(name, paper.names)
+    fits = List.filled_by(
+      places.worst - places.best + 1,
+      i => (places.best + i) * paper.pool_count <= paper.knockout_size,
+    )
     Row {
       id: team_id(name),
       name,
       place: places.best,
       draws_lots: places.worst != places.best,
+      going_through: if not fits.has(false) { :yes } else if fits.has(true) { :level } else { :no },
       played: scores.size,
       won: scores.count(((ours, theirs)) => ours > theirs),
       tied: scores.count(((ours, theirs)) => ours == theirs),

@@ -55,11 +55,18 @@ pub fn scores_have_games(before: State, after: State) -> Bool {
 }
 
 pub fn knockouts_have_tournaments(before: State, after: State) -> Bool {
-  after.knockout_times.all_changes(before.knockout_times, (key, _, slot) => slot is none or after.tournaments.has(key.0))
-    and after.knockout_scores.all_changes(before.knockout_scores, (key, _, entry) => entry is none or after.tournaments.has(key.0))
+  after.knockout_times.all_changes(
+    before.knockout_times,
+    (key, _, slot) => slot is none or after.tournaments.has(key.0),
+  )
+    and after.knockout_scores.all_changes(
+      before.knockout_scores,
+      (key, _, entry) => entry is none or after.tournaments.has(key.0),
+    )
     and after.tournaments.all_changes(before.tournaments, (id, _, tournament) => {
       tournament is not none
-        or (after.knockout_times.count_under(id) == 0 and after.knockout_scores.count_under(id) == 0)
+        or (after.knockout_times.count_under(id) == 0
+          and after.knockout_scores.count_under(id) == 0)
     })
 }
 

@@ -44,7 +44,13 @@ claim never uses calls.Seen.of
 
 // The same goes for a knockout score.
 claim never uses state.State.add_knockout_entry except [knockout_scores.record]
-claim never uses knockout_scores.record except [knockout_scores.enter, knockout_scores.clear, sample.load]
+
+claim never uses knockout_scores.record except [
+  knockout_scores.enter,
+  knockout_scores.clear,
+  sample.load,
+]
+
 claim never uses knockout_scores.enter except [knockout_scores.add_routes]
 claim never uses knockout_scores.clear except [knockout_scores.add_routes]
 

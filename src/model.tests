@@ -2,7 +2,7 @@
 // keeps the table as a list of blocks of level teams, and splits one block at a time, as an
 // official would on paper.
 import random
-import ../share/score { Score }
+import ../share/score { KnockoutScore, Score }
 import ../share/tiebreak { Tiebreak, TiebreakOrder }
 import ./entrant { Played }
 import ./ranking { Places }
@@ -16,6 +16,10 @@ pub data Paper {
   games: List<Fixture> = [],
   is_ended: Bool = false,
   draws: List<List<Text>> = [],
+  pool_count: Int = 1,
+  pools: Map<Text, Int> = Map(),  // These count from 0, which a team is in unless it's listed.
+  knockout_size: Int = 0,
+  knockout_scores: Map<Text, KnockoutScore> = Map(),  // by the game's name, such as "semifinal_1"
 }
 
 pub fn Paper.played(self) -> List<Played> {
@@ -93,6 +97,76 @@ pub fn Paper.places(self) -> List<(Text, Places)> {
   }
 
   rows
+}
+
+// ## Pools and the knockout
+
+pub fn Paper.pool_of(self, team: Str) -> Int { @pools.get(team) else 0 }
+
+// One pool, as a tournament of its own. Only that has a table.
+pub fn Paper.pool(self, pool: Int) -> Paper {
+  names = @names.filter(team => @pool_of(team) == pool)
+  Paper {
+    ..self,
+    names,
+    games: @games.filter(game => names.has(game.home) and names.has(game.away)),
+  }
+}
+
+pub fn Paper.seeds(self) -> List<Text?> {
+  var seeds = List<Text?>(), place = 1
+  while seeds.size < @knockout_size {
+    for pool in 0..@pool_count {
+      alone = @pool(pool).places().first_where(it => it.1 == Places { best: place, worst: place })
+      seeds.push(alone.map(it => copy it.0))
+    }
+
+    place += 1
+  }
+
+  seeds
+}
+
+pub data Meeting { name: Text, home: Text?, away: Text? }
+
+// The knockout's games in order. The teams stand in a line, and each round halves it.
+pub fn Paper.meetings(self) -> List<Meeting> {
+  order: List<Int> = match @knockout_size {
+    8 => [1, 8, 4, 5, 2, 7, 3, 6]
+    4 => [1, 4, 2, 3]
+    2 => [1, 2]
+    else => return []
+  }
+
+  seeds = @seeds()
+  var line = order.map(seed => copy seeds[seed - 1])
+  var losers = List<Text?>()
+  var meetings = List<Meeting>()
+  while line.size > 2 {
+    kind = if line.size == 8 { "quarterfinal" } else { "semifinal" }
+    round = List.filled_by(line.size / 2, i => Meeting {
+      name: "{kind}_{i + 1}",
+      home: line[2 * i],
+      away: line[2 * i + 1],
+    })
+
+    line = round.map(meeting => @winner_and_loser(meeting).0)
+    losers = round.map(meeting => @winner_and_loser(meeting).1)
+    meetings.append(round)
+  }
+
+  if losers is [home, away] { meetings.push(Meeting { name: "bronze", home, away }) }
+  meetings + [Meeting { name: "final", home: line[0], away: line[1] }]
+}
+
+pub fn Paper.winner_and_loser(self, meeting: Meeting) -> (Text?, Text?) {
+  KnockoutScore { goals, extra_throws } =
+    @knockout_scores.get(meeting.name) else return (none, none)
+  if goals.home > goals.away or extra_throws is some(:home) {
+    (meeting.home, meeting.away)
+  } else {
+    (meeting.away, meeting.home)
+  }
 }
 
 // ## Words

@@ -66,6 +66,12 @@ pub data Pair { home: Text, away: Text }
 
 // One line of a knockout game's history, with the teams that it was entered for. Their names are
 // kept too, since a team can be removed after the knockout is canceled.
-pub data KnockoutEntry { teams: Pair, names: Pair, score: KnockoutScore?, official_id: Text, at: Moment }
+pub data KnockoutEntry {
+  teams: Pair,
+  names: Pair,
+  score: KnockoutScore?,
+  official_id: Text,
+  at: Moment,
+}
 
 pub data TrialScore { score: Score }

@@ -4,17 +4,22 @@ import calls { Edit, Seen }
 import random
 import server/backend { Tx }
 import server/saved_state
-import ../share/score { Score }
+import ../share/format { Format, Pool }
+import ../share/score { KnockoutScore, Score, Side }
+import ../share/stage { Stage }
 import ../share/tiebreak { TiebreakOrder, usual_order }
 import ./access
 import ./ending
 import ./games
 import ./generated
+import ./knockout
+import ./knockout_scores { Sight }
 import ./lots
-import ./model { Fixture, Paper }
-import ./records { Slot, TeamName }
+import ./model { Fixture, Meeting, Paper }
+import ./records { Pair, Slot, TeamName }
 import ./roles { Role }
 import ./scores
+import ./seeding { Pairing }
 import ./standings { Row }
 import ./state { State }
 import ./teams { ListedTeam }
@@ -41,10 +46,17 @@ type Step =
 const likely_steps: List<Step> =
   Step.all + [:enter, :enter, :enter, :enter, :end_play, :record_draw, :record_draw]
 
-const team_names: List<TeamName> = ["Ants", "Bats", "Cats", "Dogs"]
+const team_names: List<TeamName> = [
+  "Ants", "Bats", "Cats", "Dogs", "Elks", "Foxes", "Gulls", "Hares", "Jays",
+]
 
 // What's kept of a game beside the paper. `tried` has each person's trial score.
-data Extra { id: Text, revision: Int = 0, tried: Map<Text, Score> = Map() }
+data Extra {
+  id: Text,
+  round: records.Round = 1,
+  revision: Int = 0,
+  tried: Map<Text, Score> = Map(),
+}
 
 // Each role has one person, who goes by its name. `extras` is in the order of the paper's games.
 type Run {
@@ -55,6 +67,10 @@ type Run {
   extras: List<Extra> = [],
   team_ids: Map<Text, Text> = Map(),
   seconds: Int = 0,
+  name_count: Int = 4,  // How many of the team names it uses.
+  most_goals: Int = 1,
+  has_started: Bool = false,
+  knockout_revisions: Map<Text, Int> = Map(),
 }
 
 // Sends a mutation as the store would, and expects it to be accepted just when it's allowed.
@@ -79,15 +95,17 @@ fn Run.send<E>(
   true
 }
 
-fn Run.take_step(edit self, step: Step) {
-  role: Role = if @rng.chance(0.7) {
-    :director
-  } else if @rng.chance(0.5) {
-    :official
-  } else {
-    :coach
-  }
+fn Run.random_role(edit self) -> Role {
+  if @rng.chance(0.7) { :director } else if @rng.chance(0.5) { :official } else { :coach }
+}
 
+// Once the knockout has started, a change has to leave every seed as it is.
+fn Run.keeps_seeds(self, changed: Paper) -> Bool {
+  not @has_started or changed.seeds() == @paper.seeds()
+}
+
+fn Run.take_step(edit self, step: Step) {
+  role = @random_role()
   match step {
     :add_team | :remove_team | :add_game => @change_teams(step, role)
     :record_draw | :withdraw_draw => @change_draws(step, role)
@@ -95,7 +113,8 @@ fn Run.take_step(edit self, step: Step) {
     :reorder => {
       (id, was) = (copy @id, copy @paper.order)
       order = TiebreakOrder.of(@rng.sample(usual_order, 3)) else panic("it has each tiebreak")
-      if @send(role, role is :director, (edit db, edit tx) => {
+      is_allowed = role is :director and @keeps_seeds(Paper { ..@paper, order })
+      if @send(role, is_allowed, (edit db, edit tx) => {
         _ = tournaments.order_tiebreaks(edit db, edit tx, id, Edit.of(was, order))
       }) {
         @paper.order = order
@@ -106,22 +125,28 @@ fn Run.take_step(edit self, step: Step) {
 }
 
 fn Run.change_teams(edit self, step: Step, role: Role) {
-  (id, name, other) = (copy @id, team_names[@rng.below(4)], team_names[@rng.below(4)])
+  (id, name, other) =
+    (copy @id, team_names[@rng.below(@name_count)], team_names[@rng.below(@name_count)])
   (team_id, other_id) =
     (copy @team_ids.get(name) else "gone", copy @team_ids.get(other) else "gone")
   may_list = role is :director and not @paper.is_ended
   may_use = may_list and @paper.names.has(name)
   var new_id = ""
   if step is :add_team {
+    pool = @rng.below(@paper.pool_count)
     is_allowed = may_list and not @paper.names.has(name)
     if @send(role, is_allowed, (edit db, edit tx) => {
-      new_id = teams.add(edit db, edit tx, id, name)
+      new_id = teams.add(edit db, edit tx, id, name, pool: Pool.all[pool])
     }) {
       @team_ids[name] = new_id
+      @paper.pools[name] = pool
       @paper.names = (@paper.names + [Text(name)]).sorted()
     }
   } else if step is :add_game {
-    is_allowed = may_use and @paper.names.has(other) and name != other
+    is_allowed = may_use
+      and @paper.names.has(other)
+      and name != other
+      and @paper.pool_of(name) == @paper.pool_of(other)
     if @send(role, is_allowed, (edit db, edit tx) => {
       new_id = games.add(edit db, edit tx, id, team_id, other_id, Slot { round: 1 })
     }) {
@@ -129,7 +154,7 @@ fn Run.change_teams(edit self, step: Step, role: Role) {
       @extras.push(Extra { id: new_id })
     }
   } else {
-    seen = Seen.of(ListedTeam { id: team_id, name, pool: :a })
+    seen = Seen.of(ListedTeam { id: team_id, name, pool: Pool.all[@paper.pool_of(name)] })
     is_allowed = may_use and @paper.scores(name, @paper.names).is_empty()
     if @send(role, is_allowed, (edit db, edit tx) => teams.remove(edit db, edit tx, id, seen)) {
       @paper.names.retain(it => it != name)
@@ -144,12 +169,15 @@ fn Run.drop_game(edit self, at: Int) { _ = (@paper.games.remove(at), @extras.rem
 
 fn Run.change_game(edit self, step: Step, role: Role, at: Int) {
   (id, game_id, was) = (copy @id, copy @extras[at].id, @paper.games[at].score)
-  score = model.random_score(edit @rng, 1)
+  score = model.random_score(edit @rng, @most_goals)
   match step {
     :enter | :clear => {
       // Now and then the screen is a revision behind, or claims to be one ahead.
       seen = @extras[at].revision + [0, 0, 0, 0, 0, 0, -1, 1][@rng.below(8)]
+      var changed = copy @paper
+      changed.games[at].score = score
       is_allowed = role is not :coach
+        and @keeps_seeds(changed)
         and seen == @extras[at].revision
         and (step is :enter or not @paper.is_ended)
       is_saved = @send(role, is_allowed, (edit db, edit tx) => if step is :enter {
@@ -190,7 +218,8 @@ fn Run.change_game(edit self, step: Step, role: Role, at: Int) {
 }
 
 fn Run.change_draws(edit self, step: Step, role: Role) {
-  level = Paper { ..@paper, draws: [] }.blocks().filter(block => block.size > 1)
+  level =
+    pools(Paper { ..@paper, draws: [] }).flat_map(it => it.blocks()).filter(block => block.size > 1)
   block = if @rng.chance(0.8) {
     @rng.choice(level)
   } else {
@@ -215,7 +244,9 @@ fn Run.change_draws(edit self, step: Step, role: Role) {
     })
 
     seen = Seen.of(lots.Deadlock { pool: :a, place: 1, teams: drawn, is_drawn: true })
-    is_allowed = role is :director and @paper.draws.has(names)
+    is_allowed = role is :director
+      and @paper.draws.has(names)
+      and @keeps_seeds(Paper { ..@paper, draws: @paper.draws.filter(draw => draw != names) })
     if @send(role, is_allowed, (edit db, edit tx) => lots.withdraw(edit db, edit tx, id, seen)) {
       @paper.draws.retain(draw => draw != names)
     }
@@ -231,7 +262,7 @@ fn Run.change_play(edit self, step: Step, role: Role) {
     }
   } else if @send(
     role,
-    role is :director,
+    role is :director and not @has_started,
     (edit db, edit tx) => ending.reopen_play(edit db, edit tx, id, seen),
   ) {
     @paper.is_ended = false
@@ -239,17 +270,173 @@ fn Run.change_play(edit self, step: Step, role: Role) {
   }
 }
 
+// ## Pools and the knockout
+
+type EventStep =
+  | set_format
+  | move_team
+  | add_round_robin
+  | start
+  | cancel
+  | enter_result
+  | clear_result
+
+fn pools(paper: Paper) -> List<Paper> { List.filled_by(paper.pool_count, pool => paper.pool(pool)) }
+
+fn Run.take_event_step(edit self, step: EventStep, role: Role) {
+  (id, is_director) = (copy @id, role is :director)
+  match step {
+    :set_format => {
+      // A pool that's added stays empty, and so keeps the knockout from starting.
+      pool_count = if @rng.chance(0.7) { @paper.pool_count } else { [1, 2, 4][@rng.below(3)] }
+      @set_format(role, pool_count, [0, 2, 4, 8, 8][@rng.below(5)])
+    }
+    :move_team => {
+      name = @rng.choice(@paper.names) else return
+      (team_id, from, to) = (copy @team_ids[name], @paper.pool_of(name), @rng.below(4))
+      is_free =
+        not @paper.is_ended and not @paper.games.any(it => it.home == name or it.away == name)
+      is_allowed = is_director and (to == from or (is_free and to < @paper.pool_count))
+      if @send(role, is_allowed, (edit db, edit tx) => {
+        _ = teams.move(edit db, edit tx, id, team_id, Edit.of(Pool.all[from], Pool.all[to]))
+      }) {
+        @paper.pools[name] = to
+      }
+    }
+    :add_round_robin => @add_round_robin(role)
+    :start => {
+      is_ready = @paper.is_ended and @paper.knockout_size > 0 and not @paper.seeds().has(none)
+      if @send(
+        role,
+        is_director and is_ready,
+        (edit db, edit tx) => knockout.start(edit db, edit tx, id),
+      ) {
+        @has_started = true
+      }
+    }
+    :cancel => {
+      is_allowed = is_director and @paper.knockout_scores.size == 0
+      if @send(role, is_allowed, (edit db, edit tx) => knockout.cancel(edit db, edit tx, id)) {
+        @has_started = false
+      }
+    }
+    :enter_result | :clear_result => @change_result(step, role)
+  }
+}
+
+fn Run.set_format(edit self, role: Role, pool_count: Int, knockout_size: Int) {
+  if knockout_size % pool_count != 0 { return }  // A Format can't hold this.
+  (id, was) =
+    (copy @id, Format { pool_count: @paper.pool_count, knockout_size: @paper.knockout_size })
+  format = Format { pool_count, knockout_size }
+  is_allowed = role is :director
+    and @paper.names.all(name => @paper.pool_of(name) < pool_count)
+    and (pool_count == was.pool_count or not @paper.is_ended)
+    and (knockout_size == was.knockout_size or not @has_started)
+  if @send(role, is_allowed, (edit db, edit tx) => {
+    _ = tournaments.set_format(edit db, edit tx, id, Edit.of(was, format))
+  }) {
+    @paper.pool_count = pool_count
+    @paper.knockout_size = knockout_size
+  }
+}
+
+// The server arranges the games, so they're copied to the paper once they've been checked.
+fn Run.add_round_robin(edit self, role: Role) {
+  id = copy @id
+  is_allowed =
+    role is :director and not @paper.is_ended and pools(@paper).any(it => it.names.size > 1)
+  if not @send(role, is_allowed, (edit db, edit tx) => {
+    _ = games.add_round_robin(edit db, edit tx, id)
+  }) {
+    return
+  }
+
+  for game in games.list(@db, id)[@extras.size..] {
+    (home, away) = (game.home.name, game.away.name)
+    expect @paper.pool_of(home) == @paper.pool_of(away) and not have_game(@paper, home, away)
+    @paper.games.push(Fixture { home, away })
+    @extras.push(Extra { id: game.id, round: game.slot.round })
+  }
+
+  for pool in pools(@paper) {
+    expect pool.names.all(a => pool.names.all(b => a == b or have_game(pool, a, b)))
+  }
+}
+
+fn have_game(paper: Paper, a: Str, b: Str) -> Bool {
+  paper.games.any(it => (it.home == a and it.away == b) or (it.home == b and it.away == a))
+}
+
+// A change is allowed if it leaves every other game that has a score with the teams that it had.
+fn Run.change_result(edit self, step: EventStep, role: Role) {
+  meetings = @paper.meetings()
+  next = meetings.first_where(it => not @paper.knockout_scores.has(it.name))
+  meeting = (if @rng.chance(0.3) { next } else { @rng.choice(meetings) }) else return
+  (id, stage) = (copy @id, Stage.from_name(meeting.name) else panic("it's named as a stage"))
+  goals = model.random_score(edit @rng, 2)
+  is_level = goals.home == goals.away
+  side = if is_level == @rng.chance(0.9) { @rng.choice(Side.all) } else { none }
+  is_valid = step is :clear_result or is_level == (side is not none)
+
+  var changed = copy @paper
+  _ = changed.knockout_scores.swap_remove(meeting.name)
+  if step is :enter_result and is_valid {
+    changed.knockout_scores[meeting.name] = KnockoutScore { goals, extra_throws: side }
+  }
+
+  // Now and then the screen is a revision behind, or has another team.
+  (is_behind, is_mistaken) = (@rng.chance(0.05), @rng.chance(0.05))
+  away = if is_mistaken { meeting.home } else { meeting.away }
+  seen = Seen.of(Sight {
+    teams: Pair {
+      home: @team_ids.get(meeting.home else "") else "",
+      away: @team_ids.get(away else "") else "",
+    },
+    revision: (@knockout_revisions.get(meeting.name) else 0) - Int(is_behind),
+  })
+
+  later = changed.meetings()
+  is_allowed = role is not :coach
+    and @has_started
+    and is_valid
+    and not is_behind
+    and not is_mistaken
+    and meeting.home is not none
+    and meeting.away is not none
+    and meetings.all(it => later.has(it) or not @paper.knockout_scores.has(it.name))
+  if not @send(role, is_allowed, (edit db, edit tx) => if step is :enter_result {
+    knockout_scores.enter(edit db, edit tx, id, stage, seen, goals, side)
+  } else {
+    knockout_scores.clear(edit db, edit tx, id, stage, seen)
+  }) {
+    return
+  }
+
+  if changed.knockout_scores != @paper.knockout_scores {
+    @knockout_revisions.get_or_insert(meeting.name, 0) += 1
+  }
+
+  @paper = changed
+}
+
+// ## Comparing
+
 fn Run.compare(self) {
   official = standings.official(@db, @id)
-  expect official.is_ended == @paper.is_ended
-  expect official.pools[0].is_final
-    == (@paper.is_ended and @paper.blocks().all(block => block.size == 1))
-  expect figures(official.pools[0].standings.rows) == figures(generated.expected_rows(@paper))
-  expect games.list(@db, @id).map(game => (copy game.id, game.score, game.revision))
-    == List.filled_by(
-      @extras.size,
-      i => (copy @extras[i].id, @paper.games[i].score, @extras[i].revision),
-    )
+  expect official.is_ended == @paper.is_ended and official.has_knockout_started == @has_started
+  expect official.pools.map(table => table.is_final)
+    == pools(@paper).map(pool => @paper.is_ended and pool.blocks().all(block => block.size == 1))
+  expect official.pools.map(table => figures(table.standings.rows)) == expected_figures(@paper)
+  expect as_meetings(official.pairings) == @first_meetings(@paper)
+  expect games.list(@db, @id)
+      .map(game => (game.slot.round, copy game.id, game.score, game.revision))
+    == List
+      .filled_by(
+        @extras.size,
+        i => (@extras[i].round, copy @extras[i].id, @paper.games[i].score, @extras[i].revision),
+      )
+      .sorted_by(game => game.0)
 
   for role in Role.all {
     var tried = copy @paper
@@ -259,9 +446,52 @@ fn Run.compare(self) {
       }
     }
 
-    rows = trials.mine(backend.fake_user(role.name), @db, @id).pools[0].standings.rows
-    expect figures(rows) == figures(generated.expected_rows(tried))
+    trial = trials.mine(backend.fake_user(role.name), @db, @id)
+    expect trial.pools.map(table => figures(table.standings.rows)) == expected_figures(tried)
+    expect as_meetings(trial.pairings) == @first_meetings(tried)
   }
+
+  @compare_knockout()
+}
+
+// The paper has no saved seeds, but works every game's teams out from the pool games.
+fn Run.compare_knockout(self) {
+  followed = knockout.follow(@db, @id)
+  meetings = if @has_started { @paper.meetings() } else { [] }
+  expect as_meetings(followed.games.map(it => Pairing {
+    stage: it.stage,
+    home: it.home,
+    away: it.away,
+  })) == meetings
+
+  for game in followed.games {
+    expect game.score == @paper.knockout_scores.get(game.stage.name)
+    expect game.revision == (@knockout_revisions.get(game.stage.name) else 0)
+  }
+
+  (gold, silver) = meetings.last().map(it => @paper.winner_and_loser(it)) else (none, none)
+  bronze = meetings.first_where(it => it.name == "bronze").map(it => @paper.winner_and_loser(it))
+    else (none, none)
+  medals = followed.medals
+  expect medals.gold?.name == gold
+    and medals.silver?.name == silver
+    and medals.bronze?.name == bronze.0
+}
+
+fn Run.first_meetings(self, paper: Paper) -> List<Meeting> {
+  if @has_started { [] } else { paper.meetings()[..paper.knockout_size / 2] }
+}
+
+fn as_meetings(pairings: [Pairing]) -> List<Meeting> {
+  pairings.map(it => Meeting {
+    name: it.stage.name,
+    home: it.home.team?.name,
+    away: it.away.team?.name,
+  })
+}
+
+fn expected_figures(paper: Paper) -> List<List<Row>> {
+  pools(paper).map(pool => figures(generated.expected_rows(pool)))
 }
 
 // The server chooses the teams' ids, and reasons.tests has the sentences.
@@ -328,4 +558,75 @@ test "those runs record draws, which later stop counting" {
   }
 
   expect counting > 50 and stale > 50
+}
+
+// Most steps move the event on, so that most runs get well into the knockout. The rest are any at
+// all.
+fn Run.take_step_in_event(edit self) {
+  if @rng.chance(0.2) { return @take_random_step() }
+  if @rng.chance(0.2) {
+    return @take_event_step(EventStep.all[@rng.below(EventStep.all.size)], @random_role())
+  }
+
+  if @has_started {
+    if @rng.chance(0.2) {
+      return @take_step([Step.enter, :enter, :reorder, :withdraw_draw][@rng.below(4)])
+    }
+
+    return @take_event_step(
+      if @rng.chance(0.2) { :clear_result } else { :enter_result },
+      @random_role(),
+    )
+  }
+
+  if @paper.games.find_where(game => game.score is none) is some(at) {
+    @change_game(if @rng.chance(0.2) { :try_score } else { :enter }, :official, at)
+  } else if not @paper.is_ended {
+    @take_event_step(:add_round_robin, :director)
+    @take_step(:end_play)
+  } else {
+    @take_step(:record_draw)
+    @take_event_step(:start, :director)
+    if not @has_started and @rng.chance(0.2) { @take_event_step(:set_format, :director) }
+  }
+}
+
+// Nine teams are dealt into the pools.
+fn started_event(seed: u32) -> Run {
+  var run = Run { ..started(seed), name_count: team_names.size, most_goals: 2 }
+  (pool_count, size) = [(1, 2), (1, 8), (2, 2), (2, 4), (2, 8), (4, 4), (4, 8)][run.rng.below(7)]
+  run.set_format(:director, pool_count, size)
+  for i, name in team_names {
+    run.db.teams.insert((run.id, name), records.Team { name, pool: Pool.all[i % pool_count] })
+    run.team_ids[name] = name
+    run.paper.names.push(name)
+    run.paper.pools[name] = i % pool_count
+  }
+
+  run
+}
+
+test "a whole event is accepted, refused and shown as it is on paper" (seed: u32) {
+  set_time_limit(2m)
+  var run = started_event(seed)
+  for _ in 0..150 {
+    run.take_step_in_event()
+    run.compare()
+  }
+}
+
+test "those events often reach the medals, in each size of knockout" {
+  var sizes = List<Int>()
+  for seed in 0..30 {
+    var run = started_event(u32(seed))
+    for _ in 0..150 {
+      run.take_step_in_event()
+      if run.paper.knockout_scores.has("final") {
+        sizes.push(run.paper.knockout_size)
+        break
+      }
+    }
+  }
+
+  expect sizes.size >= 15 and sizes.has(2) and sizes.has(4) and sizes.has(8)
 }

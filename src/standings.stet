@@ -71,7 +71,8 @@ pub fn of(source: League) -> Standings {
   claim every it in result.rows {
     line = source.format.knockout_size / source.format.pool_count
     last_shared = it.place + result.rows.count(other => other.place == it.place) - 1
-    (it.going_through is :yes) == (last_shared <= line) and (it.going_through is :no) == (it.place > line)
+    (it.going_through is :yes) == (last_shared <= line)
+      and (it.going_through is :no) == (it.place > line)
   }
 
   teams = source.entrants()
@@ -125,7 +126,13 @@ fn row(standing: Standing, reason: Text?, places_through: Int) -> Row {
 }
 
 fn going_through(places: Places, places_through: Int) -> GoingThrough {
-  if places.worst <= places_through { :yes } else if places.best <= places_through { :level } else { :no }
+  if places.worst <= places_through {
+    :yes
+  } else if places.best <= places_through {
+    :level
+  } else {
+    :no
+  }
 }
 
 pub data PoolTable {

@@ -76,7 +76,15 @@ export query setup(user: User, db: State, id: Text) -> Setup {
 
 fn setup_of(db: State, id: Str) -> Setup {
   League { tiebreaks, format, teams, games, .. } = league.official(db, id)
-  Setup { summary: summary(db, id), tiebreaks, format, teams, games, knockout_games: knockout.games(db, id), knockout_entries: db.knockout_scores.count_under(id) }
+  Setup {
+    summary: summary(db, id),
+    tiebreaks,
+    format,
+    teams,
+    games,
+    knockout_games: knockout.games(db, id),
+    knockout_entries: db.knockout_scores.count_under(id),
+  }
 }
 
 export mutation create(edit db: State, edit tx: Tx, title: Title) -> Text {
