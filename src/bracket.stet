@@ -2,6 +2,7 @@
 // results, so a correction moves the later games' teams at once.
 import ../share/score { KnockoutScore }
 import ../share/stage { Source, Stage }
+import ./knockout_spec { due_teams, last_score, scores_fit }
 import ./records { Pair }
 import ./state { State }
 
@@ -11,6 +12,11 @@ pub fn sources(db: State, tournament_id: Str, stage: Stage) -> (Source, Source)?
 
 // This is none until both are known.
 pub fn teams(db: State, tournament_id: Str, stage: Stage) -> Pair? {
+  claim match due_teams(db, tournament_id, stage) {
+    (some(home), some(away)) => result == Pair { home, away }
+    else => result is none
+  }
+
   (home, away) = try sources(db, tournament_id, stage)
   Pair {
     home: try team_from(db, tournament_id, home),
@@ -38,11 +44,15 @@ pub fn outcome(db: State, tournament_id: Str, stage: Stage) -> Outcome? {
 }
 
 pub fn score(db: State, tournament_id: Str, stage: Stage) -> KnockoutScore? {
+  claim result == last_score(db, tournament_id, stage)
+
   (try db.latest_knockout_entry(tournament_id, stage)).score
 }
 
 // Whether every score is for the teams that its game now has.
 pub fn is_sound(db: State, tournament_id: Str) -> Bool {
+  claim result == scores_fit(db, tournament_id)
+
   Stage.all.all(stage => {
     entry = db.latest_knockout_entry(tournament_id, stage) else return true
     entry.score is none or teams(db, tournament_id, stage) == entry.teams

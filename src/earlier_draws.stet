@@ -5,6 +5,7 @@ import ./access
 import ./league { League }
 import ./lots
 import ./records { Draw, Play }
+import ./seeding
 import ./state { database, State }
 
 pub fn convert_saved() {
@@ -24,6 +25,7 @@ fn convert(edit db: State, id: Str) {
   tournament = access.tournament(db, id)
   if tournament.earlier_draws.is_empty() { return }
   db.convert_draws(id, play_for(db, id, tournament.earlier_draws))
+  seeding.check_holds(db, id)
 }
 
 // No director has said that it's over, so play is only ended if a place depends on that. A draw

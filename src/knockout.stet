@@ -8,10 +8,13 @@ import ../share/words
 import ./access
 import ./bracket
 import ./knockout_scores
+import ./knockout_spec { due_teams, history_size, last_score, loser, winner }
 import ./league
 import ./records { KnockoutSlot, When }
+import ./roles { Role }
 import ./seeding { Berth, Pairing, Seed }
 import ./state { State }
+import ./table_spec { is_team }
 import ./teams { ListedTeam }
 
 pub data KnockoutGame {
@@ -35,6 +38,11 @@ pub data Knockout {
 }
 
 export query follow(db: State, tournament_id: Text) -> Knockout by anyone {
+  claim if succeeds { result.medals == medals(db, tournament_id) }
+  claim if succeeds {
+    every it in result.games { it == game(db, tournament_id, it.stage) }
+  }
+
   format = access.tournament(db, tournament_id).format
   is_waiting = format.knockout_size > 0 and not db.has_started(tournament_id)
   Knockout {
@@ -76,6 +84,12 @@ fn latest_result(db: State, tournament_id: Str) -> Text? {
 }
 
 pub fn medals(db: State, tournament_id: Str) -> Medals {
+  claim if succeeds {
+    result.gold?.id == winner(db, tournament_id, :final)
+      and result.silver?.id == loser(db, tournament_id, :final)
+      and result.bronze?.id == winner(db, tournament_id, :bronze)
+  }
+
   Medals {
     gold: team_from(db, tournament_id, :winner(:final)),
     silver: team_from(db, tournament_id, :loser(:final)),
@@ -88,6 +102,16 @@ fn team_from(db: State, tournament_id: Str, source: Source) -> ListedTeam? {
 }
 
 export query game(db: State, tournament_id: Text, stage: Stage) -> KnockoutGame by anyone {
+  claim if succeeds {
+    (result.home.team?.id, result.away.team?.id) == due_teams(db, tournament_id, stage)
+      and result.stage == stage
+      and result.score == last_score(db, tournament_id, stage)
+      and result.revision == history_size(db, tournament_id, stage)
+  }
+
+  claim if succeeds and result.home.team is some(team) { is_team(db, tournament_id, team) }
+  claim if succeeds and result.away.team is some(team) { is_team(db, tournament_id, team) }
+
   (home, away) = access.knockout_game(db, tournament_id, stage)
   KnockoutGame {
     stage,
@@ -131,6 +155,8 @@ export mutation schedule(
 }
 
 export mutation start(edit db: State, edit tx: Tx, tournament_id: Text) {
+  claim if succeeds { db.has_started(tournament_id) }
+
   access.permit(tx, :direct)
   official = league.official(db, tournament_id)
   if db.has_started(tournament_id) { return }
@@ -155,6 +181,12 @@ fn why_unsettled(format: Format, seed: Seed) -> Text {
 }
 
 export mutation cancel(edit db: State, edit tx: Tx, tournament_id: Text) {
+  claim succeeds
+    == (tx.role >= Role.director.rank()
+      and (old db).tournaments.has(tournament_id)
+      and every stage: Stage { last_score(old db, tournament_id, stage) is none })
+  claim if succeeds { not db.has_started(tournament_id) }
+
   access.permit(tx, :direct)
   _ = access.tournament(db, tournament_id)
   if Stage.all.first_where(it => bracket.score(db, tournament_id, it) is not none) is some(played) {

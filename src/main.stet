@@ -18,6 +18,7 @@ import ./earlier_draws
 import ./knockout_scores
 import ./outlook
 import ./people
+import ./pools_apart
 import ./privacy
 import ./routes
 import ./sample

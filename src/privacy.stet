@@ -94,7 +94,7 @@ pub fn nobody_sees_anothers_trial(
   }
 }
 
-fn agree<T, E>(first: State, second: State, query: fn(State) -> T fails E) -> ProofOnly<Bool> {
+pub fn agree<T, E>(first: State, second: State, query: fn(State) -> T fails E) -> ProofOnly<Bool> {
   (before, after) = (outcome(() => query(first)), outcome(() => query(second)))
   proof_only(identical(before, after))
 }

@@ -11,7 +11,9 @@ import ./ending
 import ./games
 import ./knockout
 import ./knockout_scores { Sight }
+import ./knockout_spec { last_entry, scores_fit }
 import ./records { KnockoutSlot, Round, Slot, Team, TeamName, Tournament, When }
+import ./roles { Role }
 import ./scores
 import ./seeding
 import ./state { State }
@@ -65,6 +67,21 @@ export mutation load(edit db: State, edit tx: Tx) {
   // It has no revision from a screen, so it only gives scores to the games that it adds.
   claim if succeeds { leaves_scores_alone(old db, db) }
 
+  // It's too long for the proofs of the store's rules to read, so they go by these.
+  claim if succeeds {
+    tx.role >= Role.director.rank() and only_adds(old db, db, tx.user_id)
+  }
+
+  claim if succeeds {
+    every id: Text {
+      if not (old db).tournaments.has(id) {
+        (not db.is_saved_as_ended(id) or db.has_every_score(id))
+          and seeding.holds(db, id)
+          and (scores_fit(db, id) or not scores_fit(old db, id))
+      }
+    }
+  }
+
   access.permit(tx, :direct)
   youth = Tournament { title: "Sample: Youth Festival", tiebreaks: usual_order }
   youth_id = add(edit db, edit tx, youth, youth_teams, youth_fixtures)
@@ -75,23 +92,80 @@ export mutation load(edit db: State, edit tx: Tx) {
   }
 
   _ = add(edit db, edit tx, open, open_teams, open_fixtures)
-  ending.end_play(edit db, edit tx, youth_id)
 
   format = Format { pool_count: 2, knockout_size: 4 }
   national = Tournament { title: "Sample: National Championship", format }
   national_id = add(edit db, edit tx, national, national_teams, national_fixtures)
-  ending.end_play(edit db, edit tx, national_id)
+
+  // The steps say that each stage leaves the other tournaments as they were.
+  prove only_adds(old db, db, tx.user_id)
+  prove not (old db).tournaments.has(youth_id) and not (old db).tournaments.has(national_id)
+  prove every id: Text {
+    if not (old db).tournaments.has(id) and db.tournaments.row(id) is some(it) {
+      it.play is :open and it.seeds.is_empty()
+    }
+  }
+
+  end_play(edit db, edit tx, youth_id)
+  end_play(edit db, edit tx, national_id)
+  prove only_adds(old db, db, tx.user_id)
+  prove every id: Text {
+    if not (old db).tournaments.has(id) {
+      not db.has_started(id) and (not db.is_saved_as_ended(id) or db.has_every_score(id))
+    }
+  }
+
+  prove every id: Text {
+    if not (old db).tournaments.has(id) and scores_fit(old db, id) { scores_fit(db, id) }
+  }
+
+  spec ended = db
   begin_knockout(edit db, edit tx, national_id)
+  prove every id: Text { db.has_every_score(id) == ended.has_every_score(id) }
+  prove every id: Text {
+    if id != national_id and not (old db).tournaments.has(id) { not db.has_started(id) }
+  }
+
+  prove every id: Text {
+    if id != national_id and scores_fit(ended, id) { scores_fit(db, id) }
+  }
+}
+
+// This only adds the claims that the proof of loading needs.
+fn end_play(edit db: State, edit tx: Tx, id: Text) {
+  claim if succeeds {
+    only_moves_on(old db, db, id) and identical(db.knockout_scores, (old db).knockout_scores)
+  }
+
+  claim if succeeds {
+    db.has_every_score(id) and db.seeds(id) == (old db).seeds(id)
+  }
+
+  ending.end_play(edit db, edit tx, id)
 }
 
 // The first semifinal has gone to extra throws, and the medals are decided tomorrow.
 fn begin_knockout(edit db: State, edit tx: Tx, id: Text) {
+  claim if succeeds {
+    only_begins(old db, db, id, tx.user_id) and seeding.holds(db, id)
+  }
+
+  claim if succeeds and scores_fit(old db, id) { scores_fit(db, id) }
+  claim every other: Text {
+    every stage: Stage {
+      if succeeds and other != id {
+        last_entry(db, other, stage) == last_entry(old db, other, stage)
+      }
+    }
+  }
+
   knockout.start(edit db, edit tx, id)
   set_time(edit db, tx, id, :semifinal_1, 0, 10)
   set_time(edit db, tx, id, :semifinal_2, 0, 18)
   set_time(edit db, tx, id, :bronze, 1, 13)
   set_time(edit db, tx, id, :final, 1, 15)
 
+  prove if scores_fit(old db, id) { scores_fit(db, id) }
   teams = bracket.teams(db, id, :semifinal_1) else panic("its seeds are settled")
   score = KnockoutScore { goals: Score { home: 5, away: 5 }, extra_throws: :away }
   knockout_scores.record(edit db, tx, id, :semifinal_1, Sight { teams, revision: 0 }, score)
@@ -111,11 +185,15 @@ fn add(
   fixtures: [Fixture],
 ) -> Text {
   claim if succeeds {
-    only_adds_games(old db, db) and leaves_scores_alone(old db, db)
+    only_adds(old db, db, tx.user_id) and leaves_scores_alone(old db, db)
   }
 
-  // So it adds nothing to one whose play is ended.
-  claim if succeeds { leaves_tournaments_alone(old db, db) }
+  claim if succeeds {
+    not (old db).tournaments.has(result)
+      and db.tournaments.row(result) == tournament
+      and db.tournaments.differs_only_at((old db).tournaments, result)
+      and identical(db.knockout_scores, (old db).knockout_scores)
+  }
 
   id = tx.new_id()
   db.tournaments.insert(id, tournament)
@@ -129,8 +207,7 @@ fn add(
   }
 
   for i, fixture in fixtures {
-    invariant only_adds_games(old db, db) and leaves_scores_alone(old db, db)
-    invariant leaves_tournaments_alone(old db, db)
+    invariant only_adds(old db, db, tx.user_id) and leaves_scores_alone(old db, db)
 
     // There's a round each day, and the fifth is today.
     day = time.date(tx.now).plus_days(fixture.round - 5)
@@ -142,6 +219,32 @@ fn add(
   }
 
   id
+}
+
+// Rows are only added, to new tournaments, and any score is in this user's name.
+spec fn only_adds(before: State, after: State, user_id: Str) -> Bool {
+  only_adds_games(before, after)
+    and leaves_tournaments_alone(before, after)
+    and identical(after.trials, before.trials)
+    and (every key: (Text, Text) {
+      if before.teams.has(key) { after.teams.has(key) }
+    })
+    and (every key: (Text, Text) {
+      if before.games.row(key) is none and after.games.row(key) is some(game) {
+        after.teams.has((key.0, game.home)) and after.teams.has((key.0, game.away))
+      }
+    })
+    and (every key: (Text, Text, Int) {
+      if before.scores.row(key) is none and after.scores.row(key) is some(entry) {
+        entry.official_id == user_id
+      }
+    })
+    and every key: (Text, Int, Int) {
+      after.knockout_scores.row(key) == before.knockout_scores.row(key)
+        or (not before.tournaments.has(key.0)
+          and before.knockout_scores.row(key) is none
+          and after.knockout_scores.row(key)?.official_id == user_id)
+    }
 }
 
 spec fn only_adds_games(before: State, after: State) -> Bool {
@@ -171,5 +274,28 @@ spec fn leaves_tournaments_alone(before: State, after: State) -> Bool {
     })
     and every key: (Text, Text, Int) {
       if before.tournaments.has(key.0) { after.scores.row(key) == before.scores.row(key) }
+    }
+}
+
+// Apart from the knockout's tables, only this tournament's own row changes.
+spec fn only_moves_on(before: State, after: State, id: Str) -> Bool {
+  identical(after.teams, before.teams)
+    and identical(after.games, before.games)
+    and identical(after.scores, before.scores)
+    and identical(after.trials, before.trials)
+    and after.tournaments.differs_only_at(before.tournaments, id)
+}
+
+// Its play stays as it was, and its knockout's history only grows.
+spec fn only_begins(before: State, after: State, id: Str, user_id: Str) -> Bool {
+  only_moves_on(before, after, id)
+    and before.tournaments.row(id) is some(was)
+    and after.tournaments.row(id) is some(now)
+    and now.play == was.play
+    and every key: (Text, Int, Int) {
+      after.knockout_scores.row(key) == before.knockout_scores.row(key)
+        or (key.0 == id
+          and before.knockout_scores.row(key) is none
+          and after.knockout_scores.row(key)?.official_id == user_id)
     }
 }

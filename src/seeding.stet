@@ -3,6 +3,7 @@ import calls
 import ../share/format { Format, Pool }
 import ../share/stage { Stage }
 import ../share/words
+import ./knockout_spec { is_seed, seeds_meeting }
 import ./league { League }
 import ./ranking { Standing }
 import ./state { State }
@@ -17,6 +18,9 @@ pub data Seed {
 
 // Seeds go by place and then pool: A1, B1, A2, B2 and so on.
 pub fn seeds(source: League) -> List<Seed> {
+  claim result.size == source.format.knockout_size
+  claim every i, seed in result { is_seed(source, i, seed.team_id) }
+
   format = source.format
   rankings = format.pools().map(pool => {
     ranking.standings(source.tiebreaks, source.in_pool(pool).entrants())
@@ -47,6 +51,16 @@ fn seed_at(pool: Pool, place: Int, ranked: [Standing]) -> Seed {
 
 // Whether a knockout that has started still has the seeds that its pools give it.
 pub fn holds(db: State, tournament_id: Str) -> Bool {
+  claim if not db.has_started(tournament_id) { result }
+  claim if result and db.has_started(tournament_id) {
+    db.is_saved_as_ended(tournament_id) and league.official(db, tournament_id) succeeds
+  }
+
+  claim if result and db.has_started(tournament_id) {
+    (source, saved) = (league.official(db, tournament_id), db.seeds(tournament_id))
+    saved.size == source.format.knockout_size and every i, id in saved { is_seed(source, i, id) }
+  }
+
   if not db.has_started(tournament_id) { return true }
   official = league.official(db, tournament_id) catch _ { return false }
   official.play is :ended(_)
@@ -91,9 +105,23 @@ pub data Pairing { key stage: Stage, home: Berth, away: Berth }
 
 // The knockout's first games, as the tables now stand.
 pub fn first_pairings(source: League) -> List<Pairing> {
+  spec size = source.format.knockout_size
+  claim every stage: Stage {
+    if seeds_meeting(size, stage) is not none {
+      any it in result { it.stage == stage }
+    }
+  }
+
+  claim every it in result {
+    seeds_meeting(size, it.stage) is some((home, away))
+      and is_seed(source, home - 1, it.home.team?.id)
+      and is_seed(source, away - 1, it.away.team?.id)
+  }
+
   format = source.format
   if format.knockout_size == 0 { return [] }
   seeded = seeds(source).map(seed => source.teams.first_where(team => team.id == seed.team_id))
+  prove every i, team in seeded { is_seed(source, i, team?.id) }
   Stage.all.filter_map(stage => {
     (:seed(home), :seed(away)) = try stage.sources(format.knockout_size) else return none
     Pairing {

@@ -324,7 +324,10 @@ pub State is saved_state.Stored {
     proved require kept_scores
 
     // The rules above leave no change to a team or a game that could move a place.
-    seeds_hold = scores.all_changes(before.scores, (key, _, _) => keeps_seeds(before, after, key.0))
+    seeds_hold = scores.all_changes(
+      before.scores,
+      (key, _, entry) => entry is none or keeps_seeds(before, after, key.0),
+    )
       and tournaments.all_changes(before.tournaments, (id, old_row, new_row) => {
         is_only_renamed(old_row, new_row) or keeps_seeds(before, after, id)
       })

@@ -5,6 +5,7 @@ import ../share/format { Format }
 import ../share/tiebreak { TiebreakOrder }
 import ../share/words
 import ./access
+import ./bracket
 import ./games { ListedGame }
 import ./knockout { KnockoutGame }
 import ./league { League }
@@ -141,4 +142,5 @@ export mutation delete(edit db: State, edit tx: Tx, seen: Seen<Setup>) {
   id = seen.value.summary.id
   seen.check_unchanged(setup_of(db, id))
   db.remove_tournament(id)
+  prove bracket.is_sound(db, id)
 }
