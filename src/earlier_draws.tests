@@ -10,7 +10,7 @@ import ./generated { team_id }
 import ./lots { places }
 import ./main { play_after }
 import ./model { Paper }
-import ./records { Game, ScoreEntry, Slot, Team, Title }
+import ./records { Game, ScoreEntry, Slot, TeamName, Title }
 import ./standings { Row }
 import ./state { Key }
 
@@ -21,9 +21,11 @@ data EarlierTournament {
   draws: List<Draw> = [],
 }
 
+pub data EarlierTeam { name: TeamName }
+
 type EarlierState {
   tournaments: store.Table<Text, EarlierTournament> = store.Table(),
-  teams: store.Table<Key, Team> = store.Table(),
+  teams: store.Table<Key, EarlierTeam> = store.Table(),
   games: store.Table<Key, Game> = store.Table(),
   scores: store.Table<(Text, Text, Int), ScoreEntry> = store.Table(),
 }
@@ -45,8 +47,8 @@ fn save_earlier_tournaments() {
           draws: [Draw { order: ["o", "b"] }],
         })
 
-        db.teams.insert((id, "o"), Team { name: "Owls" })
-        db.teams.insert((id, "b"), Team { name: "Bats" })
+        db.teams.insert((id, "o"), EarlierTeam { name: "Owls" })
+        db.teams.insert((id, "b"), EarlierTeam { name: "Bats" })
         db.games.insert((id, "1"), Game { home: "o", away: "b", slot: Slot { round: 1 } })
         db.scores.insert((id, "1", 1), ScoreEntry {
           score: Score { home: 3, away: 3 },
