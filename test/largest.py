@@ -2,8 +2,10 @@
 """Runs the largest tournament through the built server: 24 teams and 600 games.
 
 Every game is tied, which is slow to rank, since the teams stay level through many tiebreaks. It
-prints how long each query took.
+prints how long each query took. It's played in one pool, which is the most to rank at once, and
+then in four, with a knockout of eight after each.
 """
+import itertools
 import json
 import os
 import subprocess
@@ -43,6 +45,26 @@ def wait_for_server():
     raise SystemExit("the server didn't start")
 
 
+def refused(reason, name, /, **arguments):
+    try:
+        call(name, **arguments)
+    except urllib.error.HTTPError as refusal:
+        assert reason in (reply := refusal.read().decode()), reply
+    else:
+        raise SystemExit(f"{name} was accepted")
+
+
+def only_table(reply):
+    [pool] = reply["pools"]
+    return pool["standings"]["rows"]
+
+
+def formatting(cup, pool_count, knockout_size):
+    was = call("tournaments/setup", id=cup)["format"]
+    now = {"pool_count": pool_count, "knockout_size": knockout_size}
+    return {"id": cup, "change": {"was": was, "now": now}}
+
+
 def fill_tournament():
     cup = call("tournaments/create", title="The largest")
     teams = [call("teams/add", tournament_id=cup, name=f"Team {n}") for n in range(24)]
@@ -60,13 +82,11 @@ def fill_tournament():
 def check():
     call("account/sign_in", **DIRECTOR)
     cup, teams, last_game = fill_tournament()
-    try:
-        call("games/add", tournament_id=cup, home=teams[0], away=teams[1], slot={"round": 1})
-        raise SystemExit("a 601st game was accepted")
-    except urllib.error.HTTPError as refusal:
-        assert "up to 600 games" in refusal.read().decode()
+    refused(
+        "up to 600 games", "games/add", tournament_id=cup, home=teams[0], away=teams[1], slot={"round": 1}
+    )
 
-    rows = timed("standings/official", tournament_id=cup)["standings"]["rows"]
+    rows = only_table(timed("standings/official", tournament_id=cup))
     assert [row["points"] for row in rows] == 22 * [50] + 2 * [49]
 
     # Neighbors in the list of teams have met more often. So results among the tied teams peel two
@@ -74,7 +94,7 @@ def check():
     assert [row["place"] for row in rows] == [1 + position // 2 * 2 for position in range(24)]
 
     call("trials/try_score", tournament_id=cup, game_id=last_game, score={"home": 3, "away": 3})
-    rows = timed("trials/mine", tournament_id=cup)["standings"]["rows"]
+    rows = only_table(timed("trials/mine", tournament_id=cup))
     assert len(rows) == 24 and all(row["draws_lots"] for row in rows)
 
     prospects = timed("outlook/for_team", tournament_id=cup, team_id=teams[0])["prospects"]
@@ -83,16 +103,65 @@ def check():
 
     call("scores/enter", tournament_id=cup, game_id=last_game, revision=0, score={"home": 3, "away": 3})
     timed("ending/end_play", tournament_id=cup)
-    assert call("standings/official", tournament_id=cup)["standings"]["rows"] == rows
+    assert only_table(call("standings/official", tournament_id=cup)) == rows
     timed("lots/record", tournament_id=cup, order=teams[::-1])
     final = timed("standings/official", tournament_id=cup)
-    assert final["is_final"] and [row["id"] for row in final["standings"]["rows"]] == teams[::-1]
+    assert final["pools"][0]["is_final"] and [row["id"] for row in only_table(final)] == teams[::-1]
+
+    call("tournaments/set_format", **formatting(cup, 1, 8))
+    timed("standings/official", tournament_id=cup)
+    timed("trials/mine", tournament_id=cup)
+    timed("knockout/start", tournament_id=cup)
+    start = time.monotonic()
+    correction = {"game_id": last_game, "revision": 1, "score": {"home": 4, "away": 3}}
+    refused("would change or unsettle", "scores/enter", tournament_id=cup, **correction)
+    print(f"a refused correction: {(time.monotonic() - start) * 1000:.0f} ms")
+    timed("knockout/cancel", tournament_id=cup)
+    call("tournaments/set_format", **formatting(cup, 1, 0))
     timed("ending/reopen_play", tournament_id=cup, seen=call("ending/status", tournament_id=cup))
-    assert call("standings/official", tournament_id=cup)["standings"]["rows"] == rows
+    assert only_table(call("standings/official", tournament_id=cup)) == rows
 
     # A deletion sends back every game that the director saw, which makes it the largest request.
     timed("tournaments/delete", seen=call("tournaments/setup", id=cup))
     assert call("tournaments/list") == []
+
+
+def check_four_pools():
+    cup = call("tournaments/create", title="The largest event")
+    refused("share a knockout of 2 teams equally", "tournaments/set_format", **formatting(cup, 4, 2))
+    call("tournaments/set_format", **formatting(cup, 4, 8))
+    pools = [
+        [call("teams/add", tournament_id=cup, name=f"{pool} team {n}", pool=pool) for n in range(6)]
+        for pool in "abcd"
+    ]
+    assert timed("games/add_round_robin", tournament_id=cup) == 60
+    for teams in pools:
+        for home, away in 9 * list(itertools.combinations(teams, 2)):
+            call("games/add", tournament_id=cup, home=home, away=away, slot={"round": 6})
+
+    games = timed("games/list", tournament_id=cup)
+    assert len(games) == 600
+    timed("outlook/for_team", tournament_id=cup, team_id=pools[3][0])
+    for game in games:
+        call("scores/enter", tournament_id=cup, game_id=game["id"], revision=0, score={"home": 3, "away": 3})
+    call("ending/end_play", tournament_id=cup)
+    for teams in pools:
+        call("lots/record", tournament_id=cup, order=teams)
+    assert all(pool["is_final"] for pool in timed("standings/official", tournament_id=cup)["pools"])
+
+    # The team that's named first wins each game, so A1 beat B1 in the final, and D1 beat C1 for bronze.
+    timed("knockout/start", tournament_id=cup)
+    for stage in [game["stage"] for game in call("knockout/follow", tournament_id=cup)["games"]]:
+        game = call("knockout/game", tournament_id=cup, stage=stage)
+        seen = {"teams": {side: game[side]["team"]["id"] for side in ("home", "away")}, "revision": 0}
+        score = {"goals": {"home": 99, "away": 99}, "extra_throws": "home"}
+        call("knockout_scores/enter", tournament_id=cup, stage=stage, seen=seen, **score)
+
+    medals = timed("knockout/follow", tournament_id=cup)["medals"]
+    winners = [medals[medal]["id"] for medal in ("gold", "silver", "bronze")]
+    assert winners == [pools[0][0], pools[1][0], pools[3][0]]
+    assert timed("tournaments/list")[0]["leaders"] == "Champion: a team 0."
+    timed("tournaments/delete", seen=call("tournaments/setup", id=cup))
 
 
 with tempfile.TemporaryDirectory() as folder:
@@ -107,6 +176,7 @@ with tempfile.TemporaryDirectory() as folder:
     try:
         wait_for_server()
         check()
+        check_four_pools()
     finally:
         server.terminate()
         server.wait()
