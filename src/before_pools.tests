@@ -2,7 +2,6 @@
 import test_tabs { css }
 import server/members
 import server/private_rows { Private }
-import server/rules
 import server/saved_state
 import server/scenarios
 import server/store

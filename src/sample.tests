@@ -1,9 +1,7 @@
 import test_tabs { css }
 import server/scenarios
-import ../site/src/voice { Voice }
 import ./account { signed_in }
 import ./main { play }
-import ./read_aloud { FakeVoice }
 import ./standings { ladder }
 
 test "the samples show a restart and a tie that needs lots" with scenarios, test_tabs {
@@ -36,8 +34,9 @@ test "a sample has two pools, and a knockout under way" with scenarios, test_tab
   })
 }
 
-test "nothing that a director presses or types breaks the page"
-    with scenarios, test_tabs, Voice = FakeVoice {} {
+// This has Chromium's own voice. With a fake one, a test hangs if it leaves a screen in
+// mid-sentence.
+test "nothing that a director presses or types breaks the page" with scenarios, test_tabs {
   set_time_limit(2m)
   play(() => {
     tab = signed_in("director").open_tab("/")
