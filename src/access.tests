@@ -4,6 +4,7 @@ import server/access_test { Customer }
 import server/request_search
 import server/scenarios { TestClient, anonymous }
 import server/two_worlds
+import ../share/format { Pool }
 import ../share/tiebreak { TiebreakOrder, usual_order }
 import ./account { joined, signed_in }
 import ./cup { Cup }
@@ -72,8 +73,8 @@ test "nobody else can tell that a coach has tried a score, not even a director" 
     _ = cup.add_game("Owls", "Bats")
     trying = cup.trying("Owls", 7, "Bats", 2)
 
-    // This one has a trial score too, and is then played, ended and deleted.
-    spare = Cup(cup.director, ["Cats", "Dogs"])
+    // This one has a trial score too, and is then played through its knockout and deleted.
+    spare = Cup.with_pools(cup.director, [["Cats", "Dogs"]], 2)
     _ = spare.add_game("Cats", "Dogs")
     trying_spare = spare.trying("Cats", 7, "Dogs", 2)
     _ = worlds.secretly(
@@ -88,6 +89,9 @@ test "nobody else can tell that a coach has tried a score, not even a director" 
     for outsider in [rival, ola, anonymous(), copy cup.director] { try_edits(cup, outsider) }
     cup.director.send(spare.entering("Cats", 1, "Dogs", 1))
     spare.end_play()
+    cup.director.send(Server.lots.record(spare.id, [spare.team("Cats"), spare.team("Dogs")]))
+    spare.start_knockout()
+    cup.director.send(spare.scoring(:final, 1, 0))
     seen = Seen.of(cup.director.send(Server.tournaments.setup(spare.id)))
     cup.director.send(Server.tournaments.delete(seen))
   })
@@ -107,6 +111,7 @@ fn try_edits(cup: Cup, outsider: TestClient) {
   _ = outsider.post_call(cup.reopening())
   _ = outsider.post_call(Server.games.add(cup.id, bats, owls, Slot { round: 3 }))
   _ = outsider.post_call(Server.games.add_round_robin(cup.id))
+  _ = outsider.post_call(Server.knockout.schedule(cup.id, :final, Edit.of(When {}, When {})))
 
   // Any of those edits makes this screen old, so the tournament stays.
   _ = outsider.post_call(Server.tournaments.delete(Seen.of(setup)))
@@ -191,8 +196,11 @@ fn send_examples(name: Str, director: TestClient) {
   _ = director.send(Server.tournaments.rename(cup.id, Edit.of("Spring Cup", "{name} Cup")))
   cats = director.send(Server.teams.add(cup.id, "{name} Cats"))
   _ = director.send(Server.teams.rename(cup.id, cats, Edit.of("{name} Cats", "{name} Lions")))
-  _ = director.send(cup.formatting(2, 0))
-  _ = director.send(Server.teams.move(cup.id, cats, Edit.of(:a, :b)))
+  _ = director.send(cup.formatting(4, 0))
+  for i, pool in Pool.all[1..] {
+    _ = director.send(Server.teams.move(cup.id, cats, Edit.of(Pool.all[i], pool)))
+    _ = director.send(Server.teams.add(cup.id, "{name} {pool.title}", pool: pool))
+  }
 
   cup.add_result(owls, 3, bats, 3)
   cup.end_play()
