@@ -67,10 +67,12 @@ Here a game is a pool game. The knockout's have their own section.
 - A team is "in a place to go through" if its place is above the line however lots fall. Teams that share a place across the line are "level for a place to go through".
 - Seeds go by place and then pool: A1, B1, A2, B2 and so on. One whose place is shared or empty is "not settled", even if all who share it go through. With one pool, a seed is said as "1st in the standings".
 - Eight play 1 against 8, 4 against 5, 2 against 7, and 3 against 6. The first two winners meet, as do the last two. Four play 1 against 4, and 2 against 3. Semifinal losers play for bronze. Two play only a final.
+- Once play is ended, a tournament that has a knockout says "Every pool game has been played."
 - Until the knockout starts, the standings and trials show its first pairings as they stand.
 
 ## The knockout
 - A director starts it once play is ended and every seed is settled, and can cancel it while none of its games has a score. Doing either twice changes nothing.
+- A director can set a game's day and time once the knockout has started, whether or not its teams are known.
 - Canceling erases nothing. If it's started again, each game has the day, time and history that it had.
 - Once it has started, resizing it, reopening play, and any change that would alter or unsettle a seed are refused. Other corrections still work.
 - A game takes a score once both its teams are known, and can't be tried. The score includes overtime. A level one has to name who won on extra throws, and no other may.
