@@ -9,7 +9,7 @@ None.
 | Read the standings, the games, the knockout and each score's history | yes | yes | yes | yes |
 | Try scores for unplayed pool games, in private | | yes | yes | yes |
 | Enter, correct and clear official scores | | | yes | yes |
-| List teams and games, set the pools and the knockout, order the tiebreaks, end and reopen play, record a draw, start and cancel the knockout, and give out roles | | | | yes |
+| List teams and games, change a pool game's teams, set the pools and the knockout, order the tiebreaks, end and reopen play, record a draw, start and cancel the knockout, and give out roles | | | | yes |
 
 Anyone who joins is a coach. A role holds for every tournament on the server.
 
@@ -24,7 +24,7 @@ Anyone who joins is a coach. A role holds for every tournament on the server.
 8. Nobody overwrites a newer score from an old screen.
 9. Only an official or a director changes a score, and each change goes in the game's history under their name. That history is never rewritten.
 10. Only a director changes a tournament, its pools, its teams, its games, its tiebreaks or its knockout's size and schedule. No request is excused.
-11. A pool game is between two different teams of one pool, and its teams never change.
+11. A pool game is between two different teams of one pool, and its teams never change while it has a score. Changing them happens whole or not at all, and leaves its round, day and time, the number of games, every other game and the official places as they were.
 12. An official score is never lost by removing a team or a game.
 13. Only a director ends or reopens play, and while it's ended every pool game has a score.
 14. Draws are offered, recorded and counted only while play is ended. A draw never counts once play has been reopened, whatever is played afterward.
@@ -57,6 +57,15 @@ Here a game is a pool game. The knockout's have their own section.
 - If someone else has changed a score since an official opened its game, their next save or clear is refused, and they're told who entered what. Pressing again then replaces that score.
 - A score's history shows everyone the name of the official who entered it. Two people may share a name.
 
+## Changing a game's teams
+- A director can give a game that has no score any two teams of one pool, even another pool's, or two that already have a game. That includes a game whose score was cleared. It keeps its address, and its position in the list.
+- Saving the same teams in the same order changes nothing. For a game that has a score, even that is refused.
+- If another director has changed the teams since the form was begun, the save is stopped, and shows their change.
+- Each line of the game's history keeps the teams that it was entered for, even one that has since been removed. The change of teams isn't a line of its own.
+- A trial score stays with the two teams that it was tried for. If they're turned round, each keeps its goals. If either is replaced, it's set aside with no notice, and it comes back if they do.
+- If someone else has changed the teams since an official opened the game, their next save is refused, they're told who plays now, and the goals that they typed are emptied. A director's own change only empties the goals.
+- A trial score that's sent for other teams than the game has is refused too.
+
 ## Pools
 - A tournament has one, two or four pools, lettered from A, and each team is in one. New and saved tournaments have one pool and no knockout, and their standings say nothing of pools or of going through.
 - A team that has a game can't change pools. Having fewer pools removes the last ones, and is refused if one of those has a team.
@@ -72,6 +81,7 @@ Here a game is a pool game. The knockout's have their own section.
 
 ## The knockout
 - A director starts it once play is ended and every seed is settled, and can cancel it while none of its games has a score. Doing either twice changes nothing.
+- Once it has started, the standings and the list of games both link to it.
 - A director can set a game's day and time once the knockout has started, whether or not its teams are known.
 - Canceling erases nothing. If it's started again, each game has the day, time and history that it had.
 - Once it has started, resizing it, reopening play, and any change that would alter or unsettle a seed are refused. Other corrections still work.
