@@ -243,6 +243,18 @@ test "case 5: a visitor reads and hears who has the medals, after a restart too"
   })
 }
 
+test "the list of games only links to it while it has started" with test_tabs {
+  play(() => {
+    (cup, link) = (ready(), "The knockout has started. Follow it here.")
+    tab = open_tab(cup.address("/games"))
+    expect not tab.is_visible(link)
+    cup.start_knockout()
+    expect becomes_true(5s, () => tab.is_visible(link))
+    cup.cancel_knockout()
+    expect becomes_true(5s, () => not tab.is_visible(link))
+  })
+}
+
 test "a coach is told that its games can't be tried" with test_tabs {
   play(() => {
     (cup, coach) = (ready(), joined("cy"))

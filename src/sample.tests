@@ -34,6 +34,26 @@ test "a sample has two pools, and a knockout under way" with scenarios, test_tab
   })
 }
 
+test "case 7: the list of games links to a knockout that has started" with scenarios, test_tabs {
+  play(() => {
+    (tab, link) = (signed_in("director").open_tab("/"), "The knockout has started. Follow it here.")
+    tab.click("load three sample tournaments")
+    tab.click("Sample: Regional Open")
+    tab.click("Games")
+    expect tab.is_visible("Showing 15 of 15 games.") and not tab.is_visible(link)
+
+    tab.click("Tournaments")
+    tab.click("Sample: National Championship")
+    tab.click("Games")
+    expect tab.is_visible("Showing 12 of 12 games.") and tab.is_visible(link)
+    tab.click("Only games still to play")
+    expect tab.is_visible("Showing 0 of 12 games.")
+    tab.click(link)
+    tab.click("Semifinal 2")
+    expect tab.is_visible("Save schedule") and not tab.is_visible("First team")
+  })
+}
+
 // This has Chromium's own voice. With a fake one, a test hangs if it leaves a screen in
 // mid-sentence.
 test "nothing that a director presses or types breaks the page" with scenarios, test_tabs {

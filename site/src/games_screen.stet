@@ -6,7 +6,7 @@ import ../../src/tournaments
 import ./game_text
 import ./schedule_forms { NewGames }
 import ./team_choice { TeamChoice }
-import ./tournament_layout { TournamentLayout }
+import ./tournament_layout { KnockoutLink, TournamentLayout }
 
 view GamesScreen(
   id: Text,
@@ -23,6 +23,7 @@ view GamesScreen(
   })
 
   <title>"Games: {@title}"</title>
+  if @official.has_knockout_started { <KnockoutLink tournament_id={id}/> }
   if @all_games.is_empty() {
     <p class="empty">"The director hasn't listed any games yet."</p>
   } else {

@@ -9,7 +9,7 @@ import ./pairings_card { Pairings }
 import ./read_aloud { ReadAloud }
 import ./standings_views { Figures, Ladder, TableHeading, TiebreakList, Working }
 import ./starting_card { Starting }
-import ./tournament_layout { TournamentLayout }
+import ./tournament_layout { KnockoutLink, TournamentLayout }
 
 const lots_wait = "Lots wait until play has ended."
 
@@ -19,11 +19,7 @@ view StandingsScreen(id: Text) at "/tournaments/{id}" in TournamentLayout {
   live viewer = await Server.account.viewer()
 
   <title>"Standings: {@title}"</title>
-  if @official.has_knockout_started {
-    <p class="alert primary">
-      <a href="/tournaments/{id}/knockout">"The knockout has started. Follow it here."</a>
-    </p>
-  }
+  if @official.has_knockout_started { <KnockoutLink tournament_id={id}/> }
   for table in @official.pools {
     <PoolStandings
       id={id}

@@ -27,3 +27,10 @@ pub view TournamentLayout(id: Text, children: view()) at "/tournaments/{id}" in 
   </nav>
   children()
 }
+
+// For the screens that only have the pools' games.
+pub view KnockoutLink(tournament_id: Text) {
+  <p class="alert primary">
+    <a href="/tournaments/{tournament_id}/knockout">"The knockout has started. Follow it here."</a>
+  </p>
+}
