@@ -6,8 +6,9 @@ import server/private_rows { Private }
 import ../share/format { Pool }
 import ../share/score { Score }
 import ../share/stage { Source, Stage }
+import ../share/words
 import ./bracket
-import ./records { Game, Team, Tournament, TrialScore }
+import ./records { Game, Pair, Team, Tournament, TrialScore }
 import ./roles { Role }
 import ./state { State }
 
@@ -63,6 +64,14 @@ pub fn team(db: State, tournament_id: Str, id: Str) -> Team {
 
 pub fn game(db: State, tournament_id: Str, id: Str) -> Game {
   db.games.get((tournament_id, id)) else fail calls.not_found("That game has been removed.")
+}
+
+// For a score, which mustn't land on other teams than it was typed for.
+pub fn check_teams(db: State, tournament_id: Str, game_id: Str, seen: Pair) {
+  saved = game(db, tournament_id, game_id)
+  if seen == saved.teams() { return }
+  (home, away) = (team(db, tournament_id, saved.home), team(db, tournament_id, saved.away))
+  fail calls.invalid(words.teams_changed(home.name, away.name)).with_code("teams_changed")
 }
 
 // Returns where a knockout game gets its teams.

@@ -7,9 +7,9 @@ import ../share/stage { Stage }
 import ./ending
 import ./games { ListedGame }
 import ./knockout { KnockoutGame }
-import ./knockout_scores { Sight }
+import ./knockout_scores
 import ./records { Pair, Round, Slot, TeamName }
-import ./scores
+import ./scores { Sight }
 import ./standings { Official, PoolTable }
 import ./teams
 import ./tournaments
@@ -49,6 +49,8 @@ pub fn Cup.moving(self, name: Str, from: Pool, to: Pool) -> ExportCall<Pool> {
 
 pub fn Cup.team(self, name: Str) -> Text { @team_ids.get(name) else panic("no team {name}") }
 
+pub fn Cup.pair(self, home: Str, away: Str) -> Pair { Pair { home: @team(home), away: @team(away) } }
+
 pub fn Cup.add_game(self, home: Str, away: Str, round: Round = 1) -> Text {
   @director.send(Server.games.add(@id, @team(home), @team(away), Slot { round }))
 }
@@ -60,6 +62,12 @@ pub fn Cup.game(self, home: Str, away: Str) -> ListedGame {
     else panic("no game between {home} and {away}")
 }
 
+pub fn teams_of(game: ListedGame) -> Pair { Pair { home: game.home.id, away: game.away.id } }
+
+pub fn sight_of(game: ListedGame) -> Seen<Sight> {
+  Seen.of(Sight { teams: teams_of(game), revision: game.revision })
+}
+
 // The call that an official would make from a screen that's up to date now.
 pub fn Cup.entering(
   self,
@@ -69,10 +77,7 @@ pub fn Cup.entering(
   away_goals: Goals,
 ) -> ExportCall<()> {
   game = @game(home, away)
-  Server.scores.enter(@id, game.id, Seen.of(game.revision), Score {
-    home: home_goals,
-    away: away_goals,
-  })
+  Server.scores.enter(@id, game.id, sight_of(game), Score { home: home_goals, away: away_goals })
 }
 
 pub fn Cup.trying(
@@ -87,7 +92,7 @@ pub fn Cup.trying(
 
 pub fn Cup.clearing(self, home: Str, away: Str) -> ExportCall<()> {
   game = @game(home, away)
-  Server.scores.clear(@id, game.id, Seen.of(game.revision))
+  Server.scores.clear(@id, game.id, sight_of(game))
 }
 
 // Four teams have played every game. Owls, Bats and Cats beat each other in a circle. Owls have the

@@ -1,5 +1,5 @@
 // The knockout's official scores. They're saved as a pool game's are, except that a game's teams
-// can change, so the official has to have seen those too.
+// follow from earlier results.
 import calls { Seen }
 import server/backend { Tx }
 import ../share/score { KnockoutScore, Score, Side }
@@ -10,10 +10,8 @@ import ./account
 import ./bracket
 import ./knockout_spec { due_teams, history_size, last_entry, last_score, scores_fit }
 import ./records { KnockoutEntry, Pair }
+import ./scores { Sight }
 import ./state { State }
-
-// The ids of the teams that an official knows a game to have, and the latest revision.
-pub data Sight { teams: Pair, revision: Int }
 
 export mutation enter(
   edit db: State,

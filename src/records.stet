@@ -51,6 +51,8 @@ pub data Slot { round: Round, day: time.Date? = none, time: time.TimeOfDay? = no
 // `home` and `away` are teams' ids. They only say which team is named first.
 pub data Game { home: Text, away: Text, slot: Slot } where home != away
 
+pub fn Game.teams(self) -> Pair { Pair { home: @home, away: @away } }
+
 pub fn Game.involves(self, team_id: Str) -> Bool { @home == team_id or @away == team_id }
 
 // One line of a game's history. It has no score if the official cleared the one before.
@@ -61,7 +63,7 @@ pub data When { day: time.Date? = none, time: time.TimeOfDay? = none }
 
 pub data KnockoutSlot { when: When }
 
-// The ids or the names of a knockout game's teams.
+// The ids or the names of a game's teams.
 pub data Pair { home: Text, away: Text }
 
 // One line of a knockout game's history, with the teams that it was entered for. Their names are

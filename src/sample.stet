@@ -10,11 +10,11 @@ import ./bracket
 import ./ending
 import ./games
 import ./knockout
-import ./knockout_scores { Sight }
+import ./knockout_scores
 import ./knockout_spec { last_entry, scores_fit }
-import ./records { KnockoutSlot, Round, Slot, Team, TeamName, Tournament, When }
+import ./records { KnockoutSlot, Pair, Round, Slot, Team, TeamName, Tournament, When }
 import ./roles { Role }
-import ./scores
+import ./scores { Sight }
 import ./seeding
 import ./state { State }
 
@@ -213,9 +213,9 @@ fn add(
     day = time.date(tx.now).plus_days(fixture.round - 5)
     start = time.TimeOfDay.of(10 + 2 * (i % (names.size / 2)), 0, 0)
     slot = Slot { round: fixture.round, day, time: start }
-    game_id =
-      games.insert(edit db, edit tx, id, team_ids[fixture.home], team_ids[fixture.away], slot)
-    scores.record(edit db, tx, id, game_id, 0, fixture.score)
+    teams = Pair { home: team_ids[fixture.home], away: team_ids[fixture.away] }
+    game_id = games.insert(edit db, edit tx, id, teams.home, teams.away, slot)
+    scores.record(edit db, tx, id, game_id, Sight { teams, revision: 0 }, fixture.score)
   }
 
   id

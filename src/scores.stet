@@ -5,27 +5,29 @@ import server/backend { Tx }
 import ../share/score { Score }
 import ./access
 import ./account
-import ./records { ScoreEntry }
+import ./records { Pair, ScoreEntry }
 import ./roles { Role }
 import ./seeding
 import ./state { Key, State }
 
-// `revision` is the latest that the official knows of.
+// The ids of the teams that an official knows a game to have, and the latest revision.
+pub data Sight { teams: Pair, revision: Int }
+
 export mutation enter(
   edit db: State,
   edit tx: Tx,
   tournament_id: Text,
   game_id: Text,
-  revision: Seen<Int>,
+  seen: Seen<Sight>,
   score: Score,
 ) {
   // It's refused only if it isn't fair, or if it would move a seed once the knockout has started.
-  spec is_fair = may_save(old db, (old tx).role, (tournament_id, game_id), revision.value)
+  spec is_fair = may_save(old db, (old tx).role, (tournament_id, game_id), seen.value)
   claim succeeds == (is_fair and seeding.holds(db, tournament_id))
   claim if is_fair { is_saved(old db, db, (tournament_id, game_id), score) }
   claim db.seeds(tournament_id) == (old db).seeds(tournament_id)
 
-  record(edit db, tx, tournament_id, game_id, revision.value, score)
+  record(edit db, tx, tournament_id, game_id, seen.value, score)
   seeding.check_holds(db, tournament_id)
 }
 
@@ -35,20 +37,24 @@ export mutation clear(
   edit tx: Tx,
   tournament_id: Text,
   game_id: Text,
-  revision: Seen<Int>,
+  seen: Seen<Sight>,
 ) {
   claim succeeds
-    == (may_save(old db, tx.role, (tournament_id, game_id), revision.value)
+    == (may_save(old db, tx.role, (tournament_id, game_id), seen.value)
       and not (old db).is_saved_as_ended(tournament_id))
   claim if succeeds { is_saved(old db, db, (tournament_id, game_id), none) }
 
-  record(edit db, tx, tournament_id, game_id, revision.value, none)
+  record(edit db, tx, tournament_id, game_id, seen.value, none)
 }
 
-// A save has to be an official's, for a game that exists, from a screen that showed every line of
-// that game's history.
-spec fn may_save(db: State, rank: Int, game: Key, seen_revision: Int) -> Bool {
-  rank >= Role.official.rank() and db.games.has(game) and seen_revision == db.history_size(game)
+// A save has to be an official's, for a game that exists, from a screen that showed that game's
+// teams, the right way round, and every line of its history.
+spec fn may_save(db: State, rank: Int, game: Key, seen: Sight) -> Bool {
+  rank >= Role.official.rank()
+    and db.games.row(game) is some(saved)
+    and seen.teams.home == saved.home
+    and seen.teams.away == saved.away
+    and seen.revision == db.history_size(game)
 }
 
 // The game now has this score. If that's a change, its history has grown, so every screen that
@@ -68,28 +74,28 @@ pub fn record(
   tx: Tx,
   tournament_id: Str,
   game_id: Str,
-  seen_revision: Int,
+  seen: Sight,
   score: Score?,
 ) {
-  // A save succeeds exactly when an official makes it for a game that exists, from its latest
-  // revision, unless it clears a score while play is ended.
+  // A save succeeds exactly when an official makes it for a game that exists, from its teams and
+  // its latest revision, unless it clears a score while play is ended.
   claim succeeds
     == (tx.role >= Role.official.rank()
-      and db.games.has((tournament_id, game_id))
-      and seen_revision == (old db).revision(tournament_id, game_id)
+      and db.games.row((tournament_id, game_id))?.teams() == seen.teams
+      and seen.revision == (old db).revision(tournament_id, game_id)
       and (score is not none or not (old db).is_saved_as_ended(tournament_id)))
 
   // It then follows the revision that they saw, unless it would change nothing.
   claim if succeeds and score != (old db).last_score((tournament_id, game_id)) {
-    db.scores.row((tournament_id, game_id, seen_revision + 1)) is some(saved)
+    db.scores.row((tournament_id, game_id, seen.revision + 1)) is some(saved)
       and saved.score == score
   }
 
   access.permit(tx, :enter_scores)
-  _ = access.game(db, tournament_id, game_id)
+  access.check_teams(db, tournament_id, game_id, seen.teams)
   if score is none { access.check_play_open(db, tournament_id) }
   revision = db.revision(tournament_id, game_id)
-  if seen_revision != revision { fail too_late(db, tournament_id, game_id) }
+  if seen.revision != revision { fail too_late(db, tournament_id, game_id) }
   if score == db.score(tournament_id, game_id) { return }
 
   db.add_entry(tournament_id, game_id, ScoreEntry { score, official_id: tx.user_id, at: tx.now })

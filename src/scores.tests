@@ -74,6 +74,23 @@ test "a screen is still old if the score has been changed and changed back" {
   })
 }
 
+test "a score isn't saved or cleared for other teams than the game has" {
+  play(() => {
+    cup = Cup(signed_in("director"), ["Owls", "Bats", "Cats"])
+    cup.add_result("Owls", 5, "Bats", 3)
+    (home, away) = each(("Bats", "Owls"), ("Owls", "Cats"), ("Cats", "Bats"))
+    (id, seen) =
+      (cup.game("Owls", "Bats").id, Seen.of(Sight { teams: cup.pair(home, away), revision: 1 }))
+    change = each(
+      Server.scores.enter(cup.id, id, seen, Score { home: 1, away: 0 }),
+      Server.scores.clear(cup.id, id, seen),
+    )
+    expect cup.director.send(change) fails e
+      and e.message == "Nothing was saved. This game is now Owls against Bats."
+    expect entries(cup) == ["The director: Owls 5, Bats 3"]
+  })
+}
+
 test "of four officials who save at once, exactly one succeeds" {
   play(() => {
     simulate(only: [], () => {

@@ -9,16 +9,17 @@ import ../share/score { KnockoutScore, Score, Side }
 import ../share/stage { Stage }
 import ../share/tiebreak { TiebreakOrder, usual_order }
 import ./access
+import ./cup { sight_of }
 import ./ending
 import ./games
 import ./generated
 import ./knockout
-import ./knockout_scores { Sight }
+import ./knockout_scores
 import ./lots
 import ./model { Fixture, Meeting, Paper }
 import ./records { Pair, Slot, TeamName }
 import ./roles { Role }
-import ./scores
+import ./scores { Sight }
 import ./seeding { Pairing }
 import ./standings { Row }
 import ./state { State }
@@ -167,23 +168,28 @@ fn Run.change_teams(edit self, step: Step, role: Role) {
 
 fn Run.drop_game(edit self, at: Int) { _ = (@paper.games.remove(at), @extras.remove(at)) }
 
+fn Run.teams_of(self, at: Int) -> Pair {
+  Pair { home: @team_ids[@paper.games[at].home], away: @team_ids[@paper.games[at].away] }
+}
+
 fn Run.change_game(edit self, step: Step, role: Role, at: Int) {
   (id, game_id, was) = (copy @id, copy @extras[at].id, @paper.games[at].score)
   score = model.random_score(edit @rng, @most_goals)
   match step {
     :enter | :clear => {
       // Now and then the screen is a revision behind, or claims to be one ahead.
-      seen = @extras[at].revision + [0, 0, 0, 0, 0, 0, -1, 1][@rng.below(8)]
+      revision = @extras[at].revision + [0, 0, 0, 0, 0, 0, -1, 1][@rng.below(8)]
+      seen = Seen.of(Sight { teams: @teams_of(at), revision })
       var changed = copy @paper
       changed.games[at].score = score
       is_allowed = role is not :coach
         and @keeps_seeds(changed)
-        and seen == @extras[at].revision
+        and revision == @extras[at].revision
         and (step is :enter or not @paper.is_ended)
       is_saved = @send(role, is_allowed, (edit db, edit tx) => if step is :enter {
-        scores.enter(edit db, edit tx, id, game_id, Seen.of(seen), score)
+        scores.enter(edit db, edit tx, id, game_id, seen, score)
       } else {
-        scores.clear(edit db, edit tx, id, game_id, Seen.of(seen))
+        scores.clear(edit db, edit tx, id, game_id, seen)
       })
 
       now = if step is :enter { some(score) } else { none }
@@ -528,14 +534,7 @@ test "after any run, entering the scores that a coach tried gives the table that
     trial = trials.mine(backend.fake_user("coach"), db, run.id)
     tx = saved_state.fake_tx("official", Moment.epoch(), Role.official.rank())
     for game in trial.open_games {
-      scores.enter(
-        edit db,
-        edit tx,
-        run.id,
-        game.id,
-        Seen.of(game.revision),
-        game.score else continue,
-      )
+      scores.enter(edit db, edit tx, run.id, game.id, sight_of(game), game.score else continue)
     }
 
     expect standings.official(db, run.id).pools[0].standings == trial.pools[0].standings

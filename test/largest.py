@@ -65,17 +65,25 @@ def formatting(cup, pool_count, knockout_size):
     return {"id": cup, "change": {"was": was, "now": now}}
 
 
+def sight(game, revision):
+    teams = {side: game[side]["id"] for side in ("home", "away")}
+    return {"game_id": game["id"], "seen": {"teams": teams, "revision": revision}}
+
+
+def enter_tie(cup, game):
+    call("scores/enter", tournament_id=cup, **sight(game, 0), score={"home": 3, "away": 3})
+
+
 def fill_tournament():
     cup = call("tournaments/create", title="The largest")
     teams = [call("teams/add", tournament_id=cup, name=f"Team {n}") for n in range(24)]
     pairs = [(home, away) for home in teams for away in teams if home != away]
     pairs += 2 * list(zip(teams, teams[1:] + teams[:1]))
-    games = [
+    for home, away in pairs:
         call("games/add", tournament_id=cup, home=home, away=away, slot={"round": 1})
-        for home, away in pairs
-    ]
+    games = call("games/list", tournament_id=cup)
     for game in games[1:]:
-        call("scores/enter", tournament_id=cup, game_id=game, revision=0, score={"home": 3, "away": 3})
+        enter_tie(cup, game)
     return cup, teams, games[0]
 
 
@@ -93,7 +101,7 @@ def check():
     # off the ends of that chain each time, and the tiebreaks start again ten times.
     assert [row["place"] for row in rows] == [1 + position // 2 * 2 for position in range(24)]
 
-    call("trials/try_score", tournament_id=cup, game_id=last_game, score={"home": 3, "away": 3})
+    call("trials/try_score", tournament_id=cup, game_id=last_game["id"], score={"home": 3, "away": 3})
     rows = only_table(timed("trials/mine", tournament_id=cup))
     assert len(rows) == 24 and all(row["draws_lots"] for row in rows)
 
@@ -101,7 +109,7 @@ def check():
     assert prospects[0] == {"result": "Any win", "place": "1st"}
     assert prospects[-1] == {"result": "Any loss", "place": "24th"}
 
-    call("scores/enter", tournament_id=cup, game_id=last_game, revision=0, score={"home": 3, "away": 3})
+    enter_tie(cup, last_game)
     timed("ending/end_play", tournament_id=cup)
     assert only_table(call("standings/official", tournament_id=cup)) == rows
     timed("lots/record", tournament_id=cup, order=teams[::-1])
@@ -113,7 +121,7 @@ def check():
     timed("trials/mine", tournament_id=cup)
     timed("knockout/start", tournament_id=cup)
     start = time.monotonic()
-    correction = {"game_id": last_game, "revision": 1, "score": {"home": 4, "away": 3}}
+    correction = {**sight(last_game, 1), "score": {"home": 4, "away": 3}}
     refused("would change or unsettle", "scores/enter", tournament_id=cup, **correction)
     print(f"a refused correction: {(time.monotonic() - start) * 1000:.0f} ms")
     timed("knockout/cancel", tournament_id=cup)
@@ -143,7 +151,7 @@ def check_four_pools():
     assert len(games) == 600
     timed("outlook/for_team", tournament_id=cup, team_id=pools[3][0])
     for game in games:
-        call("scores/enter", tournament_id=cup, game_id=game["id"], revision=0, score={"home": 3, "away": 3})
+        enter_tie(cup, game)
     call("ending/end_play", tournament_id=cup)
     for teams in pools:
         call("lots/record", tournament_id=cup, order=teams)

@@ -4,8 +4,9 @@ import widgets/toasts
 import ../../share/score { Goals, KnockoutScore, Score, Side }
 import ../../share/words
 import ../../src/knockout { KnockoutGame }
-import ../../src/knockout_scores { Sight }
+import ../../src/knockout_scores
 import ../../src/records { Pair }
+import ../../src/scores { Sight }
 import ../../src/teams { ListedTeam }
 import ./layout { Field }
 import ./score_form { confirm_clearing }

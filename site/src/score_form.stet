@@ -4,7 +4,8 @@ import widgets/dialog
 import widgets/toasts
 import ../../share/score { Goals, Score }
 import ../../src/games { ListedGame }
-import ../../src/scores
+import ../../src/scores { Sight }
+import ./game_teams { teams_of }
 import ./layout { Field }
 
 // The page follows other people's changes, but can't tell whether the official has noticed one. So
@@ -20,7 +21,7 @@ pub view ScoreForm(tournament_id: Text, game: ListedGame) {
     adds_revision = shown == known and score != game.score
 
     // allow(unchecked-edit): A refresh never changes the known revision.
-    seen = Seen.of(known)
+    seen = Seen.of(Sight { teams: teams_of(game), revision: known })
     match score {
       some(goals) => await Server.scores.enter(tournament_id, game.id, seen, goals)
       none => await Server.scores.clear(tournament_id, game.id, seen)
