@@ -91,13 +91,19 @@ pub fn own_trial(db: State, user: User, tournament_id: Str, game_id: Str) -> Sco
     db.trials.row((tournament_id, game_id, user.id))?.owner == user.id
   }
 
-  // It's just the score that they saved for this game.
-  claim every score: Score {
-    (result == score)
-      == (db.trials.row((tournament_id, game_id, user.id))
-        == Private(user.id, TrialScore { score }))
+  // It's just the score that they saved for this game, as it goes with the game's teams.
+  claim every trial: TrialScore {
+    if db.trials.row((tournament_id, game_id, user.id)) == Private(user.id, trial) {
+      result
+        == if db.games.row((tournament_id, game_id)) is some(it) {
+          trial.score_in(it)
+        } else {
+          none
+        }
+    }
   }
 
   stored = try db.trials.get((tournament_id, game_id, user.id))
-  stored.read(private_rows.read_as(user.id))?.score
+  trial = try stored.read(private_rows.read_as(user.id))
+  trial.score_in(try db.games.get((tournament_id, game_id)))
 }

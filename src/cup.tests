@@ -49,7 +49,9 @@ pub fn Cup.moving(self, name: Str, from: Pool, to: Pool) -> ExportCall<Pool> {
 
 pub fn Cup.team(self, name: Str) -> Text { @team_ids.get(name) else panic("no team {name}") }
 
-pub fn Cup.pair(self, home: Str, away: Str) -> Pair { Pair { home: @team(home), away: @team(away) } }
+pub fn Cup.pair(self, home: Str, away: Str) -> Pair {
+  Pair { home: @team(home), away: @team(away) }
+}
 
 pub fn Cup.add_game(self, home: Str, away: Str, round: Round = 1) -> Text {
   @director.send(Server.games.add(@id, @team(home), @team(away), Slot { round }))
@@ -87,7 +89,8 @@ pub fn Cup.trying(
   away: Str,
   away_goals: Goals,
 ) -> ExportCall<()> {
-  Server.trials.try_score(@id, @game(home, away).id, Score { home: home_goals, away: away_goals })
+  score = Score { home: home_goals, away: away_goals }
+  Server.trials.try_score(@id, @game(home, away).id, @pair(home, away), score)
 }
 
 pub fn Cup.clearing(self, home: Str, away: Str) -> ExportCall<()> {

@@ -51,10 +51,12 @@ test "case 3: the final waits for its teams, and a semifinal can't be tried" {
     expect sides(cup, :final) == "the winner of semifinal 1 | the winner of semifinal 2"
     expect cup.director.send(cup.scoring(:final, 1, 0)) fails e
       and e.message == "A game can't take a score until both its teams are known."
-    expect coach.send(Server.trials.try_score(cup.id, "semifinal_1", Score {
-      home: 1,
-      away: 0,
-    })) fails e and e.message == "A knockout game can't be tried."
+    expect coach.send(
+      Server.trials.try_score(cup.id, "semifinal_1", cup.pair("Owls", "Moles"), Score {
+        home: 1,
+        away: 0,
+      })
+    ) fails e and e.message == "A knockout game can't be tried."
 
     expect coach.send(cup.scoring(:semifinal_1, 1, 0)) fails e and e.kind is :forbidden
     expect cup.knockout_game(:quarterfinal_1) fails e

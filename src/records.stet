@@ -76,4 +76,27 @@ pub data KnockoutEntry {
   at: Moment,
 }
 
-pub data TrialScore { score: Score }
+// One that was saved before a game's teams could change doesn't say which it was tried for.
+pub data TrialScore { score: Score, teams: Pair? = none }
+
+// Each team keeps the goals that were tried for it, and no other team gets them.
+pub fn TrialScore.score_in(self, game: Game) -> Score? {
+  tried = @teams else game.teams()
+  if tried == game.teams() { return @score }
+  if tried.home != game.away or tried.away != game.home { return none }
+  Score { home: @score.away, away: @score.home }
+}
+
+test "a trial score stays with its own teams" {
+  trial = TrialScore { score: Score { home: 5, away: 3 }, teams: Pair { home: "a", away: "b" } }
+  (home, away, expected) = each(
+    ("a", "b", some(trial.score)),
+    ("b", "a", some(Score { home: 3, away: 5 })),
+    ("a", "c", none),
+    ("c", "a", none),
+    ("b", "c", none),
+    ("c", "b", none),
+  )
+
+  expect trial.score_in(Game { home, away, slot: Slot { round: 1 } }) == expected
+}

@@ -9,7 +9,7 @@ import ../share/score { KnockoutScore, Score, Side }
 import ../share/stage { Stage }
 import ../share/tiebreak { TiebreakOrder, usual_order }
 import ./access
-import ./cup { sight_of }
+import ./cup { sight_of, teams_of }
 import ./ending
 import ./games
 import ./generated
@@ -174,12 +174,12 @@ fn Run.teams_of(self, at: Int) -> Pair {
 
 fn Run.change_game(edit self, step: Step, role: Role, at: Int) {
   (id, game_id, was) = (copy @id, copy @extras[at].id, @paper.games[at].score)
-  score = model.random_score(edit @rng, @most_goals)
+  (score, shown) = (model.random_score(edit @rng, @most_goals), @teams_of(at))
   match step {
     :enter | :clear => {
       // Now and then the screen is a revision behind, or claims to be one ahead.
       revision = @extras[at].revision + [0, 0, 0, 0, 0, 0, -1, 1][@rng.below(8)]
-      seen = Seen.of(Sight { teams: @teams_of(at), revision })
+      seen = Seen.of(Sight { teams: shown, revision })
       var changed = copy @paper
       changed.games[at].score = score
       is_allowed = role is not :coach
@@ -208,7 +208,7 @@ fn Run.change_game(edit self, step: Step, role: Role, at: Int) {
     :try_score => if @send(
       role,
       was is none,
-      (edit db, edit tx) => trials.try_score(edit db, edit tx, id, game_id, score),
+      (edit db, edit tx) => trials.try_score(edit db, edit tx, id, game_id, shown, score),
     ) {
       @extras[at].tried[role.name] = score
     }
@@ -528,7 +528,8 @@ test "after any run, entering the scores that a coach tried gives the table that
     var db = copy run.db, tx = saved_state.fake_tx("coach", Moment.epoch(), Role.coach.rank())
     for game in games.list(db, run.id) {
       if game.score is not none or run.rng.chance(0.2) { continue }
-      trials.try_score(edit db, edit tx, run.id, game.id, model.random_score(edit run.rng, 1))
+      score = model.random_score(edit run.rng, 1)
+      trials.try_score(edit db, edit tx, run.id, game.id, teams_of(game), score)
     }
 
     trial = trials.mine(backend.fake_user("coach"), db, run.id)

@@ -9,7 +9,7 @@ import ../share/stage { Stage }
 import ./access
 import ./games { ListedGame }
 import ./league { League }
-import ./records { TrialScore }
+import ./records { Pair, TrialScore }
 import ./seeding { Pairing }
 import ./standings { Row, Standings }
 import ./state { State }
@@ -104,19 +104,23 @@ export mutation try_score(
   edit tx: Tx,
   tournament_id: Text,
   game_id: Text,
+  teams: Pair,
   score: Score,
 ) {
   claim if succeeds {
-    db.trials.row((tournament_id, game_id, tx.user_id)) == Private(tx.user_id, TrialScore { score })
+    db.trials.row((tournament_id, game_id, tx.user_id))
+        == Private(tx.user_id, TrialScore { score, teams })
+      and db.games.row((tournament_id, game_id))?.teams() == teams
   }
 
   if Stage.from_name(game_id) is not none { fail calls.invalid("A knockout game can't be tried.") }
-  _ = access.game(db, tournament_id, game_id)
+  access.check_teams(db, tournament_id, game_id, teams)
   if db.score(tournament_id, game_id) is not none {
     fail calls.invalid("That game has been played now, so its official score counts.")
   }
 
-  db.trials.put((tournament_id, game_id, tx.user_id), Private(tx.user_id, TrialScore { score }))
+  trial = TrialScore { score, teams }
+  db.trials.put((tournament_id, game_id, tx.user_id), Private(tx.user_id, trial))
 }
 
 export mutation forget(edit db: State, edit tx: Tx, tournament_id: Text, game_id: Text) {

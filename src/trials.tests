@@ -75,6 +75,20 @@ test "a trial doesn't stop its game from being removed" {
   })
 }
 
+test "a score isn't tried for other teams than the game has" {
+  play(() => {
+    (cup, coach) = (half_played(), joined("cy"))
+    (id, teams) =
+      (cup.game("Cats", "Owls").id, each(cup.pair("Owls", "Cats"), cup.pair("Cats", "Bats")))
+    expect coach.send(Server.trials.try_score(cup.id, id, teams, Score {
+      home: 9,
+      away: 0,
+    })) fails e and e.message == "Nothing was saved. This game is now Cats against Owls."
+
+    expect trial_table(cup, coach) == "Owls 3, Cats 0, Bats 0"
+  })
+}
+
 // ## Through the page
 
 pub fn try_by_form(tab: BrowserTab, home: Str, home_goals: Int, away: Str, away_goals: Int) {

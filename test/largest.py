@@ -65,9 +65,12 @@ def formatting(cup, pool_count, knockout_size):
     return {"id": cup, "change": {"was": was, "now": now}}
 
 
+def teams_of(game):
+    return {side: game[side]["id"] for side in ("home", "away")}
+
+
 def sight(game, revision):
-    teams = {side: game[side]["id"] for side in ("home", "away")}
-    return {"game_id": game["id"], "seen": {"teams": teams, "revision": revision}}
+    return {"game_id": game["id"], "seen": {"teams": teams_of(game), "revision": revision}}
 
 
 def enter_tie(cup, game):
@@ -101,7 +104,8 @@ def check():
     # off the ends of that chain each time, and the tiebreaks start again ten times.
     assert [row["place"] for row in rows] == [1 + position // 2 * 2 for position in range(24)]
 
-    call("trials/try_score", tournament_id=cup, game_id=last_game["id"], score={"home": 3, "away": 3})
+    trial = {"game_id": last_game["id"], "teams": teams_of(last_game), "score": {"home": 3, "away": 3}}
+    call("trials/try_score", tournament_id=cup, **trial)
     rows = only_table(timed("trials/mine", tournament_id=cup))
     assert len(rows) == 24 and all(row["draws_lots"] for row in rows)
 

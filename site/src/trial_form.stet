@@ -1,6 +1,7 @@
 // The form for one game's trial score.
 import ../../src/games { ListedGame }
 import ../../src/trials
+import ./game_teams { teams_of }
 import ./game_text
 
 pub view TrialForm(tournament_id: Text, game: ListedGame) {
@@ -12,7 +13,7 @@ pub view TrialForm(tournament_id: Text, game: ListedGame) {
     class.tried={game.score is not none}
     aria-label={@matchup}
     on.submit={
-      await Server.trials.try_score(tournament_id, game.id, form)
+      await Server.trials.try_score(tournament_id, game.id, teams_of(game), form)
       form.reset()
     }
   >
