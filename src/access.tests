@@ -109,6 +109,7 @@ fn try_edits(cup: Cup, outsider: TestClient) {
   _ = outsider.post_call(Server.lots.record(cup.id, [owls, bats]))
   _ = outsider.post_call(Server.ending.end_play(cup.id))
   _ = outsider.post_call(cup.reopening())
+  _ = outsider.post_call(cup.changing_teams(game.id, "Bats", "Owls"))
   _ = outsider.post_call(Server.games.add(cup.id, bats, owls, Slot { round: 3 }))
   _ = outsider.post_call(Server.games.add_round_robin(cup.id))
   _ = outsider.post_call(Server.knockout.schedule(cup.id, :final, Edit.of(When {}, When {})))
@@ -154,7 +155,7 @@ fn set_up_users(name: Str) -> Customer {
       "/_calls/games/add_round_robin", "/_calls/games/move", "/_calls/games/remove",
       "/_calls/ending/*", "/_calls/tournaments/set_format", "/_calls/knockout/start",
       "/_calls/knockout/cancel", "/_calls/knockout/schedule", "/_calls/knockout_scores/enter",
-      "/_calls/knockout_scores/clear",
+      "/_calls/knockout_scores/clear", "/_calls/games/set_teams",
     ],
     refused: [
       (signed_out, "/_calls/account/profile"),
@@ -185,7 +186,7 @@ fn set_up_tournament(name: Str, director: TestClient, coach: TestClient) {
 fn send_examples(name: Str, director: TestClient) {
   (owls, bats) = ("{name} Owls", "{name} Bats")
   cup = Cup(director, [owls, bats])
-  _ = cup.add_game(bats, owls)
+  cup.change_teams(cup.add_game(bats, owls), owls, bats)
   director.send(Server.games.remove(cup.id, Seen.of(director.send(Server.games.list(cup.id))[0])))
   _ = director.send(
     Server.tournaments.order_tiebreaks(cup.id, Edit.of(usual_order, reversed_order))

@@ -70,6 +70,15 @@ pub fn sight_of(game: ListedGame) -> Seen<Sight> {
   Seen.of(Sight { teams: teams_of(game), revision: game.revision })
 }
 
+pub fn Cup.changing_teams(self, game_id: Str, home: Str, away: Str) -> ExportCall<Pair> {
+  was = teams_of(anonymous().send(Server.games.one(@id, game_id)))
+  Server.games.set_teams(@id, game_id, Edit.of(was, @pair(home, away)))
+}
+
+pub fn Cup.change_teams(self, game_id: Str, home: Str, away: Str) {
+  _ = @director.send(@changing_teams(game_id, home, away))
+}
+
 // The call that an official would make from a screen that's up to date now.
 pub fn Cup.entering(
   self,

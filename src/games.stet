@@ -4,7 +4,7 @@ import server/backend { Tx }
 import ../share/format { Pool }
 import ../share/score { Score }
 import ./access
-import ./records { Game, max_games, Round, Slot }
+import ./records { EarlierTeams, Game, max_games, Pair, Round, Slot }
 import ./round_robin
 import ./state { State }
 import ./table_spec { is_as_saved, lists_games }
@@ -96,6 +96,17 @@ pub fn insert(
 ) -> Text {
   access.permit(tx, :direct)
   access.check_play_open(db, tournament_id)
+  check_opponents(db, tournament_id, home, away)
+  if db.games.count_under(tournament_id) >= max_games {
+    fail calls.invalid("A tournament can have up to {max_games} games.")
+  }
+
+  id = tx.new_id()
+  db.games.insert((tournament_id, id), Game { home, away, slot })
+  id
+}
+
+fn check_opponents(db: State, tournament_id: Str, home: Str, away: Str) {
   (first, second) = (access.team(db, tournament_id, home), access.team(db, tournament_id, away))
   if home == away {
     fail calls.invalid("A team can't play itself.", field: "away")
@@ -104,14 +115,6 @@ pub fn insert(
   if first.pool != second.pool {
     fail calls.invalid("{first.name} and {second.name} are in different pools.", field: "away")
   }
-
-  if db.games.count_under(tournament_id) >= max_games {
-    fail calls.invalid("A tournament can have up to {max_games} games.")
-  }
-
-  id = tx.new_id()
-  db.games.insert((tournament_id, id), Game { home, away, slot })
-  id
 }
 
 // Adds a game, in new rounds, for each pair of teams in a pool that has none. Returns how many it
@@ -165,6 +168,49 @@ export mutation move(
   game.slot = change.over(game.slot)
   db.games.put((tournament_id, id), game)
   game.slot
+}
+
+// The game has no score, so play is open, and no place or seed can move.
+export mutation set_teams(
+  edit db: State,
+  edit tx: Tx,
+  tournament_id: Text,
+  id: Text,
+  change: Edit<Pair>,
+) -> Pair {
+  access.permit(tx, :direct)
+  game = access.game(db, tournament_id, id)
+  if db.score(tournament_id, id) is not none {
+    fail calls.invalid("This game has a score, so its teams can't be changed.")
+  }
+
+  chosen = change.over(game.teams())
+  if chosen == game.teams() { return chosen }
+  check_opponents(db, tournament_id, chosen.home, chosen.away)
+
+  // Teams that came and went with no line of history between needn't be remembered.
+  var earlier = copy game.earlier
+  revision = db.revision(tournament_id, id)
+  if game.earlier_at(revision) is none {
+    names = names_at(db, tournament_id, game, revision)
+    earlier.push(EarlierTeams { teams: game.teams(), names, revision })
+  }
+
+  db.games.put((tournament_id, id), Game { ..game, home: chosen.home, away: chosen.away, earlier })
+  chosen
+}
+
+// What to call the teams that a line of a game's history was entered for.
+pub fn names_at(db: State, tournament_id: Str, game: Game, revision: Int) -> Pair {
+  was = game.earlier_at(revision) else return Pair {
+    home: access.team(db, tournament_id, game.home).name,
+    away: access.team(db, tournament_id, game.away).name,
+  }
+
+  Pair {
+    home: db.teams.get((tournament_id, was.teams.home))?.name else was.names.home,
+    away: db.teams.get((tournament_id, was.teams.away))?.name else was.names.away,
+  }
 }
 
 export mutation remove(edit db: State, edit tx: Tx, tournament_id: Text, seen: Seen<ListedGame>) {

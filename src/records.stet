@@ -49,9 +49,21 @@ pub type Round = Int where 1 <= it <= 999, "Enter a round from 1 to 999."
 pub data Slot { round: Round, day: time.Date? = none, time: time.TimeOfDay? = none }
 
 // `home` and `away` are teams' ids. They only say which team is named first.
-pub data Game { home: Text, away: Text, slot: Slot } where home != away
+pub data Game { home: Text, away: Text, slot: Slot, earlier: List<EarlierTeams> = [] }
+  where home != away
+
+// The teams that a game had up to a revision, after which a director changed them. Their names are
+// kept too, since a team can be removed once it's out of the game.
+pub data EarlierTeams { teams: Pair, names: Pair, revision: Int }
 
 pub fn Game.teams(self) -> Pair { Pair { home: @home, away: @away } }
+
+pub fn Game.earlier_at(self, revision: Int) -> read EarlierTeams? {
+  @earlier.first_where(it => revision <= it.revision)
+}
+
+// The teams that a line of its history was entered for. Revision 0 gives those that it began with.
+pub fn Game.teams_at(self, revision: Int) -> Pair { @earlier_at(revision)?.teams else @teams() }
 
 pub fn Game.involves(self, team_id: Str) -> Bool { @home == team_id or @away == team_id }
 
@@ -76,12 +88,12 @@ pub data KnockoutEntry {
   at: Moment,
 }
 
-// One that was saved before a game's teams could change doesn't say which it was tried for.
+// One that has no teams was saved before those could change, so it's for the game's first two.
 pub data TrialScore { score: Score, teams: Pair? = none }
 
 // Each team keeps the goals that were tried for it, and no other team gets them.
 pub fn TrialScore.score_in(self, game: Game) -> Score? {
-  tried = @teams else game.teams()
+  tried = @teams else game.teams_at(0)
   if tried == game.teams() { return @score }
   if tried.home != game.away or tried.away != game.home { return none }
   Score { home: @score.away, away: @score.home }

@@ -5,6 +5,7 @@ import server/backend { Tx }
 import ../share/score { Score }
 import ./access
 import ./account
+import ./games
 import ./records { Pair, ScoreEntry }
 import ./roles { Role }
 import ./seeding
@@ -119,13 +120,16 @@ fn too_late(db: State, tournament_id: Str, game_id: Str) -> calls.CallError {
   calls.invalid("Nothing was saved. {news} in the meantime.").with_code("changed_elsewhere")
 }
 
-pub data HistoryLine { key revision: Int, score: Score?, official: Text, at: Moment }
+// `names` are those of the teams that the game had then.
+pub data HistoryLine { key revision: Int, score: Score?, names: Pair, official: Text, at: Moment }
 
 // Gives the newest first.
 export query history(db: State, tournament_id: Text, game_id: Text) -> List<HistoryLine> by anyone {
-  _ = access.game(db, tournament_id, game_id)
-  db.scores.all().under((tournament_id, game_id)).reversed().map(row => {
-    ScoreEntry { score, official_id, at } = row.value()
-    HistoryLine { revision: row.key().2, score, official: account.name_of(db, official_id), at }
+  game = access.game(db, tournament_id, game_id)
+  db.scores.all().under((tournament_id, game_id)).reversed().to_list().map(((key, entry)) => {
+    ScoreEntry { score, official_id, at } = entry
+    revision = key.2
+    names = games.names_at(db, tournament_id, game, revision)
+    HistoryLine { revision, score, names, official: account.name_of(db, official_id), at }
   })
 }

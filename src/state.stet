@@ -239,21 +239,32 @@ pub State is saved_state.Stored {
     )
     proved require kept_setup
 
-    // Otherwise a score from an old screen could land on teams that its official never saw.
-    same_teams = games.all_changes(before.games, (_, old_game, new_game) => {
+    // Otherwise a score would count for teams that it wasn't entered for.
+    same_teams = games.all_changes(before.games, (key, old_game, new_game) => {
       (some(was), some(now)) = (old_game, new_game) else return true
-      was.home == now.home and was.away == now.away
+      was.teams() == now.teams()
+        or (before.score(key.0, key.1) is none and after.score(key.0, key.1) is none)
     })
 
-    kept_teams = tx.keeps_rule("a game's teams never change", same_teams)
+    kept_teams = tx.keeps_rule("a game's teams don't change while it has a score", same_teams)
     proved require kept_teams
 
-    has_teams = games.all_changes(before.games, (key, old_game, new_game) => {
-      (none, some(game)) = (old_game, new_game) else return true
-      teams.has((key.0, game.home)) and teams.has((key.0, game.away))
+    // A game whose score was cleared still has a history, which has to go on reading the same.
+    same_past = games.all_changes(before.games, (key, old_game, new_game) => {
+      (some(was), some(now)) = (old_game, new_game) else return true
+      every it in 0..=before.revision(key.0, key.1) { now.teams_at(it) == was.teams_at(it) }
     })
 
-    kept_has_teams = tx.keeps_rule("a new game's teams are in its tournament", has_teams)
+    kept_past = tx.keeps_rule("a game's history keeps its teams", same_past)
+    proved require kept_past
+
+    has_teams = games.all_changes(before.games, (key, old_game, new_game) => {
+      game = new_game else return true
+      old_game?.teams() == game.teams()
+        or (teams.has((key.0, game.home)) and teams.has((key.0, game.away)))
+    })
+
+    kept_has_teams = tx.keeps_rule("a game is only given teams of its tournament", has_teams)
     proved require kept_has_teams
 
     is_official = tx.role >= Role.official.rank()

@@ -52,6 +52,7 @@ test "only a director sets up a tournament" {
   expect broken_rule(role, db => db.teams.put(("cup", "e"), Team { name: "e" })) == expected
   expect broken_rule(role, db => db.teams.remove(("cup", "c"))) == expected
   expect broken_rule(role, db => db.games.put(("cup", "ac"), game("a", "c"))) == expected
+  expect broken_rule(role, db => set_teams(edit db, "ab", "a", "c", 0)) == expected
   expect broken_rule(role, db => db.remove_game("cup", "ab")) == expected
 }
 
@@ -61,17 +62,42 @@ test "a team's tournament exists" {
   expect broken_rule(:director, db => db.tournaments.remove("cup")) == rule
 }
 
-test "a game's teams never change" {
+// Gives a game other teams, and remembers those that it had up to a revision.
+fn set_teams(edit db: State, id: Str, home: Str, away: Str, revision: Int) {
+  teams = db.games.get(("cup", id))?.teams() else panic("no game {id}")
+  earlier = records.EarlierTeams { teams, names: teams, revision }
+  db.games.put(("cup", id), Game { ..game(home, away), earlier: [earlier] })
+}
+
+test "a game's teams don't change while it has a score" {
+  rule = "a game's teams don't change while it has a score"
+  (home, away) = each(("d", "b"), ("b", "c"), ("c", "d"))
+  expect broken_rule(:director, db => set_teams(edit db, "ab", home, away, 0)) is none
+  expect broken_rule(:director, db => set_teams(edit db, "bd", home, away, 1)) == rule
+  expect broken_rule(:director, db => {
+    set_teams(edit db, "ab", home, away, 0)
+    db.add_entry("cup", "ab", entry("ann"))
+  }) == rule
+}
+
+test "a game's history keeps its teams" {
+  rule = "a game's history keeps its teams"
   changed = each(game("b", "a"), game("a", "c"), game("c", "b"))
-  expect broken_rule(:director, db => db.games.put(("cup", "ab"), changed))
-    == "a game's teams never change"
+  expect broken_rule(:director, db => db.games.put(("cup", "ab"), changed)) == rule
+
+  var saved = example()
+  saved.add_entry("cup", "bd", ScoreEntry { ..entry("ann"), score: none })
+  expect broken_rule_in(saved, :director, db => set_teams(edit db, "bd", "b", "c", 2)) is none
+  expect broken_rule_in(saved, :director, db => set_teams(edit db, "bd", "b", "c", 1)) == rule
 }
 
 test "a game's teams are in its tournament" {
   rule = "a game's teams are in its tournament"
   stray = each(game("a", "z"), game("z", "a"))
-  expect broken_rule(:director, db => db.games.put(("cup", "new"), stray))
-    == "a new game's teams are in its tournament"
+  first_rule = "a game is only given teams of its tournament"
+  expect broken_rule(:director, db => db.games.put(("cup", "new"), stray)) == first_rule
+  expect broken_rule(:director, db => set_teams(edit db, "ab", stray.home, stray.away, 0))
+    == first_rule
 
   // That rule comes first, but the invariant is what tests the rows that a release starts with.
   var saved = example()

@@ -1,7 +1,7 @@
 // One game: its score, who has changed that, and the forms that the viewer may use.
 import locale
 import ../../src/account
-import ../../src/games { ListedGame }
+import ../../src/games
 import ../../src/scores { HistoryLine }
 import ./game_text
 import ./schedule_forms { GameSchedule }
@@ -28,17 +28,17 @@ view GameScreen(
     if @viewer.may_enter_scores {
       <ScoreForm key={@game.id} tournament_id={id} game={@game}/>
     }
-    if not @history.is_empty() { <History game={@game} lines={@history}/> }
+    if not @history.is_empty() { <History lines={@history}/> }
     if @viewer.may_direct { <GameSchedule tournament_id={id} game={@game}/> }
   </div>
 }
 
-view History(game: ListedGame, lines: List<HistoryLine>) {
+view History(lines: List<HistoryLine>) {
   <HistoryCard>
     for line in lines {
       <HistoryRow
         official={line.official}
-        result={line.score?.spoken(game.home.name, game.away.name)}
+        result={line.score?.spoken(line.names.home, line.names.away)}
         at={line.at}
       />
     }

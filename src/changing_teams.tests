@@ -1,0 +1,214 @@
+// Changing a game's teams. The cases are those of the ticket that added it.
+import calls { Edit, Seen }
+import tasks
+import time
+import server/scenarios { anonymous, kill, start }
+import ../share/format { Pool }
+import ./account { joined, signed_in }
+import ./cup { Cup }
+import ./games
+import ./main { play }
+import ./outlook
+import ./people { invited }
+import ./records { Pair, Slot }
+import ./scores
+import ./teams
+import ./trials
+
+with scenarios
+
+fn second_round() -> Slot {
+  Slot { round: 2, day: time.Date.parse("2027-03-06"), time: time.TimeOfDay.of(14, 0, 0) }
+}
+
+// Also returns the id of the round 2 game, which is Owls against Bats.
+fn mistaken() -> (Cup, Text) {
+  pools: List<List<Text>> = [["Owls", "Bats", "Foxes"], ["Hares", "Lynx", "Moles"]]
+  cup = Cup.with_pools(signed_in("director"), pools, 0)
+  cup.add_result("Owls", 5, "Bats", 3)
+  _ = cup.add_game("Hares", "Lynx")
+  adding = Server.games.add(cup.id, cup.team("Owls"), cup.team("Bats"), second_round())
+  id = cup.director.send(adding)
+  (cup, id)
+}
+
+fn fixtures(cup: Cup) -> List<Text> {
+  cup.games().map(game => "{game.slot.round} {game.home.name}-{game.away.name}")
+}
+
+fn progress(cup: Cup) -> List<Text> { cup.official().pools.map(table => copy table.progress) }
+
+test "case 1: a game gets another team, and all else stays, through a restart" {
+  play(() => {
+    (cup, id) = mistaken()
+    (tables, before) = (cup.official(), cup.games())
+    cup.change_teams(id, "Owls", "Foxes")
+    kill()
+    start([])
+    expect fixtures(cup) == ["1 Owls-Bats", "1 Hares-Lynx", "2 Owls-Foxes"]
+    expect cup.games()[..2] == before[..2] and cup.games()[2].slot == second_round()
+    expect cup.official() == tables and progress(cup)[0] == "1 of 2 games played."
+  })
+}
+
+test "case 2: what a team needs, and the next score, go by the new teams" {
+  play(() => {
+    ((cup, id), coach) = (mistaken(), joined("cy"))
+    cup.change_teams(id, "Owls", "Foxes")
+    needs =
+      coach.send(Server.outlook.for_team(cup.id, cup.team("Foxes"))) else panic("it has a game")
+    expect needs.opponent == "Owls"
+    expect needs.prospects[0].result == "A win by 2 or more goals"
+      and needs.prospects[0].place == "1st"
+    expect coach.send(Server.outlook.for_team(cup.id, cup.team("Bats"))) is none
+
+    invited("ola", :official).0.send(cup.entering("Owls", 6, "Foxes", 2))
+    rows = cup.table().standings.rows
+    expect rows.map(row => "{row.name} {row.points}") == ["Owls 6", "Bats 0", "Foxes 0"]
+    expect rows[1].reason
+      == "Goal difference puts Bats above Foxes, minus 2 against minus 4, with both level on 0 points."
+  })
+}
+
+test "case 3: so does a later round robin" {
+  play(() => {
+    (cup, id) = mistaken()
+    cup.change_teams(id, "Owls", "Foxes")
+    expect cup.director.send(Server.games.add_round_robin(cup.id)) == 3
+    expect fixtures(cup)[3..] == ["3 Bats-Foxes", "3 Lynx-Moles", "4 Moles-Hares"]
+  })
+}
+
+test "case 4: a game can go to another pool, or to teams that have met, or be turned round" {
+  play(() => {
+    (cup, id) = mistaken()
+    cup.change_teams(id, "Lynx", "Moles")
+    expect progress(cup) == ["Every game listed so far has been played.", "0 of 2 games played."]
+    for (home, away) in [("Owls", "Bats"), ("Bats", "Owls")] {
+      cup.change_teams(id, home, away)
+      expect fixtures(cup) == ["1 Owls-Bats", "1 Hares-Lynx", "2 {home}-{away}"]
+      expect cup.games()[2].slot == second_round()
+      expect progress(cup) == ["1 of 2 games played.", "0 of 1 game played."]
+    }
+  })
+}
+
+test "case 5: a refusal gives its reason, and neither it nor the same teams change anything" {
+  play(() => {
+    (cup, id) = mistaken()
+    (before, played) = (cup.setup(), cup.games()[0].id)
+    expect cup.change_teams(id, "Owls", "Owls") fails e and e.message == "A team can't play itself."
+    expect cup.change_teams(id, "Owls", "Hares") fails e
+      and e.message == "Owls and Hares are in different pools."
+    for away in ["Foxes", "Bats"] {
+      expect cup.change_teams(played, "Owls", away) fails e
+        and e.message == "This game has a score, so its teams can't be changed."
+    }
+
+    change = cup.changing_teams(id, "Owls", "Foxes")
+    expect anonymous().send(change) fails e and e.kind is :signed_out
+    for member in [invited("ola", :official).0, joined("cy")] {
+      expect member.send(change) fails e and e.message == "Only a director can do that."
+    }
+
+    cup.change_teams(id, "Owls", "Bats")
+    expect cup.setup() == before
+  })
+}
+
+test "it needs a game and teams of its own tournament, and a screen that isn't behind" {
+  play(() => {
+    (cup, id) = mistaken()
+    (was, other) = (cup.pair("Owls", "Bats"), Cup(cup.director, ["Cats"]))
+    across = Edit.of(was, Pair { ..was, away: other.team("Cats") })
+    expect cup.director.send(Server.games.set_teams(cup.id, id, across)) fails e
+      and e.message == "That team has been removed."
+    expect cup.director.send(Server.games.set_teams(cup.id, "final", Edit.of(was, was))) fails e
+      and e.kind is :not_found
+
+    late = cup.changing_teams(id, "Foxes", "Bats")
+    cup.change_teams(id, "Owls", "Foxes")
+    expect cup.director.send(late) fails e and e.code == "changed_elsewhere"
+    expect fixtures(cup)[2] == "2 Owls-Foxes"
+  })
+}
+
+fn history(cup: Cup, id: Str) -> List<Text> {
+  anonymous().send(Server.scores.history(cup.id, id)).map(line => {
+    line.score?.spoken(line.names.home, line.names.away) else "cleared"
+  })
+}
+
+test "a history keeps the teams of each score, even once they're renamed or removed" {
+  play(() => {
+    (cup, _) = mistaken()
+    (id, lynx) = (cup.games()[1].id, cup.games()[1].away)
+    cup.enter("Hares", 2, "Lynx", 1)
+    cup.director.send(cup.clearing("Hares", "Lynx"))
+    cup.change_teams(id, "Moles", "Lynx")
+    cup.change_teams(id, "Moles", "Hares")
+    cup.enter("Moles", 7, "Hares", 0)
+    cup.director.send(cup.clearing("Moles", "Hares"))
+    cup.change_teams(id, "Foxes", "Bats")
+    cup.enter("Foxes", 4, "Bats", 3)
+
+    _ = cup.director.send(Server.teams.rename(cup.id, cup.team("Hares"), Edit.of("Hares", "Elks")))
+    cup.director.send(Server.teams.remove(cup.id, Seen.of(lynx)))
+    expect history(cup, id)
+      == ["Foxes 4, Bats 3", "cleared", "Moles 7, Elks 0", "cleared", "Elks 2, Lynx 1"]
+  })
+}
+
+test "a trial score turns round with its teams, and is set aside while the game has others" {
+  play(() => {
+    ((cup, _), coach) = (mistaken(), joined("cy"))
+    id = cup.games()[1].id
+    coach.send(cup.trying("Hares", 4, "Lynx", 1))
+    for (home, away, expected) in [
+      ("Lynx", "Hares", "Lynx 1, Hares 4"), ("Hares", "Moles", "none"), ("Owls", "Foxes", "none"),
+      ("Hares", "Lynx", "Hares 4, Lynx 1"),
+    ] {
+      cup.change_teams(id, home, away)
+      trial = coach.send(Server.trials.mine(cup.id))
+      expect (trial.open_games[0].score?.spoken(home, away) else "none") == expected
+      expect trial.pools[0].standings.rows == trial.pools[0].official_rows
+      expect trial.pools[1].standings.rows[0].points == if expected == "none" { 0 } else { 3 }
+    }
+  })
+}
+
+type Rival = score | other_teams | team_moves | team_goes
+
+test "it can race a score, another director, or its new team leaving, and only one stands" {
+  play(() => {
+    rival = each(Rival.all)
+    simulate(only: [], () => {
+      (cup, _) = mistaken()
+      (id, moles) = (cup.games()[1].id, cup.setup().teams[4])
+      (change, dee) = (cup.changing_teams(id, "Hares", "Moles"), invited("dee", :director).0)
+      (scoring, turning) =
+        (cup.entering("Hares", 1, "Lynx", 0), cup.changing_teams(id, "Lynx", "Hares"))
+      is_saved = tasks.map_index(2, i => {
+        reply = match rival {
+          _ if i == 0 => cup.director.post_call(change)
+          :score => dee.post_call(scoring)
+          :other_teams => dee.post_call(turning)
+          :team_moves => dee.post_call(cup.moving("Moles", :b, :a))
+          :team_goes => dee.post_call(Server.teams.remove(cup.id, Seen.of(moles)))
+        }
+
+        expect reply.status() < 500
+        reply.status() == 200
+      })
+
+      game = cup.games().first_where(it => it.id == id)
+      if rival is :team_goes {
+        // A team that's removed takes its games with it.
+        expect is_saved[1] and game?.away.name == if is_saved[0] { none } else { some("Lynx") }
+      } else {
+        expect is_saved[0] != is_saved[1] and (game?.away.name == "Moles") == is_saved[0]
+        expect (game?.score is not none) == (rival is :score and is_saved[1])
+      }
+    })
+  })
+}
