@@ -1,9 +1,9 @@
 // Changing a game's teams. The cases are those of the ticket that added it.
 import calls { Edit, Seen }
 import tasks
+import test_tabs { BrowserTab, css, open_tab }
 import time
-import server/scenarios { anonymous, kill, start }
-import ../share/format { Pool }
+import server/scenarios { anonymous, becomes_true, kill, start, wait }
 import ./account { joined, signed_in }
 import ./cup { Cup }
 import ./games
@@ -210,5 +210,210 @@ test "it can race a score, another director, or its new team leaving, and only o
         expect (game?.score is not none) == (rival is :score and is_saved[1])
       }
     })
+  })
+}
+
+// ## Through the page
+
+fn choose(tab: BrowserTab, home: Str, away: Str) {
+  tab.type("First team", home)
+  tab.type("Second team", away)
+  tab.click("Save teams")
+}
+
+fn click_slowly(tab: BrowserTab, button: Str) {
+  tab.set_network(:late_request(3s))
+  tab.click(button)
+  tab.set_network(:ok)
+}
+
+fn type_goals(tab: BrowserTab, home: Str, home_goals: Int, away: Str, away_goals: Int) {
+  tab.type("Goals for {home}", "{home_goals}")
+  tab.type("Goals for {away}", "{away_goals}")
+}
+
+test "cases 1 and 4: a director is shown the game, and a visitor's list follows" with test_tabs {
+  play(() => {
+    (cup, id) = mistaken()
+    tab = cup.director.open_tab(cup.address("/games/{id}"))
+    visitor = open_tab(cup.address("/games"), browser: "other")
+    expect tab.value("First team") == cup.team("Owls")
+      and tab.value("Second team") == cup.team("Bats")
+    tab.type("Second team", "Foxes in Pool A")
+    tab.click("Save teams")
+    expect tab.is_visible("This game is now Owls against Foxes.")
+    expect tab.texts(css("hgroup h2")) == ["Owls against Foxes"]
+    expect becomes_true(5s, () => visitor.is_visible("Owls against Foxes"))
+    expect visitor.texts(css(".rounds h2")) == ["Round 1", "Round 2"]
+    expect visitor.texts(css(".games small"))[4..] == ["Pool A", "March 6, 2027 at 2:00 PM"]
+    expect visitor.is_visible("Showing 3 of 3 games.")
+    visitor.type("Whose games", "Bats")
+    expect visitor.texts(css(".games div > a")) == ["Owls 5, Bats 3"]
+
+    choose(tab, "Lynx in Pool B", "Moles in Pool B")
+    visitor.type("Whose games", "Moles")
+    expect becomes_true(5s, () => visitor.is_visible("Lynx against Moles"))
+    expect visitor.texts(css(".games small")) == ["Pool B", "March 6, 2027 at 2:00 PM"]
+
+    // Their own changes don't make their screen an old one.
+    tab.click("Remove game")
+    tab.click("Remove")
+    expect cup.games().size == 2
+  })
+}
+
+test "case 5: only a director is offered the choice, and only with no score" with test_tabs {
+  play(() => {
+    (cup, id) = mistaken()
+    for viewer in [invited("ola", :official).0, joined("cy"), anonymous()] {
+      tab = viewer.open_tab(cup.address("/games/{id}"))
+      expect tab.is_visible("Not played yet") and not tab.is_visible("Save teams")
+    }
+
+    tab = cup.director.open_tab(cup.address("/games/{cup.games()[0].id}"))
+    expect tab.is_visible("Save schedule") and not tab.is_visible("Save teams")
+    tab.visit(cup.address("/games/{id}"))
+    choose(tab, "Owls in Pool A", "Owls in Pool A")
+    expect tab.is_visible("A team can't play itself.")
+    choose(tab, "Owls in Pool A", "Hares in Pool B")
+    expect tab.is_visible("Owls and Hares are in different pools.")
+    choose(tab, "Owls in Pool A", "Bats in Pool A")
+    expect tab.is_visible("This game is now Owls against Bats.")
+  })
+}
+
+test "a director whose save is overtaken by a score is told why" with test_tabs {
+  play(() => {
+    (cup, id) = mistaken()
+    cup.change_teams(id, "Owls", "Foxes")
+    tab = cup.director.open_tab(cup.address("/games/{id}"))
+    tab.set_network(each(:late_request(3s), :lost_request(2)))
+    choose(tab, "Bats in Pool A", "Foxes in Pool A")
+    cup.enter("Owls", 6, "Foxes", 2)
+    expect becomes_true(
+      45s,
+      () => tab.has_text(css("body"), "This game has a score, so its teams can't be changed."),
+    )
+    wait(2s)
+    expect tab.has_text(css("body"), "This game has a score, so its teams can't be changed.")
+    expect tab.texts(css(".scoreboard")) == ["Owls 6, Foxes 2"]
+  })
+}
+
+test "a director is shown another's change before they replace it" with test_tabs {
+  play(() => {
+    (cup, id) = mistaken()
+    tab = cup.director.open_tab(cup.address("/games/{id}"))
+    tab.type("Second team", "Foxes in Pool A")
+    cup.change_teams(id, "Bats", "Owls")
+    wait(5s)
+    tab.click("Save teams")
+    expect tab.has_text(css("body"), "This changed to “Owls in Pool A” while you were editing.")
+    expect fixtures(cup)[2] == "2 Bats-Owls"
+    tab.click("Keep mine")
+    tab.click("Save teams")
+    expect tab.is_visible("This game is now Bats against Foxes.")
+      and fixtures(cup)[2] == "2 Bats-Foxes"
+  })
+}
+
+test "an official who opened the game before its teams changed is refused, once" with test_tabs {
+  play(() => {
+    (cup, id) = mistaken()
+    tab = invited("ola", :official).0.open_tab(cup.address("/games/{id}"))
+    type_goals(tab, "Owls", 6, "Bats", 2)
+    (home, away) = each(("Owls", "Foxes"), ("Bats", "Owls"))
+
+    // The page stops a press that comes after the change, and the server one that's overtaken.
+    is_overtaken = each(false, true)
+    if is_overtaken { click_slowly(tab, "Save score") }
+    cup.change_teams(id, home, away)
+    wait(5s)
+    if not is_overtaken { tab.click("Save score") }
+    expect tab.has_text(css("form"), "Nothing was saved. This game is now {home} against {away}.")
+    expect tab.value("Goals for {home}") == "" and tab.value("Goals for {away}") == ""
+    tab.click("Save score")
+    expect history(cup, id).is_empty()
+
+    type_goals(tab, home, 1, away, 0)
+    tab.click("Save score")
+    expect history(cup, id) == ["{home} 1, {away} 0"]
+  })
+}
+
+test "so is one who goes to clear a score, which then takes its own warning" with test_tabs {
+  play(() => {
+    (cup, id) = mistaken()
+    tab = invited("ola", :official).0.open_tab(cup.address("/games/{id}"))
+    type_goals(tab, "Owls", 6, "Bats", 2)
+    cup.change_teams(id, "Owls", "Foxes")
+    cup.enter("Owls", 1, "Foxes", 0)
+    wait(5s)
+    for warning in ["This game is now Owls against Foxes.", "has entered Owls 1, Foxes 0"] {
+      tab.click("Clear score")
+      tab.click("Clear")
+      expect tab.has_text(css("body"), warning) and tab.value("Goals for Foxes") == ""
+      expect history(cup, id) == ["Owls 1, Foxes 0"]
+    }
+
+    tab.click("Clear score")
+    tab.click("Clear")
+    expect history(cup, id) == ["cleared", "Owls 1, Foxes 0"]
+  })
+}
+
+test "a score that arrives while the teams are being saved isn't overwritten unseen"
+    with test_tabs {
+  play(() => {
+    ((cup, id), (pat, _)) = (mistaken(), invited("pat", :official))
+    tab = cup.director.open_tab(cup.address("/games/{id}"))
+    tab.set_network(each(:lost_reply(1), :late_reply(3s)))
+    choose(tab, "Owls in Pool A", "Foxes in Pool A")
+    pat.send(cup.entering("Owls", 6, "Foxes", 2))
+    wait(45s)
+    tab.set_network(:ok)
+    type_goals(tab, "Owls", 1, "Foxes", 0)
+    tab.click("Save score")
+    expect tab.has_text(css("form"), "Nothing was saved. pat has entered Owls 6, Foxes 2")
+    expect history(cup, id) == ["Owls 6, Foxes 2"]
+  })
+}
+
+test "a director's own change empties the goals, and doesn't stop their score" with test_tabs {
+  play(() => {
+    (cup, _) = mistaken()
+    tab = cup.director.open_tab(cup.address("/games/{cup.games()[0].id}"))
+    tab.click("Clear score")
+    tab.click("Clear")
+    type_goals(tab, "Owls", 5, "Bats", 3)
+    choose(tab, "Foxes in Pool A", "Owls in Pool A")
+    expect tab.value("Goals for Foxes") == "" and tab.value("Goals for Owls") == ""
+    type_goals(tab, "Foxes", 3, "Owls", 5)
+    tab.click("Save score")
+    expect tab.texts(css(".history span")) == [
+      "The director entered Foxes 3, Owls 5.",
+      "The director cleared the score.",
+      "The director entered Owls 5, Bats 3.",
+    ]
+  })
+}
+
+test "goals that a coach has typed don't pass to other teams" with test_tabs {
+  play(() => {
+    (cup, id) = mistaken()
+    tab = joined("cy").open_tab(cup.address("/trial"))
+    tab.type("Goals for Owls, playing Bats", "0")
+    tab.type("Goals for Bats, playing Owls", "9")
+    is_overtaken = each(false, true)
+    if is_overtaken { click_slowly(tab, "Try this score for Owls against Bats") }
+    cup.change_teams(id, "Owls", "Foxes")
+    wait(5s)
+    if is_overtaken {
+      expect tab.has_text(css("body"), "Nothing was saved. This game is now Owls against Foxes.")
+    }
+
+    expect tab.value("Goals for Foxes, playing Owls") == ""
+    tab.reload()
+    expect tab.value("Goals for Foxes, playing Owls") == ""
   })
 }

@@ -3,8 +3,9 @@ import locale
 import ../../src/account
 import ../../src/games
 import ../../src/scores { HistoryLine }
+import ./game_teams { teams_of }
 import ./game_text
-import ./schedule_forms { GameSchedule }
+import ./schedule_forms { GameSchedule, GameTeams }
 import ./score_form { ScoreForm }
 import ./tournament_layout { TournamentLayout }
 
@@ -16,6 +17,10 @@ view GameScreen(
   live history = await Server.scores.history(id, game_id)
   live viewer = await Server.account.viewer()
 
+  // The teams that the viewer opened, chose or was warned of, and how often they've chosen.
+  var known_teams = teams_of(@game)
+  var own_changes = 0
+
   <title>{game_text.matchup(@game)}</title>
   <hgroup>
     <h2>{game_text.matchup(@game)}</h2>
@@ -26,10 +31,26 @@ view GameScreen(
   </p>
   <div class="tiles">
     if @viewer.may_enter_scores {
-      <ScoreForm key={@game.id} tournament_id={id} game={@game}/>
+      <ScoreForm
+        key={@game.id}
+        tournament_id={id}
+        game={@game}
+        known_teams={edit @known_teams}
+        own_changes={@own_changes}
+      />
     }
     if not @history.is_empty() { <History lines={@history}/> }
     if @viewer.may_direct { <GameSchedule tournament_id={id} game={@game}/> }
+    if @viewer.may_direct and @game.score is none {
+      <GameTeams
+        tournament_id={id}
+        game={@game}
+        on.change_teams={
+          @known_teams = value
+          @own_changes += 1
+        }
+      />
+    }
   </div>
 }
 

@@ -1,4 +1,4 @@
-// A director's forms for adding, moving and removing games.
+// A director's forms for adding, changing and removing games.
 import calls
 import editing { Draft }
 import router
@@ -6,8 +6,10 @@ import widgets/toasts
 import ../../share/format { Format }
 import ../../share/words
 import ../../src/games { ListedGame }
+import ../../src/records { Pair }
 import ../../src/teams { ListedTeam }
 import ../../src/tournaments
+import ./game_teams { teams_of }
 import ./game_text
 import ./layout { confirm_removal, Field }
 
@@ -83,6 +85,47 @@ view TeamSelect(label: Str, teams: List<ListedTeam>, format: Format, ...select) 
       </select>
     </label>
   </div>
+}
+
+// `on.change_teams` is only told of a save that gave the game other teams.
+pub view GameTeams(tournament_id: Text, game: ListedGame, on.change_teams: Pair) {
+  live setup = Server.tournaments.setup(tournament_id)
+  var draft = Draft.of(teams_of(game))
+
+  if @setup is some(setup) {
+    <form
+      class="card"
+      edits={edit @draft}
+      key={game.id}
+      on.submit={
+        (was, listed) = (teams_of(game), copy setup.teams)
+        chosen = @draft.value() else return
+        await Server.games.set_teams(tournament_id, game.id, form)
+        if chosen != was { await on.change_teams(chosen) }
+        (home, away) = (name_of(listed, chosen.home), name_of(listed, chosen.away))
+        toasts.show("This game is now {home} against {away}.", kind: :success)
+      }
+    >
+      <h3>"Teams"</h3>
+      <TeamSelect
+        label="First team"
+        value={edit @draft.home}
+        teams={setup.teams}
+        format={setup.format}
+      />
+      <TeamSelect
+        label="Second team"
+        value={edit @draft.away}
+        teams={setup.teams}
+        format={setup.format}
+      />
+      <footer><button>"Save teams"</button></footer>
+    </form>
+  }
+}
+
+fn name_of(teams: [ListedTeam], id: Str) -> Text {
+  teams.first_where(team => team.id == id)?.name else panic("only a listed team can be chosen")
 }
 
 pub view GameSchedule(tournament_id: Text, game: ListedGame) {

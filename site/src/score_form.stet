@@ -3,7 +3,9 @@ import calls { Seen }
 import widgets/dialog
 import widgets/toasts
 import ../../share/score { Goals, Score }
+import ../../share/words
 import ../../src/games { ListedGame }
+import ../../src/records { Pair }
 import ../../src/scores { Sight }
 import ./game_teams { teams_of }
 import ./layout { Field }
@@ -12,11 +14,30 @@ import ./layout { Field }
 // the form sends the last revision that they've opened, saved or been warned of, and the server's
 // refusal reads out any newer score. `calls.deciding_on` won't do here, since it takes whatever
 // arrives during a save for the official's own change.
-pub view ScoreForm(tournament_id: Text, game: ListedGame) {
+//
+// In the same way, a press is stopped once if the game no longer has `known_teams`. A director
+// isn't stopped by their own change, which only empties the goals.
+pub view ScoreForm(
+  tournament_id: Text,
+  game: ListedGame,
+  edit known_teams: Pair,
+  own_changes: Int,
+) {
   var known_revision = game.revision
+
+  // The server can name the new teams before the page has them, and one warning is enough.
+  var servers_warning: Text? = none
+
+  fn check_teams() {
+    if teams_of(game) == @known_teams { return }
+    @known_teams = teams_of(game)
+    warning = words.teams_changed(game.home.name, game.away.name)
+    if @servers_warning.take() != warning { fail calls.invalid(warning).with_code("teams_changed") }
+  }
 
   // None clears the score.
   fn send(score: Score?) {
+    check_teams()
     (known, shown) = (@known_revision, game.revision)
     adds_revision = shown == known and score != game.score
 
@@ -28,6 +49,7 @@ pub view ScoreForm(tournament_id: Text, game: ListedGame) {
     } catch error {
       // The refusal tells them of the latest revision, which is at least this one.
       if error.code == "changed_elsewhere" { @known_revision = max(known + 1, shown) }
+      if error.code == "teams_changed" { @servers_warning = error.message }
       fail error
     }
 
@@ -50,14 +72,19 @@ pub view ScoreForm(tournament_id: Text, game: ListedGame) {
     class="card"
     data-never-store=""
     on.submit={
-      await save(form)
+      await save(form) catch error {
+        // These goals were typed for other teams, so a second press mustn't save them.
+        if error.code == "teams_changed" { form.reset() }
+        fail error
+      }
+
       form.reset()
     }
   >
     <h3>
       if game.score is none { "Enter the score" } else { "Correct the score" }
     </h3>
-    <div class="fields goals">
+    <div class="fields goals" key={own_changes}>
       <Field
         label="Goals for {game.home.name}"
         name="home"
@@ -76,7 +103,16 @@ pub view ScoreForm(tournament_id: Text, game: ListedGame) {
     <footer>
       <button class="primary">"Save score"</button>
       if game.score is not none {
-        <button type="button" class="ghost" on.click={await clear()}>"Clear score"</button>
+        <button
+          type="button"
+          class="ghost"
+          on.click={await clear() catch error {
+            if error.code == "teams_changed" { form.reset() }
+            fail error
+          }}
+        >
+          "Clear score"
+        </button>
       }
     </footer>
   </form>

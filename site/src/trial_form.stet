@@ -12,6 +12,7 @@ pub view TrialForm(tournament_id: Text, game: ListedGame) {
     class="card trial-game"
     class.tried={game.score is not none}
     aria-label={@matchup}
+    key={teams_of(game)}
     on.submit={
       await Server.trials.try_score(tournament_id, game.id, teams_of(game), form)
       form.reset()
