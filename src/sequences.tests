@@ -51,12 +51,14 @@ const team_names: List<TeamName> = [
   "Ants", "Bats", "Cats", "Dogs", "Elks", "Foxes", "Gulls", "Hares", "Jays",
 ]
 
-// What's kept of a game beside the paper. `tried` has each person's trial score.
+// What's kept of a game beside the paper. `tried` has each person's trial score, with the teams
+// that it was tried for, and `history` is as it's read out, oldest first.
 data Extra {
   id: Text,
   round: records.Round = 1,
   revision: Int = 0,
-  tried: Map<Text, Score> = Map(),
+  tried: Map<Text, Fixture> = Map(),
+  history: List<Text> = [],
 }
 
 // Each role has one person, who goes by its name. `extras` is in the order of the paper's games.
@@ -196,6 +198,9 @@ fn Run.change_game(edit self, step: Step, role: Role, at: Int) {
       if is_saved and now != was {
         @paper.games[at].score = now
         @extras[at].revision += 1
+        @extras[at].history.push(
+          now?.spoken(@paper.games[at].home, @paper.games[at].away) else "cleared"
+        )
       }
     }
     :remove_game => {
@@ -210,7 +215,7 @@ fn Run.change_game(edit self, step: Step, role: Role, at: Int) {
       was is none,
       (edit db, edit tx) => trials.try_score(edit db, edit tx, id, game_id, shown, score),
     ) {
-      @extras[at].tried[role.name] = score
+      @extras[at].tried[role.name] = Fixture { ..@paper.games[at], score }
     }
     :forget => {
       _ = @send(role, true, (edit db, edit tx) => trials.forget(edit db, edit tx, id, game_id))
@@ -274,6 +279,49 @@ fn Run.change_play(edit self, step: Step, role: Role) {
     @paper.is_ended = false
     @paper.draws = []
   }
+}
+
+// Gives a game any two teams, and then sends a score from a screen that has the ones that it had.
+fn Run.set_teams(edit self, role: Role, at: Int) {
+  (id, game_id, was) = (copy @id, copy @extras[at].id, @teams_of(at))
+  (home, away) = if @rng.chance(0.3) {
+    (copy @paper.games[at].away, copy @paper.games[at].home)
+  } else {
+    (Text(team_names[@rng.below(@name_count)]), Text(team_names[@rng.below(@name_count)]))
+  }
+
+  chosen = Pair { home: @team_ids.get(home) else "gone", away: @team_ids.get(away) else "gone" }
+  is_allowed = role is :director
+    and @paper.games[at].score is none
+    and @paper.names.has(home)
+    and @paper.names.has(away)
+    and home != away
+    and @paper.pool_of(home) == @paper.pool_of(away)
+  before = copy @db
+  if not @send(role, is_allowed, (edit db, edit tx) => {
+    _ = games.set_teams(edit db, edit tx, id, game_id, Edit.of(was, chosen))
+  }) {
+    return
+  }
+
+  if chosen == was {
+    expect @db.games.get((id, game_id)) == before.games.get((id, game_id))
+    return
+  }
+
+  @paper.games[at] = Fixture { home, away }
+  (seen, score) =
+    (Seen.of(Sight { teams: was, revision: @extras[at].revision }), Score { home: 1, away: 0 })
+  _ = @send(
+    :official,
+    false,
+    (edit db, edit tx) => scores.enter(edit db, edit tx, id, game_id, seen, score),
+  )
+  _ = @send(
+    :coach,
+    false,
+    (edit db, edit tx) => trials.try_score(edit db, edit tx, id, game_id, was, score),
+  )
 }
 
 // ## Pools and the knockout
@@ -444,11 +492,22 @@ fn Run.compare(self) {
       )
       .sorted_by(game => game.0)
 
+  for i, extra in @extras {
+    expect teams_of(games.one(@db, @id, extra.id)) == @teams_of(i)
+    expect scores.history(@db, @id, extra.id)
+        .reversed()
+        .map(line => line.score?.spoken(line.names.home, line.names.away) else "cleared")
+      == extra.history
+  }
+
   for role in Role.all {
     var tried = copy @paper
     for i, extra in @extras {
-      if tried.games[i].score is none and extra.tried.get(role.name) is some(score) {
-        tried.games[i].score = score
+      fixture = extra.tried.get(role.name) else continue
+      game = @paper.games[i]
+      if game.score is none
+          and [game.home, game.away].all(it => it == fixture.home or it == fixture.away) {
+        tried.games[i] = fixture
       }
     }
 
@@ -511,6 +570,21 @@ fn started(seed: u32) -> Run {
 
 fn Run.take_random_step(edit self) { @take_step(likely_steps[@rng.below(likely_steps.size)]) }
 
+// A game is often tried, scored or cleared just before its teams are changed.
+fn Run.take_step_among_changes(edit self) {
+  if @rng.chance(0.6) { return @take_random_step() }
+  if @extras.is_empty() {
+    return @take_step(if @rng.chance(0.5) { :add_team } else { :add_game })
+  }
+
+  at = @rng.below(@extras.size)
+  for step in [Step.try_score, :enter, :clear] {
+    if @rng.chance(0.4) { @change_game(step, @random_role(), at) }
+  }
+
+  @set_teams(@random_role(), at)
+}
+
 test "a long run of changes is accepted, refused and shown as it is on paper" (seed: u32) {
   var run = started(seed)
   for _ in 0..200 {
@@ -523,8 +597,9 @@ test "after any run, entering the scores that a coach tried gives the table that
   seed: u32,
 ) {
   var run = started(seed)
+  has_changes = each(false, true)
   for _ in 0..200 {
-    run.take_random_step()
+    if has_changes { run.take_step_among_changes() } else { run.take_random_step() }
     var db = copy run.db, tx = saved_state.fake_tx("coach", Moment.epoch(), Role.coach.rank())
     for game in games.list(db, run.id) {
       if game.score is not none or run.rng.chance(0.2) { continue }
@@ -539,6 +614,17 @@ test "after any run, entering the scores that a coach tried gives the table that
     }
 
     expect standings.official(db, run.id).pools[0].standings == trial.pools[0].standings
+  }
+}
+
+test "a run in which games keep changing teams is accepted, refused and shown as it is on paper" (
+  seed: u32,
+) {
+  set_time_limit(2m)
+  var run = if seed % 2 == 0 { started(seed) } else { started_event(seed) }
+  for _ in 0..200 {
+    run.take_step_among_changes()
+    run.compare()
   }
 }
 
@@ -558,6 +644,21 @@ test "those runs record draws, which later stop counting" {
   }
 
   expect counting > 50 and stale > 50
+}
+
+test "those runs change the teams of games that have a history, or a trial score" {
+  var with_history = 0, with_trial = 0
+  for seed in 0..20 {
+    var run = started(u32(seed))
+    for _ in 0..200 { run.take_step_among_changes() }
+    for extra in run.extras {
+      earlier = run.db.games.get((run.id, extra.id))?.earlier else []
+      with_history += earlier.count(it => it.revision > 0)
+      with_trial += Int(not earlier.is_empty() and extra.tried.size > 0)
+    }
+  }
+
+  expect with_history > 10 and with_trial > 10
 }
 
 // Most steps move the event on, so that most runs get well into the knockout. The rest are any at
