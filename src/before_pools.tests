@@ -10,9 +10,9 @@ import ../share/score { Score }
 import ../share/tiebreak { TiebreakOrder, usual_order }
 import ./account { signed_in }
 import ./cup { Cup }
-import ./earlier_draws { EarlierTeam }
+import ./earlier_draws { EarlierGame, EarlierTeam }
 import ./main { play_after }
-import ./records { Draw, Game, Play, ScoreEntry, Slot, Title, TrialScore, UserName }
+import ./records { Draw, Play, ScoreEntry, Slot, Title, UserName }
 import ./roles { Role }
 import ./standings { ladder }
 import ./state { Key }
@@ -24,13 +24,15 @@ data EarlierTournament {
   draws: List<Draw> = [],
 }
 
+data EarlierTrial { score: Score }
+
 type EarlierState {
   names: store.Table<Text, UserName> = store.Table(),
   tournaments: store.Table<Text, EarlierTournament> = store.Table(),
   teams: store.Table<Key, EarlierTeam> = store.Table(),
-  games: store.Table<Key, Game> = store.Table(),
+  games: store.Table<Key, EarlierGame> = store.Table(),
   scores: store.Table<(Text, Text, Int), ScoreEntry> = store.Table(),
-  trials: store.Table<(Text, Text, Text), Private<TrialScore>> = store.Table(),
+  trials: store.Table<(Text, Text, Text), Private<EarlierTrial>> = store.Table(),
 }
 
 EarlierState is store.Tables
@@ -54,7 +56,7 @@ fn add_rows(edit db: EarlierState, director_id: Str) {
   for id in ["over", "open"] {
     db.teams.insert((id, "o"), EarlierTeam { name: "Owls" })
     db.teams.insert((id, "b"), EarlierTeam { name: "Bats" })
-    db.games.insert((id, "1"), Game { home: "o", away: "b", slot: Slot { round: 1 } })
+    db.games.insert((id, "1"), EarlierGame { home: "o", away: "b", slot: Slot { round: 1 } })
     for revision in 1..=2 {
       score = Score { home: 3, away: revision + 1 }
       db.scores.insert((id, "1", revision), ScoreEntry {
@@ -65,8 +67,8 @@ fn add_rows(edit db: EarlierState, director_id: Str) {
     }
   }
 
-  db.games.insert(("open", "2"), Game { home: "b", away: "o", slot: Slot { round: 2 } })
-  db.trials.insert(("open", "2", director_id), Private(director_id, TrialScore {
+  db.games.insert(("open", "2"), EarlierGame { home: "b", away: "o", slot: Slot { round: 2 } })
+  db.trials.insert(("open", "2", director_id), Private(director_id, EarlierTrial {
     score: Score { home: 0, away: 1 },
   }))
 }
@@ -109,5 +111,24 @@ test "case 8: a saved tournament opens as it was, and says nothing of pools"
     for text in [standings_text, tab.screen()] {
       expect ["pool", "through", "knockout"].all(word => not text.lower_ascii().contains(word))
     }
+  })
+}
+
+test "a saved history and trial score stay with their teams when those are changed"
+    with scenarios, test_tabs {
+  play_after(save_earlier_tournaments, () => {
+    team_ids = Map.of([("Owls", "o"), ("Bats", "b")], ((name, id)) => (Text(name), Text(id)))
+    cup = Cup { id: "open", director: signed_in("director"), team_ids }
+    cup.change_teams("2", "Owls", "Bats")
+    tab = cup.director.open_tab(cup.address("/trial"))
+    expect tab.value("Goals for Owls, playing Bats") == "1"
+      and ladder(tab) == ["1st Owls", "2nd Bats"]
+
+    cup.director.send(cup.clearing("Owls", "Bats"))
+    cup.change_teams("1", "Bats", "Owls")
+    tab.visit(cup.address("/games/1"))
+    expect tab.texts(css("hgroup h2")) == ["Bats against Owls"]
+    expect tab.texts(css(".history span"))[1..]
+      == ["Dee entered Owls 3, Bats 3.", "Dee entered Owls 3, Bats 2."]
   })
 }

@@ -10,7 +10,7 @@ import ./generated { team_id }
 import ./lots { places }
 import ./main { play_after }
 import ./model { Paper }
-import ./records { Game, ScoreEntry, Slot, TeamName, Title }
+import ./records { ScoreEntry, Slot, TeamName, Title }
 import ./standings { Row }
 import ./state { Key }
 
@@ -21,12 +21,13 @@ data EarlierTournament {
   draws: List<Draw> = [],
 }
 
+pub data EarlierGame { home: Text, away: Text, slot: Slot }
 pub data EarlierTeam { name: TeamName }
 
 type EarlierState {
   tournaments: store.Table<Text, EarlierTournament> = store.Table(),
   teams: store.Table<Key, EarlierTeam> = store.Table(),
-  games: store.Table<Key, Game> = store.Table(),
+  games: store.Table<Key, EarlierGame> = store.Table(),
   scores: store.Table<(Text, Text, Int), ScoreEntry> = store.Table(),
 }
 
@@ -49,7 +50,7 @@ fn save_earlier_tournaments() {
 
         db.teams.insert((id, "o"), EarlierTeam { name: "Owls" })
         db.teams.insert((id, "b"), EarlierTeam { name: "Bats" })
-        db.games.insert((id, "1"), Game { home: "o", away: "b", slot: Slot { round: 1 } })
+        db.games.insert((id, "1"), EarlierGame { home: "o", away: "b", slot: Slot { round: 1 } })
         db.scores.insert((id, "1", 1), ScoreEntry {
           score: Score { home: 3, away: 3 },
           official_id: "ola",
@@ -57,7 +58,11 @@ fn save_earlier_tournaments() {
         })
       }
 
-      db.games.insert(("extended", "2"), Game { home: "b", away: "o", slot: Slot { round: 2 } })
+      db.games.insert(("extended", "2"), EarlierGame {
+        home: "b",
+        away: "o",
+        slot: Slot { round: 2 },
+      })
     })
 
     earlier.close()
