@@ -90,12 +90,25 @@ def fill_tournament():
     return cup, teams, games[0]
 
 
+def check_changing_teams(cup, teams, game):
+    """Replaces a team in a full tournament, and then puts it back."""
+    before = call("games/list", tournament_id=cup)
+    was, now = teams_of(game), {"home": teams[0], "away": teams[5]}
+    timed("games/set_teams", tournament_id=cup, id=game["id"], change={"was": was, "now": now})
+    after = call("games/list", tournament_id=cup)
+    assert len(after) == 600 and teams_of(after[0]) == now and after[1:] == before[1:]
+    call("games/set_teams", tournament_id=cup, id=game["id"], change={"was": now, "now": was})
+    assert timed("tournaments/setup", id=cup)["games"] == before
+
+
 def check():
     call("account/sign_in", **DIRECTOR)
     cup, teams, last_game = fill_tournament()
     refused(
         "up to 600 games", "games/add", tournament_id=cup, home=teams[0], away=teams[1], slot={"round": 1}
     )
+
+    check_changing_teams(cup, teams, last_game)
 
     rows = only_table(timed("standings/official", tournament_id=cup))
     assert [row["points"] for row in rows] == 22 * [50] + 2 * [49]
