@@ -101,7 +101,7 @@ A game's two teams are different and in one pool, and neither is removed without
 
 Nothing limits how often someone reads. The list of tournaments ranks each one afresh, which takes about 10 ms for a hundred of eight teams, and up to 35 ms more for each of the largest.
 
-Nothing about the page is proved. Reading aloud is tested with a fake voice, and nobody has yet tried the app with a real voice or a screen reader.
+Nothing about the page is proved. Reading aloud is tested with a fake voice, and a visitor's buttons are pressed at random during a reading. Nothing that calls the server is tested during one, such as following a link, reloading, trying a score or ending play, since Stet's test runner hangs on that. The test that presses everything at random has Chromium's own voice, which ends at once on a machine that has none. Nobody has yet tried the app with a real voice or a screen reader.
 
 ## The code
 src/ is the server. Start with ranking.stet and reasons.stet for the table, seeding.stet and bracket.stet for the knockout, state.stet for the saved data and its rules, and access.stet for who may do what. The files that end in _spec or _lemmas, privacy.stet and pools_apart.stet are only for proofs. site/ is the page, and share/ is what both use. Run `stet accept` after changing a saved type.

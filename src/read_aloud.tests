@@ -1,9 +1,11 @@
-import test_tabs { css, open_tab }
+import random
+import test_tabs { BrowserTab, css, open_tab }
 import server/scenarios { wait }
 import ../site/src/voice { Voice }
 import ./account { joined, signed_in }
 import ./cup { Cup }
 import ./main { play }
+import ./sample
 import ./trials { half_played }
 
 with scenarios, test_tabs, Voice = FakeVoice {}
@@ -82,5 +84,42 @@ test "a device that has no voice says so" {
     tab.click("Read aloud")
     wait(1s)
     expect tab.is_visible("This device has no voice to read with.") and tab.is_visible("Read aloud")
+  })
+}
+
+fn is_reading(tab: BrowserTab) -> Bool { tab.count(css("button"), showing: "Stop reading") > 0 }
+
+// A test hangs if the page sends a request while a fake voice is in mid-sentence, which rules out
+// `run_random_steps`. None of a visitor's buttons sends one, so this goes among those by keyboard.
+test "no button that a visitor presses during a reading breaks the page" {
+  play(() => {
+    signed_in("director").send(Server.sample.load())
+    tab = open_tab("/", browser: "visitor")
+    (name, button, sentences) =
+      each(("Regional Open", "Read aloud", 13), ("National Championship", "Read aloud: Pool B", 9))
+    tab.click("Sample: {name}")
+    wait(5s)
+
+    var rng = random.new(1), during = 0
+    for _ in 0..100 {
+      for _ in 0..=rng.below(4) { tab.press("tab") }
+      if tab.count(css("main button:focus")) == 0 { continue }
+      if not is_reading(tab) {
+        tab.fire_event(button, "click")
+        wait(110ms)  // A later reading pauses before it speaks.
+      }
+
+      during += Int(is_reading(tab))
+      tab.press(if rng.chance(0.5) { "enter" } else { "space" })
+      expect tab.count(css("button"), showing: "Stop reading") <= 1
+    }
+
+    // Then a fresh reading still goes from the top to the bottom.
+    wait(10s)
+    expect during > 20 and not is_reading(tab)
+    before = said().size
+    tab.click(button)
+    wait(5s)
+    expect said()[before].starts_with("Standings") and said().size - before == sentences
   })
 }

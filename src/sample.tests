@@ -54,8 +54,8 @@ test "case 7: the list of games links to a knockout that has started" with scena
   })
 }
 
-// This has Chromium's own voice. With a fake one, a test hangs if it leaves a screen in
-// mid-sentence.
+// This has Chromium's own voice. With a fake one, a test hangs if the page sends a request in
+// mid-sentence, so read_aloud.tests has the presses that come during a reading.
 test "nothing that a director presses or types breaks the page" with scenarios, test_tabs {
   set_time_limit(2m)
   play(() => {
