@@ -5,6 +5,7 @@ import ../share/format { Pool }
 import ../share/score { Score }
 import ./access
 import ./records { EarlierTeams, Game, max_games, Pair, Round, Slot }
+import ./roles { Role }
 import ./round_robin
 import ./state { State }
 import ./table_spec { is_as_saved, lists_games }
@@ -178,6 +179,33 @@ export mutation set_teams(
   id: Text,
   change: Edit<Pair>,
 ) -> Pair {
+  spec key = (tournament_id, id)
+
+  // It works just when a director, whose screen is current, gives an unplayed game fit teams.
+  claim if (old db).games.row(key) is some(was) and may_meet(old db, tournament_id, was.teams()) {
+    succeeds
+      == (tx.role >= Role.director.rank()
+        and (old db).last_score(key) is none
+        and (change.over(was.teams()) succeeds)
+        and may_meet(old db, tournament_id, change.over(was.teams())))
+  }
+
+  claim if succeeds {
+    (old db).games.row(key) is some(was)
+      and db.games.row(key) is some(now)
+      and result == change.over(was.teams())
+      and now.home == result.home
+      and now.away == result.away
+      and now.slot == was.slot
+      and (result != was.teams() or identical(db, old db))
+  }
+
+  // No game comes or goes, and nothing that a place is worked out from changes.
+  claim if fails { identical(db, old db) }
+  claim db.games.differs_only_at((old db).games, key)
+  claim identical(db.tournaments, (old db).tournaments) and identical(db.teams, (old db).teams)
+  claim identical(db.scores, (old db).scores) and identical(db.trials, (old db).trials)
+
   access.permit(tx, :direct)
   game = access.game(db, tournament_id, id)
   if db.score(tournament_id, id) is not none {
@@ -198,6 +226,13 @@ export mutation set_teams(
 
   db.games.put((tournament_id, id), Game { ..game, home: chosen.home, away: chosen.away, earlier })
   chosen
+}
+
+spec fn may_meet(db: State, tournament_id: Str, pair: Pair) -> Bool {
+  db.teams.row((tournament_id, pair.home)) is some(first)
+    and db.teams.row((tournament_id, pair.away)) is some(second)
+    and pair.home != pair.away
+    and first.pool == second.pool
 }
 
 // What to call the teams that a line of a game's history was entered for.

@@ -93,10 +93,23 @@ pub data TrialScore { score: Score, teams: Pair? = none }
 
 // Each team keeps the goals that were tried for it, and no other team gets them.
 pub fn TrialScore.score_in(self, game: Game) -> Score? {
+  spec pair = @teams else game.teams_at(0)
+  claim (result is not none)
+    == (pair.home != pair.away and game.involves(pair.home) and game.involves(pair.away))
+  claim if result is some(score) {
+    every id: Text {
+      goals_for(id, game.teams(), score) == goals_for(id, pair, @score)
+    }
+  }
+
   tried = @teams else game.teams_at(0)
   if tried == game.teams() { return @score }
   if tried.home != game.away or tried.away != game.home { return none }
   Score { home: @score.away, away: @score.home }
+}
+
+spec fn goals_for(id: Str, teams: Pair, score: Score) -> Int? {
+  if id == teams.home { score.home } else if id == teams.away { score.away } else { none }
 }
 
 test "a trial score stays with its own teams" {

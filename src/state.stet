@@ -178,6 +178,10 @@ fn keeps_sound(before: State, after: State, tournament_id: Str) -> Bool {
   bracket.is_sound(after, tournament_id) or not bracket.is_sound(before, tournament_id)
 }
 
+fn has_same_past(was: Game, now: Game, latest: Int) -> Bool {
+  every revision in 0..=latest { now.teams_at(revision) == was.teams_at(revision) }
+}
+
 fn is_only_renamed(old_row: Tournament?, new_row: Tournament?) -> Bool {
   (some(was), some(now)) = (old_row, new_row) else return false
   now == Tournament { ..was, title: now.title }
@@ -252,7 +256,7 @@ pub State is saved_state.Stored {
     // A game whose score was cleared still has a history, which has to go on reading the same.
     same_past = games.all_changes(before.games, (key, old_game, new_game) => {
       (some(was), some(now)) = (old_game, new_game) else return true
-      every it in 0..=before.revision(key.0, key.1) { now.teams_at(it) == was.teams_at(it) }
+      now == was or has_same_past(was, now, before.revision(key.0, key.1))
     })
 
     kept_past = tx.keeps_rule("a game's history keeps its teams", same_past)

@@ -101,7 +101,14 @@ export mutation remove(edit db: State, edit tx: Tx, tournament_id: Text, seen: S
     fail calls.invalid("{seen.value.name} can't be removed while one of its games has a score.")
   }
 
-  for key in its_games { db.remove_game(key.0, key.1) }
+  for key in its_games {
+    invariant every other: (Text, Text) {
+      db.games.row(other) is none or db.games.row(other) == (old db).games.row(other)
+    }
+
+    db.remove_game(key.0, key.1)
+  }
+
   db.teams.remove((tournament_id, id))
 }
 
