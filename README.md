@@ -7,9 +7,11 @@ A goalball tournament table that explains every tiebreak in sentences fit to rea
 - **Anyone** can follow the standings and the knockout live, hear them in the device's voice, and read each tie's working step by step.
 - **Coaches** try scores for unplayed pool games in private, and ask what their team needs from its next game.
 - **Officials** enter and correct scores. Every change is kept in the game's history.
-- **Directors** list teams and games, set the pools and the knockout, order the tiebreaks, end and reopen play, record the drawing of lots, start the knockout, and give out roles. They can also demote or disable each other.
+- **Directors** list teams and games, put a game's teams right, set the pools and the knockout, order the tiebreaks, end and reopen play, record the drawing of lots, start the knockout, and give out roles. They can also demote or disable each other.
 
 A tournament has one, two or four pools, each with its own table, and may end in a knockout of 2, 4 or 8 teams. A director chooses both on the Set up screen. Below, a game is a pool game unless it's called a knockout game.
+
+While a game has no score, a director can change its teams on its own screen, and it keeps its round, day and time.
 
 Once the last game has a score, a director ends play from the standings. Only then can lots be recorded, or the standings be final. Reopening play discards every draw.
 
@@ -64,26 +66,32 @@ These are about calls that return. They take the word of Stet's store for what i
 **Trials** (src/privacy.stet and src/trials.stet):
 - The standings, the games, a game, its history, the list of tournaments, a title, a director's set-up, their list of draws, whether play is ended, and the knockout, its games and their histories each give the same reply or refusal, whatever trial scores are saved.
 - A person's own trial, and what their team needs, are the same whatever anyone else has tried.
-- A trial score is saved and read back as it was sent. A trial's table differs from the official one only by that person's scores for games that have no official score. That entering those scores then gives the same table is only tested.
+- A trial score is saved as it was sent, and only for the teams that its game has. It's read back just while the game is between those two, either way round, and each keeps its own goals. Which teams one was for that was saved before teams could change is only tested.
+- A trial's table differs from the official one only by that person's scores for games that have no official score. That entering those scores then gives the same table is only tested.
 - The compiler refuses any query or mutation that opens a saved trial score, apart from those two, and they only open it for its owner.
 
 Any code can still see who has tried which game, or test a guess at their score, so a new query has to be added to src/privacy.stet by hand. Those proofs say nothing of a mutation's reply, or of how long a reply takes.
 
+**Changing a game's teams** (src/games.stet):
+- It succeeds exactly when a director, whose screen had the game's teams, chooses two different teams of one pool for a game that has no score. So the number of games is no bar.
+- The game then has those teams, and the same round, day and time. No other game, and no team, tournament, pool score or trial score, is added, removed or changed. That the tables then have the same places is only tested.
+- A refusal changes nothing, and nor does saving the same teams in the same order.
+
 **Old screens** (src/scores.stet and src/main.stet):
-- Entering or clearing a score succeeds exactly when an official or a director sends the latest revision of a game that exists, except that clearing is refused while play is ended, and so is a score that would move a seed once the knockout has started. The game then has that score, any change gives it a new revision, and no other game's history is touched.
-- A game is sent to the page with each team under its own name, and with the revision that its score belongs to. That the page only sends back a revision that the official has opened, saved or been warned of is only tested.
+- Entering or clearing a score succeeds exactly when an official or a director sends the teams, the right way round, and the latest revision of a game that exists, except that clearing is refused while play is ended, and so is a score that would move a seed once the knockout has started. The game then has that score, any change gives it a new revision, and no other game's history is touched.
+- A game is sent to the page with each team under its own name, and with the revision that its score belongs to. That the page only sends back teams and a revision that the official has opened, saved or been warned of is only tested.
 - A tournament is only deleted from a screen that had every game's latest score and revision (src/tournaments.stet). For knockout games, that's only tested.
 - The compiler refuses a mutation in any other file that adds a score, or outside src/knockout_scores.stet that adds a knockout score. The exception is loading the samples, which is proved to leave the scores of existing games alone. New code in those two files or src/state.stet could still add one without the official's revision.
 
 **The saved data,** for every mutation, including any that's added later:
 - Only a director changes a tournament, its teams or its games, which includes its pools, ending and reopening play, and sizing, starting, canceling and scheduling the knockout. The server converts earlier draws by itself as it starts (see Putting it online), and the compiler refuses any route that could reach that code.
-- A game is only added between teams of its tournament, and its teams never change.
+- A game is only given teams of its tournament, and they don't change while it has a score. No line of its history passes to other teams. That each line is shown with its own teams' names is only tested.
 - Only an official or a director enters a score, in their own name. A game's history is never rewritten, and only goes when the game does. The same goes for a knockout game, whose history only goes with its tournament.
 - A game that has a score isn't removed, whether by itself or with a team, unless its whole tournament is.
 - Play only ends when there is a game and every game has a score. While it stays ended, no team or game is added or removed, the pools don't change, and no game's score is cleared.
 - Saving a trial score changes no tournament, team, game or official score, and nobody changes another person's trial, except by removing its game.
 
-Those would also hold if every change were refused. Apart from entering and clearing a game's score, and canceling a knockout, that a fair change is accepted is only tested.
+Those would also hold if every change were refused. Apart from entering and clearing a game's score, changing its teams, and canceling a knockout, that a fair change is accepted is only tested.
 
 ## What's checked on every change
 A game's two teams are different and in one pool, and neither is removed without it. A team's pool exists, and the pools share the knockout's places equally. A team, a game, a score, a knockout game's time or a trial score can't be left without what it belongs to, a game's revisions count up from 1, and only a director sets someone else's name.
@@ -91,10 +99,10 @@ A game's two teams are different and in one pool, and neither is removed without
 ## What's only tested
 - src/model.tests is a plain model, which shares no code with the ranking. Generated tournaments of up to seven teams, with unplayed games, corrections, draws and trials, are read through the queries. Every row, sentence and step of the working has to be the model's, and what a team needs has to match playing all 441 scores.
 - Without the model, each sentence has to be fit to hear and agree with the rows that it's between, and following the working has to lead to the table.
-- src/sequences.tests makes long runs of changes as each role, and each has to be accepted, refused and shown as it is in the model. At each step of such a run, entering the scores that a coach tried has to give the table that they saw. Other runs take nine teams through pools and a knockout, where the model works each game's teams out afresh from the scores.
-- Generated tournaments with earlier draws keep their places when they're converted, and scenes start the server on rows in both earlier layouts.
+- src/sequences.tests makes long runs of changes as each role, and each has to be accepted, refused and shown as it is in the model. At each step of such a run, entering the scores that a coach tried has to give the table that they saw. Some runs keep changing the teams of games that have trial scores and histories. Others take nine teams through pools and a knockout, where the model works each game's teams out afresh from the scores.
+- Generated tournaments with earlier draws keep their places when they're converted, and scenes start the server on rows in earlier layouts.
 - How a score is said is tried with generated names, and read back from each screen.
-- Scenes open the page as each kind of person. They cover old screens, a score that arrives during another save, officials who save at once, directors who remove each other at once, a score that races its team's removal, the end of play racing a clear or a new game, a team's move racing a game for it, the knockout's start racing a correction, a knockout score racing a change to its teams or a cancellation, lost replies, restarts and direct calls to the server. The races run in only a few orders.
+- Scenes open the page as each kind of person. They cover old screens, a score that arrives during another save, officials who save at once, directors who remove each other at once, a score that races its team's removal, the end of play racing a clear or a new game, a team's move racing a game for it, a change of teams racing a score, another director or its new team's leaving, the knockout's start racing a correction, a knockout score racing a change to its teams or a cancellation, lost replies, restarts and direct calls to the server. The races run in only a few orders.
 - A scene is played with a coach's trial and without it, and everyone else has to get the same replies.
 - A search sends generated requests, looking for one that breaks a rule or panics. It can't replay using a mailed link, so only scenes have that succeed.
 - test/largest.py runs 24 teams and 600 games through the built server, in one pool and in four.
@@ -115,7 +123,7 @@ The page uses Stet's look, data table, sortable lists, dialogs, toasts and icons
 ## Putting it online
 Stet's pages are experimental.
 
-Data from before play could be ended is converted as the server starts, as NOTES.md describes. Data from before there were pools opens as it is. Back either up first, since an earlier release can't open it afterward.
+Data from before play could be ended is converted as the server starts, as NOTES.md describes. Data from before there were pools, or before a game's teams could change, opens as it is. Back it up first, since an earlier release can't open it afterward.
 
 For a hosting service, run `stet release --verify --target x86_64-linux-gnu` and then `stet deploy docker`, which adds a Dockerfile and out/backup. Ship everything in out/, and give it these settings. `stet doc DEPLOY BACKUPS` has the rest.
 - HOST=0.0.0.0 serves other machines, and PORT is 8080 by default. HOSTS lists the names that people call it by, separated by commas, such as notes.example.com or a router's nas.lan or nas.fritz.box. The server refuses any other, apart from an address or a local name such as localhost.
