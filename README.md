@@ -32,7 +32,9 @@ Open http://127.0.0.1:8081, sign in as that director, and load the sample tourna
     stet test --thorough --scripts
 
 ## What's proved
-These are about calls that return. They take the word of Stet's store for what its tables do. Whoever joins has a coach's rank, which is below an official's, and that's below a director's.
+The proofs are about the server's calls, and only those that return. They rely on Stet's store to keep its tables, and on each caller having the right role. Signing in and giving out roles are only tested.
+
+Nothing about the page is proved. Where a rule below says what a screen had or sent, that may not be what the person saw. The score forms have known bugs of that kind, in which goals that were typed earlier replace a newer score, or go to the wrong teams, with no warning. REVIEWS.md lists them.
 
 **Each pool's table** that the official and trial queries send, for any teams, games and order of tiebreaks (src/table_spec.stet and src/ranking_spec.stet):
 - It's worked out from just that pool's teams and games, the tournament's tiebreaks, and each game's latest score. Recorded draws only count while play is ended. A game counts in its first team's pool, and that the second is there too is checked on every change.
@@ -41,8 +43,8 @@ These are about calls that return. They take the word of Stet's store for what i
 - Goal difference and goals scored count all of a team's games. Results among the tied teams count the points from games between just those that are still level.
 - The first test that splits a group decides, in the director's order, and the teams that it leaves level start again among themselves. A team's place is one more than the number that stand above it by that rule.
 - Two teams share a place exactly when nothing separates them, and just those are marked for drawing lots.
-- A team is marked as going through exactly when every place that it shares is above the line, and as level when only some are.
-- A draw only comes into it when points and every tiebreak leave a group level, and it then puts that group in the order that was drawn. Which teams' draws can be recorded or withdrawn is only tested.
+- A team is marked as going through exactly when it would however lots fell, and as level when that depends on them.
+- A draw only comes into it when points and every tiebreak leave a group level, and it then puts that group in the draw's saved order. That a draw is saved in the order that the director gave, and which draws can be recorded or withdrawn, are only tested.
 
 **Ending play** (src/ending.stet, src/lots.stet and src/standings.stet):
 - No draw is offered or recorded while play is open. A pool's standings are sent as final exactly when play is ended and none of its teams is marked for drawing lots.
@@ -54,21 +56,21 @@ These are about calls that return. They take the word of Stet's store for what i
 - A knockout only starts with play ended, and with the seeds that the tables give. No change to a score, a draw, the tiebreaks, the size or the end of play leaves it with other seeds than that. That renaming a team or moving a game changes no seed is only tested.
 - Each knockout game is sent with just the teams that the seeds and the earlier results give it, and with its latest score. The medals go to the final's winner and loser, and the bronze game's winner. That every game is listed, and the words that say why a team is there, are only tested.
 - No mutation leaves a knockout game's score with other teams than it was entered for.
-- A knockout score is only entered or cleared from a screen that sent the game's teams and its latest revision. The game then has that score, its history has those teams, and no other game's history is touched. Just a level score has a winner on extra throws. That the page sends the teams that it shows, and that a fair score is accepted, are only tested.
-- A director can cancel it exactly when none of its games has a score.
+- A knockout score is only entered or cleared from a screen that sent the game's teams and its latest revision. The game then has that score, its history has those teams, and no other game's history is touched. A score has a winner on extra throws exactly when it's level.
+- A director can cancel the knockout exactly when none of its games has a score.
 
 **The explanations:**
 - The sentence under a team opens with the test that really put it above the next, the two names the right way round, and the figures that were compared, or else says that nothing separates them. The rest of it, which says what they were level on and whether the tiebreaks started again, is only tested. So is spelling out a figure.
 - A tie's working splits each group into the order that the table has, and leaves for lots only teams that share a place. It leaves out no group that settles two teams' order. Putting those groups into sentences is only tested.
 - The game that's picked as a team's next is the first by the order above, and there's none only if it has no game left. That the reply is about that game is only tested.
-- What a team needs covers each margin up to 20 once. No score puts the team outside the places that are worked out for its margin, and some score gives it the best of those, and some the worst. Gathering the other results in its pool and the wording, including "depending on the exact score" and "drawing lots", are only tested.
+- What a team needs gives a range of places for each margin, from a win by 20 to a loss by 20. Every score of up to 20 goals a side leaves the team within its margin's range, and each end of the range can be reached. A higher score may fall outside it. Gathering the other results in its pool and the wording, including "depending on the exact score" and "drawing lots", are only tested.
 
 **Trials** (src/privacy.stet and src/trials.stet):
-- The standings, the games, a game, its history, the list of tournaments, a title, a director's set-up, their list of draws, whether play is ended, and the knockout, its games and their histories each give the same reply or refusal, whatever trial scores are saved.
+- Nothing official reads differently because of anyone's trial scores. That covers the list of tournaments, and each one's title, standings, games, knockout, score histories, set-up, draws and end of play.
 - A person's own trial, and what their team needs, are the same whatever anyone else has tried.
-- A trial score is saved as it was sent, and only for the teams that its game has. It's read back just while the game is between those two, either way round, and each keeps its own goals. Which teams one was for that was saved before teams could change is only tested.
+- A trial score is saved as it was sent, and only for the teams that its game has. It stays with those two teams: if they're turned round, each keeps its own goals, and it's set aside just while the game has others. For a trial score from before teams could be changed, which teams it goes with is only tested.
 - A trial's table differs from the official one only by that person's scores for games that have no official score. That entering those scores then gives the same table is only tested.
-- The compiler refuses any query or mutation that opens a saved trial score, apart from those two, and they only open it for its owner.
+- Only the queries for a person's own trial and for what their team needs can open a saved trial score, and only for its owner. The compiler refuses any other that tries.
 
 Any code can still see who has tried which game, or test a guess at their score, so a new query has to be added to src/privacy.stet by hand. Those proofs say nothing of a mutation's reply, or of how long a reply takes.
 
@@ -78,10 +80,11 @@ Any code can still see who has tried which game, or test a guess at their score,
 - A refusal changes nothing, and nor does saving the same teams in the same order.
 
 **Old screens** (src/scores.stet and src/main.stet):
-- Entering or clearing a score succeeds exactly when an official or a director sends the teams, the right way round, and the latest revision of a game that exists, except that clearing is refused while play is ended, and so is a score that would move a seed once the knockout has started. The game then has that score, any change gives it a new revision, and no other game's history is touched.
-- A game is sent to the page with each team under its own name, and with the revision that its score belongs to. That the page only sends back teams and a revision that the official has opened, saved or been warned of is only tested.
-- A tournament is only deleted from a screen that had every game's latest score and revision (src/tournaments.stet). For knockout games, that's only tested.
-- The compiler refuses a mutation in any other file that adds a score, or outside src/knockout_scores.stet that adds a knockout score. The exception is loading the samples, which is proved to leave the scores of existing games alone. New code in those two files or src/state.stet could still add one without the official's revision.
+- Entering or clearing a score succeeds exactly when an official or a director sends the game's teams, the right way round, and its latest revision, which counts the changes to its score. There are two exceptions: clearing is refused while play is ended, and a score that would move a seed is refused once the knockout has started.
+- The game then has that score, any change gives it a new revision, and no other game's history is touched.
+- A game is sent to the page with each team under its own name, and with the revision that its score belongs to.
+- A tournament is only deleted from a screen that had every game's latest score and revision (src/tournaments.stet). For knockout games, that's only tested. A draw that was recorded since may go unnoticed.
+- The compiler refuses a mutation that adds a score outside src/scores.stet, or a knockout score outside src/knockout_scores.stet. The exception is loading the samples, which is proved to leave the scores of existing games alone. New code in those two files or src/state.stet could still add one without the official's revision.
 
 **The saved data,** for every mutation, including any that's added later:
 - Only a director changes a tournament, its teams or its games, which includes its pools, ending and reopening play, and sizing, starting, canceling and scheduling the knockout. The server converts earlier draws by itself as it starts (see Putting it online), and the compiler refuses any route that could reach that code.
@@ -89,9 +92,9 @@ Any code can still see who has tried which game, or test a guess at their score,
 - Only an official or a director enters a score, in their own name. A game's history is never rewritten, and only goes when the game does. The same goes for a knockout game, whose history only goes with its tournament.
 - A game that has a score isn't removed, whether by itself or with a team, unless its whole tournament is.
 - Play only ends when there is a game and every game has a score. While it stays ended, no team or game is added or removed, the pools don't change, and no game's score is cleared.
-- Saving a trial score changes no tournament, team, game or official score, and nobody changes another person's trial, except by removing its game.
+- Saving a trial score changes no tournament, team, game or official score, and nobody changes another person's saved trial score, except by removing its game. Replacing one of the game's teams does set it aside.
 
-Those would also hold if every change were refused. Apart from entering and clearing a game's score, changing its teams, and canceling a knockout, that a fair change is accepted is only tested.
+Most of these rules would also hold if every change were refused. Apart from entering and clearing a pool game's score, changing its teams, and canceling a knockout, that a fair change is accepted is only tested.
 
 ## What's checked on every change
 A game's two teams are different and in one pool, and neither is removed without it. A team's pool exists, and the pools share the knockout's places equally. A team, a game, a score, a knockout game's time or a trial score can't be left without what it belongs to, a game's revisions count up from 1, and only a director sets someone else's name.
@@ -109,7 +112,7 @@ A game's two teams are different and in one pool, and neither is removed without
 
 Nothing limits how often someone reads. The list of tournaments ranks each one afresh, which takes about 10 ms for a hundred of eight teams, and up to 35 ms more for each of the largest.
 
-Nothing about the page is proved. Reading aloud is tested with a fake voice, and a visitor's buttons are pressed at random during a reading. Nothing that calls the server is tested during one, such as following a link, reloading, trying a score or ending play, since Stet's test runner hangs on that. The test that presses everything at random has Chromium's own voice, which ends at once on a machine that has none. Nobody has yet tried the app with a real voice or a screen reader.
+Reading aloud is tested with a fake voice, and a visitor's buttons are pressed at random during a reading. Nothing that calls the server is tested during one, such as following a link, reloading, trying a score or ending play, since Stet's test runner hangs on that. The test that presses everything at random has Chromium's own voice, which ends at once on a machine that has none. Nobody has yet tried the app with a real voice or a screen reader.
 
 ## The code
 src/ is the server. Start with ranking.stet and reasons.stet for the table, seeding.stet and bracket.stet for the knockout, state.stet for the saved data and its rules, and access.stet for who may do what. The files that end in _spec or _lemmas, privacy.stet and pools_apart.stet are only for proofs. site/ is the page, and share/ is what both use. Run `stet accept` after changing a saved type.
