@@ -53,3 +53,34 @@ Each of these was seen, and may be deliberate.
 - **A reading carries on with the old table** after a score has changed it, and doesn't say so. This was seen in a trial.
 - **What a team needs stops at 20 goals a side,** though a score may go to 99. A team that was told that a win by 1 goal leaves it 2nd came 1st by winning 22 to 21. The screen does give the limit.
 - **"USA II 5, Canada 1"** is hard to follow by ear, as README.md allows.
+
+## 2027-01-09, again, at df39386
+This review looked where the one above didn't. It found one more bug, which can put the wrong team through to the knockout. The code is the same, so the six above are still open.
+
+### What was tried
+Everything ran on the built server, by direct calls or in Chromium. These were all right:
+- About 100 tournaments saved by each of three earlier releases (9dc4224, f857028 and a373eb2), with draws, trials and histories. They read the same after a kill and an upgrade, and after their unplayed games were turned round. A score form left open through the upgrade asked for a reload.
+- What a team needs, for 183 teams against a separate model, with trial scores and the wording of each range.
+- Joining, invitations, used and withdrawn links, changing a password, demotion with a screen open, two coaches on one browser, 1,100 accounts, and restarts with another ADMIN_EMAIL.
+- Double clicks, lost replies, typing or leaving during a slow save, a change behind a confirmation, two directors changing one game's teams, three minutes offline, and 200 readers at once.
+- Six time zones and languages, odd text for goals, bad addresses, sorting the figures, canceling and resizing a knockout of eight, and ten screens at 320 pixels wide.
+
+A real voice and a screen reader still haven't been tried. Nor have backups, since the tools for `stet deploy docker` weren't installed.
+
+### The bug
+**7. A draw is recorded in another order than the screen shows, after following the screen's instructions.** The order of the tiebreaks has the same fault.
+- **a. Input:** Owls have beaten Bats and Foxes 2 to 1, there's a knockout of 2, and play is ended. Foxes win the draw. The card says "Drag a team, or press its handle and use the arrow keys." The director presses Foxes' handle, by a click or Enter, and then the up arrow. With Foxes now on top, they click "Record this order".
+- **Right:** Foxes are 2nd, since that's the order that was shown. Or else nothing is recorded, and they're told to finish the move.
+- **Seen:** "The draw's order was Bats, then Foxes.", every time, and Bats are in the final. Nothing says that the move was undone. Once the knockout has started, withdrawing that draw is refused.
+- **b. Input:** On Set up, they move Goals scored to the top in the same way, and click "Save order". **Right:** Goals scored comes first, or the save is stopped. **Seen:** "The standings now use this order.", while the list jumps back, and goal difference stays first.
+- Tabbing toward the button undoes the move too. Dragging works, and so does pressing Enter after the arrows, but only a screen reader is told that a row has to be dropped.
+
+### For the owner to decide
+Each of these was seen, and may be deliberate.
+- **Swapping two teams' names sends typed goals to the other name.** An official types Owls 6, Bats 2, and a director then swaps those names by renaming. One press gives "Saved: Bats 6, Owls 2." Is that a score for teams that they didn't see (rule 18)?
+- **Removing a team removes a game that it was given since the director looked.** While one director is asked "Remove Hares?", another changes Owls against Bats to Owls against Hares. The removal isn't stopped, and that game goes too.
+- **A disabled director's invitations still work.** One who had invited a second address as a director could accept that afterward. It does show in the list of people.
+- **Anyone can join as "The director",** which is the first director's name, and no member's name can be changed. A score's history gives only the name.
+- **Play can be ended while a pool has teams but no games.** That pool says "No games have been listed yet.", and is offered lots for 1st place.
+- **What a team needs has no Read aloud,** and isn't marked for a screen reader to announce when a team is chosen.
+- **A name that ends in a period gets another,** as in "Gold goes to Blind S.C.."
