@@ -1,0 +1,107 @@
+// The score forms save what was meant, and warn once. The cases are those of the ticket that asked
+// for that.
+import test_tabs { BrowserTab, css }
+import server/scenarios { anonymous, wait }
+import ./account { signed_in }
+import ./cup { Cup }
+import ./knockout
+import ./main { play }
+import ./people { invited }
+import ./scores
+
+with scenarios, test_tabs
+
+// Also returns the id of its one game, which is Owls against Bats.
+pub fn pool_game() -> (Cup, Text) {
+  cup = Cup(signed_in("director"), ["Owls", "Bats", "Foxes"])
+  id = cup.add_game("Owls", "Bats")
+  (cup, id)
+}
+
+// Owls are in the final, and Hares have yet to play Bats for the other place.
+fn one_finalist() -> Cup {
+  pools: List<List<Text>> = [["Owls", "Bats"], ["Hares", "Moles"]]
+  cup = Cup.with_pools(signed_in("director"), pools, 4)
+  cup.add_result("Owls", 2, "Bats", 1)
+  cup.add_result("Hares", 2, "Moles", 1)
+  cup.end_play()
+  cup.start_knockout()
+  cup.director.send(cup.scoring(:semifinal_1, 3, 1))
+  cup
+}
+
+// The final is Owls against Hares.
+pub fn two_finalists() -> Cup {
+  cup = one_finalist()
+  cup.director.send(cup.scoring(:semifinal_2, 3, 1))
+  cup
+}
+
+pub fn open_as_official(cup: Cup, screen: Str) -> BrowserTab {
+  invited("ola", :official).0.open_tab(cup.address(screen))
+}
+
+fn history(cup: Cup, id: Str) -> List<Text> {
+  anonymous().send(Server.scores.history(cup.id, id)).map(line => {
+    line.score?.spoken(line.names.home, line.names.away) else "cleared"
+  })
+}
+
+fn gold(cup: Cup) -> Text? {
+  anonymous().send(Server.knockout.follow(cup.id)).medals.gold?.name
+}
+
+fn type_goals(tab: BrowserTab, team: Str, goals: Int, other: Str, other_goals: Int) {
+  tab.type("Goals for {team}", "{goals}")
+  tab.type("Goals for {other}", "{other_goals}")
+}
+
+fn are_empty(tab: BrowserTab, team: Str, other: Str) -> Bool {
+  tab.value("Goals for {team}") == "" and tab.value("Goals for {other}") == ""
+}
+
+fn come_back(tab: BrowserTab, links: [Str]) {
+  if each(true, false) {
+    tab.back()
+  } else {
+    for link in links { tab.click(link) }
+  }
+
+  wait(5s)
+}
+
+test "case 1: goals that were typed before leaving don't replace a newer score" {
+  play(() => {
+    (cup, id) = pool_game()
+    tab = open_as_official(cup, "/games/{id}")
+    type_goals(tab, "Owls", 6, "Bats", 2)
+    tab.click("Standings")
+    cup.enter("Owls", 3, "Bats", 3)
+    wait(5s)
+    come_back(tab, ["Games", "Owls 3, Bats 3"])
+    tab.click("Save score")
+    expect history(cup, id) == ["Owls 3, Bats 3"] and are_empty(tab, "Owls", "Bats")
+
+    type_goals(tab, "Owls", 6, "Bats", 2)
+    tab.click("Save score")
+    expect history(cup, id) == ["Owls 6, Bats 2", "Owls 3, Bats 3"]
+  })
+}
+
+test "case 2: nor do they in the final" {
+  play(() => {
+    cup = two_finalists()
+    tab = open_as_official(cup, "/knockout/final")
+    type_goals(tab, "Owls", 6, "Hares", 2)
+    tab.click("Standings")
+    cup.director.send(cup.scoring(:final, 1, 4))
+    wait(5s)
+    come_back(tab, ["Knockout", "Final"])
+    tab.click("Save score")
+    expect gold(cup) == "Hares" and are_empty(tab, "Owls", "Hares")
+
+    type_goals(tab, "Owls", 6, "Hares", 2)
+    tab.click("Save score")
+    expect gold(cup) == "Owls"
+  })
+}
