@@ -55,6 +55,7 @@ Here a game is a pool game. The knockout's have their own section.
 - Tournaments that were saved before play could be ended open with the places that they had. One opens with play ended only if a draw was deciding a place. A draw that wasn't is dropped.
 - What a team needs is worked out within its pool, for its next unplayed game, over every score up to 20 goals a side.
 - If someone else has changed a score since an official opened its game, their next save or clear is refused, and they're told who entered what. Pressing again then replaces that score.
+- Goals that an official has typed and not saved are gone once they leave the game or reload it, and coming back opens it afresh. The same goes for a knockout game.
 - A score's history shows everyone the name of the official who entered it. Two people may share a name.
 
 ## Changing a game's teams

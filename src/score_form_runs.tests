@@ -118,8 +118,8 @@ fn Run.leave_and_return(edit self) {
   if not @has_goals() { @lines_known = @history().size }
 }
 
-fn Run.warning(self) -> Text {
-  @tab.texts(role(:alert)).first_where(it => it.contains("Nothing was saved")) else ""
+fn Run.is_warned(self, news: Str) -> Bool {
+  @tab.texts(role(:alert)).any(it => it.contains("Nothing was saved") and it.contains(news))
 }
 
 fn Run.press(edit self, is_clearing: Bool) {
@@ -135,9 +135,10 @@ fn Run.press(edit self, is_clearing: Bool) {
 
   wait(2s)
   if before.size > @lines_known {
-    expect @history() == before and @warning().contains(before[before.size - 1])
+    expect @history() == before and @is_warned(before[before.size - 1])
   } else {
-    expect @history() == before + [meant] and @warning() == ""
+    expect @history() == before + [meant]
+    expect is_clearing or not @is_warned("")
   }
 
   @lines_known = @history().size

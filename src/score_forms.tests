@@ -60,7 +60,9 @@ fn are_empty(tab: BrowserTab, team: Str, other: Str) -> Bool {
   tab.value("Goals for {team}") == "" and tab.value("Goals for {other}") == ""
 }
 
+// With no pause, Back shows the old score first.
 fn come_back(tab: BrowserTab, links: [Str]) {
+  wait(each(0s, 5s))
   if each(true, false) {
     tab.back()
   } else {
@@ -77,7 +79,6 @@ test "case 1: goals that were typed before leaving don't replace a newer score" 
     type_goals(tab, "Owls", 6, "Bats", 2)
     tab.click("Standings")
     cup.enter("Owls", 3, "Bats", 3)
-    wait(5s)
     come_back(tab, ["Games", "Owls 3, Bats 3"])
     tab.click("Save score")
     expect history(cup, id) == ["Owls 3, Bats 3"] and are_empty(tab, "Owls", "Bats")
@@ -95,7 +96,6 @@ test "case 2: nor do they in the final" {
     type_goals(tab, "Owls", 6, "Hares", 2)
     tab.click("Standings")
     cup.director.send(cup.scoring(:final, 1, 4))
-    wait(5s)
     come_back(tab, ["Knockout", "Final"])
     tab.click("Save score")
     expect gold(cup) == "Hares" and are_empty(tab, "Owls", "Hares")

@@ -1,5 +1,7 @@
 // An official's form for a knockout game's score.
 import calls { Seen }
+import page
+import router
 import widgets/toasts
 import ../../share/score { Goals, KnockoutScore, Score, Side }
 import ../../share/words
@@ -21,6 +23,18 @@ pub view KnockoutScoreForm(
 ) {
   var known_revision = game.revision
   var known_teams = Pair { home: first.id, away: second.id }
+  var visit = page.uuid()
+  var has_begun = false
+
+  task finish_opening {
+    run while not @has_begun
+
+    if router.arrival is not :back_forward { return }
+    opened = await Server.knockout.game(tournament_id, game.stage) catch _ { return }
+    await until game == opened
+    @known_revision = game.revision
+    @known_teams = Pair { home: first.id, away: second.id }
+  }
 
   // No goals clears the score.
   fn send(goals: Score?, extra_throws: Side?) {
@@ -56,7 +70,10 @@ pub view KnockoutScoreForm(
 
   <form
     class="card"
+    key={@visit}
     data-never-store=""
+    on.input={@has_begun = true}
+    on.click={@has_begun = true}
     on.submit={
       await save(form) catch error {
         // These goals were typed for other teams, so a second press mustn't save them.

@@ -1,5 +1,7 @@
 // An official's form for a game's score.
 import calls { Seen }
+import page
+import router
 import widgets/dialog
 import widgets/toasts
 import ../../share/score { Goals, Score }
@@ -24,9 +26,22 @@ pub view ScoreForm(
   own_changes: Int,
 ) {
   var known_revision = game.revision
+  var visit = page.uuid()
 
   // The server can name the new teams before the page has them, and one warning is enough.
   var servers_warning: Text? = none
+  var has_begun = false
+
+  // Back shows the game as it was left, and then catches up. That's still part of opening it.
+  task finish_opening {
+    run while not @has_begun
+
+    if router.arrival is not :back_forward { return }
+    opened = await Server.games.one(tournament_id, game.id) catch _ { return }
+    await until game == opened
+    @known_revision = game.revision
+    @known_teams = teams_of(game)
+  }
 
   fn check_teams() {
     if teams_of(game) == @known_teams { return }
@@ -67,10 +82,14 @@ pub view ScoreForm(
     if await confirm_clearing() { await send(none) }
   }
 
-  // Typing that came back after a reload could be older than the score, so none is stored.
+  // Typing that came back could be older than the score. So none is stored for a reload, and the
+  // key keeps it from being put back after a link.
   <form
     class="card"
+    key={@visit}
     data-never-store=""
+    on.input={@has_begun = true}
+    on.click={@has_begun = true}
     on.submit={
       await save(form) catch error {
         // These goals were typed for other teams, so a second press mustn't save them.
