@@ -1,7 +1,8 @@
 // The score forms save what was meant, and warn once. The cases are those of the ticket that asked
 // for that.
-import test_tabs { BrowserTab, css }
+import test_tabs { BrowserTab, css, role }
 import server/scenarios { anonymous, wait }
+import ../share/score { Goals }
 import ./account { signed_in }
 import ./cup { Cup }
 import ./knockout
@@ -103,5 +104,90 @@ test "case 2: nor do they in the final" {
     type_goals(tab, "Owls", 6, "Hares", 2)
     tab.click("Save score")
     expect gold(cup) == "Owls"
+  })
+}
+
+fn is_told(tab: BrowserTab, news: Str) -> Bool {
+  tab.texts(role(:alert)).any(it => it.contains("Nothing was saved. {news}"))
+}
+
+// Someone else changes the second semifinal, and that reaches the screen.
+fn correct_semifinal(cup: Cup, hares: Goals, bats: Goals) {
+  cup.director.send(cup.scoring(:semifinal_2, hares, bats))
+  wait(5s)
+}
+
+test "case 5: a semifinal that's cleared and entered the other way stops the final's save, once" {
+  play(() => {
+    cup = two_finalists()
+    tab = open_as_official(cup, "/knockout/final")
+    cup.director.send(cup.unscoring(:semifinal_2))
+    wait(5s)
+    correct_semifinal(cup, 1, 3)
+    type_goals(tab, "Owls", 2, "Bats", 6)
+    tab.click("Save score")
+    expect is_told(tab, "This game is now Owls against Bats.") and are_empty(tab, "Owls", "Bats")
+    expect gold(cup) is none
+
+    type_goals(tab, "Owls", 2, "Bats", 6)
+    tab.click("Save score")
+    expect gold(cup) == "Bats"
+  })
+}
+
+test "case 6: a final that was opened before its teams were known only stops for a newer score" {
+  play(() => {
+    cup = one_finalist()
+    tab = open_as_official(cup, "/knockout/final")
+    tab.set_network(:offline)
+    cup.director.send(cup.scoring(:semifinal_2, 3, 1))
+    has_score = each(true, false)
+    if has_score { cup.director.send(cup.scoring(:final, 9, 0)) }
+    tab.set_network(:ok)
+    wait(45s)
+    type_goals(tab, "Owls", 1, "Hares", 2)
+    if has_score {
+      tab.click("Save score")
+      expect is_told(tab, "In the meantime, The director has entered Owls 9, Hares 0.")
+      expect gold(cup) == "Owls"
+    }
+
+    tab.click("Save score")
+    expect gold(cup) == "Hares"
+  })
+}
+
+test "case 7: a clear that's refused for other teams empties the goals and the winner" {
+  play(() => {
+    cup = two_finalists()
+    tab = open_as_official(cup, "/knockout/final")
+    type_goals(tab, "Owls", 2, "Hares", 6)
+    tab.type("Winner on extra throws", "Hares")
+    correct_semifinal(cup, 1, 3)
+    cup.director.send(cup.scoring(:final, 1, 0))
+    wait(5s)
+    tab.click("Clear score")
+    tab.click("Clear")
+    expect is_told(tab, "This game is now Owls against Bats.") and are_empty(tab, "Owls", "Bats")
+    expect tab.value("Winner on extra throws") == ""
+    expect tab.texts(css(".scoreboard")) == ["Owls 1, Bats 0."]
+  })
+}
+
+test "case 7: a save that's overtaken by other teams is only refused once" {
+  play(() => {
+    cup = two_finalists()
+    tab = open_as_official(cup, "/knockout/final")
+    type_goals(tab, "Owls", 5, "Hares", 3)
+    tab.set_network(each(:late_request(1s), :offline))
+    tab.click("Save score")
+    correct_semifinal(cup, 1, 3)
+    tab.set_network(:ok)
+    wait(20s)
+    expect is_told(tab, "This game is now Owls against Bats.") and gold(cup) is none
+
+    type_goals(tab, "Owls", 4, "Bats", 2)
+    tab.click("Save score")
+    expect tab.texts(css(".scoreboard")) == ["Owls 4, Bats 2."]
   })
 }
