@@ -1,6 +1,6 @@
 // An official uses a score form at random while someone else changes its game. What each press has
 // to do is worked out from what the official has typed, seen and been told, and not from the form's
-// own state.
+// own state. It's the same for a pool game and a final.
 import random
 import test_tabs { BrowserTab, css, role }
 import server/scenarios { anonymous, wait }
@@ -8,12 +8,15 @@ import ./cup { Cup }
 import ./games
 import ./knockout_scores
 import ./main { play }
-import ./score_forms { open_as_official, pool_game, two_finalists }
+import ./score_forms { is_told, one_finalist, open_as_official, pool_game, two_finalists }
 import ./scores
 
 with scenarios, test_tabs
 
 type Game = pool(id: Text) | final
+
+// Two names, or none while a final's teams aren't known.
+type Teams = List<Text>
 
 type Run {
   cup: Cup,
@@ -21,11 +24,23 @@ type Run {
   tab: BrowserTab,
   rng: random.Rng,
   last_goals: Int = 1,
-  typed: Text? = none,   // The score in the fields, with the names that they had as it was typed.
+  typed: Text? = none,  // The score in the fields, with the names that they had as it was typed.
   lines_known: Int = 0,  // How much of the history they've opened, written or been warned of.
+  teams_known: Teams = [],  // The teams that they first saw, or were last warned of.
 }
 
 // ## The game, and the other person
+
+fn Run.teams(self) -> Teams {
+  match @game {
+    :pool(_) => @cup.games().flat_map(game => [Text(game.home.name), Text(game.away.name)])
+    :final => {
+      game = @cup.knockout_game(:final)
+      (some(home), some(away)) = (game.home.team, game.away.team) else return []
+      [home.name, away.name]
+    }
+  }
+}
 
 // The oldest line comes first.
 fn Run.history(self) -> List<Text> {
@@ -41,8 +56,6 @@ fn Run.history(self) -> List<Text> {
   lines.reversed().map(line => line else "cleared")
 }
 
-fn Run.has_score(self) -> Bool { @history().last() is some(line) and line != "cleared" }
-
 // No two scores in a run are the same, and none is level.
 fn Run.new_goals(edit self) -> Int {
   @last_goals += 1
@@ -50,42 +63,71 @@ fn Run.new_goals(edit self) -> Int {
 }
 
 fn Run.other_enters(edit self) {
+  [home, away] = @teams() else return
   goals = @new_goals()
   @cup.director.send(match @game {
-    :pool(_) => @cup.entering("Owls", goals, "Bats", 0)
+    :pool(_) => @cup.entering(home, goals, away, 0)
     :final => @cup.scoring(:final, goals, 0)
   })
 }
 
 fn Run.other_clears(self) {
+  [home, away] = @teams() else return
   @cup.director.send(match @game {
-    :pool(_) => @cup.clearing("Owls", "Bats")
+    :pool(_) => @cup.clearing(home, away)
     :final => @cup.unscoring(:final)
   })
 }
 
+fn Run.other_changes_teams(edit self) {
+  choices: List<Teams> = match @game {
+    :pool(_) => [["Owls", "Bats"], ["Bats", "Owls"], ["Owls", "Foxes"]]
+    :final => [["Owls", "Hares"], ["Owls", "Bats"], []]
+  }
+
+  chosen = choices[@rng.below(3)]
+  if chosen == @teams_known and not chosen.is_empty() { return }
+  @other_clears()
+  match (@game, chosen) {
+    (:pool(id), _) => @cup.change_teams(id, chosen[0], chosen[1])
+    (:final, [_, "Hares"]) => @cup.director.send(@cup.scoring(:semifinal_2, 3, 1))
+    (:final, [_, "Bats"]) => @cup.director.send(@cup.scoring(:semifinal_2, 1, 3))
+    (:final, _) => @cup.director.send(@cup.unscoring(:semifinal_2))
+  }
+}
+
 fn Run.other_acts(edit self) {
-  if @rng.chance(0.6) { @other_enters() } else { @other_clears() }
-  wait(2s)
+  match @rng.below(6) {
+    0..=1 => @other_enters()
+    2 => @other_clears()
+    else => @other_changes_teams()
+  }
 }
 
 // ## The official
 
 fn field(side: Str) -> Text { css("input[name={side}]") }
 
-fn Run.shown_teams(self) -> List<Text> {
+fn Run.shown_teams(self) -> Teams {
   @tab.texts(css(".goals label")).map(label => label.replace("Goals for ", ""))
 }
 
 fn Run.has_goals(self) -> Bool {
-  @tab.value(field("home")) != "" or @tab.value(field("away")) != ""
+  @tab.count(field("home")) > 0 and "{@tab.value(field("home"))}{@tab.value(field("away"))}" != ""
+}
+
+// Gives the screen time to catch up.
+fn Run.watch(edit self, time: Duration) {
+  wait(time)
+  if @teams_known.is_empty() { @teams_known = @shown_teams() }
 }
 
 fn Run.type_goals(edit self) {
-  (teams, goals) = (@shown_teams(), @new_goals())
+  [home, away] = @shown_teams() else return
+  goals = @new_goals()
   @tab.type(field("home"), "1")
   @tab.type(field("away"), "{goals}")
-  @typed = "{teams[0]} 1, {teams[1]} {goals}"
+  @typed = "{home} 1, {away} {goals}"
 }
 
 type Return = back | links | reload | other_address
@@ -99,6 +141,7 @@ fn Run.leave_and_return(edit self) {
   }
 
   if @rng.chance(0.7) { @other_acts() }
+  wait(2s)
   match (way, @game) {
     (:back | :other_address, _) => @tab.back()
     (:reload, _) => @tab.reload()
@@ -115,17 +158,34 @@ fn Run.leave_and_return(edit self) {
   wait(2s)
 
   // Goals that have come back are as old as they ever were.
-  if not @has_goals() { @lines_known = @history().size }
+  if not @has_goals() {
+    (@lines_known, @teams_known) = (@history().size, @shown_teams())
+  }
 }
 
-fn Run.is_warned(self, news: Str) -> Bool {
-  @tab.texts(role(:alert)).any(it => it.contains("Nothing was saved") and it.contains(news))
+fn Run.go_offline_for_a_while(edit self) {
+  @tab.set_network(:offline, optional: true)
+  for _ in 0..@rng.below(4) { @other_acts() }
+  @tab.set_network(:ok)
+  @watch(20s)
+}
+
+fn Run.expect_teams_warning(edit self, teams: Teams) {
+  expect is_told(@tab, "This game is now {teams[0]} against {teams[1]}.") and not @has_goals()
+  @teams_known = teams
 }
 
 fn Run.press(edit self, is_clearing: Bool) {
+  shown = @shown_teams()
+  if shown.is_empty() or (is_clearing and not @tab.is_visible("Clear score")) { return }
   if not is_clearing and not @has_goals() { @type_goals() }
   meant: Text = if is_clearing { "cleared" } else { @typed else panic("nobody typed these goals") }
-  before = @history()
+  is_due_a_warning = shown != @teams_known
+
+  // Other changes may get in while it's on its way.
+  is_overtaken = not is_due_a_warning and @rng.chance(0.3)
+  if is_overtaken { @tab.set_network(:offline) }
+  var before = @history()
   if is_clearing {
     @tab.click("Clear score")
     @tab.click("Clear")
@@ -133,33 +193,52 @@ fn Run.press(edit self, is_clearing: Bool) {
     @tab.click("Save score")
   }
 
-  wait(2s)
-  if before.size > @lines_known {
-    expect @history() == before and @is_warned(before[before.size - 1])
-  } else {
-    expect @history() == before + [meant]
-    expect is_clearing or not @is_warned("")
+  if is_overtaken {
+    @other_changes_teams()
+    before = @history()
+    @tab.set_network(:ok)
   }
 
-  @lines_known = @history().size
+  @watch(20s)
+  teams = @teams()
+  if teams.is_empty() {
+    expect @history() == before
+  } else if is_due_a_warning or teams != shown {
+    expect @history() == before
+    @expect_teams_warning(teams)
+  } else if before.size > @lines_known {
+    news = before[before.size - 1]
+    expect @history() == before and @tab.texts(role(:alert)).any(it => it.contains(news))
+    @lines_known = before.size
+  } else {
+    expect @history() == before + [meant]
+    expect is_clearing or not is_told(@tab, "")
+    @lines_known = before.size + 1
+  }
 }
 
 fn Run.take_step(edit self) {
-  match @rng.below(10) {
+  match @rng.below(12) {
     0..=1 => @type_goals()
-    2..=3 => @other_acts()
-    4..=5 => @leave_and_return()
-    6 => if @tab.is_visible("Clear score") { @press(true) }
+    2..=4 => {
+      @other_acts()
+      @watch(2s)
+    }
+    5 => @leave_and_return()
+    6 => @go_offline_for_a_while()
+    7 => @press(true)
     else => @press(false)
   }
 }
 
-fn started(seed: u32, is_final: Bool) -> Run {
-  (cup, game, screen): (Cup, Game, Text) = if is_final {
-    (two_finalists(), :final, "/knockout/final")
-  } else {
-    (pools, id) = pool_game()
-    (pools, :pool(id), "/games/{id}")
+fn started(seed: u32) -> Run {
+  (cup, game, screen): (Cup, Game, Text) = match seed % 4 {
+    0 => (one_finalist(), :final, "/knockout/final")
+    1 => (two_finalists(), :final, "/knockout/final")
+    else => {
+      (pools, id) = pool_game()
+      (pools, :pool(id), "/games/{id}")
+    }
   }
 
   tab = open_as_official(cup, screen)
@@ -171,7 +250,8 @@ test "each press saves what was meant, unless there's a change that it hasn't wa
 ) {
   set_time_limit(2m)
   play(() => {
-    var run = started(seed, each(false, true))
-    for _ in 0..40 { run.take_step() }
+    var run = started(seed)
+    run.watch(0s)
+    for _ in 0..50 { run.take_step() }
   })
 }

@@ -20,7 +20,7 @@ pub fn pool_game() -> (Cup, Text) {
 }
 
 // Owls are in the final, and Hares have yet to play Bats for the other place.
-fn one_finalist() -> Cup {
+pub fn one_finalist() -> Cup {
   pools: List<List<Text>> = [["Owls", "Bats"], ["Hares", "Moles"]]
   cup = Cup.with_pools(signed_in("director"), pools, 4)
   cup.add_result("Owls", 2, "Bats", 1)
@@ -107,7 +107,7 @@ test "case 2: nor do they in the final" {
   })
 }
 
-fn is_told(tab: BrowserTab, news: Str) -> Bool {
+pub fn is_told(tab: BrowserTab, news: Str) -> Bool {
   tab.texts(role(:alert)).any(it => it.contains("Nothing was saved. {news}"))
 }
 
