@@ -88,5 +88,5 @@ Here a game is a pool game. The knockout's have their own section.
 - Once it has started, resizing it, reopening play, and any change that would alter or unsettle a seed are refused. Other corrections still work.
 - A game takes a score once both its teams are known, and can't be tried. The score includes overtime. A level one has to name who won on extra throws, and no other may.
 - Changing or clearing a game's winner is refused while a game that it feeds has a score. Otherwise those games follow at once, and keep their day and time. History keeps the teams that each score was entered for.
-- If a game's teams have changed since an official opened it, their next save is refused, they're told who plays now, and the goals that they typed are emptied.
+- A game's form warns of a newer score or other teams just as a pool game's does, and empties the winner on extra throws along with the goals. That holds even if its teams weren't known when it was opened, or for a while since. Teams that become known for the first time stop nobody, and nor do the same ones coming back.
 - Gold and silver are named once the final has a score, and bronze once its own game has. The list of tournaments then gives the champion, and until then the leaders of each pool that has played a game.

@@ -29,6 +29,8 @@ pub fn teams_changed(home: Str, away: Str) -> Text {
   "Nothing was saved. This game is now {home} against {away}."
 }
 
+pub const teams_unknown = "A game can't take a score until both its teams are known."
+
 pub fn list(items: [Text]) -> Text {
   last = items.last() else return ""
   if items.size == 1 { last } else { "{items[..items.size - 1].join(", ")} and {last}" }

@@ -93,8 +93,7 @@ pub fn record(
 
   access.permit(tx, :enter_scores)
   _ = access.knockout_game(db, tournament_id, stage)
-  teams = bracket.teams(db, tournament_id, stage)
-    else fail calls.invalid("A game can't take a score until both its teams are known.")
+  teams = bracket.teams(db, tournament_id, stage) else fail calls.invalid(words.teams_unknown)
   names = Pair {
     home: access.team(db, tournament_id, teams.home).name,
     away: access.team(db, tournament_id, teams.away).name,

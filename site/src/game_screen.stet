@@ -2,8 +2,8 @@
 import locale
 import ../../src/account
 import ../../src/games
+import ../../src/records { Pair }
 import ../../src/scores { HistoryLine }
-import ./game_teams { teams_of }
 import ./game_text
 import ./schedule_forms { GameSchedule, GameTeams }
 import ./score_form { ScoreForm }
@@ -17,9 +17,7 @@ view GameScreen(
   live history = await Server.scores.history(id, game_id)
   live viewer = await Server.account.viewer()
 
-  // The teams that the viewer opened, chose or was warned of, and how often they've chosen.
-  var known_teams = teams_of(@game)
-  var own_changes = 0
+  var own_choices = List<Pair>()
 
   <title>{game_text.matchup(@game)}</title>
   <hgroup>
@@ -34,9 +32,8 @@ view GameScreen(
       <ScoreForm
         key={@game.id}
         tournament_id={id}
-        game={@game}
-        known_teams={edit @known_teams}
-        own_changes={@own_changes}
+        game={:pool(@game)}
+        own_choices={@own_choices}
       />
     }
     if not @history.is_empty() { <History lines={@history}/> }
@@ -45,10 +42,7 @@ view GameScreen(
       <GameTeams
         tournament_id={id}
         game={@game}
-        on.change_teams={
-          @known_teams = value
-          @own_changes += 1
-        }
+        on.change_teams={@own_choices.push(value)}
       />
     }
   </div>

@@ -7,8 +7,8 @@ import ../../src/knockout { KnockoutGame }
 import ../../src/knockout_scores
 import ./game_screen { HistoryCard, HistoryRow }
 import ./game_text
-import ./knockout_score_form { KnockoutScoreForm }
 import ./layout { Field }
+import ./score_form { ScoreForm }
 import ./tournament_layout { TournamentLayout }
 
 view KnockoutGameScreen(
@@ -31,17 +31,7 @@ view KnockoutGameScreen(
   </p>
   <div class="tiles">
     if @viewer.may_enter_scores {
-      if (@game.home.team, @game.away.team) is (some(first), some(second)) {
-        <KnockoutScoreForm
-          key={stage}
-          tournament_id={id}
-          game={@game}
-          first={first}
-          second={second}
-        />
-      } else {
-        <p class="card">"This game can take a score once both its teams are known."</p>
-      }
+      <ScoreForm key={stage} tournament_id={id} game={:knockout(@game)}/>
     }
     if not @history.is_empty() {
       <HistoryCard>

@@ -1,35 +1,32 @@
-// An official's form for a game's score.
+// An official's form for the score of a pool game or a knockout game.
 import calls { Seen }
 import page
 import router
 import widgets/dialog
 import widgets/toasts
-import ../../share/score { Goals, Score }
+import ../../share/score { Goals, Score, Side }
 import ../../share/words
-import ../../src/games { ListedGame }
 import ../../src/records { Pair }
 import ../../src/scores { Sight }
-import ./game_teams { teams_of }
 import ./layout { Field }
+import ./scored_game { Entry, ScoredGame }
 
 // The page follows other people's changes, but can't tell whether the official has noticed one. So
 // the form sends the last revision that they've opened, saved or been warned of, and the server's
 // refusal reads out any newer score. `calls.deciding_on` won't do here, since it takes whatever
 // arrives during a save for the official's own change.
 //
-// In the same way, a press is stopped once if the game no longer has `known_teams`. A director
-// isn't stopped by their own change, which only empties the goals.
-pub view ScoreForm(
-  tournament_id: Text,
-  game: ListedGame,
-  edit known_teams: Pair,
-  own_changes: Int,
-) {
-  var known_revision = game.revision
+// In the same way, a press is stopped once if the game no longer has the teams that they knew of.
+// A director isn't stopped by `own_choices`, the teams that they've given it, which only empty the
+// goals.
+pub view ScoreForm(tournament_id: Text, game: ScoredGame, own_choices: List<Pair> = []) {
+  var known_revision = game.revision()
+  var known_teams = game.teams()
   var visit = page.uuid()
 
   // The server can name the new teams before the page has them, and one warning is enough.
   var servers_warning: Text? = none
+  live warning = game.sides().map(((home, away)) => words.teams_changed(home.name, away.name))
   var has_begun = false
 
   // Back shows the game as it was left, and then catches up. That's still part of opening it.
@@ -37,31 +34,47 @@ pub view ScoreForm(
     run while not @has_begun
 
     if router.arrival is not :back_forward { return }
-    opened = await Server.games.one(tournament_id, game.id) catch _ { return }
+    opened = await scored_game.fetch(tournament_id, game) catch _ { return }
     await until game == opened
-    @known_revision = game.revision
-    @known_teams = teams_of(game)
+    @known_revision = game.revision()
+    @known_teams = game.teams()
   }
 
-  fn check_teams() {
-    if teams_of(game) == @known_teams { return }
-    @known_teams = teams_of(game)
-    warning = words.teams_changed(game.home.name, game.away.name)
-    if @servers_warning.take() != warning { fail calls.invalid(warning).with_code("teams_changed") }
+  task meet_first_teams {
+    run while @known_teams is none and game.teams() is not none
+
+    @known_teams = game.teams()
+  }
+
+  task follow_own_choices {
+    restart on own_choices
+
+    if own_choices.last() is some(chosen) { @known_teams = chosen }
+  }
+
+  task follow_servers_warning {
+    run while @servers_warning is not none and @servers_warning == @warning
+
+    @known_teams = game.teams()
+    @servers_warning = none
+  }
+
+  fn checked_teams() -> Pair {
+    (some(teams), some(message)) = (game.teams(), @warning) else fail calls.invalid(words.teams_unknown)
+    if teams == @known_teams { return teams }
+    @known_teams = teams
+    fail calls.invalid(message).with_code("teams_changed")
   }
 
   // None clears the score.
-  fn send(score: Score?) {
-    check_teams()
-    (known, shown) = (@known_revision, game.revision)
-    adds_revision = shown == known and score != game.score
+  fn send(entry: Entry?) {
+    teams = checked_teams()
+    (known, shown) = (@known_revision, game.revision())
+    adds_revision = shown == known and entry != game.entry()
 
     // allow(unchecked-edit): A refresh never changes the known revision.
-    seen = Seen.of(Sight { teams: teams_of(game), revision: known })
-    match score {
-      some(goals) => await Server.scores.enter(tournament_id, game.id, seen, goals)
-      none => await Server.scores.clear(tournament_id, game.id, seen)
-    } catch error {
+    seen = Seen.of(Sight { teams, revision: known })
+    await scored_game.record(tournament_id, game, seen, entry) catch error {
       // The refusal tells them of the latest revision, which is at least this one.
       if error.code == "changed_elsewhere" { @known_revision = max(known + 1, shown) }
       if error.code == "teams_changed" { @servers_warning = error.message }
@@ -71,16 +84,24 @@ pub view ScoreForm(
     if adds_revision { @known_revision = known + 1 }
   }
 
-  fn save(home: Goals, away: Goals) {
-    score = Score { home, away }
-    spoken = score.spoken(game.home.name, game.away.name)
-    await send(score)
-    toasts.show("Saved: {spoken}.", kind: :success)
+  fn save(home: Goals, away: Goals, extra_throws: Side?) {
+    (home_team, away_team) = game.sides() else fail calls.invalid(words.teams_unknown)
+    entry = Entry { goals: Score { home, away }, extra_throws }
+    await send(entry)
+    toasts.show("Saved: {entry.spoken(home_team.name, away_team.name)}.", kind: :success)
   }
 
   fn clear() {
-    if await confirm_clearing() { await send(none) }
+    detail = "The game will count as unplayed. Its history is kept."
+    if await dialog.confirm("Clear this score?", detail: detail, accept: "Clear", is_destructive: true) {
+      await send(none)
+    }
   }
+
+  if game.sides() is none {
+    <p class="card">"This game can take a score once both its teams are known."</p>
+  }
+  (first, second) = game.sides() else return
 
   // Typing that came back could be older than the score. So none is stored for a reload, and the
   // key keeps it from being put back after a link.
@@ -101,27 +122,40 @@ pub view ScoreForm(
     }
   >
     <h3>
-      if game.score is none { "Enter the score" } else { "Correct the score" }
+      if game.entry() is none { "Enter the score" } else { "Correct the score" }
     </h3>
-    <div class="fields goals" key={own_changes}>
+    if game is :knockout(_) { <p>"Include any goals in overtime."</p> }
+    <div class="fields goals" key={own_choices.size}>
       <Field
-        label="Goals for {game.home.name}"
+        label="Goals for {first.name}"
         name="home"
         inputmode="numeric"
         autocomplete="off"
         required
       />
       <Field
-        label="Goals for {game.away.name}"
+        label="Goals for {second.name}"
         name="away"
         inputmode="numeric"
         autocomplete="off"
         required
       />
     </div>
+    if game is :knockout(_) {
+      <div>
+        <label>
+          "Winner on extra throws"
+          <select name="extra_throws">
+            <option value="">"None, since the score isn't level"</option>
+            <option value="home">{first.name}</option>
+            <option value="away">{second.name}</option>
+          </select>
+        </label>
+      </div>
+    }
     <footer>
       <button class="primary">"Save score"</button>
-      if game.score is not none {
+      if game.entry() is not none {
         <button
           type="button"
           class="ghost"
@@ -135,9 +169,4 @@ pub view ScoreForm(
       }
     </footer>
   </form>
-}
-
-pub fn confirm_clearing() -> Bool {
-  detail = "The game will count as unplayed. Its history is kept."
-  await dialog.confirm("Clear this score?", detail: detail, accept: "Clear", is_destructive: true)
 }
