@@ -191,3 +191,40 @@ test "case 7: a save that's overtaken by other teams is only refused once" {
     expect tab.texts(css(".scoreboard")) == ["Owls 4, Bats 2."]
   })
 }
+
+test "case 4: goals that were typed during a change of teams that's then undone are refused, once" {
+  play(() => {
+    (cup, id) = pool_game()
+    tab = open_as_official(cup, "/games/{id}")
+    (home, away, opponent) = each(("Bats", "Owls", "Bats"), ("Owls", "Foxes", "Foxes"))
+    cup.change_teams(id, home, away)
+    wait(5s)
+    type_goals(tab, "Owls", 6, opponent, 2)
+    cup.change_teams(id, "Owls", "Bats")
+    wait(5s)
+    tab.click("Save score")
+    expect history(cup, id).is_empty()
+    expect is_told(tab, "This game is now Owls against Bats.") and are_empty(tab, "Owls", "Bats")
+
+    type_goals(tab, "Owls", 6, "Bats", 2)
+    tab.click("Save score")
+    expect history(cup, id) == ["Owls 6, Bats 2"]
+  })
+}
+
+test "case 5: so are a final's, when a semifinal's correction is undone" {
+  play(() => {
+    cup = two_finalists()
+    tab = open_as_official(cup, "/knockout/final")
+    correct_semifinal(cup, 1, 3)
+    type_goals(tab, "Owls", 2, "Bats", 6)
+    correct_semifinal(cup, 3, 1)
+    tab.click("Save score")
+    expect gold(cup) is none
+    expect is_told(tab, "This game is now Owls against Hares.") and are_empty(tab, "Owls", "Hares")
+
+    type_goals(tab, "Owls", 6, "Hares", 2)
+    tab.click("Save score")
+    expect gold(cup) == "Owls"
+  })
+}
