@@ -27,6 +27,7 @@ type Run {
   typed: Text? = none,  // The score in the fields, with the names that they had as it was typed.
   lines_known: Int = 0,  // How much of the history they've opened, written or been warned of.
   teams_known: Teams = [],  // The teams that they first saw, or were last warned of.
+  has_seen_others: Bool = false,  // Whether their screen has had other teams since.
 }
 
 // ## The game, and the other person
@@ -86,7 +87,6 @@ fn Run.other_changes_teams(edit self) {
   }
 
   chosen = choices[@rng.below(3)]
-  if chosen == @teams_known and not chosen.is_empty() { return }
   @other_clears()
   match (@game, chosen) {
     (:pool(id), _) => @cup.change_teams(id, chosen[0], chosen[1])
@@ -116,10 +116,17 @@ fn Run.has_goals(self) -> Bool {
   @tab.count(field("home")) > 0 and "{@tab.value(field("home"))}{@tab.value(field("away"))}" != ""
 }
 
+fn Run.learn_teams(edit self, teams: Teams) {
+  @teams_known = teams
+  @has_seen_others = false
+}
+
 // Gives the screen time to catch up.
 fn Run.watch(edit self, time: Duration) {
   wait(time)
-  if @teams_known.is_empty() { @teams_known = @shown_teams() }
+  shown = @shown_teams()
+  if @teams_known.is_empty() { @teams_known = shown }
+  if not shown.is_empty() and shown != @teams_known { @has_seen_others = true }
 }
 
 fn Run.type_goals(edit self) {
@@ -159,7 +166,8 @@ fn Run.leave_and_return(edit self) {
 
   // Goals that have come back are as old as they ever were.
   if not @has_goals() {
-    (@lines_known, @teams_known) = (@history().size, @shown_teams())
+    @lines_known = @history().size
+    @learn_teams(@shown_teams())
   }
 }
 
@@ -172,7 +180,7 @@ fn Run.go_offline_for_a_while(edit self) {
 
 fn Run.expect_teams_warning(edit self, teams: Teams) {
   expect is_told(@tab, "This game is now {teams[0]} against {teams[1]}.") and not @has_goals()
-  @teams_known = teams
+  @learn_teams(teams)
 }
 
 fn Run.press(edit self, is_clearing: Bool) {
@@ -180,7 +188,7 @@ fn Run.press(edit self, is_clearing: Bool) {
   if shown.is_empty() or (is_clearing and not @tab.is_visible("Clear score")) { return }
   if not is_clearing and not @has_goals() { @type_goals() }
   meant: Text = if is_clearing { "cleared" } else { @typed else panic("nobody typed these goals") }
-  is_due_a_warning = shown != @teams_known
+  is_due_a_warning = @has_seen_others
 
   // Other changes may get in while it's on its way.
   is_overtaken = not is_due_a_warning and @rng.chance(0.3)
