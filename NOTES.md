@@ -64,7 +64,7 @@ Here a game is a pool game. The knockout's have their own section.
 - If another director has changed the teams since the form was begun, the save is stopped, and shows their change.
 - Each line of the game's history keeps the teams that it was entered for, even one that has since been removed. The change of teams isn't a line of its own.
 - A trial score stays with the two teams that it was tried for. If they're turned round, each keeps its goals. If either is replaced, it's set aside with no notice, and it comes back if they do.
-- If someone else has changed the teams since an official opened the game, their next save is refused, they're told who plays now, and the goals that they typed are emptied. A director's own change only empties the goals.
+- If someone else has changed the teams since an official opened the game, their next save is refused, they're told who plays now, and the goals that they typed are emptied. That holds even if the change has been undone, unless it never reached their screen. A director's own change only empties the goals.
 - A trial score that's sent for other teams than the game has is refused too.
 
 ## Pools

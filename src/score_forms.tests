@@ -228,3 +228,26 @@ test "case 5: so are a final's, when a semifinal's correction is undone" {
     expect gold(cup) == "Owls"
   })
 }
+
+test "teams that change while an official is asked whether to clear are named, once" {
+  play(() => {
+    (cup, id) = pool_game()
+    cup.enter("Owls", 3, "Bats", 3)
+    tab = open_as_official(cup, "/games/{id}")
+    tab.click("Clear score")
+    tab.set_network(:offline)
+    cup.director.send(cup.clearing("Owls", "Bats"))
+    cup.change_teams(id, "Owls", "Foxes")
+    cup.enter("Owls", 1, "Foxes", 0)
+    tab.set_network(:ok)
+    wait(20s)
+    tab.click("Clear")
+    expect is_told(tab, "This game is now Owls against Foxes.")
+
+    type_goals(tab, "Owls", 6, "Foxes", 2)
+    tab.click("Save score")
+    expect is_told(tab, "The director has entered Owls 1, Foxes 0 in the meantime.")
+    tab.click("Save score")
+    expect history(cup, id) == ["Owls 6, Foxes 2", "Owls 1, Foxes 0", "cleared", "Owls 3, Bats 3"]
+  })
+}

@@ -11,23 +11,45 @@ import ../../src/scores { Sight }
 import ./layout { Field }
 import ./scored_game { Entry, ScoredGame }
 
+// The teams that an official first saw, chose or was last warned of. They're `outdated` once the
+// screen has had others, even if it then gets them back, since goals may have been typed between.
+type KnownTeams = not_yet | these(Pair) | outdated
+
 // The page follows other people's changes, but can't tell whether the official has noticed one. So
 // the form sends the last revision that they've opened, saved or been warned of, and the server's
 // refusal reads out any newer score. `calls.deciding_on` won't do here, since it takes whatever
 // arrives during a save for the official's own change.
 //
-// In the same way, a press is stopped once if the game no longer has the teams that they knew of.
-// A director isn't stopped by `own_choices`, the teams that they've given it, which only empty the
+// In the same way, a press is stopped once if the game doesn't have the teams that they know of. A
+// director isn't stopped by `own_choices`, the teams that they've given it, which only empty the
 // goals.
 pub view ScoreForm(tournament_id: Text, game: ScoredGame, own_choices: List<Pair> = []) {
   var known_revision = game.revision()
-  var known_teams = game.teams()
+  var known_teams = KnownTeams.not_yet
   var visit = page.uuid()
-
-  // The server can name the new teams before the page has them, and one warning is enough.
-  var servers_warning: Text? = none
-  live warning = game.sides().map(((home, away)) => words.teams_changed(home.name, away.name))
   var has_begun = false
+
+  // A handler keeps the `game` that it began with, so whatever follows a wait reads this.
+  var latest = game
+
+  fn learn_teams() {
+    @known_teams = if @latest.teams() is some(teams) { :these(teams) } else { :not_yet }
+  }
+
+  task follow_game {
+    restart on game
+
+    @latest = game
+    teams = game.teams() else return
+    if @known_teams is :not_yet { learn_teams() }
+    if @known_teams != :these(teams) { @known_teams = :outdated }
+  }
+
+  task follow_own_choices {
+    restart on own_choices
+
+    if own_choices.last() is some(chosen) and @latest.teams() == chosen { learn_teams() }
+  }
 
   // Back shows the game as it was left, and then catches up. That's still part of opening it.
   task finish_opening {
@@ -35,49 +57,36 @@ pub view ScoreForm(tournament_id: Text, game: ScoredGame, own_choices: List<Pair
 
     if router.arrival is not :back_forward { return }
     opened = await scored_game.fetch(tournament_id, game) catch _ { return }
-    await until game == opened
-    @known_revision = game.revision()
-    @known_teams = game.teams()
+    await until @latest == opened
+    @known_revision = opened.revision()
+    learn_teams()
   }
 
-  task meet_first_teams {
-    run while @known_teams is none and game.teams() is not none
-
-    @known_teams = game.teams()
-  }
-
-  task follow_own_choices {
-    restart on own_choices
-
-    if own_choices.last() is some(chosen) { @known_teams = chosen }
-  }
-
-  task follow_servers_warning {
-    run while @servers_warning is not none and @servers_warning == @warning
-
-    @known_teams = game.teams()
-    @servers_warning = none
-  }
-
-  fn checked_teams() -> Pair {
-    (some(teams), some(message)) = (game.teams(), @warning) else fail calls.invalid(words.teams_unknown)
-    if teams == @known_teams { return teams }
-    @known_teams = teams
-    fail calls.invalid(message).with_code("teams_changed")
+  fn teams_warning() -> Text {
+    (home, away) = @latest.sides() else return words.teams_unknown
+    words.teams_changed(home.name, away.name)
   }
 
   // None clears the score.
   fn send(entry: Entry?) {
-    teams = checked_teams()
-    (known, shown) = (@known_revision, game.revision())
-    adds_revision = shown == known and entry != game.entry()
+    teams = @latest.teams() else fail calls.invalid(words.teams_unknown)
+    if @known_teams != :these(teams) {
+      learn_teams()
+      fail calls.invalid(teams_warning()).with_code("teams_changed")
+    }
+
+    (known, shown) = (@known_revision, @latest.revision())
+    adds_revision = shown == known and entry != @latest.entry()
 
     // allow(unchecked-edit): A refresh never changes the known revision.
     seen = Seen.of(Sight { teams, revision: known })
     await scored_game.record(tournament_id, game, seen, entry) catch error {
       // The refusal tells them of the latest revision, which is at least this one.
       if error.code == "changed_elsewhere" { @known_revision = max(known + 1, shown) }
-      if error.code == "teams_changed" { @servers_warning = error.message }
+
+      // The game comes with the reply, and may have changed again since it was refused.
+      await next_draw()
+      if error.code == "teams_changed" and error.message == teams_warning() { learn_teams() }
       fail error
     }
 
