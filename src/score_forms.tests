@@ -251,3 +251,21 @@ test "teams that change while an official is asked whether to clear are named, o
     expect history(cup, id) == ["Owls 6, Foxes 2", "Owls 1, Foxes 0", "cleared", "Owls 3, Bats 3"]
   })
 }
+
+test "a save that's overtaken by a score and its correction is only refused once" {
+  play(() => {
+    (cup, id) = pool_game()
+    tab = open_as_official(cup, "/games/{id}")
+    type_goals(tab, "Owls", 6, "Bats", 2)
+    tab.set_network(:offline)
+    tab.click("Save score")
+    cup.enter("Owls", 5, "Bats", 5)
+    cup.enter("Owls", 5, "Bats", 6)
+    tab.set_network(:ok)
+    wait(20s)
+    expect is_told(tab, "The director has entered Owls 5, Bats 6 in the meantime.")
+
+    tab.click("Save score")
+    expect history(cup, id) == ["Owls 6, Bats 2", "Owls 5, Bats 6", "Owls 5, Bats 5"]
+  })
+}
