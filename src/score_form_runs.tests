@@ -43,18 +43,21 @@ fn Run.teams(self) -> Teams {
   }
 }
 
+data Line { official: Text, result: Text }
+
 // The oldest line comes first.
-fn Run.history(self) -> List<Text> {
+fn Run.history(self) -> List<Line> {
   lines = match @game {
-    :pool(id) => anonymous()
-      .send(Server.scores.history(@cup.id, id))
-      .map(line => line.score?.spoken(line.names.home, line.names.away))
+    :pool(id) => anonymous().send(Server.scores.history(@cup.id, id)).map(line => Line {
+      official: line.official,
+      result: line.score?.spoken(line.names.home, line.names.away) else "cleared",
+    })
     :final => anonymous()
       .send(Server.knockout_scores.history(@cup.id, :final))
-      .map(line => copy line.result)
+      .map(line => Line { official: line.official, result: line.result else "cleared" })
   }
 
-  lines.reversed().map(line => line else "cleared")
+  lines.reversed()
 }
 
 // No two scores in a run are the same, and none is level.
@@ -171,29 +174,21 @@ fn Run.leave_and_return(edit self) {
   }
 }
 
+// The screen misses whatever happens meanwhile, and then catches up.
 fn Run.go_offline_for_a_while(edit self) {
   @tab.set_network(:offline, optional: true)
   for _ in 0..@rng.below(4) { @other_acts() }
   @tab.set_network(:ok)
-  @watch(20s)
 }
 
-fn Run.expect_teams_warning(edit self, teams: Teams) {
-  expect is_told(@tab, "This game is now {teams[0]} against {teams[1]}.") and not @has_goals()
-  @learn_teams(teams)
-}
+// Other changes may get in while a press is on its way, or while the reply to it is.
+type Delay = no_delay | request | reply
 
-fn Run.press(edit self, is_clearing: Bool) {
-  shown = @shown_teams()
-  if shown.is_empty() or (is_clearing and not @tab.is_visible("Clear score")) { return }
-  if not is_clearing and not @has_goals() { @type_goals() }
-  meant: Text = if is_clearing { "cleared" } else { @typed else panic("nobody typed these goals") }
-  is_due_a_warning = @has_seen_others
-
-  // Other changes may get in while it's on its way.
-  is_overtaken = not is_due_a_warning and @rng.chance(0.3)
-  if is_overtaken { @tab.set_network(:offline) }
-  var before = @history()
+// Returns the teams and the history that the press finds when it arrives.
+fn Run.click(edit self, is_clearing: Bool, delay: Delay) -> (Teams, List<Line>) {
+  var found = (@teams(), @history())
+  if delay is :request { @tab.set_network(:offline) }
+  if delay is :reply { @tab.set_network(:lost_reply(1)) }
   if is_clearing {
     @tab.click("Clear score")
     @tab.click("Clear")
@@ -201,28 +196,42 @@ fn Run.press(edit self, is_clearing: Bool) {
     @tab.click("Save score")
   }
 
-  if is_overtaken {
-    @other_changes_teams()
-    before = @history()
+  if delay is :request {
+    for _ in 0..@rng.below(4) { @other_acts() }
+    found = (@teams(), @history())
     @tab.set_network(:ok)
   }
 
-  @watch(20s)
-  teams = @teams()
+  if delay is :reply { @go_offline_for_a_while() }
+  wait(20s)
+  found
+}
+
+fn Run.press(edit self, is_clearing: Bool) {
+  shown = @shown_teams()
+  if shown.is_empty() or (is_clearing and not @tab.is_visible("Clear score")) { return }
+  if not is_clearing and not @has_goals() { @type_goals() }
+  meant: Text = if is_clearing { "cleared" } else { @typed else panic("nobody typed these goals") }
+  delay = if @has_seen_others { Delay.no_delay } else { Delay.all[@rng.below(3)] }
+  (teams, history) = @click(is_clearing, delay)
+  saved = @history()[history.size..].filter(it => it.official == "ola").map(it => copy it.result)
   if teams.is_empty() {
-    expect @history() == before
-  } else if is_due_a_warning or teams != shown {
-    expect @history() == before
-    @expect_teams_warning(teams)
-  } else if before.size > @lines_known {
-    news = before[before.size - 1]
-    expect @history() == before and @tab.texts(role(:alert)).any(it => it.contains(news))
-    @lines_known = before.size
+    expect saved.is_empty()
+  } else if @has_seen_others or teams != shown {
+    expect saved.is_empty() and not @has_goals()
+    expect is_told(@tab, "This game is now {teams[0]} against {teams[1]}.")
+    @learn_teams(teams)
+  } else if history.size > @lines_known {
+    news = history[history.size - 1].result
+    expect saved.is_empty() and @tab.texts(role(:alert)).any(it => it.contains(news))
+    @lines_known = history.size
   } else {
-    expect @history() == before + [meant]
+    expect saved == [meant]
     expect is_clearing or not is_told(@tab, "")
-    @lines_known = before.size + 1
+    @lines_known = history.size + 1
   }
+
+  @watch(0s)
 }
 
 fn Run.take_step(edit self) {
@@ -233,7 +242,10 @@ fn Run.take_step(edit self) {
       @watch(2s)
     }
     5 => @leave_and_return()
-    6 => @go_offline_for_a_while()
+    6 => {
+      @go_offline_for_a_while()
+      @watch(20s)
+    }
     7 => @press(true)
     else => @press(false)
   }
