@@ -32,6 +32,8 @@ Anyone who joins is a coach. A role holds for every tournament on the server.
 16. Once the knockout has started, each of its games has exactly the teams that the pool tables and the earlier results give it.
 17. A pool's table is never changed by a knockout score, or by another pool's.
 18. No correction loses another game's score, and no score is saved for teams that its official didn't see.
+19. In any game, typed goals are only saved for the teams that they were typed for, and never over a score that arrived afterward, unless the official has been warned of it.
+20. An official is never refused twice for the same change.
 
 ## Other rules
 Here a game is a pool game. The knockout's have their own section.
@@ -54,7 +56,7 @@ Here a game is a pool game. The knockout's have their own section.
 - While play is open, the standings and Read aloud say "Every game listed so far has been played." if that's so, and that lots wait if any teams share a place.
 - Tournaments that were saved before play could be ended open with the places that they had. One opens with play ended only if a draw was deciding a place. A draw that wasn't is dropped.
 - What a team needs is worked out within its pool, for its next unplayed game, over every score up to 20 goals a side.
-- If someone else has changed a score since an official opened its game, their next save or clear is refused, and they're told who entered what. Pressing again then replaces that score.
+- If someone else has changed a score since an official opened its game, their next save or clear is refused, and they're told who entered what. Pressing again then replaces that score, unless it has changed since the refusal. New teams and a newer score are two changes, and each has its own warning.
 - Goals that an official has typed and not saved are gone once they leave the game or reload it, and coming back opens it afresh. The same goes for a knockout game.
 - A score's history shows everyone the name of the official who entered it. Two people may share a name.
 

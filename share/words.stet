@@ -24,11 +24,6 @@ pub fn in_pool(name: Text?) -> Text {
   if name is some(pool) { " in {pool}" } else { "" }
 }
 
-// Both the page and the server may find that a game isn't the one that an official opened.
-pub fn teams_changed(home: Str, away: Str) -> Text {
-  "Nothing was saved. This game is now {home} against {away}."
-}
-
 pub const teams_unknown = "A game can't take a score until both its teams are known."
 
 pub fn list(items: [Text]) -> Text {

@@ -6,7 +6,7 @@ import server/private_rows { Private }
 import ../share/format { Pool }
 import ../share/score { Score }
 import ../share/stage { Source, Stage }
-import ../share/words
+import ../share/warnings
 import ./bracket
 import ./records { Game, Pair, Team, Tournament, TrialScore }
 import ./roles { Role }
@@ -71,7 +71,7 @@ pub fn check_teams(db: State, tournament_id: Str, game_id: Str, seen: Pair) {
   saved = game(db, tournament_id, game_id)
   if seen == saved.teams() { return }
   (home, away) = (team(db, tournament_id, saved.home), team(db, tournament_id, saved.away))
-  fail calls.invalid(words.teams_changed(home.name, away.name)).with_code("teams_changed")
+  fail warnings.teams_changed(saved.home, saved.away, home.name, away.name)
 }
 
 // Returns where a knockout game gets its teams.

@@ -4,6 +4,7 @@ import calls { Seen }
 import server/backend { Tx }
 import ../share/score { KnockoutScore, Score, Side }
 import ../share/stage { Stage }
+import ../share/warnings
 import ../share/words
 import ./access
 import ./account
@@ -100,7 +101,7 @@ pub fn record(
   }
 
   if seen.teams != teams {
-    fail calls.invalid(words.teams_changed(names.home, names.away)).with_code("teams_changed")
+    fail warnings.teams_changed(teams.home, teams.away, names.home, names.away)
   }
 
   if seen.revision != db.knockout_revision(tournament_id, stage) {
@@ -156,7 +157,7 @@ fn too_late(db: State, tournament_id: Str, stage: Stage) -> calls.CallError {
     none => "This game has changed in the meantime"
   }
 
-  calls.invalid("Nothing was saved. {news}.").with_code("changed_elsewhere")
+  warnings.score_changed(news, db.knockout_revision(tournament_id, stage))
 }
 
 // The score as it's said, for the teams that it was entered for.

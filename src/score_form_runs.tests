@@ -5,7 +5,6 @@ import random
 import test_tabs { BrowserTab, css, role }
 import server/scenarios { anonymous, wait }
 import ./cup { Cup }
-import ./games
 import ./knockout_scores
 import ./main { play }
 import ./score_forms { is_told, one_finalist, open_as_official, pool_game, two_finalists }
@@ -203,7 +202,7 @@ fn Run.click(edit self, is_clearing: Bool, delay: Delay) -> (Teams, List<Line>) 
   }
 
   if delay is :reply { @go_offline_for_a_while() }
-  wait(20s)
+  wait(if delay is :no_delay { 2s } else { 20s })
   found
 }
 
@@ -227,7 +226,7 @@ fn Run.press(edit self, is_clearing: Bool) {
     @lines_known = history.size
   } else {
     expect saved == [meant]
-    expect is_clearing or not is_told(@tab, "")
+    expect is_clearing or not @tab.has_text(css("main"), "Nothing was saved")
     @lines_known = history.size + 1
   }
 

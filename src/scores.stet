@@ -3,6 +3,7 @@
 import calls { Seen }
 import server/backend { Tx }
 import ../share/score { Score }
+import ../share/warnings
 import ./access
 import ./account
 import ./games
@@ -117,7 +118,7 @@ fn too_late(db: State, tournament_id: Str, game_id: Str) -> calls.CallError {
     none => "This game has changed"
   }
 
-  calls.invalid("Nothing was saved. {news} in the meantime.").with_code("changed_elsewhere")
+  warnings.score_changed("{news} in the meantime", db.revision(tournament_id, game_id))
 }
 
 // `names` are those of the teams that the game had then.

@@ -29,21 +29,12 @@ view GameScreen(
   </p>
   <div class="tiles">
     if @viewer.may_enter_scores {
-      <ScoreForm
-        key={@game.id}
-        tournament_id={id}
-        game={:pool(@game)}
-        own_choices={@own_choices}
-      />
+      <ScoreForm key={@game.id} tournament_id={id} game={:pool(@game)} own_choices={@own_choices}/>
     }
     if not @history.is_empty() { <History lines={@history}/> }
     if @viewer.may_direct { <GameSchedule tournament_id={id} game={@game}/> }
     if @viewer.may_direct and @game.score is none {
-      <GameTeams
-        tournament_id={id}
-        game={@game}
-        on.change_teams={@own_choices.push(value)}
-      />
+      <GameTeams tournament_id={id} game={@game} on.change_teams={@own_choices.push(value)}/>
     }
   </div>
 }

@@ -5,6 +5,7 @@ import router
 import widgets/dialog
 import widgets/toasts
 import ../../share/score { Goals, Score, Side }
+import ../../share/warnings
 import ../../share/words
 import ../../src/records { Pair }
 import ../../src/scores { Sight }
@@ -32,23 +33,28 @@ pub view ScoreForm(tournament_id: Text, game: ScoredGame, own_choices: List<Pair
   // A handler keeps the `game` that it began with, so whatever follows a wait reads this.
   var latest = game
 
-  fn learn_teams() {
-    @known_teams = if @latest.teams() is some(teams) { :these(teams) } else { :not_yet }
+  fn compare_teams() {
+    shown = @latest.teams() else return
+    if @known_teams is :not_yet { @known_teams = :these(shown) }
+    if @known_teams != :these(shown) { @known_teams = :outdated }
+  }
+
+  fn learn_teams(known: KnownTeams) {
+    @known_teams = known
+    compare_teams()
   }
 
   task follow_game {
     restart on game
 
     @latest = game
-    teams = game.teams() else return
-    if @known_teams is :not_yet { learn_teams() }
-    if @known_teams != :these(teams) { @known_teams = :outdated }
+    compare_teams()
   }
 
   task follow_own_choices {
     restart on own_choices
 
-    if own_choices.last() is some(chosen) and @latest.teams() == chosen { learn_teams() }
+    if own_choices.last() is some(chosen) { learn_teams(:these(chosen)) }
   }
 
   // Back shows the game as it was left, and then catches up. That's still part of opening it.
@@ -59,34 +65,30 @@ pub view ScoreForm(tournament_id: Text, game: ScoredGame, own_choices: List<Pair
     opened = await scored_game.fetch(tournament_id, game) catch _ { return }
     await until @latest == opened
     @known_revision = opened.revision()
-    learn_teams()
-  }
-
-  fn teams_warning() -> Text {
-    (home, away) = @latest.sides() else return words.teams_unknown
-    words.teams_changed(home.name, away.name)
+    learn_teams(:not_yet)
   }
 
   // None clears the score.
   fn send(entry: Entry?) {
-    teams = @latest.teams() else fail calls.invalid(words.teams_unknown)
+    (home, away) = @latest.sides() else fail calls.invalid(words.teams_unknown)
+    teams = Pair { home: home.id, away: away.id }
     if @known_teams != :these(teams) {
-      learn_teams()
-      fail calls.invalid(teams_warning()).with_code("teams_changed")
+      learn_teams(:these(teams))
+      fail warnings.teams_changed(home.id, away.id, home.name, away.name)
     }
 
-    (known, shown) = (@known_revision, @latest.revision())
-    adds_revision = shown == known and entry != @latest.entry()
+    known = @known_revision
+    adds_revision = @latest.revision() == known and entry != @latest.entry()
 
     // allow(unchecked-edit): A refresh never changes the known revision.
     seen = Seen.of(Sight { teams, revision: known })
     await scored_game.record(tournament_id, game, seen, entry) catch error {
-      // The refusal tells them of the latest revision, which is at least this one.
-      if error.code == "changed_elsewhere" { @known_revision = max(known + 1, shown) }
+      if warnings.revision_in(error) is some(revision) { @known_revision = revision }
+      if warnings.team_ids_in(error) is some((home_id, away_id)) {
+        await next_draw()  // The reply has brought the game as it is now.
+        learn_teams(:these(Pair { home: home_id, away: away_id }))
+      }
 
-      // The game comes with the reply, and may have changed again since it was refused.
-      await next_draw()
-      if error.code == "teams_changed" and error.message == teams_warning() { learn_teams() }
       fail error
     }
 
@@ -102,7 +104,12 @@ pub view ScoreForm(tournament_id: Text, game: ScoredGame, own_choices: List<Pair
 
   fn clear() {
     detail = "The game will count as unplayed. Its history is kept."
-    if await dialog.confirm("Clear this score?", detail: detail, accept: "Clear", is_destructive: true) {
+    if await dialog.confirm(
+      "Clear this score?",
+      detail: detail,
+      accept: "Clear",
+      is_destructive: true,
+    ) {
       await send(none)
     }
   }
@@ -110,6 +117,7 @@ pub view ScoreForm(tournament_id: Text, game: ScoredGame, own_choices: List<Pair
   if game.sides() is none {
     <p class="card">"This game can take a score once both its teams are known."</p>
   }
+
   (first, second) = game.sides() else return
 
   // Typing that came back could be older than the score. So none is stored for a reload, and the

@@ -41,7 +41,10 @@ pub fn ScoredGame.revision(self) -> Int {
 pub fn ScoredGame.entry(self) -> Entry? {
   match self {
     :pool(game) => Entry { goals: try game.score }
-    :knockout(game) => Entry { goals: try game.score?.goals, extra_throws: game.score?.extra_throws }
+    :knockout(game) => Entry {
+      goals: try game.score?.goals,
+      extra_throws: game.score?.extra_throws,
+    }
   }
 }
 
