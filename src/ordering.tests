@@ -1,0 +1,72 @@
+// The order that a director is shown is the one that's saved, for a draw and for the tiebreaks. The
+// cases are those of the ticket that asked for that.
+import test_tabs { BrowserTab, css }
+import server/scenarios { wait }
+import ./account { signed_in }
+import ./cup { Cup }
+import ./main { play }
+import ./standings { ladder }
+
+with scenarios, test_tabs
+
+// The names from the top of the screen down, which during a move isn't the document's order.
+fn shown(tab: BrowserTab, list: Str) -> List<Text> {
+  wait(1s)
+  (names, boxes) = (tab.texts(css("{list} strong")), tab.bounding_boxes(css("{list} strong")))
+  List
+    .filled_by(names.size, i => (boxes[i].y.to_int() else panic("it has a place"), names[i]))
+    .sorted()
+    .map(it => copy it.1)
+}
+
+// As the card instructs, with nothing to finish the move.
+fn press_handle_and_up(tab: BrowserTab, name: Str) {
+  if each(true, false) { tab.click("Move {name}") } else { tab.press_in("Move {name}", "enter") }
+  tab.press("up")
+}
+
+fn tab_to_and_press(tab: BrowserTab, button: Str) {
+  for _ in 0..6 {
+    if not tab.is_focused(button) { tab.press("tab") }
+  }
+
+  expect tab.is_focused(button)
+  tab.press("enter")
+}
+
+fn click_or_tab_to(tab: BrowserTab, button: Str) {
+  if each(true, false) { tab.click(button) } else { tab_to_and_press(tab, button) }
+}
+
+test "case 3: a draw is recorded as it's shown after a move by the keys" {
+  play(() => {
+    cup = Cup(signed_in("director"), ["Owls", "Bats", "Foxes"])
+    _ = cup.director.send(cup.formatting(1, 2))
+    cup.add_result("Owls", 2, "Bats", 1)
+    cup.add_result("Owls", 2, "Foxes", 1)
+    cup.end_play()
+    tab = cup.director.open_tab(cup.address())
+    press_handle_and_up(tab, "Foxes")
+    expect shown(tab, ".draw") == ["Foxes", "Bats"]
+    click_or_tab_to(tab, "Record this order")
+    expect tab.is_visible("The draw's order was Foxes, then Bats.")
+    expect tab.texts(css(".pairings li"))
+      == ["Final: Owls, 1st in the standings, against Foxes, 2nd in the standings."]
+  })
+}
+
+test "case 3: so is the order of the tiebreaks" {
+  play(() => {
+    cup = Cup(signed_in("director"), ["Owls", "Bats", "Foxes", "Hares"])
+    cup.add_result("Owls", 3, "Foxes", 0)
+    cup.add_result("Bats", 6, "Hares", 5)
+    expect cup.table().standings.rows[0].name == "Owls"
+    tab = cup.director.open_tab(cup.address("/setup"))
+    press_handle_and_up(tab, "Goals scored")
+    click_or_tab_to(tab, "Save order")
+    expect tab.is_visible("The standings now use this order.")
+    expect shown(tab, ".tiebreak-order")[0] == "Goals scored"
+    tab.click("Standings")
+    expect ladder(tab)[0] == "1st Bats"
+  })
+}
