@@ -1,7 +1,9 @@
 // The order that a director is shown is the one that's saved, for a draw and for the tiebreaks. The
 // cases are those of the ticket that asked for that.
+import random
 import test_tabs { BrowserTab, css }
 import server/scenarios { wait }
+import ../share/tiebreak
 import ./account { signed_in }
 import ./cup { Cup }
 import ./main { play }
@@ -11,7 +13,7 @@ with scenarios, test_tabs
 
 // The names from the top of the screen down, which during a move isn't the document's order.
 fn shown(tab: BrowserTab, list: Str) -> List<Text> {
-  wait(1s)
+  wait(300ms)  // The rows slide.
   (names, boxes) = (tab.texts(css("{list} strong")), tab.bounding_boxes(css("{list} strong")))
   List
     .filled_by(names.size, i => (boxes[i].y.to_int() else panic("it has a place"), names[i]))
@@ -68,5 +70,71 @@ test "case 3: so is the order of the tiebreaks" {
     expect shown(tab, ".tiebreak-order")[0] == "Goals scored"
     tab.click("Standings")
     expect ladder(tab)[0] == "1st Bats"
+  })
+}
+
+// ## Any way of arranging
+
+const keys: List<Text> = ["up", "down", "home", "end", "enter", "escape", "tab"]
+
+fn arrange_at_random(tab: BrowserTab, list: Str, edit rng: random.Rng) {
+  for _ in 0..3 {
+    [name, other] = rng.sample(tab.texts(css("{list} strong")), 2) else panic("it has several rows")
+    match rng.below(5) {
+      0 => tab.drag("Move {name}", "Move {other}")
+      1 => tab.tap("Move {name}")
+      2 => tab.click("Move {name}")
+      else => tab.press_in("Move {name}", "enter")
+    }
+
+    // It's usually just the arrows, which leave the row held.
+    choices = if rng.chance(0.7) { 2 } else { keys.size }
+    for _ in 0..rng.below(4) {
+      if tab.count(css("{list} li :focus")) > 0 { tab.press(keys[rng.below(choices)]) }
+    }
+  }
+}
+
+// Returns the order that was shown before the director went to the button.
+fn arrange_and_press(tab: BrowserTab, list: Str, button: Str, seed: Int) -> List<Text> {
+  var rng = random.new(seed)
+  arrange_at_random(tab, list, edit rng)
+  order = shown(tab, list)
+  match seed % 3 {
+    0 => tab.click(button)
+    1 => tab.tap(button)
+    else => tab.press_in(button, "enter")
+  }
+
+  order
+}
+
+// Nothing separates its four teams.
+fn level_cup() -> Cup {
+  cup = Cup(signed_in("director"), ["Owls", "Bats", "Foxes", "Hares"])
+  cup.add_result("Owls", 1, "Bats", 1)
+  cup.add_result("Foxes", 1, "Hares", 1)
+  cup.end_play()
+  cup
+}
+
+test "however a draw is arranged, the table gets the order that was shown" {
+  set_time_limit(2m)
+  play(() => {
+    cup = level_cup()
+    tab = cup.director.open_tab(cup.address())
+    order = arrange_and_press(tab, ".draw", "Record this order", each(0..12))
+    expect tab.is_visible("Final standings")
+    expect cup.table().standings.rows.map(row => copy row.name) == order
+  })
+}
+
+test "however the tiebreaks are arranged, they're saved in the order that was shown" {
+  set_time_limit(2m)
+  play(() => {
+    cup = level_cup()
+    tab = cup.director.open_tab(cup.address("/setup"))
+    order = arrange_and_press(tab, ".tiebreak-order", "Save order", each(12..24))
+    expect cup.setup().tiebreaks.map(it => Text(it.title())) == order
   })
 }
