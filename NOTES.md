@@ -34,6 +34,7 @@ Anyone who joins is a coach. A role holds for every tournament on the server.
 18. No correction loses another game's score, and no score is saved for teams that its official didn't see.
 19. In any game, typed goals are only saved for the teams that they were typed for, and never over a score that arrived afterward, unless the official has been warned of it.
 20. An official is never refused twice for the same change.
+21. The order that a director was shown, for a draw or the tiebreaks, is the order that's saved.
 
 ## Other rules
 Here a game is a pool game. The knockout's have their own section.
@@ -44,6 +45,7 @@ Here a game is a pool game. The knockout's have their own section.
 - Two teams in a tournament can't share a name, whatever its capitals, the spaces between its words, or any invisible marks.
 - Teams that share a place are listed by name.
 - A director can reorder the tiebreaks at any time, but can't leave one out. A new tournament starts with goal difference, then goals scored, then results among the tied teams.
+- In the lists for a draw and for the tiebreaks, each move by the arrow keys counts at once, and Escape only lets go of the row. Nothing is saved until the button is pressed.
 - A game's day and time are the venue's, and only for information. A score can be entered before or after them.
 - A round robin adds a game for each pair of teams in a pool that has none. Every pool's begin in the round after the tournament's last.
 - To remove a game or a team, its scores have to be cleared first. A game's history goes with it, so a director can erase one that way. Deleting a whole tournament deletes everything in it, and is refused if any of that has changed since the director looked.

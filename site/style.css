@@ -102,6 +102,7 @@ main h2 { font-size: 1.5rem }
 .knockout, .medals, .pairings { overflow-wrap: anywhere }
 .later-pool { margin-top: 3rem; padding-top: 1.5rem; border-top: 4px solid var(--primary-text) }
 .pairings header { justify-content: space-between }
+.order-list .sortable-news { display: none }
 .tiebreak-order small { display: block; color: var(--muted-foreground) }
 
 /* A trial has its own color and square places, so that it can't be taken for the official table. */

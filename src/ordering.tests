@@ -73,6 +73,37 @@ test "case 3: so is the order of the tiebreaks" {
   })
 }
 
+test "a screen reader is told where a row is, and never that its move was canceled" {
+  play(() => {
+    cup = level_cup()
+    tab = cup.director.open_tab(cup.address())
+    heard = css(".draw [role=status], .draw [aria-live]")
+    tab.press_in("Move Owls", "enter")
+    expect tab.texts(heard) == ["Owls, 4th of 4. The arrow keys move it."]
+    tab.press("up")
+    expect tab.texts(heard) == ["Owls, 3rd of 4. The arrow keys move it."]
+    tab.press(each("tab", "escape", "enter"))
+    expect tab.texts(heard) == ["Owls, 3rd of 4."]
+    expect shown(tab, ".draw") == ["Bats", "Foxes", "Owls", "Hares"]
+  })
+}
+
+test "a row can also be moved by a drag, or by tapping its handle and then its place" {
+  play(() => {
+    cup = level_cup()
+    tab = cup.director.open_tab(cup.address())
+    if each(true, false) {
+      tab.drag("Move Owls", "Move Bats")
+    } else {
+      tab.tap("Move Owls")
+      tab.tap(css(".draw strong", text: "Bats"))
+    }
+
+    tab.click("Record this order")
+    expect tab.is_visible("The draw's order was Owls, then Bats, then Foxes, then Hares.")
+  })
+}
+
 // ## Any way of arranging
 
 const keys: List<Text> = ["up", "down", "home", "end", "enter", "escape", "tab"]

@@ -1,10 +1,10 @@
 // Where a director records the order in which lots were drawn.
 import calls
-import extra/sortable { Sortable }
 import ../../share/format { Pool }
 import ../../share/words
 import ../../src/lots { Deadlock }
 import ../../src/teams { ListedTeam }
+import ./order_list { OrderList }
 
 pub view Lots(tournament_id: Text, pool: Pool, pool_name: Text?) {
   live deadlocks = Server.lots.list(tournament_id)
@@ -33,7 +33,7 @@ view DrawForm(tournament_id: Text, level: List<ListedTeam>) {
   <p>
     "Draw lots at the venue, and then put the winner at the top. Drag a team, or press its handle and use the arrow keys."
   </p>
-  <Sortable
+  <OrderList
     items={@arranged}
     id={team => copy team.id}
     name={team => Text(team.name)}
@@ -41,7 +41,7 @@ view DrawForm(tournament_id: Text, level: List<ListedTeam>) {
     on.move={value.apply(edit @order, id => copy id)}
   >
     view row(team) { <strong>{team.name}</strong> }
-  </Sortable>
+  </OrderList>
   <div>
     <button class="primary" on.click={await Server.lots.record(tournament_id, @order)}>
       "Record this order"

@@ -1,9 +1,10 @@
 // A director's form for the order of the tiebreaks.
 import editing { Draft }
-import extra/sortable { Sortable }
+import extra/sortable
 import widgets/toasts
 import ../../share/tiebreak { Tiebreak, TiebreakOrder }
 import ../../src/tournaments
+import ./order_list { OrderList }
 
 // Moves wait for Save, so that the public table never shows an order that's half arranged.
 pub view TiebreakForm(id: Text, saved: TiebreakOrder) {
@@ -27,7 +28,7 @@ pub view TiebreakForm(id: Text, saved: TiebreakOrder) {
   >
     <h2>"Order of the tiebreaks"</h2>
     <p>"The top one is tried first. Drag one, or press its handle and use the arrow keys."</p>
-    <Sortable
+    <OrderList
       items={@order}
       id={tiebreak => tiebreak}
       name={tiebreak => Text(tiebreak.title())}
@@ -39,7 +40,7 @@ pub view TiebreakForm(id: Text, saved: TiebreakOrder) {
       view row(tiebreak) {
         <div><strong>{tiebreak.title()}</strong> <small>{tiebreak.meaning()}</small></div>
       }
-    </Sortable>
+    </OrderList>
     <footer>
       <button>"Save order"</button>
       <p class="muted" role="status">
