@@ -3,7 +3,7 @@ import random
 import test_tabs { BrowserTab, css }
 import time
 import server/backend
-import server/scenarios
+import server/scenarios { wait }
 import ../share/score { Score }
 import ../share/tiebreak { usual_order }
 import ./account { joined, signed_in }
@@ -204,4 +204,27 @@ test "a team that has played all of its games has no outlook" {
 
   expect for_team(backend.fake_user("cy"), db, "cup", team_id("Ants")) is none
   expect for_team(backend.fake_user("cy"), db, "cup", team_id("Bats"))?.opponent == "Cats"
+}
+
+// ## A team that has no games left
+
+const stays = "That team has no games left."
+const may_move = "That team has no games left, but the other games may still move it."
+
+test "only an unplayed game in its own pool may still move a team" with scenarios, test_tabs {
+  play(() => {
+    pools: List<List<Text>> = [["Owls", "Bats", "Foxes"], ["Hares", "Moles"]]
+    cup = Cup.with_pools(signed_in("director"), pools, 0)
+    cup.add_result("Owls", 2, "Bats", 1)
+    _ = cup.add_game("Hares", "Moles")
+    tab = joined("cy").open_tab(cup.address("/trial"))
+    tab.type("Your team", "Owls")
+    expect tab.texts(css(".outlook p")) == [stays]
+
+    _ = cup.add_game("Bats", "Foxes")
+    wait(5s)
+    expect tab.texts(css(".outlook p")) == [may_move]
+    try_by_form(tab, "Bats", 1, "Foxes", 0)
+    expect tab.texts(css(".outlook p")) == [may_move]
+  })
 }
