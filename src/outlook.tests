@@ -228,3 +228,37 @@ test "only an unplayed game in its own pool may still move a team" with scenario
     expect tab.texts(css(".outlook p")) == [may_move]
   })
 }
+
+type Fate = unlisted | unplayed | tried | played
+
+// Each pool has three teams, and so three games that it could have.
+test "what a coach is told of a team goes by its own pool's games alone" (fates: [Fate; 6])
+    with scenarios, test_tabs {
+  play(() => {
+    pools: List<List<Text>> = [["Owls", "Bats", "Foxes"], ["Hares", "Moles", "Lynx"]]
+    (cup, coach) = (Cup.with_pools(signed_in("director"), pools, 0), joined("cy"))
+    var waiting = List<Text>()  // The teams that have a game with no official score.
+    for i, fate in fates {
+      (home, away) = (pools[i / 3][i % 3], pools[i / 3][(i + 1) % 3])
+      if fate is not :unlisted { _ = cup.add_game(home, away) }
+      if fate is :played { cup.enter(home, 2, away, 1) }
+      if fate is :tried { coach.send(cup.trying(home, 2, away, 1)) }
+      if fate is :unplayed | :tried { waiting.extend([home, away]) }
+    }
+
+    tab = coach.open_tab(cup.address("/trial"))
+    expect tab.is_visible("Your team") == not waiting.is_empty()
+    if waiting.is_empty() { return }
+    for names in pools {
+      for name in names {
+        tab.type("Your team", name)
+        [told] = tab.texts(css(".outlook p")) else panic("it says one thing")
+        if waiting.has(name) {
+          expect told.starts_with("Where the next game")
+        } else {
+          expect told == if names.any(it => waiting.has(it)) { may_move } else { stays }
+        }
+      }
+    }
+  })
+}
