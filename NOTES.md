@@ -57,7 +57,7 @@ Here a game is a pool game. The knockout's have their own section.
 - A pool's heading is "Final standings" only when play is ended and no lots remain to be drawn in that pool.
 - While play is open, the standings and Read aloud say "Every game listed so far has been played." if that's so, and that lots wait if any teams share a place.
 - Tournaments that were saved before play could be ended open with the places that they had. One opens with play ended only if a draw was deciding a place. A draw that wasn't is dropped.
-- What a team needs is worked out within its pool, for its next unplayed game, over every score up to 20 goals a side.
+- What a team needs is worked out within its pool, for its next unplayed game, over every score up to 20 goals a side. If it has no games left, the coach is only told that other games may still move it while one in its own pool has no official score, whatever they've tried.
 - If someone else has changed a score since an official opened its game, their next save or clear is refused, and they're told who entered what. Pressing again then replaces that score, unless it has changed since the refusal. New teams and a newer score are two changes, and each has its own warning.
 - Goals that an official has typed and not saved are gone once they leave the game or reload it, and coming back opens it afresh. The same goes for a knockout game.
 - A score's history shows everyone the name of the official who entered it. Two people may share a name.

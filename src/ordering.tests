@@ -3,7 +3,6 @@
 import random
 import test_tabs { BrowserTab, css }
 import server/scenarios { wait }
-import ../share/tiebreak
 import ./account { signed_in }
 import ./cup { Cup }
 import ./main { play }

@@ -39,11 +39,7 @@ view TrialScreen(id: Text, edit team: Text = "") at "/tournaments/{id}/trial" in
   } else {
     <div class="with-aside aside-first trial">
       <div class="stack">
-        <OutlookCard
-          rows={@trial.pools.flat_map(table => copy table.official_rows)}
-          team_id={edit @team}
-          outlook={@needs}
-        />
+        <OutlookCard trial={@trial} team_id={edit @team} outlook={@needs}/>
         <OpenGames tournament_id={id} trial={@trial}/>
       </div>
       <div class="stack">
