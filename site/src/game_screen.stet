@@ -17,6 +17,7 @@ view GameScreen(
   live history = await Server.scores.history(id, game_id)
   live viewer = await Server.account.viewer()
 
+  // The teams that the viewer has given this game, in turn.
   var own_choices = List<Pair>()
 
   <title>{game_text.matchup(@game)}</title>

@@ -103,6 +103,7 @@ pub view ScoreForm(tournament_id: Text, game: ScoredGame, own_choices: List<Pair
   }
 
   fn clear() {
+    @has_begun = true
     detail = "The game will count as unplayed. Its history is kept."
     if await dialog.confirm(
       "Clear this score?",
@@ -127,7 +128,6 @@ pub view ScoreForm(tournament_id: Text, game: ScoredGame, own_choices: List<Pair
     key={@visit}
     data-never-store=""
     on.input={@has_begun = true}
-    on.click={@has_begun = true}
     on.submit={
       await save(form) catch error {
         // These goals were typed for other teams, so a second press mustn't save them.
@@ -162,7 +162,7 @@ pub view ScoreForm(tournament_id: Text, game: ScoredGame, own_choices: List<Pair
       <div>
         <label>
           "Winner on extra throws"
-          <select name="extra_throws">
+          <select name="extra_throws" autocomplete="off">
             <option value="">"None, since the score isn't level"</option>
             <option value="home">{first.name}</option>
             <option value="away">{second.name}</option>
