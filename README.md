@@ -34,7 +34,7 @@ Open http://127.0.0.1:8081, sign in as that director, and load the sample tourna
 ## What's proved
 The proofs are about the server's calls, and only those that return. They rely on Stet's store to keep its tables, and on each caller having the right role. Signing in and giving out roles are only tested.
 
-Nothing about the page is proved. Where a rule below says what a screen had or sent, that may not be what the person saw. The score forms have known bugs of that kind, in which goals that were typed earlier replace a newer score, or go to the wrong teams, with no warning. REVIEWS.md lists them.
+Nothing about the page is proved. Where a rule below says what a screen had or sent, it's only tested that this is what the person saw. That goes for the score form's warnings, and for the order of a draw or the tiebreaks.
 
 **Each pool's table** that the official and trial queries send, for any teams, games and order of tiebreaks (src/table_spec.stet and src/ranking_spec.stet):
 - It's worked out from just that pool's teams and games, the tournament's tiebreaks, and each game's latest score. Recorded draws only count while play is ended. A game counts in its first team's pool, and that the second is there too is checked on every change.
@@ -106,6 +106,9 @@ A game's two teams are different and in one pool, and neither is removed without
 - Generated tournaments with earlier draws keep their places when they're converted, and scenes start the server on rows in earlier layouts.
 - How a score is said is tried with generated names, and read back from each screen.
 - Scenes open the page as each kind of person. They cover old screens, a score that arrives during another save, officials who save at once, directors who remove each other at once, a score that races its team's removal, the end of play racing a clear or a new game, a team's move racing a game for it, a change of teams racing a score, another director or its new team's leaving, the knockout's start racing a correction, a knockout score racing a change to its teams or a cancellation, lost replies, restarts and direct calls to the server. The races run in only a few orders.
+- src/score_form_runs.tests has an official type, save, clear, leave, come back and go offline at random, in a pool game or a final, while someone else changes its score and its teams. Requests and replies are held up too. Each press has to save just what was typed, for the teams that it was typed for, or else warn of a change that they haven't been told of.
+- src/ordering.tests arranges a draw and the tiebreaks at random by keys, mouse and taps, and the order that's drawn in Chromium has to be the one that's saved.
+- Whether a team that has no games left may still move is read back for generated pairs of pools.
 - A scene is played with a coach's trial and without it, and everyone else has to get the same replies.
 - A search sends generated requests, looking for one that breaks a rule or panics. It can't replay using a mailed link, so only scenes have that succeed.
 - test/largest.py runs 24 teams and 600 games through the built server, in one pool and in four.
@@ -114,6 +117,19 @@ Nothing limits how often someone reads. The list of tournaments ranks each one a
 
 Reading aloud is tested with a fake voice, and a visitor's buttons are pressed at random during a reading. Nothing that calls the server is tested during one, such as following a link, reloading, trying a score or ending play, since Stet's test runner hangs on that. The test that presses everything at random has Chromium's own voice, which ends at once on a machine that has none. Nobody has yet tried the app with a real voice or a screen reader.
 
+## Known limits
+The reviews found these, and they're waiting for the owner to decide. REVIEWS.md has the details.
+- A draw that a correction has set aside is lost for good, with no warning, if any of its teams then takes part in another draw.
+- If a director swaps two teams' names by renaming them, goals that an official has already typed stay with the teams, and so go under the other name. They aren't warned.
+- Removing a team removes its games, even one that it was given while the director was being asked to confirm. Each game's history goes too, including cleared scores from when it had other teams.
+- If another director starts the knockout first, the button that starts it becomes the one that cancels it, and that doesn't ask.
+- Play can be ended while a pool has teams but no games, and that pool is then offered lots for 1st place.
+- A director's invitations still work after they've been disabled.
+- Anyone can join under any name, even "The director", and a name can't be changed afterward.
+- A reading carries on with the old table after a score has changed it, and doesn't say so.
+- What a team needs has no Read aloud, and isn't announced to a screen reader when a team is chosen.
+- A name that ends in a period gets another at the end of a sentence, as in "Gold goes to Blind S.C.."
+
 ## The code
 src/ is the server. Start with ranking.stet and reasons.stet for the table, seeding.stet and bracket.stet for the knockout, state.stet for the saved data and its rules, and access.stet for who may do what. The files that end in _spec or _lemmas, privacy.stet and pools_apart.stet are only for proofs. site/ is the page, and share/ is what both use. Run `stet accept` after changing a saved type.
 
@@ -121,6 +137,7 @@ The page uses Stet's look, data table, sortable lists, dialogs, toasts and icons
 - The data table has the figures, but the standings themselves are an ordered list, since a sentence between two rows reads badly as a table's cell.
 - Tabs, since a tournament's sections are screens with addresses of their own, and so are links.
 - `calls.deciding_on`, for the score form alone, since it takes a score that arrives during a save for the official's own.
+- The sortable lists' own announcements, and their way of taking back a move that hasn't been dropped. Here a move counts as soon as it's shown (site/src/order_list.stet).
 - The combobox, since a plain select is enough for 24 teams.
 
 ## Putting it online
