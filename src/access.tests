@@ -92,7 +92,7 @@ test "nobody else can tell that a coach has tried a score, not even a director" 
     cup.director.send(Server.lots.record(spare.id, [spare.team("Cats"), spare.team("Dogs")]))
     spare.start_knockout()
     cup.director.send(spare.scoring(:final, 1, 0))
-    seen = Seen.of(cup.director.send(Server.tournaments.setup(spare.id)))
+    seen = Seen.of(spare.setup())
     cup.director.send(Server.tournaments.delete(seen))
   })
 }
@@ -101,7 +101,7 @@ test "nobody else can tell that a coach has tried a score, not even a director" 
 // too. The game between Owls and Bats is left unplayed.
 fn try_edits(cup: Cup, outsider: TestClient) {
   (game, owls, bats) = (cup.game("Owls", "Bats"), cup.team("Owls"), cup.team("Bats"))
-  setup = cup.director.send(Server.tournaments.setup(cup.id))
+  setup = cup.setup()
   _ = outsider.post_call(Server.games.move(cup.id, game.id, Edit.of(game.slot, Slot { round: 2 })))
   _ = outsider.post_call(
     Server.tournaments.order_tiebreaks(cup.id, Edit.of(usual_order, reversed_order))
@@ -215,7 +215,7 @@ fn send_examples(name: Str, director: TestClient) {
   _ = director.send(Server.games.move(cup.id, game.id, Edit.of(game.slot, slot)))
   director.send(Server.games.remove(cup.id, Seen.of(cup.game(owls, bats))))
   director.send(Server.teams.remove(cup.id, Seen.of(game.home)))
-  setup = director.send(Server.tournaments.setup(cup.id))
+  setup = cup.setup()
   director.send(Server.tournaments.delete(Seen.of(setup)))
 }
 

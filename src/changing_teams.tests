@@ -11,7 +11,6 @@ import ./main { play }
 import ./outlook
 import ./people { invited }
 import ./records { Pair, Slot }
-import ./scores
 import ./teams
 import ./trials
 
@@ -32,10 +31,6 @@ fn mistaken() -> (Cup, Text) {
   (cup, id)
 }
 
-fn fixtures(cup: Cup) -> List<Text> {
-  cup.games().map(game => "{game.slot.round} {game.home.name}-{game.away.name}")
-}
-
 fn progress(cup: Cup) -> List<Text> { cup.official().pools.map(table => copy table.progress) }
 
 test "case 1: a game gets another team, and all else stays, through a restart" {
@@ -45,7 +40,7 @@ test "case 1: a game gets another team, and all else stays, through a restart" {
     cup.change_teams(id, "Owls", "Foxes")
     kill()
     start([])
-    expect fixtures(cup) == ["1 Owls-Bats", "1 Hares-Lynx", "2 Owls-Foxes"]
+    expect cup.fixtures() == ["1 Owls-Bats", "1 Hares-Lynx", "2 Owls-Foxes"]
     expect cup.games()[..2] == before[..2] and cup.games()[2].slot == second_round()
     expect cup.official() == tables and progress(cup)[0] == "1 of 2 games played."
   })
@@ -75,7 +70,7 @@ test "case 3: so does a later round robin" {
     (cup, id) = mistaken()
     cup.change_teams(id, "Owls", "Foxes")
     expect cup.director.send(Server.games.add_round_robin(cup.id)) == 3
-    expect fixtures(cup)[3..] == ["3 Bats-Foxes", "3 Lynx-Moles", "4 Moles-Hares"]
+    expect cup.fixtures()[3..] == ["3 Bats-Foxes", "3 Lynx-Moles", "4 Moles-Hares"]
   })
 }
 
@@ -86,7 +81,7 @@ test "case 4: a game can go to another pool, or to teams that have met, or be tu
     expect progress(cup) == ["Every game listed so far has been played.", "0 of 2 games played."]
     for (home, away) in [("Owls", "Bats"), ("Bats", "Owls")] {
       cup.change_teams(id, home, away)
-      expect fixtures(cup) == ["1 Owls-Bats", "1 Hares-Lynx", "2 {home}-{away}"]
+      expect cup.fixtures() == ["1 Owls-Bats", "1 Hares-Lynx", "2 {home}-{away}"]
       expect cup.games()[2].slot == second_round()
       expect progress(cup) == ["1 of 2 games played.", "0 of 1 game played."]
     }
@@ -129,13 +124,7 @@ test "it needs a game and teams of its own tournament, and a screen that isn't b
     late = cup.changing_teams(id, "Foxes", "Bats")
     cup.change_teams(id, "Owls", "Foxes")
     expect cup.director.send(late) fails e and e.code == "changed_elsewhere"
-    expect fixtures(cup)[2] == "2 Owls-Foxes"
-  })
-}
-
-fn history(cup: Cup, id: Str) -> List<Text> {
-  anonymous().send(Server.scores.history(cup.id, id)).map(line => {
-    line.score?.spoken(line.names.home, line.names.away) else "cleared"
+    expect cup.fixtures()[2] == "2 Owls-Foxes"
   })
 }
 
@@ -154,8 +143,13 @@ test "a history keeps the teams of each score, even once they're renamed or remo
 
     _ = cup.director.send(Server.teams.rename(cup.id, cup.team("Hares"), Edit.of("Hares", "Elks")))
     cup.director.send(Server.teams.remove(cup.id, Seen.of(lynx)))
-    expect history(cup, id)
-      == ["Foxes 4, Bats 3", "cleared", "Moles 7, Elks 0", "cleared", "Elks 2, Lynx 1"]
+    expect cup.history(id) == [
+      "The director: Foxes 4, Bats 3",
+      "The director: cleared",
+      "The director: Moles 7, Elks 0",
+      "The director: cleared",
+      "The director: Elks 2, Lynx 1",
+    ]
   })
 }
 
@@ -309,11 +303,11 @@ test "a director is shown another's change before they replace it" with test_tab
     wait(5s)
     tab.click("Save teams")
     expect tab.has_text(css("body"), "This changed to “Owls in Pool A” while you were editing.")
-    expect fixtures(cup)[2] == "2 Bats-Owls"
+    expect cup.fixtures()[2] == "2 Bats-Owls"
     tab.click("Keep mine")
     tab.click("Save teams")
     expect tab.is_visible("This game is now Bats against Foxes.")
-      and fixtures(cup)[2] == "2 Bats-Foxes"
+      and cup.fixtures()[2] == "2 Bats-Foxes"
   })
 }
 
@@ -333,11 +327,11 @@ test "an official who opened the game before its teams changed is refused, once"
     expect tab.has_text(css("form"), "Nothing was saved. This game is now {home} against {away}.")
     expect tab.value("Goals for {home}") == "" and tab.value("Goals for {away}") == ""
     tab.click("Save score")
-    expect history(cup, id).is_empty()
+    expect cup.history(id).is_empty()
 
     type_goals(tab, home, 1, away, 0)
     tab.click("Save score")
-    expect history(cup, id) == ["{home} 1, {away} 0"]
+    expect cup.history(id) == ["ola: {home} 1, {away} 0"]
   })
 }
 
@@ -353,12 +347,12 @@ test "so is one who goes to clear a score, which then takes its own warning" wit
       tab.click("Clear score")
       tab.click("Clear")
       expect tab.has_text(css("body"), warning) and tab.value("Goals for Foxes") == ""
-      expect history(cup, id) == ["Owls 1, Foxes 0"]
+      expect cup.history(id) == ["The director: Owls 1, Foxes 0"]
     }
 
     tab.click("Clear score")
     tab.click("Clear")
-    expect history(cup, id) == ["cleared", "Owls 1, Foxes 0"]
+    expect cup.history(id) == ["ola: cleared", "The director: Owls 1, Foxes 0"]
   })
 }
 
@@ -375,7 +369,7 @@ test "a score that arrives while the teams are being saved isn't overwritten uns
     type_goals(tab, "Owls", 1, "Foxes", 0)
     tab.click("Save score")
     expect tab.has_text(css("form"), "Nothing was saved. pat has entered Owls 6, Foxes 2")
-    expect history(cup, id) == ["Owls 6, Foxes 2"]
+    expect cup.history(id) == ["pat: Owls 6, Foxes 2"]
   })
 }
 

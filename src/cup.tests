@@ -4,6 +4,7 @@ import server/scenarios { TestClient, anonymous }
 import ../share/format { Format, Pool }
 import ../share/score { Goals, Score, Side }
 import ../share/stage { Stage }
+import ./account { signed_in }
 import ./ending
 import ./games { ListedGame }
 import ./knockout { KnockoutGame }
@@ -59,6 +60,18 @@ pub fn Cup.add_game(self, home: Str, away: Str, round: Round = 1) -> Text {
 
 pub fn Cup.games(self) -> List<ListedGame> { anonymous().send(Server.games.list(@id)) }
 
+// Each game's round and teams, as in "1 Owls-Bats".
+pub fn Cup.fixtures(self) -> List<Text> {
+  @games().map(game => "{game.slot.round} {game.home.name}-{game.away.name}")
+}
+
+// The newest line comes first, as in "ola: Owls 5, Bats 3" or "ola: cleared".
+pub fn Cup.history(self, game_id: Str) -> List<Text> {
+  anonymous().send(Server.scores.history(@id, game_id)).map(line => {
+    "{line.official}: {line.score?.spoken(line.names.home, line.names.away) else "cleared"}"
+  })
+}
+
 pub fn Cup.game(self, home: Str, away: Str) -> ListedGame {
   @games().first_where(game => game.home.name == home and game.away.name == away)
     else panic("no game between {home} and {away}")
@@ -105,6 +118,13 @@ pub fn Cup.trying(
 pub fn Cup.clearing(self, home: Str, away: Str) -> ExportCall<()> {
   game = @game(home, away)
   Server.scores.clear(@id, game.id, sight_of(game))
+}
+
+// Also returns the id of its one game, which is Owls against Bats. Foxes have none.
+pub fn one_game() -> (Cup, Text) {
+  cup = Cup(signed_in("director"), ["Owls", "Bats", "Foxes"])
+  id = cup.add_game("Owls", "Bats")
+  (cup, id)
 }
 
 // Four teams have played every game. Owls, Bats and Cats beat each other in a circle. Owls have the
@@ -157,6 +177,11 @@ pub fn Cup.address(self, screen: Str = "") -> Text { "/tournaments/{@id}{screen}
 
 pub fn Cup.knockout_game(self, stage: Stage) -> KnockoutGame {
   anonymous().send(Server.knockout.game(@id, stage))
+}
+
+pub fn Cup.knockout_history(self, stage: Stage) -> List<Text> {
+  lines = anonymous().send(Server.knockout_scores.history(@id, stage))
+  lines.map(line => "{line.official}: {line.result else "cleared"}")
 }
 
 fn Cup.sight(self, stage: Stage) -> Seen<Sight> {

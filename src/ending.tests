@@ -10,7 +10,7 @@ import ./main { play }
 import ./people { invited }
 import ./records { Slot }
 import ./teams
-import ./tournaments { Setup }
+import ./tournaments
 
 with scenarios
 
@@ -55,15 +55,13 @@ fn one_tie() -> Cup {
   cup
 }
 
-fn setup(cup: Cup) -> Setup { cup.director.send(Server.tournaments.setup(cup.id)) }
-
 const reopen_first = "Play has ended. A director has to reopen play first."
 
 test "while play is ended, no team or game comes or goes, and no score is cleared" {
   play(() => {
     cup = one_tie()
     cup.end_play()
-    (director, before) = (cup.director, setup(cup))
+    (director, before) = (cup.director, cup.setup())
     replies = [
       director.post_call(Server.games.add(cup.id, cup.team("Owls"), cup.team("Foxes"), Slot {
         round: 2,
@@ -75,7 +73,7 @@ test "while play is ended, no team or game comes or goes, and no score is cleare
       director.post_call(cup.clearing("Owls", "Bats")),
     ]
     for reply in replies { expect reply.contains(reopen_first) }
-    expect setup(cup) == before and before.teams[1].name == "Foxes"
+    expect cup.setup() == before and before.teams[1].name == "Foxes"
   })
 }
 
@@ -101,7 +99,7 @@ test "everything else still works, and leaves play ended" {
       :goals_scored, :head_to_head, :goal_difference,
     ])))
     expect cup.official().is_ended and cup.table().standings.rows[0].name == "Wrens"
-    director.send(Server.tournaments.delete(Seen.of(setup(cup))))
+    director.send(Server.tournaments.delete(Seen.of(cup.setup())))
     expect cup.games() fails e and e.kind is :not_found
   })
 }

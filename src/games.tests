@@ -9,16 +9,12 @@ import ./trials { half_played }
 
 with scenarios
 
-fn fixtures(cup: Cup) -> List<Text> {
-  cup.games().map(game => "{game.slot.round} {game.home.name}-{game.away.name}")
-}
-
 test "a round robin adds just the pairs that have no game, in new rounds" {
   play(() => {
     cup = Cup(signed_in("director"), ["A", "B", "C"])
     _ = cup.add_game("C", "A", round: 4)
     expect cup.director.send(Server.games.add_round_robin(cup.id)) == 2
-    expect fixtures(cup) == ["4 C-A", "5 B-C", "6 A-B"]
+    expect cup.fixtures() == ["4 C-A", "5 B-C", "6 A-B"]
     expect cup.director.send(Server.games.add_round_robin(cup.id)) == 0
   })
 }
@@ -46,7 +42,7 @@ test "games are listed by round, day and time, and a day that has passed is allo
       _ = cup.director.send(Server.games.add(cup.id, cup.team(home), cup.team("D"), slot))
     }
 
-    expect fixtures(cup) == ["1 C-D", "1 B-D", "1 A-D", "1 A-C", "2 A-B"]
+    expect cup.fixtures() == ["1 C-D", "1 B-D", "1 A-D", "1 A-C", "2 A-B"]
   })
 }
 
@@ -60,7 +56,7 @@ test "a game isn't moved or removed from a screen that's behind" {
     expect cup.director.send(moving) fails e and e.code == "changed_elsewhere"
     expect cup.director.send(Server.games.remove(cup.id, Seen.of(seen))) fails e
       and e.code == "changed_elsewhere"
-    expect fixtures(cup) == ["2 A-B"]
+    expect cup.fixtures() == ["2 A-B"]
   })
 }
 
@@ -69,7 +65,7 @@ test "a team's games are removed with it, and no others" {
     cup = Cup(signed_in("director"), ["A", "B", "C"])
     _ = cup.director.send(Server.games.add_round_robin(cup.id))
     cup.director.send(Server.teams.remove(cup.id, Seen.of(cup.game("A", "B").home)))
-    expect fixtures(cup) == ["1 B-C"]
+    expect cup.fixtures() == ["1 B-C"]
   })
 }
 

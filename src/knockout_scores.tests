@@ -3,7 +3,7 @@ import calls { Edit }
 import tasks
 import test_tabs { BrowserTab, css, open_tab }
 import time
-import server/scenarios { anonymous, kill, start, wait }
+import server/scenarios { kill, start, wait }
 import ./account { joined }
 import ./cup { Cup }
 import ./knockout { started }
@@ -19,12 +19,6 @@ with scenarios
 fn sides(cup: Cup, stage: Stage) -> Text {
   game = cup.knockout_game(stage)
   "{game.home.description} | {game.away.description}"
-}
-
-fn entries(cup: Cup, stage: Stage) -> List<Text> {
-  anonymous()
-    .send(Server.knockout_scores.history(cup.id, stage))
-    .map(line => { "{line.official}: {line.result else "cleared"}" })
 }
 
 // Moles have beaten Owls on extra throws, and Hares have beaten Bats.
@@ -71,7 +65,7 @@ test "case 5: just a level score names who won on extra throws, and the winners 
     expect ola.send(cup.scoring(:semifinal_1, 4, 4)) fails e
       and e.message == "The score is level, so say who won on extra throws."
     ola.send(cup.scoring(:semifinal_1, 4, 4, extra_throws: :away))
-    expect entries(cup, :semifinal_1) == ["ola: Owls 4, Moles 4. Moles won on extra throws"]
+    expect cup.knockout_history(:semifinal_1) == ["ola: Owls 4, Moles 4. Moles won on extra throws"]
     expect cup.cancel_knockout() fails e
       and e.message == "The knockout can't be canceled, since semifinal 1 has a score."
     expect ola.send(cup.scoring(:semifinal_2, 6, 2, extra_throws: each(:home, :away))) fails e
@@ -118,7 +112,7 @@ test "case 6: a winner only changes once the games that it feeds are cleared, wh
     expect cup.knockout_game(:final).when == when
     expect ola.send(late) fails e
       and e.message == "Nothing was saved. This game is now Moles against Bats."
-    expect entries(cup, :final) == ["ola: cleared", "The director: Moles 1, Hares 5"]
+    expect cup.knockout_history(:final) == ["ola: cleared", "The director: Moles 1, Hares 5"]
   })
 }
 
@@ -172,7 +166,7 @@ test "canceling keeps a game's history, even of a team that's removed, and its s
     cup.start_knockout()
     expect director.send(late) fails e
       and e.message == "Nothing was saved. This game is now Owls against A3."
-    expect entries(cup, :final)[1] == "The director: Owls with 3 goals, A2 with 0 goals"
+    expect cup.knockout_history(:final)[1] == "The director: Owls with 3 goals, A2 with 0 goals"
   })
 }
 
@@ -265,7 +259,7 @@ test "case 6: an official who opened the final before its teams changed is refus
 
     if not is_behind {
       save_by_form(tab, "Moles", 3, "Bats", 1)
-      expect entries(cup, :final)[0] == "ola: Moles 3, Bats 1"
+      expect cup.knockout_history(:final)[0] == "ola: Moles 3, Bats 1"
     }
   })
 }
@@ -279,7 +273,8 @@ test "a score that arrives while an official is typing stops their save, once" w
     save_by_form(tab, "Owls", 1, "Moles", 0)
     expect tab.has_text(css("form"), "The director has entered Owls 5, Moles 3.")
     tab.click("Save score")
-    expect entries(cup, :semifinal_1) == ["ola: Owls 1, Moles 0", "The director: Owls 5, Moles 3"]
+    expect cup.knockout_history(:semifinal_1)
+      == ["ola: Owls 1, Moles 0", "The director: Owls 5, Moles 3"]
   })
 }
 

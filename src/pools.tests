@@ -27,14 +27,10 @@ pub fn event() -> Cup {
   cup
 }
 
-fn fixtures(cup: Cup) -> List<Text> {
-  cup.games().map(game => "{game.slot.round} {game.home.name}-{game.away.name}")
-}
-
 test "case 1: a round robin fills both pools in the same rounds, which then stay apart" {
   play(() => {
     (cup, (ola, _)) = (event(), invited("ola", :official))
-    expect fixtures(cup) == [
+    expect cup.fixtures() == [
       "1 Foxes-Owls", "1 Lynx-Moles", "2 Owls-Bats", "2 Moles-Hares", "3 Bats-Foxes",
       "3 Hares-Lynx",
     ]
@@ -56,7 +52,7 @@ test "a round robin's new rounds begin together, whatever each pool has played" 
     cup = Cup.with_pools(signed_in("director"), [["A", "B", "C"], ["D", "E"], ["F"], []], 0)
     _ = cup.add_game("B", "C", round: 4)
     expect cup.director.send(Server.games.add_round_robin(cup.id)) == 3
-    expect fixtures(cup) == ["4 B-C", "5 C-A", "5 D-E", "6 A-B"]
+    expect cup.fixtures() == ["4 B-C", "5 C-A", "5 D-E", "6 A-B"]
 
     alone = Cup.with_pools(cup.director, [["A"], ["B"]], 0)
     expect cup.director.send(Server.games.add_round_robin(alone.id)) fails e

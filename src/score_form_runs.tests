@@ -3,12 +3,10 @@
 // own state. It's the same for a pool game and a final.
 import random
 import test_tabs { BrowserTab, css, role }
-import server/scenarios { anonymous, wait }
-import ./cup { Cup }
-import ./knockout_scores
+import server/scenarios { wait }
+import ./cup { Cup, one_game }
 import ./main { play }
-import ./score_forms { is_told, one_finalist, open_as_official, pool_game, two_finalists }
-import ./scores
+import ./score_forms { is_told, one_finalist, open_as_official, two_finalists }
 
 with scenarios, test_tabs
 
@@ -42,18 +40,11 @@ fn Run.teams(self) -> Teams {
   }
 }
 
-data Line { official: Text, result: Text }
-
 // The oldest line comes first.
-fn Run.history(self) -> List<Line> {
+fn Run.history(self) -> List<Text> {
   lines = match @game {
-    :pool(id) => anonymous().send(Server.scores.history(@cup.id, id)).map(line => Line {
-      official: line.official,
-      result: line.score?.spoken(line.names.home, line.names.away) else "cleared",
-    })
-    :final => anonymous()
-      .send(Server.knockout_scores.history(@cup.id, :final))
-      .map(line => Line { official: line.official, result: line.result else "cleared" })
+    :pool(id) => @cup.history(id)
+    :final => @cup.knockout_history(:final)
   }
 
   lines.reversed()
@@ -184,7 +175,7 @@ fn Run.go_offline_for_a_while(edit self) {
 type Delay = no_delay | request | reply
 
 // Returns the teams and the history that the press finds when it arrives.
-fn Run.click(edit self, is_clearing: Bool, delay: Delay) -> (Teams, List<Line>) {
+fn Run.click(edit self, is_clearing: Bool, delay: Delay) -> (Teams, List<Text>) {
   var found = (@teams(), @history())
   if delay is :request { @tab.set_network(:offline) }
   if delay is :reply { @tab.set_network(:lost_reply(1)) }
@@ -213,7 +204,7 @@ fn Run.press(edit self, is_clearing: Bool) {
   meant: Text = if is_clearing { "cleared" } else { @typed else panic("nobody typed these goals") }
   delay = if @has_seen_others { Delay.no_delay } else { Delay.all[@rng.below(3)] }
   (teams, history) = @click(is_clearing, delay)
-  saved = @history()[history.size..].filter(it => it.official == "ola").map(it => copy it.result)
+  saved = @history()[history.size..].filter(line => line.starts_with("ola: "))
   if teams.is_empty() {
     expect saved.is_empty()
   } else if @has_seen_others or teams != shown {
@@ -221,11 +212,11 @@ fn Run.press(edit self, is_clearing: Bool) {
     expect is_told(@tab, "This game is now {teams[0]} against {teams[1]}.")
     @learn_teams(teams)
   } else if history.size > @lines_known {
-    news = history[history.size - 1].result
+    news = history[history.size - 1].cut_text(": ").1 else panic("a line names its official")
     expect saved.is_empty() and @tab.texts(role(:alert)).any(it => it.contains(news))
     @lines_known = history.size
   } else {
-    expect saved == [meant]
+    expect saved == ["ola: {meant}"]
     expect is_clearing or not @tab.has_text(css("main"), "Nothing was saved")
     @lines_known = history.size + 1
   }
@@ -255,7 +246,7 @@ fn started(seed: u32) -> Run {
     0 => (one_finalist(), :final, "/knockout/final")
     1 => (two_finalists(), :final, "/knockout/final")
     else => {
-      (pools, id) = pool_game()
+      (pools, id) = one_game()
       (pools, :pool(id), "/games/{id}")
     }
   }

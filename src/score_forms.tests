@@ -4,20 +4,12 @@ import test_tabs { BrowserTab, css, role }
 import server/scenarios { anonymous, wait }
 import ../share/score { Goals }
 import ./account { signed_in }
-import ./cup { Cup }
+import ./cup { Cup, one_game }
 import ./knockout
 import ./main { play }
 import ./people { invited }
-import ./scores
 
 with scenarios, test_tabs
-
-// Also returns the id of its one game, which is Owls against Bats.
-pub fn pool_game() -> (Cup, Text) {
-  cup = Cup(signed_in("director"), ["Owls", "Bats", "Foxes"])
-  id = cup.add_game("Owls", "Bats")
-  (cup, id)
-}
 
 // Owls are in the final, and Hares have yet to play Bats for the other place.
 pub fn one_finalist() -> Cup {
@@ -40,12 +32,6 @@ pub fn two_finalists() -> Cup {
 
 pub fn open_as_official(cup: Cup, screen: Str) -> BrowserTab {
   invited("ola", :official).0.open_tab(cup.address(screen))
-}
-
-fn history(cup: Cup, id: Str) -> List<Text> {
-  anonymous().send(Server.scores.history(cup.id, id)).map(line => {
-    line.score?.spoken(line.names.home, line.names.away) else "cleared"
-  })
 }
 
 fn gold(cup: Cup) -> Text? {
@@ -75,18 +61,18 @@ fn come_back(tab: BrowserTab, links: [Str]) {
 
 test "case 1: goals that were typed before leaving don't replace a newer score" {
   play(() => {
-    (cup, id) = pool_game()
+    (cup, id) = one_game()
     tab = open_as_official(cup, "/games/{id}")
     type_goals(tab, "Owls", 6, "Bats", 2)
     tab.click("Standings")
     cup.enter("Owls", 3, "Bats", 3)
     come_back(tab, ["Games", "Owls 3, Bats 3"])
     tab.click("Save score")
-    expect history(cup, id) == ["Owls 3, Bats 3"] and are_empty(tab, "Owls", "Bats")
+    expect cup.history(id) == ["The director: Owls 3, Bats 3"] and are_empty(tab, "Owls", "Bats")
 
     type_goals(tab, "Owls", 6, "Bats", 2)
     tab.click("Save score")
-    expect history(cup, id) == ["Owls 6, Bats 2", "Owls 3, Bats 3"]
+    expect cup.history(id) == ["ola: Owls 6, Bats 2", "The director: Owls 3, Bats 3"]
   })
 }
 
@@ -194,7 +180,7 @@ test "case 7: a save that's overtaken by other teams is only refused once" {
 
 test "case 4: goals that were typed during a change of teams that's then undone are refused, once" {
   play(() => {
-    (cup, id) = pool_game()
+    (cup, id) = one_game()
     tab = open_as_official(cup, "/games/{id}")
     (home, away, opponent) = each(("Bats", "Owls", "Bats"), ("Owls", "Foxes", "Foxes"))
     cup.change_teams(id, home, away)
@@ -203,12 +189,12 @@ test "case 4: goals that were typed during a change of teams that's then undone 
     cup.change_teams(id, "Owls", "Bats")
     wait(5s)
     tab.click("Save score")
-    expect history(cup, id).is_empty()
+    expect cup.history(id).is_empty()
     expect is_told(tab, "This game is now Owls against Bats.") and are_empty(tab, "Owls", "Bats")
 
     type_goals(tab, "Owls", 6, "Bats", 2)
     tab.click("Save score")
-    expect history(cup, id) == ["Owls 6, Bats 2"]
+    expect cup.history(id) == ["ola: Owls 6, Bats 2"]
   })
 }
 
@@ -231,7 +217,7 @@ test "case 5: so are a final's, when a semifinal's correction is undone" {
 
 test "teams that change while an official is asked whether to clear are named, once" {
   play(() => {
-    (cup, id) = pool_game()
+    (cup, id) = one_game()
     cup.enter("Owls", 3, "Bats", 3)
     tab = open_as_official(cup, "/games/{id}")
     tab.click("Clear score")
@@ -248,13 +234,18 @@ test "teams that change while an official is asked whether to clear are named, o
     tab.click("Save score")
     expect is_told(tab, "The director has entered Owls 1, Foxes 0 in the meantime.")
     tab.click("Save score")
-    expect history(cup, id) == ["Owls 6, Foxes 2", "Owls 1, Foxes 0", "cleared", "Owls 3, Bats 3"]
+    expect cup.history(id) == [
+      "ola: Owls 6, Foxes 2",
+      "The director: Owls 1, Foxes 0",
+      "The director: cleared",
+      "The director: Owls 3, Bats 3",
+    ]
   })
 }
 
 test "a save that's overtaken by a score and its correction is only refused once" {
   play(() => {
-    (cup, id) = pool_game()
+    (cup, id) = one_game()
     tab = open_as_official(cup, "/games/{id}")
     type_goals(tab, "Owls", 6, "Bats", 2)
     tab.set_network(:offline)
@@ -266,6 +257,7 @@ test "a save that's overtaken by a score and its correction is only refused once
     expect is_told(tab, "The director has entered Owls 5, Bats 6 in the meantime.")
 
     tab.click("Save score")
-    expect history(cup, id) == ["Owls 6, Bats 2", "Owls 5, Bats 6", "Owls 5, Bats 5"]
+    expect cup.history(id)
+      == ["ola: Owls 6, Bats 2", "The director: Owls 5, Bats 6", "The director: Owls 5, Bats 5"]
   })
 }

@@ -2,7 +2,7 @@ import tasks
 import test_tabs { BrowserTab, css }
 import server/scenarios { TestClient, anonymous, becomes_true, kill, start, wait }
 import ./account { joined, signed_in }
-import ./cup { Cup }
+import ./cup { Cup, one_game }
 import ./games
 import ./main { play }
 import ./people { invited }
@@ -10,44 +10,31 @@ import ./teams
 
 with scenarios
 
-fn one_game() -> Cup {
-  cup = Cup(signed_in("director"), ["Owls", "Bats"])
-  _ = cup.add_game("Owls", "Bats")
-  cup
-}
-
 fn official(name: Str) -> TestClient { invited(name, :official).0 }
-
-// Returns the game's history, newest first.
-fn entries(cup: Cup) -> List<Text> {
-  anonymous().send(Server.scores.history(cup.id, cup.game("Owls", "Bats").id)).map(line => {
-    "{line.official}: {line.score?.spoken("Owls", "Bats") else "cleared"}"
-  })
-}
 
 test "officials enter, correct and clear a score, and each change is kept" {
   play(() => {
-    (cup, ola, pat) = (one_game(), official("ola"), official("pat"))
+    ((cup, id), ola, pat) = (one_game(), official("ola"), official("pat"))
     ola.send(cup.entering("Owls", 5, "Bats", 3))
     pat.send(cup.entering("Owls", 5, "Bats", 4))
     ola.send(cup.entering("Owls", 5, "Bats", 4))
     expect cup.game("Owls", "Bats").score == Score { home: 5, away: 4 }
     ola.send(cup.clearing("Owls", "Bats"))
     expect cup.game("Owls", "Bats").score is none
-    expect entries(cup) == ["ola: cleared", "pat: Owls 5, Bats 4", "ola: Owls 5, Bats 3"]
+    expect cup.history(id) == ["ola: cleared", "pat: Owls 5, Bats 4", "ola: Owls 5, Bats 3"]
   })
 }
 
 test "a history says when each change was made, and inviting its official again doesn't rename them" {
   play(() => {
-    (cup, ola) = (one_game(), official("ola"))
+    ((cup, id), ola) = (one_game(), official("ola"))
     ola.send(cup.entering("Owls", 5, "Bats", 3))
     wait(1h)
     ola.send(cup.entering("Owls", 5, "Bats", 4))
     expect cup.director.send(Server.people.invite("Pat", "ola@example.com", :coach)) fails e
       and e.kind is :invalid
 
-    lines = anonymous().send(Server.scores.history(cup.id, cup.game("Owls", "Bats").id))
+    lines = anonymous().send(Server.scores.history(cup.id, id))
     expect lines.map(line => "{line.revision} {line.official}") == ["2 ola", "1 ola"]
     expect 1h <= lines[0].at - lines[1].at < 61m
   })
@@ -55,18 +42,18 @@ test "a history says when each change was made, and inviting its official again 
 
 test "an old screen can't overwrite or clear a newer score, and is told who entered it" {
   play(() => {
-    (cup, ola, pat) = (one_game(), official("ola"), official("pat"))
+    ((cup, id), ola, pat) = (one_game(), official("ola"), official("pat"))
     late = each(cup.entering("Owls", 1, "Bats", 0), cup.clearing("Owls", "Bats"))
     pat.send(cup.entering("Owls", 5, "Bats", 3))
     expect ola.send(late) fails e
       and e.message == "Nothing was saved. pat has entered Owls 5, Bats 3 in the meantime."
-    expect entries(cup) == ["pat: Owls 5, Bats 3"]
+    expect cup.history(id) == ["pat: Owls 5, Bats 3"]
   })
 }
 
 test "a screen is still old if the score has been changed and changed back" {
   play(() => {
-    (cup, ola) = (one_game(), official("ola"))
+    ((cup, _), ola) = (one_game(), official("ola"))
     late = cup.entering("Owls", 1, "Bats", 0)
     cup.director.send(cup.entering("Owls", 5, "Bats", 3))
     cup.director.send(cup.clearing("Owls", "Bats"))
@@ -87,27 +74,27 @@ test "a score isn't saved or cleared for other teams than the game has" {
     )
     expect cup.director.send(change) fails e
       and e.message == "Nothing was saved. This game is now Owls against Bats."
-    expect entries(cup) == ["The director: Owls 5, Bats 3"]
+    expect cup.history(id) == ["The director: Owls 5, Bats 3"]
   })
 }
 
 test "of four officials who save at once, exactly one succeeds" {
   play(() => {
     simulate(only: [], () => {
-      (cup, names) = (one_game(), ["ola", "pat", "quin", "rae"])
+      ((cup, id), names) = (one_game(), ["ola", "pat", "quin", "rae"])
       officials = names.map(name => official(name))
       saves = List.filled_by(4, i => cup.entering("Owls", i, "Bats", 9))
       replies = tasks.map_index(4, i => officials[i].post_call(saves[i]))
       expect replies.count(reply => reply.status() == 200) == 1
       winner = replies.find_where(reply => reply.status() == 200) else panic("one succeeded")
-      expect entries(cup) == ["{names[winner]}: Owls {winner}, Bats 9"]
+      expect cup.history(id) == ["{names[winner]}: Owls {winner}, Bats 9"]
     })
   })
 }
 
 test "a save that's sent again after a restart doesn't undo a later correction" {
   play(() => {
-    cup = one_game()
+    (cup, id) = one_game()
     (ola, save) =
       (official("ola").with_header("idempotency-key", "k1"), cup.entering("Owls", 5, "Bats", 3))
     ola.send(save)
@@ -115,13 +102,13 @@ test "a save that's sent again after a restart doesn't undo a later correction" 
     kill()
     start([])
     ola.send(save)
-    expect entries(cup) == ["The director: Owls 6, Bats 3", "ola: Owls 5, Bats 3"]
+    expect cup.history(id) == ["The director: Owls 6, Bats 3", "ola: Owls 5, Bats 3"]
   })
 }
 
 test "a coach, a visitor and a former official can't change a score" {
   play(() => {
-    (cup, (former, former_id)) = (one_game(), invited("ola", :official))
+    ((cup, _), (former, former_id)) = (one_game(), invited("ola", :official))
     former.send(cup.entering("Owls", 5, "Bats", 3))
     cup.director.send(Server.people.set_role(former_id, :coach))
     change = each(cup.entering("Owls", 0, "Bats", 9), cup.clearing("Owls", "Bats"))
@@ -135,7 +122,7 @@ test "a coach, a visitor and a former official can't change a score" {
 
 test "a score isn't lost by removing its game or one of its teams" {
   play(() => {
-    cup = one_game()
+    (cup, _) = one_game()
     cup.director.send(cup.entering("Owls", 0, "Bats", 0))
     game = cup.game("Owls", "Bats")
     expect cup.director.send(Server.games.remove(cup.id, Seen.of(game))) fails e
@@ -153,7 +140,7 @@ test "a score isn't lost by removing its game or one of its teams" {
 test "a score and the removal of its team can race, and only one of them is saved" {
   play(() => {
     simulate(only: [], () => {
-      cup = one_game()
+      (cup, _) = one_game()
       removing = Server.teams.remove(cup.id, Seen.of(cup.game("Owls", "Bats").home))
       changes = [cup.entering("Owls", 5, "Bats", 3), removing]
       is_saved = tasks.map_index(2, i => cup.director.post_call(changes[i]).status() == 200)
@@ -166,10 +153,6 @@ test "a score and the removal of its team can race, and only one of them is save
 
 // ## Through the page
 
-fn open_game(cup: Cup, member: TestClient) -> BrowserTab {
-  member.open_tab(cup.address("/games/{cup.game("Owls", "Bats").id}"))
-}
-
 fn type_score(tab: BrowserTab, owls: Str, bats: Str) {
   tab.type("Goals for Owls", owls)
   tab.type("Goals for Bats", bats)
@@ -177,7 +160,7 @@ fn type_score(tab: BrowserTab, owls: Str, bats: Str) {
 
 test "an official enters a score, corrects it and clears it" with test_tabs {
   play(() => {
-    cup = one_game()
+    (cup, _) = one_game()
     tab = official("ola").open_tab(cup.address("/games"))
     tab.click("Enter score for Owls against Bats")
     type_score(tab, "5", "-3")
@@ -201,53 +184,53 @@ test "an official enters a score, corrects it and clears it" with test_tabs {
 
 test "a score that arrives while an official is typing stops their save, once" with test_tabs {
   play(() => {
-    cup = one_game()
-    tab = open_game(cup, official("ola"))
+    (cup, id) = one_game()
+    tab = official("ola").open_tab(cup.address("/games/{id}"))
     type_score(tab, "1", "0")
     official("pat").send(cup.entering("Owls", 5, "Bats", 3))
     expect becomes_true(5s, () => tab.is_visible("pat entered Owls 5, Bats 3."))
     tab.click("Save score")
     expect tab.has_text(css("form"), "Nothing was saved. pat has entered Owls 5, Bats 3")
-    expect entries(cup) == ["pat: Owls 5, Bats 3"]
+    expect cup.history(id) == ["pat: Owls 5, Bats 3"]
 
     tab.click("Save score")
-    expect entries(cup) == ["ola: Owls 1, Bats 0", "pat: Owls 5, Bats 3"]
+    expect cup.history(id) == ["ola: Owls 1, Bats 0", "pat: Owls 5, Bats 3"]
   })
 }
 
 test "so does one that arrives while they're being asked whether to clear it" with test_tabs {
   play(() => {
-    (cup, pat) = (one_game(), official("pat"))
+    ((cup, id), pat) = (one_game(), official("pat"))
     pat.send(cup.entering("Owls", 5, "Bats", 3))
-    tab = open_game(cup, official("ola"))
+    tab = official("ola").open_tab(cup.address("/games/{id}"))
     tab.click("Clear score")
     pat.send(cup.entering("Owls", 5, "Bats", 4))
     wait(5s)
     tab.click("Clear")
     expect tab.has_text(css("body"), "Nothing was saved. pat has entered Owls 5, Bats 4")
-    expect entries(cup) == ["pat: Owls 5, Bats 4", "pat: Owls 5, Bats 3"]
+    expect cup.history(id) == ["pat: Owls 5, Bats 4", "pat: Owls 5, Bats 3"]
   })
 }
 
 test "a save that's overtaken on a slow connection is refused" with test_tabs {
   play(() => {
-    (cup, pat) = (one_game(), official("pat"))
-    tab = open_game(cup, official("ola"))
+    ((cup, id), pat) = (one_game(), official("pat"))
+    tab = official("ola").open_tab(cup.address("/games/{id}"))
     type_score(tab, "1", "0")
     tab.set_network(:late_request(3s))
     tab.click("Save score")
     pat.send(cup.entering("Owls", 5, "Bats", 3))
     wait(45s)
     expect tab.has_text(css("form"), "pat has entered Owls 5, Bats 3")
-    expect entries(cup) == ["pat: Owls 5, Bats 3"] and tab.value("Goals for Owls") == "1"
+    expect cup.history(id) == ["pat: Owls 5, Bats 3"] and tab.value("Goals for Owls") == "1"
   })
 }
 
 test "a score that arrives while the schedule is being saved isn't overwritten unseen"
     with test_tabs {
   play(() => {
-    (cup, pat) = (one_game(), official("pat"))
-    tab = open_game(cup, cup.director)
+    ((cup, id), pat) = (one_game(), official("pat"))
+    tab = cup.director.open_tab(cup.address("/games/{id}"))
     type_score(tab, "1", "0")
     tab.type("Round", "2")
     tab.set_network(:late_request(3s))
@@ -255,14 +238,14 @@ test "a score that arrives while the schedule is being saved isn't overwritten u
     pat.send(cup.entering("Owls", 5, "Bats", 3))
     wait(45s)
     tab.click("Save score")
-    expect entries(cup) == ["pat: Owls 5, Bats 3"]
+    expect cup.history(id) == ["pat: Owls 5, Bats 3"]
   })
 }
 
 test "nor is one that arrives while the reply to an official's own save is lost" with test_tabs {
   play(() => {
-    (cup, pat) = (one_game(), official("pat"))
-    tab = open_game(cup, official("ola"))
+    ((cup, id), pat) = (one_game(), official("pat"))
+    tab = official("ola").open_tab(cup.address("/games/{id}"))
     type_score(tab, "1", "0")
     tab.set_network(:lost_reply(1))
     tab.click("Save score")
@@ -270,7 +253,7 @@ test "nor is one that arrives while the reply to an official's own save is lost"
     wait(45s)
     type_score(tab, "1", "1")
     tab.click("Save score")
-    expect entries(cup) == ["pat: Owls 5, Bats 3", "ola: Owls 1, Bats 0"]
+    expect cup.history(id) == ["pat: Owls 5, Bats 3", "ola: Owls 1, Bats 0"]
   })
 }
 
@@ -296,9 +279,9 @@ fn press(tab: BrowserTab, what: Press, owls: Str) {
 test "whatever is under way when another's score arrives, it takes one warning to replace it"
     with test_tabs {
   play(() => {
-    (cup, pat) = (one_game(), official("pat"))
+    ((cup, id), pat) = (one_game(), official("pat"))
     pat.send(cup.entering("Owls", 5, "Bats", 3))
-    tab = open_game(cup, cup.director)
+    tab = cup.director.open_tab(cup.address("/games/{id}"))
     tab.set_network(each(:late_request(3s), :late_reply(3s), :lost_request(2), :lost_reply(2)))
     press(tab, each(Press.all), "1")
     pat.send(cup.entering("Owls", 6, "Bats", 3))
@@ -309,13 +292,13 @@ test "whatever is under way when another's score arrives, it takes one warning t
     next = each(Press.save_score, Press.clear_score)
     if not tab.has_text(css("body"), pats_warning) {
       press(tab, next, "2")
-      expect entries(cup)[0] == "pat: Owls 6, Bats 3"
+      expect cup.history(id)[0] == "pat: Owls 6, Bats 3"
       expect tab.has_text(css("body"), pats_warning)
     }
 
     press(tab, next, "2")
     replacement = if next is :save_score { "Owls 2, Bats 0" } else { "cleared" }
-    expect entries(cup)[..2] == ["The director: {replacement}", "pat: Owls 6, Bats 3"]
+    expect cup.history(id)[..2] == ["The director: {replacement}", "pat: Owls 6, Bats 3"]
   })
 }
 
@@ -323,8 +306,8 @@ const pats_warning = "Nothing was saved. pat has entered Owls 6, Bats 3"
 
 test "a warning covers the score that it names, and not a later one" with test_tabs {
   play(() => {
-    (cup, pat) = (one_game(), official("pat"))
-    tab = open_game(cup, official("ola"))
+    ((cup, id), pat) = (one_game(), official("pat"))
+    tab = official("ola").open_tab(cup.address("/games/{id}"))
     is_behind = each(false, true)
     if is_behind { tab.set_network(:lost_request(1000), only: "/_calls/live") }
     for owls in [5, 6] {
@@ -335,14 +318,14 @@ test "a warning covers the score that it names, and not a later one" with test_t
     }
 
     press(tab, :save_score, "1")
-    expect entries(cup) == ["ola: Owls 1, Bats 0", "pat: Owls 6, Bats 3", "pat: Owls 5, Bats 3"]
+    expect cup.history(id) == ["ola: Owls 1, Bats 0", "pat: Owls 6, Bats 3", "pat: Owls 5, Bats 3"]
   })
 }
 
 test "an official's own saves never stop them, even those that change nothing" with test_tabs {
   play(() => {
-    cup = one_game()
-    tab = open_game(cup, cup.director)
+    (cup, id) = one_game()
+    tab = cup.director.open_tab(cup.address("/games/{id}"))
     for (what, owls) in [
       (Press.save_score, "1"), (:save_score, "1"), (:save_schedule, ""), (:save_score, "2"),
       (:clear_score, ""), (:save_score, "3"),
@@ -350,26 +333,26 @@ test "an official's own saves never stop them, even those that change nothing" w
       press(tab, what, owls)
     }
 
-    expect entries(cup).map(line => line.replace("The director: ", ""))
+    expect cup.history(id).map(line => line.replace("The director: ", ""))
       == ["Owls 3, Bats 0", "cleared", "Owls 2, Bats 0", "Owls 1, Bats 0"]
   })
 }
 
 test "a score is saved once, whatever the network does" with test_tabs {
   play(() => {
-    cup = one_game()
-    tab = open_game(cup, official("ola"))
+    (cup, id) = one_game()
+    tab = official("ola").open_tab(cup.address("/games/{id}"))
     type_score(tab, "5", "3")
     tab.set_network(each(:lost_request(1), :lost_reply(1), :repeat(5s)))
     tab.click("Save score")
     wait(45s)
-    expect entries(cup) == ["ola: Owls 5, Bats 3"] and tab.value("Goals for Owls") == ""
+    expect cup.history(id) == ["ola: Owls 5, Bats 3"] and tab.value("Goals for Owls") == ""
   })
 }
 
 test "a coach sees a game, but no form" with test_tabs {
   play(() => {
-    cup = one_game()
+    (cup, _) = one_game()
     tab = joined("cy").open_tab(cup.address("/games"))
     expect tab.is_visible("To play") and not tab.is_visible("Enter score")
     tab.click("Owls against Bats")

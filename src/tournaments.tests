@@ -105,7 +105,7 @@ test "a tournament isn't deleted if a game has been played since the director lo
   play(() => {
     cup = circle_cup(signed_in("director"))
     _ = cup.add_game("Dogs", "Owls")
-    seen = Seen.of(cup.director.send(Server.tournaments.setup(cup.id)))
+    seen = Seen.of(cup.setup())
     cup.director.send(cup.entering("Dogs", 1, "Owls", 0))
     expect cup.director.send(Server.tournaments.delete(seen)) fails e
       and e.code == "changed_elsewhere"
@@ -116,7 +116,7 @@ test "nor if it was over when they looked, and another game has been added and p
     with scenarios {
   play(() => {
     cup = circle_cup(signed_in("director"))
-    seen = Seen.of(cup.director.send(Server.tournaments.setup(cup.id)))
+    seen = Seen.of(cup.setup())
     cup.add_result("Bats", 0, "Dogs", 1)
     expect cup.director.send(Server.tournaments.delete(seen)) fails e
       and e.code == "changed_elsewhere"
@@ -131,7 +131,7 @@ test "a tournament is deleted just when its games are as the director saw them" 
     _ = cup.add_game("Dogs", "Cats")
     if each(false, true) { cup.director.send(cup.entering("Dogs", 1, "Cats", 0)) }
     games_seen = cup.games()
-    seen = Seen.of(cup.director.send(Server.tournaments.setup(cup.id)))
+    seen = Seen.of(cup.setup())
     for change in [each(GameChange.all), each(GameChange.all)] {
       match change {
         :nothing => {}
