@@ -6,12 +6,11 @@ import server/scenarios { becomes_true, kill, wait }
 import ../share/tiebreak { usual_order }
 import ../site/src/voice { Voice }
 import ./account { joined, signed_in }
+import ./championship
 import ./cup { circle_cup, Cup }
-import ./knockout_scores { before_final, finished }
 import ./lots { drawing }
 import ./main { play }
 import ./people { invited }
-import ./pools { nearly_played }
 import ./read_aloud { FakeVoice, said }
 import ./seeding { in_order, matchups, pairings }
 import ./teams
@@ -19,25 +18,9 @@ import ./tournaments
 
 with scenarios
 
-// Play is ended, and Moles have won the draw for 2nd place in Pool B.
-pub fn ready() -> Cup {
-  cup = nearly_played()
-  cup.enter("Lynx", 3, "Moles", 3)
-  cup.end_play()
-  cup.director.send(drawing(cup, ["Moles", "Lynx"]))
-  cup
-}
-
-// As at the end of case 3, Owls are to play Moles, and Hares are to play Bats.
-pub fn started() -> Cup {
-  cup = ready()
-  cup.start_knockout()
-  cup
-}
-
 test "case 3: a director starts the knockout, once play is ended and the lots are drawn" {
   play(() => {
-    (cup, (ola, _)) = (nearly_played(), invited("ola", :official))
+    (cup, (ola, _)) = (championship.nearly_played(), invited("ola", :official))
     cup.enter("Lynx", 3, "Moles", 3)
     expect cup.start_knockout() fails e
       and e.message == "The knockout can't start until play has ended."
@@ -66,7 +49,7 @@ fn would_move(places: Str) -> Text {
 
 test "case 4: once it has started, a change is refused just if it would move a seed" {
   play(() => {
-    cup = started()
+    cup = championship.before_semifinals()
     director = cup.director
     cup.enter("Owls", 6, "Bats", 3)
     _ = director.send(Server.tournaments.order_tiebreaks(cup.id, Edit.of(usual_order, [
@@ -152,7 +135,7 @@ test "starting can race a change that unsettles a seed, and only one is saved" {
 
 test "a tournament isn't deleted if its knockout has changed since the director looked" {
   play(() => {
-    (cup, is_canceled) = (ready(), each(false, true))
+    (cup, is_canceled) = (championship.before_knockout(), each(false, true))
     if not is_canceled { cup.start_knockout() }
     seen = Seen.of(cup.setup())
     cup.start_knockout()
@@ -172,7 +155,7 @@ test "a tournament isn't deleted if its knockout has changed since the director 
 
 test "a director starts and cancels it on the page, and a visitor follows" with test_tabs {
   play(() => {
-    cup = ready()
+    cup = championship.before_knockout()
     (tab, visitor) =
       (cup.director.open_tab(cup.address(each("", "/knockout"))), open_tab(cup.address()))
     expect visitor.texts(css("hgroup h2")) == ["Pool A: Final standings", "Pool B: Final standings"]
@@ -200,7 +183,7 @@ test "a director starts and cancels it on the page, and a visitor follows" with 
 test "case 5: a visitor reads and hears who has the medals, after a restart too"
     with test_tabs, Voice = FakeVoice {} {
   play(() => {
-    cup = before_final()
+    cup = championship.before_final()
     (tables, home) = (cup.official(), open_tab("/"))
     expect home.is_visible(
       "6 teams. Every pool game has been played. 2 of 4 knockout games played."
@@ -245,7 +228,7 @@ test "case 5: a visitor reads and hears who has the medals, after a restart too"
 
 test "the list of games only links to it while it has started" with test_tabs {
   play(() => {
-    (cup, link) = (ready(), "The knockout has started. Follow it here.")
+    (cup, link) = (championship.before_knockout(), "The knockout has started. Follow it here.")
     tab = open_tab(cup.address("/games"))
     expect not tab.is_visible(link)
     cup.start_knockout()
@@ -257,7 +240,7 @@ test "the list of games only links to it while it has started" with test_tabs {
 
 test "a coach is told that its games can't be tried" with test_tabs {
   play(() => {
-    (cup, coach) = (ready(), joined("cy"))
+    (cup, coach) = (championship.before_knockout(), joined("cy"))
     tab = coach.open_tab(cup.address("/trial"))
     expect tab.is_visible(
       "There are no unplayed pool games to try, and a knockout game can't be tried."
@@ -270,7 +253,7 @@ test "a coach is told that its games can't be tried" with test_tabs {
 
 test "case 6: a medal goes when its game is cleared" with test_tabs {
   play(() => {
-    cup = finished()
+    cup = championship.finished()
     cup.director.send(cup.unscoring(:final))
     tab = open_tab(cup.address("/knockout"))
     expect tab.texts(css(".medals p")) == ["Bronze goes to Bats."]

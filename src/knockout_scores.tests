@@ -5,8 +5,9 @@ import test_tabs { BrowserTab, css, open_tab }
 import time
 import server/scenarios { kill, start, wait }
 import ./account { joined }
+import ./championship
 import ./cup { Cup }
-import ./knockout { started }
+import ./knockout
 import ./main { play }
 import ./people { invited }
 import ./records { When }
@@ -21,25 +22,9 @@ fn sides(cup: Cup, stage: Stage) -> Text {
   "{game.home.description} | {game.away.description}"
 }
 
-// Moles have beaten Owls on extra throws, and Hares have beaten Bats.
-pub fn before_final() -> Cup {
-  cup = started()
-  cup.director.send(cup.scoring(:semifinal_1, 4, 4, extra_throws: :away))
-  cup.director.send(cup.scoring(:semifinal_2, 6, 2))
-  cup
-}
-
-// As at the end of case 5, Hares have gold, Moles silver and Bats bronze.
-pub fn finished() -> Cup {
-  cup = before_final()
-  cup.director.send(cup.scoring(:final, 1, 5))
-  cup.director.send(cup.scoring(:bronze, 2, 3))
-  cup
-}
-
 test "case 3: the final waits for its teams, and a semifinal can't be tried" {
   play(() => {
-    (cup, coach) = (started(), joined("cy"))
+    (cup, coach) = (championship.before_semifinals(), joined("cy"))
     expect sides(cup, :semifinal_1) == "Owls, 1st in Pool A | Moles, 2nd in Pool B"
     expect sides(cup, :semifinal_2) == "Hares, 1st in Pool B | Bats, 2nd in Pool A"
     expect sides(cup, :final) == "the winner of semifinal 1 | the winner of semifinal 2"
@@ -60,7 +45,7 @@ test "case 3: the final waits for its teams, and a semifinal can't be tried" {
 
 test "case 5: just a level score names who won on extra throws, and the winners go on" {
   play(() => {
-    (cup, (ola, _)) = (started(), invited("ola", :official))
+    (cup, (ola, _)) = (championship.before_semifinals(), invited("ola", :official))
     tables = cup.official()
     expect ola.send(cup.scoring(:semifinal_1, 4, 4)) fails e
       and e.message == "The score is level, so say who won on extra throws."
@@ -93,7 +78,7 @@ fn expect_winners_stay(cup: Cup, reason: Str) {
 
 test "case 6: a winner only changes once the games that it feeds are cleared, which then follow" {
   play(() => {
-    (cup, (ola, _)) = (finished(), invited("ola", :official))
+    (cup, (ola, _)) = (championship.finished(), invited("ola", :official))
     when = When { day: time.Date.parse("2027-03-07"), time: time.TimeOfDay.of(15, 0, 0) }
     scheduling = Server.knockout.schedule(cup.id, :final, Edit.of(When {}, when))
     expect ola.send(scheduling) fails e and e.kind is :forbidden
@@ -136,7 +121,7 @@ test "case 7: the first two quarterfinals' winners meet, as do the last two's" {
 
 test "an old screen can't overwrite or clear a newer score, and is told who entered it" {
   play(() => {
-    (cup, (ola, _)) = (started(), invited("ola", :official))
+    (cup, (ola, _)) = (championship.before_semifinals(), invited("ola", :official))
     late = each(cup.scoring(:semifinal_1, 1, 0), cup.unscoring(:semifinal_1))
     ola.send(cup.scoring(:semifinal_1, 5, 3))
     expect cup.director.send(late) fails e
@@ -209,7 +194,7 @@ fn save_by_form(tab: BrowserTab, home: Str, home_goals: Int, away: Str, away_goa
 
 test "case 5: an official enters a level score, corrects it and clears it" with test_tabs {
   play(() => {
-    cup = started()
+    cup = championship.before_semifinals()
     tab = invited("ola", :official).0.open_tab(cup.address("/knockout"))
     expect tab.count(css(".knockout .button")) == 2
     tab.click("Enter score for semifinal 1")
@@ -240,7 +225,7 @@ test "case 5: an official enters a level score, corrects it and clears it" with 
 
 test "case 6: an official who opened the final before its teams changed is refused" with test_tabs {
   play(() => {
-    cup = finished()
+    cup = championship.finished()
     cup.director.send(cup.unscoring(:final))
     cup.director.send(cup.unscoring(:bronze))
     tab = invited("ola", :official).0.open_tab(cup.address("/knockout/final"))
@@ -266,7 +251,7 @@ test "case 6: an official who opened the final before its teams changed is refus
 
 test "a score that arrives while an official is typing stops their save, once" with test_tabs {
   play(() => {
-    cup = started()
+    cup = championship.before_semifinals()
     tab = invited("ola", :official).0.open_tab(cup.address("/knockout/semifinal_1"))
     cup.director.send(cup.scoring(:semifinal_1, 5, 3))
     wait(5s)
@@ -280,7 +265,7 @@ test "a score that arrives while an official is typing stops their save, once" w
 
 test "a director sets a game's day and time before its teams are known" with test_tabs {
   play(() => {
-    cup = started()
+    cup = championship.before_semifinals()
     tab = cup.director.open_tab(cup.address("/knockout/final"))
     tab.type("Day (optional)", "2027-03-07")
     tab.type("Time (optional)", "15:00")

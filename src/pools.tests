@@ -6,6 +6,7 @@ import server/scenarios { wait }
 import ../share/format { Format }
 import ../site/src/voice { Voice }
 import ./account { joined, signed_in }
+import ./championship
 import ./cup { Cup }
 import ./games
 import ./lots { drawing }
@@ -19,17 +20,9 @@ import ./trials { try_by_form }
 
 with scenarios
 
-// Two pools of three have their games listed, and a knockout of four is to follow.
-pub fn event() -> Cup {
-  pools: List<List<Text>> = [["Owls", "Bats", "Foxes"], ["Hares", "Lynx", "Moles"]]
-  cup = Cup.with_pools(signed_in("director"), pools, 4)
-  expect cup.director.send(Server.games.add_round_robin(cup.id)) == 6
-  cup
-}
-
 test "case 1: a round robin fills both pools in the same rounds, which then stay apart" {
   play(() => {
-    (cup, (ola, _)) = (event(), invited("ola", :official))
+    (cup, (ola, _)) = (championship.listed(), invited("ola", :official))
     expect cup.fixtures() == [
       "1 Foxes-Owls", "1 Lynx-Moles", "2 Owls-Bats", "2 Moles-Hares", "3 Bats-Foxes",
       "3 Hares-Lynx",
@@ -161,20 +154,9 @@ test "case 1: four pools with a knockout of two are refused, whichever is set fi
 
 // ## The tables
 
-// As in case 2, only Lynx and Moles have still to play.
-pub fn nearly_played() -> Cup {
-  cup = event()
-  cup.enter("Owls", 5, "Bats", 3)
-  cup.enter("Owls", 6, "Foxes", 2)
-  cup.enter("Bats", 4, "Foxes", 1)
-  cup.enter("Hares", 7, "Lynx", 2)
-  cup.enter("Hares", 7, "Moles", 2)
-  cup
-}
-
 test "each pool has its own table, progress and explanations" with test_tabs {
   play(() => {
-    tab = open_tab(nearly_played().address())
+    tab = open_tab(championship.nearly_played().address())
     expect tab.texts(css("hgroup h2"))
       == ["Pool A: Official standings", "Pool B: Official standings"]
     expect ladder(tab)
@@ -200,7 +182,7 @@ test "each pool has its own table, progress and explanations" with test_tabs {
 
 test "a coach's trial, and what their team needs, are within its pool" with test_tabs {
   play(() => {
-    cup = nearly_played()
+    cup = championship.nearly_played()
     cup.director.send(cup.clearing("Owls", "Bats"))
     tab = joined("cy").open_tab(cup.address("/trial"))
     tab.type("Your team", "Moles")

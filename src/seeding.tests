@@ -3,9 +3,9 @@ import test_tabs { BrowserTab, css, open_tab }
 import server/scenarios { wait }
 import ../site/src/voice { Voice }
 import ./account { joined, signed_in }
+import ./championship
 import ./cup { Cup }
 import ./main { play }
-import ./pools { nearly_played }
 import ./read_aloud { FakeVoice, said }
 import ./trials { try_by_form }
 
@@ -18,7 +18,7 @@ const level = "level for a place to go through"
 
 test "case 2: the tables say who would go through, and who would meet" {
   play(() => {
-    tab = open_tab(nearly_played().address())
+    tab = open_tab(championship.nearly_played().address())
     expect tab.texts(css(".team:has(.through) h3")) == ["Owls", "Bats", "Hares", "Lynx", "Moles"]
     expect tab.texts(css(".through")) == [through, through, through, level, level]
     expect pairings(tab) == [
@@ -45,7 +45,7 @@ test "case 2: the tables say who would go through, and who would meet" {
 
 test "case 2: a trial has pairings of its own, and the official ones stay" {
   play(() => {
-    cup = nearly_played()
+    cup = championship.nearly_played()
     (before, tab) = (cup.official(), joined("cy").open_tab(cup.address("/trial")))
     tab.type("Your team", "Moles")
     expect tab.texts(css(".outlook dt")) == ["Any win", "A tie", "Any loss"]
