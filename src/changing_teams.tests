@@ -1,4 +1,4 @@
-// Changing a game's teams. The cases are those of the ticket that added it.
+// Changing a game's teams. src/score_form/ has what that does to an open score form.
 import calls { Edit, Seen }
 import tasks
 import test_tabs { BrowserTab, css, open_tab }
@@ -209,21 +209,16 @@ test "it can race a score, another director, or its new team leaving, and only o
 
 // ## Through the page
 
-fn choose(tab: BrowserTab, home: Str, away: Str) {
+pub fn choose_teams(tab: BrowserTab, home: Str, away: Str) {
   tab.type("First team", home)
   tab.type("Second team", away)
   tab.click("Save teams")
 }
 
-fn click_slowly(tab: BrowserTab, button: Str) {
+pub fn click_slowly(tab: BrowserTab, button: Str) {
   tab.set_network(:late_request(3s))
   tab.click(button)
   tab.set_network(:ok)
-}
-
-fn type_goals(tab: BrowserTab, home: Str, home_goals: Int, away: Str, away_goals: Int) {
-  tab.type("Goals for {home}", "{home_goals}")
-  tab.type("Goals for {away}", "{away_goals}")
 }
 
 test "cases 1 and 4: a director is shown the game, and a visitor's list follows" with test_tabs {
@@ -244,7 +239,7 @@ test "cases 1 and 4: a director is shown the game, and a visitor's list follows"
     visitor.type("Whose games", "Bats")
     expect visitor.texts(css(".games div > a")) == ["Owls 5, Bats 3"]
 
-    choose(tab, "Lynx in Pool B", "Moles in Pool B")
+    choose_teams(tab, "Lynx in Pool B", "Moles in Pool B")
     visitor.type("Whose games", "Moles")
     expect becomes_true(5s, () => visitor.is_visible("Lynx against Moles"))
     expect visitor.texts(css(".games small")) == ["Pool B", "March 6, 2027 at 2:00 PM"]
@@ -267,11 +262,11 @@ test "case 5: only a director is offered the choice, and only with no score" wit
     tab = cup.director.open_tab(cup.address("/games/{cup.games()[0].id}"))
     expect tab.is_visible("Save schedule") and not tab.is_visible("Save teams")
     tab.visit(cup.address("/games/{id}"))
-    choose(tab, "Owls in Pool A", "Owls in Pool A")
+    choose_teams(tab, "Owls in Pool A", "Owls in Pool A")
     expect tab.is_visible("A team can't play itself.")
-    choose(tab, "Owls in Pool A", "Hares in Pool B")
+    choose_teams(tab, "Owls in Pool A", "Hares in Pool B")
     expect tab.is_visible("Owls and Hares are in different pools.")
-    choose(tab, "Owls in Pool A", "Bats in Pool A")
+    choose_teams(tab, "Owls in Pool A", "Bats in Pool A")
     expect tab.is_visible("This game is now Owls against Bats.")
   })
 }
@@ -282,7 +277,7 @@ test "a director whose save is overtaken by a score is told why" with test_tabs 
     cup.change_teams(id, "Owls", "Foxes")
     tab = cup.director.open_tab(cup.address("/games/{id}"))
     tab.set_network(each(:late_request(3s), :lost_request(2)))
-    choose(tab, "Bats in Pool A", "Foxes in Pool A")
+    choose_teams(tab, "Bats in Pool A", "Foxes in Pool A")
     cup.enter("Owls", 6, "Foxes", 2)
     expect becomes_true(
       45s,
@@ -308,87 +303,6 @@ test "a director is shown another's change before they replace it" with test_tab
     tab.click("Save teams")
     expect tab.is_visible("This game is now Bats against Foxes.")
       and cup.fixtures()[2] == "2 Bats-Foxes"
-  })
-}
-
-test "an official who opened the game before its teams changed is refused, once" with test_tabs {
-  play(() => {
-    (cup, id) = mistaken()
-    tab = invited("ola", :official).0.open_tab(cup.address("/games/{id}"))
-    type_goals(tab, "Owls", 6, "Bats", 2)
-    (home, away) = each(("Owls", "Foxes"), ("Bats", "Owls"))
-
-    // The page stops a press that comes after the change, and the server one that's overtaken.
-    is_overtaken = each(false, true)
-    if is_overtaken { click_slowly(tab, "Save score") }
-    cup.change_teams(id, home, away)
-    wait(5s)
-    if not is_overtaken { tab.click("Save score") }
-    expect tab.has_text(css("form"), "Nothing was saved. This game is now {home} against {away}.")
-    expect tab.value("Goals for {home}") == "" and tab.value("Goals for {away}") == ""
-    tab.click("Save score")
-    expect cup.history(id).is_empty()
-
-    type_goals(tab, home, 1, away, 0)
-    tab.click("Save score")
-    expect cup.history(id) == ["ola: {home} 1, {away} 0"]
-  })
-}
-
-test "so is one who goes to clear a score, which then takes its own warning" with test_tabs {
-  play(() => {
-    (cup, id) = mistaken()
-    tab = invited("ola", :official).0.open_tab(cup.address("/games/{id}"))
-    type_goals(tab, "Owls", 6, "Bats", 2)
-    cup.change_teams(id, "Owls", "Foxes")
-    cup.enter("Owls", 1, "Foxes", 0)
-    wait(5s)
-    for warning in ["This game is now Owls against Foxes.", "has entered Owls 1, Foxes 0"] {
-      tab.click("Clear score")
-      tab.click("Clear")
-      expect tab.has_text(css("body"), warning) and tab.value("Goals for Foxes") == ""
-      expect cup.history(id) == ["The director: Owls 1, Foxes 0"]
-    }
-
-    tab.click("Clear score")
-    tab.click("Clear")
-    expect cup.history(id) == ["ola: cleared", "The director: Owls 1, Foxes 0"]
-  })
-}
-
-test "a score that arrives while the teams are being saved isn't overwritten unseen"
-    with test_tabs {
-  play(() => {
-    ((cup, id), (pat, _)) = (mistaken(), invited("pat", :official))
-    tab = cup.director.open_tab(cup.address("/games/{id}"))
-    tab.set_network(each(:lost_reply(1), :late_reply(3s)))
-    choose(tab, "Owls in Pool A", "Foxes in Pool A")
-    pat.send(cup.entering("Owls", 6, "Foxes", 2))
-    wait(45s)
-    tab.set_network(:ok)
-    type_goals(tab, "Owls", 1, "Foxes", 0)
-    tab.click("Save score")
-    expect tab.has_text(css("form"), "Nothing was saved. pat has entered Owls 6, Foxes 2")
-    expect cup.history(id) == ["pat: Owls 6, Foxes 2"]
-  })
-}
-
-test "a director's own change empties the goals, and doesn't stop their score" with test_tabs {
-  play(() => {
-    (cup, _) = mistaken()
-    tab = cup.director.open_tab(cup.address("/games/{cup.games()[0].id}"))
-    tab.click("Clear score")
-    tab.click("Clear")
-    type_goals(tab, "Owls", 5, "Bats", 3)
-    choose(tab, "Foxes in Pool A", "Owls in Pool A")
-    expect tab.value("Goals for Foxes") == "" and tab.value("Goals for Owls") == ""
-    type_goals(tab, "Foxes", 3, "Owls", 5)
-    tab.click("Save score")
-    expect tab.texts(css(".history span")) == [
-      "The director entered Foxes 3, Owls 5.",
-      "The director cleared the score.",
-      "The director entered Owls 5, Bats 3.",
-    ]
   })
 }
 

@@ -1,4 +1,4 @@
-// The knockout's scores. The cases are those of the ticket that added it.
+// The knockout's scores. src/score_form/ has the tests of the form that enters them.
 import calls { Edit }
 import tasks
 import test_tabs { BrowserTab, css, open_tab }
@@ -185,83 +185,6 @@ test "a score can race another, a change to its teams, or canceling, and only on
 }
 
 // ## Through the page
-
-fn save_by_form(tab: BrowserTab, home: Str, home_goals: Int, away: Str, away_goals: Int) {
-  tab.type("Goals for {home}", "{home_goals}")
-  tab.type("Goals for {away}", "{away_goals}")
-  tab.click("Save score")
-}
-
-test "case 5: an official enters a level score, corrects it and clears it" with test_tabs {
-  play(() => {
-    cup = championship.before_semifinals()
-    tab = invited("ola", :official).0.open_tab(cup.address("/knockout"))
-    expect tab.count(css(".knockout .button")) == 2
-    tab.click("Enter score for semifinal 1")
-    save_by_form(tab, "Owls", 4, "Moles", 4)
-    expect tab.is_visible("The score is level, so say who won on extra throws.")
-    for winner in ["Moles", "Moles", "Owls"] {
-      tab.type("Winner on extra throws", winner)
-      save_by_form(tab, "Owls", 4, "Moles", 4)
-      expect tab.texts(css(".scoreboard")) == ["Owls 4, Moles 4. {winner} won on extra throws."]
-    }
-
-    save_by_form(tab, "Owls", 5, "Moles", 4)
-    tab.click("Clear score")
-    tab.click("Clear")
-    expect tab.texts(css(".history span")) == [
-      "ola cleared the score.",
-      "ola entered Owls 5, Moles 4.",
-      "ola entered Owls 4, Moles 4. Owls won on extra throws.",
-      "ola entered Owls 4, Moles 4. Moles won on extra throws.",
-    ]
-
-    tab.click("Knockout")
-    tab.click("Final")
-    expect tab.is_visible("This game can take a score once both its teams are known.")
-    expect not tab.is_visible("Save schedule")
-  })
-}
-
-test "case 6: an official who opened the final before its teams changed is refused" with test_tabs {
-  play(() => {
-    cup = championship.finished()
-    cup.director.send(cup.unscoring(:final))
-    cup.director.send(cup.unscoring(:bronze))
-    tab = invited("ola", :official).0.open_tab(cup.address("/knockout/final"))
-    tab.type("Goals for Moles", "2")
-    tab.type("Goals for Hares", "0")
-    is_behind = each(false, true)
-    if is_behind { tab.set_network(:lost_request(1000), only: "/_calls/live") }
-    cup.director.send(cup.scoring(:semifinal_2, 2, 6))
-    wait(5s)
-    tab.click("Save score")
-    expect tab.has_text(css("form"), "Nothing was saved. This game is now Moles against Bats.")
-    expect tab.value("Goals for Moles") == ""
-    tab.click("Save score")
-    expect cup.knockout_game(:final).score is none
-    expect tab.is_visible("The director entered Moles 1, Hares 5.")
-
-    if not is_behind {
-      save_by_form(tab, "Moles", 3, "Bats", 1)
-      expect cup.knockout_history(:final)[0] == "ola: Moles 3, Bats 1"
-    }
-  })
-}
-
-test "a score that arrives while an official is typing stops their save, once" with test_tabs {
-  play(() => {
-    cup = championship.before_semifinals()
-    tab = invited("ola", :official).0.open_tab(cup.address("/knockout/semifinal_1"))
-    cup.director.send(cup.scoring(:semifinal_1, 5, 3))
-    wait(5s)
-    save_by_form(tab, "Owls", 1, "Moles", 0)
-    expect tab.has_text(css("form"), "The director has entered Owls 5, Moles 3.")
-    tab.click("Save score")
-    expect cup.knockout_history(:semifinal_1)
-      == ["ola: Owls 1, Moles 0", "The director: Owls 5, Moles 3"]
-  })
-}
 
 test "a director sets a game's day and time before its teams are known" with test_tabs {
   play(() => {

@@ -15,6 +15,8 @@ pub fn invited(name: Str, role: Role = :coach) -> (TestClient, Text) {
   (signed_in(name), id)
 }
 
+pub fn official(name: Str) -> TestClient { invited(name, :official).0 }
+
 pub fn id_of(director: TestClient, name: Str) -> Text {
   everyone = director.send(Server.people.list())
   copy (everyone.first_where(it => it.email == "{name}@example.com") else panic("not listed")).id

@@ -4,9 +4,9 @@
 import random
 import test_tabs { BrowserTab, css, role }
 import server/scenarios { wait }
-import ./cup { Cup, one_game }
-import ./main { play }
-import ./score_forms { is_told, one_finalist, open_as_official, two_finalists }
+import ../cup { Cup, one_game }
+import ../main { play }
+import ./helpers { is_told, one_finalist, open_as_official, two_finalists, type_goals }
 
 with scenarios, test_tabs
 
@@ -122,11 +122,10 @@ fn Run.watch(edit self, time: Duration) {
   if not shown.is_empty() and shown != @teams_known { @has_seen_others = true }
 }
 
-fn Run.type_goals(edit self) {
+fn Run.type_new_goals(edit self) {
   [home, away] = @shown_teams() else return
   goals = @new_goals()
-  @tab.type(field("home"), "1")
-  @tab.type(field("away"), "{goals}")
+  type_goals(@tab, home, 1, away, goals)
   @typed = "{home} 1, {away} {goals}"
 }
 
@@ -200,7 +199,7 @@ fn Run.click(edit self, is_clearing: Bool, delay: Delay) -> (Teams, List<Text>) 
 fn Run.press(edit self, is_clearing: Bool) {
   shown = @shown_teams()
   if shown.is_empty() or (is_clearing and not @tab.is_visible("Clear score")) { return }
-  if not is_clearing and not @has_goals() { @type_goals() }
+  if not is_clearing and not @has_goals() { @type_new_goals() }
   meant: Text = if is_clearing { "cleared" } else { @typed else panic("nobody typed these goals") }
   delay = if @has_seen_others { Delay.no_delay } else { Delay.all[@rng.below(3)] }
   (teams, history) = @click(is_clearing, delay)
@@ -226,7 +225,7 @@ fn Run.press(edit self, is_clearing: Bool) {
 
 fn Run.take_step(edit self) {
   match @rng.below(12) {
-    0..=1 => @type_goals()
+    0..=1 => @type_new_goals()
     2..=4 => {
       @other_acts()
       @watch(2s)
