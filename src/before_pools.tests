@@ -87,7 +87,7 @@ fn save_earlier_tournaments() {
   }
 }
 
-test "case 8: a saved tournament opens as it was, and says nothing of pools"
+test "a tournament from before pools opens as it was, and says nothing of them"
     with scenarios, test_tabs {
   play_after(save_earlier_tournaments, () => {
     over = Cup { id: "over", director: signed_in("director"), team_ids: Map() }

@@ -33,7 +33,7 @@ fn mistaken() -> (Cup, Text) {
 
 fn progress(cup: Cup) -> List<Text> { cup.official().pools.map(table => copy table.progress) }
 
-test "case 1: a game gets another team, and all else stays, through a restart" {
+test "a game gets another team, and all else stays, through a restart" {
   play(() => {
     (cup, id) = mistaken()
     (tables, before) = (cup.official(), cup.games())
@@ -46,7 +46,7 @@ test "case 1: a game gets another team, and all else stays, through a restart" {
   })
 }
 
-test "case 2: what a team needs, and the next score, go by the new teams" {
+test "what a team needs, and the next score, go by a game's new teams" {
   play(() => {
     ((cup, id), coach) = (mistaken(), joined("cy"))
     cup.change_teams(id, "Owls", "Foxes")
@@ -65,7 +65,7 @@ test "case 2: what a team needs, and the next score, go by the new teams" {
   })
 }
 
-test "case 3: so does a later round robin" {
+test "a later round robin goes by a game's new teams" {
   play(() => {
     (cup, id) = mistaken()
     cup.change_teams(id, "Owls", "Foxes")
@@ -74,7 +74,7 @@ test "case 3: so does a later round robin" {
   })
 }
 
-test "case 4: a game can go to another pool, or to teams that have met, or be turned round" {
+test "a game can go to another pool, or to teams that have met, or be turned round" {
   play(() => {
     (cup, id) = mistaken()
     cup.change_teams(id, "Lynx", "Moles")
@@ -88,7 +88,7 @@ test "case 4: a game can go to another pool, or to teams that have met, or be tu
   })
 }
 
-test "case 5: a refusal gives its reason, and neither it nor the same teams change anything" {
+test "a refused change of teams gives its reason, and like the same teams changes nothing" {
   play(() => {
     (cup, id) = mistaken()
     (before, played) = (cup.setup(), cup.games()[0].id)
@@ -111,7 +111,7 @@ test "case 5: a refusal gives its reason, and neither it nor the same teams chan
   })
 }
 
-test "it needs a game and teams of its own tournament, and a screen that isn't behind" {
+test "a change of teams needs a game and teams of its tournament, and a screen that isn't behind" {
   play(() => {
     (cup, id) = mistaken()
     (was, other) = (cup.pair("Owls", "Bats"), Cup(cup.director, ["Cats"]))
@@ -173,7 +173,7 @@ test "a trial score turns round with its teams, and is set aside while the game 
 
 type Rival = score | other_teams | team_moves | team_goes
 
-test "it can race a score, another director, or its new team leaving, and only one stands" {
+test "a change of teams can race a score, another change or its team leaving, and only one stands" {
   play(() => {
     rival = each(Rival.all)
     simulate(only: [], () => {
@@ -221,7 +221,8 @@ pub fn click_slowly(tab: BrowserTab, button: Str) {
   tab.set_network(:ok)
 }
 
-test "cases 1 and 4: a director is shown the game, and a visitor's list follows" with test_tabs {
+test "a director changes a game's teams on its screen, and a visitor's list follows"
+    with test_tabs {
   play(() => {
     (cup, id) = mistaken()
     tab = cup.director.open_tab(cup.address("/games/{id}"))
@@ -251,7 +252,8 @@ test "cases 1 and 4: a director is shown the game, and a visitor's list follows"
   })
 }
 
-test "case 5: only a director is offered the choice, and only with no score" with test_tabs {
+test "only a director is offered a change of teams, and only for a game with no score"
+    with test_tabs {
   play(() => {
     (cup, id) = mistaken()
     for viewer in [invited("ola", :official).0, joined("cy"), anonymous()] {

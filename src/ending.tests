@@ -77,7 +77,7 @@ test "while play is ended, no team or game comes or goes, and no score is cleare
   })
 }
 
-test "a round robin is refused then too, even if it has nothing to add" {
+test "a round robin is refused while play is ended, even if it has nothing to add" {
   play(() => {
     cup = circle_cup(signed_in("director"))
     cup.end_play()
@@ -86,7 +86,7 @@ test "a round robin is refused then too, even if it has nothing to add" {
   })
 }
 
-test "everything else still works, and leaves play ended" {
+test "correcting, moving, renaming, reordering and deleting still work while play is ended" {
   play(() => {
     cup = one_tie()
     cup.end_play()

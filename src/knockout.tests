@@ -1,4 +1,4 @@
-// Starting, canceling and following the knockout. The cases are those of the ticket that added it.
+// Starting, canceling and following the knockout.
 import calls { Edit, Seen }
 import tasks
 import test_tabs { css, open_tab }
@@ -18,7 +18,7 @@ import ./tournaments
 
 with scenarios
 
-test "case 3: a director starts the knockout, once play is ended and the lots are drawn" {
+test "a director starts the knockout, once play is ended and the lots are drawn" {
   play(() => {
     (cup, (ola, _)) = (championship.nearly_played(), invited("ola", :official))
     cup.enter("Lynx", 3, "Moles", 3)
@@ -47,7 +47,7 @@ fn would_move(places: Str) -> Text {
   "The knockout has started, and that would change or unsettle who is {places}."
 }
 
-test "case 4: once it has started, a change is refused just if it would move a seed" {
+test "once the knockout has started, a change is refused just if it would move a seed" {
   play(() => {
     cup = championship.before_semifinals()
     director = cup.director
@@ -89,7 +89,7 @@ test "the tiebreaks can't be reordered if that would move a seed" {
   })
 }
 
-test "case 7: it can't start with a seed's place empty" {
+test "the knockout can't start with a seed's place empty" {
   play(() => {
     cup = in_order([4, 3], 8)
     cup.end_play()
@@ -99,7 +99,7 @@ test "case 7: it can't start with a seed's place empty" {
   })
 }
 
-test "case 7: lots that settle no seed don't hold it up, and can still be drawn" {
+test "lots that settle no seed don't hold up the knockout, and can still be drawn" {
   play(() => {
     cup = Cup.with_pools(signed_in("director"), [["Owls", "Bats", "Foxes", "Hares"]], 2)
     cup.add_result("Owls", 6, "Foxes", 2)
@@ -119,7 +119,7 @@ test "case 7: lots that settle no seed don't hold it up, and can still be drawn"
   })
 }
 
-test "starting can race a change that unsettles a seed, and only one is saved" {
+test "the knockout's start can race a change that unsettles a seed, and only one is saved" {
   play(() => {
     is_reopening = each(true, false)
     simulate(only: [], () => {
@@ -153,7 +153,8 @@ test "a tournament isn't deleted if its knockout has changed since the director 
 
 // ## Through the page
 
-test "a director starts and cancels it on the page, and a visitor follows" with test_tabs {
+test "a director starts and cancels the knockout on the page, and a visitor follows"
+    with test_tabs {
   play(() => {
     cup = championship.before_knockout()
     (tab, visitor) =
@@ -180,7 +181,7 @@ test "a director starts and cancels it on the page, and a visitor follows" with 
   })
 }
 
-test "case 5: a visitor reads and hears who has the medals, after a restart too"
+test "a visitor reads and hears who has the medals, after a restart too"
     with test_tabs, Voice = FakeVoice {} {
   play(() => {
     cup = championship.before_final()
@@ -226,7 +227,7 @@ test "case 5: a visitor reads and hears who has the medals, after a restart too"
   })
 }
 
-test "the list of games only links to it while it has started" with test_tabs {
+test "the list of games only links to the knockout while that has started" with test_tabs {
   play(() => {
     (cup, link) = (championship.before_knockout(), "The knockout has started. Follow it here.")
     tab = open_tab(cup.address("/games"))
@@ -238,7 +239,7 @@ test "the list of games only links to it while it has started" with test_tabs {
   })
 }
 
-test "a coach is told that its games can't be tried" with test_tabs {
+test "a coach is told that a knockout game can't be tried" with test_tabs {
   play(() => {
     (cup, coach) = (championship.before_knockout(), joined("cy"))
     tab = coach.open_tab(cup.address("/trial"))
@@ -251,7 +252,7 @@ test "a coach is told that its games can't be tried" with test_tabs {
   })
 }
 
-test "case 6: a medal goes when its game is cleared" with test_tabs {
+test "a medal goes when its game is cleared" with test_tabs {
   play(() => {
     cup = championship.finished()
     cup.director.send(cup.unscoring(:final))

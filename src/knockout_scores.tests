@@ -22,7 +22,7 @@ fn sides(cup: Cup, stage: Stage) -> Text {
   "{game.home.description} | {game.away.description}"
 }
 
-test "case 3: the final waits for its teams, and a semifinal can't be tried" {
+test "the final waits for its teams, and a semifinal can't be tried" {
   play(() => {
     (cup, coach) = (championship.before_semifinals(), joined("cy"))
     expect sides(cup, :semifinal_1) == "Owls, 1st in Pool A | Moles, 2nd in Pool B"
@@ -43,7 +43,7 @@ test "case 3: the final waits for its teams, and a semifinal can't be tried" {
   })
 }
 
-test "case 5: just a level score names who won on extra throws, and the winners go on" {
+test "just a level score names who won on extra throws, and the winners go on" {
   play(() => {
     (cup, (ola, _)) = (championship.before_semifinals(), invited("ola", :official))
     tables = cup.official()
@@ -76,7 +76,7 @@ fn expect_winners_stay(cup: Cup, reason: Str) {
   }
 }
 
-test "case 6: a winner only changes once the games that it feeds are cleared, which then follow" {
+test "a winner only changes once the games that it feeds are cleared, which then follow" {
   play(() => {
     (cup, (ola, _)) = (championship.finished(), invited("ola", :official))
     when = When { day: time.Date.parse("2027-03-07"), time: time.TimeOfDay.of(15, 0, 0) }
@@ -101,7 +101,7 @@ test "case 6: a winner only changes once the games that it feeds are cleared, wh
   })
 }
 
-test "case 7: the first two quarterfinals' winners meet, as do the last two's" {
+test "the first two quarterfinals' winners meet, as do the last two's" {
   play(() => {
     cup = in_order([4, 4], 8)
     cup.end_play()
@@ -129,7 +129,7 @@ test "an old screen can't overwrite or clear a newer score, and is told who ente
   })
 }
 
-test "canceling keeps a game's history, even of a team that's removed, and its screens stay old" {
+test "a canceled knockout keeps its histories, even a removed team's, and its screens stay old" {
   play(() => {
     cup = in_order([3], 2)
     director = cup.director

@@ -189,7 +189,8 @@ test "the form for a draw shows today's names in the director's order, and recor
   })
 }
 
-test "that order also outlasts a correction that moves the tie to another place" with test_tabs {
+test "an order that's been arranged outlasts a correction that moves the tie to another place"
+    with test_tabs {
   play(() => {
     cup = Cup(signed_in("director"), ["Owls", "Bats", "Cats", "Dogs"])
     cup.add_result("Owls", 2, "Bats", 2)

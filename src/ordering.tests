@@ -1,5 +1,4 @@
-// The order that a director is shown is the one that's saved, for a draw and for the tiebreaks. The
-// cases are those of the ticket that asked for that.
+// The order that a director is shown is the one that's saved, for a draw and for the tiebreaks.
 import random
 import test_tabs { BrowserTab, css }
 import server/scenarios { wait }
@@ -39,7 +38,7 @@ fn click_or_tab_to(tab: BrowserTab, button: Str) {
   if each(true, false) { tab.click(button) } else { tab_to_and_press(tab, button) }
 }
 
-test "case 3: a draw is recorded as it's shown after a move by the keys" {
+test "a draw is recorded as it's shown after a move by the keys" {
   play(() => {
     cup = Cup(signed_in("director"), ["Owls", "Bats", "Foxes"])
     _ = cup.director.send(cup.formatting(1, 2))
@@ -56,7 +55,7 @@ test "case 3: a draw is recorded as it's shown after a move by the keys" {
   })
 }
 
-test "case 3: so is the order of the tiebreaks" {
+test "the tiebreaks are saved as they're shown after a move by the keys" {
   play(() => {
     cup = Cup(signed_in("director"), ["Owls", "Bats", "Foxes", "Hares"])
     cup.add_result("Owls", 3, "Foxes", 0)
@@ -87,7 +86,7 @@ test "a screen reader is told where a row is, and never that its move was cancel
   })
 }
 
-test "a row can also be moved by a drag, or by tapping its handle and then its place" {
+test "a row can be moved by a drag, or by tapping its handle and then its place" {
   play(() => {
     cup = level_cup()
     tab = cup.director.open_tab(cup.address())

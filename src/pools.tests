@@ -1,4 +1,4 @@
-// Pools, from setting them up to their tables. The cases are those of the ticket that added them.
+// Pools, from setting them up to their tables.
 import calls { Edit }
 import tasks
 import test_tabs { css, open_tab }
@@ -20,7 +20,7 @@ import ./trials { try_by_form }
 
 with scenarios
 
-test "case 1: a round robin fills both pools in the same rounds, which then stay apart" {
+test "a round robin fills both pools in the same rounds, which then stay apart" {
   play(() => {
     (cup, (ola, _)) = (championship.listed(), invited("ola", :official))
     expect cup.fixtures() == [
@@ -133,8 +133,7 @@ test "a director sets up pools on the page, and puts each team in one" with test
   })
 }
 
-test "case 1: four pools with a knockout of two are refused, whichever is set first"
-    with test_tabs {
+test "four pools with a knockout of two are refused, whichever is set first" with test_tabs {
   play(() => {
     cup = Cup(signed_in("director"), [])
     tab = cup.director.open_tab(cup.address("/setup"))

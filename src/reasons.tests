@@ -32,7 +32,7 @@ test "results among several teams are given in points" {
   ]
 }
 
-test "so are those between two teams that have met twice" {
+test "results between two teams that have met twice are given in points" {
   expect sentences(meetings_first, "A B C", "A 1 B 0, B 2 A 2, B 9 C 0")[0]
     == "Results between them put A above B, 4 points to 1, with both level on 4 points."
 }

@@ -34,7 +34,7 @@ test "a sample has two pools, and a knockout under way" with scenarios, test_tab
   })
 }
 
-test "case 7: the list of games links to a knockout that has started" with scenarios, test_tabs {
+test "the list of games links to a knockout that has started" with scenarios, test_tabs {
   play(() => {
     (tab, link) = (signed_in("director").open_tab("/"), "The knockout has started. Follow it here.")
     tab.click("load three sample tournaments")

@@ -1,4 +1,4 @@
-// Who goes through, and the first pairings. The cases are those of the ticket that added them.
+// Who goes through, and the first pairings.
 import test_tabs { BrowserTab, css, open_tab }
 import server/scenarios { wait }
 import ../site/src/voice { Voice }
@@ -16,7 +16,7 @@ pub fn pairings(tab: BrowserTab) -> List<Text> { tab.texts(css(".pairings li")) 
 const through = "in a place to go through"
 const level = "level for a place to go through"
 
-test "case 2: the tables say who would go through, and who would meet" {
+test "the tables say who would go through, and who would meet" {
   play(() => {
     tab = open_tab(championship.nearly_played().address())
     expect tab.texts(css(".team:has(.through) h3")) == ["Owls", "Bats", "Hares", "Lynx", "Moles"]
@@ -43,7 +43,7 @@ test "case 2: the tables say who would go through, and who would meet" {
   })
 }
 
-test "case 2: a trial has pairings of its own, and the official ones stay" {
+test "a trial has pairings of its own, and the official ones stay" {
   play(() => {
     cup = championship.nearly_played()
     (before, tab) = (cup.official(), joined("cy").open_tab(cup.address("/trial")))
@@ -77,7 +77,7 @@ pub fn matchups(cup: Cup) -> List<Text> {
   cup.official().pairings.map(it => "{it.home.team?.name else "?"} {it.away.team?.name else "?"}")
 }
 
-test "case 7: seeds go by place and then pool, and the best meets the worst" {
+test "seeds go by place and then pool, and the best meets the worst" {
   play(() => {
     expect matchups(in_order([4, 4], 8)) == ["A1 B4", "B2 A3", "B1 A4", "A2 B3"]
     expect matchups(in_order([4, 3], 8)) == ["A1 ?", "B2 A3", "B1 A4", "A2 B3"]

@@ -628,7 +628,7 @@ test "a run in which games keep changing teams is accepted, refused and shown as
   }
 }
 
-test "those runs record draws, which later stop counting" {
+test "the long runs record draws, which later stop counting" {
   var counting = 0, stale = 0
   for seed in 0..20 {
     var run = started(u32(seed))
@@ -646,7 +646,7 @@ test "those runs record draws, which later stop counting" {
   expect counting > 50 and stale > 50
 }
 
-test "those runs change the teams of games that have a history, or a trial score" {
+test "the runs that change teams reach games that have a history, or a trial score" {
   var with_history = 0, with_trial = 0
   for seed in 0..20 {
     var run = started(u32(seed))
@@ -716,7 +716,7 @@ test "a whole event is accepted, refused and shown as it is on paper" (seed: u32
   }
 }
 
-test "those events often reach the medals, in each size of knockout" {
+test "the runs of whole events often reach the medals, in each size of knockout" {
   var sizes = List<Int>()
   for seed in 0..30 {
     var run = started_event(u32(seed))

@@ -112,7 +112,7 @@ test "a tournament isn't deleted if a game has been played since the director lo
   })
 }
 
-test "nor if it was over when they looked, and another game has been added and played"
+test "a tournament that looked over isn't deleted if a game has been added and played since"
     with scenarios {
   play(() => {
     cup = circle_cup(signed_in("director"))
