@@ -1,6 +1,6 @@
 // What the score form's tests share.
 import test_tabs { BrowserTab, role }
-import server/scenarios { anonymous }
+import server/scenarios { anonymous, wait }
 import ../account { signed_in }
 import ../cup { Cup }
 import ../knockout
@@ -36,6 +36,12 @@ pub fn open_as_official(cup: Cup, screen: Str) -> BrowserTab {
 pub fn type_goals(tab: BrowserTab, team: Str, goals: Int, other: Str, other_goals: Int) {
   tab.type("Goals for {team}", "{goals}")
   tab.type("Goals for {other}", "{other_goals}")
+}
+
+// This gives the page time to catch up, and to send again any press that was made offline.
+pub fn reconnect(tab: BrowserTab) {
+  tab.set_network(:ok)
+  wait(20s)
 }
 
 pub fn are_empty(tab: BrowserTab, team: Str, other: Str) -> Bool {

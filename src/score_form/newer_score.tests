@@ -7,7 +7,7 @@ import ../cup { one_game }
 import ../main { play }
 import ../people { official }
 import ./helpers {
-  are_empty, gold, is_told, one_finalist, open_as_official, two_finalists, type_goals,
+  are_empty, gold, is_told, one_finalist, open_as_official, reconnect, two_finalists, type_goals,
 }
 
 with scenarios, test_tabs
@@ -80,8 +80,7 @@ test "a save that's overtaken by a score and its correction is only refused once
     tab.click("Save score")
     cup.enter("Owls", 5, "Bats", 5)
     cup.enter("Owls", 5, "Bats", 6)
-    tab.set_network(:ok)
-    wait(20s)
+    reconnect(tab)
     expect is_told(tab, "The director has entered Owls 5, Bats 6 in the meantime.")
 
     tab.click("Save score")
@@ -209,11 +208,13 @@ test "a warning covers the score that it names, and not a later one" {
     ((cup, id), pat) = (one_game(), official("pat"))
     tab = open_as_official(cup, "/games/{id}")
     is_behind = each(false, true)
-    if is_behind { tab.set_network(:lost_request(1000), only: "/_calls/live") }
     for owls in [5, 6] {
+      if is_behind { tab.set_network(:offline) }
       pat.send(cup.entering("Owls", owls, "Bats", 3))
       wait(5s)
+      expect tab.is_visible("pat entered Owls {owls}, Bats 3.") == not is_behind
       press(tab, :save_score, 1)
+      if is_behind { reconnect(tab) }
       expect tab.has_text(css("form"), "pat has entered Owls {owls}, Bats 3")
     }
 

@@ -6,7 +6,9 @@ import ../championship
 import ../changing_teams { choose_teams, click_slowly }
 import ../cup { Cup, one_game }
 import ../main { play }
-import ./helpers { are_empty, gold, is_told, open_as_official, two_finalists, type_goals }
+import ./helpers {
+  are_empty, gold, is_told, open_as_official, reconnect, two_finalists, type_goals,
+}
 
 with scenarios, test_tabs
 
@@ -67,8 +69,7 @@ test "teams that change while an official is asked whether to clear are named, o
     cup.director.send(cup.clearing("Owls", "Bats"))
     cup.change_teams(id, "Owls", "Foxes")
     cup.enter("Owls", 1, "Foxes", 0)
-    tab.set_network(:ok)
-    wait(20s)
+    reconnect(tab)
     tab.click("Clear")
     expect is_told(tab, "This game is now Owls against Foxes.")
 
@@ -141,21 +142,20 @@ test "an official who opened the final before its teams changed is refused" {
     tab = open_as_official(cup, "/knockout/final")
     type_goals(tab, "Moles", 2, "Hares", 0)
     is_behind = each(false, true)
-    if is_behind { tab.set_network(:lost_request(1000), only: "/_calls/live") }
-    cup.director.send(cup.scoring(:semifinal_2, 2, 6))
-    wait(5s)
+    if is_behind { tab.set_network(:offline) }
+    correct_semifinal(cup, 2, 6)
+    expect tab.is_visible("Goals for Hares") == is_behind
     tab.click("Save score")
+    if is_behind { reconnect(tab) }
     expect tab.has_text(css("form"), "Nothing was saved. This game is now Moles against Bats.")
     expect tab.value("Goals for Moles") == ""
     tab.click("Save score")
     expect cup.knockout_game(:final).score is none
     expect tab.is_visible("The director entered Moles 1, Hares 5.")
 
-    if not is_behind {
-      type_goals(tab, "Moles", 3, "Bats", 1)
-      tab.click("Save score")
-      expect cup.knockout_history(:final)[0] == "ola: Moles 3, Bats 1"
-    }
+    type_goals(tab, "Moles", 3, "Bats", 1)
+    tab.click("Save score")
+    expect cup.knockout_history(:final)[0] == "ola: Moles 3, Bats 1"
   })
 }
 
@@ -202,8 +202,7 @@ test "a save that's overtaken by other teams is only refused once" {
     tab.set_network(each(:late_request(1s), :offline))
     tab.click("Save score")
     correct_semifinal(cup, 1, 3)
-    tab.set_network(:ok)
-    wait(20s)
+    reconnect(tab)
     expect is_told(tab, "This game is now Owls against Bats.") and gold(cup) is none
 
     type_goals(tab, "Owls", 4, "Bats", 2)
