@@ -5,7 +5,7 @@ import test_tabs { BrowserTab, css, open_tab }
 import time
 import server/scenarios { anonymous, becomes_true, kill, start, wait }
 import ./account { joined, signed_in }
-import ./cup { Cup }
+import ./cup { Cup, one_game }
 import ./games
 import ./main { play }
 import ./outlook
@@ -270,6 +270,23 @@ test "only a director is offered a change of teams, and only for a game with no 
     expect tab.is_visible("Owls and Hares are in different pools.")
     choose_teams(tab, "Owls in Pool A", "Bats in Pool A")
     expect tab.is_visible("This game is now Owls against Bats.")
+  })
+}
+
+test "a visitor reads a removed team's last name in the history of its old game" with test_tabs {
+  play(() => {
+    (cup, id) = one_game()
+    cup.enter("Owls", 5, "Bats", 3)
+    cup.director.send(cup.clearing("Owls", "Bats"))
+    _ = cup.director.send(Server.teams.rename(cup.id, cup.team("Bats"), Edit.of("Bats", "Wrens")))
+    wrens = cup.game("Owls", "Wrens").away
+    cup.change_teams(id, "Owls", "Foxes")
+    cup.director.send(Server.teams.remove(cup.id, Seen.of(wrens)))
+
+    visitor = open_tab(cup.address("/games/{id}"))
+    expect visitor.texts(css("hgroup h2")) == ["Owls against Foxes"]
+    expect visitor.texts(css(".history span"))
+      == ["The director cleared the score.", "The director entered Owls 5, Wrens 3."]
   })
 }
 

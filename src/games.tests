@@ -93,6 +93,23 @@ test "a director adds a game, and then the rest of a round robin" with test_tabs
   })
 }
 
+test "a round robin may reach round 999, and adds nothing if it would go past" with test_tabs {
+  play(() => {
+    cup = Cup(signed_in("director"), ["Owls", "Bats", "Foxes"])
+    round: Round = each(997, 998)
+    _ = cup.add_game("Owls", "Bats", round: round)
+    tab = cup.director.open_tab(cup.address("/games"))
+    tab.click("Add a round robin")
+    if round == 997 {
+      expect tab.is_visible("Added 2 games.")
+      expect cup.fixtures() == ["997 Owls-Bats", "998 Foxes-Owls", "999 Bats-Foxes"]
+    } else {
+      expect tab.has_text(css("body"), "That would go past round 999.")
+      expect cup.fixtures() == ["998 Owls-Bats"]
+    }
+  })
+}
+
 test "a director moves a game and then removes it, and a visitor is offered neither"
     with test_tabs {
   play(() => {

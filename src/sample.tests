@@ -2,6 +2,7 @@ import test_tabs { css }
 import server/scenarios
 import ./account { signed_in }
 import ./main { play }
+import ./score_form/helpers { type_goals }
 import ./standings { ladder }
 
 test "the samples show a restart and a tie that needs lots" with scenarios, test_tabs {
@@ -31,6 +32,38 @@ test "a sample has two pools, and a knockout under way" with scenarios, test_tab
       == ["Capital Chimes 5, Coastal Comets 5. Coastal Comets won on extra throws."]
     expect tab.texts(css(".pairing"))[3]
       == "Coastal Comets, who beat Capital Chimes, against the winner of semifinal 2."
+  })
+}
+
+test "loading the samples again adds three more, and leaves the first three as they were"
+    with scenarios, test_tabs {
+  play(() => {
+    tab = signed_in("director").open_tab("/")
+    tab.click("load three sample tournaments")
+    tab.click("Sample: National Championship")
+    tab.click("Knockout")
+    tab.click("Semifinal 2")
+    type_goals(tab, "Iron Valley", 3, "Highland Hawks", 1)
+    tab.click("Save score")
+    tab.click("Tournaments")
+    tab.click("load three sample tournaments")
+
+    summaries = tab.texts(css(".tournaments .muted"))
+    expect summaries.size == 6
+    expect summaries[0].ends_with("1 of 4 knockout games played.")
+    expect summaries[3].ends_with("2 of 4 knockout games played.")
+
+    // The newest is listed first, and a scene's day is March 1.
+    tab.click(css(".tournaments li:first-child a"))
+    tab.click("Knockout")
+    expect tab.texts(css(".knockout h3"))
+      == ["Semifinal 1", "Semifinal 2", "Bronze medal game", "Final"]
+    expect tab.texts(css(".knockout small")) == [
+      "March 1, 2027 at 10:00 AM",
+      "March 1, 2027 at 6:00 PM",
+      "March 2, 2027 at 1:00 PM",
+      "March 2, 2027 at 3:00 PM",
+    ]
   })
 }
 

@@ -1,9 +1,10 @@
 // The score form never replaces a score that the official doesn't know of, and warns of it once.
 import test_tabs { BrowserTab, css }
 import server/scenarios { becomes_true, wait }
+import ../account { signed_in }
 import ../championship
 import ../changing_teams { choose_teams }
-import ../cup { one_game }
+import ../cup { Cup, one_game }
 import ../main { play }
 import ../people { official }
 import ./helpers {
@@ -40,6 +41,59 @@ test "a knockout score that arrives while an official is typing stops their save
     tab.click("Save score")
     expect cup.knockout_history(:semifinal_1)
       == ["ola: Owls 1, Moles 0", "The director: Owls 5, Moles 3"]
+  })
+}
+
+test "a warning names who won on extra throws, and leaves the winner that was chosen" {
+  play(() => {
+    cup = one_finalist()
+    tab = open_as_official(cup, "/knockout/semifinal_2")
+    cup.director.send(cup.scoring(:semifinal_2, 4, 4, extra_throws: :away))
+    wait(5s)
+    type_goals(tab, "Hares", 4, "Bats", 4)
+    tab.type("Winner on extra throws", "Hares")
+    tab.click("Save score")
+    expect is_told(
+      tab,
+      "In the meantime, The director has entered Hares 4, Bats 4. Bats won on extra throws.",
+    )
+
+    tab.click("Save score")
+    expect tab.is_visible("Saved: Hares 4, Bats 4. Hares won on extra throws.")
+  })
+}
+
+test "a knockout score that's cleared while an official has its game open stops their save, once" {
+  play(() => {
+    cup = one_finalist()
+    tab = open_as_official(cup, "/knockout/semifinal_1")
+    cup.director.send(cup.unscoring(:semifinal_1))
+    wait(5s)
+    type_goals(tab, "Owls", 3, "Moles", 2)
+    tab.click("Save score")
+    expect is_told(tab, "The director has cleared this score in the meantime.")
+
+    tab.click("Save score")
+    expect tab.texts(css(".history span")) == [
+      "ola entered Owls 3, Moles 2.",
+      "The director cleared the score.",
+      "The director entered Owls 3, Moles 1.",
+    ]
+  })
+}
+
+test "a team's name isn't taken for one of a warning's placeholders" {
+  play(() => {
+    (home, away) = (`{news}`, `{revision}`)
+    cup = Cup(signed_in("director"), [home, away])
+    tab = open_as_official(cup, "/games/{cup.add_game(home, away)}")
+    type_goals(tab, home, 6, away, 2)
+    cup.enter(home, 3, away, 3)
+    tab.click("Save score")
+    expect is_told(tab, `The director has entered {news} 3, {revision} 3 in the meantime.`)
+
+    tab.click("Save score")
+    expect tab.is_visible(`Saved: {news} 6, {revision} 2.`)
   })
 }
 

@@ -126,6 +126,56 @@ test "a director's own change empties the goals, and doesn't stop their score" {
   })
 }
 
+test "a director's own change empties the goals again when they change it back" {
+  play(() => {
+    (cup, id) = one_game()
+    tab = cup.director.open_tab(cup.address("/games/{id}"))
+    type_goals(tab, "Owls", 6, "Bats", 2)
+    choose_teams(tab, "Owls", "Foxes")
+    expect are_empty(tab, "Owls", "Foxes")
+    type_goals(tab, "Owls", 6, "Foxes", 2)
+    choose_teams(tab, "Owls", "Bats")
+    expect are_empty(tab, "Owls", "Bats")
+
+    type_goals(tab, "Owls", 4, "Bats", 1)
+    tab.click("Save score")
+    expect tab.is_visible("Saved: Owls 4, Bats 1.")
+    expect cup.history(id) == ["The director: Owls 4, Bats 1"]
+  })
+}
+
+test "a director whose own change is undone from elsewhere is refused" {
+  play(() => {
+    (cup, id) = one_game()
+    tab = cup.director.open_tab(cup.address("/games/{id}"))
+    choose_teams(tab, "Owls", "Foxes")
+    type_goals(tab, "Owls", 6, "Foxes", 2)
+    cup.change_teams(id, "Owls", "Bats")
+    wait(5s)
+    expect tab.texts(css("hgroup h2")) == ["Owls against Bats"]
+    tab.click("Save score")
+    expect is_told(tab, "This game is now Owls against Bats.") and are_empty(tab, "Owls", "Bats")
+    expect cup.history(id).is_empty()
+  })
+}
+
+test "a director who makes their own change a second time isn't stopped by its undoing" {
+  play(() => {
+    (cup, id) = one_game()
+    tab = cup.director.open_tab(cup.address("/games/{id}"))
+    choose_teams(tab, "Owls", "Foxes")
+    cup.change_teams(id, "Owls", "Bats")
+    wait(5s)
+    type_goals(tab, "Owls", 6, "Bats", 2)
+    choose_teams(tab, "Owls", "Foxes")
+    expect are_empty(tab, "Owls", "Foxes")
+
+    type_goals(tab, "Owls", 4, "Foxes", 1)
+    tab.click("Save score")
+    expect cup.history(id) == ["The director: Owls 4, Foxes 1"]
+  })
+}
+
 // ## In a final
 
 // Someone else changes the second semifinal, and that reaches the screen.
