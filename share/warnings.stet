@@ -2,17 +2,18 @@
 // the time that one reaches the page, so each carries the revision or the teams that it told of.
 import calls { CallError }
 import json
+import ./pairs { TeamIds, TeamNames }
 
 pub fn score_changed(news: Str, revision: Int) -> CallError {
   warning(news).with_code("changed_elsewhere").with_value("revision", "{revision}")
 }
 
 // Both the page and the server may find that a game isn't the one that an official opened.
-pub fn teams_changed(home_id: Str, away_id: Str, home_name: Str, away_name: Str) -> CallError {
-  warning("This game is now {home_name} against {away_name}")
+pub fn teams_changed(ids: TeamIds, names: TeamNames) -> CallError {
+  warning("This game is now {names.home} against {names.away}")
     .with_code("teams_changed")
-    .with_value("home_id", home_id)
-    .with_value("away_id", away_id)
+    .with_value("home_id", ids.home)
+    .with_value("away_id", ids.away)
 }
 
 // The news is a value, so that braces in a name aren't taken for a placeholder.
@@ -22,8 +23,8 @@ fn warning(news: Str) -> CallError {
 
 pub fn revision_in(error: CallError) -> Int? { (try value_in(error, "revision")).to_int() }
 
-pub fn team_ids_in(error: CallError) -> (Text, Text)? {
-  (try value_in(error, "home_id"), try value_in(error, "away_id"))
+pub fn team_ids_in(error: CallError) -> TeamIds? {
+  TeamIds { home: try value_in(error, "home_id"), away: try value_in(error, "away_id") }
 }
 
 // This page's errors come without their templates, so the values are read from the reply itself.
@@ -32,5 +33,8 @@ fn value_in(error: CallError, name: Str) -> Text? {
   (try body.template).values.first_where(it => it.0 == name)?.1
 }
 
-expect teams_changed("1", "2", `{away_id}`, "Bats").message
-  == `Nothing was saved. This game is now {away_id} against Bats.`
+test "a team's name isn't taken for a placeholder" {
+  (ids, names) = (TeamIds { home: "1", away: "2" }, TeamNames { home: `{away_id}`, away: "Bats" })
+  expect teams_changed(ids, names).message
+    == `Nothing was saved. This game is now {away_id} against Bats.`
+}

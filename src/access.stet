@@ -4,11 +4,12 @@ import calls
 import server/backend { Tx, User }
 import server/private_rows { Private }
 import ../share/format { Pool }
+import ../share/pairs { TeamIds, TeamNames }
 import ../share/score { Score }
 import ../share/stage { Source, Stage }
 import ../share/warnings
 import ./bracket
-import ./records { Game, Pair, Team, Tournament, TrialScore }
+import ./records { Game, Team, Tournament, TrialScore }
 import ./roles { Role }
 import ./state { State }
 
@@ -62,16 +63,22 @@ pub fn team(db: State, tournament_id: Str, id: Str) -> Team {
   db.teams.get((tournament_id, id)) else fail calls.not_found("That team has been removed.")
 }
 
+pub fn team_names(db: State, tournament_id: Str, ids: TeamIds) -> TeamNames {
+  TeamNames {
+    home: team(db, tournament_id, ids.home).name,
+    away: team(db, tournament_id, ids.away).name,
+  }
+}
+
 pub fn game(db: State, tournament_id: Str, id: Str) -> Game {
   db.games.get((tournament_id, id)) else fail calls.not_found("That game has been removed.")
 }
 
 // For a score, which mustn't land on other teams than it was typed for.
-pub fn check_teams(db: State, tournament_id: Str, game_id: Str, seen: Pair) {
-  saved = game(db, tournament_id, game_id)
-  if seen == saved.teams() { return }
-  (home, away) = (team(db, tournament_id, saved.home), team(db, tournament_id, saved.away))
-  fail warnings.teams_changed(saved.home, saved.away, home.name, away.name)
+pub fn check_teams(db: State, tournament_id: Str, playing: TeamIds, seen: TeamIds) {
+  if seen != playing {
+    fail warnings.teams_changed(playing, team_names(db, tournament_id, playing))
+  }
 }
 
 // Returns where a knockout game gets its teams.

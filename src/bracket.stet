@@ -1,9 +1,9 @@
 // Who plays in each knockout game. That's never saved, but follows from the seeds and the earlier
 // results, so a correction moves the later games' teams at once.
+import ../share/pairs { TeamIds }
 import ../share/score { KnockoutScore }
 import ../share/stage { Source, Stage }
 import ./knockout_spec { due_teams, last_score, scores_fit }
-import ./records { Pair }
 import ./state { State }
 
 pub fn sources(db: State, tournament_id: Str, stage: Stage) -> (Source, Source)? {
@@ -11,14 +11,14 @@ pub fn sources(db: State, tournament_id: Str, stage: Stage) -> (Source, Source)?
 }
 
 // This is none until both are known.
-pub fn teams(db: State, tournament_id: Str, stage: Stage) -> Pair? {
+pub fn teams(db: State, tournament_id: Str, stage: Stage) -> TeamIds? {
   claim match due_teams(db, tournament_id, stage) {
-    (some(home), some(away)) => result == Pair { home, away }
+    (some(home), some(away)) => result == TeamIds { home, away }
     else => result is none
   }
 
   (home, away) = try sources(db, tournament_id, stage)
-  Pair {
+  TeamIds {
     home: try team_from(db, tournament_id, home),
     away: try team_from(db, tournament_id, away),
   }
@@ -36,7 +36,7 @@ pub data Outcome { winner: Text, loser: Text }
 
 pub fn outcome(db: State, tournament_id: Str, stage: Stage) -> Outcome? {
   entry = try db.latest_knockout_entry(tournament_id, stage)
-  Pair { home, away } = entry.teams
+  TeamIds { home, away } = entry.teams
   match (try entry.score).winner() {
     :home => Outcome { winner: home, loser: away }
     :away => Outcome { winner: away, loser: home }

@@ -4,13 +4,14 @@ import tasks
 import test_tabs { BrowserTab, css, open_tab }
 import time
 import server/scenarios { anonymous, becomes_true, kill, start, wait }
+import ../share/pairs { TeamIds }
 import ./account { joined, signed_in }
 import ./cup { Cup, one_game }
 import ./games
 import ./main { play }
 import ./outlook
 import ./people { invited }
-import ./records { Pair, Slot }
+import ./records { Slot }
 import ./teams
 import ./trials
 
@@ -115,7 +116,7 @@ test "a change of teams needs a game and teams of its tournament, and a screen t
   play(() => {
     (cup, id) = mistaken()
     (was, other) = (cup.pair("Owls", "Bats"), Cup(cup.director, ["Cats"]))
-    across = Edit.of(was, Pair { ..was, away: other.team("Cats") })
+    across = Edit.of(was, TeamIds { ..was, away: other.team("Cats") })
     expect cup.director.send(Server.games.set_teams(cup.id, id, across)) fails e
       and e.message == "That team has been removed."
     expect cup.director.send(Server.games.set_teams(cup.id, "final", Edit.of(was, was))) fails e

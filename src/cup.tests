@@ -2,6 +2,7 @@
 import calls { Edit, ExportCall, Seen }
 import server/scenarios { TestClient, anonymous }
 import ../share/format { Format, Pool }
+import ../share/pairs { TeamIds }
 import ../share/score { Goals, Score, Side }
 import ../share/stage { Stage }
 import ./account { signed_in }
@@ -9,7 +10,7 @@ import ./ending
 import ./games { ListedGame }
 import ./knockout { KnockoutGame }
 import ./knockout_scores
-import ./records { Pair, Round, Slot, TeamName }
+import ./records { Round, Slot, TeamName }
 import ./scores { Sight }
 import ./standings { Official, PoolTable }
 import ./teams
@@ -50,8 +51,8 @@ pub fn Cup.moving(self, name: Str, from: Pool, to: Pool) -> ExportCall<Pool> {
 
 pub fn Cup.team(self, name: Str) -> Text { @team_ids.get(name) else panic("no team {name}") }
 
-pub fn Cup.pair(self, home: Str, away: Str) -> Pair {
-  Pair { home: @team(home), away: @team(away) }
+pub fn Cup.pair(self, home: Str, away: Str) -> TeamIds {
+  TeamIds { home: @team(home), away: @team(away) }
 }
 
 pub fn Cup.add_game(self, home: Str, away: Str, round: Round = 1) -> Text {
@@ -77,13 +78,13 @@ pub fn Cup.game(self, home: Str, away: Str) -> ListedGame {
     else panic("no game between {home} and {away}")
 }
 
-pub fn teams_of(game: ListedGame) -> Pair { Pair { home: game.home.id, away: game.away.id } }
+pub fn teams_of(game: ListedGame) -> TeamIds { TeamIds { home: game.home.id, away: game.away.id } }
 
 pub fn sight_of(game: ListedGame) -> Seen<Sight> {
   Seen.of(Sight { teams: teams_of(game), revision: game.revision })
 }
 
-pub fn Cup.changing_teams(self, game_id: Str, home: Str, away: Str) -> ExportCall<Pair> {
+pub fn Cup.changing_teams(self, game_id: Str, home: Str, away: Str) -> ExportCall<TeamIds> {
   was = teams_of(anonymous().send(Server.games.one(@id, game_id)))
   Server.games.set_teams(@id, game_id, Edit.of(was, @pair(home, away)))
 }
@@ -186,7 +187,7 @@ pub fn Cup.knockout_history(self, stage: Stage) -> List<Text> {
 
 fn Cup.sight(self, stage: Stage) -> Seen<Sight> {
   game = @knockout_game(stage)
-  teams = Pair { home: game.home.team?.id else "", away: game.away.team?.id else "" }
+  teams = TeamIds { home: game.home.team?.id else "", away: game.away.team?.id else "" }
   Seen.of(Sight { teams, revision: game.revision })
 }
 

@@ -2,9 +2,10 @@
 import calls { Edit, Seen }
 import server/backend { Tx }
 import ../share/format { Pool }
+import ../share/pairs { TeamIds, TeamNames }
 import ../share/score { Score }
 import ./access
-import ./records { EarlierTeams, Game, max_games, Pair, Round, Slot }
+import ./records { EarlierTeams, Game, max_games, Round, Slot }
 import ./roles { Role }
 import ./round_robin
 import ./state { State }
@@ -177,8 +178,8 @@ export mutation set_teams(
   edit tx: Tx,
   tournament_id: Text,
   id: Text,
-  change: Edit<Pair>,
-) -> Pair {
+  change: Edit<TeamIds>,
+) -> TeamIds {
   spec key = (tournament_id, id)
 
   // It works just when a director, whose screen is current, gives an unplayed game fit teams.
@@ -228,7 +229,7 @@ export mutation set_teams(
   chosen
 }
 
-spec fn may_meet(db: State, tournament_id: Str, pair: Pair) -> Bool {
+spec fn may_meet(db: State, tournament_id: Str, pair: TeamIds) -> Bool {
   db.teams.row((tournament_id, pair.home)) is some(first)
     and db.teams.row((tournament_id, pair.away)) is some(second)
     and pair.home != pair.away
@@ -236,16 +237,9 @@ spec fn may_meet(db: State, tournament_id: Str, pair: Pair) -> Bool {
 }
 
 // What to call the teams that a line of a game's history was entered for.
-pub fn names_at(db: State, tournament_id: Str, game: Game, revision: Int) -> Pair {
-  was = game.earlier_at(revision) else return Pair {
-    home: access.team(db, tournament_id, game.home).name,
-    away: access.team(db, tournament_id, game.away).name,
-  }
-
-  Pair {
-    home: db.teams.get((tournament_id, was.teams.home))?.name else was.names.home,
-    away: db.teams.get((tournament_id, was.teams.away))?.name else was.names.away,
-  }
+pub fn names_at(db: State, tournament_id: Str, game: Game, revision: Int) -> TeamNames {
+  was = game.earlier_at(revision) else return access.team_names(db, tournament_id, game.teams())
+  teams.names_in_history(db, tournament_id, was.teams, was.names)
 }
 
 export mutation remove(edit db: State, edit tx: Tx, tournament_id: Text, seen: Seen<ListedGame>) {

@@ -10,9 +10,10 @@ import ./access
 import ./account
 import ./bracket
 import ./knockout_spec { due_teams, history_size, last_entry, last_score, scores_fit }
-import ./records { KnockoutEntry, Pair }
+import ./records { KnockoutEntry }
 import ./scores { Sight }
 import ./state { State }
+import ./teams { names_in_history }
 
 export mutation enter(
   edit db: State,
@@ -95,15 +96,7 @@ pub fn record(
   access.permit(tx, :enter_scores)
   _ = access.knockout_game(db, tournament_id, stage)
   teams = bracket.teams(db, tournament_id, stage) else fail calls.invalid(words.teams_unknown)
-  names = Pair {
-    home: access.team(db, tournament_id, teams.home).name,
-    away: access.team(db, tournament_id, teams.away).name,
-  }
-
-  if seen.teams != teams {
-    fail warnings.teams_changed(teams.home, teams.away, names.home, names.away)
-  }
-
+  access.check_teams(db, tournament_id, teams, seen.teams)
   if seen.revision != db.knockout_revision(tournament_id, stage) {
     fail too_late(db, tournament_id, stage)
   }
@@ -112,6 +105,7 @@ pub fn record(
   if score == was { return }
   if score?.winner() != was?.winner() { check_feeds_no_score(db, tournament_id, stage) }
 
+  names = access.team_names(db, tournament_id, teams)
   entry = KnockoutEntry { teams, names, score, official_id: tx.user_id, at: tx.now }
   spec before = db
   spec added = entry
@@ -162,10 +156,9 @@ fn too_late(db: State, tournament_id: Str, stage: Stage) -> calls.CallError {
 
 // The score as it's said, for the teams that it was entered for.
 pub fn spoken_result(db: State, tournament_id: Str, entry: KnockoutEntry) -> Text? {
-  (try entry.score).spoken(
-    db.teams.get((tournament_id, entry.teams.home))?.name else entry.names.home,
-    db.teams.get((tournament_id, entry.teams.away))?.name else entry.names.away,
-  )
+  score = try entry.score
+  names = names_in_history(db, tournament_id, entry.teams, entry.names)
+  score.spoken(names.home, names.away)
 }
 
 // It has no result if the official cleared the one before.

@@ -2,6 +2,7 @@
 import time
 import server/store
 import ../share/format { Format, Pool }
+import ../share/pairs { TeamIds, TeamNames }
 import ../share/score { KnockoutScore, Score }
 import ../share/tiebreak { TiebreakOrder, usual_order }
 
@@ -54,16 +55,16 @@ pub data Game { home: Text, away: Text, slot: Slot, earlier: List<EarlierTeams> 
 
 // The teams that a game had up to a revision, after which a director changed them. Their names are
 // kept too, since a team can be removed once it's out of the game.
-pub data EarlierTeams { teams: Pair, names: Pair, revision: Int }
+pub data EarlierTeams { teams: TeamIds, names: TeamNames, revision: Int }
 
-pub fn Game.teams(self) -> Pair { Pair { home: @home, away: @away } }
+pub fn Game.teams(self) -> TeamIds { TeamIds { home: @home, away: @away } }
 
 pub fn Game.earlier_at(self, revision: Int) -> read EarlierTeams? {
   @earlier.first_where(it => revision <= it.revision)
 }
 
 // The teams that a line of its history was entered for. Revision 0 gives those that it began with.
-pub fn Game.teams_at(self, revision: Int) -> Pair { @earlier_at(revision)?.teams else @teams() }
+pub fn Game.teams_at(self, revision: Int) -> TeamIds { @earlier_at(revision)?.teams else @teams() }
 
 pub fn Game.involves(self, team_id: Str) -> Bool { @home == team_id or @away == team_id }
 
@@ -75,21 +76,18 @@ pub data When { day: time.Date? = none, time: time.TimeOfDay? = none }
 
 pub data KnockoutSlot { when: When }
 
-// The ids or the names of a game's teams.
-pub data Pair { home: Text, away: Text }
-
 // One line of a knockout game's history, with the teams that it was entered for. Their names are
 // kept too, since a team can be removed after the knockout is canceled.
 pub data KnockoutEntry {
-  teams: Pair,
-  names: Pair,
+  teams: TeamIds,
+  names: TeamNames,
   score: KnockoutScore?,
   official_id: Text,
   at: Moment,
 }
 
 // One that has no teams was saved before those could change, so it's for the game's first two.
-pub data TrialScore { score: Score, teams: Pair? = none }
+pub data TrialScore { score: Score, teams: TeamIds? = none }
 
 // Each team keeps the goals that were tried for it, and no other team gets them.
 pub fn TrialScore.score_in(self, game: Game) -> Score? {
@@ -108,12 +106,13 @@ pub fn TrialScore.score_in(self, game: Game) -> Score? {
   Score { home: @score.away, away: @score.home }
 }
 
-spec fn goals_for(id: Str, teams: Pair, score: Score) -> Int? {
+spec fn goals_for(id: Str, teams: TeamIds, score: Score) -> Int? {
   if id == teams.home { score.home } else if id == teams.away { score.away } else { none }
 }
 
 test "a trial score stays with its own teams" {
-  trial = TrialScore { score: Score { home: 5, away: 3 }, teams: Pair { home: "a", away: "b" } }
+  trial = TrialScore { score: Score { home: 5, away: 3 }, teams: TeamIds { home: "a", away: "b" } }
+
   (home, away, expected) = each(
     ("a", "b", some(trial.score)),
     ("b", "a", some(Score { home: 3, away: 5 })),

@@ -2,6 +2,7 @@
 import time
 import server/backend { Tx }
 import ../share/format { Format, Pool }
+import ../share/pairs { TeamIds }
 import ../share/score { KnockoutScore, Score }
 import ../share/stage { Stage }
 import ../share/tiebreak { usual_order }
@@ -12,7 +13,7 @@ import ./games
 import ./knockout
 import ./knockout_scores
 import ./knockout_spec { last_entry, scores_fit }
-import ./records { KnockoutSlot, Pair, Round, Slot, Team, TeamName, Tournament, When }
+import ./records { KnockoutSlot, Round, Slot, Team, TeamName, Tournament, When }
 import ./roles { Role }
 import ./scores { Sight }
 import ./seeding
@@ -213,7 +214,7 @@ fn add(
     day = time.date(tx.now).plus_days(fixture.round - 5)
     start = time.TimeOfDay.of(10 + 2 * (i % (names.size / 2)), 0, 0)
     slot = Slot { round: fixture.round, day, time: start }
-    teams = Pair { home: team_ids[fixture.home], away: team_ids[fixture.away] }
+    teams = TeamIds { home: team_ids[fixture.home], away: team_ids[fixture.away] }
     game_id = games.insert(edit db, edit tx, id, teams.home, teams.away, slot)
     scores.record(edit db, tx, id, game_id, Sight { teams, revision: 0 }, fixture.score)
   }

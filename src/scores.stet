@@ -2,18 +2,19 @@
 // row, directly after the one that the official saw.
 import calls { Seen }
 import server/backend { Tx }
+import ../share/pairs { TeamIds, TeamNames }
 import ../share/score { Score }
 import ../share/warnings
 import ./access
 import ./account
 import ./games
-import ./records { Pair, ScoreEntry }
+import ./records { ScoreEntry }
 import ./roles { Role }
 import ./seeding
 import ./state { Key, State }
 
 // The ids of the teams that an official knows a game to have, and the latest revision.
-pub data Sight { teams: Pair, revision: Int }
+pub data Sight { teams: TeamIds, revision: Int }
 
 export mutation enter(
   edit db: State,
@@ -94,7 +95,7 @@ pub fn record(
   }
 
   access.permit(tx, :enter_scores)
-  access.check_teams(db, tournament_id, game_id, seen.teams)
+  access.check_teams(db, tournament_id, access.game(db, tournament_id, game_id).teams(), seen.teams)
   if score is none { access.check_play_open(db, tournament_id) }
   revision = db.revision(tournament_id, game_id)
   if seen.revision != revision { fail too_late(db, tournament_id, game_id) }
@@ -122,7 +123,13 @@ fn too_late(db: State, tournament_id: Str, game_id: Str) -> calls.CallError {
 }
 
 // `names` are those of the teams that the game had then.
-pub data HistoryLine { key revision: Int, score: Score?, names: Pair, official: Text, at: Moment }
+pub data HistoryLine {
+  key revision: Int,
+  score: Score?,
+  names: TeamNames,
+  official: Text,
+  at: Moment,
+}
 
 // Gives the newest first.
 export query history(db: State, tournament_id: Text, game_id: Text) -> List<HistoryLine> by anyone {

@@ -5,6 +5,7 @@ import random
 import server/backend { Tx }
 import server/saved_state
 import ../share/format { Format, Pool }
+import ../share/pairs { TeamIds }
 import ../share/score { KnockoutScore, Score, Side }
 import ../share/stage { Stage }
 import ../share/tiebreak { TiebreakOrder, usual_order }
@@ -17,7 +18,7 @@ import ./knockout
 import ./knockout_scores
 import ./lots
 import ./model { Fixture, Meeting, Paper }
-import ./records { Pair, Slot, TeamName }
+import ./records { Slot, TeamName }
 import ./roles { Role }
 import ./scores { Sight }
 import ./seeding { Pairing }
@@ -170,8 +171,8 @@ fn Run.change_teams(edit self, step: Step, role: Role) {
 
 fn Run.drop_game(edit self, at: Int) { _ = (@paper.games.remove(at), @extras.remove(at)) }
 
-fn Run.teams_of(self, at: Int) -> Pair {
-  Pair { home: @team_ids[@paper.games[at].home], away: @team_ids[@paper.games[at].away] }
+fn Run.teams_of(self, at: Int) -> TeamIds {
+  TeamIds { home: @team_ids[@paper.games[at].home], away: @team_ids[@paper.games[at].away] }
 }
 
 fn Run.change_game(edit self, step: Step, role: Role, at: Int) {
@@ -290,7 +291,8 @@ fn Run.set_teams(edit self, role: Role, at: Int) {
     (Text(team_names[@rng.below(@name_count)]), Text(team_names[@rng.below(@name_count)]))
   }
 
-  chosen = Pair { home: @team_ids.get(home) else "gone", away: @team_ids.get(away) else "gone" }
+  chosen = TeamIds { home: @team_ids.get(home) else "gone", away: @team_ids.get(away) else "gone" }
+
   is_allowed = role is :director
     and @paper.games[at].score is none
     and @paper.names.has(home)
@@ -443,7 +445,7 @@ fn Run.change_result(edit self, step: EventStep, role: Role) {
   (is_behind, is_mistaken) = (@rng.chance(0.05), @rng.chance(0.05))
   away = if is_mistaken { meeting.home } else { meeting.away }
   seen = Seen.of(Sight {
-    teams: Pair {
+    teams: TeamIds {
       home: @team_ids.get(meeting.home else "") else "",
       away: @team_ids.get(away else "") else "",
     },

@@ -1,6 +1,7 @@
 // These tests break each rule on purpose. The mutations never do, so nothing else would notice if a
 // rule were weakened or removed.
 import ../share/format { Format, Pool }
+import ../share/pairs { TeamIds, TeamNames }
 import ../share/score { Goals, KnockoutScore }
 import ./records
 
@@ -62,10 +63,13 @@ test "a team's tournament exists" {
   expect broken_rule(:director, db => db.tournaments.remove("cup")) == rule
 }
 
+// The example's teams are named by their ids.
+fn names_of(ids: TeamIds) -> TeamNames { TeamNames { home: ids.home, away: ids.away } }
+
 // Gives a game other teams, and remembers those that it had up to a revision.
 fn set_teams(edit db: State, id: Str, home: Str, away: Str, revision: Int) {
   teams = db.games.get(("cup", id))?.teams() else panic("no game {id}")
-  earlier = records.EarlierTeams { teams, names: teams, revision }
+  earlier = records.EarlierTeams { teams, names: names_of(teams), revision }
   db.games.put(("cup", id), Game { ..game(home, away), earlier: [earlier] })
 }
 
@@ -310,9 +314,9 @@ test "a knockout's seeds are those of its ended pools" {
 const any_time = KnockoutSlot { when: records.When {} }
 
 fn knockout_entry(home: Str, away: Str, official_id: Str = "ann") -> KnockoutEntry {
-  teams = records.Pair { home, away }
+  teams = TeamIds { home, away }
   score = KnockoutScore { goals: Score { home: 1, away: 0 } }
-  KnockoutEntry { teams, names: teams, score, official_id, at: Moment.epoch() }
+  KnockoutEntry { teams, names: names_of(teams), score, official_id, at: Moment.epoch() }
 }
 
 // B have beaten d, a have beaten c, and b have won the final.

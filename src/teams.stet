@@ -3,6 +3,7 @@ import calls { Edit, Seen }
 import unicode
 import server/backend { Tx }
 import ../share/format { Pool }
+import ../share/pairs { TeamIds, TeamNames }
 import ./access
 import ./records { max_teams, Team, TeamName }
 import ./state { State }
@@ -13,6 +14,19 @@ pub data ListedTeam { key id: Text, name: TeamName, pool: Pool }
 pub fn listed(db: State, tournament_id: Str, id: Str) -> ListedTeam {
   Team { name, pool } = access.team(db, tournament_id, id)
   ListedTeam { id, name, pool }
+}
+
+// A history can outlast a team, which then goes by the name that was saved with it.
+pub fn names_in_history(
+  db: State,
+  tournament_id: Str,
+  ids: TeamIds,
+  saved: TeamNames,
+) -> TeamNames {
+  TeamNames {
+    home: db.teams.get((tournament_id, ids.home))?.name else saved.home,
+    away: db.teams.get((tournament_id, ids.away))?.name else saved.away,
+  }
 }
 
 // Gives the teams in the order of their names.

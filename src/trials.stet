@@ -4,12 +4,13 @@ import calls
 import server/backend { Tx, User }
 import server/private_rows { Private }
 import ../share/format { Pool }
+import ../share/pairs { TeamIds }
 import ../share/score { Score }
 import ../share/stage { Stage }
 import ./access
 import ./games { ListedGame }
 import ./league { League }
-import ./records { Pair, TrialScore }
+import ./records { TrialScore }
 import ./seeding { Pairing }
 import ./standings { Row, Standings }
 import ./state { State }
@@ -104,7 +105,7 @@ export mutation try_score(
   edit tx: Tx,
   tournament_id: Text,
   game_id: Text,
-  teams: Pair,
+  teams: TeamIds,
   score: Score,
 ) {
   claim if succeeds {
@@ -114,7 +115,7 @@ export mutation try_score(
   }
 
   if Stage.from_name(game_id) is not none { fail calls.invalid("A knockout game can't be tried.") }
-  access.check_teams(db, tournament_id, game_id, teams)
+  access.check_teams(db, tournament_id, access.game(db, tournament_id, game_id).teams(), teams)
   if db.score(tournament_id, game_id) is not none {
     fail calls.invalid("That game has been played now, so its official score counts.")
   }

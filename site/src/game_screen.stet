@@ -1,8 +1,8 @@
 // One game: its score, who has changed that, and the forms that the viewer may use.
 import locale
+import ../../share/pairs { TeamIds }
 import ../../src/account
 import ../../src/games
-import ../../src/records { Pair }
 import ../../src/scores { HistoryLine }
 import ./game_text
 import ./schedule_forms { GameSchedule, GameTeams }
@@ -18,7 +18,7 @@ view GameScreen(
   live viewer = await Server.account.viewer()
 
   // The teams that the viewer has given this game, in turn.
-  var own_choices = List<Pair>()
+  var own_choices = List<TeamIds>()
 
   <title>{game_text.matchup(@game)}</title>
   <hgroup>

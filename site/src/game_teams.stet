@@ -1,5 +1,5 @@
 // A pool game's teams, which can change while its screen is open.
+import ../../share/pairs { TeamIds }
 import ../../src/games { ListedGame }
-import ../../src/records { Pair }
 
-pub fn teams_of(game: ListedGame) -> Pair { Pair { home: game.home.id, away: game.away.id } }
+pub fn teams_of(game: ListedGame) -> TeamIds { TeamIds { home: game.home.id, away: game.away.id } }

@@ -4,9 +4,9 @@ import editing { Draft }
 import router
 import widgets/toasts
 import ../../share/format { Format }
+import ../../share/pairs { TeamIds }
 import ../../share/words
 import ../../src/games { ListedGame }
-import ../../src/records { Pair }
 import ../../src/teams { ListedTeam }
 import ../../src/tournaments
 import ./game_teams { teams_of }
@@ -88,7 +88,7 @@ view TeamSelect(label: Str, teams: List<ListedTeam>, format: Format, ...select) 
 }
 
 // `on.change_teams` is only told of a save that gave the game other teams.
-pub view GameTeams(tournament_id: Text, game: ListedGame, on.change_teams: Pair) {
+pub view GameTeams(tournament_id: Text, game: ListedGame, on.change_teams: TeamIds) {
   live setup = Server.tournaments.setup(tournament_id)
   var draft = Draft.of(teams_of(game))
 

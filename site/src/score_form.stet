@@ -4,17 +4,17 @@ import page
 import router
 import widgets/dialog
 import widgets/toasts
+import ../../share/pairs { TeamIds, TeamNames }
 import ../../share/score { Goals, Score, Side }
 import ../../share/warnings
 import ../../share/words
-import ../../src/records { Pair }
 import ../../src/scores { Sight }
 import ./layout { Field }
 import ./scored_game { Entry, ScoredGame }
 
 // The teams that an official first saw, chose or was last warned of. They're `outdated` once the
 // screen has had others, even if it then gets them back, since goals may have been typed between.
-type KnownTeams = not_yet | these(Pair) | outdated
+type KnownTeams = not_yet | these(TeamIds) | outdated
 
 // The page follows other people's changes, but can't tell whether the official has noticed one. So
 // the form sends the last revision that they've opened, saved or been warned of, and the server's
@@ -24,7 +24,7 @@ type KnownTeams = not_yet | these(Pair) | outdated
 // In the same way, a press is stopped once if the game doesn't have the teams that they know of. A
 // director isn't stopped by `own_choices`, the teams that they've given it, which only empty the
 // goals.
-pub view ScoreForm(tournament_id: Text, game: ScoredGame, own_choices: List<Pair> = []) {
+pub view ScoreForm(tournament_id: Text, game: ScoredGame, own_choices: List<TeamIds> = []) {
   var known_revision = game.revision()
   var known_teams = KnownTeams.not_yet
   var visit = page.uuid()
@@ -71,10 +71,10 @@ pub view ScoreForm(tournament_id: Text, game: ScoredGame, own_choices: List<Pair
   // None clears the score.
   fn send(entry: Entry?) {
     (home, away) = @latest.sides() else fail calls.invalid(words.teams_unknown)
-    teams = Pair { home: home.id, away: away.id }
+    teams = TeamIds { home: home.id, away: away.id }
     if @known_teams != :these(teams) {
       learn_teams(:these(teams))
-      fail warnings.teams_changed(home.id, away.id, home.name, away.name)
+      fail warnings.teams_changed(teams, TeamNames { home: home.name, away: away.name })
     }
 
     known = @known_revision
@@ -84,9 +84,9 @@ pub view ScoreForm(tournament_id: Text, game: ScoredGame, own_choices: List<Pair
     seen = Seen.of(Sight { teams, revision: known })
     await scored_game.record(tournament_id, game, seen, entry) catch error {
       if warnings.revision_in(error) is some(revision) { @known_revision = revision }
-      if warnings.team_ids_in(error) is some((home_id, away_id)) {
+      if warnings.team_ids_in(error) is some(told) {
         await next_draw()  // The reply has brought the game as it is now.
-        learn_teams(:these(Pair { home: home_id, away: away_id }))
+        learn_teams(:these(told))
       }
 
       fail error

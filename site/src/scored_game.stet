@@ -1,10 +1,10 @@
 // A game that takes an official score, so that one form can serve the pools and the knockout.
 import calls { Seen }
+import ../../share/pairs { TeamIds }
 import ../../share/score { KnockoutScore, Score, Side }
 import ../../src/games { ListedGame }
 import ../../src/knockout { KnockoutGame }
 import ../../src/knockout_scores
-import ../../src/records { Pair }
 import ../../src/scores { Sight }
 import ../../src/teams { ListedTeam }
 
@@ -26,9 +26,9 @@ pub fn ScoredGame.sides(self) -> (ListedTeam, ListedTeam)? {
   }
 }
 
-pub fn ScoredGame.teams(self) -> Pair? {
+pub fn ScoredGame.teams(self) -> TeamIds? {
   (home, away) = try @sides()
-  Pair { home: home.id, away: away.id }
+  TeamIds { home: home.id, away: away.id }
 }
 
 pub fn ScoredGame.revision(self) -> Int {
