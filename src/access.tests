@@ -5,6 +5,7 @@ import server/request_search
 import server/scenarios { TestClient, anonymous }
 import server/two_worlds
 import ../share/format { Pool }
+import ../share/listed { Slot }
 import ../share/tiebreak { TiebreakOrder, usual_order }
 import ./account { joined, signed_in }
 import ./cup { Cup }
@@ -13,7 +14,7 @@ import ./lots
 import ./main { play }
 import ./outlook
 import ./people { invited }
-import ./records { Slot, When }
+import ./records { When }
 import ./teams
 import ./tournaments
 import ./ending

@@ -6,13 +6,14 @@ import server/saved_state
 import server/scenarios
 import server/store
 import ../share/format { Format }
+import ../share/listed { Slot }
 import ../share/score { Score }
 import ../share/tiebreak { TiebreakOrder, usual_order }
 import ./account { signed_in }
 import ./cup { Cup }
 import ./earlier_draws { EarlierGame, EarlierTeam }
 import ./main { play_after }
-import ./records { Draw, Play, ScoreEntry, Slot, Title, UserName }
+import ./records { Draw, Play, ScoreEntry, Title, UserName }
 import ./roles { Role }
 import ./standings { ladder }
 import ./state { Key }

@@ -4,6 +4,7 @@ import tasks
 import test_tabs { BrowserTab, css, open_tab }
 import time
 import server/scenarios { anonymous, becomes_true, kill, start, wait }
+import ../share/listed { Slot }
 import ../share/pairs { TeamIds }
 import ./account { joined, signed_in }
 import ./cup { Cup, one_game }
@@ -11,7 +12,6 @@ import ./games
 import ./main { play }
 import ./outlook
 import ./people { invited }
-import ./records { Slot }
 import ./teams
 import ./trials
 

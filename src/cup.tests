@@ -2,15 +2,15 @@
 import calls { Edit, ExportCall, Seen }
 import server/scenarios { TestClient, anonymous }
 import ../share/format { Format, Pool }
+import ../share/listed { ListedGame, Round, Slot }
 import ../share/pairs { TeamIds }
 import ../share/score { Goals, Score, Side }
 import ../share/stage { Stage }
 import ./account { signed_in }
 import ./ending
-import ./games { ListedGame }
+import ./games
 import ./knockout { KnockoutGame }
 import ./knockout_scores
-import ./records { Round, Slot, TeamName }
 import ./scores { Sight }
 import ./standings { Official, PoolTable }
 import ./teams
@@ -78,14 +78,12 @@ pub fn Cup.game(self, home: Str, away: Str) -> ListedGame {
     else panic("no game between {home} and {away}")
 }
 
-pub fn teams_of(game: ListedGame) -> TeamIds { TeamIds { home: game.home.id, away: game.away.id } }
-
 pub fn sight_of(game: ListedGame) -> Seen<Sight> {
-  Seen.of(Sight { teams: teams_of(game), revision: game.revision })
+  Seen.of(Sight { teams: game.team_ids(), revision: game.revision })
 }
 
 pub fn Cup.changing_teams(self, game_id: Str, home: Str, away: Str) -> ExportCall<TeamIds> {
-  was = teams_of(anonymous().send(Server.games.one(@id, game_id)))
+  was = anonymous().send(Server.games.one(@id, game_id)).team_ids()
   Server.games.set_teams(@id, game_id, Edit.of(was, @pair(home, away)))
 }
 

@@ -2,6 +2,7 @@ import random
 import server/saved_state
 import server/scenarios { kill, start }
 import server/store
+import ../share/listed { Slot, TeamName }
 import ../share/score { Score }
 import ../share/tiebreak { TiebreakOrder, usual_order }
 import ./account { signed_in }
@@ -10,7 +11,7 @@ import ./generated { team_id }
 import ./lots { places }
 import ./main { play_after }
 import ./model { Paper }
-import ./records { ScoreEntry, Slot, TeamName, Title }
+import ./records { ScoreEntry, Title }
 import ./standings { Row }
 import ./state { Key }
 

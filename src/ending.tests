@@ -2,13 +2,13 @@ import calls { Edit, Seen }
 import tasks
 import test_tabs { css }
 import server/scenarios { anonymous, kill, start, wait }
+import ../share/listed { Slot }
 import ../share/tiebreak { usual_order }
 import ./account { signed_in }
 import ./cup { circle_cup, Cup }
 import ./lots { drawing, places }
 import ./main { play }
 import ./people { invited }
-import ./records { Slot }
 import ./teams
 import ./tournaments
 

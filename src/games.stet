@@ -2,24 +2,15 @@
 import calls { Edit, Seen }
 import server/backend { Tx }
 import ../share/format { Pool }
+import ../share/listed { ListedGame, Round, Slot }
 import ../share/pairs { TeamIds, TeamNames }
-import ../share/score { Score }
 import ./access
-import ./records { EarlierTeams, Game, max_games, Round, Slot }
+import ./records { EarlierTeams, Game, max_games }
 import ./roles { Role }
 import ./round_robin
 import ./state { State }
 import ./table_spec { is_as_saved, lists_games }
-import ./teams { ListedTeam }
-
-pub data ListedGame {
-  key id: Text,
-  home: ListedTeam,
-  away: ListedTeam,
-  slot: Slot,
-  score: Score?,
-  revision: Int,
-}
+import ./teams
 
 fn listed(db: State, tournament_id: Str, id: Str, game: Game) -> ListedGame {
   claim if succeeds { result.id == id }
@@ -152,10 +143,6 @@ export mutation add_round_robin(edit db: State, edit tx: Tx, tournament_id: Text
   }
 
   added
-}
-
-pub fn ListedGame.involves(self, team_id: Str) -> Bool {
-  @home.id == team_id or @away.id == team_id
 }
 
 export mutation move(

@@ -1,10 +1,10 @@
 import test_tabs { css, open_tab }
 import time
 import server/scenarios { becomes_true, wait }
+import ../share/listed { ListedTeam, TeamName }
 import ./account { signed_in }
 import ./cup { Cup }
 import ./main { play }
-import ./records { TeamName }
 import ./trials { half_played }
 
 with scenarios

@@ -2,9 +2,10 @@
 import random
 import server/backend
 import server/private_rows { Private }
+import ../share/listed { Slot, TeamName }
 import ../share/score { Score }
 import ./model { Paper }
-import ./records { Draw, Game, Play, ScoreEntry, Slot, Team, TeamName, Tournament, TrialScore }
+import ./records { Draw, Game, Play, ScoreEntry, Team, Tournament, TrialScore }
 import ./standings { Row, Standings }
 import ./state { State }
 import ./trials

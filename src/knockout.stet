@@ -2,6 +2,7 @@
 import calls { Edit }
 import server/backend { Tx }
 import ../share/format { Format }
+import ../share/listed { ListedTeam }
 import ../share/score { KnockoutScore }
 import ../share/stage { Source, Stage }
 import ../share/words
@@ -15,7 +16,7 @@ import ./roles { Role }
 import ./seeding { Berth, Pairing, Seed }
 import ./state { State }
 import ./table_spec { is_team }
-import ./teams { ListedTeam }
+import ./teams
 
 pub data KnockoutGame {
   key stage: Stage,

@@ -1,14 +1,15 @@
 // All that a tournament's tables are worked out from. The official standings and a coach's trial
 // differ only in the games that they put here.
 import ../share/format { Format, Pool }
+import ../share/listed { ListedGame, ListedTeam }
 import ../share/tiebreak { TiebreakOrder }
 import ./access
 import ./entrant { Entrant, Played }
-import ./games { ListedGame }
+import ./games
 import ./records { Play }
 import ./state { State }
 import ./table_spec { lists_games, lists_teams, results_of }
-import ./teams { ListedTeam }
+import ./teams
 
 pub data League {
   tiebreaks: TiebreakOrder,

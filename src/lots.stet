@@ -2,13 +2,14 @@
 import calls { Seen }
 import server/backend { Tx, User }
 import ../share/format { Pool }
+import ../share/listed { ListedTeam }
 import ./access
 import ./league { League }
 import ./ranking
 import ./records { Draw }
 import ./seeding
 import ./state { State }
-import ./teams { ListedTeam }
+import ./teams
 
 // Teams that every test leaves level when play has ended. Once their draw has been recorded,
 // they're in its order.

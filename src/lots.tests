@@ -1,11 +1,11 @@
 import calls { Edit, ExportCall }
 import test_tabs { css }
 import server/scenarios { anonymous, wait }
+import ../share/listed { TeamName }
 import ./account { joined, signed_in }
 import ./cup { Cup }
 import ./main { play }
 import ./people { invited }
-import ./records { TeamName }
 import ./standings { ladder }
 import ./teams
 import ./tournaments { move_up }

@@ -1,14 +1,14 @@
 // What a team needs from its next game. This tries every likely score, and groups them by margin.
 import server/backend { User }
+import ../share/listed { ListedGame, Slot }
 import ../share/score { Goals }
 import ../share/tiebreak { Tiebreak }
 import ../share/words
 import ./entrant { Entrant, Result }
-import ./games { ListedGame }
+import ./games
 import ./league { League }
 import ./outlook_spec { is_left_for, is_next, is_true_of_each_margin, places_after, spans }
 import ./ranking { Places }
-import ./records { Slot }
 import ./state { State }
 import ./trials
 

@@ -13,7 +13,6 @@ import ./generated { Generated, team_id }
 import ./main { play }
 import ./model { Paper }
 import ./ranking { entrants, games_from, meetings_first }
-import ./records { Slot }
 import ./trials { half_played, try_by_form }
 
 // Returns A's prospects in a game against B.

@@ -1,11 +1,11 @@
 // What a team has to be told about its next game. None of this runs: outlook.stet is proved to
 // agree with it. `us` and `them` are positions in `teams`.
+import ../share/listed { ListedGame, Slot }
 import ../share/tiebreak { Tiebreak }
 import ./entrant { Entrant, Result }
-import ./games { ListedGame }
+import ./games
 import ./outlook { Band, most_goals }
 import ./ranking { Places }
-import ./records { Slot }
 
 pub spec fn is_left_for(game: ListedGame, team_id: Str) -> Bool {
   game.score is none and (game.home.id == team_id or game.away.id == team_id)

@@ -4,6 +4,7 @@ import tasks
 import test_tabs { css, open_tab }
 import server/scenarios { wait }
 import ../share/format { Format }
+import ../share/listed { Slot }
 import ../site/src/voice { Voice }
 import ./account { joined, signed_in }
 import ./championship
@@ -13,7 +14,6 @@ import ./lots { drawing }
 import ./main { play }
 import ./people { invited }
 import ./read_aloud { FakeVoice }
-import ./records { Slot }
 import ./standings { ladder }
 import ./teams
 import ./trials { try_by_form }

@@ -1,7 +1,7 @@
 // Proves that a pool's table depends on no other scores than its own. Nothing calls this code.
 import ../share/format { Pool }
+import ../share/listed { ListedGame }
 import ../share/stage { Stage }
-import ./games { ListedGame }
 import ./league { League }
 import ./privacy { agree }
 import ./records { KnockoutEntry }

@@ -2,6 +2,7 @@
 import time
 import server/store
 import ../share/format { Format, Pool }
+import ../share/listed { Slot, TeamName }
 import ../share/pairs { TeamIds, TeamNames }
 import ../share/score { KnockoutScore, Score }
 import ../share/tiebreak { TiebreakOrder, usual_order }
@@ -35,19 +36,11 @@ pub data Tournament {
 
 pub Tournament is store.Row { earlier_draws as "draws" }
 
-pub type TeamName = Text
-  where not it.is_blank() and it.char_count() <= 40, "Enter a name of up to 40 characters."
-
 pub data Team { name: TeamName, pool: Pool = :a }
 
 // The standings are worked out afresh for each reader, so a table can't be of any size.
 pub const max_teams = 24
 pub const max_games = 600  // That's enough for the most teams to play each other twice.
-
-pub type Round = Int where 1 <= it <= 999, "Enter a round from 1 to 999."
-
-// When a game is played. The day and the time are those at the venue.
-pub data Slot { round: Round, day: time.Date? = none, time: time.TimeOfDay? = none }
 
 // `home` and `away` are teams' ids. They only say which team is named first.
 pub data Game { home: Text, away: Text, slot: Slot, earlier: List<EarlierTeams> = [] }

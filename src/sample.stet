@@ -2,6 +2,7 @@
 import time
 import server/backend { Tx }
 import ../share/format { Format, Pool }
+import ../share/listed { Round, Slot, TeamName }
 import ../share/pairs { TeamIds }
 import ../share/score { KnockoutScore, Score }
 import ../share/stage { Stage }
@@ -13,7 +14,7 @@ import ./games
 import ./knockout
 import ./knockout_scores
 import ./knockout_spec { last_entry, scores_fit }
-import ./records { KnockoutSlot, Round, Slot, Team, TeamName, Tournament, When }
+import ./records { KnockoutSlot, Team, Tournament, When }
 import ./roles { Role }
 import ./scores { Sight }
 import ./seeding

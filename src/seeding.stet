@@ -1,13 +1,13 @@
 // Who the pool tables send through to the knockout, and who would meet first.
 import calls
 import ../share/format { Format, Pool }
+import ../share/listed { ListedTeam }
 import ../share/stage { Stage }
 import ../share/words
 import ./knockout_spec { is_seed, seeds_meeting }
 import ./league { League }
 import ./ranking { Standing }
 import ./state { State }
-import ./teams { ListedTeam }
 
 pub data Seed {
   pool: Pool,

@@ -5,12 +5,13 @@ import random
 import server/backend { Tx }
 import server/saved_state
 import ../share/format { Format, Pool }
+import ../share/listed { ListedTeam, Round, Slot, TeamName }
 import ../share/pairs { TeamIds }
 import ../share/score { KnockoutScore, Score, Side }
 import ../share/stage { Stage }
 import ../share/tiebreak { TiebreakOrder, usual_order }
 import ./access
-import ./cup { sight_of, teams_of }
+import ./cup { sight_of }
 import ./ending
 import ./games
 import ./generated
@@ -18,13 +19,13 @@ import ./knockout
 import ./knockout_scores
 import ./lots
 import ./model { Fixture, Meeting, Paper }
-import ./records { Slot, TeamName }
+import ./records
 import ./roles { Role }
 import ./scores { Sight }
 import ./seeding { Pairing }
 import ./standings { Row }
 import ./state { State }
-import ./teams { ListedTeam }
+import ./teams
 import ./tournaments
 import ./trials
 
@@ -56,7 +57,7 @@ const team_names: List<TeamName> = [
 // that it was tried for, and `history` is as it's read out, oldest first.
 data Extra {
   id: Text,
-  round: records.Round = 1,
+  round: Round = 1,
   revision: Int = 0,
   tried: Map<Text, Fixture> = Map(),
   history: List<Text> = [],
@@ -495,7 +496,7 @@ fn Run.compare(self) {
       .sorted_by(game => game.0)
 
   for i, extra in @extras {
-    expect teams_of(games.one(@db, @id, extra.id)) == @teams_of(i)
+    expect games.one(@db, @id, extra.id).team_ids() == @teams_of(i)
     expect scores.history(@db, @id, extra.id)
         .reversed()
         .map(line => line.score?.spoken(line.names.home, line.names.away) else "cleared")
@@ -606,7 +607,7 @@ test "after any run, entering the scores that a coach tried gives the table that
     for game in games.list(db, run.id) {
       if game.score is not none or run.rng.chance(0.2) { continue }
       score = model.random_score(edit run.rng, 1)
-      trials.try_score(edit db, edit tx, run.id, game.id, teams_of(game), score)
+      trials.try_score(edit db, edit tx, run.id, game.id, game.team_ids(), score)
     }
 
     trial = trials.mine(backend.fake_user("coach"), db, run.id)

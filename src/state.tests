@@ -1,13 +1,14 @@
 // These tests break each rule on purpose. The mutations never do, so nothing else would notice if a
 // rule were weakened or removed.
 import ../share/format { Format, Pool }
+import ../share/listed { Slot }
 import ../share/pairs { TeamIds, TeamNames }
 import ../share/score { Goals, KnockoutScore }
 import ./records
 
 pub fn empty() -> State { State {} }
 
-fn game(home: Str, away: Str) -> Game { Game { home, away, slot: records.Slot { round: 1 } } }
+fn game(home: Str, away: Str) -> Game { Game { home, away, slot: Slot { round: 1 } } }
 
 fn entry(official_id: Str, home: Goals = 5) -> ScoreEntry {
   ScoreEntry { score: Score { home, away: 3 }, official_id, at: Moment.epoch() }

@@ -1,13 +1,12 @@
 // What a table has to be worked out from, and what its rows have to show. None of this runs:
 // league.stet, standings.stet and trials.stet are proved to agree with it.
+import ../share/listed { ListedGame, ListedTeam }
 import ./entrant { Result }
-import ./games { ListedGame }
 import ./ranking { Standing }
 import ./ranking_spec { points_for }
 import ./records { Team }
 import ./standings { Row }
 import ./state { State }
-import ./teams { ListedTeam }
 
 // ## From the saved rows
 

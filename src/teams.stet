@@ -3,13 +3,12 @@ import calls { Edit, Seen }
 import unicode
 import server/backend { Tx }
 import ../share/format { Pool }
+import ../share/listed { ListedTeam, TeamName }
 import ../share/pairs { TeamIds, TeamNames }
 import ./access
-import ./records { max_teams, Team, TeamName }
+import ./records { max_teams, Team }
 import ./state { State }
 import ./table_spec { lists_teams }
-
-pub data ListedTeam { key id: Text, name: TeamName, pool: Pool }
 
 pub fn listed(db: State, tournament_id: Str, id: Str) -> ListedTeam {
   Team { name, pool } = access.team(db, tournament_id, id)

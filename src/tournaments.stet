@@ -2,11 +2,11 @@
 import calls { Edit, Seen }
 import server/backend { Tx, User }
 import ../share/format { Format }
+import ../share/listed { ListedGame, ListedTeam }
 import ../share/tiebreak { TiebreakOrder }
 import ../share/words
 import ./access
 import ./bracket
-import ./games { ListedGame }
 import ./knockout { KnockoutGame }
 import ./league { League }
 import ./ranking
@@ -14,7 +14,6 @@ import ./records { Title, Tournament }
 import ./seeding
 import ./state { State }
 import ./table_spec { lists_games }
-import ./teams { ListedTeam }
 
 pub data Summary { key id: Text, title: Title, team_count: Int, progress: Text, leaders: Text? }
 

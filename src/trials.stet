@@ -4,11 +4,11 @@ import calls
 import server/backend { Tx, User }
 import server/private_rows { Private }
 import ../share/format { Pool }
+import ../share/listed { ListedGame }
 import ../share/pairs { TeamIds }
 import ../share/score { Score }
 import ../share/stage { Stage }
 import ./access
-import ./games { ListedGame }
 import ./league { League }
 import ./records { TrialScore }
 import ./seeding { Pairing }

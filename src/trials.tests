@@ -5,6 +5,7 @@ import ./account { joined, sign_in_by_form, signed_in }
 import ./cup { Cup }
 import ./main { play }
 import ./standings { figures, ladder }
+import ./games
 
 with scenarios
 

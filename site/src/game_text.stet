@@ -1,8 +1,8 @@
 // How a game is put into words.
 import locale
-import ../../src/games { ListedGame }
+import ../../share/listed { ListedGame, Slot }
 import ../../src/knockout { KnockoutGame }
-import ../../src/records { Slot, When }
+import ../../src/records { When }
 import ../../src/seeding { Berth }
 
 pub fn matchup(game: ListedGame) -> Text { "{game.home.name} against {game.away.name}" }

@@ -1,6 +1,7 @@
 // A tournament's games, round by round.
+import ../../share/listed { ListedGame }
 import ../../src/account
-import ../../src/games { ListedGame }
+import ../../src/games
 import ../../src/standings
 import ../../src/tournaments
 import ./game_text
@@ -18,8 +19,7 @@ view GamesScreen(
   live official = await Server.standings.official(id)
   live viewer = await Server.account.viewer()
   live shown = @all_games.filter(game => {
-    (@team.is_empty() or @team == game.home.id or @team == game.away.id)
-      and (not @unplayed or game.score is none)
+    (@team.is_empty() or game.involves(@team)) and (not @unplayed or game.score is none)
   })
 
   <title>"Games: {@title}"</title>

@@ -1,9 +1,9 @@
 // Where a director records the order in which lots were drawn.
 import calls
 import ../../share/format { Pool }
+import ../../share/listed { ListedTeam }
 import ../../share/words
 import ../../src/lots { Deadlock }
-import ../../src/teams { ListedTeam }
 import ./order_list { OrderList }
 
 pub view Lots(tournament_id: Text, pool: Pool, pool_name: Text?) {

@@ -4,12 +4,11 @@ import editing { Draft }
 import router
 import widgets/toasts
 import ../../share/format { Format }
+import ../../share/listed { ListedGame, ListedTeam }
 import ../../share/pairs { TeamIds }
 import ../../share/words
-import ../../src/games { ListedGame }
-import ../../src/teams { ListedTeam }
+import ../../src/games
 import ../../src/tournaments
-import ./game_teams { teams_of }
 import ./game_text
 import ./layout { confirm_removal, Field }
 
@@ -90,7 +89,7 @@ view TeamSelect(label: Str, teams: List<ListedTeam>, format: Format, ...select) 
 // `on.change_teams` is only told of a save that gave the game other teams.
 pub view GameTeams(tournament_id: Text, game: ListedGame, on.change_teams: TeamIds) {
   live setup = Server.tournaments.setup(tournament_id)
-  var draft = Draft.of(teams_of(game))
+  var draft = Draft.of(game.team_ids())
 
   if @setup is some(setup) {
     <form
@@ -98,7 +97,7 @@ pub view GameTeams(tournament_id: Text, game: ListedGame, on.change_teams: TeamI
       edits={edit @draft}
       key={game.id}
       on.submit={
-        (was, listed) = (teams_of(game), copy setup.teams)
+        (was, listed) = (game.team_ids(), copy setup.teams)
         chosen = @draft.value() else return
         await Server.games.set_teams(tournament_id, game.id, form)
         if chosen != was { await on.change_teams(chosen) }

@@ -4,7 +4,7 @@ import page
 import router
 import widgets/dialog
 import widgets/toasts
-import ../../share/pairs { TeamIds, TeamNames }
+import ../../share/pairs { TeamIds }
 import ../../share/score { Goals, Score, Side }
 import ../../share/warnings
 import ../../share/words
@@ -34,7 +34,7 @@ pub view ScoreForm(tournament_id: Text, game: ScoredGame, own_choices: List<Team
   var latest = game
 
   fn compare_teams() {
-    shown = @latest.teams() else return
+    shown = @latest.opponents()?.ids() else return
     if @known_teams is :not_yet { @known_teams = :these(shown) }
     if @known_teams != :these(shown) { @known_teams = :outdated }
   }
@@ -70,11 +70,11 @@ pub view ScoreForm(tournament_id: Text, game: ScoredGame, own_choices: List<Team
 
   // None clears the score.
   fn send(entry: Entry?) {
-    (home, away) = @latest.sides() else fail calls.invalid(words.teams_unknown)
-    teams = TeamIds { home: home.id, away: away.id }
+    opponents = @latest.opponents() else fail calls.invalid(words.teams_unknown)
+    teams = opponents.ids()
     if @known_teams != :these(teams) {
       learn_teams(:these(teams))
-      fail warnings.teams_changed(teams, TeamNames { home: home.name, away: away.name })
+      fail warnings.teams_changed(teams, opponents.names())
     }
 
     known = @known_revision
@@ -96,10 +96,10 @@ pub view ScoreForm(tournament_id: Text, game: ScoredGame, own_choices: List<Team
   }
 
   fn save(home: Goals, away: Goals, extra_throws: Side?) {
-    (home_team, away_team) = game.sides() else fail calls.invalid(words.teams_unknown)
+    typed_for = game.opponents()?.names() else fail calls.invalid(words.teams_unknown)
     entry = Entry { goals: Score { home, away }, extra_throws }
     await send(entry)
-    toasts.show("Saved: {entry.spoken(home_team.name, away_team.name)}.", kind: :success)
+    toasts.show("Saved: {entry.spoken(typed_for.home, typed_for.away)}.", kind: :success)
   }
 
   fn clear() {
@@ -115,11 +115,11 @@ pub view ScoreForm(tournament_id: Text, game: ScoredGame, own_choices: List<Team
     }
   }
 
-  if game.sides() is none {
+  if game.opponents() is none {
     <p class="card">"This game can take a score once both its teams are known."</p>
   }
 
-  (first, second) = game.sides() else return
+  names = game.opponents()?.names() else return
 
   // Typing that came back could be older than the score. So none is stored for a reload, and the
   // key keeps it from being put back after a link.
@@ -144,14 +144,14 @@ pub view ScoreForm(tournament_id: Text, game: ScoredGame, own_choices: List<Team
     if game is :knockout(_) { <p>"Include any goals in overtime."</p> }
     <div class="fields goals" key={own_choices.size}>
       <Field
-        label="Goals for {first.name}"
+        label="Goals for {names.home}"
         name="home"
         inputmode="numeric"
         autocomplete="off"
         required
       />
       <Field
-        label="Goals for {second.name}"
+        label="Goals for {names.away}"
         name="away"
         inputmode="numeric"
         autocomplete="off"
@@ -164,8 +164,8 @@ pub view ScoreForm(tournament_id: Text, game: ScoredGame, own_choices: List<Team
           "Winner on extra throws"
           <select name="extra_throws" autocomplete="off">
             <option value="">"None, since the score isn't level"</option>
-            <option value="home">{first.name}</option>
-            <option value="away">{second.name}</option>
+            <option value="home">{names.home}</option>
+            <option value="away">{names.away}</option>
           </select>
         </label>
       </div>

@@ -1,12 +1,11 @@
 // A game that takes an official score, so that one form can serve the pools and the knockout.
 import calls { Seen }
-import ../../share/pairs { TeamIds }
+import ../../share/listed { ListedGame, Opponents }
 import ../../share/score { KnockoutScore, Score, Side }
-import ../../src/games { ListedGame }
+import ../../src/games
 import ../../src/knockout { KnockoutGame }
 import ../../src/knockout_scores
 import ../../src/scores { Sight }
-import ../../src/teams { ListedTeam }
 
 pub type ScoredGame = pool(ListedGame) | knockout(KnockoutGame)
 
@@ -19,16 +18,11 @@ pub fn Entry.spoken(self, home_name: Str, away_name: Str) -> Text {
 }
 
 // This is none until both of a knockout game's teams are known.
-pub fn ScoredGame.sides(self) -> (ListedTeam, ListedTeam)? {
+pub fn ScoredGame.opponents(self) -> Opponents? {
   match self {
-    :pool(game) => (game.home, game.away)
-    :knockout(game) => (try game.home.team, try game.away.team)
+    :pool(game) => game.opponents()
+    :knockout(game) => Opponents { home: try game.home.team, away: try game.away.team }
   }
-}
-
-pub fn ScoredGame.teams(self) -> TeamIds? {
-  (home, away) = try @sides()
-  TeamIds { home: home.id, away: away.id }
 }
 
 pub fn ScoredGame.revision(self) -> Int {

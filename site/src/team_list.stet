@@ -2,8 +2,8 @@
 import calls
 import editing { Draft }
 import ../../share/format { Format, Pool }
-import ../../src/records { TeamName }
-import ../../src/teams { ListedTeam }
+import ../../share/listed { ListedTeam, TeamName }
+import ../../src/teams
 import ./layout { confirm_removal, Field }
 
 pub view TeamList(tournament_id: Text, teams: List<ListedTeam>, format: Format) {

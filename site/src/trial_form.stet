@@ -1,7 +1,6 @@
 // The form for one game's trial score.
-import ../../src/games { ListedGame }
+import ../../share/listed { ListedGame }
 import ../../src/trials
-import ./game_teams { teams_of }
 import ./game_text
 
 pub view TrialForm(tournament_id: Text, game: ListedGame) {
@@ -12,9 +11,9 @@ pub view TrialForm(tournament_id: Text, game: ListedGame) {
     class="card trial-game"
     class.tried={game.score is not none}
     aria-label={@matchup}
-    key={teams_of(game)}
+    key={game.team_ids()}
     on.submit={
-      await Server.trials.try_score(tournament_id, game.id, teams_of(game), form)
+      await Server.trials.try_score(tournament_id, game.id, game.team_ids(), form)
       form.reset()
     }
   >
