@@ -2,10 +2,26 @@
 // the time that one reaches the page, so each carries the revision or the teams that it told of.
 import calls { CallError }
 import json
+import ./history { SpokenLine }
 import ./pairs { TeamIds, TeamNames }
 
-pub fn score_changed(news: Str, revision: Int) -> CallError {
-  warning(news).with_code("changed_elsewhere").with_value("revision", "{revision}")
+pub type GameKind = pool | knockout
+
+// `latest` is the newest line of the game's history, if it has any.
+pub fn score_changed(kind: GameKind, latest: SpokenLine?) -> CallError {
+  warning(score_news(kind, latest))
+    .with_code("changed_elsewhere")
+    .with_value("revision", "{latest?.revision else 0}")
+}
+
+// A knockout result has to come last, since it may end with a sentence about extra throws.
+fn score_news(kind: GameKind, latest: SpokenLine?) -> Text {
+  line = latest else return "This game has changed in the meantime"
+  result = line.result else return "{line.official} has cleared this score in the meantime"
+  match kind {
+    :pool => "{line.official} has entered {result} in the meantime"
+    :knockout => "In the meantime, {line.official} has entered {result}"
+  }
 }
 
 // Both the page and the server may find that a game isn't the one that an official opened.

@@ -2,6 +2,7 @@
 import calls { Edit, ExportCall, Seen }
 import server/scenarios { TestClient, anonymous }
 import ../share/format { Format, Pool }
+import ../share/history { SpokenLine }
 import ../share/listed { ListedGame, Round, Slot }
 import ../share/pairs { TeamIds }
 import ../share/score { Goals, Score, Side }
@@ -66,12 +67,12 @@ pub fn Cup.fixtures(self) -> List<Text> {
   @games().map(game => "{game.slot.round} {game.home.name}-{game.away.name}")
 }
 
-// The newest line comes first, as in "ola: Owls 5, Bats 3" or "ola: cleared".
 pub fn Cup.history(self, game_id: Str) -> List<Text> {
-  anonymous().send(Server.scores.history(@id, game_id)).map(line => {
-    "{line.official}: {line.score?.spoken(line.names.home, line.names.away) else "cleared"}"
-  })
+  anonymous().send(Server.scores.history(@id, game_id)).map(line => in_short(line.spoken()))
 }
+
+// As in "ola: Owls 5, Bats 3" or "ola: cleared". A history has its newest line first.
+fn in_short(line: SpokenLine) -> Text { "{line.official}: {line.result else "cleared"}" }
 
 pub fn Cup.game(self, home: Str, away: Str) -> ListedGame {
   @games().first_where(game => game.home.name == home and game.away.name == away)
@@ -179,8 +180,7 @@ pub fn Cup.knockout_game(self, stage: Stage) -> KnockoutGame {
 }
 
 pub fn Cup.knockout_history(self, stage: Stage) -> List<Text> {
-  lines = anonymous().send(Server.knockout_scores.history(@id, stage))
-  lines.map(line => "{line.official}: {line.result else "cleared"}")
+  anonymous().send(Server.knockout_scores.history(@id, stage)).map(line => in_short(line))
 }
 
 fn Cup.sight(self, stage: Stage) -> Seen<Sight> {

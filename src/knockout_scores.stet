@@ -2,6 +2,7 @@
 // follow from earlier results.
 import calls { Seen }
 import server/backend { Tx }
+import ../share/history { SpokenLine }
 import ../share/score { KnockoutScore, Score, Side }
 import ../share/stage { Stage }
 import ../share/warnings
@@ -97,8 +98,11 @@ pub fn record(
   _ = access.knockout_game(db, tournament_id, stage)
   teams = bracket.teams(db, tournament_id, stage) else fail calls.invalid(words.teams_unknown)
   access.check_teams(db, tournament_id, teams, seen.teams)
-  if seen.revision != db.knockout_revision(tournament_id, stage) {
-    fail too_late(db, tournament_id, stage)
+  revision = db.knockout_revision(tournament_id, stage)
+  if seen.revision != revision {
+    latest = db.latest_knockout_entry(tournament_id, stage)
+    told = latest.map(entry => line(db, tournament_id, revision, entry))
+    fail warnings.score_changed(:knockout, told)
   }
 
   was = bracket.score(db, tournament_id, stage)
@@ -139,19 +143,16 @@ fn check_feeds_no_score(db: State, tournament_id: Str, stage: Stage) {
   fail calls.invalid("This game's winner can't be changed or cleared while {games} {ending} first.")
 }
 
-fn too_late(db: State, tournament_id: Str, stage: Stage) -> calls.CallError {
-  news: Text = match db.latest_knockout_entry(tournament_id, stage) {
-    some(entry) => {
-      name = account.name_of(db, entry.official_id)
-      match spoken_result(db, tournament_id, entry) {
-        some(spoken) => "In the meantime, {name} has entered {spoken}"
-        none => "{name} has cleared this score in the meantime"
-      }
-    }
-    none => "This game has changed in the meantime"
-  }
+// Gives the newest first.
+export query history(db: State, tournament_id: Text, stage: Stage) -> List<SpokenLine> by anyone {
+  _ = access.knockout_game(db, tournament_id, stage)
+  rows = db.knockout_scores.all().under((tournament_id, stage.number)).reversed()
+  rows.map(row => line(db, tournament_id, row.key().2, row.value()))
+}
 
-  warnings.score_changed(news, db.knockout_revision(tournament_id, stage))
+fn line(db: State, tournament_id: Str, revision: Int, entry: KnockoutEntry) -> SpokenLine {
+  result = spoken_result(db, tournament_id, entry)
+  SpokenLine { revision, result, official: account.name_of(db, entry.official_id), at: entry.at }
 }
 
 // The score as it's said, for the teams that it was entered for.
@@ -159,21 +160,4 @@ pub fn spoken_result(db: State, tournament_id: Str, entry: KnockoutEntry) -> Tex
   score = try entry.score
   names = names_in_history(db, tournament_id, entry.teams, entry.names)
   score.spoken(names.home, names.away)
-}
-
-// It has no result if the official cleared the one before.
-pub data KnockoutLine { key revision: Int, result: Text?, official: Text, at: Moment }
-
-// Gives the newest first.
-export query history(db: State, tournament_id: Text, stage: Stage) -> List<KnockoutLine> by anyone {
-  _ = access.knockout_game(db, tournament_id, stage)
-  db.knockout_scores.all().under((tournament_id, stage.number)).reversed().map(row => {
-    entry = row.value()
-    KnockoutLine {
-      revision: row.key().2,
-      result: spoken_result(db, tournament_id, entry),
-      official: account.name_of(db, entry.official_id),
-      at: entry.at,
-    }
-  })
 }

@@ -2,13 +2,14 @@
 // row, directly after the one that the official saw.
 import calls { Seen }
 import server/backend { Tx }
-import ../share/pairs { TeamIds, TeamNames }
+import ../share/history { PoolLine }
+import ../share/pairs { TeamIds }
 import ../share/score { Score }
 import ../share/warnings
 import ./access
 import ./account
 import ./games
-import ./records { ScoreEntry }
+import ./records { Game, ScoreEntry }
 import ./roles { Role }
 import ./seeding
 import ./state { Key, State }
@@ -95,49 +96,30 @@ pub fn record(
   }
 
   access.permit(tx, :enter_scores)
-  access.check_teams(db, tournament_id, access.game(db, tournament_id, game_id).teams(), seen.teams)
+  game = access.game(db, tournament_id, game_id)
+  access.check_teams(db, tournament_id, game.teams(), seen.teams)
   if score is none { access.check_play_open(db, tournament_id) }
   revision = db.revision(tournament_id, game_id)
-  if seen.revision != revision { fail too_late(db, tournament_id, game_id) }
+  if seen.revision != revision {
+    latest = db.latest_entry(tournament_id, game_id)
+    told = latest.map(entry => line(db, tournament_id, game, revision, entry).spoken())
+    fail warnings.score_changed(:pool, told)
+  }
+
   if score == db.score(tournament_id, game_id) { return }
 
   db.add_entry(tournament_id, game_id, ScoreEntry { score, official_id: tx.user_id, at: tx.now })
 }
 
-fn too_late(db: State, tournament_id: Str, game_id: Str) -> calls.CallError {
-  game = access.game(db, tournament_id, game_id)
-  (home, away) =
-    (access.team(db, tournament_id, game.home), access.team(db, tournament_id, game.away))
-  news: Text = match db.latest_entry(tournament_id, game_id) {
-    some(entry) => {
-      name = account.name_of(db, entry.official_id)
-      match entry.score {
-        some(score) => "{name} has entered {score.spoken(home.name, away.name)}"
-        none => "{name} has cleared this score"
-      }
-    }
-    none => "This game has changed"
-  }
-
-  warnings.score_changed("{news} in the meantime", db.revision(tournament_id, game_id))
-}
-
-// `names` are those of the teams that the game had then.
-pub data HistoryLine {
-  key revision: Int,
-  score: Score?,
-  names: TeamNames,
-  official: Text,
-  at: Moment,
-}
-
 // Gives the newest first.
-export query history(db: State, tournament_id: Text, game_id: Text) -> List<HistoryLine> by anyone {
+export query history(db: State, tournament_id: Text, game_id: Text) -> List<PoolLine> by anyone {
   game = access.game(db, tournament_id, game_id)
-  db.scores.all().under((tournament_id, game_id)).reversed().to_list().map(((key, entry)) => {
-    ScoreEntry { score, official_id, at } = entry
-    revision = key.2
-    names = games.names_at(db, tournament_id, game, revision)
-    HistoryLine { revision, score, names, official: account.name_of(db, official_id), at }
-  })
+  rows = db.scores.all().under((tournament_id, game_id)).reversed().to_list()
+  rows.map(((key, entry)) => line(db, tournament_id, game, key.2, entry))
+}
+
+fn line(db: State, tournament_id: Str, game: Game, revision: Int, entry: ScoreEntry) -> PoolLine {
+  ScoreEntry { score, official_id, at } = entry
+  names = games.names_at(db, tournament_id, game, revision)
+  PoolLine { revision, score, names, official: account.name_of(db, official_id), at }
 }

@@ -3,8 +3,10 @@ import tasks
 import test_tabs { BrowserTab, css }
 import server/scenarios { TestClient, anonymous, becomes_true, kill, start, wait }
 import ./account { joined, signed_in }
+import ./championship
 import ./cup { Cup, one_game }
 import ./games
+import ./knockout_scores
 import ./main { play }
 import ./people { invited, official }
 import ./score_form/helpers { type_goals }
@@ -48,6 +50,20 @@ test "an old screen can't overwrite or clear a newer score, and is told who ente
     expect ola.send(late) fails e
       and e.message == "Nothing was saved. pat has entered Owls 5, Bats 3 in the meantime."
     expect cup.history(id) == ["pat: Owls 5, Bats 3"]
+  })
+}
+
+test "a revision that a game has never had is refused, in a pool game or a knockout game" {
+  play(() => {
+    ((cup, id), event) = (one_game(), championship.before_semifinals())
+    ahead = Seen.of(Sight { teams: cup.pair("Owls", "Bats"), revision: 1 })
+    knockout_ahead = Seen.of(Sight { teams: event.pair("Owls", "Moles"), revision: 1 })
+    change = each(
+      Server.scores.clear(cup.id, id, ahead),
+      Server.knockout_scores.clear(event.id, :semifinal_1, knockout_ahead),
+    )
+    expect cup.director.send(change) fails e
+      and e.message == "Nothing was saved. This game has changed in the meantime."
   })
 }
 

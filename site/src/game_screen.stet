@@ -1,10 +1,10 @@
 // One game: its score, who has changed that, and the forms that the viewer may use.
-import locale
 import ../../share/pairs { TeamIds }
 import ../../src/account
 import ../../src/games
-import ../../src/scores { HistoryLine }
+import ../../src/scores
 import ./game_text
+import ./history_card { HistoryCard }
 import ./schedule_forms { GameSchedule, GameTeams }
 import ./score_form { ScoreForm }
 import ./tournament_layout { TournamentLayout }
@@ -32,43 +32,10 @@ view GameScreen(
     if @viewer.may_enter_scores {
       <ScoreForm key={@game.id} tournament_id={id} game={:pool(@game)} own_choices={@own_choices}/>
     }
-    if not @history.is_empty() { <History lines={@history}/> }
+    <HistoryCard lines={@history.map(line => line.spoken())}/>
     if @viewer.may_direct { <GameSchedule tournament_id={id} game={@game}/> }
     if @viewer.may_direct and @game.score is none {
       <GameTeams tournament_id={id} game={@game} on.change_teams={@own_choices.push(value)}/>
     }
   </div>
-}
-
-view History(lines: List<HistoryLine>) {
-  <HistoryCard>
-    for line in lines {
-      <HistoryRow
-        official={line.official}
-        result={line.score?.spoken(line.names.home, line.names.away)}
-        at={line.at}
-      />
-    }
-  </HistoryCard>
-}
-
-pub view HistoryCard(children: view()) {
-  <div class="card stack">
-    <h3>"History of this score"</h3>
-    <ul class="list history">children()</ul>
-  </div>
-}
-
-pub view HistoryRow(official: Str, result: Text?, at: Moment) {
-  <li>
-    <div>
-      <span>
-        match result {
-          some(spoken) => "{official} entered {spoken}."
-          none => "{official} cleared the score."
-        }
-      </span>
-      <small>{locale.date_time(at, :long)}</small>
-    </div>
-  </li>
 }

@@ -5,8 +5,8 @@ import ../../share/stage { Stage }
 import ../../src/account
 import ../../src/knockout { KnockoutGame }
 import ../../src/knockout_scores
-import ./game_screen { HistoryCard, HistoryRow }
 import ./game_text
+import ./history_card { HistoryCard }
 import ./layout { Field }
 import ./score_form { ScoreForm }
 import ./tournament_layout { TournamentLayout }
@@ -33,13 +33,7 @@ view KnockoutGameScreen(
     if @viewer.may_enter_scores {
       <ScoreForm key={stage} tournament_id={id} game={:knockout(@game)}/>
     }
-    if not @history.is_empty() {
-      <HistoryCard>
-        for line in @history {
-          <HistoryRow official={line.official} result={line.result} at={line.at}/>
-        }
-      </HistoryCard>
-    }
+    <HistoryCard lines={@history}/>
     if @viewer.may_direct { <Schedule tournament_id={id} game={@game}/> }
   </div>
 }
