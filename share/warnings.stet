@@ -24,10 +24,12 @@ fn score_news(kind: GameKind, latest: SpokenLine?) -> Text {
   }
 }
 
+const teams_code = "teams_changed"
+
 // Both the page and the server may find that a game isn't the one that an official opened.
 pub fn teams_changed(ids: TeamIds, names: TeamNames) -> CallError {
   warning("This game is now {names.home} against {names.away}")
-    .with_code("teams_changed")
+    .with_code(teams_code)
     .with_value("home_id", ids.home)
     .with_value("away_id", ids.away)
 }
@@ -36,6 +38,9 @@ pub fn teams_changed(ids: TeamIds, names: TeamNames) -> CallError {
 fn warning(news: Str) -> CallError {
   calls.invalid(`Nothing was saved. {news}.`).with_value("news", news)
 }
+
+// Whether the form's goals were typed for other teams, so that a second press mustn't save them.
+pub fn voids_goals(error: CallError) -> Bool { error.code == teams_code }
 
 pub fn revision_in(error: CallError) -> Int? { (try value_in(error, "revision")).to_int() }
 

@@ -1,5 +1,4 @@
 // One game: its score, who has changed that, and the forms that the viewer may use.
-import ../../share/pairs { TeamIds }
 import ../../src/account
 import ../../src/games
 import ../../src/scores
@@ -7,6 +6,7 @@ import ./game_text
 import ./history_card { HistoryCard }
 import ./schedule_forms { GameSchedule, GameTeams }
 import ./score_form { ScoreForm }
+import ./score_sender { OwnChanges }
 import ./tournament_layout { TournamentLayout }
 
 view GameScreen(
@@ -16,9 +16,7 @@ view GameScreen(
   live game = await Server.games.one(id, game_id)
   live history = await Server.scores.history(id, game_id)
   live viewer = await Server.account.viewer()
-
-  // The teams that the viewer has given this game, in turn.
-  var own_choices = List<TeamIds>()
+  var own_changes = OwnChanges {}
 
   <title>{game_text.matchup(@game)}</title>
   <hgroup>
@@ -30,12 +28,12 @@ view GameScreen(
   </p>
   <div class="tiles">
     if @viewer.may_enter_scores {
-      <ScoreForm key={@game.id} tournament_id={id} game={:pool(@game)} own_choices={@own_choices}/>
+      <ScoreForm key={@game.id} tournament_id={id} game={:pool(@game)} own_changes={@own_changes}/>
     }
     <HistoryCard lines={@history.map(line => line.spoken())}/>
     if @viewer.may_direct { <GameSchedule tournament_id={id} game={@game}/> }
     if @viewer.may_direct and @game.score is none {
-      <GameTeams tournament_id={id} game={@game} on.change_teams={@own_choices.push(value)}/>
+      <GameTeams tournament_id={id} game={@game} on.change_teams={@own_changes.add(value)}/>
     }
   </div>
 }

@@ -1,6 +1,7 @@
 // A game that takes an official score, so that one form can serve the pools and the knockout.
 import calls { Seen }
 import ../../share/listed { ListedGame, Opponents }
+import ../../share/pairs { TeamIds }
 import ../../share/score { KnockoutScore, Score, Side }
 import ../../src/games
 import ../../src/knockout { KnockoutGame }
@@ -24,6 +25,8 @@ pub fn ScoredGame.opponents(self) -> Opponents? {
     :knockout(game) => Opponents { home: try game.home.team, away: try game.away.team }
   }
 }
+
+pub fn ScoredGame.team_ids(self) -> TeamIds? { @opponents()?.ids() }
 
 pub fn ScoredGame.revision(self) -> Int {
   match self {
