@@ -102,11 +102,11 @@ A game's two teams are different and in one pool, and neither is removed without
 ## What's only tested
 - src/model.tests is a plain model, which shares no code with the ranking. Generated tournaments of up to seven teams, with unplayed games, corrections, draws and trials, are read through the queries. Every row, sentence and step of the working has to be the model's, and what a team needs has to match playing all 441 scores.
 - Without the model, each sentence has to be fit to hear and agree with the rows that it's between, and following the working has to lead to the table.
-- src/sequences.tests makes long runs of changes as each role, and each has to be accepted, refused and shown as it is in the model. At each step of such a run, entering the scores that a coach tried has to give the table that they saw. Some runs keep changing the teams of games that have trial scores and histories. Others take nine teams through pools and a knockout, where the model works each game's teams out afresh from the scores.
+- src/sequences/runs.tests makes long runs of changes as each role, and each has to be accepted, refused and shown as it is in the model. At each step of such a run, entering the scores that a coach tried has to give the table that they saw. Some runs keep changing the teams of games that have trial scores and histories. Others take nine teams through pools and a knockout, where the model works each game's teams out afresh from the scores.
 - Generated tournaments with earlier draws keep their places when they're converted, and scenes start the server on rows in earlier layouts.
 - How a score is said is tried with generated names, and read back from each screen.
 - Scenes open the page as each kind of person. They cover old screens, a score that arrives during another save, officials who save at once, directors who remove each other at once, a score that races its team's removal, the end of play racing a clear or a new game, a team's move racing a game for it, a change of teams racing a score, another director or its new team's leaving, the knockout's start racing a correction, a knockout score racing a change to its teams or a cancellation, lost replies, restarts and direct calls to the server. The races run in only a few orders.
-- src/score_form_runs.tests has an official type, save, clear, leave, come back and go offline at random, in a pool game or a final, while someone else changes its score and its teams. Requests and replies are held up too. Each press has to save just what was typed, for the teams that it was typed for, or else warn of a change that they haven't been told of.
+- src/score_form/random_runs.tests has an official type, save, clear, leave, come back and go offline at random, in a pool game or a final, while someone else changes its score and its teams. Requests and replies are held up too. Each press has to save just what was typed, for the teams that it was typed for, or else warn of a change that they haven't been told of.
 - src/ordering.tests arranges a draw and the tiebreaks at random by keys, mouse and taps, and the order that's drawn in Chromium has to be the one that's saved.
 - Whether a team that has no games left may still move is read back for generated pairs of pools.
 - A scene is played with a coach's trial and without it, and everyone else has to get the same replies.
