@@ -42,13 +42,13 @@ pub fn tournament(db: State, id: Str) -> Tournament {
 
 // For the changes that could leave a game unplayed, or change who takes part.
 pub fn check_play_open(db: State, tournament_id: Str) {
-  if db.is_ended(tournament_id) {
+  if db.has_play_ended(tournament_id) {
     fail calls.invalid("Play has ended. A director has to reopen play first.")
   }
 }
 
 pub fn check_knockout_waits(db: State, tournament_id: Str) {
-  if db.has_started(tournament_id) {
+  if db.has_knockout_started(tournament_id) {
     fail calls.invalid("The knockout has started. A director has to cancel it first.")
   }
 }
@@ -84,7 +84,7 @@ pub fn check_teams(db: State, tournament_id: Str, playing: TeamIds, seen: TeamId
 // Returns where a knockout game gets its teams.
 pub fn knockout_game(db: State, tournament_id: Str, stage: Stage) -> (Source, Source) {
   _ = tournament(db, tournament_id)
-  if not db.has_started(tournament_id) {
+  if not db.has_knockout_started(tournament_id) {
     fail calls.not_found("The knockout hasn't started, or has been canceled.")
   }
 

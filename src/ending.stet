@@ -38,7 +38,7 @@ export mutation end_play(edit db: State, edit tx: Tx, tournament_id: Text) {
   }
 
   prove db.tournaments.has(tournament_id) and db.has_every_score(tournament_id)
-  if not db.is_ended(tournament_id) { db.set_play(tournament_id, :ended([])) }
+  if not db.has_play_ended(tournament_id) { db.set_play(tournament_id, :ended([])) }
   prove (old db).is_saved_as_ended(tournament_id)
     or db.tournaments.row(tournament_id)?.play == Play.ended([])
 }

@@ -45,7 +45,7 @@ export query follow(db: State, tournament_id: Text) -> Knockout by anyone {
   }
 
   format = access.tournament(db, tournament_id).format
-  is_waiting = format.knockout_size > 0 and not db.has_started(tournament_id)
+  is_waiting = format.knockout_size > 0 and not db.has_knockout_started(tournament_id)
   Knockout {
     pairings: if is_waiting {
       seeding.first_pairings(league.official(db, tournament_id))
@@ -70,7 +70,7 @@ pub fn games(db: State, tournament_id: Text) -> List<KnockoutGame> {
 // This is none if there's no knockout.
 pub fn progress(db: State, tournament_id: Str) -> Text? {
   if access.tournament(db, tournament_id).format.knockout_size == 0 { return none }
-  if not db.has_started(tournament_id) { return "The knockout hasn't started." }
+  if not db.has_knockout_started(tournament_id) { return "The knockout hasn't started." }
   listed = stages(db, tournament_id)
   played = listed.count(stage => bracket.score(db, tournament_id, stage) is not none)
   if played == listed.size { return "The knockout is over." }
@@ -156,11 +156,11 @@ export mutation schedule(
 }
 
 export mutation start(edit db: State, edit tx: Tx, tournament_id: Text) {
-  claim if succeeds { db.has_started(tournament_id) }
+  claim if succeeds { db.has_knockout_started(tournament_id) }
 
   access.permit(tx, :direct)
   official = league.official(db, tournament_id)
-  if db.has_started(tournament_id) { return }
+  if db.has_knockout_started(tournament_id) { return }
   if official.format.knockout_size == 0 { fail calls.invalid("This tournament has no knockout.") }
   if official.play is :open {
     fail calls.invalid("The knockout can't start until play has ended.")
@@ -186,7 +186,7 @@ export mutation cancel(edit db: State, edit tx: Tx, tournament_id: Text) {
     == (tx.role >= Role.director.rank()
       and (old db).tournaments.has(tournament_id)
       and every stage: Stage { last_score(old db, tournament_id, stage) is none })
-  claim if succeeds { not db.has_started(tournament_id) }
+  claim if succeeds { not db.has_knockout_started(tournament_id) }
 
   access.permit(tx, :direct)
   _ = access.tournament(db, tournament_id)

@@ -113,7 +113,7 @@ export mutation load(edit db: State, edit tx: Tx) {
   prove only_adds(old db, db, tx.user_id)
   prove every id: Text {
     if not (old db).tournaments.has(id) {
-      not db.has_started(id) and (not db.is_saved_as_ended(id) or db.has_every_score(id))
+      not db.has_knockout_started(id) and (not db.is_saved_as_ended(id) or db.has_every_score(id))
     }
   }
 
@@ -125,7 +125,7 @@ export mutation load(edit db: State, edit tx: Tx) {
   begin_knockout(edit db, edit tx, national_id)
   prove every id: Text { db.has_every_score(id) == ended.has_every_score(id) }
   prove every id: Text {
-    if id != national_id and not (old db).tournaments.has(id) { not db.has_started(id) }
+    if id != national_id and not (old db).tournaments.has(id) { not db.has_knockout_started(id) }
   }
 
   prove every id: Text {

@@ -51,17 +51,17 @@ fn seed_at(pool: Pool, place: Int, ranked: [Standing]) -> Seed {
 
 // Whether a knockout that has started still has the seeds that its pools give it.
 pub fn holds(db: State, tournament_id: Str) -> Bool {
-  claim if not db.has_started(tournament_id) { result }
-  claim if result and db.has_started(tournament_id) {
+  claim if not db.has_knockout_started(tournament_id) { result }
+  claim if result and db.has_knockout_started(tournament_id) {
     db.is_saved_as_ended(tournament_id) and league.official(db, tournament_id) succeeds
   }
 
-  claim if result and db.has_started(tournament_id) {
+  claim if result and db.has_knockout_started(tournament_id) {
     (source, saved) = (league.official(db, tournament_id), db.seeds(tournament_id))
     saved.size == source.format.knockout_size and every i, id in saved { is_seed(source, i, id) }
   }
 
-  if not db.has_started(tournament_id) { return true }
+  if not db.has_knockout_started(tournament_id) { return true }
   official = league.official(db, tournament_id) catch _ { return false }
   official.play is :ended(_)
     and team_ids(official) == db.seeds(tournament_id).map(id => some(copy id))

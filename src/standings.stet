@@ -168,7 +168,7 @@ export query official(db: State, tournament_id: Text) -> Official by anyone {
   }
 
   source = league.official(db, tournament_id)
-  has_knockout_started = db.has_started(tournament_id)
+  has_knockout_started = db.has_knockout_started(tournament_id)
   Official {
     pools: source.format.pools().map(pool => pool_table(db, tournament_id, source, pool)),
     pairings: if has_knockout_started { [] } else { seeding.first_pairings(source) },

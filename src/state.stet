@@ -1,4 +1,4 @@
-// The server's tables, and the rules that every change to them has to follow.
+// The server's tables, and then the rules that every change to them has to follow.
 import unicode
 import server/members
 import server/private_rows { Private }
@@ -71,7 +71,7 @@ pub spec fn State.has_every_score(self, id: Str) -> Bool {
   }
 }
 
-pub fn State.is_ended(self, tournament_id: Str) -> Bool {
+pub fn State.has_play_ended(self, tournament_id: Str) -> Bool {
   @tournaments.get(tournament_id)?.play is some(:ended(_))
 }
 
@@ -79,8 +79,9 @@ pub fn State.seeds(self, tournament_id: Str) -> List<Text> {
   @tournaments.get(tournament_id)?.seeds else []
 }
 
-// Whether a tournament's knockout has started.
-pub fn State.has_started(self, tournament_id: Str) -> Bool { not @seeds(tournament_id).is_empty() }
+pub fn State.has_knockout_started(self, tournament_id: Str) -> Bool {
+  not @seeds(tournament_id).is_empty()
+}
 
 pub fn State.has_game(self, tournament_id: Str, team_id: Str) -> Bool {
   @games.all().under(tournament_id).values().any(game => game.involves(team_id))
@@ -166,27 +167,6 @@ pub fn State.remove_tournament(edit self, id: Str) {
   _ = @knockout_scores.remove_range(:under(id))
 }
 
-fn stays_ended(before: State, after: State, tournament_id: Str) -> Bool {
-  before.is_ended(tournament_id) and after.is_ended(tournament_id)
-}
-
-fn keeps_seeds(before: State, after: State, tournament_id: Str) -> Bool {
-  seeding.holds(after, tournament_id) or not seeding.holds(before, tournament_id)
-}
-
-fn keeps_sound(before: State, after: State, tournament_id: Str) -> Bool {
-  bracket.is_sound(after, tournament_id) or not bracket.is_sound(before, tournament_id)
-}
-
-fn has_same_past(was: Game, now: Game, latest: Int) -> Bool {
-  every revision in 0..=latest { now.teams_at(revision) == was.teams_at(revision) }
-}
-
-fn is_only_renamed(old_row: Tournament?, new_row: Tournament?) -> Bool {
-  (some(was), some(now)) = (old_row, new_row) else return false
-  now == Tournament { ..was, title: now.title }
-}
-
 pub const database = saved_state.Database<State>.new()
 
 // Users sign in with an email address that they've shown is theirs. Their session is in a cookie.
@@ -205,6 +185,10 @@ pub State is saved_state.Stored {
 
   // This runs after every change. If a rule is broken, nothing is saved. Those that have a
   // `proved require` are also proved for every mutation, including any that's added later.
+  //
+  // The rules are in six groups: who may set things up, a game's teams, scores and their history,
+  // the end of play, the knockout, and trials. They have to be written out here, since the prover
+  // doesn't follow a rule in a helper through the loops that add a round robin or remove a team.
   fn rules(before: State, after: State, edit tx: saved_state.Tx) {
     State {
       names,
@@ -218,16 +202,19 @@ pub State is saved_state.Stored {
       conversions,
     } = after
 
+    // ## Who may set things up
+
     is_director = tx.role >= Role.director.rank()
 
     only_own_name = names.all_changes(before.names, (member_id, _, _) => member_id == tx.user_id)
     tx.guard_rule("only a director can set someone else's name", only_own_name or is_director)
 
-    same_teams_and_games = teams.all_changes(before.teams, (_, _, _) => false)
+    // The schedule is the pools' games and the knockout's times.
+    same_teams_and_schedule = teams.all_changes(before.teams, (_, _, _) => false)
       and games.all_changes(before.games, (_, _, _) => false)
       and knockout_times.all_changes(before.knockout_times, (_, _, _) => false)
     same_setup =
-      same_teams_and_games and tournaments.all_changes(before.tournaments, (_, _, _) => false)
+      same_teams_and_schedule and tournaments.all_changes(before.tournaments, (_, _, _) => false)
 
     // The server converts earlier draws itself, as it starts. No request can count as that.
     is_conversion = conversions != before.conversions
@@ -239,18 +226,21 @@ pub State is saved_state.Stored {
 
     kept_setup = tx.keeps_rule(
       "only a director sets up a tournament",
-      is_director or same_setup or (is_conversion and same_teams_and_games and only_converted),
+      is_director or same_setup or (is_conversion and same_teams_and_schedule and only_converted),
     )
     proved require kept_setup
 
+    // ## A game's teams
+
     // Otherwise a score would count for teams that it wasn't entered for.
-    same_teams = games.all_changes(before.games, (key, old_game, new_game) => {
+    scored_teams_stay = games.all_changes(before.games, (key, old_game, new_game) => {
       (some(was), some(now)) = (old_game, new_game) else return true
       was.teams() == now.teams()
         or (before.score(key.0, key.1) is none and after.score(key.0, key.1) is none)
     })
 
-    kept_teams = tx.keeps_rule("a game's teams don't change while it has a score", same_teams)
+    kept_teams =
+      tx.keeps_rule("a game's teams don't change while it has a score", scored_teams_stay)
     proved require kept_teams
 
     // A game whose score was cleared still has a history, which has to go on reading the same.
@@ -270,6 +260,8 @@ pub State is saved_state.Stored {
 
     kept_has_teams = tx.keeps_rule("a game is only given teams of its tournament", has_teams)
     proved require kept_has_teams
+
+    // ## Scores and their history
 
     is_official = tx.role >= Role.official.rank()
     is_signed = scores.all_changes(before.scores, (_, _, new_entry) => {
@@ -302,43 +294,49 @@ pub State is saved_state.Stored {
     kept_played = tx.keeps_rule("a game that has a score isn't removed", played_games_stay)
     proved require kept_played
 
-    // Together with the two rules after it, this keeps a score on every game while play is ended.
+    // ## The end of play
+
+    // While play is ended every game has a score. That follows from `kept_ending`, `kept_lists` and
+    // `kept_scores`.
     ends_when_played = tournaments.all_changes(before.tournaments, (id, _, _) => {
-      before.is_ended(id) or not after.is_ended(id) or after.is_all_played(id)
+      before.has_play_ended(id) or not after.has_play_ended(id) or after.is_all_played(id)
     })
 
     kept_ending = tx.keeps_rule("play only ends once every game has a score", ends_when_played)
     proved require kept_ending
 
     same_lists = teams.all_changes(before.teams, (key, was, now) => {
-      (was is none) == (now is none) or not stays_ended(before, after, key.0)
+      (was is none) == (now is none) or not play_stays_ended(before, after, key.0)
     })
       and games.all_changes(before.games, (key, was, now) => {
-        (was is none) == (now is none) or not stays_ended(before, after, key.0)
+        (was is none) == (now is none) or not play_stays_ended(before, after, key.0)
       })
 
     kept_lists = tx.keeps_rule("no team or game comes or goes while play is ended", same_lists)
     proved require kept_lists
 
-    same_pools = teams.all_changes(before.teams, (key, was, now) => {
-      was?.pool == now?.pool or not stays_ended(before, after, key.0)
-    })
-      and tournaments.all_changes(before.tournaments, (id, was, now) => {
-        was?.format.pool_count == now?.format.pool_count or not stays_ended(before, after, id)
-      })
-
-    kept_pools = tx.keeps_rule("the pools don't change while play is ended", same_pools)
-    proved require kept_pools
-
     none_cleared = scores.all_changes(before.scores, (key, _, new_entry) => {
       entry = new_entry else return true
-      entry.score is not none or not stays_ended(before, after, key.0)
+      entry.score is not none or not play_stays_ended(before, after, key.0)
     })
 
     kept_scores = tx.keeps_rule("no score is cleared while play is ended", none_cleared)
     proved require kept_scores
 
-    // The rules above leave no change to a team or a game that could move a place.
+    same_pools = teams.all_changes(before.teams, (key, was, now) => {
+      was?.pool == now?.pool or not play_stays_ended(before, after, key.0)
+    })
+      and tournaments.all_changes(before.tournaments, (id, was, now) => {
+        was?.format.pool_count == now?.format.pool_count or not play_stays_ended(before, after, id)
+      })
+
+    kept_pools = tx.keeps_rule("the pools don't change while play is ended", same_pools)
+    proved require kept_pools
+
+    // ## The knockout
+
+    // This needn't look at teams or games. Play is ended, so `kept_teams`, `kept_lists` and
+    // `kept_pools` leave no change to those that could move a place.
     seeds_hold = scores.all_changes(
       before.scores,
       (key, _, entry) => entry is none or keeps_seeds(before, after, key.0),
@@ -358,6 +356,8 @@ pub State is saved_state.Stored {
 
     kept_sound = tx.keeps_rule("a knockout score is for the teams that its game has", is_sound)
     proved require kept_sound
+
+    // ## Trials
 
     same_scores = scores.all_changes(before.scores, (_, _, _) => false)
       and knockout_scores.all_changes(before.knockout_scores, (_, _, _) => false)
@@ -402,4 +402,27 @@ pub State is saved_state.Stored {
       invariants.revisions_count_up(before, after),
     )
   }
+}
+
+// ## What the rules use
+
+fn has_same_past(was: Game, now: Game, latest: Int) -> Bool {
+  every revision in 0..=latest { now.teams_at(revision) == was.teams_at(revision) }
+}
+
+fn play_stays_ended(before: State, after: State, tournament_id: Str) -> Bool {
+  before.has_play_ended(tournament_id) and after.has_play_ended(tournament_id)
+}
+
+fn is_only_renamed(old_row: Tournament?, new_row: Tournament?) -> Bool {
+  (some(was), some(now)) = (old_row, new_row) else return false
+  now == Tournament { ..was, title: now.title }
+}
+
+fn keeps_seeds(before: State, after: State, tournament_id: Str) -> Bool {
+  seeding.holds(after, tournament_id) or not seeding.holds(before, tournament_id)
+}
+
+fn keeps_sound(before: State, after: State, tournament_id: Str) -> Bool {
+  bracket.is_sound(after, tournament_id) or not bracket.is_sound(before, tournament_id)
 }

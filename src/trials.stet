@@ -87,7 +87,11 @@ export query mine(user: User, db: State, tournament_id: Text) -> Trial {
       .filter(it => it.game.score is not none and it.trial is not none)
       .map(it => copy it.game),
     pools: trial_tables(official, trial),
-    pairings: if db.has_started(tournament_id) { [] } else { seeding.first_pairings(trial) },
+    pairings: if db.has_knockout_started(tournament_id) {
+      []
+    } else {
+      seeding.first_pairings(trial)
+    },
   }
 }
 
