@@ -44,7 +44,7 @@ These are the ones that neither SPEC.md nor README.md gives. A game is a pool ga
 ### Scores, in pool games and knockout games
 - A team scores from 0 to 99 goals in a game, and the ten-goal mercy rule isn't enforced.
 - A score is said as "Owls 5, Bats 3". If either team's name ends in a digit, it's "USA 1 with 5 goals, Canada with 1 goal". Only digits are noticed, so "USA Two" and "USA II" get the short form.
-- A history shows everyone the name of the official who made each change. Each line keeps the teams that it was entered for, even one that has since been removed. A change of teams isn't a line of its own.
+- Each line of a history keeps the teams that it was entered for, even one that has since been removed. A change of teams isn't a line of its own.
 - If someone else has changed a game's teams or its score since an official opened it, their next save or clear is refused with a warning. Each of those two has its own warning, and the next press works unless there has been another change.
   - A newer score's warning says who entered what, and leaves what was typed.
   - New teams' warning says who plays now, and empties the goals and any winner on extra throws. It's given even if the change has been undone, unless it never reached their screen.
@@ -85,6 +85,7 @@ These are the ones that neither SPEC.md nor README.md gives. A game is a pool ga
 ### The knockout and its games
 - A director starts it once play is ended and every seed is settled, and can cancel it while none of its games has a score. Doing either twice changes nothing.
 - Once it has started, the standings and the list of games both link to it. Resizing it, reopening play, and any change that would alter or unsettle a seed are then refused.
+- Each game is listed in a sentence that says why its teams are there, such as "Final: Moles, who beat Owls, against Hares, who beat Bats".
 - A director can set a game's day and time once the knockout has started, whether or not its teams are known.
 - Canceling erases nothing. If it's started again, each game has the day, time and history that it had.
 - A game takes a score once both its teams are known, and can't be tried. The score includes overtime. A level one has to name who won on extra throws, and no other may.
